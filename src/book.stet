@@ -1,0 +1,97 @@
+// One security's lots under one matching method. This is the only code that can move cost.
+import ./amounts { Money, Shares, prorate, rounded }
+
+// Some shares from one purchase, and what they cost. It's either what is left of that purchase, or
+// the part of it that a sale takes. `purchase` is the position of the purchase in the history.
+pub data Lot { purchase: Size, shares: Shares, cost: Money } where shares >= 0 and cost >= 0
+
+pub fn Lot.is_empty(self) -> Bool { @shares == 0 and @cost == 0 }
+
+pub spec fn total_shares(lots: [Lot]) -> Int { lots.sum(lot => lot.shares.units) }
+pub spec fn total_cost(lots: [Lot]) -> Int { lots.sum(lot => lot.cost.units) }
+
+pub spec fn cost_from(purchase: Int, lots: [Lot]) -> Int {
+  lots.sum(lot => if lot.purchase == purchase { lot.cost.units } else { 0 })
+}
+
+// There's a part for each lot, and no lot gives more than it has.
+pub spec fn are_parts_of(parts: [Lot], lots: [Lot]) -> Bool {
+  parts.size == lots.size and every i in 0..lots.size {
+    parts[i].purchase == lots[i].purchase
+      and parts[i].shares <= lots[i].shares
+      and parts[i].cost <= lots[i].cost
+  }
+}
+
+// A split gives `new` shares for every `former` shares.
+pub data Ratio { new: Int, former: Int } where new > 0 and former > 0
+
+pub type Book {
+  pub readonly lots: List<Lot> = [],  // The oldest is first.
+  pub readonly shares: Shares = 0,
+  pub readonly paid: Money = 0,
+  pub readonly assigned: Money = 0,
+}
+  // Cost assigned to sales plus cost still held equals cost paid.
+  claim @assigned.units + total_cost(@lots) == @paid.units
+  claim @shares.units == total_shares(@lots)
+
+pub fn Book.new() -> Book { Book {} }
+
+// This adds up the lots, so that it's an independent figure to set beside `paid` and `assigned`.
+pub fn Book.cost_held(self) -> Money {
+  claim result.units + @assigned.units == @paid.units
+
+  @lots.sum(lot => lot.cost)
+}
+
+pub fn Book.buy(edit self, lot: Lot) {
+  claim @lots == old @lots + [lot]
+  claim @paid == old @paid + lot.cost and @assigned == old @assigned
+  claim @shares == old @shares + lot.shares
+
+  @lots.push(lot)
+  @shares += lot.shares
+  @paid += lot.cost
+}
+
+pub fn Book.split(edit self, ratio: Ratio) {
+  claim @shares.units == rounded((old @shares).units, ratio.new, ratio.former)
+  claim @paid == old @paid and @assigned == old @assigned
+  claim @lots.size == old @lots.size
+  claim every i in 0..@lots.size {
+    @lots[i].purchase == (old @lots)[i].purchase and @lots[i].cost == (old @lots)[i].cost
+  }
+
+  // No lot is a millionth of a share away from its exact size.
+  claim every i in 0..@lots.size {
+    (@lots[i].shares.units * ratio.former - (old @lots)[i].shares.units * ratio.new).abs()
+      < ratio.former
+  }
+
+  resized = prorate(@lots.map(lot => lot.shares.units), ratio.new, ratio.former)
+  for at in 0..@lots.size { @lots[at].shares = Shares.units(resized[at]) }
+  @shares = Shares.units(resized.sum())
+}
+
+// Assigns a part of each lot to a sale, and closes the lots that have nothing left.
+pub fn Book.sell(edit self, parts: [Lot]) {
+  proved require are_parts_of(parts, @lots)
+
+  claim @assigned.units == (old @assigned).units + total_cost(parts) and @paid == old @paid
+  claim @shares.units == (old @shares).units - total_shares(parts)
+
+  // No cost moves from one purchase to another.
+  claim every purchase: Int {
+    cost_from(purchase, parts) + cost_from(purchase, @lots) == cost_from(purchase, old @lots)
+  }
+
+  for at, part in parts {
+    lot = @lots[at]
+    @lots[at] = Lot { ..lot, shares: lot.shares - part.shares, cost: lot.cost - part.cost }
+    @shares -= part.shares
+    @assigned += part.cost
+  }
+
+  @lots.retain(lot => not lot.is_empty())
+}
