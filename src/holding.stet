@@ -1,0 +1,156 @@
+// One security, followed under all three methods at once.
+import ./amounts { Money, Shares, prorate, rounded }
+import ./book { Book, Lot, Ratio, are_parts_of, total_cost, total_shares }
+import ./matching { Method, NamingError, Pick }
+
+pub data ByMethod<T> { oldest_first: T, named_lot: T, average_cost: T }
+
+pub fn ByMethod.under<T>(self, method: Method) -> read T {
+  match method {
+    :oldest_first => @oldest_first
+    :named_lot => @named_lot
+    :average_cost => @average_cost
+  }
+}
+
+// `cost` includes any fee.
+pub data Purchase { shares: Shares, cost: Money } where shares > 0 and cost >= 0
+
+// `proceeds` is what's left after any fee, so it may be negative.
+pub data Sale { shares: Shares, proceeds: Money, picks: List<Pick> = [] } where shares > 0
+
+pub type Action = buy(Purchase) | split(Ratio) | sell(Sale)
+
+// Why an entry can't be replayed.
+pub type Refusal = oversold(held: Shares) | badly_named(NamingError) | too_many_shares
+
+// The part of a sale that's traced to one purchase.
+pub data Draw { lot: Lot, proceeds: Money }
+
+pub fn Draw.gain(self) -> Money { @proceeds - @lot.cost }
+
+pub type Draws = ByMethod<List<Draw>>
+
+// The draws account for all of a sale's shares and proceeds, and for this much cost.
+pub spec fn explains(draws: [Draw], sale: Sale, cost: Int) -> Bool {
+  draws.sum(draw => draw.lot.shares.units) == sale.shares.units
+    and draws.sum(draw => draw.proceeds.units) == sale.proceeds.units
+    and draws.sum(draw => draw.lot.cost.units) == cost
+}
+
+pub type Holding { pub readonly books: ByMethod<Book> }
+  // The methods agree on the shares held and on the cost paid.
+  claim @books.oldest_first.shares == @books.named_lot.shares == @books.average_cost.shares
+  claim @books.oldest_first.paid == @books.named_lot.paid == @books.average_cost.paid
+
+pub fn Holding.new() -> Holding {
+  empty = Book.new()
+  Holding { books: ByMethod { oldest_first: empty, named_lot: empty, average_cost: empty } }
+}
+
+pub fn Holding.shares(self) -> Shares { @books.oldest_first.shares }
+
+pub fn Holding.paid(self) -> Money { @books.oldest_first.paid }
+
+// Replays the entry at that position in the history. Only a sale has draws.
+pub fn Holding.apply(edit self, position: Size, action: Action) -> Draws {
+  match action {
+    :buy(purchase) => @buy(position, purchase)
+    :split(ratio) => @split(ratio)
+    :sell(sale) => return @sell(sale)
+  }
+
+  ByMethod { oldest_first: [], named_lot: [], average_cost: [] }
+}
+
+fn Holding.buy(edit self, position: Size, purchase: Purchase) {
+  claim if fails { identical(self, old self) }
+  claim if succeeds {
+    @shares() == (old self).shares() + purchase.shares
+      and @paid() == (old self).paid() + purchase.cost
+  }
+
+  if @shares().checked_add(purchase.shares) is none { fail Refusal.too_many_shares }
+  lot = Lot { purchase: position, shares: purchase.shares, cost: purchase.cost }
+  @books.oldest_first.buy(lot)
+  @books.named_lot.buy(lot)
+  @books.average_cost.buy(lot)
+}
+
+fn Holding.split(edit self, ratio: Ratio) {
+  claim if fails { identical(self, old self) }
+  claim if succeeds {
+    @shares().units == rounded((old self).shares().units, ratio.new, ratio.former)
+  }
+
+  claim @paid() == (old self).paid()
+  claim every method: Method {
+    total_cost(@books.under(method).lots) == total_cost((old @books).under(method).lots)
+  }
+
+  if @shares().mul_div(ratio.new, ratio.former, :half_up) is none { fail Refusal.too_many_shares }
+  @books.oldest_first.split(ratio)
+  @books.named_lot.split(ratio)
+  @books.average_cost.split(ratio)
+}
+
+fn Holding.sell(edit self, sale: Sale) -> Draws {
+  claim if sale.shares > (old self).shares() { fails Refusal.oversold(_) }
+  claim if sale.shares <= (old self).shares() and sale.picks.is_empty() { succeeds }
+  claim if fails { identical(self, old self) }
+  claim if succeeds { @shares() == (old self).shares() - sale.shares }
+  claim @paid() == (old self).paid()
+  claim if succeeds {
+    every method: Method {
+      explains(
+        result.under(method),
+        sale,
+        @books.under(method).assigned.units - (old @books).under(method).assigned.units,
+      )
+    }
+  }
+
+  if sale.shares > @shares() { fail Refusal.oversold(@shares()) }
+  named = if sale.picks.is_empty() {
+    matching.oldest_first(@books.named_lot, sale.shares)
+  } else {
+    matching.named_lot(@books.named_lot, sale.shares, sale.picks) catch problem {
+      fail Refusal.badly_named(problem)
+    }
+  }
+
+  oldest = matching.oldest_first(@books.oldest_first, sale.shares)
+  average = matching.average_cost(@books.average_cost, sale.shares)
+  @books.oldest_first.sell(oldest)
+  @books.named_lot.sell(named)
+  @books.average_cost.sell(average)
+  ByMethod {
+    oldest_first: draws_for(sale, oldest),
+    named_lot: draws_for(sale, named),
+    average_cost: draws_for(sale, average),
+  }
+}
+
+// Shares out the proceeds among the lots that the sale took something from.
+fn draws_for(sale: Sale, parts: [Lot]) -> List<Draw> {
+  proved require total_shares(parts) == sale.shares.units
+  claim explains(result, sale, total_cost(parts))
+
+  used = parts.filter(part => not part.is_empty())
+  cents = prorate(used.map(part => part.shares.units), sale.proceeds.units.abs(), sale.shares.units)
+  prove total_shares(used) == sale.shares.units and total_cost(used) == total_cost(parts)
+  prove cents.sum() == sale.proceeds.units.abs()
+
+  var draws = List<Draw>()
+  for at, lot in used {
+    invariant draws.sum(draw => draw.lot.shares.units) == total_shares(used[..at])
+    invariant draws.sum(draw => draw.lot.cost.units) == total_cost(used[..at])
+    invariant draws.sum(draw => draw.proceeds.units)
+      == if sale.proceeds < 0 { -cents[..at].sum() } else { cents[..at].sum() }
+
+    proceeds = Money.units(if sale.proceeds < 0 { -cents[at] } else { cents[at] })
+    draws.push(Draw { lot, proceeds })
+  }
+
+  draws
+}
