@@ -1,0 +1,233 @@
+// A client's dealings, read from CSV and put in date order.
+import csv
+import printf
+import time { Date }
+import unicode
+import ./amounts { Money, Shares }
+import ./book { Ratio }
+import ./holding { Action, Purchase, Sale }
+import ./matching { Pick }
+
+pub data Entry {
+  line: Size,
+  date: Date,
+  security: Size,  // A position in the history's `securities`.
+  action: Action,
+  lot_name: Text = "",  // Only a purchase has one.
+  fee: Money = 0,       // This is already counted in the action's cost or proceeds.
+  note: Text = "",
+}
+
+pub data History { securities: List<Text>, entries: List<Entry>, was_reordered: Bool = false }
+
+pub data Problem { line: Size, message: Text }
+
+// Every line that's wrong is reported, so that they can all be mended at once.
+pub data Unreadable { problems: List<Problem> } where problems.size > 0
+
+type BadRow { message: Text }
+
+table Column | is_required: Bool {
+  date       | true
+  action     | true
+  security   | true
+  shares     | true
+  amount     | true
+  fee        | false
+  ratio      | false
+  lot        | false
+  note       | false
+}
+
+pub fn read(text: Str) -> History {
+  var history = History { securities: [], entries: [] }, problems = List<Problem>()
+  read_rows(text, edit history, edit problems) catch e {
+    problems.push(Problem { line: e.line, message: "{e.kind.message()}" })
+  }
+
+  if not problems.is_empty() { fail Unreadable { problems } }
+  if history.entries.is_empty() { fail unreadable(1, "there are no entries under the heading") }
+  check_total(history.entries)
+
+  history.was_reordered = not history.entries.map(entry => entry.date).is_sorted()
+  history.entries.sort_by(entry => entry.date)
+  link_lots(edit history.entries)
+  history
+}
+
+fn unreadable(line: Size, message: Str) -> Unreadable {
+  Unreadable { problems: [Problem { line, message }] }
+}
+
+fn read_rows(text: Str, edit history: History, edit problems: List<Problem>) {
+  var reader = csv.named_reader(text, ','), securities = Map<Text, Size>()
+  reader.rename_columns(name => one_line(name).lower_ascii())
+  check_heading(reader.names) catch bad {
+    return problems.push(Problem { line: 1, message: bad.message })
+  }
+
+  while reader.next() {
+    if reader.row.all(each_cell => each_cell.is_blank()) { continue }
+    name = cell(reader, :security)
+    security = securities.get_or_insert(unicode.name_key(name), history.securities.size)
+    if security == history.securities.size { history.securities.push(name) }
+
+    entry = read_entry(reader, security) catch bad {
+      problems.push(Problem { line: reader.line, message: bad.message })
+      continue
+    }
+
+    history.entries.push(entry)
+  }
+}
+
+// An unknown column is refused, since ignoring one such as "commission" would change the gains.
+fn check_heading(names: [Text]) {
+  for name in names {
+    if Column.from_name(name) is none {
+      known = Column.all.map(column => column.name).join(", ")
+      fail BadRow { message: "there's a column \"{name}\", but the columns can only be {known}" }
+    }
+  }
+
+  for column in Column.all {
+    if column.is_required and not names.has(column.name) {
+      fail BadRow { message: "there's no column \"{column.name}\"" }
+    }
+  }
+}
+
+// Makes a cell safe to show on a terminal, and in one row of a table.
+fn one_line(text: Str) -> Text { printf.replace_control_chars(unicode.words(text).join(" ")) }
+
+fn cell(row: csv.Reader, column: Column) -> Text { one_line(row.get(column.name) else "") }
+
+fn bad_cell(row: csv.Reader, column: Column, expected: Str) -> BadRow {
+  found = cell(row, column)
+  shown = if found.is_empty() { "blank" } else { "\"{found}\"" }
+  BadRow { message: "{column.name} is {shown}, but should be {expected}" }
+}
+
+fn require_blank(row: csv.Reader, columns: [Column], kind: Str) {
+  for column in columns {
+    if not cell(row, column).is_empty() { fail bad_cell(row, column, "blank for a {kind}") }
+  }
+}
+
+fn read_entry(row: csv.Reader, security: Size) -> Entry {
+  date = Date.read(cell(row, :date)) else fail bad_cell(row, :date, "a date such as 2024-03-31")
+  if cell(row, :security).is_empty() { fail bad_cell(row, :security, "a name or a ticker") }
+  fee: Money = if cell(row, :fee).is_empty() { 0 } else { money_cell(row, :fee) }
+  action: Action = match cell(row, :action).lower_ascii() {
+    "buy" => :buy(read_purchase(row, fee))
+    "sell" => :sell(read_sale(row, fee))
+    "split" => :split(read_split(row))
+    else => fail bad_cell(row, :action, "buy, sell or split")
+  }
+
+  lot_name = if action is :buy(_) { cell(row, :lot) } else { "" }
+  Entry { line: row.line, date, security, action, lot_name, fee, note: cell(row, :note) }
+}
+
+fn money_cell(row: csv.Reader, column: Column) -> Money {
+  amounts.read_money(cell(row, column))
+    else fail bad_cell(row, column, "a sum such as 1250.00, with no sign")
+}
+
+fn positive_shares(text: Str) -> Shares? {
+  shares = try amounts.read_shares(text)
+  if shares > 0 { shares } else { none }
+}
+
+fn shares_cell(row: csv.Reader) -> Shares {
+  positive_shares(cell(row, :shares))
+    else fail bad_cell(row, :shares, "a number above 0, with at most six decimal places")
+}
+
+fn read_purchase(row: csv.Reader, fee: Money) -> Purchase {
+  require_blank(row, [:ratio], "purchase")
+  if cell(row, :lot).has(';') or cell(row, :lot).has('=') {
+    fail bad_cell(row, :lot, "a name without ; or =")
+  }
+
+  shares = shares_cell(row)
+  cost = money_cell(row, :amount).checked_add(fee) else fail BadRow { message: too_much_money }
+  Purchase { shares, cost }
+}
+
+fn read_sale(row: csv.Reader, fee: Money) -> Sale {
+  require_blank(row, [:ratio], "sale")
+  picks = read_picks(cell(row, :lot))
+    else fail bad_cell(row, :lot, "the lots that were sold, such as \"first=10; second\"")
+  Sale { shares: shares_cell(row), proceeds: money_cell(row, :amount) - fee, picks }
+}
+
+fn read_picks(text: Str) -> List<Pick>? {
+  var picks = List<Pick>()
+  if text.is_empty() { return picks }
+  for part in text.split(';') {
+    (name, count) = part.cut('=')
+    if name.is_blank() { return none }
+    shares: Shares? = if count is some(digits) { try positive_shares(digits.trim()) } else { none }
+    picks.push(Pick { name: name.trim(), purchase: none, shares })
+  }
+
+  picks
+}
+
+fn read_split(row: csv.Reader) -> Ratio {
+  require_blank(row, [:shares, :amount, :fee, :lot], "split")
+  read_ratio(cell(row, :ratio))
+    else fail bad_cell(row, :ratio, "new shares for old, such as \"2 for 1\"")
+}
+
+fn read_ratio(text: Str) -> Ratio? {
+  plain = text.lower_ascii().replace("-for-", ":").replace("for", ":")
+  (before, after) = plain.cut(':')
+  new = try before.trim().to_int()
+  former = try (try after).trim().to_int()
+  if new > 0 and former > 0 { Ratio { new, former } } else { none }
+}
+
+const too_much_money = "the amounts add up to more than can be counted"
+
+// If all the money in a history can be added up, then so can any of its costs or gains.
+fn check_total(entries: [Entry]) {
+  var total: Money = 0
+  for entry in entries {
+    amount: Money = match entry.action {
+      :buy(purchase) => purchase.cost
+      :sell(sale) => sale.proceeds.abs()
+      :split(_) => 0
+    }
+
+    total = total.checked_add(amount) else fail unreadable(entry.line, too_much_money)
+  }
+}
+
+// Names each unnamed lot after its date, and finds the purchase that each pick means.
+fn link_lots(edit entries: [Entry]) {
+  var purchases = Map<(Size, Text), Size>(), unnamed = Map<(Size, Date), Int>()
+  for position, edit entry in entries {
+    match edit entry.action {
+      :buy(_) => {
+        if entry.lot_name.is_empty() {
+          edit count = unnamed.get_or_insert((entry.security, entry.date), 0)
+          count += 1
+          entry.lot_name = if count == 1 { "{entry.date}" } else { "{entry.date}#{count}" }
+        }
+
+        key = (entry.security, unicode.name_key(entry.lot_name))
+        if purchases.has(key) {
+          fail unreadable(entry.line, "this security already has a lot \"{entry.lot_name}\"")
+        }
+
+        purchases[key] = position
+      }
+      :sell(sale) => for edit pick in sale.picks {
+        pick.purchase = purchases.get((entry.security, unicode.name_key(pick.name)))
+      }
+      :split(_) => {}
+    }
+  }
+}

@@ -1,0 +1,101 @@
+const heading = "date,action,security,shares,amount,fee,ratio,lot\n"
+
+fn problems_in(text: Str) -> Text {
+  _ = read(text) catch e {
+    return e.problems.map(problem => "{problem.line}: {problem.message}").join("\n")
+  }
+
+  ""
+}
+
+test "a fee adds to a purchase's cost, and comes off a sale's proceeds" {
+  entries = read("{heading}2020-01-02,buy,A,10,100,5,,\n2020-01-03,sell,A,2.5,3,5,,\n").entries
+  expect entries[0].action == :buy(Purchase { shares: 10, cost: 105 })
+  expect entries[1].action == :sell(Sale { shares: 2.5, proceeds: -2 })
+}
+
+test "a file from a spreadsheet is read, whatever its case, spaces and order of columns" {
+  history = read(
+    "\u{feff}Security, Date ,Action,Amount,Shares,Note\r\n"
+      + "Acme,2020-01-02,BUY,\"1,000.50\",10,\"two\nlines\x1b\"\r\n,,,,,\r\n"
+      + " ACME ,2020-01-03,Sell,7,1,\r\n"
+  )
+  expect history.securities == ["Acme"]
+  expect history.entries.map(entry => (entry.line, entry.security)) == [(2, 0), (5, 0)]
+  expect history.entries[0].note == "two lines\u{fffd}"
+}
+
+test "a ratio is new shares for old" {
+  ratio = each("3:2", "3 for 2", "3-For-2")
+  expect read("{heading}2020-01-02,split,A,,,,{ratio},").entries[0].action
+    == :split(Ratio { new: 3, former: 2 })
+}
+
+test "entries go in date order, and those of one day stay as they were" {
+  history =
+    read("{heading}2021-01-01,sell,A,1,1,,,\n2021-01-01,buy,A,1,1,,,\n2020-01-01,buy,A,1,1,,,\n")
+  expect history.entries.map(entry => entry.line) == [4, 2, 3] and history.was_reordered
+}
+
+test "a sale names earlier lots of its own security, by name or by date" {
+  entries = read(
+    heading + """
+      2020-01-01,buy,B,1,1,,,gift
+      2020-01-01,buy,A,1,1,,,Gift
+      2020-01-02,buy,A,1,1,,,
+      2020-01-02,buy,A,1,1,,,
+      2020-01-03,sell,A,1,1,,,gift = 0.5; 2020-01-02#2;2020-01-02; later
+      2020-01-04,buy,A,1,1,,,later
+      """
+  ).entries
+  expect entries[4].action is :sell(sale)
+    and sale.picks.map(pick => (pick.purchase, pick.shares))
+      == [(1, 0.5), (3, none), (2, none), (none, none)]
+}
+
+test "every bad line is reported, with what it should be" {
+  expect problems_in(
+    heading + """
+      2021-02-30,buy,A,1,1,,,
+      2021-02-03,gift,A,1,1,,,
+      2021-02-03,buy,,1,1,,,
+      2021-02-03,buy,A,0,1,,,
+      2021-02-03,buy,A,1,,,,
+      2021-02-03,buy,A,1,1,-1,,
+      2021-02-03,buy,A,1,1,,,a=b
+      2021-02-03,sell,A,1,1,,2:1,
+      2021-02-03,sell,A,1,1,,,a=0
+      2021-02-03,split,A,,5,,2:1,
+      2021-02-03,split,A,,,,1:0,
+      """
+  ) == """
+    2: date is "2021-02-30", but should be a date such as 2024-03-31
+    3: action is "gift", but should be buy, sell or split
+    4: security is blank, but should be a name or a ticker
+    5: shares is "0", but should be a number above 0, with at most six decimal places
+    6: amount is blank, but should be a sum such as 1250.00, with no sign
+    7: fee is "-1", but should be a sum such as 1250.00, with no sign
+    8: lot is "a=b", but should be a name without ; or =
+    9: ratio is "2:1", but should be blank for a sale
+    10: lot is "a=0", but should be the lots that were sold, such as "first=10; second"
+    11: amount is "5", but should be blank for a split
+    12: ratio is "1:0", but should be new shares for old, such as "2 for 1"
+    """
+}
+
+test "a file that's wrong as a whole is refused" {
+  expect problems_in("") == `1: there's no column "date"`
+  expect problems_in(heading) == "1: there are no entries under the heading"
+  expect problems_in("date,commission\n").starts_with(`1: there's a column "commission"`)
+  expect problems_in("{heading}2021-02-03,buy,A,1,1,000.00,,,\n").starts_with("2: ")
+  expect problems_in(heading + "2021-02-03,buy,A,1,1,,,x\n2021-02-04,buy,A,1,1,,,X")
+    == `3: this security already has a lot "X"`
+  expect problems_in(heading + "2021-02-03,buy,A,1,90000000000000000,,,\n".repeat(2))
+    == "3: {too_much_money}"
+}
+
+test "no text in a cell makes the reader panic" (text: Text, column: u8) {
+  var cells: List<Text> = ["2020-01-01", each("buy", "sell", "split"), "A", "1", "1", "", "", ""]
+  cells[column % 8] = text
+  _ = problems_in(heading + cells.join(","))
+}
