@@ -31,6 +31,8 @@ pub fn Draw.gain(self) -> Money { @proceeds - @lot.cost }
 
 pub type Draws = ByMethod<List<Draw>>
 
+pub fn no_draws() -> Draws { ByMethod { oldest_first: [], named_lot: [], average_cost: [] } }
+
 // The draws account for all of a sale's shares and proceeds, and for this much cost.
 pub spec fn explains(draws: [Draw], sale: Sale, cost: Int) -> Bool {
   draws.sum(draw => draw.lot.shares.units) == sale.shares.units
@@ -60,7 +62,7 @@ pub fn Holding.apply(edit self, position: Size, action: Action) -> Draws {
     :sell(sale) => return @sell(sale)
   }
 
-  ByMethod { oldest_first: [], named_lot: [], average_cost: [] }
+  no_draws()
 }
 
 fn Holding.buy(edit self, position: Size, purchase: Purchase) {

@@ -1,0 +1,36 @@
+import ./matching { Method }
+import ./samples { acme, oversale, replay_of }
+
+fn gains_at(run: Replay, position: Size) -> List<Money> {
+  Method.all.map(method => run.gains[position].under(method))
+}
+
+test "a history is replayed under the three methods" {
+  run = replay_of(acme)
+  expect run.stop is none and run.last_position() == 6
+  expect gains_at(run, 4) == [3250, 1750, 2500]
+  expect gains_at(run, 5) == [-3.33, -3.33, -3.33]
+  expect gains_at(run, 6) == [750, 1250, 1000]
+}
+
+test "a step shows its security before and after the entry" {
+  step = replay_of(acme).step(3)
+  expect step.before.shares() == 200 and step.after.shares() == 400
+}
+
+test "an oversale stops the replay, and nothing after it is counted" {
+  run = replay_of(acme + oversale)
+  expect run.stop == some(:oversold(100)) and run.last_position() == 7
+  expect run.holdings == replay_of(acme).holdings and run.gains == replay_of(acme).gains
+  expect run.step(7).after == run.step(6).after and run.step(7).draws == holding.no_draws()
+}
+
+test "a history that starts with a sale stops at once" {
+  run = replay_of("2020-01-01,sell,A,1,1,,,missing\n2020-01-01,buy,A,1,1,,,missing")
+  expect run.refusal_at(0) == some(:oversold(0)) and run.step(0).after.shares() == 0
+}
+
+test "naming a lot that's already sold stops the replay" {
+  run = replay_of(acme + "2024-01-01,sell,ACME,1,1,,,second")
+  expect run.refusal_at(7) == some(:badly_named(:not_held("second")))
+}

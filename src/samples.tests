@@ -1,0 +1,29 @@
+// Histories that several modules' tests use.
+import ./history
+import ./replay { Replay }
+
+pub const heading = "date,action,security,shares,amount,fee,ratio,lot\n"
+
+// Two lots of ACME, a split and two sales, with another security in between.
+pub const acme = """
+  2019-03-04,buy,ACME,100,990.00,10.00,,first
+  2020-06-01,buy,ACME,100,3000.00,,,second
+  2020-07-01,buy,BOLT,3,100.00,,,
+  2021-01-15,split,ACME,,,,2 for 1,
+  2022-02-01,sell,ACME,250,5000.00,,,second=200; first=50
+  2022-05-01,sell,BOLT,1,30.00,,,
+  2023-09-01,sell,ACME,50,1500.00,,,
+
+  """
+
+// To follow `acme`, which leaves 100 shares. The entries after the first would be fine.
+pub const oversale = """
+  2024-01-10,sell,ACME,101,9000.00,,,
+  2024-02-10,buy,ACME,500,7000.00,,,
+  2024-03-10,sell,BOLT,1,8000.00,,,
+
+  """
+
+pub fn replay_of(rows: Str) -> Replay {
+  Replay.new(history.read(heading + rows) catch e { panic("a bad sample: {e.problems}") })
+}
