@@ -1,4 +1,5 @@
 import ./matching { Method }
+import ./model { Dealing, model_of }
 import ./samples { acme, oversale, replay_of }
 
 fn gains_at(run: Replay, position: Size) -> List<Money> {
@@ -33,4 +34,35 @@ test "a history that starts with a sale stops at once" {
 test "naming a lot that's already sold stops the replay" {
   run = replay_of(acme + "2024-01-01,sell,ACME,1,1,,,second")
   expect run.refusal_at(7) == some(:badly_named(:not_held("second")))
+}
+
+test "the gains and the stop match a plain model's" (dealings: List<Dealing>) {
+  expected = model_of(dealings)
+  run = replay_of(expected.rows)
+  expect (run.stop is not none) == expected.has_stopped
+  expect run.gains.map(gain => {
+    [gain.oldest_first.units, gain.named_lot.units, gain.average_cost.units]
+  }) == expected.gains
+}
+
+test "each purchase's cost is either traced to a sale or still held" (dealings: List<Dealing>) {
+  run = replay_of(model_of(dealings).rows)
+  for method in Method.all {
+    var found = List.filled(run.gains.size, Money.units(0))
+    for lot in run.holdings[0].books.under(method).lots { found[lot.purchase] += lot.cost }
+    run.each_step(0, step => {
+      for draw in step.draws.under(method) { found[draw.lot.purchase] += draw.lot.cost }
+    })
+
+    for position, entry in run.replayed() {
+      expect found[position] == if entry.action is :buy(purchase) { purchase.cost } else { 0 }
+    }
+  }
+}
+
+test "stepping straight to an entry gives what walking to it does" (dealings: List<Dealing>) {
+  run = replay_of(acme + model_of(dealings.first_items(12)).rows)
+  for security in 0..run.holdings.size {
+    run.each_step(security, step => { expect run.step(step.position) == step })
+  }
 }
