@@ -31,7 +31,9 @@ pub fn Draw.gain(self) -> Money { @proceeds - @lot.cost }
 
 pub type Draws = ByMethod<List<Draw>>
 
-pub fn no_draws() -> Draws { ByMethod { oldest_first: [], named_lot: [], average_cost: [] } }
+pub fn no_draws() -> Draws {
+  ByMethod { oldest_first: [], named_lot: [], average_cost: [] }
+}
 
 // The draws account for all of a sale's shares and proceeds, and for this much cost.
 pub spec fn explains(draws: [Draw], sale: Sale, cost: Int) -> Bool {

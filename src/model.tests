@@ -38,7 +38,12 @@ fn consume(edit lots: [ModelLot], order: [Int], shares: Int) -> Int {
   var needed = shares, cost = 0
   for at in order {
     count = min(needed, lots[at].shares)
-    part = if count == lots[at].shares { lots[at].cost } else { nearest(lots[at].cost, count, lots[at].shares) }
+    part = if count == lots[at].shares {
+      lots[at].cost
+    } else {
+      nearest(lots[at].cost, count, lots[at].shares)
+    }
+
     lots[at].shares -= count
     lots[at].cost -= part
     needed -= count

@@ -1,0 +1,38 @@
+// The sentences that the screen and the working paper share.
+import ./amounts { money_text, shares_text }
+import ./history { Entry, History }
+import ./holding { Refusal }
+
+// A few words, for a row of a list.
+pub fn summary(dealings: History, entry: Entry) -> Text {
+  security = dealings.securities[entry.security]
+  match entry.action {
+    :buy(purchase) => "Buy {shares_text(purchase.shares)} {security}"
+    :split(ratio) => "Split {security} {ratio.new} for {ratio.former}"
+    :sell(sale) => "Sell {shares_text(sale.shares)} {security}"
+  }
+}
+
+pub fn description(dealings: History, entry: Entry) -> Text {
+  fee = if entry.fee == 0 { "" } else { " after a fee of {money_text(entry.fee)}" }
+  terms = match entry.action {
+    :buy(purchase) => " for {money_text(purchase.cost)}{fee}"
+    :split(_) => ""
+    :sell(sale) => " for {money_text(sale.proceeds)}{fee}"
+  }
+
+  "{entry.date} {summary(dealings, entry)}{terms} (line {entry.line})"
+}
+
+pub fn reason(entry: Entry, refusal: Refusal) -> Text {
+  sold = if entry.action is :sell(sale) { shares_text(sale.shares) } else { "" }
+  match refusal {
+    :oversold(held) => "It sells {sold} and the holding is {shares_text(held)}. A purchase or a split may be missing."
+    :badly_named(:not_held(name)) => "It names lot \"{name}\", which named-lot doesn't hold."
+    :badly_named(:too_small(name, held)) =>
+      "It takes more from lot \"{name}\" than the {shares_text(held)} that named-lot holds."
+    :badly_named(:wrong_total(named)) =>
+      "It sells {sold}, but the lots that it names come to {shares_text(named)}."
+    :too_many_shares => "It would leave more shares than can be counted."
+  }
+}
