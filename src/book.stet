@@ -45,6 +45,12 @@ pub fn Book.cost_held(self) -> Money {
   @lots.sum(lot => lot.cost)
 }
 
+// What's left of a purchase. Lots are bought in the order of the history, so they're sorted.
+pub fn Book.lot(self, purchase: Size) -> Lot? {
+  lot = try @lots.get(@lots.partition_point(each_lot => each_lot.purchase < purchase))
+  if lot.purchase == purchase { lot } else { none }
+}
+
 pub fn Book.buy(edit self, lot: Lot) {
   claim @lots == old @lots + [lot]
   claim @paid == old @paid + lot.cost and @assigned == old @assigned

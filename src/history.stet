@@ -13,8 +13,9 @@ pub data Entry {
   date: Date,
   security: Size,  // A position in the history's `securities`.
   action: Action,
-  lot_name: Text = "",  // Only a purchase has one.
-  fee: Money = 0,       // This is already counted in the action's cost or proceeds.
+  lot_name: Text = "",   // Only a purchase has one.
+  lot_number: Size = 0,  // How many purchases of this security came before this one.
+  fee: Money = 0,        // This is already counted in the action's cost or proceeds.
   note: Text = "",
 }
 
@@ -208,6 +209,7 @@ fn check_total(entries: [Entry]) {
 // Names each unnamed lot after its date, and finds the purchase that each pick means.
 fn link_lots(edit entries: [Entry]) {
   var purchases = Map<(Size, Text), Size>(), unnamed = Map<(Size, Date), Int>()
+  var lot_counts = Map<Size, Size>()
   for position, edit entry in entries {
     match edit entry.action {
       :buy(_) => {
@@ -223,6 +225,9 @@ fn link_lots(edit entries: [Entry]) {
         }
 
         purchases[key] = position
+        edit lot_count = lot_counts.get_or_insert(entry.security, 0)
+        entry.lot_number = lot_count
+        lot_count += 1
       }
       :sell(sale) => for edit pick in sale.picks {
         pick.purchase = purchases.get((entry.security, unicode.name_key(pick.name)))

@@ -56,6 +56,14 @@ pub fn Holding.shares(self) -> Shares { @books.oldest_first.shares }
 
 pub fn Holding.paid(self) -> Money { @books.oldest_first.paid }
 
+// The purchases that any method has something left of, oldest first.
+pub fn Holding.purchases_held(self) -> List<Size> {
+  var purchases = Method.all.flat_map(method => @books.under(method).lots.map(lot => lot.purchase))
+  purchases.sort()
+  purchases.dedup()
+  purchases
+}
+
 // Replays the entry at that position in the history. Only a sale has draws.
 pub fn Holding.apply(edit self, position: Size, action: Action) -> Draws {
   match action {

@@ -2,6 +2,7 @@
 import ./amounts { Money, rounded }
 import ./history { Entry, History }
 import ./holding { ByMethod, Draw, Draws, Holding, Refusal }
+import ./matching { Method }
 
 pub type Replay {
   pub readonly history: History,
@@ -89,8 +90,31 @@ pub fn Replay.refusal_at(self, position: Size) -> Refusal? {
   if position == @gains.size { @stop } else { none }
 }
 
+// The gain on one security's sales, up to and including the entry at `last`.
+pub fn Replay.gain_through(self, last: Size, security: Size, method: Method) -> Money {
+  var total: Money = 0
+  for position, entry in @replayed().first_items(last + 1) {
+    if entry.security == security { total += @gains[position].under(method) }
+  }
+
+  total
+}
+
 // What one entry did to its security. A refused entry did nothing.
 pub data Step { position: Size, before: Holding, after: Holding, draws: Draws }
+
+pub fn Step.draw(self, method: Method, purchase: Size) -> Draw? {
+  draws = @draws.under(method)
+  draw = try draws.get(draws.partition_point(each_draw => each_draw.lot.purchase < purchase))
+  if draw.lot.purchase == purchase { draw } else { none }
+}
+
+// The purchases that any method took something from, oldest first.
+pub fn Step.purchases_sold(self) -> List<Size> {
+  @before.purchases_held().filter(purchase => {
+    Method.all.any(method => @draw(method, purchase) is not none)
+  })
+}
 
 // Keeping every step would take memory for every lot at every entry, so this works one out afresh.
 pub fn Replay.step(self, position: Size) -> Step {

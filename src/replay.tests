@@ -1,4 +1,3 @@
-import ./matching { Method }
 import ./model { Dealing, model_of }
 import ./samples { acme, oversale, replay_of }
 

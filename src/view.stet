@@ -1,8 +1,9 @@
 // What the screen shows, and what each key does.
 import extra/term_ui as ui
-import extra/tui { Run }
+import extra/tui
 import ./amounts { money_text }
 import ./app { App }
+import ./comparison
 import ./matching { Method }
 import ./replay { Replay }
 import ./styles
@@ -13,6 +14,7 @@ pub fn show(edit state: App) {
   title_line(state)
   history_list(edit state)
   entry_heading(state)
+  comparison.show(state.run, state.step)
   stepping_keys(edit state)
   if ui.is_pressed(:char('q'), help: "quit") { ui.quit() }
   ui.key_help()
@@ -46,6 +48,7 @@ fn history_list(edit state: App) {
     columns,
     run.history.entries.size,
     state.step.position,
+    height: :percent(25),
     (position, column) => history_cell(run, position, column),
   )
   state.move_to(selected)
@@ -77,14 +80,13 @@ fn history_cell(run: Replay, position: Size, column: Size) {
 
 fn entry_heading(state: App) {
   entry = state.entry()
-  ui.separator()
-  ui.styled_text(
-    [
-      Run { text: wording.description(state.run.history, entry), style: styles.strong },
-      Run { text: " {entry.note}", style: styles.muted },
-    ],
-    wraps: false,
-  )
+  heading = " {wording.description(state.run.history, entry)} "
+  ui.canvas(height: :fixed(1), (edit frame) => {
+    frame.put(0, 0, "─".repeat(frame.columns), styles.muted)
+    frame.put(1, 0, tui.truncate(heading, max(frame.columns - 1, 0)), styles.strong)
+  })
+
+  if not entry.note.is_empty() { ui.label("  {entry.note}", style: styles.muted) }
   if state.run.refusal_at(state.step.position) is some(refusal) {
     ui.text("The replay stops here. {wording.reason(entry, refusal)}", style: styles.alarm)
   }

@@ -34,6 +34,55 @@ test "keys step forward, back and from sale to sale" {
   expect screen_after(acme, "{end}ppp").contains("entry 5 of 7")
 }
 
+test "a sale shows the lots that each method uses up, and what's left" {
+  expect screen_after(acme, "n").contains("""
+    ░ Sold shares cost shares cost shares cost
+    first 200 1,000.00 50 250.00 125 625.00
+    second 50 750.00 200 3,000.00 125 1,875.00
+    █ Still held shares cost shares cost shares cost
+    first - 150 750.00 75 375.00
+    second 150 2,250.00 - 75 1,125.00
+    """)
+}
+
+test "the costs are reconciled at each entry" {
+  expect screen_after(acme, "nnn").contains("""
+    Cost of sales 2,500.00 3,500.00 3,000.00
+    + Cost held 1,500.00 500.00 1,000.00
+    = Cost paid 4,000.00 4,000.00 4,000.00
+    Gain so far 4,000.00 3,000.00 3,500.00
+    """)
+}
+
+test "the bar hatches the shares that were sold" {
+  expect screen_after(acme, "n")
+    .contains("░░░░░░░░░░░░░███████ ░░░███████░░░░░░░░░░ ░░░░░░████░░░░░░████")
+}
+
+test "a split shows each lot's shares before and after" {
+  expect screen_after(acme, "   ").contains("first 100→200 1,000.00 100→200 1,000.00")
+}
+
+test "it says when named-lot has no names to go by" {
+  expect screen_after(acme, "nn").contains("None named: oldest")
+  expect not screen_after(acme, "n").contains("None named")
+}
+
+test "a count that doesn't fit beside its cost is shortened, or gets its own row" {
+  expect screen_after("2020-01-01,buy,A,1234.567891,98765.43,,,", "")
+    .contains("~1,234.56 98,765.43")
+  screen = screen_after("2020-01-01,buy,A,1234567.123456,98765432.10,,,", "")
+  expect screen.count("1,234,567.123456") == 5 and screen.count("98,765,432.10") == 10
+}
+
+test "a purchase scrolls to its new lot, and u and d scroll the rest" {
+  rows = List.filled_by(30, at => "2020-01-01,buy,A,1,1,,,lot{at + 1}").join("\n")
+  expect screen_after(rows, end).contains("lot30 1")
+    and not screen_after(rows, end).contains("lot20 1")
+  expect screen_after(rows, "{end}uu").contains("lot20 1")
+  expect screen_after(rows, "{end}uudd").contains("lot30 1")
+}
+
 test "no key steps past an oversale" {
   screen = screen_after(acme + oversale, each(end, "nnnnnn", " ".repeat(12), down.repeat(12)))
   expect screen.contains("stops at line 9 entry 8 of 10")

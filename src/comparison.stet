@@ -1,0 +1,190 @@
+// The lower half of the screen: one security's lots at one entry, with a column for each method.
+import unicode
+import extra/term_ui as ui
+import extra/tui { Frame, Style }
+import ./amounts { Money, Shares, money_text, prorate, shares_text }
+import ./book { Lot }
+import ./history { Entry }
+import ./matching { Method }
+import ./replay { Replay, Step }
+import ./styles
+
+// A lot's row holds the position of its purchase.
+type Row = heading(Text) | sold(Size) | held(Size)
+
+const min_label_width = 13
+const roomy_height = 20
+const column_gap = 2
+
+type Widths { label: Size, cell: Size, cost: Size }
+
+pub fn show(run: Replay, step: Step) {
+  entry = run.history.entries[step.position]
+  ui.with_size((columns, rows) => {
+    widths = widths_for(columns, step.after.paid())
+    across(widths, "", styles.plain, method => method_title(entry, method))
+    across(widths, "Shares", styles.muted, method => {
+      ui.canvas(height: :fixed(1), (edit frame) => draw_strip(edit frame, run, step, method))
+    })
+
+    // The list starts from the top again at each entry.
+    ui.component("{step.position}", () => lot_list(run, step, widths))
+    if rows >= roomy_height { ui.separator() }
+    totals(run, step, widths)
+  })
+}
+
+// One column is left for the list's scrollbar.
+fn widths_for(columns: Size, paid: Money) -> Widths {
+  label = max(min_label_width, columns / 6)
+  cell = max((columns - 1 - label) / Method.all.size - column_gap, 0)
+  Widths { label, cell, cost: money_text(paid).size }
+}
+
+fn across(widths: Widths, label: Str, style: Style, cell: fn(Method)) {
+  ui.row(height: :fit, gap: column_gap, () => {
+    ui.text(label, style: style, width: :fixed(widths.label))
+    for method in Method.all { ui.column(width: :fixed(widths.cell), () => cell(method)) }
+  })
+}
+
+fn method_title(entry: Entry, method: Method) {
+  names_nothing = method == :named_lot and entry.action is :sell(sale) and sale.picks.is_empty()
+  title = if names_nothing { "None named: oldest" } else { method.title }
+  ui.label(title, style: styles.strong, align: :right)
+}
+
+// Draws the holding as a bar with a color for each lot, in which the shares just sold are hatched.
+fn draw_strip(edit frame: Frame, run: Replay, step: Step, method: Method) {
+  is_sale = not step.draws.under(method).is_empty()
+  whole = (if is_sale { step.before } else { step.after }).books.under(method)
+  if whole.shares == 0 { return }
+
+  var pieces = List<Int>()
+  for lot in whole.lots {
+    sold = if step.draw(method, lot.purchase) is some(draw) { draw.lot.shares.units } else { 0 }
+    pieces.extend([sold, lot.shares.units - sold])
+  }
+
+  var column = 0
+  for at, width in prorate(pieces, frame.columns, whole.shares.units) {
+    style = styles.of_lot(run.history.entries[whole.lots[at / 2].purchase].lot_number)
+    frame.put(column, 0, (if at % 2 == 0 { "░" } else { "█" }).repeat(width), style)
+    column += width
+  }
+}
+
+fn rows_of(entry: Entry, step: Step) -> List<Row> {
+  var rows = List<Row>()
+  sold = step.purchases_sold()
+  if not sold.is_empty() { rows.push(:heading("░ Sold")) }
+  for purchase in sold { rows.push(:sold(purchase)) }
+
+  held = step.after.purchases_held()
+  rows.push(
+    :heading(
+      if held.is_empty() {
+        "Nothing held"
+      } else if entry.action is :sell(_) {
+        "█ Still held"
+      } else {
+        "█ Held"
+      }
+    )
+  )
+  for purchase in held { rows.push(:held(purchase)) }
+  rows
+}
+
+fn lot_list(run: Replay, step: Step, widths: Widths) {
+  entry = run.history.entries[step.position]
+  rows = rows_of(entry, step)
+  ui.scroll_list(
+    "lots",
+    rows.size,
+    follows_end: entry.action is :buy(_),
+    takes_focus: false,
+    at => {
+      match rows[at] {
+        :heading(title) => across(widths, title, styles.muted, _ => {
+          ui.label(side_by_side(widths, "shares", "cost"), style: styles.muted, align: :right)
+        })
+        :sold(purchase) => lot_row(run, purchase, widths, method => {
+          draw = step.draw(method, purchase) else return no_lot()
+          lot_cell(widths, draw.lot, none, styles.strong)
+        })
+        :held(purchase) => lot_row(run, purchase, widths, method => {
+          held_cell(entry, step, method, purchase, widths)
+        })
+      }
+    },
+  )
+
+  if ui.is_pressed(:char('d')) { ui.scroll_by("lots", 3) }
+  if ui.is_pressed(:char('u')) { ui.scroll_by("lots", -3) }
+}
+
+fn lot_row(run: Replay, purchase: Size, widths: Widths, cell: fn(Method)) {
+  entry = run.history.entries[purchase]
+  across(widths, entry.lot_name, styles.of_lot(entry.lot_number), cell)
+}
+
+fn no_lot() { ui.label("-", style: styles.muted, align: :right) }
+
+fn held_cell(entry: Entry, step: Step, method: Method, purchase: Size, widths: Widths) {
+  lot = step.after.books.under(method).lot(purchase) else return no_lot()
+  before = if entry.action is :split(_) {
+    step.before.books.under(method).lot(purchase)
+  } else {
+    none
+  }
+
+  style = if purchase == step.position { styles.strong } else { styles.plain }
+  lot_cell(widths, lot, before?.shares, style)
+}
+
+// If the exact counts don't fit beside the cost, they're shortened. If that isn't enough, they get
+// a row of their own. A cost is always shown in full.
+fn lot_cell(widths: Widths, lot: Lot, before: Shares?, style: Style) {
+  cost = money_text(lot.cost)
+  exact = counts(before, lot.shares, shares_text)
+  for shares in [copy exact, counts(before, lot.shares, short_shares_text)] {
+    both = side_by_side(widths, shares, cost)
+    if unicode.display_width(both) <= widths.cell {
+      return ui.label(both, style: style, align: :right)
+    }
+  }
+
+  ui.text(exact, style: style)
+  ui.text(cost, style: style, align: :right)
+}
+
+fn counts(before: Shares?, after: Shares, text: fn(Shares) -> Text) -> Text {
+  if before is some(earlier) { "{text(earlier)}→{text(after)}" } else { text(after) }
+}
+
+// Leaves off what's past two places, and marks that with a ~.
+fn short_shares_text(shares: Shares) -> Text {
+  short = Shares.units(shares.units - shares.units % 10_000)
+  if short == shares { shares_text(shares) } else { "~{shares_text(short)}" }
+}
+
+fn side_by_side(widths: Widths, shares: Str, cost: Str) -> Text {
+  "{shares} {cost.pad_start(widths.cost)}"
+}
+
+fn totals(run: Replay, step: Step, widths: Widths) {
+  books = step.after.books
+  security = run.history.entries[step.position].security
+  across(widths, "Cost of sales", styles.plain, method => figure(books.under(method).assigned))
+  across(widths, "+ Cost held", styles.plain, method => figure(books.under(method).cost_held()))
+  across(widths, "= Cost paid", styles.plain, method => figure(books.under(method).paid))
+  across(widths, "Gain so far", styles.strong, method => {
+    gain = run.gain_through(step.position, security, method)
+    figure(gain, Style { ..styles.of_gain(gain), bold: true })
+  })
+}
+
+fn figure(amount: Money, style: Style = styles.plain) {
+  ui.text(money_text(amount), style: style, align: :right)
+}
