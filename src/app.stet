@@ -1,31 +1,34 @@
 // The state of the interface, and what the user can do to it.
+import ./case_file { CaseFile }
 import ./history { Entry }
-import ./replay { Replay, Step }
+import ./replay { Step }
+
+pub type Screen = replay | gains
 
 // The screen copies its state at every key, so the large parts are shared.
-pub data App { file_name: Text, run: Frozen<Replay>, step: Frozen<Step> }
+pub data App { case: Frozen<CaseFile>, step: Frozen<Step>, screen: Screen = :replay }
 
-pub fn App.new(file_name: Str, take run: Replay) -> App {
-  App { file_name, step: Frozen.of(run.step(0)), run: Frozen.of(run) }
+pub fn App.new(take case: CaseFile) -> App {
+  App { step: Frozen.of(case.run.step(0)), case: Frozen.of(case) }
 }
 
-pub fn App.entry(self) -> read Entry { @run.history.entries[@step.position] }
+pub fn App.entry(self) -> read Entry { @case.run.history.entries[@step.position] }
 
 // Moving past either end, or past a stop, goes as far as it can.
 pub fn App.move_to(edit self, wanted: Int) {
-  position = wanted.clamp(0, @run.last_position())
-  if position != @step.position { @step = Frozen.of(@run.step(position)) }
+  position = wanted.clamp(0, @case.run.last_position())
+  if position != @step.position { @step = Frozen.of(@case.run.step(position)) }
 }
 
 pub fn App.move_by(edit self, entries: Int) { @move_to(@step.position + entries) }
 
 pub fn App.next_sale(edit self) {
-  later = @run.history.entries[@step.position + 1..]
+  later = @case.run.history.entries[@step.position + 1..]
   if later.find_where(is_sale) is some(offset) { @move_by(offset + 1) }
 }
 
 pub fn App.previous_sale(edit self) {
-  earlier = @run.history.entries[..@step.position]
+  earlier = @case.run.history.entries[..@step.position]
   if earlier.find_last_where(is_sale) is some(position) { @move_to(position) }
 }
 

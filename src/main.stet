@@ -3,7 +3,6 @@
 // Steps through a client's share dealings under three matching methods.
 import cli
 import io
-import printf
 import screen_io { ScreenIo }
 import system
 import terminal
@@ -11,12 +10,16 @@ import extra/term_ui as ui
 import ./app { App }
 import ./files
 import ./view
+import ./years { YearStart }
 
 // Replays the purchases, splits and sales in HISTORY, a CSV file, and shows which lots each sale
 // uses up under oldest-first, named-lot and average-cost.
-data Options { history: cli.File }
+data Options {
+  history: cli.File,
+  year_starts: YearStart?,  // the tax year's first day, if it isn't 01-01
+}
 
-Options is cli.Cli { history as "HISTORY" }
+Options is cli.Cli { history as "HISTORY", year_starts as "--year-starts MM-DD" }
 
 // How long the program has to finish after a signal such as SIGTERM.
 const time_to_stop = 5s
@@ -36,12 +39,12 @@ fn run_on_screen(edit app: App) -> ui.Ending {
 
 fn main() -> u8 {
   options = cli.read<Options>("which-shares") catch e { return cli.report(e) }
-  run = files.load(options.history.path()) catch e {
+  case = files.load(options.history.path(), options.year_starts else YearStart {}) catch e {
     for message in e.messages { Log.line("which-shares: {system.unquoted_line(message)}") }
     return 1
   }
 
-  var app = App.new(printf.replace_control_chars(options.history.text()), run)
+  var app = App.new(case)
   ending = run_on_screen(edit app) catch e {
     return io.report(1, "which-shares: can't use the terminal: {e}")
   }

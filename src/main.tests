@@ -69,3 +69,11 @@ test "a missing history is reported" {
   Stdin.after(1s, "q")
   expect main() == 1 and Log.lines == ["which-shares: client.csv: no such file or folder"]
 }
+
+test "--year-starts moves a sale to another tax year" {
+  run_as_written()
+  Env.arguments = ["client.csv", "--year-starts", "04-06"]
+  Stdin.after(1s, "g")
+  Stdin.after(2s, "q")
+  expect main() == 0 and last_screen().contains("2021/22   ACME")
+}

@@ -1,6 +1,7 @@
 // Histories that several modules' tests use.
-import ./history
+import ./case_file { CaseFile }
 import ./replay { Replay }
+import ./years { YearStart }
 
 pub const heading = "date,action,security,shares,amount,fee,ratio,lot\n"
 
@@ -24,6 +25,10 @@ pub const oversale = """
 
   """
 
-pub fn replay_of(rows: Str) -> Replay {
-  Replay.new(history.read(heading + rows) catch e { panic("a bad sample: {e.problems}") })
+pub fn case_of(rows: Str) -> CaseFile {
+  CaseFile.read("client.csv", heading + rows, YearStart {}) catch e {
+    panic("a bad sample: {e.problems}")
+  }
 }
+
+pub fn replay_of(rows: Str) -> Replay { case_of(rows).run }

@@ -4,6 +4,7 @@ import extra/tui
 import ./amounts { money_text }
 import ./app { App }
 import ./comparison
+import ./gains_view
 import ./matching { Method }
 import ./replay { Replay }
 import ./styles
@@ -12,21 +13,35 @@ import ./wording
 // This runs again after every key, so it changes the state only inside a handler.
 pub fn show(edit state: App) {
   title_line(state)
-  history_list(edit state)
-  entry_heading(state)
-  comparison.show(state.run, state.step)
-  stepping_keys(edit state)
+  match state.screen {
+    :replay => replay_screen(edit state)
+    :gains => gains_screen(edit state)
+  }
+
   if ui.is_pressed(:char('q'), help: "quit") { ui.quit() }
   ui.key_help()
 }
 
+fn replay_screen(edit state: App) {
+  history_list(edit state)
+  entry_heading(state)
+  comparison.show(state.case.run, state.step)
+  stepping_keys(edit state)
+  if ui.is_pressed(:char('g'), help: "gains") { state.screen = :gains }
+}
+
+fn gains_screen(edit state: App) {
+  gains_view.show(state.case)
+  if ui.is_pressed(:char('g'), help: "replay") or ui.is_pressed(:escape) { state.screen = :replay }
+}
+
 fn title_line(state: App) {
-  entries = state.run.history.entries
+  entries = state.case.run.history.entries
   ui.row(gap: 2, () => {
     ui.label("Which Shares Were Sold", style: styles.strong)
-    ui.label(state.file_name, style: styles.muted, width: :fill)
-    if state.run.stop is not none {
-      ui.label("stops at line {entries[state.run.last_position()].line}", style: styles.alarm)
+    ui.label(state.case.name, style: styles.muted, width: :fill)
+    if state.case.run.stop is not none {
+      ui.label("stops at line {entries[state.case.run.last_position()].line}", style: styles.alarm)
     }
 
     ui.label("entry {state.step.position + 1} of {entries.size}")
@@ -34,7 +49,7 @@ fn title_line(state: App) {
 }
 
 fn history_list(edit state: App) {
-  run = state.run
+  run = state.case.run
   var columns: List<ui.TableColumn> = [
     ui.TableColumn { title: "Date", width: :fixed(10) },
     ui.TableColumn { title: "Entry, and its gain under" },
@@ -80,14 +95,14 @@ fn history_cell(run: Replay, position: Size, column: Size) {
 
 fn entry_heading(state: App) {
   entry = state.entry()
-  heading = " {wording.description(state.run.history, entry)} "
+  heading = " {wording.description(state.case.run.history, entry)} "
   ui.canvas(height: :fixed(1), (edit frame) => {
     frame.put(0, 0, "─".repeat(frame.columns), styles.muted)
     frame.put(1, 0, tui.truncate(heading, max(frame.columns - 1, 0)), styles.strong)
   })
 
   if not entry.note.is_empty() { ui.label("  {entry.note}", style: styles.muted) }
-  if state.run.refusal_at(state.step.position) is some(refusal) {
+  if state.case.run.refusal_at(state.step.position) is some(refusal) {
     ui.text("The replay stops here. {wording.reason(entry, refusal)}", style: styles.alarm)
   }
 }

@@ -1,5 +1,5 @@
 // A Session runs the view with no terminal.
-import ./samples { acme, oversale, replay_of }
+import ./samples { acme, case_of, oversale }
 
 const right = "\x1b[C"
 const left = "\x1b[D"
@@ -12,7 +12,7 @@ fn render(edit session: ui.Session, edit state: App) -> tui.Frame {
 
 // Returns the screen after these keys are typed, with each run of spaces as one.
 fn screen_after(rows: Str, keys: Str) -> Text {
-  var state = App.new("client.csv", replay_of(rows)), session = ui.Session.new((80, 24))
+  var state = App.new(case_of(rows)), session = ui.Session.new((80, 24))
   session.send_keys(keys)
   render(edit session, edit state)
     .text()
@@ -83,6 +83,13 @@ test "a purchase scrolls to its new lot, and u and d scroll the rest" {
   expect screen_after(rows, "{end}uudd").contains("lot30 1")
 }
 
+test "g shows the gains by year, and goes back to the same entry" {
+  expect screen_after(acme, "g").contains("2022 All securities 3,246.67 1,746.67 2,496.67")
+  expect screen_after(acme, "ngg").contains("Sell 250 ACME for 5,000.00")
+  expect screen_after(acme + oversale, "g").contains("Incomplete")
+  expect not screen_after(acme, "g").contains("Incomplete")
+}
+
 test "no key steps past an oversale" {
   screen = screen_after(acme + oversale, each(end, "nnnnnn", " ".repeat(12), down.repeat(12)))
   expect screen.contains("stops at line 9 entry 8 of 10")
@@ -91,7 +98,7 @@ test "no key steps past an oversale" {
 }
 
 test "no keys or clicks show an entry that wasn't reached" (choices: List<u8>) {
-  var state = App.new("client.csv", replay_of(acme + oversale)), session = ui.Session.new((80, 24))
+  var state = App.new(case_of(acme + oversale)), session = ui.Session.new((80, 24))
   _ = render(edit session, edit state)
   for choice in choices.first_items(40) {
     events = session.active_events()
@@ -102,8 +109,9 @@ test "no keys or clicks show an entry that wasn't reached" (choices: List<u8>) {
 }
 
 test "a screen of any size can be drawn" (columns: u8, rows: u8, position: u8) {
-  var state = App.new("client.csv", replay_of(acme + oversale))
+  var state = App.new(case_of(acme + oversale))
   var session = ui.Session.new((Int(columns), Int(rows)))
   state.move_to(position % 8)
+  session.send_keys(each("", "g"))
   _ = render(edit session, edit state)
 }
