@@ -2,6 +2,7 @@
 import ./amounts { money_text, shares_text }
 import ./history { Entry, History }
 import ./holding { Refusal }
+import ./matching { Pick }
 
 // A few words, for a row of a list.
 pub fn summary(dealings: History, entry: Entry) -> Text {
@@ -22,6 +23,15 @@ pub fn description(dealings: History, entry: Entry) -> Text {
   }
 
   "{entry.date} {summary(dealings, entry)}{terms} (line {entry.line})"
+}
+
+pub fn naming(picks: [Pick]) -> Text {
+  if picks.is_empty() { return "No lots are named, so named-lot takes the oldest." }
+  names = picks.map(pick => {
+    if pick.shares is some(shares) { "{pick.name}={shares_text(shares)}" } else { copy pick.name }
+  })
+
+  "Lots named: {names.join("; ")}"
 }
 
 pub fn reason(entry: Entry, refusal: Refusal) -> Text {

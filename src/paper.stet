@@ -1,0 +1,220 @@
+// The working paper: plain text that traces every gain to its purchases.
+import unicode { Align }
+import ./amounts { Money, money_text, shares_text }
+import ./book { Lot }
+import ./case_file { CaseFile }
+import ./history { Entry }
+import ./matching { Method }
+import ./replay { Replay, Step }
+import ./wording
+
+const conventions = """
+  A purchase's fee is part of its cost, and a sale's fee comes off its proceeds.
+  Oldest-first sells the earliest shares that are still held.
+  Named-lot sells the lots that the history names, or the oldest if it names none.
+  Average-cost sells the same fraction of every lot that's held.
+  Cost is rounded to the nearest cent at each sale, and the rest stays with the lot.
+  Shares are counted to six places, as they stood on the day of each entry.
+  No wash-sale, same-day or holding-period rule is applied.
+  This paper doesn't say which method is lawful. That's for its preparer to decide.
+
+  """
+
+type Table { rows: List<List<Text>>, text_columns: Size }
+
+// The first few columns hold words, and the rest hold figures.
+fn Table.new(words: [Text], figures: [Text]) -> Table {
+  Table { rows: [words + figures], text_columns: words.size }
+}
+
+fn Table.text(self) -> Text {
+  alignments =
+    List.filled_by(@rows[0].size, at => if at < @text_columns { Align.left } else { Align.right })
+  unicode.format_table(@rows, alignments).lines().map(line => "    {line}\n").join("") + "\n"
+}
+
+// The gains always compare all three methods. If one is chosen, only that one is traced. The paper
+// is passed to `add` in pieces, since average-cost has a row for every lot at every sale.
+pub fn write<E>(case: CaseFile, chosen: Method?, add: fn(Str) fails E) {
+  methods: List<Method> = if chosen is some(method) { [method] } else { copy Method.all[..] }
+  securities: List<Size> = List
+    .filled_by(case.run.holdings.size, at => Size(at))
+    .sorted_by(at => case.run.history.securities[at][..])
+
+  add(front_page(case, chosen))
+  add(heading("Gains by tax year") + gains_table(case).text())
+  add(heading("Cost reconciliation") + reconciliation(case.run, securities, methods).text())
+  for security in securities { write_trace(case.run, security, methods, add) }
+  add(heading("Conventions") + conventions)
+}
+
+fn heading(title: Str) -> Text { "\n{title}\n{"=".repeat(unicode.display_width(title))}\n\n" }
+
+fn front_page(case: CaseFile, chosen: Method?) -> Text {
+  run = case.run
+  choice = if chosen is some(method) {
+    "{method.title}, chosen by the preparer"
+  } else {
+    "not chosen, so all three are traced"
+  }
+
+  var page = """
+    WORKING PAPER: WHICH SHARES WERE SOLD
+
+    History:   {case.name}
+    SHA-256:   {case.checksum}
+    Replayed:  {run.replayed().size} of {run.history.entries.size.with_noun("entry", "entries")}
+    Tax year:  starts on {case.year_start} (month and day)
+    Method:    {choice}
+
+    """
+
+  if run.history.was_reordered {
+    page.add(
+      "\nThe file isn't in date order. Entries of the same day were kept in the file's order.\n"
+    )
+  }
+
+  if run.stop is some(refusal) {
+    entry = run.history.entries[run.last_position()]
+    page.add("\nINCOMPLETE. The replay stopped at {wording.description(run.history, entry)}.\n")
+    page.add("{wording.reason(entry, refusal)}\n")
+    page.add("No figure below counts that entry or any later one, for any security.\n")
+  }
+
+  page
+}
+
+fn gains_table(case: CaseFile) -> Table {
+  var sheet = Table(["Tax year", "Security"], Method.all.map(method => Text(method.title)))
+  for total in case.totals {
+    gains = Method.all.map(method => money_text(total.gains.under(method)))
+    sheet.rows.push([total.period, total.subject(case.run)] + gains)
+  }
+
+  sheet
+}
+
+fn reconciliation(run: Replay, securities: [Size], methods: [Method]) -> Table {
+  var sheet = Table(["Method", "Security"], ["Cost of sales", "+ Cost held", "= Cost paid"])
+  for method in methods {
+    var assigned: Money = 0, held: Money = 0, paid: Money = 0
+    for security in securities {
+      book = run.holdings[security].books.under(method)
+      name = run.history.securities[security]
+      sheet.rows.push([method.title, name] + figures([book.assigned, book.cost_held(), book.paid]))
+      assigned += book.assigned
+      held += book.cost_held()
+      paid += book.paid
+    }
+
+    sheet.rows.push([method.title, "All securities"] + figures([assigned, held, paid]))
+  }
+
+  sheet
+}
+
+fn figures(sums: [Money]) -> List<Text> { sums.map(money_text) }
+
+const lot_columns: List<Text> = ["Method", "Lot", "Bought", "Line"]
+
+fn lot_cells(run: Replay, method: Method, purchase: Size) -> List<Text> {
+  entry = run.history.entries[purchase]
+  [method.title, entry.lot_name, "{entry.date}", "{entry.line}"]
+}
+
+// What one purchase cost, and how much of that the trace has shown going to sales.
+type Outlay { paid: Money, assigned: [Money; 3] = [0; 3] }
+
+fn write_trace<E>(run: Replay, security: Size, methods: [Method], add: fn(Str) fails E) {
+  add(heading("Trace of {run.history.securities[security]}"))
+  var outlays = Map<Size, Outlay>()
+  run.each_step(security, step => {
+    entry = run.history.entries[step.position]
+    add(entry_lines(run, entry))
+    match entry.action {
+      :buy(purchase) => outlays[step.position] = Outlay { paid: purchase.cost }
+      :split(_) => add(split_table(run, step, methods).text())
+      :sell(_) => add(sale_table(run, step, methods).text())
+    }
+
+    for method in methods {
+      for draw in step.draws.under(method) {
+        outlays[draw.lot.purchase].assigned[Int(method)] += draw.lot.cost
+      }
+    }
+  })
+
+  if outlays.is_empty() { return add("No purchase was replayed.\n") }
+  add("Where the cost of each purchase went\n\n")
+  add(outlay_table(run, security, outlays, methods).text())
+}
+
+fn entry_lines(run: Replay, entry: Entry) -> Text {
+  var lines = "{wording.description(run.history, entry)}\n"
+  if not entry.note.is_empty() { lines.add("    Note: {entry.note}\n") }
+  match entry.action {
+    :buy(_) => lines.add("    Opens lot {entry.lot_name}\n")
+    :split(_) => {}
+    :sell(sale) => lines.add("    {wording.naming(sale.picks)}\n")
+  }
+
+  lines + "\n"
+}
+
+fn split_table(run: Replay, step: Step, methods: [Method]) -> Table {
+  var sheet = Table(lot_columns, ["Shares before", "Shares after", "Cost, unchanged"])
+  for method in methods {
+    before = step.before.books.under(method).lots
+    for at, lot in step.after.books.under(method).lots {
+      counts = [shares_text(before[at].shares), shares_text(lot.shares), money_text(lot.cost)]
+      sheet.rows.push(lot_cells(run, method, lot.purchase) + counts)
+    }
+  }
+
+  sheet
+}
+
+fn sale_table(run: Replay, step: Step, methods: [Method]) -> Table {
+  var sheet = Table(lot_columns, ["Shares", "Proceeds", "Cost", "Gain"])
+  for at, method in methods {
+    if at > 0 { sheet.rows.push([]) }
+    draws = step.draws.under(method)
+    for draw in draws {
+      sums = figures([draw.proceeds, draw.lot.cost, draw.gain()])
+      sheet.rows.push(
+        lot_cells(run, method, draw.lot.purchase) + [shares_text(draw.lot.shares)] + sums
+      )
+    }
+
+    shares = shares_text(draws.sum(draw => draw.lot.shares))
+    sums = figures([
+      draws.sum(draw => draw.proceeds),
+      draws.sum(draw => draw.lot.cost),
+      run.gains[step.position].under(method),
+    ])
+    sheet.rows.push([method.title, "Total", "", "", shares] + sums)
+  }
+
+  sheet
+}
+
+fn outlay_table(
+  run: Replay,
+  security: Size,
+  outlays: Map<Size, Outlay>,
+  methods: [Method],
+) -> Table {
+  var sheet = Table(lot_columns, ["Shares held", "Cost of sales", "+ Cost held", "= Cost paid"])
+  for at, method in methods {
+    if at > 0 { sheet.rows.push([]) }
+    for purchase, outlay in outlays {
+      left = run.holdings[security].books.under(method).lot(purchase)
+        else Lot { purchase, shares: 0, cost: 0 }
+      sums = figures([outlay.assigned[Int(method)], left.cost, outlay.paid])
+      sheet.rows.push(lot_cells(run, method, purchase) + [shares_text(left.shares)] + sums)
+    }
+  }
+
+  sheet
+}

@@ -1,0 +1,92 @@
+import ./model { Dealing, model_of }
+import ./samples { acme, case_of, oversale }
+
+// Returns the paper with each run of spaces as one.
+fn paper_for(rows: Str, chosen: Method? = none) -> Text {
+  var text = ""
+  write(case_of(rows), chosen, piece => text.add(piece))
+  text.lines().map(line => line.words().list().join(" ")).join("\n")
+}
+
+test "a sale's gain is traced to its purchases under each method" {
+  expect paper_for(acme).contains("""
+    2022-02-01 Sell 250 ACME for 5,000.00 (line 6)
+    Lots named: second=200; first=50
+
+    Method Lot Bought Line Shares Proceeds Cost Gain
+    Oldest-first first 2019-03-04 2 200 4,000.00 1,000.00 3,000.00
+    Oldest-first second 2020-06-01 3 50 1,000.00 750.00 250.00
+    Oldest-first Total 250 5,000.00 1,750.00 3,250.00
+
+    Named-lot first 2019-03-04 2 50 1,000.00 250.00 750.00
+    Named-lot second 2020-06-01 3 200 4,000.00 3,000.00 1,000.00
+    Named-lot Total 250 5,000.00 3,250.00 1,750.00
+
+    Average-cost first 2019-03-04 2 125 2,500.00 625.00 1,875.00
+    Average-cost second 2020-06-01 3 125 2,500.00 1,875.00 625.00
+    Average-cost Total 250 5,000.00 2,500.00 2,500.00
+    """)
+}
+
+test "the paper shows splits, unnamed sales and the reconciliation" {
+  text = paper_for(acme)
+  expect text.contains("Oldest-first second 2020-06-01 3 100 200 3,000.00")
+  expect text.contains("(line 8)\nNo lots are named, so named-lot takes the oldest.")
+  expect text.contains("Named-lot All securities 3,533.33 566.67 4,100.00")
+  expect text.contains("Replayed: 7 of 7 entries") and not text.contains("INCOMPLETE")
+}
+
+test "a chosen method is the only one traced, and the gains still compare all three" {
+  text = paper_for(acme, :named_lot)
+  expect text.contains("Method: Named-lot, chosen by the preparer")
+  expect text.contains("2023 ACME 750.00 1,250.00 1,000.00")
+  expect text.contains("Named-lot Total") and not text.contains("Oldest-first Total")
+  expect paper_for(acme).contains("Method: not chosen")
+}
+
+test "a paper for a replay that stopped says so first, and has the figures from before the stop" {
+  (front, figures_after) = paper_for(acme + oversale).cut_text("Gains by tax year")
+  expect front.contains("INCOMPLETE. The replay stopped at 2024-01-10 Sell 101 ACME")
+  expect figures_after == paper_for(acme).cut_text("Gains by tax year").1
+}
+
+test "the paper says if the file wasn't in date order" {
+  expect paper_for(acme + "2001-01-01,buy,A,1,1,,,").contains("isn't in date order")
+  expect not paper_for(acme).contains("isn't in date order")
+}
+
+fn printed_sums(line: Str) -> List<Money> {
+  line.words()
+    .list()
+    .last_items(3)
+    .map(word => Money.read(word.replace(",", "")) else panic("no sum"))
+}
+
+// This reads the printed figures, as someone checking the paper with a calculator would.
+test "every table of a sale or a purchase adds up as printed" (dealings: List<Dealing>) {
+  expected = model_of(dealings.first_items(20))
+  method = each(Method.all)
+  (_, some(traces)) = paper_for(expected.rows, method).cut_text("Trace of A") else panic("no trace")
+  var table_heading = "", running: List<Money> = [0, 0, 0], gain: Money = 0
+  for line in traces.lines() {
+    if line.starts_with("Method ") { table_heading = line }
+    if not line.starts_with("{method.title} lot") and not line.starts_with("{method.title} Total") {
+      continue
+    }
+
+    if table_heading.ends_with("Cost paid") {
+      sums = printed_sums(line)
+      expect sums[0] + sums[1] == sums[2]
+    } else if line.contains("Total") {
+      expect printed_sums(line) == running
+      gain += running[2]
+      running = [0, 0, 0]
+    } else if table_heading.ends_with("Gain") {
+      sums = printed_sums(line)
+      expect sums[0] - sums[1] == sums[2]
+      for at, sum in sums { running[at] += sum }
+    }
+  }
+
+  expect gain.units == expected.gains.sum(gains => gains[Int(method)])
+}
