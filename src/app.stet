@@ -1,15 +1,43 @@
 // The state of the interface, and what the user can do to it.
 import ./case_file { CaseFile }
 import ./history { Entry }
+import ./matching { Method }
 import ./replay { Step }
 
 pub type Screen = replay | gains
 
+pub type Dialog =
+  | choose_method
+  | confirm_replace(file_name: Text, chosen: Method?)
+  | failed(title: Text, messages: List<Text>)
+
+// Work on the disk, which the view leaves for its caller.
+pub type Request = reload | write(chosen: Method?, may_replace: Bool)
+
 // The screen copies its state at every key, so the large parts are shared.
-pub data App { case: Frozen<CaseFile>, step: Frozen<Step>, screen: Screen = :replay }
+pub data App {
+  case: Frozen<CaseFile>,
+  step: Frozen<Step>,
+  screen: Screen = :replay,
+  dialog: Dialog? = none,
+  request: Request? = none,
+  notice: Text = "",
+}
 
 pub fn App.new(take case: CaseFile) -> App {
   App { step: Frozen.of(case.run.step(0)), case: Frozen.of(case) }
+}
+
+// Takes a newer reading of the history, and stays as near the same place as it can.
+pub fn App.reopen(edit self, take case: CaseFile) {
+  @step = Frozen.of(case.run.step(min(@step.position, case.run.last_position())))
+  @notice = "Reloaded {case.name}"
+  @case = Frozen.of(case)
+}
+
+pub fn App.ask(edit self, request: Request) {
+  @dialog = none
+  @request = request
 }
 
 pub fn App.entry(self) -> read Entry { @case.run.history.entries[@step.position] }

@@ -1,8 +1,13 @@
 // The only module that touches the disk.
 import io
 import printf
+import ./app { App, Request }
 import ./case_file { CaseFile }
+import ./matching { Method }
+import ./paper
 import ./years { YearStart }
+
+pub data Paths { history: Path, paper: Path }
 
 // Each message is one line, in the user's terms.
 pub data NotLoaded { messages: List<Text> } where messages.size > 0
@@ -15,3 +20,49 @@ pub fn load(path: Path, year_start: YearStart) -> CaseFile {
 }
 
 fn name_of(path: Path) -> Text { printf.replace_control_chars(path.display()) }
+
+pub type PaperOutcome = written | would_replace | is_the_history
+
+pub fn write_paper(
+  paths: Paths,
+  case: CaseFile,
+  chosen: Method?,
+  may_replace: Bool,
+) -> PaperOutcome {
+  // The paper is never written over the history, or over another file without the user's consent.
+  claim before io.save_with(target, _, _) { io.is_same_file(target, paths.history) returned false }
+  claim before io.save_with(target, _, _) { may_replace or io.exists(target) returned false }
+  claim never uses files except [io.is_same_file, io.exists, io.save_with]
+
+  if io.is_same_file(paths.paper, paths.history) { return :is_the_history }
+  if not may_replace and io.exists(paths.paper) { return :would_replace }
+  io.save_with(paths.paper, add => paper.write(case, chosen, piece => add(piece)))
+  :written
+}
+
+// Does what the user asked for, and leaves the outcome on the screen.
+pub fn serve(edit state: App, request: Request, paths: Paths) {
+  match request {
+    :reload => {
+      case = load(paths.history, state.case.year_start) catch e {
+        state.dialog = :failed("Not reloaded, so the screen is as it was", e.messages)
+        return
+      }
+
+      state.reopen(case)
+    }
+    :write(chosen, may_replace) => {
+      outcome = write_paper(paths, state.case, chosen, may_replace) catch e {
+        state.dialog = :failed("Not written", ["{e.unquoted()}"])
+        return
+      }
+
+      name = name_of(paths.paper)
+      match outcome {
+        :written => state.notice = "Wrote {name}"
+        :would_replace => state.dialog = :confirm_replace(name, chosen)
+        :is_the_history => state.dialog = :failed("Not written", ["{name} is the history itself."])
+      }
+    }
+  }
+}

@@ -8,7 +8,7 @@ import system
 import terminal
 import extra/term_ui as ui
 import ./app { App }
-import ./files
+import ./files { Paths }
 import ./view
 import ./years { YearStart }
 
@@ -16,19 +16,23 @@ import ./years { YearStart }
 // uses up under oldest-first, named-lot and average-cost.
 data Options {
   history: cli.File,
+  paper: cli.File?,         // where w writes the working paper, if not to working-paper.txt
   year_starts: YearStart?,  // the tax year's first day, if it isn't 01-01
 }
 
-Options is cli.Cli { history as "HISTORY", year_starts as "--year-starts MM-DD" }
+Options is cli.Cli {
+  history as "HISTORY", paper as "--paper FILE", year_starts as "--year-starts MM-DD"
+}
 
 // How long the program has to finish after a signal such as SIGTERM.
 const time_to_stop = 5s
 
 // Takes over the terminal, runs the view until it ends, and then puts the terminal back.
-fn run_on_screen(edit app: App) -> ui.Ending {
+fn run_on_screen(edit app: App, paths: Paths) -> ui.Ending {
   (ending, received) = terminal.full_screen(time_to_stop, screen => with ScreenIo = screen.io() {
     ui.run(edit app, (edit draft, edit provider) => with ui.View = edit provider {
       view.show(edit draft)
+      if draft.request.take() is some(request) { files.serve(edit draft, request, paths) }
     })
   })
 
@@ -39,13 +43,18 @@ fn run_on_screen(edit app: App) -> ui.Ending {
 
 fn main() -> u8 {
   options = cli.read<Options>("which-shares") catch e { return cli.report(e) }
-  case = files.load(options.history.path(), options.year_starts else YearStart {}) catch e {
+  paths = Paths {
+    history: options.history.path(),
+    paper: if options.paper is some(file) { file.path() } else { "working-paper.txt" },
+  }
+
+  case = files.load(paths.history, options.year_starts else YearStart {}) catch e {
     for message in e.messages { Log.line("which-shares: {system.unquoted_line(message)}") }
     return 1
   }
 
   var app = App.new(case)
-  ending = run_on_screen(edit app) catch e {
+  ending = run_on_screen(edit app, paths) catch e {
     return io.report(1, "which-shares: can't use the terminal: {e}")
   }
 

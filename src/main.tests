@@ -1,9 +1,10 @@
 // These tests run the real main on a fake terminal. Time is simulated, so waiting takes no time.
 import sockets { FakeSignals }
 import system { FakeDisk, FakeEnv, FakeLog, FakeStdin, FakeStdout }
+import tasks
 import unix { FakeTerminal }
 import extra/tui
-import ./samples { acme, heading }
+import ./samples { acme, heading, oversale }
 
 fn disk_with_history() -> FakeDisk {
   var disk = FakeDisk.new()
@@ -76,4 +77,75 @@ test "--year-starts moves a sale to another tax year" {
   Stdin.after(1s, "g")
   Stdin.after(2s, "q")
   expect main() == 0 and last_screen().contains("2021/22   ACME")
+}
+
+// Types the keys, and then Ctrl-C, which leaves any dialog on the screen.
+fn run_with_keys(keys: Str) {
+  run_as_written()
+  Stdin.after(1s, keys)
+  Stdin.after(2s, "\x03")
+  expect main() == 130
+}
+
+test "w writes the paper for the method that's chosen" {
+  (key, title) =
+    each(("1", "Oldest-first"), ("2", "Named-lot"), ("3", "Average-cost"), ("a", "not chosen"))
+  run_with_keys("w{key}")
+  expect Fs.files["working-paper.txt"].contains("Method:    {title}")
+  expect last_screen().contains("Wrote working-paper.txt")
+}
+
+test "nothing is written until a choice is made" {
+  run_with_keys("w\r ")
+  expect Fs.files.keys() == ["client.csv"]
+}
+
+test "an earlier paper is replaced only after y" {
+  Fs.files["working-paper.txt"] = copy "earlier".bytes
+  run_with_keys("w2")
+  expect Fs.files["working-paper.txt"] == "earlier" and last_screen().contains("is already there")
+  run_with_keys("w2y")
+  expect Fs.files["working-paper.txt"].contains("Named-lot, chosen")
+}
+
+test "the paper is never written over the history" {
+  Env.arguments = ["client.csv", "--paper", each("client.csv", "./client.csv")]
+  run_with_keys("way")
+  expect Fs.files["client.csv"] == heading + acme and last_screen().contains("the history itself")
+}
+
+test "a full disk is reported, and leaves the earlier paper" {
+  Fs.files["working-paper.txt"] = copy "earlier".bytes
+  Fs.free_bytes = 0
+  run_with_keys("way")
+  expect Fs.files["working-paper.txt"] == "earlier" and last_screen().contains("Not written")
+}
+
+// Opens a history that stops, goes to the stop, and reloads once the file has been changed.
+fn reload_after_edit(rows: Str) {
+  Fs.files["client.csv"] = concat([heading, acme, oversale])
+  Stdin.after(500ms, "nnnn")
+  _ = tasks.all(
+    () => run_with_keys("r"),
+    () => {
+      _ = tasks.sleep(750ms)
+      Fs.files["client.csv"] = concat([heading, rows])
+    },
+  )
+}
+
+test "r reloads a history that has been mended" {
+  reload_after_edit(acme + oversale + "2023-12-01,buy,ACME,1,10,,,")
+  expect last_screen().contains("entry 8 of 11") and not last_screen().contains("stops")
+}
+
+test "r reloads a history that has become shorter" {
+  reload_after_edit("2023-12-01,buy,ACME,1,10,,,")
+  expect last_screen().contains("entry 1 of 1")
+}
+
+test "a reload that fails keeps what was on the screen" {
+  reload_after_edit("soon,buy,A,1,1,,,")
+  expect last_screen().contains(`line 2: date is "soon"`)
+    and last_screen().contains("entry 8 of 10")
 }

@@ -30,7 +30,11 @@ fn Table.new(words: [Text], figures: [Text]) -> Table {
 fn Table.text(self) -> Text {
   alignments =
     List.filled_by(@rows[0].size, at => if at < @text_columns { Align.left } else { Align.right })
-  unicode.format_table(@rows, alignments).lines().map(line => "    {line}\n").join("") + "\n"
+  lines = unicode.format_table(@rows, alignments).lines().map(line => {
+    if line.is_empty() { "\n" } else { "    {line}\n" }
+  })
+
+  lines.join("") + "\n"
 }
 
 // The gains always compare all three methods. If one is chosen, only that one is traced. The paper

@@ -4,11 +4,14 @@ import extra/tui
 import ./amounts { money_text }
 import ./app { App }
 import ./comparison
+import ./dialogs
 import ./gains_view
 import ./matching { Method }
 import ./replay { Replay }
 import ./styles
 import ./wording
+
+const notice_time = 4s
 
 // This runs again after every key, so it changes the state only inside a handler.
 pub fn show(edit state: App) {
@@ -18,8 +21,20 @@ pub fn show(edit state: App) {
     :gains => gains_screen(edit state)
   }
 
+  if ui.is_pressed(:char('w'), help: "write paper") { state.dialog = :choose_method }
+  if ui.is_pressed(:char('r')) { state.ask(:reload) }
   if ui.is_pressed(:char('q'), help: "quit") { ui.quit() }
-  ui.key_help()
+  status_line(edit state)
+  if state.dialog is some(dialog) { dialogs.show(edit state, dialog) }
+}
+
+fn status_line(edit state: App) {
+  if state.dialog is not none { return ui.label("") }
+  if state.notice.is_empty() { return ui.key_help() }
+  ui.label(state.notice, style: styles.strong)
+
+  // The timer is named after the notice, so that a new notice gets its full time.
+  if ui.after(state.notice, notice_time) { state.notice.clear() }
 }
 
 fn replay_screen(edit state: App) {

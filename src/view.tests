@@ -112,6 +112,6 @@ test "a screen of any size can be drawn" (columns: u8, rows: u8, position: u8) {
   var state = App.new(case_of(acme + oversale))
   var session = ui.Session.new((Int(columns), Int(rows)))
   state.move_to(position % 8)
-  session.send_keys(each("", "g"))
+  session.send_keys(each("", "g", "w"))
   _ = render(edit session, edit state)
 }

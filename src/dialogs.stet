@@ -1,0 +1,44 @@
+// The questions and messages that appear over the screen.
+import extra/term_ui as ui
+import ./app { App, Dialog }
+import ./matching { Method }
+import ./styles
+
+const width: ui.Length = :fixed(74)
+
+pub fn show(edit state: App, dialog: Dialog) {
+  match dialog {
+    :choose_method => framed(edit state, "Write the working paper", (edit current) => {
+      choose_method(edit current)
+    })
+    :confirm_replace(name, chosen) => framed(edit state, "Replace the file?", (edit current) => {
+      ui.text("{name} is already there.")
+      if ui.is_pressed(:char('y'), help: "replace it") { current.ask(:write(chosen, true)) }
+    })
+    :failed(title, messages) => framed(edit state, title, (edit _) => {
+      for message in messages { ui.text(message, style: styles.alarm) }
+    })
+  }
+}
+
+fn framed(edit state: App, title: Str, content: fn(edit App)) {
+  ui.dialog(title, title, width: width, () => {
+    content(edit state)
+    if ui.is_pressed(:escape, help: "close") { state.dialog = none }
+    ui.label("")
+    ui.key_help()
+  })
+}
+
+// No answer is the default, since the choice of a method is the accountant's.
+fn choose_method(edit state: App) {
+  ui.text("Which method should it trace? It compares the gains of all three either way.")
+  ui.label("")
+  for at, key in "123".char_list() {
+    ui.label("  {key}  {Method.all[at].title}")
+    if ui.is_pressed(:char(key)) { state.ask(:write(Method.all[at], false)) }
+  }
+
+  ui.label("  a  All three, with none chosen")
+  if ui.is_pressed(:char('a')) { state.ask(:write(none, false)) }
+}
