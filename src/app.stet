@@ -8,6 +8,7 @@ pub type Screen = replay | gains
 
 pub type Dialog =
   | choose_method
+  | find_figure
   | confirm_replace(file_name: Text, chosen: Method?)
   | failed(title: Text, messages: List<Text>)
 
@@ -22,6 +23,7 @@ pub data App {
   dialog: Dialog? = none,
   request: Request? = none,
   notice: Text = "",
+  typed_figure: Text = "",
 }
 
 pub fn App.new(take case: CaseFile) -> App {

@@ -2,14 +2,18 @@
 import extra/term_ui as ui
 import ./app { App, Dialog }
 import ./matching { Method }
+import ./reported
 import ./styles
 
-const width: ui.Length = :fixed(74)
+const width: ui.Length = :percent(96)
 
 pub fn show(edit state: App, dialog: Dialog) {
   match dialog {
     :choose_method => framed(edit state, "Write the working paper", (edit current) => {
       choose_method(edit current)
+    })
+    :find_figure => framed(edit state, "Where did a reported gain come from?", (edit current) => {
+      find_figure(edit current)
     })
     :confirm_replace(name, chosen) => framed(edit state, "Replace the file?", (edit current) => {
       ui.text("{name} is already there.")
@@ -41,4 +45,19 @@ fn choose_method(edit state: App) {
 
   ui.label("  a  All three, with none chosen")
   if ui.is_pressed(:char('a')) { state.ask(:write(none, false)) }
+}
+
+fn find_figure(edit state: App) {
+  if ui.text_input("figure", edit state.typed_figure, placeholder: "The gain that was reported") {
+    state.dialog = none
+  }
+
+  ui.label("")
+  figure = reported.read(state.typed_figure) else return ui.text(
+    "Type a figure such as 2,360.70, or -615.44 for a loss.",
+    style: styles.muted,
+  )
+  for line in reported.findings(state.case, figure).lines() { ui.label(line) }
+  ui.label("")
+  ui.text("A figure that's left here goes in the working paper.", style: styles.muted)
 }

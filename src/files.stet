@@ -5,6 +5,7 @@ import ./app { App, Request }
 import ./case_file { CaseFile }
 import ./matching { Method }
 import ./paper
+import ./reported
 import ./years { YearStart }
 
 pub data Paths { history: Path, paper: Path }
@@ -23,12 +24,7 @@ fn name_of(path: Path) -> Text { printf.replace_control_chars(path.display()) }
 
 pub type PaperOutcome = written | would_replace | is_the_history
 
-pub fn write_paper(
-  paths: Paths,
-  case: CaseFile,
-  chosen: Method?,
-  may_replace: Bool,
-) -> PaperOutcome {
+pub fn write_paper(paths: Paths, state: App, chosen: Method?, may_replace: Bool) -> PaperOutcome {
   // The paper is never written over the history, or over another file without the user's consent.
   claim before io.save_with(target, _, _) { io.is_same_file(target, paths.history) returned false }
   claim before io.save_with(target, _, _) { may_replace or io.exists(target) returned false }
@@ -36,7 +32,8 @@ pub fn write_paper(
 
   if io.is_same_file(paths.paper, paths.history) { return :is_the_history }
   if not may_replace and io.exists(paths.paper) { return :would_replace }
-  io.save_with(paths.paper, add => paper.write(case, chosen, piece => add(piece)))
+  figure = reported.read(state.typed_figure)
+  io.save_with(paths.paper, add => paper.write(state.case, chosen, figure, piece => add(piece)))
   :written
 }
 
@@ -52,7 +49,7 @@ pub fn serve(edit state: App, request: Request, paths: Paths) {
       state.reopen(case)
     }
     :write(chosen, may_replace) => {
-      outcome = write_paper(paths, state.case, chosen, may_replace) catch e {
+      outcome = write_paper(paths, state, chosen, may_replace) catch e {
         state.dialog = :failed("Not written", ["{e.unquoted()}"])
         return
       }

@@ -95,6 +95,11 @@ test "w writes the paper for the method that's chosen" {
   expect last_screen().contains("Wrote working-paper.txt")
 }
 
+test "a figure that was looked for goes in the paper" {
+  run_with_keys("f1746.67\rwa")
+  expect Fs.files["working-paper.txt"].contains("1,746.67 matches to the cent.")
+}
+
 test "nothing is written until a choice is made" {
   run_with_keys("w\r ")
   expect Fs.files.keys() == ["client.csv"]

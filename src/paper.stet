@@ -6,6 +6,7 @@ import ./case_file { CaseFile }
 import ./history { Entry }
 import ./matching { Method }
 import ./replay { Replay, Step }
+import ./reported
 import ./wording
 
 const conventions = """
@@ -39,7 +40,7 @@ fn Table.text(self) -> Text {
 
 // The gains always compare all three methods. If one is chosen, only that one is traced. The paper
 // is passed to `add` in pieces, since average-cost has a row for every lot at every sale.
-pub fn write<E>(case: CaseFile, chosen: Method?, add: fn(Str) fails E) {
+pub fn write<E>(case: CaseFile, chosen: Method?, figure: Money?, add: fn(Str) fails E) {
   methods: List<Method> = if chosen is some(method) { [method] } else { copy Method.all[..] }
   securities: List<Size> = List
     .filled_by(case.run.holdings.size, at => Size(at))
@@ -47,6 +48,10 @@ pub fn write<E>(case: CaseFile, chosen: Method?, add: fn(Str) fails E) {
 
   add(front_page(case, chosen))
   add(heading("Gains by tax year") + gains_table(case).text())
+  if figure is some(gain) {
+    add(heading("The reported figure") + reported.findings(case, gain) + "\n")
+  }
+
   add(heading("Cost reconciliation") + reconciliation(case.run, securities, methods).text())
   for security in securities { write_trace(case.run, security, methods, add) }
   add(heading("Conventions") + conventions)

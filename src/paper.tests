@@ -4,7 +4,7 @@ import ./samples { acme, case_of, oversale }
 // Returns the paper with each run of spaces as one.
 fn paper_for(rows: Str, chosen: Method? = none) -> Text {
   var text = ""
-  write(case_of(rows), chosen, piece => text.add(piece))
+  write(case_of(rows), chosen, none, piece => text.add(piece))
   text.lines().map(line => line.words().list().join(" ")).join("\n")
 }
 

@@ -21,7 +21,8 @@ pub fn show(edit state: App) {
     :gains => gains_screen(edit state)
   }
 
-  if ui.is_pressed(:char('w'), help: "write paper") { state.dialog = :choose_method }
+  if ui.is_pressed(:char('f'), help: "find a figure") { state.dialog = :find_figure }
+  if ui.is_pressed(:char('w'), help: "paper") { state.dialog = :choose_method }
   if ui.is_pressed(:char('r')) { state.ask(:reload) }
   if ui.is_pressed(:char('q'), help: "quit") { ui.quit() }
   status_line(edit state)

@@ -90,6 +90,11 @@ test "g shows the gains by year, and goes back to the same entry" {
   expect not screen_after(acme, "g").contains("Incomplete")
 }
 
+test "f looks for a figure as it's typed" {
+  expect screen_after(acme, "f").contains("Type a figure")
+  expect screen_after(acme, "f1746.67").contains("2022, All securities Named-lot 1,746.67 exact")
+}
+
 test "no key steps past an oversale" {
   screen = screen_after(acme + oversale, each(end, "nnnnnn", " ".repeat(12), down.repeat(12)))
   expect screen.contains("stops at line 9 entry 8 of 10")
@@ -112,6 +117,6 @@ test "a screen of any size can be drawn" (columns: u8, rows: u8, position: u8) {
   var state = App.new(case_of(acme + oversale))
   var session = ui.Session.new((Int(columns), Int(rows)))
   state.move_to(position % 8)
-  session.send_keys(each("", "g", "w"))
+  session.send_keys(each("", "g", "w", "f12"))
   _ = render(edit session, edit state)
 }

@@ -1,0 +1,95 @@
+// Looks for where a reported gain could have come from.
+import decimal
+import unicode { Align }
+import ./amounts { Money, money_text }
+import ./case_file { CaseFile }
+import ./holding { ByMethod }
+import ./matching { Method }
+import ./wording
+
+const max_shown = 5
+
+// A loss is written as -12.50 or (12.50).
+pub fn read(typed: Str) -> Money? {
+  text = typed.trim()
+  if text.strip_prefix("-") is some(loss) { return -(try amounts.read_money(loss)) }
+  if text.strip_prefix("(") is some(loss) {
+    return -(try amounts.read_money(try loss.strip_suffix(")")))
+  }
+
+  amounts.read_money(text)
+}
+
+// A gain that some methods give for a total or for one sale.
+data Candidate { source: Source, methods: List<Method>, gain: Money }
+
+// A position in the case's totals, or in its entries.
+type Source = total(Size) | sale(Size)
+
+fn candidates_for(source: Source, gains: ByMethod<Money>) -> List<Candidate> {
+  Method.all
+    .group_by(method => gains.under(method).units)
+    .map((cents, methods) => { Candidate { source, methods, gain: Money.units(cents) } })
+}
+
+fn Candidate.excess(self, figure: Money) -> i128 { i128(@gain.units) - figure.units }
+
+// Of two that are equally near, a total comes before a single sale.
+fn nearest(case: CaseFile, figure: Money) -> List<Candidate> {
+  var all = List<Candidate>()
+  for at, total in case.totals { all.append(candidates_for(:total(at), total.gains)) }
+  for position, entry in case.run.replayed() {
+    if entry.action is :sell(_) {
+      all.append(candidates_for(:sale(position), case.run.gains[position]))
+    }
+  }
+
+  all.sort_by(candidate => max(candidate.excess(figure), -candidate.excess(figure)))
+  all.truncate(max_shown)
+  all
+}
+
+// A sentence, and then a table of the nearest gains.
+pub fn findings(case: CaseFile, figure: Money) -> Text {
+  found = nearest(case, figure)
+  verdict = if found.any(candidate => candidate.gain == figure) {
+    "{money_text(figure)} matches to the cent."
+  } else {
+    "No total or sale comes to {money_text(figure)}. These are the nearest."
+  }
+
+  var rows: List<List<Text>> = [["Sales", "Method", "Gain", "Off by"]]
+  for candidate in found {
+    excess = candidate.excess(figure)
+    off_by = if excess == 0 { "exact" } else { decimal.text(excess, 2).with_commas() }
+    rows.push([
+      source_text(case, candidate.source),
+      methods_text(candidate.methods),
+      money_text(candidate.gain),
+      off_by,
+    ])
+  }
+
+  caveat = if case.run.stop is none {
+    ""
+  } else {
+    "\nOnly the sales from before the stop were searched."
+  }
+
+  "{verdict}{caveat}\n\n{unicode.format_table(rows, [Align.left, :left, :right, :right])}"
+}
+
+fn source_text(case: CaseFile, source: Source) -> Text {
+  match source {
+    :total(at) => "{case.totals[at].period}, {case.totals[at].subject(case.run)}"
+    :sale(position) => {
+      entry = case.run.history.entries[position]
+      "{entry.date} {wording.summary(case.run.history, entry)}"
+    }
+  }
+}
+
+fn methods_text(methods: [Method]) -> Text {
+  if methods.size == Method.all.size { return "Any" }
+  methods.map(method => method.title).join(", ")
+}

@@ -1,0 +1,35 @@
+import ./samples { acme, case_of, oversale }
+
+fn found_for(figure: Money) -> List<Text> {
+  findings(case_of(acme), figure).lines().map(line => line.words().list().join(" "))
+}
+
+test "a figure is read as a gain or a loss" {
+  expect read(" 1,746.67 ") == some(1746.67)
+  expect read(each("-3.33", "(3.33)")) == some(-3.33)
+  expect read(each("", "-", "(3", "--3", "3.333")) is none
+}
+
+test "a figure is traced to the year and the method that give it" {
+  lines = found_for(1746.67)
+  expect lines[0] == "1,746.67 matches to the cent."
+  expect lines[3] == "2022, All securities Named-lot 1,746.67 exact"
+  expect lines[4] == "2022, ACME Named-lot 1,750.00 3.33"
+  expect lines[5] == "2022-02-01 Sell 250 ACME Named-lot 1,750.00 3.33"
+}
+
+test "methods that agree are listed together" {
+  expect found_for(-3.33)[3] == "2022, BOLT Any -3.33 exact"
+}
+
+test "a figure that's a cent off isn't called a match" {
+  lines = found_for(1746.68)
+  expect lines[0] == "No total or sale comes to 1,746.68. These are the nearest."
+  expect lines[3] == "2022, All securities Named-lot 1,746.67 -0.01"
+}
+
+test "a search of a replay that stopped says so" {
+  expect findings(case_of(acme + oversale), 1).contains("before the stop")
+}
+
+test "any figure can be looked for" (figure: Money) { expect found_for(figure).size == 8 }
