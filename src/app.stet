@@ -7,6 +7,7 @@ import ./replay { Step }
 pub type Screen = replay | gains
 
 pub type Dialog =
+  | keys
   | choose_method
   | find_figure
   | confirm_replace(file_name: Text, chosen: Method?)

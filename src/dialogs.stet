@@ -7,8 +7,23 @@ import ./styles
 
 const width: ui.Length = :percent(96)
 
+const key_list = """
+  → ↓ Space    the next entry
+  ← ↑          the entry before
+  n p          the next sale, or the one before
+  Home End     the first entry, or the last that can be reached
+  PgUp PgDn    a page of entries
+  d u          scroll the lots down or up
+  g            the gains by tax year, and back
+  f            find where a reported gain came from
+  w            write the working paper
+  r            reload the history after editing it
+  q            quit
+  """
+
 pub fn show(edit state: App, dialog: Dialog) {
   match dialog {
+    :keys => framed(edit state, "Keys", (edit _) => for line in key_list.lines() { ui.label(line) })
     :choose_method => framed(edit state, "Write the working paper", (edit current) => {
       choose_method(edit current)
     })

@@ -21,9 +21,10 @@ pub fn show(edit state: App) {
     :gains => gains_screen(edit state)
   }
 
-  if ui.is_pressed(:char('f'), help: "find a figure") { state.dialog = :find_figure }
+  if ui.is_pressed(:char('f'), help: "find figure") { state.dialog = :find_figure }
   if ui.is_pressed(:char('w'), help: "paper") { state.dialog = :choose_method }
   if ui.is_pressed(:char('r')) { state.ask(:reload) }
+  if ui.is_pressed(:char('?'), help: "keys") { state.dialog = :keys }
   if ui.is_pressed(:char('q'), help: "quit") { ui.quit() }
   status_line(edit state)
   if state.dialog is some(dialog) { dialogs.show(edit state, dialog) }
@@ -56,6 +57,7 @@ fn title_line(state: App) {
   ui.row(gap: 2, () => {
     ui.label("Which Shares Were Sold", style: styles.strong)
     ui.label(state.case.name, style: styles.muted, width: :fill)
+    if state.case.run.history.was_reordered { ui.label("sorted by date", style: styles.muted) }
     if state.case.run.stop is not none {
       ui.label("stops at line {entries[state.case.run.last_position()].line}", style: styles.alarm)
     }
@@ -125,7 +127,7 @@ fn entry_heading(state: App) {
 
 fn stepping_keys(edit state: App) {
   if ui.is_pressed(:right, help: "step") or ui.is_pressed(:char(' ')) { state.move_by(1) }
-  if ui.is_pressed(:left, help: "back") { state.move_by(-1) }
+  if ui.is_pressed(:left) { state.move_by(-1) }
   if ui.is_pressed(:char('n'), help: "next sale") { state.next_sale() }
   if ui.is_pressed(:char('p')) { state.previous_sale() }
 }

@@ -95,6 +95,21 @@ test "f looks for a figure as it's typed" {
   expect screen_after(acme, "f1746.67").contains("2022, All securities Named-lot 1,746.67 exact")
 }
 
+test "? lists the keys, and Escape closes the list" {
+  expect screen_after(acme, "").ends_with("? keys q quit")
+  expect screen_after(acme, "?").contains("r reload the history")
+  expect not screen_after(acme, "?\x1b").contains("r reload the history")
+}
+
+test "the screen says if the file wasn't in date order" {
+  expect screen_after(acme + "2001-01-01,buy,A,1,1,,,", "").contains("sorted by date")
+}
+
+test "the refused entry stays in sight, however many follow it" {
+  screen = screen_after(acme + oversale + "2025-01-01,buy,A,1,1,,,\n".repeat(40), end)
+  expect screen.contains("Sell 101 ACME stopped")
+}
+
 test "no key steps past an oversale" {
   screen = screen_after(acme + oversale, each(end, "nnnnnn", " ".repeat(12), down.repeat(12)))
   expect screen.contains("stops at line 9 entry 8 of 10")
@@ -117,6 +132,6 @@ test "a screen of any size can be drawn" (columns: u8, rows: u8, position: u8) {
   var state = App.new(case_of(acme + oversale))
   var session = ui.Session.new((Int(columns), Int(rows)))
   state.move_to(position % 8)
-  session.send_keys(each("", "g", "w", "f12"))
+  session.send_keys(each("", "g", "w", "f12", "?"))
   _ = render(edit session, edit state)
 }
