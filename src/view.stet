@@ -1,7 +1,7 @@
 // What the screen shows, and what each key does.
 import extra/term_ui as ui
 import extra/tui
-import ./amounts { money_text }
+import ./amounts { Money, money_text }
 import ./app { App }
 import ./comparison
 import ./dialogs
@@ -12,6 +12,7 @@ import ./styles
 import ./wording
 
 const notice_time = 4s
+const min_gain_width = 12
 
 // This runs again after every key, so it changes the state only inside a handler.
 pub fn show(edit state: App) {
@@ -73,7 +74,8 @@ fn history_list(edit state: App) {
     ui.TableColumn { title: "Entry, and its gain under" },
   ]
   for method in Method.all {
-    columns.push(ui.TableColumn { title: method.title, width: :percent(17), align: :right })
+    width: ui.Length = :fixed(gain_width(run, method))
+    columns.push(ui.TableColumn { title: method.title, width, align: :right })
   }
 
   selected = ui.table_list(
@@ -85,6 +87,13 @@ fn history_list(edit state: App) {
     (position, column) => history_cell(run, position, column),
   )
   state.move_to(selected)
+}
+
+// A column is wide enough for its largest gain, so that no figure is cut short.
+fn gain_width(run: Replay, method: Method) -> Size {
+  var largest: Money = 0
+  for gain in run.gains { largest = max(largest, gain.under(method).abs()) }
+  max(min_gain_width, money_text(-largest).size)
 }
 
 fn history_cell(run: Replay, position: Size, column: Size) {

@@ -25,6 +25,11 @@ test "the history shows each sale's gain under the three methods" {
   expect screen_after(acme, "n").contains("2022-02-01 Sell 250 ACME 3,250.00 1,750.00 2,500.00")
 }
 
+test "a large loss isn't cut short" {
+  screen = screen_after("2020-01-01,buy,A,1,123456789,,,\n2020-01-02,sell,A,1,0,,,", "")
+  expect screen.contains("Sell 1 A -123,456,789.00 -123,456,789.00 -123,456,789.00")
+}
+
 test "keys step forward, back and from sale to sale" {
   expect screen_after(acme, left).contains("entry 1 of 7")
   expect screen_after(acme, "").contains("Buy 100 ACME for 1,000.00 after a fee of 10.00 (line 2)")
