@@ -1,11 +1,11 @@
-// Types into the built program, PROGRAM, on a terminal of its own, and checks what it draws.
-//
-// Keep this to starting, a key or two and quitting. Test whole screens with a ui.Session.
+// Types into the built program, PROGRAM, on a terminal of its own, and checks what it draws and
+// writes, for the example and for a very long history.
 import exec
 import io
 import net
 import settings
 import tasks
+import time
 import extra/tui
 
 const example: [u8] = embed "../examples/client.csv"
@@ -13,12 +13,13 @@ const example: [u8] = embed "../examples/client.csv"
 // Plays the program's output on `screen`, which is a terminal emulator, until that shows `text`.
 fn wait_for(terminal: net.Conn, edit screen: tui.Pane, text: Str) {
   while not screen.frame(0).text().contains(text) {
-    output = tasks.limit_waits(10s, () => terminal.next()) catch _ { none }
+    output = tasks.limit_waits(60s, () => terminal.next()) catch _ { none }
     _ = screen.push(output else panic("it didn't show {text}, but {screen.frame(0).text()}"))
   }
 }
 
-fn main() {
+// Opens the history, types each group of keys and waits for its text, and returns the paper.
+fn paper_after(history: [u8], steps: [(Str, Str)]) -> Text {
   program = settings.program("PROGRAM") else panic("PROGRAM isn't set")
   options = exec.Start {
     input: :terminal,
@@ -28,16 +29,61 @@ fn main() {
     input_permit: exec.any_input(),
   }
 
-  io.save("client.csv", example)
+  io.save("client.csv", history)
   :started(child) = exec.start("{program} client.csv", options) else panic("it didn't start")
   terminal = Exec.stream(child, :input) else panic("it has no terminal")
   var screen = tui.Pane.new(80, 24, 0)
-  wait_for(terminal, edit screen, "entry 1 of 14")
-  terminal.add("nn".bytes)
-  wait_for(terminal, edit screen, "Sell 450 ACME for 12,595.05")
+  wait_for(terminal, edit screen, "entry 1 of")
+  for (keys, text) in steps {
+    terminal.add(keys.bytes)
+    wait_for(terminal, edit screen, text)
+  }
+
   terminal.add("q".bytes)
 
   // Read to the end, since it can't end while the terminal's buffer is full.
   while tasks.limit_waits(10s, () => terminal.next()) is not none {}
   if not exec.wait_for_end(child) is :exited(0) { panic("it didn't end cleanly") }
+  io.read_text("working-paper.txt")
+}
+
+fn require_row(paper: Str, row: Str) {
+  if not paper.lines().any(line => line.words().list().join(" ") == row) {
+    panic("the paper has no row {row}")
+  }
+}
+
+// 20,000 entries in 100 securities. Each has 150 purchases for 100.01 and a split, and then 49
+// sales for 400.00 that leave nothing. So every method has to end with the same gain.
+fn long_history() -> Text {
+  var rows = "date,action,security,shares,amount,ratio\n"
+  for round in 0..200 {
+    date = time.Date.from_day_number(7000 + round * 60)
+    for security in 0..100 {
+      rows.add(match round {
+        0..=149 => "{date},buy,S{security},{if round % 2 == 0 { 4 } else { 10 }},100.01,\n"
+        150 => "{date},split,S{security},,,7 for 3\n"
+        else => "{date},sell,S{security},50,400.00,\n"
+      })
+    }
+  }
+
+  rows
+}
+
+fn main() {
+  short = paper_after(example, [
+    ("nn", "Sell 450 ACME for 12,595.05"),
+    ("f2360.70", "matches to the cent"),
+    ("\rwa", "Wrote working-paper.txt"),
+  ])
+  require_row(short, "2022, All securities Named-lot 2,360.70 exact")
+
+  long = paper_after(long_history(), [
+    ("\x1b[F", "entry 20000 of 20000"),
+    ("w3", "is already there"),
+    ("y", "Wrote working-paper.txt"),
+  ])
+  require_row(long, "All years All securities 459,850.00 459,850.00 459,850.00")
+  require_row(long, "Average-cost All securities 1,500,150.00 0.00 1,500,150.00")
 }
