@@ -85,7 +85,7 @@ fn read_rows(text: Str, edit history: History, edit problems: List<Problem>) {
 // An unknown column is refused, since ignoring one such as "commission" would change the gains.
 fn check_heading(names: [Text]) {
   for name in names {
-    if Column.from_name(name) is none {
+    if not name.is_empty() and Column.from_name(name) is none {
       known = Column.all.map(column => column.name).join(", ")
       fail BadRow { message: "there's a column \"{name}\", but the columns can only be {known}" }
     }
@@ -116,6 +116,13 @@ fn require_blank(row: csv.Reader, columns: [Column], kind: Str) {
 }
 
 fn read_entry(row: csv.Reader, security: Size) -> Entry {
+  // A spreadsheet often saves some empty columns, but one with something in it needs a name.
+  for at, name in row.names {
+    if name.is_empty() and not row.row[at].is_blank() {
+      fail BadRow { message: "\"{one_line(row.row[at])}\" is in a column with no heading" }
+    }
+  }
+
   date = Date.read(cell(row, :date)) else fail bad_cell(row, :date, "a date such as 2024-03-31")
   if cell(row, :security).is_empty() { fail bad_cell(row, :security, "a name or a ticker") }
   fee: Money = if cell(row, :fee).is_empty() { 0 } else { money_cell(row, :fee) }

@@ -25,6 +25,12 @@ test "a file from a spreadsheet is read, whatever its case, spaces and order of 
   expect history.entries[0].note == "two lines\u{fffd}"
 }
 
+test "a column with no heading is allowed only if it's empty" {
+  padded = "date,action,security,shares,amount,,\n2020-01-02,buy,A,1,1,,"
+  expect problems_in(padded) == ""
+  expect problems_in("{padded}9.95") == `2: "9.95" is in a column with no heading`
+}
+
 test "a ratio is new shares for old" {
   ratio = each("3:2", "3 for 2", "3-For-2")
   expect read("{heading}2020-01-02,split,A,,,,{ratio},").entries[0].action
