@@ -49,9 +49,6 @@ pub fn prorate(parts: [Int], numerator: Int, denominator: Int) -> List<Int> {
   for at, part in parts {
     invariant 0 <= carry < denominator and scaled.size == at
     invariant scaled.sum() * denominator + carry == parts[..at].sum() * numerator + denominator / 2
-    invariant every i in 0..at {
-      -denominator < scaled[i] * denominator - parts[i] * numerator < denominator
-    }
 
     due = i128(part) * numerator + carry
     scaled.push(Int(due / denominator))

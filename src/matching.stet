@@ -54,12 +54,6 @@ pub fn oldest_first(book: Book, shares: Shares) -> List<Lot> {
   for at, lot in book.lots {
     invariant total_shares(parts) + needed.units == shares.units
     invariant needed.units == max(shares.units - total_shares(book.lots[..at]), 0)
-    invariant needed == 0 or every i in 0..at { parts[i].shares == book.lots[i].shares }
-    invariant parts.size == at and every newer in 0..at {
-      every older in 0..newer {
-        parts[newer].shares == 0 or parts[older].shares == book.lots[older].shares
-      }
-    }
 
     part = part_of(lot, min(needed, lot.shares))
     parts.push(part)

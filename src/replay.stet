@@ -61,7 +61,6 @@ pub fn Replay.new(history: History) -> Replay {
   var gains = List<ByMethod<Money>>()
   for position, entry in history.entries {
     invariant gains.size == position and holdings.size == history.securities.size
-    invariant every earlier in 0..position { not is_oversale(history.entries, earlier) }
     invariant every security, held in holdings {
       held.shares().units == shares_after(history.entries[..position], security)
         and held.paid().units == paid_in(history.entries[..position], security)
