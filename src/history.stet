@@ -1,5 +1,4 @@
 // A client's dealings, read from CSV and put in date order.
-import csv
 import printf
 import time { Date }
 import unicode
@@ -7,6 +6,7 @@ import ./amounts { Money, Shares }
 import ./book { Ratio }
 import ./holding { Action, Purchase, Sale }
 import ./matching { Pick }
+import ./records { Record }
 
 pub data Entry {
   line: Size,
@@ -40,19 +40,26 @@ table Column | is_required: Bool {
   note       | false
 }
 
+// A record's cells, with the names of their columns.
+data Row { line: Size, names: [Text], cells: [Text] } where cells.size == names.size
+
 pub fn read(text: Str) -> History {
-  var history = History { securities: [], entries: [] }, problems = List<Problem>()
-  read_rows(text, edit history, edit problems) catch e {
-    problems.push(Problem { line: e.line, message: "{e.kind.message()}" })
+  all = records.split(text)
+  heading = all.first() else Record { line: 1, cells: [] }
+  names = read_heading(heading) catch bad { fail unreadable(heading.line, bad.message) }
+  if all.size == 1 {
+    fail unreadable(heading.line, "there are no entries under the heading")
   }
 
-  if not problems.is_empty() { fail Unreadable { problems } }
-  if history.entries.is_empty() { fail unreadable(1, "there are no entries under the heading") }
-  check_total(history.entries)
-
+  var problems = List<Problem>()
+  var history = read_rows(names, all[1..], edit problems)
+  check_total(history.entries, edit problems)
   history.was_reordered = not history.entries.map(entry => entry.date).is_sorted()
   history.entries.sort_by(entry => entry.date)
-  link_lots(edit history.entries)
+  link_lots(edit history.entries, edit problems)
+
+  problems.sort_by(problem => problem.line)
+  if not problems.is_empty() { fail Unreadable { problems } }
   history
 }
 
@@ -60,30 +67,31 @@ fn unreadable(line: Size, message: Str) -> Unreadable {
   Unreadable { problems: [Problem { line, message }] }
 }
 
-fn read_rows(text: Str, edit history: History, edit problems: List<Problem>) {
-  var reader = csv.named_reader(text, ','), securities = Map<Text, Size>()
-  reader.rename_columns(name => one_line(name).lower_ascii())
-  check_heading(reader.names) catch bad {
-    return problems.push(Problem { line: 1, message: bad.message })
-  }
-
-  while reader.next() {
-    if reader.row.all(each_cell => each_cell.is_blank()) { continue }
-    name = cell(reader, :security)
-    security = securities.get_or_insert(unicode.name_key(name), history.securities.size)
-    if security == history.securities.size { history.securities.push(name) }
-
-    entry = read_entry(reader, security) catch bad {
-      problems.push(Problem { line: reader.line, message: bad.message })
-      continue
+fn read_rows(names: [Text], body: [Record], edit problems: List<Problem>) -> History {
+  var history = History { securities: [], entries: [] }, securities = Map<Text, Size>()
+  for record in body {
+    {
+      row = row_of(names, record)
+      name = cell(row, :security)
+      security = securities.get_or_insert(unicode.name_key(name), history.securities.size)
+      if security == history.securities.size { history.securities.push(name) }
+      history.entries.push(read_entry(row, security))
+    } catch bad {
+      problems.push(Problem { line: record.line, message: bad.message })
     }
-
-    history.entries.push(entry)
   }
+
+  history
+}
+
+fn require_undamaged(record: Record) {
+  if record.damage is some(kind) { fail BadRow { message: "{kind.message()}" } }
 }
 
 // An unknown column is refused, since ignoring one such as "commission" would change the gains.
-fn check_heading(names: [Text]) {
+fn read_heading(heading: Record) -> List<Text> {
+  require_undamaged(heading)
+  names = heading.cells.map(name => one_line(name).lower_ascii())
   for name in names {
     if not name.is_empty() and Column.from_name(name) is none {
       known = Column.all.map(column => column.name).join(", ")
@@ -92,34 +100,55 @@ fn check_heading(names: [Text]) {
   }
 
   for column in Column.all {
-    if column.is_required and not names.has(column.name) {
+    count = names.count(name => name == column.name)
+    if count > 1 {
+      fail BadRow { message: "there's more than one column \"{column.name}\"" }
+    }
+
+    if column.is_required and count == 0 {
       fail BadRow { message: "there's no column \"{column.name}\"" }
     }
   }
+
+  names
+}
+
+// With a cell too few or too many, there's no telling which column each one belongs to.
+fn row_of(names: [Text], record: Record) -> Row {
+  require_undamaged(record)
+  if record.cells.size != names.size {
+    cells = record.cells.size.with_noun("cell", "cells")
+    fail BadRow { message: "this row has {cells}, but the heading has {names.size}" }
+  }
+
+  Row { line: record.line, names, cells: record.cells }
 }
 
 // Makes a cell safe to show on a terminal, and in one row of a table.
 fn one_line(text: Str) -> Text { printf.replace_control_chars(unicode.words(text).join(" ")) }
 
-fn cell(row: csv.Reader, column: Column) -> Text { one_line(row.get(column.name) else "") }
+fn cell(row: Row, column: Column) -> Text {
+  at = row.names.find_where(name => name == column.name) else return ""
+  one_line(row.cells[at])
+}
 
-fn bad_cell(row: csv.Reader, column: Column, expected: Str) -> BadRow {
+fn bad_cell(row: Row, column: Column, expected: Str) -> BadRow {
   found = cell(row, column)
   shown = if found.is_empty() { "blank" } else { "\"{found}\"" }
   BadRow { message: "{column.name} is {shown}, but should be {expected}" }
 }
 
-fn require_blank(row: csv.Reader, columns: [Column], kind: Str) {
+fn require_blank(row: Row, columns: [Column], kind: Str) {
   for column in columns {
     if not cell(row, column).is_empty() { fail bad_cell(row, column, "blank for a {kind}") }
   }
 }
 
-fn read_entry(row: csv.Reader, security: Size) -> Entry {
+fn read_entry(row: Row, security: Size) -> Entry {
   // A spreadsheet often saves some empty columns, but one with something in it needs a name.
   for at, name in row.names {
-    if name.is_empty() and not row.row[at].is_blank() {
-      fail BadRow { message: "\"{one_line(row.row[at])}\" is in a column with no heading" }
+    if name.is_empty() and not row.cells[at].is_blank() {
+      fail BadRow { message: "\"{one_line(row.cells[at])}\" is in a column with no heading" }
     }
   }
 
@@ -137,7 +166,7 @@ fn read_entry(row: csv.Reader, security: Size) -> Entry {
   Entry { line: row.line, date, security, action, lot_name, fee, note: cell(row, :note) }
 }
 
-fn money_cell(row: csv.Reader, column: Column) -> Money {
+fn money_cell(row: Row, column: Column) -> Money {
   amounts.read_money(cell(row, column))
     else fail bad_cell(row, column, "a sum such as 1250.00, with no sign")
 }
@@ -147,12 +176,12 @@ fn positive_shares(text: Str) -> Shares? {
   if shares > 0 { shares } else { none }
 }
 
-fn shares_cell(row: csv.Reader) -> Shares {
+fn shares_cell(row: Row) -> Shares {
   positive_shares(cell(row, :shares))
     else fail bad_cell(row, :shares, "a number above 0, with at most six decimal places")
 }
 
-fn read_purchase(row: csv.Reader, fee: Money) -> Purchase {
+fn read_purchase(row: Row, fee: Money) -> Purchase {
   require_blank(row, [:ratio], "purchase")
   if cell(row, :lot).has(';') or cell(row, :lot).has('=') {
     fail bad_cell(row, :lot, "a name without ; or =")
@@ -163,7 +192,7 @@ fn read_purchase(row: csv.Reader, fee: Money) -> Purchase {
   Purchase { shares, cost }
 }
 
-fn read_sale(row: csv.Reader, fee: Money) -> Sale {
+fn read_sale(row: Row, fee: Money) -> Sale {
   require_blank(row, [:ratio], "sale")
   picks = read_picks(cell(row, :lot))
     else fail bad_cell(row, :lot, "the lots that were sold, such as \"first=10; second\"")
@@ -183,7 +212,7 @@ fn read_picks(text: Str) -> List<Pick>? {
   picks
 }
 
-fn read_split(row: csv.Reader) -> Ratio {
+fn read_split(row: Row) -> Ratio {
   require_blank(row, [:shares, :amount, :fee, :lot], "split")
   read_ratio(cell(row, :ratio))
     else fail bad_cell(row, :ratio, "new shares for old, such as \"2 for 1\"")
@@ -200,7 +229,7 @@ fn read_ratio(text: Str) -> Ratio? {
 const too_much_money = "the amounts add up to more than can be counted"
 
 // If all the money in a history can be added up, then so can any of its costs or gains.
-fn check_total(entries: [Entry]) {
+fn check_total(entries: [Entry], edit problems: List<Problem>) {
   var total: Money = 0
   for entry in entries {
     amount: Money = match entry.action {
@@ -209,12 +238,13 @@ fn check_total(entries: [Entry]) {
       :split(_) => 0
     }
 
-    total = total.checked_add(amount) else fail unreadable(entry.line, too_much_money)
+    total = total.checked_add(amount)
+      else return problems.push(Problem { line: entry.line, message: too_much_money })
   }
 }
 
 // Names each unnamed lot after its date, and finds the purchase that each pick means.
-fn link_lots(edit entries: [Entry]) {
+fn link_lots(edit entries: [Entry], edit problems: List<Problem>) {
   var purchases = Map<(Size, Text), Size>(), unnamed = Map<(Size, Date), Int>()
   var lot_counts = Map<Size, Size>()
   for position, edit entry in entries {
@@ -228,7 +258,8 @@ fn link_lots(edit entries: [Entry]) {
 
         key = (entry.security, unicode.name_key(entry.lot_name))
         if purchases.has(key) {
-          fail unreadable(entry.line, "this security already has a lot \"{entry.lot_name}\"")
+          message = "this security already has a lot \"{entry.lot_name}\""
+          problems.push(Problem { line: entry.line, message })
         }
 
         purchases[key] = position

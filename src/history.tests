@@ -1,3 +1,5 @@
+import csv
+
 const heading = "date,action,security,shares,amount,fee,ratio,lot\n"
 
 fn problems_in(text: Str) -> Text {
@@ -89,9 +91,41 @@ test "every bad line is reported, with what it should be" {
     """
 }
 
+test "no kind of bad line hides another, and they're listed in the file's order" {
+  expect problems_in(
+    heading + """
+      2021-02-09,buy,A,1,1,,,x
+      2021-02-03,buy,A,1,1
+      2021-02-03,buy,A,1,1,000.00,,,
+      2021-02-03,buy,A,1,1,,,"y
+      soon,buy,A,1,1,,,
+      2021-02-04,buy,A,1,1,,,X
+      2021-02-05,buy,A,1,1,,,x
+      2021-02-06,buy,A,1,90000000000000000,,,
+      2021-02-07,buy,A,1,90000000000000000,,,
+      Total
+      """
+  ) == """
+    2: this security already has a lot "x"
+    3: this row has 5 cells, but the heading has 8
+    4: this row has 9 cells, but the heading has 8
+    5: {csv.ErrorKind.unclosed_quote.message()}
+    6: date is "soon", but should be a date such as 2024-03-31
+    8: this security already has a lot "x"
+    10: {too_much_money}
+    11: this row has 1 cell, but the heading has 8
+    """
+}
+
+test "a blank row is ignored, wherever it is and however many cells it has" {
+  expect problems_in(",,\n{heading} \n,\n2021-02-03,buy,A,1,1,,,") == ""
+  expect problems_in("\n,,\ndate") == `3: there's no column "action"`
+}
+
 test "a file that's wrong as a whole is refused" {
   expect problems_in("") == `1: there's no column "date"`
   expect problems_in(heading) == "1: there are no entries under the heading"
+  expect problems_in("Date,{heading}") == `1: there's more than one column "date"`
   expect problems_in("date,commission\n").starts_with(`1: there's a column "commission"`)
   expect problems_in("{heading}2021-02-03,buy,A,1,1,000.00,,,\n").starts_with("2: ")
   expect problems_in(heading + "2021-02-03,buy,A,1,1,,,x\n2021-02-04,buy,A,1,1,,,X")
