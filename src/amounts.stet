@@ -13,6 +13,8 @@ fn read_units(text: Str, places: Int) -> Int? {
   decimal.read_entered(plain, places)
 }
 
+pub fn read_count(text: Str) -> Int? { read_units(text, 0) }
+
 pub fn read_money(text: Str) -> Money? { Money.units(try read_units(text, 2)) }
 
 pub fn read_shares(text: Str) -> Shares? { Shares.units(try read_units(text, 6)) }

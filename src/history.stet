@@ -221,8 +221,8 @@ fn read_split(row: Row) -> Ratio {
 fn read_ratio(text: Str) -> Ratio? {
   plain = text.lower_ascii().replace("-for-", ":").replace("for", ":")
   (before, after) = plain.cut(':')
-  new = try before.trim().to_int()
-  former = try (try after).trim().to_int()
+  new = try amounts.read_count(before.trim())
+  former = try amounts.read_count((try after).trim())
   if new > 0 and former > 0 { Ratio { new, former } } else { none }
 }
 

@@ -1,4 +1,6 @@
 import csv
+import decimal
+import random
 
 const heading = "date,action,security,shares,amount,fee,ratio,lot\n"
 
@@ -37,6 +39,11 @@ test "a ratio is new shares for old" {
   ratio = each("3:2", "3 for 2", "3-For-2")
   expect read("{heading}2020-01-02,split,A,,,,{ratio},").entries[0].action
     == :split(Ratio { new: 3, former: 2 })
+}
+
+test "a ratio's numbers follow the rules for any other number" {
+  expect read_ratio("1 for 1,000") == Ratio { new: 1, former: 1000 }
+  expect read_ratio(each("+2 for 1", "2 for +1", "1,5 for 1", "1.5 for 1", "2", "2:1:1")) is none
 }
 
 test "entries go in date order, and those of one day stay as they were" {
@@ -138,4 +145,114 @@ test "no text in a cell makes the reader panic" (text: Text, column: u8) {
   var cells: List<Text> = ["2020-01-01", each("buy", "sell", "split"), "A", "1", "1", "", "", ""]
   cells[column % 8] = text
   _ = problems_in(heading + cells.join(","))
+}
+
+type Kind = buy | sell | split
+type Flaw = cell_lost | cell_added | stray_quote | bad_date | bad_number | wrong_cell | no_security
+type Day = Int where 1 <= it <= 4
+type Company = Int where 0 <= it <= 2
+type Figure = Int where 1 <= it <= 999_999_999_999
+
+// What one row of a file is meant to say. A split's ratio is `count` for `cents`.
+data Written { kind: Kind, day: Day, company: Company, count: Figure, cents: Figure, fee: Figure }
+
+const spellings: [[Str; 2]; 3] = [["ACME", " acme"], ["Bolt, Inc.", "BOLT,  INC."], ["Ünï", "üNÏ"]]
+
+fn Written.cell(self, column: Column, number: Size) -> Text {
+  match column {
+    :date => "2020-02-0{@day}"
+    :action => @kind.name
+    :security => spellings[@company][number % 2]
+    :note => if number % 3 == 0 { "row\n{number}" } else { "row {number}" }
+    :ratio if @kind == :split => "{@count} for {@cents}"
+    _ if @kind == :split => ""
+    :ratio => ""
+    :shares => decimal.text(@count, 6)
+    :amount => decimal.text(@cents, 2).with_commas()
+    :fee => decimal.text(@fee, 2)
+    :lot => if @kind == :buy { "lot {number}" } else { "other={decimal.text(@fee, 6)}" }
+  }
+}
+
+fn Written.action(self) -> Action {
+  shares = Shares.units(@count)
+  pick = Pick { name: "other", purchase: none, shares: Shares.units(@fee) }
+  match @kind {
+    :buy => :buy(Purchase { shares, cost: Money.units(@cents + @fee) })
+    :sell => :sell(Sale { shares, proceeds: Money.units(@cents - @fee), picks: [pick] })
+    :split => :split(Ratio { new: @count, former: @cents })
+  }
+}
+
+fn Written.text(self, columns: [Column], number: Size, flaw: Flaw?) -> Text {
+  var cells = columns.map(column => {
+    text = match (flaw, column) {
+      (some(:bad_date), :date) => "2020-02-30"
+      (some(:no_security), :security) => ""
+      (some(:bad_number), :amount | :ratio) => "1,5"
+      (some(:wrong_cell), :ratio) => "2 for 1"
+      (some(:wrong_cell), :fee) => "1"
+      else => @cell(column, number)
+    }
+
+    if flaw is some(:stray_quote) and column == :action { "{text}\"" } else { "\"{text}\"" }
+  })
+
+  if flaw is some(:cell_lost) { _ = cells.pop() }
+  if flaw is some(:cell_added) { cells.push("") }
+  cells.join(",")
+}
+
+// Returns a file with its columns in any order and some blank rows, and the line of each row.
+fn file_of(rows: [(Written, Flaw?)], seed: u32) -> (Text, List<Size>) {
+  var rng = random.new(seed), columns = copy Column.all[..], lines = List<Size>()
+  rng.shuffle(edit columns)
+  var text = columns.map(column => column.name).join(",") + "\n"
+  for number, (row, flaw) in rows {
+    text.add(["", "", "\n", ",,\r\n"][rng.below(4)])
+    lines.push(text.count("\n") + 1)
+
+    // A stray quote leaves no way to tell where a row of several lines ends, so that one has one.
+    text.add(
+      row.text(columns, if flaw is some(:stray_quote) { number * 3 + 1 } else { number }, flaw)
+    )
+    text.add(["\n", "\r\n"][rng.below(2)])
+  }
+
+  (text, lines)
+}
+
+test "every row becomes one entry, with its own figures" (rows: [Written], seed: u32) {
+  if rows.is_empty() { return }
+  (text, lines) = file_of(rows.map(row => (row, none)), seed)
+  history = read(text)
+  expect history.entries.size == rows.size
+  expect history.securities.size == Set.of(rows.map(row => row.company)).size
+  expect history.was_reordered == not rows.map(row => row.day).is_sorted()
+
+  var position = 0
+  for day in 1..=4 {
+    for number, row in rows {
+      if row.day != day { continue }
+      entry = history.entries[position]
+      position += 1
+      expect entry.line == lines[number] and "{entry.date}" == "2020-02-0{day}"
+      expect entry.action == row.action() and entry.note == "row {number}"
+      expect entry.fee.units == if row.kind == :split { 0 } else { row.fee }
+      expect entry.lot_name == if row.kind == :buy { "lot {number}" } else { "" }
+      expect ["ACME", "BOLT, INC.", "ÜNÏ"][row.company]
+        == unicode.upper(history.securities[entry.security])
+    }
+  }
+}
+
+test "the lines that are listed are just the bad ones" (rows: [(Written, Flaw?)], seed: u32) {
+  if rows.is_empty() { return }
+  (text, lines) = file_of(rows, seed)
+  var bad_lines = List<Text>()
+  for number, (_, flaw) in rows {
+    if flaw is not none { bad_lines.push("{lines[number]}") }
+  }
+
+  expect problems_in(text).lines().map(line => Text(line.cut(':').0)) == bad_lines
 }
