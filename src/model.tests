@@ -1,56 +1,72 @@
-// A slow, plain model of one security, written from the rules in README.md. It shares no code with
-// the program, and counts in cents and millionths of a share.
+// A slow, plain model of a history, written from the rules in README.md and NOTES.md. It shares no
+// code with the program, and counts in cents and millionths of a share.
 import decimal
+import random
+import time { Date }
 
 pub type Count = Int where 1 <= it <= 900
 pub type Cents = Int where 0 <= it <= 1_000_000
 pub type Factor = Int where 1 <= it <= 7
 pub type Percent = Int where 1 <= it <= 105
+pub type Days = Int where 0 <= it <= 400
+pub type Company = alpha | bolt | cog
 
-// A sale is a percentage of the holding, so that most sales are possible.
-pub type Dealing =
-  | buy(Count, Cents)
-  | buy_millionths(Count, Cents)
+// `held` chooses among the lots that are held, and `bought` among all that ever were.
+pub type Choice = held(u8) | bought(u8)
+
+// A count is a percentage of its lot.
+pub data Name { choice: Choice, count: Percent? }
+pub type Names = List<Name> where 1 <= it.size <= 4
+
+// A sale is a percentage of what could be sold, so that most sales are possible. For one that has
+// counts, that's on top of them.
+pub type Deal =
+  | buy(Count, is_named: Bool)
+  | buy_millionths(Count, is_named: Bool)
   | split(Factor, Factor)
-  | sell(Percent, Cents)
-  | sell_newest(Percent, Cents)
+  | sell(Percent)
+  | sell_newest(Percent)
+  | sell_named(Percent, Names)
 
-data ModelLot { name: Text, shares: Int, cost: Int }
+pub data Dealing { deal: Deal, company: Company, days_later: Days?, amount: Cents, fee: Cents? }
 
-pub data Model {
-  // The dealings so far, as rows of a history.
-  rows: Text = "",
-  // For each row before the stop, the gain under oldest-first, named-lot and average-cost.
-  gains: List<[Int; 3]> = [],
-  has_stopped: Bool = false,
+// Unless it `may_stop`, the sales that can't be made are left out, so that long replays are tried
+// too. A `shuffle` is the seed for a file that isn't in date order.
+pub data Plan { dealings: List<Dealing>, may_stop: Bool, shuffle: u32? }
+
+pub fn Plan.first(self, count: Size) -> Plan {
+  Plan { ..self, dealings: copy @dealings.first_items(count) }
+}
+
+pub data ModelLot { name: Text, shares: Int, cost: Int }
+
+// One entry that's replayed. Each array is for oldest-first, named-lot and average-cost.
+pub data Outcome {
+  date: Date,
+  security: Text,
+  is_sale: Bool = false,
+  gains: [Int; 3] = [0; 3],
+  // What a sale takes from each lot. The model's average-cost has only a pool.
+  oldest_sold: List<ModelLot> = [],
+  named_sold: List<ModelLot> = [],
+  // The security's figures after the entry.
+  cost_held: [Int; 3] = [0; 3],
+  paid: Int = 0,
+}
+
+data Account {
   oldest: List<ModelLot> = [],
   named: List<ModelLot> = [],
   pool_shares: Int = 0,
   pool_cost: Int = 0,
+  paid: Int = 0,
+  lot_names: List<Text> = [],
 }
+
+pub data Model { rows: Text, outcomes: List<Outcome>, has_stopped: Bool }
 
 fn nearest(amount: Int, numerator: Int, denominator: Int) -> Int {
   Int((i128(amount) * numerator * 2 + denominator) / (i128(denominator) * 2))
-}
-
-// Takes shares from the lots in that order, and returns their cost.
-fn consume(edit lots: [ModelLot], order: [Int], shares: Int) -> Int {
-  var needed = shares, cost = 0
-  for at in order {
-    count = min(needed, lots[at].shares)
-    part = if count == lots[at].shares {
-      lots[at].cost
-    } else {
-      nearest(lots[at].cost, count, lots[at].shares)
-    }
-
-    lots[at].shares -= count
-    lots[at].cost -= part
-    needed -= count
-    cost += part
-  }
-
-  cost
 }
 
 fn resize(edit lots: [ModelLot], new: Int, former: Int) {
@@ -62,60 +78,183 @@ fn resize(edit lots: [ModelLot], new: Int, former: Int) {
   }
 }
 
-fn Model.buy(edit self, shares: Int, cost: Int) {
-  lot = ModelLot { name: "lot{@oldest.size}", shares, cost }
-  @add_row("buy", "{decimal.text(shares, 6)},{decimal.text(cost, 2)},,,{lot.name}", [0, 0, 0])
-  @oldest.push(lot)
-  @named.push(lot)
-  @pool_shares += shares
-  @pool_cost += cost
-}
-
-fn Model.split(edit self, new: Int, former: Int) {
-  @add_row("split", ",,,{new} for {former},", [0, 0, 0])
-  resize(edit @oldest, new, former)
-  resize(edit @named, new, former)
-  @pool_shares = nearest(@pool_shares, new, former)
-}
-
-fn Model.sell(edit self, percent: Int, proceeds: Int, names_newest: Bool) {
-  shares = max(nearest(@pool_shares, percent, 100), 1)
-  sale = "{decimal.text(shares, 6)},{decimal.text(proceeds, 2)},,"
-  if shares > @pool_shares {
-    @has_stopped = true
-    return @add_row("sell", "{sale},", [0, 0, 0])
+// Takes that many shares from each lot, and returns what was taken.
+fn consume(edit lots: List<ModelLot>, counts: [Int]) -> List<ModelLot> {
+  var sold = List<ModelLot>()
+  for at, edit lot in lots {
+    shares = counts[at]
+    cost = if shares == lot.shares { lot.cost } else { nearest(lot.cost, shares, lot.shares) }
+    if shares > 0 or cost > 0 { sold.push(ModelLot { name: lot.name, shares, cost }) }
+    lot.shares -= shares
+    lot.cost -= cost
   }
 
-  order = List.filled_by(@oldest.size, at => Int(at))
-  newest = order.reversed().filter(at => @named[at].shares > 0)
-  names = if names_newest { newest.map(at => copy @named[at].name).join(";") } else { "" }
-  oldest_cost = consume(edit @oldest, order, shares)
-  named_cost = consume(edit @named, if names_newest { newest + order } else { order }, shares)
-  average_cost = nearest(@pool_cost, shares, @pool_shares)
-  @pool_shares -= shares
-  @pool_cost -= average_cost
-  gains = [proceeds - oldest_cost, proceeds - named_cost, proceeds - average_cost]
-  @add_row("sell", "{sale},{names}", gains)
+  lots.retain(lot => lot.shares > 0 or lot.cost > 0)
+  sold
 }
 
-fn Model.add_row(edit self, action: Str, cells: Str, gains: [Int; 3]) {
-  @rows.add("{2000 + @rows.count("\n") / 4}-06-01,{action},A,{cells}\n")
-  if not @has_stopped { @gains.push(gains) }
+fn oldest_counts(lots: [ModelLot], shares: Int) -> List<Int> {
+  List.filled_by(lots.size, at => {
+    (shares - lots[..at].sum(lot => lot.shares)).clamp(0, lots[at].shares)
+  })
 }
 
-pub fn model_of(dealings: [Dealing]) -> Model {
-  var model = Model {}
-  model.buy(10_000_000, 10_000)
-  for dealing in dealings {
-    match dealing {
-      :buy(count, cost) => model.buy(count * 1_000_000, cost)
-      :buy_millionths(count, cost) => model.buy(count, cost)
-      // A long run of splits would overflow the model. The holding's own tests cover that limit.
-      :split(new, former) => if model.pool_shares < 1 << 50 { model.split(new, former) }
-      :sell(percent, proceeds) => model.sell(percent, proceeds, false)
-      :sell_newest(percent, proceeds) => model.sell(percent, proceeds, true)
+// This is none if the names can't supply the sale.
+fn named_counts(lots: [ModelLot], shares: Int, names: [(Text, Int?)]) -> List<Int>? {
+  if names.is_empty() { return oldest_counts(lots, shares) }
+  var counts = List.filled(lots.size, 0)
+  for (name, count) in names {
+    counts[try lots.find_where(lot => lot.name == name)] += count else 0
+  }
+
+  for at, lot in lots {
+    if counts[at] > lot.shares { return none }
+  }
+
+  if counts.sum() > shares { return none }
+
+  for (name, count) in names {
+    at = try lots.find_where(lot => lot.name == name)
+    if count is none {
+      counts[at] = min(lots[at].shares, counts[at] + shares - counts.sum())
     }
   }
 
-  model
+  if counts.sum() == shares { counts } else { none }
+}
+
+// Returns the cells from shares to lot, as the next two do.
+fn Account.buy(edit self, shares: Int, is_named: Bool, dealing: Dealing, date: Date) -> Text {
+  earlier = @lot_names.count(name => name.starts_with("{date}"))
+  name = if is_named {
+    "lot{@lot_names.size}"
+  } else if earlier == 0 {
+    "{date}"
+  } else {
+    "{date}#{earlier + 1}"
+  }
+
+  lot = ModelLot { name, shares, cost: dealing.amount + (dealing.fee else 0) }
+  @lot_names.push(name)
+  @oldest.push(lot)
+  @named.push(lot)
+  @pool_shares += shares
+  @pool_cost += lot.cost
+  @paid += lot.cost
+  "{dealing.figures(shares)},,{if is_named { name } else { "" }}"
+}
+
+fn Account.split(edit self, new: Int, former: Int) -> Text {
+  resize(edit @oldest, new, former)
+  resize(edit @named, new, former)
+  @pool_shares = nearest(@pool_shares, new, former)
+  ",,,{new} for {former},"
+}
+
+// `outcome.is_sale` stays false if the sale is refused.
+fn Account.sell(edit self, dealing: Dealing, edit outcome: Outcome) -> Text {
+  (shares, names) = @order_for(dealing.deal)
+  written = names.map(((name, count)) => {
+    if count is some(units) { "{name}={decimal.text(units, 6)}" } else { copy name }
+  })
+
+  cells = "{dealing.figures(shares)},,{written.join(";")}"
+  if shares > @pool_shares { return cells }
+  counts = named_counts(@named, shares, names) else return cells
+  outcome.is_sale = true
+  outcome.oldest_sold = consume(edit @oldest, oldest_counts(@oldest, shares))
+  outcome.named_sold = consume(edit @named, counts)
+  average_cost = nearest(@pool_cost, shares, @pool_shares)
+  @pool_shares -= shares
+  @pool_cost -= average_cost
+
+  proceeds = dealing.amount - (dealing.fee else 0)
+  costs = [cost_of(outcome.oldest_sold), cost_of(outcome.named_sold), average_cost]
+  for at, cost in costs { outcome.gains[at] = proceeds - cost }
+  cells
+}
+
+fn cost_of(lots: [ModelLot]) -> Int { lots.sum(lot => lot.cost) }
+
+// How many shares a sale is for, and the lots that it names, with their counts.
+fn Account.order_for(self, deal: Deal) -> (Int, List<(Text, Int?)>) {
+  var shares = 0, names = List<(Text, Int?)>()
+  if deal is :sell(percent) | :sell_newest(percent) { shares = nearest(@pool_shares, percent, 100) }
+  if deal is :sell_newest(_) {
+    for lot in reverse @named { names.push((lot.name, none)) }
+  }
+
+  if deal is :sell_named(percent, chosen) {
+    for name in chosen {
+      lot = @chosen_lot(name.choice)
+      names.push((lot.name, name.count.map(part => max(nearest(lot.shares, part, 100), 1))))
+    }
+
+    shares = names.sum(((_, count)) => count else 0)
+    for lot in @named {
+      counted = names.sum(((name, count)) => if name == lot.name { count else 0 } else { 0 })
+      if names.has((lot.name, none)) {
+        shares += nearest(max(lot.shares - counted, 0), percent, 100)
+      }
+    }
+  }
+
+  (max(shares, 1), names)
+}
+
+fn Account.chosen_lot(self, choice: Choice) -> ModelLot {
+  name = match choice {
+    :held(at) if not @named.is_empty() => @named[at % @named.size].name
+    :held(at) | :bought(at) => @lot_names[at % @lot_names.size]
+  }
+
+  @named.first_where(lot => lot.name == name) else ModelLot { name, shares: 0, cost: 0 }
+}
+
+fn Dealing.figures(self, shares: Int) -> Text {
+  fee = if @fee is some(cents) { decimal.text(cents, 2) } else { "" }
+  "{decimal.text(shares, 6)},{decimal.text(@amount, 2)},{fee}"
+}
+
+// Mixes the days up, but leaves the rows of each day in their order.
+fn shuffled(rows: [Text], seed: u32) -> List<Text> {
+  var days = rows.map(row => Text(row[..10])), waiting = copy rows, rng = random.new(seed)
+  rng.shuffle(edit days)
+  days.map(day => waiting.remove(waiting.find_where(row => row.starts_with(day)) else never))
+}
+
+pub fn model_of(plan: Plan) -> Model {
+  openings = Company.all.map(company => {
+    Dealing { deal: :buy(10, true), company, days_later: none, amount: 10_000, fee: none }
+  })
+
+  var accounts = List.filled(Company.all.size, Account {}), day = 10_900
+  var rows = List<Text>(), outcomes = List<Outcome>(), has_stopped = false
+  for dealing in openings + plan.dealings {
+    day += dealing.days_later else 0
+    date = Date.from_day_number(day)
+    edit account = accounts[Int(dealing.company)]
+    var outcome = Outcome { date, security: dealing.company.name }
+    (action, cells) = match dealing.deal {
+      :buy(count, is_named) => ("buy", account.buy(count * 1_000_000, is_named, dealing, date))
+      :buy_millionths(count, is_named) => ("buy", account.buy(count, is_named, dealing, date))
+      // A long run of splits would overflow the model. The holding's own tests cover that limit.
+      :split(_, _) if account.pool_shares >= 1 << 50 => continue
+      :split(new, former) => ("split", account.split(new, former))
+      else => ("sell", account.sell(dealing, edit outcome))
+    }
+
+    if action == "sell" and not outcome.is_sale {
+      if not plan.may_stop { continue }
+      has_stopped = true
+    }
+
+    outcome.cost_held = [cost_of(account.oldest), cost_of(account.named), account.pool_cost]
+    outcome.paid = account.paid
+    rows.push("{date},{action},{outcome.security},{cells}\n")
+    if not has_stopped { outcomes.push(outcome) }
+  }
+
+  if plan.shuffle is some(seed) { rows = shuffled(rows, seed) }
+  Model { rows: rows.join(""), outcomes, has_stopped }
 }

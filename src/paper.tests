@@ -1,4 +1,4 @@
-import ./model { Dealing, model_of }
+import ./model { Plan, model_of }
 import ./samples { acme, case_of, oversale }
 
 // Returns the paper with each run of spaces as one.
@@ -63,17 +63,15 @@ fn printed_sums(line: Str) -> List<Money> {
 }
 
 // This reads the printed figures, as someone checking the paper with a calculator would.
-test "every table of a sale or a purchase adds up as printed" (dealings: List<Dealing>) {
-  expected = model_of(dealings.first_items(20))
+test "every table of a sale or a purchase adds up as printed" (plan: Plan) {
+  expected = model_of(plan.first(20))
   method = each(Method.all)
-  (_, some(traces)) = paper_for(expected.rows, method).cut_text("Trace of A") else panic("no trace")
+  (_, some(traces)) = paper_for(expected.rows, method).cut_text("Trace of ") else panic("no trace")
   var table_heading = "", running: List<Money> = [0, 0, 0], gain: Money = 0
   for line in traces.lines() {
     if line.starts_with("Method ") { table_heading = line }
-    if not line.starts_with("{method.title} lot") and not line.starts_with("{method.title} Total") {
-      continue
-    }
-
+    if line == "Conventions" { break }
+    if not line.starts_with(method.title) { continue }
     if table_heading.ends_with("Cost paid") {
       sums = printed_sums(line)
       expect sums[0] + sums[1] == sums[2]
@@ -88,5 +86,5 @@ test "every table of a sale or a purchase adds up as printed" (dealings: List<De
     }
   }
 
-  expect gain.units == expected.gains.sum(gains => gains[Int(method)])
+  expect gain.units == expected.outcomes.sum(outcome => outcome.gains[Int(method)])
 }

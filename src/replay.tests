@@ -1,4 +1,4 @@
-import ./model { Dealing, model_of }
+import ./model { ModelLot, Plan, model_of }
 import ./samples { acme, oversale, replay_of }
 
 fn gains_at(run: Replay, position: Size) -> List<Money> {
@@ -35,23 +35,46 @@ test "naming a lot that's already sold stops the replay" {
   expect run.refusal_at(7) == some(:badly_named(:not_held("second")))
 }
 
-test "the gains and the stop match a plain model's" (dealings: List<Dealing>) {
-  expected = model_of(dealings)
+test "the gains and the stop match a plain model's" (plan: Plan) {
+  expected = model_of(plan)
   run = replay_of(expected.rows)
   expect (run.stop is not none) == expected.has_stopped
   expect run.gains.map(gain => {
     [gain.oldest_first.units, gain.named_lot.units, gain.average_cost.units]
-  }) == expected.gains
+  }) == expected.outcomes.map(outcome => outcome.gains)
 }
 
-test "each purchase's cost is either traced to a sale or still held" (dealings: List<Dealing>) {
-  run = replay_of(model_of(dealings).rows)
+fn lots_sold(run: Replay, draws: [Draw]) -> List<ModelLot> {
+  draws.map(draw => ModelLot {
+    name: run.history.entries[draw.lot.purchase].lot_name,
+    shares: draw.lot.shares.units,
+    cost: draw.lot.cost.units,
+  })
+}
+
+test "each sale uses up the lots that the model's does" (plan: Plan) {
+  expected = model_of(plan)
+  run = replay_of(expected.rows)
+  for security, name in run.history.securities {
+    run.each_step(security, step => {
+      outcome = expected.outcomes[step.position]
+      expect name == outcome.security
+      expect lots_sold(run, step.draws.oldest_first) == outcome.oldest_sold
+      expect lots_sold(run, step.draws.named_lot) == outcome.named_sold
+    })
+  }
+}
+
+test "each purchase's cost is either traced to a sale or still held" (plan: Plan) {
+  run = replay_of(model_of(plan).rows)
   for method in Method.all {
     var found = List.filled(run.gains.size, Money.units(0))
-    for lot in run.holdings[0].books.under(method).lots { found[lot.purchase] += lot.cost }
-    run.each_step(0, step => {
-      for draw in step.draws.under(method) { found[draw.lot.purchase] += draw.lot.cost }
-    })
+    for security, held in run.holdings {
+      for lot in held.books.under(method).lots { found[lot.purchase] += lot.cost }
+      run.each_step(security, step => {
+        for draw in step.draws.under(method) { found[draw.lot.purchase] += draw.lot.cost }
+      })
+    }
 
     for position, entry in run.replayed() {
       expect found[position] == if entry.action is :buy(purchase) { purchase.cost } else { 0 }
@@ -59,8 +82,8 @@ test "each purchase's cost is either traced to a sale or still held" (dealings: 
   }
 }
 
-test "stepping straight to an entry gives what walking to it does" (dealings: List<Dealing>) {
-  run = replay_of(acme + model_of(dealings.first_items(12)).rows)
+test "stepping straight to an entry gives what walking to it does" (plan: Plan) {
+  run = replay_of(acme + model_of(plan.first(12)).rows)
   for security in 0..run.holdings.size {
     run.each_step(security, step => { expect run.step(step.position) == step })
   }
