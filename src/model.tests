@@ -11,13 +11,6 @@ pub type Percent = Int where 1 <= it <= 105
 pub type Days = Int where 0 <= it <= 400
 pub type Company = alpha | bolt | cog
 
-// `held` chooses among the lots that are held, and `bought` among all that ever were.
-pub type Choice = held(u8) | bought(u8)
-
-// A count is a percentage of its lot.
-pub data Name { choice: Choice, count: Percent? }
-pub type Names = List<Name> where 1 <= it.size <= 4
-
 // A sale is a percentage of what could be sold, so that most sales are possible. For one that has
 // counts, that's on top of them.
 pub type Deal =
@@ -26,7 +19,7 @@ pub type Deal =
   | split(Factor, Factor)
   | sell(Percent)
   | sell_newest(Percent)
-  | sell_named(Percent, Names)
+  | sell_named(Percent, seed: u32)
 
 pub data Dealing { deal: Deal, company: Company, days_later: Days?, amount: Cents, fee: Cents? }
 
@@ -184,12 +177,8 @@ fn Account.order_for(self, deal: Deal) -> (Int, List<(Text, Int?)>) {
     for lot in reverse @named { names.push((lot.name, none)) }
   }
 
-  if deal is :sell_named(percent, chosen) {
-    for name in chosen {
-      lot = @chosen_lot(name.choice)
-      names.push((lot.name, name.count.map(part => max(nearest(lot.shares, part, 100), 1))))
-    }
-
+  if deal is :sell_named(percent, seed) {
+    names = @random_names(seed)
     shares = names.sum(((_, count)) => count else 0)
     for lot in @named {
       counted = names.sum(((name, count)) => if name == lot.name { count else 0 } else { 0 })
@@ -202,13 +191,22 @@ fn Account.order_for(self, deal: Deal) -> (Int, List<(Text, Int?)>) {
   (max(shares, 1), names)
 }
 
-fn Account.chosen_lot(self, choice: Choice) -> ModelLot {
-  name = match choice {
-    :held(at) if not @named.is_empty() => @named[at % @named.size].name
-    :held(at) | :bought(at) => @lot_names[at % @lot_names.size]
+// Up to five names, which may repeat. About half have a count, and a few of those are too large.
+// Now and then one is of any lot that was ever bought, which may have been sold since.
+fn Account.random_names(self, seed: u32) -> List<(Text, Int?)> {
+  var rng = random.new(seed), names = List<(Text, Int?)>()
+  for _ in 0..=rng.below(5) {
+    if @named.is_empty() or rng.below(10) == 0 {
+      names.push((@lot_names[rng.below(@lot_names.size)], none))
+      continue
+    }
+
+    lot = @named[rng.below(@named.size)]
+    count = max(nearest(lot.shares, [5, 20, 33, 50, 100, 101][rng.below(6)], 100), 1)
+    names.push((lot.name, if rng.below(2) == 0 { count } else { none }))
   }
 
-  @named.first_where(lot => lot.name == name) else ModelLot { name, shares: 0, cost: 0 }
+  names
 }
 
 fn Dealing.figures(self, shares: Int) -> Text {
