@@ -147,11 +147,11 @@ fn Account.split(edit self, new: Int, former: Int) -> Text {
 // `outcome.is_sale` stays false if the sale is refused.
 fn Account.sell(edit self, dealing: Dealing, edit outcome: Outcome) -> Text {
   (shares, names) = @order_for(dealing.deal)
-  written = names.map(((name, count)) => {
+  picks = names.map(((name, count)) => {
     if count is some(units) { "{name}={decimal.text(units, 6)}" } else { copy name }
   })
 
-  cells = "{dealing.figures(shares)},,{written.join(";")}"
+  cells = "{dealing.figures(shares)},,{picks.join(";")}"
   if shares > @pool_shares { return cells }
   counts = named_counts(@named, shares, names) else return cells
   outcome.is_sale = true
@@ -255,4 +255,65 @@ pub fn model_of(plan: Plan) -> Model {
 
   if plan.shuffle is some(seed) { rows = shuffled(rows, seed) }
   Model { rows: rows.join(""), outcomes, has_stopped }
+}
+
+// The latest year whose first day, such as 04-06, isn't after the date.
+fn tax_year(date: Date, first_day: Str) -> Text {
+  if first_day == "01-01" { return "{date.year}" }
+  year = if "{date.year}-{first_day}" <= "{date}" { Int(date.year) } else { date.year - 1 }
+  "{year}/{"{year + 1}".last_bytes(2)}"
+}
+
+pub fn sums_text(cents: [Int]) -> Text {
+  cents.map(amount => decimal.text(amount, 2).with_commas()).join(" ")
+}
+
+// The rows of the table of gains, with a space between their cells.
+pub fn Model.gains_by_year(self, first_day: Str) -> List<Text> {
+  sales = @outcomes.filter(outcome => outcome.is_sale)
+  years = Set.of(sales.map(sale => tax_year(sale.date, first_day))).keys().sorted()
+  var rows = List<Text>()
+  for period in years + ["All years"] {
+    for subject in Company.all.map(company => Text(company.name)) + ["All securities"] {
+      counted = sales.filter(sale => {
+        (period == "All years" or period == tax_year(sale.date, first_day))
+          and (subject == "All securities" or subject == sale.security)
+      })
+
+      if counted.is_empty() and subject != "All securities" { continue }
+      rows.push("{period} {subject} {sums_text(gains_of(counted))}")
+    }
+  }
+
+  rows
+}
+
+fn gains_of(outcomes: [Outcome]) -> List<Int> {
+  List.filled_by(3, method => outcomes.sum(outcome => outcome.gains[method]))
+}
+
+// The rows at the foot of the screen, once that entry has been replayed.
+pub fn Model.footer_at(self, position: Size) -> Text {
+  outcome = @outcomes[position]
+  so_far = @outcomes[..=position].filter(earlier => earlier.security == outcome.security)
+  """
+    Cost of sales {sums_text(outcome.cost_held.map(held => outcome.paid - held))}
+    + Cost held {sums_text(outcome.cost_held)}
+    = Cost paid {sums_text([outcome.paid; 3])}
+    Gain so far {sums_text(gains_of(so_far))}
+    """
+}
+
+// The rows of the paper's reconciliation for one method, without the method's name.
+pub fn Model.reconciliation(self, method: Size) -> List<Text> {
+  var rows = List<Text>(), all_held = 0, all_paid = 0
+  for company in Company.all {
+    last = @outcomes.last_where(outcome => outcome.security == company.name) else never
+    held = last.cost_held[method]
+    rows.push("{company.name} {sums_text([last.paid - held, held, last.paid])}")
+    all_held += held
+    all_paid += last.paid
+  }
+
+  rows + ["All securities {sums_text([all_paid - all_held, all_held, all_paid])}"]
 }

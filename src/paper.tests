@@ -1,4 +1,4 @@
-import ./model { Plan, model_of }
+import ./model { Plan, model_of, sums_text }
 import ./samples { acme, case_of, oversale }
 
 // Returns the paper with each run of spaces as one.
@@ -87,4 +87,28 @@ test "every table of a sale or a purchase adds up as printed" (plan: Plan) {
   }
 
   expect gain.units == expected.outcomes.sum(outcome => outcome.gains[Int(method)])
+}
+
+test "the gains and the reconciliation are printed as the model has them" (plan: Plan) {
+  expected = model_of(plan.first(30))
+  text = paper_for(expected.rows)
+  gains = expected.gains_by_year("01-01").join("\n")
+  expect text.contains("Tax year Security Oldest-first Named-lot Average-cost\n{gains}\n\n")
+
+  costs = Method.all.flat_map(method => {
+    expected.reconciliation(Int(method)).map(row => "{method.title} {row}")
+  })
+
+  expect text.contains("Cost of sales + Cost held = Cost paid\n{costs.join("\n")}\n\n")
+}
+
+test "every sale is printed once, with the model's gain under each method" (plan: Plan) {
+  expected = model_of(plan.first(30))
+  lines = paper_for(expected.rows).lines().map(line => Text(line))
+  sales = expected.outcomes.filter(outcome => outcome.is_sale).sorted_by(sale => sale.security[..])
+  for method in Method.all {
+    totals = lines.filter(line => line.starts_with("{method.title} Total "))
+    expect totals.map(line => Text(line.cut_last(' ').1 else ""))
+      == sales.map(sale => sums_text([sale.gains[Int(method)]]))
+  }
 }

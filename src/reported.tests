@@ -1,3 +1,4 @@
+import ./model { Plan, model_of }
 import ./samples { acme, case_of, oversale }
 
 fn found_for(figure: Money) -> List<Text> {
@@ -33,3 +34,15 @@ test "a search of a replay that stopped says so" {
 }
 
 test "any figure can be looked for" (figure: Money) { expect found_for(figure).size == 8 }
+
+test "a figure is a match just when the model has it for a sale or a total" (plan: Plan, at: u8) {
+  expected = model_of(plan.first(20))
+  totals = expected.gains_by_year("01-01").flat_map(row => {
+    row.words().list().last_items(3).map(word => read(word) else panic("no sum"))
+  })
+
+  sales = expected.outcomes.filter(outcome => outcome.is_sale)
+  known = totals + sales.flat_map(sale => sale.gains.map(cents => Money.units(cents)))
+  figure = known[at % known.size] + Money.units(each(0, 1))
+  expect findings(case_of(expected.rows), figure).contains("matches") == known.has(figure)
+}

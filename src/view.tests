@@ -1,4 +1,5 @@
 // A Session runs the view with no terminal.
+import ./model { Plan, model_of, sums_text }
 import ./samples { acme, case_of, oversale }
 
 const right = "\x1b[C"
@@ -11,8 +12,8 @@ fn render(edit session: ui.Session, edit state: App) -> tui.Frame {
 }
 
 // Returns the screen after these keys are typed, with each run of spaces as one.
-fn screen_after(rows: Str, keys: Str) -> Text {
-  var state = App.new(case_of(rows)), session = ui.Session.new((80, 24))
+fn screen_after(rows: Str, keys: Str, height: Size = 24) -> Text {
+  var state = App.new(case_of(rows)), session = ui.Session.new((80, height))
   session.send_keys(keys)
   render(edit session, edit state)
     .text()
@@ -139,4 +140,23 @@ test "a screen of any size can be drawn" (columns: u8, rows: u8, position: u8) {
   state.move_to(position % 8)
   session.send_keys(each("", "g", "w", "f12", "?"))
   _ = render(edit session, edit state)
+}
+
+test "any entry shows the model's gains and costs, each in its own column" (plan: Plan, at: u8) {
+  expected = model_of(plan.first(20))
+  position = expected.outcomes.size - 1 - at % expected.outcomes.size
+  outcome = expected.outcomes[position]
+  screen = screen_after(expected.rows, right.repeat(position))
+  expect screen.contains("\n{expected.footer_at(position)}\n")
+  expect not outcome.is_sale or screen.contains("{outcome.security} {sums_text(outcome.gains)}")
+}
+
+test "g shows the model's totals" (plan: Plan) {
+  expected = model_of(plan.first(20))
+  lines = screen_after(expected.rows, "g", height: 80).lines().map(line => Text(line))
+  expect lines.filter(
+    line => line.contains(".")
+      and not line.contains("client.csv")
+      and not line.starts_with("Incomplete")
+  ) == expected.gains_by_year("01-01")
 }

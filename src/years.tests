@@ -1,3 +1,6 @@
+import ./amounts { money_text }
+import ./matching { Method }
+import ./model { Plan, model_of }
 import ./samples { acme, oversale, replay_of }
 
 fn oldest_first_totals(rows: Str, start: YearStart) -> List<Text> {
@@ -32,4 +35,17 @@ test "a tax year may start on any day that every year has" {
   expect year_of("2000-04-06", "04-06") == "2000/01"
   expect year_of("2000-12-31", "01-01") == "2000"
   expect YearStart.read(each("02-29", "13-01", "April", "")) is none
+}
+
+// The year starts on the day of an entry or next to it, where a sale could fall on the wrong side.
+test "the totals match a plain model's, whenever the year starts" (plan: Plan, entry: u8) {
+  expected = model_of(plan.first(60))
+  near = expected.outcomes[entry % expected.outcomes.size].date
+  day = "{Date.from_day_number(near.day_number() + each(-1, 0, 1))}".last_bytes(5)
+  start = YearStart.read(day) else YearStart {}
+  run = replay_of(expected.rows)
+  expect totals(run, start).map(total => {
+    gains = Method.all.map(method => money_text(total.gains.under(method)))
+    "{total.period} {total.subject(run)} {gains.join(" ")}"
+  }) == expected.gains_by_year("{start}")
 }
