@@ -126,17 +126,22 @@ test "a full disk is reported, and leaves the earlier paper" {
   expect Fs.files["working-paper.txt"] == "earlier" and last_screen().contains("Not written")
 }
 
+// Changes the history once it has been opened, and then types the keys.
+fn run_after_edit(text: Str, keys: Str) {
+  _ = tasks.all(
+    () => run_with_keys(keys),
+    () => {
+      _ = tasks.sleep(750ms)
+      Fs.files["client.csv"] = copy text.bytes
+    },
+  )
+}
+
 // Opens a history that stops, goes to the stop, and reloads once the file has been changed.
 fn reload_after_edit(rows: Str) {
   Fs.files["client.csv"] = concat([heading, acme, oversale])
   Stdin.after(500ms, "nnnn")
-  _ = tasks.all(
-    () => run_with_keys("r"),
-    () => {
-      _ = tasks.sleep(750ms)
-      Fs.files["client.csv"] = concat([heading, rows])
-    },
-  )
+  run_after_edit(heading + rows, "r")
 }
 
 test "r reloads a history that has been mended" {
@@ -153,4 +158,31 @@ test "a reload that fails keeps what was on the screen" {
   reload_after_edit("soon,buy,A,1,1,,,")
   expect last_screen().contains(`line 2: date is "soon"`)
     and last_screen().contains("entry 8 of 10")
+}
+
+// The checksums are from sha256sum. The first file has all that the reader tidies away.
+const exported =
+  "\u{feff}date,action,security,shares,amount\r\n2020-01-02,buy,Caf\u{e9},1,10\r\n\r\n"
+
+const exported_sum = "5392b79b019adb75da3fd3b6507d7ee87d9b8cdc38f1448744175c2bb8ef3256"
+const edited = "date,action,security,shares,amount\n2020-01-02,buy,Tea,1,10"
+const edited_sum = "38dfcef3d727bb44db5d5d4436be30d232de1d086882eddbf3529dd930d7d5af"
+
+// Opens `exported`, changes the file to `text`, and then types the keys.
+fn paper_after_edit(text: Str, keys: Str) -> List<u8> {
+  Fs.files["client.csv"] = copy exported.bytes
+  run_after_edit(text, keys)
+  Fs.files["working-paper.txt"]
+}
+
+test "the paper has the SHA-256 and the entries of the file as it was last loaded" {
+  (text, keys) = each((exported, "wa"), (edited, "wa"), ("not a history", "r\x1b[27uwa"))
+  paper = paper_after_edit(text, keys)
+  expect paper.contains("History:   client.csv\nSHA-256:   {exported_sum}\n")
+  expect paper.contains("Trace of Café")
+}
+
+test "a reload gives the paper the new file's SHA-256" {
+  paper = paper_after_edit(edited, "rwa")
+  expect paper.contains("SHA-256:   {edited_sum}\n") and paper.contains("Trace of Tea")
 }
