@@ -17,12 +17,13 @@
 ## Other rules
 - A stop ends the replay for every security. The earlier entries can still be stepped through, and a paper can be written, which is marked as incomplete.
 - Entries are sorted by date, and those of one day keep the file's order. So a file that lists the newest first has to be turned around if a day's order matters. The screen and the paper say when a file was sorted.
-- A history with any bad line isn't opened: the bad lines are listed, and the exit code is 1. An unknown column, a cell that doesn't belong to its action, and a file with no entries are all refused. Blank rows and empty columns are ignored.
+- A history with any bad line isn't opened: the bad lines are listed, and the exit code is 1. They're in the file's order, each with the first thing that's wrong with it. A bad heading is listed alone, and a lot name isn't counted as taken by a line that's bad. An unknown or repeated column, a row with more or fewer cells than the heading, a cell that doesn't belong to its action, and a file with no entries are all refused. Blank rows and empty columns are ignored.
 - A number may have commas between its thousands, but no sign or currency symbol. One with too many decimal places is refused, and never rounded. A fee may be more than a sale's price.
 - Names of securities and lots are compared without regard to case. Two lots of one security can't share a name. The second unnamed purchase of a day is called 2024-03-31#2, and so on.
 - A split of a security that isn't held changes nothing.
 - A sale's proceeds are shared among its lots by their shares.
 - If rounding leaves a lot with cost but no shares, it keeps that cost. Oldest-first and named-lot assign it to the security's next sale, and average-cost leaves it in the pool.
 - A holding of more than about nine trillion shares stops the replay, and a file whose amounts add up to more than about 92 quadrillion is refused, since neither can be counted exactly.
+- On the screen, long names wrap. A note or a row of the history list is cut after two rows, and the file's name is cut to fit the title line. The entry that's selected is given in full below the list, and the paper cuts nothing.
 - On the screen, a share count that doesn't fit is cut to two places and marked with ~. The paper always has it in full.
 - The paper describes the history as it was last loaded, and gives that file's SHA-256. It replaces an existing file only after asking.

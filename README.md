@@ -31,7 +31,7 @@ peak                              -         120  4,920.00          45  1,845.00
 | `r` | Reload the history after you've edited it |
 | `?`, `q` | List the keys, and quit |
 
-The paper goes to working-paper.txt, or to the file after `--paper`. The tax year is the calendar year, unless you give its first day, as in `--year-starts 04-06`. The screen needs 80 columns and 24 rows to show everything.
+The paper goes to working-paper.txt, or to the file after `--paper`. The tax year is the calendar year, unless you give its first day, as in `--year-starts 04-06`. The screen needs 80 columns and 24 rows. Long names wrap, and Page Down scrolls a dialog that's too tall.
 
 ## The history
 It's a CSV file in UTF-8, in one currency, whose first row names the columns. The first five are required.

@@ -7,6 +7,8 @@ import ./styles
 
 const width: ui.Length = :percent(96)
 
+const method_width = 13
+
 const key_list = """
   → ↓ Space    the next entry
   ← ↑          the entry before
@@ -72,7 +74,24 @@ fn find_figure(edit state: App) {
     "Type a figure such as 2,360.70, or -615.44 for a loss.",
     style: styles.muted,
   )
-  for line in reported.findings(state.case, figure).lines() { ui.label(line) }
+  found = reported.findings(state.case, figure)
+  ui.text(found.verdict)
+  ui.label("")
+  findings_table(found.rows)
   ui.label("")
   ui.text("A figure that's left here goes in the working paper.", style: styles.muted)
+}
+
+// The figures get all the room that they need, and the words wrap in what's left.
+fn findings_table(rows: [List<Text>]) {
+  for row in rows {
+    ui.row(height: :fit, gap: 2, () => {
+      ui.text(row[0], width: :fill)
+      ui.text(row[1], width: :fixed(method_width))
+      for column in 2..row.size {
+        widest = rows.map(other => other[column].size).max() else 0
+        ui.label(row[column], align: :right, width: :fixed(widest))
+      }
+    })
+  }
 }

@@ -38,7 +38,7 @@ fn total_row(case: CaseFile, total: Total) {
 fn across(period: Str, subject: Str, style: Style, cell: fn(Method)) {
   ui.row(height: :fit, gap: 1, () => {
     ui.label(period, style: style, width: :fixed(9))
-    ui.label(subject, style: style, width: :fixed(18))
+    ui.text(subject, style: style, width: :fixed(18))
     for method in Method.all { ui.column(width: :fixed(figure_width), () => cell(method)) }
   })
 }

@@ -49,7 +49,7 @@ pub fn write<E>(case: CaseFile, chosen: Method?, figure: Money?, add: fn(Str) fa
   add(front_page(case, chosen))
   add(heading("Gains by tax year") + gains_table(case).text())
   if figure is some(gain) {
-    add(heading("The reported figure") + reported.findings(case, gain) + "\n")
+    add(heading("The reported figure") + reported.findings(case, gain).text() + "\n")
   }
 
   add(heading("Cost reconciliation") + reconciliation(case.run, securities, methods).text())

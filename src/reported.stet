@@ -49,8 +49,15 @@ fn nearest(case: CaseFile, figure: Money) -> List<Candidate> {
   all
 }
 
-// A sentence, and then a table of the nearest gains.
-pub fn findings(case: CaseFile, figure: Money) -> Text {
+// A sentence, and a table of the nearest gains. Its rows have the sales, the method, the gain and
+// how far off that is, and the first has those headings.
+pub data Findings { verdict: Text, rows: List<List<Text>> }
+
+pub fn Findings.text(self) -> Text {
+  "{@verdict}\n\n{unicode.format_table(@rows, [Align.left, :left, :right, :right])}"
+}
+
+pub fn findings(case: CaseFile, figure: Money) -> Findings {
   found = nearest(case, figure)
   verdict = if found.any(candidate => candidate.gain == figure) {
     "{money_text(figure)} matches to the cent."
@@ -76,7 +83,7 @@ pub fn findings(case: CaseFile, figure: Money) -> Text {
     "\nOnly the sales from before the stop were searched."
   }
 
-  "{verdict}{caveat}\n\n{unicode.format_table(rows, [Align.left, :left, :right, :right])}"
+  Findings { verdict: verdict + caveat, rows }
 }
 
 fn source_text(case: CaseFile, source: Source) -> Text {

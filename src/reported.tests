@@ -2,7 +2,7 @@ import ./model { Plan, model_of }
 import ./samples { acme, case_of, oversale }
 
 fn found_for(figure: Money) -> List<Text> {
-  findings(case_of(acme), figure).lines().map(line => line.words().list().join(" "))
+  findings(case_of(acme), figure).text().lines().map(line => line.words().list().join(" "))
 }
 
 test "a figure is read as a gain or a loss" {
@@ -30,7 +30,7 @@ test "a figure that's a cent off isn't called a match" {
 }
 
 test "a search of a replay that stopped says so" {
-  expect findings(case_of(acme + oversale), 1).contains("before the stop")
+  expect findings(case_of(acme + oversale), 1).verdict.contains("before the stop")
 }
 
 test "any figure can be looked for" (figure: Money) { expect found_for(figure).size == 8 }
@@ -44,5 +44,5 @@ test "a figure is a match just when the model has it for a sale or a total" (pla
   sales = expected.outcomes.filter(outcome => outcome.is_sale)
   known = totals + sales.flat_map(sale => sale.gains.map(cents => Money.units(cents)))
   figure = known[at % known.size] + Money.units(each(0, 1))
-  expect findings(case_of(expected.rows), figure).contains("matches") == known.has(figure)
+  expect findings(case_of(expected.rows), figure).verdict.contains("matches") == known.has(figure)
 }

@@ -13,6 +13,7 @@ import ./wording
 
 const notice_time = 4s
 const min_gain_width = 12
+const max_short_rows = 2
 
 // This runs again after every key, so it changes the state only inside a handler.
 pub fn show(edit state: App) {
@@ -109,7 +110,7 @@ fn history_cell(run: Replay, position: Size, column: Size) {
 
   match column {
     0 => ui.label("{entry.date}", style: style)
-    1 => ui.label(wording.summary(run.history, entry), style: style)
+    1 => short_text(wording.summary(run.history, entry), style)
     _ if position >= run.gains.size =>
       ui.label(if is_refused { "stopped" } else { "not replayed" }, style: style, align: :right)
     _ if entry.action is :sell(_) => {
@@ -122,16 +123,31 @@ fn history_cell(run: Replay, position: Size, column: Size) {
 
 fn entry_heading(state: App) {
   entry = state.entry()
-  heading = " {wording.description(state.case.run.history, entry)} "
-  ui.canvas(height: :fixed(1), (edit frame) => {
-    frame.put(0, 0, "─".repeat(frame.columns), styles.muted)
-    frame.put(1, 0, tui.truncate(heading, max(frame.columns - 1, 0)), styles.strong)
-  })
+  ruled_text(wording.description(state.case.run.history, entry))
+  if not entry.note.is_empty() {
+    ui.column(padding: (2, 0), () => short_text(entry.note, styles.muted))
+  }
 
-  if not entry.note.is_empty() { ui.label("  {entry.note}", style: styles.muted) }
   if state.case.run.refusal_at(state.step.position) is some(refusal) {
     ui.text("The replay stops here. {wording.reason(entry, refusal)}", style: styles.alarm)
   }
+}
+
+// Sets the text into a line across the screen, and carries what doesn't fit on to the next.
+fn ruled_text(text: Str) {
+  ui.with_size(height: :fit, (columns, _) => {
+    for line in tui.wrap([tui.Run { text, style: styles.strong }], max(columns - 3, 1)) {
+      ui.canvas(height: :fixed(1), (edit frame) => {
+        frame.put(0, 0, "─".repeat(frame.columns), styles.muted)
+        frame.put(1, 0, " {line.map(run => copy run.text).join("").trim()} ", styles.strong)
+      })
+    }
+  })
+}
+
+// Text that's too long ends in an ellipsis, so that it can't crowd out the figures.
+fn short_text(text: Str, style: tui.Style) {
+  ui.column(height: :at_most(max_short_rows), () => ui.text(text, style: style))
 }
 
 fn stepping_keys(edit state: App) {

@@ -1,6 +1,8 @@
 // A Session runs the view with no terminal.
+import ./case_file { CaseFile }
 import ./model { Plan, model_of, sums_text }
 import ./samples { acme, case_of, oversale }
+import ./years { YearStart }
 
 const right = "\x1b[C"
 const left = "\x1b[D"
@@ -153,10 +155,90 @@ test "any entry shows the model's gains and costs, each in its own column" (plan
 
 test "g shows the model's totals" (plan: Plan) {
   expected = model_of(plan.first(20))
-  lines = screen_after(expected.rows, "g", height: 80).lines().map(line => Text(line))
-  expect lines.filter(
-    line => line.contains(".")
-      and not line.contains("client.csv")
-      and not line.starts_with("Incomplete")
-  ) == expected.gains_by_year("01-01")
+  screen = screen_after(expected.rows, "g", height: 80)
+  below_rule = screen.cut_text("─\n").1 else panic("no rule")
+  rows = below_rule.cut_text("g replay").0.lines().filter(line => not line.is_empty())
+  expect rows.join("\n") == expected.gains_by_year("01-01").join("\n")
+}
+
+const funds = """
+  2019-03-04,buy,Vanguard Total Stock Market Index Admiral,1000,100000.00,10.00,,Inherited from Aunt Mary
+  2019-03-04,buy,Vanguard Total Stock Market Index Investor,1000,30000.00,,,
+  2020-06-01,buy,Vanguard Total Stock Market Index Admiral,1000,150000.00,,,
+  2021-01-15,split,Vanguard Total Stock Market Index Admiral,,,,2 for 1,
+  2022-02-01,sell,Vanguard Total Stock Market Index Admiral,2500,300000.00,4.95,,
+  2022-05-01,sell,Vanguard Total Stock Market Index Investor,100,4000.00,,,
+
+  """
+
+test "the list and the heading tell two long names apart, and keep the figures after them" {
+  expect screen_after(funds, "").contains("Buy 1,000 Vanguard Total\nStock Market Index Investor")
+  expect screen_after(funds, "   ").contains("Market Index Admiral 2 for 1")
+  expect screen_after(funds, "n")
+    .replace("─", "")
+    .words()
+    .list()
+    .join(" ")
+    .contains(
+      "Sell 2,500 Vanguard Total Stock Market Index Admiral for 299,995.05 after a fee of 4.95 (line 6)"
+    )
+}
+
+test "g gives a long name in full" {
+  expect screen_after(funds, "g").contains("""
+    2022 Vanguard Total 162,485.05 162,485.05 143,738.80
+    Stock Market Index
+    Admiral
+    2022 Vanguard Total 1,000.00 1,000.00 1,000.00
+    Stock Market Index
+    Investor
+    """)
+}
+
+// The lines between the sides of the dialog.
+fn dialog_after(rows: Str, keys: Str) -> Text {
+  screen_after(rows, keys)
+    .lines()
+    .filter_map(line => line.split_text("│").get(1)?.trim())
+    .join("\n")
+}
+
+test "f gives a long name in full, with its gain and how far off that is" {
+  expect dialog_after(funds, "f200000").contains("""
+    Sales Method Gain Off by
+    2022, All securities Oldest-first, 163,485.05 -36,514.95
+    Named-lot
+    All years, All securities Oldest-first, 163,485.05 -36,514.95
+    Named-lot
+    2022, Vanguard Total Stock Market Oldest-first, 162,485.05 -37,514.95
+    Index Admiral Named-lot
+    All years, Vanguard Total Stock Oldest-first, 162,485.05 -37,514.95
+    Market Index Admiral Named-lot
+    2022-02-01 Sell 2,500 Vanguard Oldest-first, 162,485.05 -37,514.95
+    Total Stock Market Index Admiral Named-lot
+    """)
+}
+
+test "no name of up to 100 columns hides a figure" {
+  name = each("W".repeat(100), "Fund ".repeat(20), "株".repeat(50), "W".repeat(18))
+  rows = """
+    2020-01-01,buy,{name},1,1000000,,,{name}
+    2020-01-02,sell,{name},1,3345678.91,1,,
+    """
+  gains = "2,345,677.91 2,345,677.91 2,345,677.91"
+  expect screen_after(rows, "n").count(gains) == 2
+  expect screen_after(rows, "g").count(gains) == 4
+
+  // A dialog that's taller than the screen scrolls.
+  seen = dialog_after(rows, "f1") + dialog_after(rows, "f1\x1b[6~")
+  expect seen.count("Any 2,345,677.91 2,345,676.91") >= 5 and seen.contains("2020-01-02 Sell 1")
+}
+
+test "a long note gets two rows, and leaves room for the lots" {
+  text = "date,action,security,shares,amount,note\n2020-01-01,buy,A,1,7,{"word ".repeat(500)}"
+  var state = App.new(CaseFile.read("client.csv", text, YearStart {}))
+  var session = ui.Session.new((80, 24))
+  screen = render(edit session, edit state).text()
+  expect screen.lines().count(line => line.starts_with("  word word")) == 2
+  expect screen.contains("…") and screen.contains("█ Held") and screen.contains("Gain so far")
 }
