@@ -28,6 +28,12 @@ pub spec fn rounded(amount: Int, numerator: Int, denominator: Int) -> Int {
   if denominator > 0 { (amount * numerator + denominator / 2) / denominator } else { 0 }
 }
 
+// `part` is less than one unit from `whole * numerator / denominator`, so it's exact if that
+// divides evenly.
+pub spec fn is_fraction(part: Int, whole: Int, numerator: Int, denominator: Int) -> Bool {
+  -denominator < part * denominator - whole * numerator < denominator
+}
+
 // Multiplies each part by a fraction. What one part gains or loses by rounding is carried to the
 // next, so the total is rounded only once, and no cent or share goes missing between the parts.
 pub fn prorate(parts: [Int], numerator: Int, denominator: Int) -> List<Int> {
@@ -36,12 +42,7 @@ pub fn prorate(parts: [Int], numerator: Int, denominator: Int) -> List<Int> {
 
   claim result.size == parts.size
   claim result.sum() == rounded(parts.sum(), numerator, denominator)
-
-  // Each part is less than one unit from its exact value, so one that divides evenly is exact.
-  claim every i in 0..parts.size {
-    -denominator < result[i] * denominator - parts[i] * numerator < denominator
-  }
-
+  claim every i in 0..parts.size { is_fraction(result[i], parts[i], numerator, denominator) }
   claim every i in 0..parts.size { result[i] >= 0 }
   claim if numerator <= denominator {
     every i in 0..parts.size { result[i] <= parts[i] }

@@ -10,6 +10,10 @@ pub fn Lot.is_empty(self) -> Bool { @shares == 0 and @cost == 0 }
 pub spec fn total_shares(lots: [Lot]) -> Int { lots.sum(lot => lot.shares.units) }
 pub spec fn total_cost(lots: [Lot]) -> Int { lots.sum(lot => lot.cost.units) }
 
+pub spec fn shares_from(purchase: Int, lots: [Lot]) -> Int {
+  lots.sum(lot => if lot.purchase == purchase { lot.shares.units } else { 0 })
+}
+
 pub spec fn cost_from(purchase: Int, lots: [Lot]) -> Int {
   lots.sum(lot => if lot.purchase == purchase { lot.cost.units } else { 0 })
 }
@@ -23,11 +27,18 @@ pub spec fn are_parts_of(parts: [Lot], lots: [Lot]) -> Bool {
   }
 }
 
+// Each lot is from a later purchase than the one before, so no two are from the same one.
+pub spec fn are_in_order(lots: [Lot]) -> Bool {
+  every newer in 0..lots.size {
+    every older in 0..newer { lots[older].purchase < lots[newer].purchase }
+  }
+}
+
 // A split gives `new` shares for every `former` shares.
 pub data Ratio { new: Int, former: Int } where new > 0 and former > 0
 
 pub type Book {
-  pub readonly lots: List<Lot> = [],  // The oldest is first.
+  pub readonly lots: List<Lot> = [],
   pub readonly shares: Shares = 0,
   pub readonly paid: Money = 0,
   pub readonly assigned: Money = 0,
@@ -35,6 +46,7 @@ pub type Book {
   // Cost assigned to sales plus cost still held equals cost paid.
   claim @assigned.units + total_cost(@lots) == @paid.units
   claim @shares.units == total_shares(@lots)
+  claim are_in_order(@lots)
 
 pub fn Book.new() -> Book { Book {} }
 
@@ -45,13 +57,17 @@ pub fn Book.cost_held(self) -> Money {
   @lots.sum(lot => lot.cost)
 }
 
-// What's left of a purchase. Lots are bought in the order of the history, so they're sorted.
+// What's left of a purchase.
 pub fn Book.lot(self, purchase: Size) -> Lot? {
+  claim if result is some(found) { found.purchase == purchase and @lots.has(found) }
+  claim (result is none) == every held in @lots { held.purchase != purchase }
+
   lot = try @lots.get(@lots.partition_point(each_lot => each_lot.purchase < purchase))
   if lot.purchase == purchase { lot } else { none }
 }
 
 pub fn Book.buy(edit self, lot: Lot) {
+  require @lots.is_empty() or @lots[@lots.size - 1].purchase < lot.purchase
   claim @lots == old @lots + [lot]
   claim @paid == old @paid + lot.cost and @assigned == old @assigned
   claim @shares == old @shares + lot.shares
@@ -87,9 +103,13 @@ pub fn Book.sell(edit self, parts: [Lot]) {
   claim @assigned.units == (old @assigned).units + total_cost(parts) and @paid == old @paid
   claim @shares.units == (old @shares).units - total_shares(parts)
 
-  // No cost moves from one purchase to another.
+  // No cost or share moves from one purchase to another.
   claim every purchase: Int {
     cost_from(purchase, parts) + cost_from(purchase, @lots) == cost_from(purchase, old @lots)
+  }
+
+  claim every purchase: Int {
+    shares_from(purchase, parts) + shares_from(purchase, @lots) == shares_from(purchase, old @lots)
   }
 
   for at, part in parts {

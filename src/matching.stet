@@ -1,6 +1,6 @@
 // The three ways to decide which shares were sold. Each returns the part that the sale takes from
 // every lot, and changes nothing.
-import ./amounts { Money, Shares, prorate, rounded }
+import ./amounts { Money, Shares, is_fraction, prorate, rounded }
 import ./book { Book, Lot, are_parts_of, total_cost, total_shares }
 
 pub table Method | title: Str {
@@ -102,6 +102,15 @@ pub fn average_cost(book: Book, shares: Shares) -> List<Lot> {
   require 0 < shares <= book.shares
   claim are_parts_of(result, book.lots) and total_shares(result) == shares.units
   claim total_cost(result) == rounded(total_cost(book.lots), shares.units, book.shares.units)
+  claim every i in 0..result.size {
+    is_fraction(result[i].shares.units, book.lots[i].shares.units, shares.units, book.shares.units)
+      and is_fraction(
+        result[i].cost.units,
+        book.lots[i].cost.units,
+        shares.units,
+        book.shares.units,
+      )
+  }
 
   counts = prorate(book.lots.map(lot => lot.shares.units), shares.units, book.shares.units)
   costs = prorate(book.lots.map(lot => lot.cost.units), shares.units, book.shares.units)
