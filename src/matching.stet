@@ -63,8 +63,56 @@ pub fn oldest_first(book: Book, shares: Shares) -> List<Lot> {
   parts
 }
 
+spec fn names(pick: Pick, lot: Lot) -> Bool { pick.purchase == some(lot.purchase) }
+
+// The counts that are written after this lot's name, added up.
+spec fn asked_of(lot: Lot, picks: [Pick]) -> Int {
+  picks.sum(pick => if names(pick, lot) and pick.shares is some(count) { count.units } else { 0 })
+}
+
+// The lot is named without a count, so it may give more than was asked of it.
+spec fn is_open(lot: Lot, picks: [Pick]) -> Bool {
+  any pick in picks { names(pick, lot) and pick.shares is none }
+}
+
+spec fn most_from(lot: Lot, picks: [Pick]) -> Int {
+  if is_open(lot, picks) { lot.shares.units } else { asked_of(lot, picks) }
+}
+
+// Every name is of a lot that's held and has its count, and the sale is no less than the counts and
+// no more than the named lots can give.
+pub spec fn can_supply(lots: [Lot], shares: Int, picks: [Pick]) -> Bool {
+  (every pick in picks {
+    any lot in lots { names(pick, lot) }
+  })
+    and (every lot in lots { asked_of(lot, picks) <= lot.shares.units })
+    and lots.sum(lot => asked_of(lot, picks)) <= shares <= lots.sum(lot => most_from(lot, picks))
+}
+
+// Each count is met, and a lot gives more only if it's also named without one.
+spec fn meets_counts(parts: [Lot], lots: [Lot], picks: [Pick]) -> Bool {
+  parts.size == lots.size and every i in 0..lots.size {
+    asked_of(lots[i], picks) <= parts[i].shares.units <= most_from(lots[i], picks)
+  }
+}
+
+// While a lot that's named without a count has shares left, none is made up from a later name.
+spec fn keeps_written_order(parts: [Lot], lots: [Lot], picks: [Pick]) -> Bool {
+  parts.size == lots.size and every written in 0..=picks.size {
+    every i in 0..lots.size {
+      every later in 0..lots.size {
+        if is_open(lots[i], picks[..written]) and not is_open(lots[later], picks[..written]) {
+          parts[i].shares == lots[i].shares
+            or parts[later].shares.units == asked_of(lots[later], picks)
+        }
+      }
+    }
+  }
+}
+
 // Picks that give a count are met first, and the others make up the rest in the order written.
 pub fn named_lot(book: Book, shares: Shares, picks: [Pick]) -> List<Lot> {
+  claim succeeds == can_supply(book.lots, shares.units, picks)
   claim if succeeds {
     are_parts_of(result, book.lots) and total_shares(result) == shares.units
   }
@@ -73,6 +121,9 @@ pub fn named_lot(book: Book, shares: Shares, picks: [Pick]) -> List<Lot> {
     every i in 0..result.size { is_at_lot_cost(result[i], book.lots[i]) }
   }
 
+  claim if succeeds { meets_counts(result, book.lots, picks) }
+  claim if succeeds { keeps_written_order(result, book.lots, picks) }
+
   // No share is taken from a lot that wasn't named.
   claim if succeeds {
     every part in result {
@@ -80,21 +131,97 @@ pub fn named_lot(book: Book, shares: Shares, picks: [Pick]) -> List<Lot> {
     }
   }
 
-  var parts = book.lots.map(lot => part_of(lot, 0)), named: Shares = 0
-  for pick in picks.sorted_by(each_pick => each_pick.shares is none) {
-    invariant total_shares(parts) == named.units
+  var parts = counted_parts(book, picks)
+  named = make_up(edit parts, book, shares, picks)
+  if named != shares { fail NamingError.wrong_total(named) }
+  parts
+}
 
-    at = book.lots.find_where(lot => pick.purchase == some(lot.purchase))
-      else fail NamingError.not_held(pick.name)
-    left = book.lots[at].shares - parts[at].shares
-    count = pick.shares else min(left, max(shares - named, 0))
-    if count > left { fail NamingError.too_small(pick.name, book.lots[at].shares) }
+fn place_of(pick: Pick, book: Book) -> Size {
+  claim succeeds == any lot in book.lots { names(pick, lot) }
+  claim if succeeds {
+    result < book.lots.size and every i, lot in book.lots { names(pick, lot) == (i == result) }
+  }
+
+  book.lots.find_where(lot => pick.purchase == some(lot.purchase))
+    else fail NamingError.not_held(pick.name)
+}
+
+spec fn are_priced(parts: [Lot], lots: [Lot]) -> Bool {
+  are_parts_of(parts, lots) and every i in 0..lots.size { is_at_lot_cost(parts[i], lots[i]) }
+}
+
+// The parts that the counts alone ask for.
+fn counted_parts(book: Book, picks: [Pick]) -> List<Lot> {
+  claim succeeds
+    == ((every pick in picks {
+      pick.shares is none or any lot in book.lots { names(pick, lot) }
+    }) and every lot in book.lots { asked_of(lot, picks) <= lot.shares.units })
+
+  claim if succeeds {
+    are_priced(result, book.lots)
+      and every i, lot in book.lots { result[i].shares.units == asked_of(lot, picks) }
+  }
+
+  var parts = book.lots.map(lot => part_of(lot, 0))
+  for done, pick in picks {
+    invariant are_priced(parts, book.lots)
+    invariant every i, lot in book.lots { parts[i].shares.units == asked_of(lot, picks[..done]) }
+
+    count = pick.shares else continue
+    at = place_of(pick, book)
+    lot = book.lots[at]
+    prove asked_of(lot, picks) >= asked_of(lot, picks[..done + 1])
+    if count > lot.shares - parts[at].shares { fail NamingError.too_small(pick.name, lot.shares) }
+    parts[at] = part_of(lot, parts[at].shares + count)
+  }
+
+  parts
+}
+
+// Adds to the parts from the lots that have no count, and returns what they then come to.
+fn make_up(edit parts: [Lot], book: Book, shares: Shares, picks: [Pick]) -> Shares {
+  proved require are_priced(parts, book.lots)
+  proved require every i, lot in book.lots { parts[i].shares.units == asked_of(lot, picks) }
+
+  claim succeeds == every pick in picks {
+    pick.shares is not none or any lot in book.lots { names(pick, lot) }
+  }
+
+  claim if succeeds {
+    are_priced(parts, book.lots) and result.units == total_shares(parts)
+  }
+
+  claim if succeeds { meets_counts(parts, book.lots, picks) }
+  claim if succeeds { keeps_written_order(parts, book.lots, picks) }
+  claim if succeeds and result > shares { result.units == total_shares(old parts) }
+  claim if succeeds and result < shares {
+    every i, lot in book.lots { parts[i].shares.units == most_from(lot, picks) }
+  }
+
+  var named = parts.sum(part => part.shares)
+  for done, pick in picks {
+    invariant are_priced(parts, book.lots) and named.units == total_shares(parts)
+    invariant named <= shares or named.units == total_shares(old parts)
+    invariant every i, lot in book.lots { parts[i].shares.units >= asked_of(lot, picks) }
+    invariant every i, lot in book.lots {
+      is_open(lot, picks[..done]) or parts[i].shares.units == asked_of(lot, picks)
+    }
+
+    invariant named >= shares or every i, lot in book.lots {
+      not is_open(lot, picks[..done]) or parts[i].shares == lot.shares
+    }
+
+    invariant keeps_written_order(parts, book.lots, picks)
+
+    if pick.shares is not none { continue }
+    at = place_of(pick, book)
+    count = min(book.lots[at].shares - parts[at].shares, max(shares - named, 0))
     parts[at] = part_of(book.lots[at], parts[at].shares + count)
     named += count
   }
 
-  if named != shares { fail NamingError.wrong_total(named) }
-  parts
+  named
 }
 
 // Takes the same fraction of every lot, which prices the sale at the average cost of the holding.
