@@ -1,5 +1,5 @@
 // One security's lots under one matching method. This is the only code that can move cost.
-import ./amounts { Money, Shares, prorate, rounded }
+import ./amounts { Money, Shares, is_fraction, prorate, rounded }
 
 // Some shares from one purchase, and what they cost. It's either what is left of that purchase, or
 // the part of it that a sale takes. `purchase` is the position of the purchase in the history.
@@ -48,6 +48,23 @@ pub type Book {
   claim @shares.units == total_shares(@lots)
   claim are_in_order(@lots)
 
+// Each lot keeps its cost, and is less than a millionth of a share from its exact new size.
+pub spec fn is_resized(resized: [Lot], lots: [Lot], ratio: Ratio) -> Bool {
+  resized.size == lots.size and every i, lot in lots {
+    resized[i].purchase == lot.purchase
+      and resized[i].cost == lot.cost
+      and is_fraction(resized[i].shares.units, lot.shares.units, ratio.new, ratio.former)
+  }
+}
+
+// What left each lot is its part, and no cost or share moved from one purchase to another.
+pub spec fn is_left_after(left: [Lot], parts: [Lot], lots: [Lot]) -> Bool {
+  every purchase: Int {
+    cost_from(purchase, parts) + cost_from(purchase, left) == cost_from(purchase, lots)
+      and shares_from(purchase, parts) + shares_from(purchase, left) == shares_from(purchase, lots)
+  }
+}
+
 pub fn Book.new() -> Book { Book {} }
 
 // This adds up the lots, so that it's an independent figure to set beside `paid` and `assigned`.
@@ -80,16 +97,7 @@ pub fn Book.buy(edit self, lot: Lot) {
 pub fn Book.split(edit self, ratio: Ratio) {
   claim @shares.units == rounded((old @shares).units, ratio.new, ratio.former)
   claim @paid == old @paid and @assigned == old @assigned
-  claim @lots.size == old @lots.size
-  claim every i in 0..@lots.size {
-    @lots[i].purchase == (old @lots)[i].purchase and @lots[i].cost == (old @lots)[i].cost
-  }
-
-  // No lot is a millionth of a share away from its exact size.
-  claim every i in 0..@lots.size {
-    (@lots[i].shares.units * ratio.former - (old @lots)[i].shares.units * ratio.new).abs()
-      < ratio.former
-  }
+  claim is_resized(@lots, old @lots, ratio)
 
   resized = prorate(@lots.map(lot => lot.shares.units), ratio.new, ratio.former)
   for at in 0..@lots.size { @lots[at].shares = Shares.units(resized[at]) }
@@ -102,15 +110,7 @@ pub fn Book.sell(edit self, parts: [Lot]) {
 
   claim @assigned.units == (old @assigned).units + total_cost(parts) and @paid == old @paid
   claim @shares.units == (old @shares).units - total_shares(parts)
-
-  // No cost or share moves from one purchase to another.
-  claim every purchase: Int {
-    cost_from(purchase, parts) + cost_from(purchase, @lots) == cost_from(purchase, old @lots)
-  }
-
-  claim every purchase: Int {
-    shares_from(purchase, parts) + shares_from(purchase, @lots) == shares_from(purchase, old @lots)
-  }
+  claim is_left_after(@lots, parts, old @lots)
 
   for at, part in parts {
     lot = @lots[at]

@@ -1,7 +1,7 @@
 // One security, followed under all three methods at once.
-import ./amounts { Money, Shares, prorate, rounded }
-import ./book { Book, Lot, Ratio, are_parts_of, total_cost, total_shares }
-import ./matching { Method, NamingError, Pick }
+import ./amounts { Money, Shares, is_fraction, prorate, rounded }
+import ./book { Book, Lot, Ratio, is_left_after, is_resized, total_cost, total_shares }
+import ./matching { Method, NamingError, Pick, can_supply, follows }
 
 pub data ByMethod<T> { oldest_first: T, named_lot: T, average_cost: T }
 
@@ -42,6 +42,22 @@ pub spec fn explains(draws: [Draw], sale: Sale, cost: Int) -> Bool {
     and draws.sum(draw => draw.lot.cost.units) == cost
 }
 
+// There's a draw for each part that isn't empty, and it has that part's share of the proceeds.
+spec fn are_drawn_from(draws: [Draw], parts: [Lot], sale: Sale) -> Bool {
+  draws.map(draw => draw.lot) == parts.filter(part => not part.is_empty()) and every draw in draws {
+    is_fraction(draw.proceeds.units, draw.lot.shares.units, sale.proceeds.units, sale.shares.units)
+  }
+}
+
+// The draws are the parts that the method's own rule takes, and just those parts left the book.
+spec fn is_sold_by(method: Method, sale: Sale, before: Book, after: Book, draws: [Draw]) -> Bool {
+  explains(draws, sale, after.assigned.units - before.assigned.units) and any parts: List<Lot> {
+    follows(method, parts, before, sale.shares.units, sale.picks)
+      and are_drawn_from(draws, parts, sale)
+      and is_left_after(after.lots, parts, before.lots)
+  }
+}
+
 pub type Holding { pub readonly books: ByMethod<Book> }
   // The methods agree on the shares held and on the cost paid.
   claim @books.oldest_first.shares == @books.named_lot.shares == @books.average_cost.shares
@@ -64,8 +80,48 @@ pub fn Holding.purchases_held(self) -> List<Size> {
   purchases
 }
 
+// The shares are there, any names can supply them, and the holding stays small enough to count.
+pub spec fn Holding.can_take(self, action: Action) -> Bool {
+  held = @shares().units
+  match action {
+    :buy(purchase) => held + purchase.shares.units <= Int.max_value()
+    :split(ratio) => rounded(held, ratio.new, ratio.former) <= Int.max_value()
+    :sell(sale) => sale.shares.units <= held
+      and (sale.picks.is_empty()
+        or can_supply(@books.named_lot.lots, sale.shares.units, sale.picks))
+  }
+}
+
+// What the entry at that position does to each method's book, and what it draws from it.
+pub spec fn is_outcome(
+  position: Size,
+  action: Action,
+  before: Holding,
+  after: Holding,
+  draws: Draws,
+) -> Bool {
+  every method: Method {
+    (earlier, later) = (before.books.under(method), after.books.under(method))
+    match action {
+      :buy(purchase) => draws.under(method).is_empty()
+        and later.assigned == earlier.assigned
+        and later.lots
+          == earlier.lots
+            + [Lot { purchase: position, shares: purchase.shares, cost: purchase.cost }]
+      :split(ratio) => draws.under(method).is_empty()
+        and later.assigned == earlier.assigned
+        and is_resized(later.lots, earlier.lots, ratio)
+      :sell(sale) => is_sold_by(method, sale, earlier, later, draws.under(method))
+    }
+  }
+}
+
 // Replays the entry at that position in the history. Only a sale has draws.
 pub fn Holding.apply(edit self, position: Size, action: Action) -> Draws {
+  claim succeeds == (old self).can_take(action)
+  claim if fails { identical(self, old self) }
+  claim if succeeds { is_outcome(position, action, old self, self, result) }
+
   match action {
     :buy(purchase) => @buy(position, purchase)
     :split(ratio) => @split(ratio)
@@ -108,16 +164,18 @@ fn Holding.split(edit self, ratio: Ratio) {
 
 fn Holding.sell(edit self, sale: Sale) -> Draws {
   claim if sale.shares > (old self).shares() { fails Refusal.oversold(_) }
-  claim if sale.shares <= (old self).shares() and sale.picks.is_empty() { succeeds }
+  claim succeeds == (old self).can_take(:sell(sale))
   claim if fails { identical(self, old self) }
   claim if succeeds { @shares() == (old self).shares() - sale.shares }
   claim @paid() == (old self).paid()
   claim if succeeds {
     every method: Method {
-      explains(
-        result.under(method),
+      is_sold_by(
+        method,
         sale,
-        @books.under(method).assigned.units - (old @books).under(method).assigned.units,
+        (old @books).under(method),
+        @books.under(method),
+        result.under(method),
       )
     }
   }
@@ -146,7 +204,7 @@ fn Holding.sell(edit self, sale: Sale) -> Draws {
 // Shares out the proceeds among the lots that the sale took something from.
 fn draws_for(sale: Sale, parts: [Lot]) -> List<Draw> {
   proved require total_shares(parts) == sale.shares.units
-  claim explains(result, sale, total_cost(parts))
+  claim explains(result, sale, total_cost(parts)) and are_drawn_from(result, parts, sale)
 
   used = parts.filter(part => not part.is_empty())
   cents = prorate(used.map(part => part.shares.units), sale.proceeds.units.abs(), sale.shares.units)
@@ -155,6 +213,7 @@ fn draws_for(sale: Sale, parts: [Lot]) -> List<Draw> {
 
   var draws = List<Draw>()
   for at, lot in used {
+    invariant draws.map(draw => draw.lot) == used[..at]
     invariant draws.sum(draw => draw.lot.shares.units) == total_shares(used[..at])
     invariant draws.sum(draw => draw.lot.cost.units) == total_cost(used[..at])
     invariant draws.sum(draw => draw.proceeds.units)

@@ -28,6 +28,20 @@ spec fn is_at_lot_cost(part: Lot, lot: Lot) -> Bool {
   }
 }
 
+spec fn are_priced(parts: [Lot], lots: [Lot]) -> Bool {
+  are_parts_of(parts, lots) and every i in 0..lots.size { is_at_lot_cost(parts[i], lots[i]) }
+}
+
+// These are the parts that the method's own rule takes from the book, for a sale of that size.
+pub spec fn follows(method: Method, parts: [Lot], book: Book, shares: Int, picks: [Pick]) -> Bool {
+  are_parts_of(parts, book.lots) and total_shares(parts) == shares and match method {
+    :oldest_first => takes_oldest(parts, book.lots)
+    :named_lot if picks.is_empty() => takes_oldest(parts, book.lots)
+    :named_lot => takes_named(parts, book.lots, picks)
+    :average_cost => takes_average(parts, book, shares)
+  }
+}
+
 fn part_of(lot: Lot, shares: Shares) -> Lot {
   require 0 <= shares <= lot.shares
   claim result.purchase == lot.purchase and result.shares == shares and result.cost <= lot.cost
@@ -38,17 +52,18 @@ fn part_of(lot: Lot, shares: Shares) -> Lot {
   Lot { ..lot, shares, cost }
 }
 
-pub fn oldest_first(book: Book, shares: Shares) -> List<Lot> {
-  require 0 < shares <= book.shares
-  claim are_parts_of(result, book.lots) and total_shares(result) == shares.units
-  claim every i in 0..result.size { is_at_lot_cost(result[i], book.lots[i]) }
-
-  // No share is taken while an older one is left.
-  claim every newer in 0..result.size {
+// No share is taken while an older one is left.
+spec fn takes_oldest(parts: [Lot], lots: [Lot]) -> Bool {
+  are_priced(parts, lots) and every newer in 0..parts.size {
     every older in 0..newer {
-      result[newer].shares == 0 or result[older].shares == book.lots[older].shares
+      parts[newer].shares == 0 or parts[older].shares == lots[older].shares
     }
   }
+}
+
+pub fn oldest_first(book: Book, shares: Shares) -> List<Lot> {
+  require 0 < shares <= book.shares
+  claim takes_oldest(result, book.lots) and total_shares(result) == shares.units
 
   var parts = List<Lot>(), needed = shares
   for at, lot in book.lots {
@@ -110,19 +125,18 @@ spec fn keeps_written_order(parts: [Lot], lots: [Lot], picks: [Pick]) -> Bool {
   }
 }
 
+spec fn takes_named(parts: [Lot], lots: [Lot], picks: [Pick]) -> Bool {
+  are_priced(parts, lots)
+    and meets_counts(parts, lots, picks)
+    and keeps_written_order(parts, lots, picks)
+}
+
 // Picks that give a count are met first, and the others make up the rest in the order written.
 pub fn named_lot(book: Book, shares: Shares, picks: [Pick]) -> List<Lot> {
   claim succeeds == can_supply(book.lots, shares.units, picks)
   claim if succeeds {
-    are_parts_of(result, book.lots) and total_shares(result) == shares.units
+    takes_named(result, book.lots, picks) and total_shares(result) == shares.units
   }
-
-  claim if succeeds {
-    every i in 0..result.size { is_at_lot_cost(result[i], book.lots[i]) }
-  }
-
-  claim if succeeds { meets_counts(result, book.lots, picks) }
-  claim if succeeds { keeps_written_order(result, book.lots, picks) }
 
   // No share is taken from a lot that wasn't named.
   claim if succeeds {
@@ -145,10 +159,6 @@ fn place_of(pick: Pick, book: Book) -> Size {
 
   book.lots.find_where(lot => pick.purchase == some(lot.purchase))
     else fail NamingError.not_held(pick.name)
-}
-
-spec fn are_priced(parts: [Lot], lots: [Lot]) -> Bool {
-  are_parts_of(parts, lots) and every i in 0..lots.size { is_at_lot_cost(parts[i], lots[i]) }
 }
 
 // The parts that the counts alone ask for.
@@ -189,11 +199,9 @@ fn make_up(edit parts: [Lot], book: Book, shares: Shares, picks: [Pick]) -> Shar
   }
 
   claim if succeeds {
-    are_priced(parts, book.lots) and result.units == total_shares(parts)
+    takes_named(parts, book.lots, picks) and result.units == total_shares(parts)
   }
 
-  claim if succeeds { meets_counts(parts, book.lots, picks) }
-  claim if succeeds { keeps_written_order(parts, book.lots, picks) }
   claim if succeeds and result > shares { result.units == total_shares(old parts) }
   claim if succeeds and result < shares {
     every i, lot in book.lots { parts[i].shares.units == most_from(lot, picks) }
@@ -224,20 +232,21 @@ fn make_up(edit parts: [Lot], book: Book, shares: Shares, picks: [Pick]) -> Shar
   named
 }
 
-// Takes the same fraction of every lot, which prices the sale at the average cost of the holding.
+// The sale costs the holding's average, rounded once, and every lot gives the same fraction of its
+// shares and of its cost, to within a millionth of a share and a cent.
+spec fn takes_average(parts: [Lot], book: Book, shares: Int) -> Bool {
+  held = book.shares.units
+  are_parts_of(parts, book.lots)
+    and total_cost(parts) == rounded(total_cost(book.lots), shares, held)
+    and every i, lot in book.lots {
+      is_fraction(parts[i].shares.units, lot.shares.units, shares, held)
+        and is_fraction(parts[i].cost.units, lot.cost.units, shares, held)
+    }
+}
+
 pub fn average_cost(book: Book, shares: Shares) -> List<Lot> {
   require 0 < shares <= book.shares
-  claim are_parts_of(result, book.lots) and total_shares(result) == shares.units
-  claim total_cost(result) == rounded(total_cost(book.lots), shares.units, book.shares.units)
-  claim every i in 0..result.size {
-    is_fraction(result[i].shares.units, book.lots[i].shares.units, shares.units, book.shares.units)
-      and is_fraction(
-        result[i].cost.units,
-        book.lots[i].cost.units,
-        shares.units,
-        book.shares.units,
-      )
-  }
+  claim takes_average(result, book, shares.units) and total_shares(result) == shares.units
 
   counts = prorate(book.lots.map(lot => lot.shares.units), shares.units, book.shares.units)
   costs = prorate(book.lots.map(lot => lot.cost.units), shares.units, book.shares.units)
