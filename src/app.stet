@@ -17,15 +17,17 @@ pub type Dialog =
 pub type Request = reload | write(chosen: Method?, may_replace: Bool)
 
 // The screen copies its state at every key, so the large parts are shared.
-pub data App {
-  case: Frozen<CaseFile>,
-  step: Frozen<Step>,
-  screen: Screen = :replay,
-  dialog: Dialog? = none,
-  request: Request? = none,
-  notice: Text = "",
-  typed_figure: Text = "",
+pub type App {
+  pub readonly case: Frozen<CaseFile>,
+  pub readonly step: Frozen<Step>,
+  pub screen: Screen = :replay,
+  pub dialog: Dialog? = none,
+  pub request: Request? = none,
+  pub notice: Text = "",
+  pub typed_figure: Text = "",
 }
+  // The step on the screen is one of this replay's, so it's never stale and never past a stop.
+  claim @case.run.has_step(@step)
 
 pub fn App.new(take case: CaseFile) -> App {
   App { step: Frozen.of(case.run.step(0)), case: Frozen.of(case) }

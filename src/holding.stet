@@ -29,6 +29,10 @@ pub data Draw { lot: Lot, proceeds: Money }
 
 pub fn Draw.gain(self) -> Money { @proceeds - @lot.cost }
 
+pub spec fn total_gain(draws: [Draw]) -> Int {
+  draws.sum(draw => draw.proceeds.units) - draws.sum(draw => draw.lot.cost.units)
+}
+
 pub type Draws = ByMethod<List<Draw>>
 
 pub fn no_draws() -> Draws {
@@ -100,6 +104,7 @@ pub spec fn is_outcome(
   after: Holding,
   draws: Draws,
 ) -> Bool {
+  opaque
   every method: Method {
     (earlier, later) = (before.books.under(method), after.books.under(method))
     match action {
@@ -129,6 +134,15 @@ pub fn Holding.apply(edit self, position: Size, action: Action) -> Draws {
   }
 
   no_draws()
+}
+
+pub data Applied { after: Holding, draws: Draws }
+
+// This is `apply` for claims, which can't call a function that edits. It's none for a refusal.
+pub fn Holding.applied(self, position: Size, action: Action) -> Applied? {
+  var after = copy self
+  draws = after.apply(position, action) catch _ { return none }
+  Applied { after, draws }
 }
 
 fn Holding.buy(edit self, position: Size, purchase: Purchase) {

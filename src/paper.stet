@@ -172,6 +172,8 @@ fn entry_lines(run: Replay, entry: Entry) -> Text {
 }
 
 fn split_table(run: Replay, step: Step, methods: [Method]) -> Table {
+  proved require run.has_step(step)
+
   var sheet = Table(lot_columns, ["Shares before", "Shares after", "Cost, unchanged"])
   for method in methods {
     before = step.before.books.under(method).lots
@@ -185,6 +187,9 @@ fn split_table(run: Replay, step: Step, methods: [Method]) -> Table {
 }
 
 fn sale_table(run: Replay, step: Step, methods: [Method]) -> Table {
+  // So each total, which is the gain that the screen shows, is the sum of the rows above it.
+  proved require run.has_step(step)
+
   var sheet = Table(lot_columns, ["Shares", "Proceeds", "Cost", "Gain"])
   for at, method in methods {
     if at > 0 { sheet.rows.push([]) }

@@ -1,7 +1,8 @@
 // Runs a whole history, as far as the first entry that can't have happened.
 import ./amounts { Money, rounded }
+import ./book { total_cost }
 import ./history { Entry, History }
-import ./holding { ByMethod, Draw, Draws, Holding, Refusal }
+import ./holding { Applied, ByMethod, Draw, Draws, Holding, Refusal, is_outcome, total_gain }
 import ./matching { Method }
 
 pub type Replay {
@@ -12,6 +13,37 @@ pub type Replay {
   pub readonly holdings: List<Holding>,
   // Why the entry after that one was refused.
   pub readonly stop: Refusal?,
+}
+  claim @gains.size <= @history.entries.size
+
+  // Each gain is the proceeds less the cost of the parts that its entry draws under that method.
+  claim every position, gain in @gains {
+    applied_at(@history.entries, position) is some(applied) and are_gains_of(gain, applied.draws)
+  }
+
+  claim every security, held in @holdings {
+    held == held_before(@history.entries, @gains.size, security)
+  }
+
+// What the entries before that position leave of a security.
+pub spec fn held_before(entries: [Entry], position: Int, security: Int) -> Holding {
+  if not 0 < position <= min(entries.size, 1 << 56) { return Holding.new() }
+  last = entries[position - 1]
+  held = held_before(entries, position - 1, security)
+  if last.security == security and held.applied(position - 1, last.action) is some(applied) {
+    applied.after
+  } else {
+    held
+  }
+}
+
+spec fn applied_at(entries: [Entry], position: Size) -> Applied? {
+  entry = try entries.get(position)
+  held_before(entries, position, entry.security).applied(position, entry.action)
+}
+
+pub spec fn are_gains_of(gains: ByMethod<Money>, draws: Draws) -> Bool {
+  every method: Method { gains.under(method).units == total_gain(draws.under(method)) }
 }
 
 // The shares of a security that these entries leave, worked out without any lots.
@@ -36,6 +68,25 @@ pub spec fn paid_in(entries: [Entry], security: Int) -> Int {
   })
 }
 
+spec fn proceeds_in(entries: [Entry], security: Int) -> Int {
+  entries.sum(entry => {
+    if entry.security == security and entry.action is :sell(sale) { sale.proceeds.units } else { 0 }
+  })
+}
+
+// One method's gains on the security, among the first `count` entries.
+spec fn gain_in(
+  entries: [Entry],
+  gains: [ByMethod<Money>],
+  count: Int,
+  security: Int,
+  method: Method,
+) -> Int {
+  range_list(0, min(count, min(gains.size, entries.size))).sum(position => {
+    if entries[position].security == security { gains[position].under(method).units } else { 0 }
+  })
+}
+
 pub spec fn is_oversale(entries: [Entry], position: Int) -> Bool {
   0 <= position < entries.size
     and entries[position].action is :sell(sale)
@@ -50,11 +101,27 @@ pub fn Replay.new(history: History) -> Replay {
   claim every position in 0..result.gains.size { not is_oversale(history.entries, position) }
   claim (result.stop is some(:oversold(_))) == is_oversale(history.entries, result.gains.size)
 
+  // It stops only at an entry that can't be replayed.
+  claim if history.entries.get(result.gains.size) is some(refused) {
+    not held_before(history.entries, result.gains.size, refused.security).can_take(refused.action)
+  }
+
   // The holdings count the entries before the stop, and no others.
   claim result.holdings.size == history.securities.size
   claim every security, held in result.holdings {
     held.shares().units == shares_after(history.entries[..result.gains.size], security)
       and held.paid().units == paid_in(history.entries[..result.gains.size], security)
+  }
+
+  // No gain is lost or counted twice. Together they're what the sales brought in, less what was
+  // paid for the shares that are gone. So once nothing is held, the methods agree.
+  claim every security, held in result.holdings {
+    every method: Method {
+      gain_in(history.entries, result.gains, result.gains.size, security, method)
+        == proceeds_in(history.entries[..result.gains.size], security)
+          - paid_in(history.entries[..result.gains.size], security)
+          + total_cost(held.books.under(method).lots)
+    }
   }
 
   var holdings = List.filled(history.securities.size, Holding.new())
@@ -66,18 +133,46 @@ pub fn Replay.new(history: History) -> Replay {
         and held.paid().units == paid_in(history.entries[..position], security)
     }
 
+    invariant every security, held in holdings {
+      held == held_before(history.entries, position, security)
+    }
+
+    invariant every earlier, gain in gains {
+      applied_at(history.entries, earlier) is some(applied) and are_gains_of(gain, applied.draws)
+    }
+
+    invariant every security, held in holdings {
+      every method: Method {
+        gain_in(history.entries, gains, position, security, method)
+          == proceeds_in(history.entries[..position], security)
+            - held.books.under(method).assigned.units
+      }
+    }
+
     draws = holdings[entry.security].apply(position, entry.action) catch refusal {
       return Replay { history, gains, holdings, stop: refusal }
     }
 
-    gains.push(ByMethod {
-      oldest_first: draws.oldest_first.sum(draw => draw.gain()),
-      named_lot: draws.named_lot.sum(draw => draw.gain()),
-      average_cost: draws.average_cost.sum(draw => draw.gain()),
-    })
+    gains.push(gains_of(draws))
   }
 
   Replay { history, gains, holdings, stop: none }
+}
+
+fn gains_of(draws: Draws) -> ByMethod<Money> {
+  claim are_gains_of(result, draws)
+
+  ByMethod {
+    oldest_first: gain_of(draws.oldest_first),
+    named_lot: gain_of(draws.named_lot),
+    average_cost: gain_of(draws.average_cost),
+  }
+}
+
+fn gain_of(draws: [Draw]) -> Money {
+  claim result.units == total_gain(draws)
+
+  draws.sum(draw => draw.gain())
 }
 
 pub fn Replay.replayed(self) -> [Entry] { @history.entries[..@gains.size] }
@@ -91,6 +186,8 @@ pub fn Replay.refusal_at(self, position: Size) -> Refusal? {
 
 // The gain on one security's sales, up to and including the entry at `last`.
 pub fn Replay.gain_through(self, last: Size, security: Size, method: Method) -> Money {
+  claim result.units == gain_in(@history.entries, @gains, last + 1, security, method)
+
   var total: Money = 0
   for position, entry in @replayed().first_items(last + 1) {
     if entry.security == security { total += @gains[position].under(method) }
@@ -101,6 +198,23 @@ pub fn Replay.gain_through(self, last: Size, security: Size, method: Method) -> 
 
 // What one entry did to its security. A refused entry did nothing.
 pub data Step { position: Size, before: Holding, after: Holding, draws: Draws }
+
+// The step starts from what the earlier entries left, each method does its own part, and the gains
+// that the replay has for it are those of its draws.
+pub spec fn Replay.has_step(self, step: Step) -> Bool {
+  opaque
+  entry = @history.entries.get(step.position) else return false
+  step.before == held_before(@history.entries, step.position, entry.security)
+    and if @gains.get(step.position) is some(gains) {
+      is_outcome(step.position, entry.action, step.before, step.after, step.draws)
+        and step.after == held_before(@history.entries, step.position + 1, entry.security)
+        and are_gains_of(gains, step.draws)
+    } else {
+      step.position == @gains.size
+        and step.after == step.before
+        and step.draws == holding.no_draws()
+    }
+}
 
 pub fn Step.draw(self, method: Method, purchase: Size) -> Draw? {
   draws = @draws.under(method)
@@ -118,10 +232,13 @@ pub fn Step.purchases_sold(self) -> List<Size> {
 // Keeping every step would take memory for every lot at every entry, so this works one out afresh.
 pub fn Replay.step(self, position: Size) -> Step {
   require position <= @last_position()
+  claim result.position == position and @has_step(result)
 
   security = @history.entries[position].security
   var held = Holding.new()
   for earlier, entry in @history.entries[..position] {
+    invariant held == held_before(@history.entries, earlier, security)
+
     if entry.security == security { _ = @apply_again(edit held, earlier) }
   }
 
@@ -132,6 +249,8 @@ pub fn Replay.step(self, position: Size) -> Step {
 pub fn Replay.each_step<E>(self, security: Size, visit: fn(Step) fails E) {
   var held = Holding.new()
   for position, entry in @replayed() {
+    invariant held == held_before(@history.entries, position, security)
+
     if entry.security != security { continue }
     step = @step_from(held, position)
     visit(step)
@@ -140,6 +259,11 @@ pub fn Replay.each_step<E>(self, security: Size, visit: fn(Step) fails E) {
 }
 
 fn Replay.step_from(self, take before: Holding, position: Size) -> Step {
+  proved require position <= @gains.size and position < @history.entries.size
+  proved require before
+    == held_before(@history.entries, position, @history.entries[position].security)
+  claim result.position == position and @has_step(result)
+
   var after = copy before
   draws = if position < @gains.size {
     @apply_again(edit after, position)

@@ -82,6 +82,23 @@ test "each purchase's cost is either traced to a sale or still held" (plan: Plan
   }
 }
 
+test "a step finds each purchase's draw, and lists just those that were sold" (plan: Plan) {
+  run = replay_of(model_of(plan.first(30)).rows)
+  for position in 0..=run.last_position() {
+    step = run.step(position)
+    var sold = List<Size>()
+    for purchase in 0..position {
+      for method in Method.all {
+        draw = step.draws.under(method).first_where(other => other.lot.purchase == purchase)
+        expect step.draw(method, purchase) == draw
+        if draw is not none { sold.push_unique(purchase) }
+      }
+    }
+
+    expect step.purchases_sold() == sold
+  }
+}
+
 test "stepping straight to an entry gives what walking to it does" (plan: Plan) {
   run = replay_of(acme + model_of(plan.first(12)).rows)
   for security in 0..run.holdings.size {
