@@ -5,13 +5,14 @@ import ./history
 import ./replay { Replay }
 import ./years { Total, YearStart }
 
-pub data CaseFile {
-  name: Text,
-  checksum: Text,  // This ties a working paper to the file that it came from.
-  year_start: YearStart,
-  run: Replay,
-  totals: List<Total>,
+pub type CaseFile {
+  pub readonly name: Text,
+  pub readonly checksum: Text,  // This ties a working paper to the file that it came from.
+  pub readonly year_start: YearStart,
+  pub readonly run: Replay,
+  pub readonly totals: List<Total>,
 }
+  claim years.are_totals_of(@totals, @run, @year_start)
 
 pub fn CaseFile.read(name: Str, text: Str, year_start: YearStart) -> CaseFile {
   run = Replay.new(history.read(text))

@@ -27,7 +27,7 @@ pub fn show(case: CaseFile) {
 
 fn total_row(case: CaseFile, total: Total) {
   bold = total.security is none
-  across(total.period, total.subject(case.run), Style { bold }, method => {
+  across(total.period(case.year_start), total.subject(case.run), Style { bold }, method => {
     gain = total.gains.under(method)
     ui.text(money_text(gain), style: Style { ..styles.of_gain(gain), bold }, align: :right)
   })

@@ -98,7 +98,7 @@ fn gains_table(case: CaseFile) -> Table {
   var sheet = Table(["Tax year", "Security"], Method.all.map(method => Text(method.title)))
   for total in case.totals {
     gains = Method.all.map(method => money_text(total.gains.under(method)))
-    sheet.rows.push([total.period, total.subject(case.run)] + gains)
+    sheet.rows.push([total.period(case.year_start), total.subject(case.run)] + gains)
   }
 
   sheet

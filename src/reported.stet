@@ -88,7 +88,7 @@ pub fn findings(case: CaseFile, figure: Money) -> Findings {
 
 fn source_text(case: CaseFile, source: Source) -> Text {
   match source {
-    :total(at) => "{case.totals[at].period}, {case.totals[at].subject(case.run)}"
+    :total(at) => "{case.totals[at].period(case.year_start)}, {case.totals[at].subject(case.run)}"
     :sale(position) => {
       entry = case.run.history.entries[position]
       "{entry.date} {wording.summary(case.run.history, entry)}"

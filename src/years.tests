@@ -1,11 +1,10 @@
 import ./amounts { money_text }
-import ./matching { Method }
 import ./model { Plan, model_of }
 import ./samples { acme, oversale, replay_of }
 
 fn oldest_first_totals(rows: Str, start: YearStart) -> List<Text> {
   run = replay_of(rows)
-  totals(run, start).map(row => "{row.period} {row.subject(run)} {row.gains.oldest_first}")
+  totals(run, start).map(row => "{row.period(start)} {row.subject(run)} {row.gains.oldest_first}")
 }
 
 test "gains are added up by year and by security, as far as the replay got" {
@@ -27,7 +26,9 @@ test "a history with no sales has a total of nothing" {
 }
 
 fn year_of(date: Str, start: Str) -> Text? {
-  (try YearStart.read(start)).year_of(try Date.read(date))
+  run = replay_of("{date},buy,A,1,1,,,\n{date},sell,A,1,1,,,")
+  first_day = try YearStart.read(start)
+  totals(run, first_day)[0].period(first_day)
 }
 
 test "a tax year may start on any day that every year has" {
@@ -46,6 +47,6 @@ test "the totals match a plain model's, whenever the year starts" (plan: Plan, e
   run = replay_of(expected.rows)
   expect totals(run, start).map(total => {
     gains = Method.all.map(method => money_text(total.gains.under(method)))
-    "{total.period} {total.subject(run)} {gains.join(" ")}"
+    "{total.period(start)} {total.subject(run)} {gains.join(" ")}"
   }) == expected.gains_by_year("{start}")
 }
