@@ -41,7 +41,39 @@ table Column | is_required: Bool {
 }
 
 // A record's cells, with the names of their columns.
-data Row { line: Size, names: [Text], cells: [Text] } where cells.size == names.size
+data Row { names: [Text], cells: [Text] } where cells.size == names.size
+
+// What one row says, before its security and its lots are looked up.
+data Dealing { date: Date, security: Text, action: Action, lot_name: Text, fee: Money, note: Text }
+
+// The two are the same, apart from which purchases a sale's names have been found to mean.
+spec fn has_same_figures(linked: Action, written: Action) -> Bool {
+  :sell(sale) = written else return linked == written
+  linked is :sell(other)
+    and other.shares == sale.shares
+    and other.proceeds == sale.proceeds
+    and other.picks.size == sale.picks.size
+    and every i, pick in sale.picks {
+      other.picks[i].name == pick.name and other.picks[i].shares == pick.shares
+    }
+}
+
+// The entry has that record's line, and all that its cells say.
+spec fn is_read_from(entry: Entry, securities: [Text], names: [Text], record: Record) -> Bool {
+  entry.line == record.line
+    and read_dealing(names, record) returns dealing
+    and entry.date == dealing.date
+    and entry.fee == dealing.fee
+    and entry.note == dealing.note
+    and has_same_figures(entry.action, dealing.action)
+    and (dealing.lot_name.is_empty() or entry.lot_name == dealing.lot_name)
+    and securities.get(entry.security) is some(name)
+    and unicode.name_key(name) == unicode.name_key(dealing.security)
+}
+
+spec fn is_listed(line: Int, problems: [Problem]) -> Bool {
+  any problem in problems { problem.line == line }
+}
 
 pub fn read(text: Str) -> History {
   all = records.split(text)
@@ -51,8 +83,33 @@ pub fn read(text: Str) -> History {
     fail unreadable(heading.line, "there are no entries under the heading")
   }
 
+  read_body(names, all[1..])
+}
+
+fn unreadable(line: Size, message: Str) -> Unreadable {
+  Unreadable { problems: [Problem { line, message }] }
+}
+
+fn read_body(names: [Text], body: [Record]) -> History {
+  // No row is skipped, repeated or made up.
+  claim if succeeds { result.entries.size == body.size }
+  claim if succeeds {
+    every record in body {
+      any entry in result.entries { is_read_from(entry, result.securities, names, record) }
+    }
+  }
+
+  // A row that can't be understood is listed, whatever is wrong with the others.
+  claim every record in body {
+    if read_dealing(names, record) fails _ {
+      fails Unreadable { problems } and is_listed(record.line, problems)
+    }
+  }
+
+  claim if succeeds { are_in_date_order(result.entries) }
+
   var problems = List<Problem>()
-  var history = read_rows(names, all[1..], edit problems)
+  var history = read_rows(names, body, edit problems)
   check_total(history.entries, edit problems)
   history.was_reordered = not history.entries.map(entry => entry.date).is_sorted()
   history.entries.sort_by(entry => entry.date)
@@ -63,25 +120,51 @@ pub fn read(text: Str) -> History {
   history
 }
 
-fn unreadable(line: Size, message: Str) -> Unreadable {
-  Unreadable { problems: [Problem { line, message }] }
+spec fn are_in_date_order(entries: [Entry]) -> Bool {
+  every later in 0..entries.size {
+    every earlier in 0..later { entries[earlier].date <= entries[later].date }
+  }
 }
 
 fn read_rows(names: [Text], body: [Record], edit problems: List<Problem>) -> History {
-  var history = History { securities: [], entries: [] }, securities = Map<Text, Size>()
-  for record in body {
-    {
-      row = row_of(names, record)
-      name = cell(row, :security)
-      security = securities.get_or_insert(unicode.name_key(name), history.securities.size)
-      if security == history.securities.size { history.securities.push(name) }
-      history.entries.push(read_entry(row, security))
-    } catch bad {
-      problems.push(Problem { line: record.line, message: bad.message })
+  claim every record in body {
+    if read_dealing(names, record) fails _ { is_listed(record.line, problems) }
+  }
+
+  claim if problems.is_empty() {
+    result.entries.size == body.size and every i, record in body {
+      is_read_from(result.entries[i], result.securities, names, record)
     }
   }
 
-  history
+  var securities = List<Text>(), places = Map<Text, Size>(), entries = List<Entry>()
+  for done, record in body {
+    invariant every key, place in places {
+      securities.get(place) is some(name) and unicode.name_key(name) == key
+    }
+
+    invariant every earlier in body[..done] {
+      if read_dealing(names, earlier) fails _ { is_listed(earlier.line, problems) }
+    }
+
+    invariant if problems.is_empty() {
+      entries.size == done
+        and every i in 0..done { is_read_from(entries[i], securities, names, body[i]) }
+    }
+
+    Dealing { date, security: name, action, lot_name, fee, note } = read_dealing(
+      names, record,
+    ) catch bad {
+      problems.push(Problem { line: record.line, message: bad.message })
+      continue
+    }
+
+    security = places.get_or_insert(unicode.name_key(name), securities.size)
+    if security == securities.size { securities.push(name) }
+    entries.push(Entry { line: record.line, date, security, action, lot_name, fee, note })
+  }
+
+  History { securities, entries }
 }
 
 fn require_undamaged(record: Record) {
@@ -121,7 +204,7 @@ fn row_of(names: [Text], record: Record) -> Row {
     fail BadRow { message: "this row has {cells}, but the heading has {names.size}" }
   }
 
-  Row { line: record.line, names, cells: record.cells }
+  Row { names, cells: record.cells }
 }
 
 // Makes a cell safe to show on a terminal, and in one row of a table.
@@ -144,7 +227,9 @@ fn require_blank(row: Row, columns: [Column], kind: Str) {
   }
 }
 
-fn read_entry(row: Row, security: Size) -> Entry {
+fn read_dealing(names: [Text], record: Record) -> Dealing {
+  row = row_of(names, record)
+
   // A spreadsheet often saves some empty columns, but one with something in it needs a name.
   for at, name in row.names {
     if name.is_empty() and not row.cells[at].is_blank() {
@@ -153,7 +238,8 @@ fn read_entry(row: Row, security: Size) -> Entry {
   }
 
   date = Date.read(cell(row, :date)) else fail bad_cell(row, :date, "a date such as 2024-03-31")
-  if cell(row, :security).is_empty() { fail bad_cell(row, :security, "a name or a ticker") }
+  security = cell(row, :security)
+  if security.is_empty() { fail bad_cell(row, :security, "a name or a ticker") }
   fee: Money = if cell(row, :fee).is_empty() { 0 } else { money_cell(row, :fee) }
   action: Action = match cell(row, :action).lower_ascii() {
     "buy" => :buy(read_purchase(row, fee))
@@ -163,7 +249,7 @@ fn read_entry(row: Row, security: Size) -> Entry {
   }
 
   lot_name = if action is :buy(_) { cell(row, :lot) } else { "" }
-  Entry { line: row.line, date, security, action, lot_name, fee, note: cell(row, :note) }
+  Dealing { date, security, action, lot_name, fee, note: cell(row, :note) }
 }
 
 fn money_cell(row: Row, column: Column) -> Money {
@@ -230,6 +316,8 @@ const too_much_money = "the amounts add up to more than can be counted"
 
 // If all the money in a history can be added up, then so can any of its costs or gains.
 fn check_total(entries: [Entry], edit problems: List<Problem>) {
+  claim (old problems).is_prefix_of(problems)
+
   var total: Money = 0
   for entry in entries {
     amount: Money = match entry.action {
@@ -243,8 +331,23 @@ fn check_total(entries: [Entry], edit problems: List<Problem>) {
   }
 }
 
+// Only a missing lot name, the lot's number and what a sale's names mean have been filled in.
+spec fn is_linked_from(linked: Entry, entry: Entry) -> Bool {
+  linked == Entry {
+    ..entry,
+    action: linked.action,
+    lot_name: linked.lot_name,
+    lot_number: linked.lot_number,
+  }
+    and has_same_figures(linked.action, entry.action)
+    and (entry.lot_name.is_empty() or linked.lot_name == entry.lot_name)
+}
+
 // Names each unnamed lot after its date, and finds the purchase that each pick means.
 fn link_lots(edit entries: [Entry], edit problems: List<Problem>) {
+  claim (old problems).is_prefix_of(problems)
+  claim every i in 0..entries.size { is_linked_from(entries[i], (old entries)[i]) }
+
   var purchases = Map<(Size, Text), Size>(), unnamed = Map<(Size, Date), Int>()
   var lot_counts = Map<Size, Size>()
   for position, edit entry in entries {
