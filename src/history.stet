@@ -106,7 +106,11 @@ fn read_body(names: [Text], body: [Record]) -> History {
     }
   }
 
-  claim if succeeds { are_in_date_order(result.entries) }
+  claim if succeeds {
+    are_in_date_order(result.entries) and are_picks_found(result.entries)
+  }
+
+  claim if succeeds and are_in_file_order(body) { are_days_in_file_order(result.entries) }
 
   var problems = List<Problem>()
   var history = read_rows(names, body, edit problems)
@@ -123,6 +127,20 @@ fn read_body(names: [Text], body: [Record]) -> History {
 spec fn are_in_date_order(entries: [Entry]) -> Bool {
   every later in 0..entries.size {
     every earlier in 0..later { entries[earlier].date <= entries[later].date }
+  }
+}
+
+spec fn are_in_file_order(body: [Record]) -> Bool {
+  every later in 0..body.size {
+    every earlier in 0..later { body[earlier].line < body[later].line }
+  }
+}
+
+spec fn are_days_in_file_order(entries: [Entry]) -> Bool {
+  every later in 0..entries.size {
+    every earlier in 0..later {
+      entries[earlier].date != entries[later].date or entries[earlier].line < entries[later].line
+    }
   }
 }
 
@@ -343,14 +361,46 @@ spec fn is_linked_from(linked: Entry, entry: Entry) -> Bool {
     and (entry.lot_name.is_empty() or linked.lot_name == entry.lot_name)
 }
 
+spec fn opens_lot(entry: Entry, security: Size, key: Str) -> Bool {
+  entry.action is :buy(_) and entry.security == security and unicode.name_key(entry.lot_name) == key
+}
+
+// Each of a sale's names means an earlier purchase of its security that has that name, if there is
+// one.
+spec fn are_found_in(earlier: [Entry], entry: Entry) -> Bool {
+  :sell(sale) = entry.action else return true
+  every pick in sale.picks {
+    key = unicode.name_key(pick.name)
+    if pick.purchase is some(at) {
+      at < earlier.size and opens_lot(earlier[at], entry.security, key)
+    } else {
+      every other in earlier { not opens_lot(other, entry.security, key) }
+    }
+  }
+}
+
+spec fn are_picks_found(entries: [Entry]) -> Bool {
+  every position, entry in entries { are_found_in(entries[..position], entry) }
+}
+
 // Names each unnamed lot after its date, and finds the purchase that each pick means.
 fn link_lots(edit entries: [Entry], edit problems: List<Problem>) {
   claim (old problems).is_prefix_of(problems)
   claim every i in 0..entries.size { is_linked_from(entries[i], (old entries)[i]) }
+  claim are_picks_found(entries)
 
   var purchases = Map<(Size, Text), Size>(), unnamed = Map<(Size, Date), Int>()
   var lot_counts = Map<Size, Size>()
   for position, edit entry in entries {
+    invariant every key, at in purchases { at < position and opens_lot(entries[at], key.0, key.1) }
+    invariant every other in entries[..position] {
+      other.action is not :buy(_)
+        or purchases.has((other.security, unicode.name_key(other.lot_name)))
+    }
+
+    invariant every done in 0..position { are_found_in(entries[..done], entries[done]) }
+    invariant every i in 0..entries.size { is_linked_from(entries[i], (old entries)[i]) }
+
     match edit entry.action {
       :buy(_) => {
         if entry.lot_name.is_empty() {
@@ -370,10 +420,20 @@ fn link_lots(edit entries: [Entry], edit problems: List<Problem>) {
         entry.lot_number = lot_count
         lot_count += 1
       }
-      :sell(sale) => for edit pick in sale.picks {
-        pick.purchase = purchases.get((entry.security, unicode.name_key(pick.name)))
-      }
+      :sell(sale) => find_picks(edit sale.picks, entry.security, purchases)
       :split(_) => {}
     }
+  }
+}
+
+fn find_picks(edit picks: [Pick], security: Size, purchases: Map<(Size, Text), Size>) {
+  claim every i, pick in picks {
+    pick.name == (old picks)[i].name
+      and pick.shares == (old picks)[i].shares
+      and pick.purchase == purchases.get((security, unicode.name_key(pick.name)))
+  }
+
+  for edit pick in picks {
+    pick.purchase = purchases.get((security, unicode.name_key(pick.name)))
   }
 }
