@@ -21,6 +21,10 @@ pub data Sale { shares: Shares, proceeds: Money, picks: List<Pick> = [] } where 
 
 pub type Action = buy(Purchase) | split(Ratio) | sell(Sale)
 
+pub spec fn proceeds_of(action: Action) -> Int {
+  if action is :sell(sale) { sale.proceeds.units } else { 0 }
+}
+
 // Why an entry can't be replayed.
 pub type Refusal = oversold(held: Shares) | badly_named(NamingError) | too_many_shares
 
@@ -126,6 +130,12 @@ pub fn Holding.apply(edit self, position: Size, action: Action) -> Draws {
   claim succeeds == (old self).can_take(action)
   claim if fails { identical(self, old self) }
   claim if succeeds { is_outcome(position, action, old self, self, result) }
+  claim if succeeds {
+    every method: Method {
+      assigned = @books.under(method).assigned.units - (old @books).under(method).assigned.units
+      total_gain(result.under(method)) == proceeds_of(action) - assigned
+    }
+  }
 
   match action {
     :buy(purchase) => @buy(position, purchase)

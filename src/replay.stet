@@ -2,7 +2,9 @@
 import ./amounts { Money, rounded }
 import ./book { total_cost }
 import ./history { Entry, History }
-import ./holding { Applied, ByMethod, Draw, Draws, Holding, Refusal, is_outcome, total_gain }
+import ./holding {
+  Applied, ByMethod, Draw, Draws, Holding, Refusal, is_outcome, proceeds_of, total_gain,
+}
 import ./matching { Method }
 
 pub type Replay {
@@ -70,7 +72,7 @@ pub spec fn paid_in(entries: [Entry], security: Int) -> Int {
 
 spec fn proceeds_in(entries: [Entry], security: Int) -> Int {
   entries.sum(entry => {
-    if entry.security == security and entry.action is :sell(sale) { sale.proceeds.units } else { 0 }
+    if entry.security == security { proceeds_of(entry.action) } else { 0 }
   })
 }
 
@@ -85,6 +87,18 @@ spec fn gain_in(
   range_list(0, min(count, min(gains.size, entries.size))).sum(position => {
     if entries[position].security == security { gains[position].under(method).units } else { 0 }
   })
+}
+
+// The next entry's gain adds to its own security's, and to no other.
+proof fn one_more_gain(entries: [Entry], gains: [ByMethod<Money>], gain: ByMethod<Money>) {
+  require gains.size < entries.size
+  claim every security: Size {
+    every method: Method {
+      gain_in(entries, gains + [gain], gains.size + 1, security, method)
+        == gain_in(entries, gains, gains.size, security, method)
+          + if security == entries[gains.size].security { gain.under(method).units } else { 0 }
+    }
+  }
 }
 
 pub spec fn is_oversale(entries: [Entry], position: Int) -> Bool {
@@ -153,7 +167,11 @@ pub fn Replay.new(history: History) -> Replay {
       return Replay { history, gains, holdings, stop: refusal }
     }
 
-    gains.push(gains_of(draws))
+    gain = gains_of(draws)
+
+    // Without this step, the search for the last invariant is long and may fail.
+    proof one_more_gain(history.entries, gains, gain)
+    gains.push(gain)
   }
 
   Replay { history, gains, holdings, stop: none }
