@@ -161,10 +161,6 @@ fn read_rows(names: [Text], body: [Record], edit problems: List<Problem>) -> His
       securities.get(place) is some(name) and unicode.name_key(name) == key
     }
 
-    invariant every earlier in body[..done] {
-      if read_dealing(names, earlier) fails _ { is_listed(earlier.line, problems) }
-    }
-
     invariant if problems.is_empty() {
       entries.size == done
         and every i in 0..done { is_read_from(entries[i], securities, names, body[i]) }

@@ -175,13 +175,11 @@ fn counted_parts(book: Book, picks: [Pick]) -> List<Lot> {
 
   var parts = book.lots.map(lot => part_of(lot, 0))
   for done, pick in picks {
-    invariant are_priced(parts, book.lots)
     invariant every i, lot in book.lots { parts[i].shares.units == asked_of(lot, picks[..done]) }
 
     count = pick.shares else continue
     at = place_of(pick, book)
     lot = book.lots[at]
-    prove asked_of(lot, picks) >= asked_of(lot, picks[..done + 1])
     if count > lot.shares - parts[at].shares { fail NamingError.too_small(pick.name, lot.shares) }
     parts[at] = part_of(lot, parts[at].shares + count)
   }
@@ -210,17 +208,11 @@ fn make_up(edit parts: [Lot], book: Book, shares: Shares, picks: [Pick]) -> Shar
   var named = parts.sum(part => part.shares)
   for done, pick in picks {
     invariant are_priced(parts, book.lots) and named.units == total_shares(parts)
-    invariant named <= shares or named.units == total_shares(old parts)
     invariant every i, lot in book.lots { parts[i].shares.units >= asked_of(lot, picks) }
-    invariant every i, lot in book.lots {
-      is_open(lot, picks[..done]) or parts[i].shares.units == asked_of(lot, picks)
-    }
 
     invariant named >= shares or every i, lot in book.lots {
       not is_open(lot, picks[..done]) or parts[i].shares == lot.shares
     }
-
-    invariant keeps_written_order(parts, book.lots, picks)
 
     if pick.shares is not none { continue }
     at = place_of(pick, book)

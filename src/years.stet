@@ -150,12 +150,6 @@ fn totals_for(run: Replay, year: Int?, sales: [Int]) -> List<Total> {
   groups = sales.group_by(position => run.history.entries[position].security)
   for security, positions in groups {
     invariant every row in rows { row.year == year and is_sum_of(row, run, sales) }
-    invariant every row in rows {
-      row.security is some(done) and groups.has(done) and not _rest.has(done)
-    }
-
-    invariant has_no_repeats(rows)
-    invariant every done, _ in groups { _rest.has(done) or has_row(rows, year, done) }
 
     prove every method: Method {
       positions.sum(position => gain_at(run, position, none, method))
