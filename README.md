@@ -57,17 +57,39 @@ Part of a lot, or of the average-cost pool, costs its fraction to the nearest ce
 
 ## What's proved
 These hold for any list of entries, in every call that returns.
-- Cost assigned to sales plus cost still held equals cost paid, to the cent, for each security under each method. Cost paid is the sum of the purchases that were replayed, and a sale moves no cost from one purchase to another.
+
+**Cost and shares**
+- Cost assigned to sales plus cost still held equals cost paid, to the cent, for each security under each method. Cost paid is the sum of the purchases that were replayed, and a sale moves no cost or share from one purchase to another.
 - A split leaves every lot's cost as it was, and resizes each to within a millionth of a share.
-- The replay never gets past a sale of more shares than are held, and what's held afterwards counts nothing from that entry on. A sale that names no lots is never refused if the shares are there.
-- Under each method, the parts of a sale add up to its shares, its proceeds and the cost assigned to it, and no lot gives more than it has.
+- The replay never gets past a sale of more shares than are held, and what's held afterwards counts nothing from that entry on. It stops for nothing else but names that can't supply a sale, or more shares than can be counted.
 - The methods agree on the shares held and the cost paid.
-- The oldest-first rule takes no share while an older one is left, and the named-lot rule takes none from a lot that isn't named. Both price each part at its own lot's cost. The average-cost rule's total is the average, rounded once.
-- The paper is saved only after a check has found that its file isn't the history.
+
+**The methods.** Each one's figures come from its own rule, applied to its own lots.
+- Under each, the parts of a sale add up to its shares, its proceeds and the cost assigned to it, and no lot gives more than it has. Each part gets its share of the proceeds, to within a cent.
+- Oldest-first takes no share while an older one is left. Nor does named-lot, if the sale names no lots.
+- Named-lot meets each count, makes up the rest from the lots without one in the order written, and takes no share from any other lot. It accepts a sale just when every name is of a lot that's held, each lot has what's asked of it, and the sale is no less than the counts and no more than those lots can give.
+- Both price each part at its own lot's cost.
+- Average-cost prices the sale at the average, rounded once. Every lot gives the same fraction of its shares and of its cost, to within a millionth of a share and a cent.
+
+**The gains**
+- A sale's gain under each method is the proceeds less the cost of that method's parts. The screen and the paper work the parts out again, and get ones that add up to that gain. The screen is never given an entry past a stop, or lots from before a reload.
+- A security's gains add up to its proceeds, less the cost paid, plus the cost still held. "Gain so far" is their sum up to that entry.
+- Each total is the sum of the gains on the sales of its tax year and its security. No total is there twice, and none is missing for a year or a security that has a sale.
+- These proofs end at the figures. Putting each in its place on the screen or the page is only tested.
+
+**The files**
+- If a history is opened, it has as many entries as rows, and each row has an entry with all that was read from its cells. They're in date order, and those of one day are in the order of their lines. A lot that a sale names is an earlier purchase of that security with that name, if there is one.
+- If a row can't be read, the history is refused and that row's line is listed, whatever is wrong with the other rows.
+- These proofs start from the rows under the heading. Splitting the file into rows and reading each cell are only tested.
+- The program writes no file but the paper, and saves that only after a check has found that its file isn't the history.
 
 ## What's only tested
-- That each column uses its own method's rule, that named lots give the counts asked for, and the gains that result. Gains are compared with a plain model's, on generated histories.
-- Reading the file, the totals by year, the search for a figure, the screen, asking before a file is replaced, and the paper's text. One test adds up the paper's printed figures.
+- Reading a file: that a good one is accepted, the figures in its cells, the heading, the names of unnamed lots, and listing the names that are repeated. Generated files have their columns in any order, and bad rows of seven kinds.
+- What's printed. The screen's gains and costs, the totals by year, the paper's gains and reconciliation, and whether `f` finds a match are compared with a plain model. Its generated histories have three securities, fees, unnamed lots, names with and without counts, and days out of order. One test adds up the paper's printed figures, and checks that way where each purchase's cost went.
+- On examples: the keys, the lots on the screen, the nearest gains that `f` lists, names of up to 100 columns on an 80-column screen, asking before a file is replaced, and the paper's SHA-256, against sha256sum's.
 - Size. With 20,000 entries in 100 securities, loading took 0.2 s and the paper 0.6 s. With 5,000 in one security, a step took 0.2 s. Average-cost has a row for every lot at every sale, so those papers were 50 MB and 240 MB.
 
-Arithmetic is checked for overflow as it runs. NOTES.md has the open questions and the smaller rules.
+## What's checked as it runs
+Arithmetic is checked for overflow, and each purchase is checked to come after the lots that are held. Nothing proves that those checks never fail.
+
+NOTES.md has the open questions and the smaller rules.
