@@ -78,7 +78,7 @@ These hold for any list of entries, in every call that returns.
 - These proofs end at the figures. Putting each in its place on the screen or the page is only tested.
 
 **The files**
-- If a history is opened, it has as many entries as rows, and each row has an entry with all that was read from its cells. They're in date order, and those of one day are in the order of their lines. A lot that a sale names is an earlier purchase of that security with that name, if there is one.
+- If a history is opened, it has as many entries as rows, and each row has an entry with all that was read from its cells. Rows that name the same security share one holding. They're in date order, and those of one day are in the order of their lines. A lot that a sale names is an earlier purchase of that security with that name, if there is one.
 - If a row can't be read, the history is refused and that row's line is listed, whatever is wrong with the other rows.
 - These proofs start from the rows under the heading. Splitting the file into rows and reading each cell are only tested.
 - The program writes no file but the paper, and saves that only after a check has found that its file isn't the history.

@@ -71,6 +71,15 @@ spec fn is_read_from(entry: Entry, securities: [Text], names: [Text], record: Re
     and unicode.name_key(name) == unicode.name_key(dealing.security)
 }
 
+// No security is split in two by how its name was typed.
+spec fn are_distinct(securities: [Text]) -> Bool {
+  every later in 0..securities.size {
+    every earlier in 0..later {
+      unicode.name_key(securities[earlier]) != unicode.name_key(securities[later])
+    }
+  }
+}
+
 spec fn is_listed(line: Int, problems: [Problem]) -> Bool {
   any problem in problems { problem.line == line }
 }
@@ -92,7 +101,10 @@ fn unreadable(line: Size, message: Str) -> Unreadable {
 
 fn read_body(names: [Text], body: [Record]) -> History {
   // No row is skipped, repeated or made up.
-  claim if succeeds { result.entries.size == body.size }
+  claim if succeeds {
+    result.entries.size == body.size and are_distinct(result.securities)
+  }
+
   claim if succeeds {
     every record in body {
       any entry in result.entries { is_read_from(entry, result.securities, names, record) }
@@ -145,6 +157,7 @@ spec fn are_days_in_file_order(entries: [Entry]) -> Bool {
 }
 
 fn read_rows(names: [Text], body: [Record], edit problems: List<Problem>) -> History {
+  claim are_distinct(result.securities)
   claim every record in body {
     if read_dealing(names, record) fails _ { is_listed(record.line, problems) }
   }
@@ -157,6 +170,7 @@ fn read_rows(names: [Text], body: [Record], edit problems: List<Problem>) -> His
 
   var securities = List<Text>(), places = Map<Text, Size>(), entries = List<Entry>()
   for done, record in body {
+    invariant every place, name in securities { places.get(unicode.name_key(name)) == some(place) }
     invariant every key, place in places {
       securities.get(place) is some(name) and unicode.name_key(name) == key
     }
