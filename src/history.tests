@@ -124,6 +124,17 @@ test "no kind of bad line hides another, and they're listed in the file's order"
     """
 }
 
+test "two ditto marks don't hide the row between them" {
+  expect problems_in("""
+    date,action,security,shares,amount,note
+    2020-01-01,buy,A,10,100,From the broker
+    2020-02-01,buy,A,10,900,"
+    2020-03-01,sell,A,10,5000,"
+    2021-03-01,sell,A,10,1000,
+    """)
+    .starts_with("3: ")
+}
+
 test "a blank row is ignored, wherever it is and however many cells it has" {
   expect problems_in(",,\n{heading} \n,\n2021-02-03,buy,A,1,1,,,") == ""
   expect problems_in("\n,,\ndate") == `3: there's no column "action"`
