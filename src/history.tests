@@ -267,3 +267,28 @@ test "the lines that are listed are just the bad ones" (rows: [(Written, Flaw?)]
 
   expect problems_in(text).lines().map(line => Text(line.cut(':').0)) == bad_lines
 }
+
+// These are typed by hand, so their quotes aren't escaped. Two may pair up and make valid CSV.
+const typed_notes: [Str; 5] = ["", "a note", `"`, `"as above`, `of 9 May"`]
+
+test "a typed history is opened with all of its rows, or not at all" (rows: [Written], seed: u32) {
+  if rows.is_empty() { return }
+  var rng = random.new(seed), columns = copy Column.all[..]
+  rng.shuffle(edit columns)
+  var text = columns.map(column => column.name).join(",")
+  for number, row in rows.first_items(4) {
+    note = typed_notes[rng.below(typed_notes.size)]
+    cells = columns.map(column => {
+      if column == :note { Text(note) } else { row.cell(column, number).replace(",", "") }
+    })
+
+    text.add("\n{cells.join(",")}")
+  }
+
+  history = read(text) catch _ {
+    expect text.has('"')
+    return
+  }
+
+  expect history.entries.size == text.lines().size - 1
+}
