@@ -18,6 +18,7 @@
 - A stop ends the replay for every security. The earlier entries can still be stepped through, and a paper can be written, which is marked as incomplete.
 - Entries are sorted by date, and those of one day keep the file's order. So a file that lists the newest first has to be turned around if a day's order matters. The screen and the paper say when a file was sorted.
 - A history with any bad line isn't opened: the bad lines are listed, and the exit code is 1. They're in the file's order, each with the first thing that's wrong with it. A bad heading is listed alone, and a lot name isn't counted as taken by a line that's bad. An unknown or repeated column, a row with more or fewer cells than the heading, a cell that doesn't belong to its action, and a file with no entries are all refused. Blank rows and empty columns are ignored.
+- A quoted cell may have several lines, unless they look like rows: four commas or more, with a date or an action alone between two of them. Such a cell is refused, since two stray quotes can hide a row that way.
 - A number may have commas between its thousands, but no sign or currency symbol. One with too many decimal places is refused, and never rounded. A fee may be more than a sale's price.
 - Names of securities and lots are compared without regard to case. Two lots of one security can't share a name. The second unnamed purchase of a day is called 2024-03-31#2, and so on.
 - A split of a security that isn't held changes nothing.

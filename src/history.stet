@@ -227,12 +227,28 @@ fn read_heading(heading: Record) -> List<Text> {
 // With a cell too few or too many, there's no telling which column each one belongs to.
 fn row_of(names: [Text], record: Record) -> Row {
   require_undamaged(record)
+  if record.cells.any(holds_a_row) {
+    fail BadRow { message: "a quote in this row isn't closed until a later row" }
+  }
+
   if record.cells.size != names.size {
     cells = record.cells.size.with_noun("cell", "cells")
     fail BadRow { message: "this row has {cells}, but the heading has {names.size}" }
   }
 
   Row { names, cells: record.cells }
+}
+
+// Two stray quotes, such as ditto marks, make valid CSV in which one cell has all that's between
+// them. A note may have several lines too, but it doesn't have a row's commas around a date or an
+// action.
+fn holds_a_row(text: Str) -> Bool {
+  text.has('\n')
+    and text.count(",") >= Column.all.count(column => column.is_required) - 1
+    and text.replace("\n", ",").split(',').any(piece => {
+      word = one_line(piece).lower_ascii()
+      word is "buy" | "sell" | "split" or Date.read(word) is not none
+    })
 }
 
 // Makes a cell safe to show on a terminal, and in one row of a table.

@@ -132,7 +132,13 @@ test "two ditto marks don't hide the row between them" {
     2020-03-01,sell,A,10,5000,"
     2021-03-01,sell,A,10,1000,
     """)
-    .starts_with("3: ")
+    == "3: a quote in this row isn't closed until a later row"
+}
+
+test "a note of several lines may have commas, dates and actions in its sentences" {
+  note = "Told to sell on 2020-01-02, by phone,\nfor 1,250,000.00, or to buy more, but not both"
+  expect problems_in("date,action,security,shares,amount,note\n2020-01-02,buy,A,1,1,\"{note}\"")
+    == ""
 }
 
 test "a blank row is ignored, wherever it is and however many cells it has" {
