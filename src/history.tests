@@ -68,6 +68,11 @@ test "a sale names earlier lots of its own security, by name or by date" {
       == [(1, 0.5), (3, none), (2, none), (none, none)]
 }
 
+test "a zero-width space after a ticker doesn't make it another security" {
+  history = read("{heading}2020-01-01,buy,ACME\u{200b},1,1,,,\n2020-01-02,buy,ACME,1,9,,,")
+  expect history.securities == ["ACME"]
+}
+
 test "every bad line is reported, with what it should be" {
   expect problems_in(
     heading + """
