@@ -73,6 +73,23 @@ test "a zero-width space after a ticker doesn't make it another security" {
   expect history.securities == ["ACME"]
 }
 
+// A soft hyphen, spaces and joiners of no width, direction marks, a filler, a variation selector, a
+// byte-order mark and a tag.
+const invisible: List<Char> = "\u{ad}\u{200b}\u{200c}\u{200d}\u{2060}\u{200e}\u{200f}\u{202a}\u{2069}\u{3164}\u{fe0f}\u{feff}\u{e0041}".char_list()
+
+test "what can't be seen in a name doesn't change what it names" (seed: u32) {
+  var rng = random.new(seed)
+  [first, second, lot, pick] = ["Acme Inc", "Acme Inc", "my lot", "my lot"].map(name => {
+    at = rng.below(name.size + 1)
+    "{name[..at]}{invisible[rng.below(invisible.size)]}{name[at..]}"
+  }) else never
+
+  history =
+    read("{heading}2020-01-01,buy,{first},1,1,,,{lot}\n2020-01-02,sell,{second},1,1,,,{pick}")
+  expect history.securities == ["Acme Inc"]
+  expect history.entries[1].action is :sell(sale) and sale.picks[0].purchase == some(0)
+}
+
 test "every bad line is reported, with what it should be" {
   expect problems_in(
     heading + """
