@@ -254,9 +254,23 @@ fn holds_a_row(text: Str) -> Bool {
 // Makes a cell safe to show on a terminal, and in one row of a table.
 fn one_line(text: Str) -> Text { printf.replace_control_chars(unicode.words(text).join(" ")) }
 
+// Pasted text can have characters that can't be seen, which would make two names of one.
+fn visible_part(text: Str) -> Text {
+  var visible = ""
+  for char in text.chars {
+    if not unicode.is_default_ignorable(char) { visible.push_char(char) }
+  }
+
+  visible
+}
+
 fn cell(row: Row, column: Column) -> Text {
   at = row.names.find_where(name => name == column.name) else return ""
-  one_line(row.cells[at])
+  if column is :security | :lot {
+    one_line(visible_part(row.cells[at]))
+  } else {
+    one_line(row.cells[at])
+  }
 }
 
 fn bad_cell(row: Row, column: Column, expected: Str) -> BadRow {
