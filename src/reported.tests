@@ -29,6 +29,12 @@ test "a figure that's a cent off isn't called a match" {
   expect lines[3] == "2022, All securities Named-lot 1,746.67 -0.01"
 }
 
+test "a gain that was made in several years is traced to each of them" {
+  sales = List.filled_by(4, at => "{2018 + at}-03-01,sell,A,10,600,,,\n").join("")
+  text = findings(case_of("2010-01-01,buy,A,100,1000,,,\n{sales}"), 500).text()
+  expect text.contains("{each(2018..2022)}, All securities")
+}
+
 test "a search of a replay that stopped says so" {
   expect findings(case_of(acme + oversale), 1).verdict.contains("before the stop")
 }
