@@ -52,3 +52,35 @@ test "a figure is a match just when the model has it for a sale or a total" (pla
   figure = known[at % known.size] + Money.units(each(0, 1))
   expect findings(case_of(expected.rows), figure).verdict.contains("matches") == known.has(figure)
 }
+
+// With so few prices, many gains are equal. A's lots cost 1 and 3 a share, and B's costs 1.
+test "every sale and total that gives a figure is listed, with its methods" (sales: [(u8, Bool)]) {
+  var rows = "2000-01-01,buy,A,20,20,,,\n2000-01-01,buy,A,20,60,,,\n2000-01-01,buy,B,20,20,,,\n"
+  for at, (price, is_a) in sales.first_items(20) {
+    rows.add(
+      "{2001 + at / 2}-0{1 + at % 2}-01,sell,{if is_a { "A" } else { "B" }},1,{2 + price % 2},,,\n"
+    )
+  }
+
+  case = case_of(rows)
+  figure = Money.units(each(0, 100, 200))
+  var sources = case.totals.map(total => {
+    ("{total.period(case.year_start)}, {total.subject(case.run)}", total.gains)
+  })
+
+  for position, entry in case.run.replayed() {
+    if entry.action is :sell(_) {
+      sources.push(
+        ("{entry.date} {wording.summary(case.run.history, entry)}", case.run.gains[position])
+      )
+    }
+  }
+
+  expected = sources.filter_map(((source, gains)) => {
+    methods = Method.all.filter(method => gains.under(method) == figure)
+    if methods.is_empty() { none } else { "{source} {methods_text(methods)}" }
+  })
+
+  exact = findings(case, figure).rows.filter(row => row[3] == "exact")
+  expect exact.map(row => "{row[0]} {row[1]}") == expected
+}
