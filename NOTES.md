@@ -25,6 +25,7 @@
 - A sale's proceeds are shared among its lots by their shares.
 - If rounding leaves a lot with cost but no shares, it keeps that cost. Oldest-first and named-lot assign it to the security's next sale, and average-cost leaves it in the pool.
 - A holding of more than about nine trillion shares stops the replay, and a file whose amounts add up to more than about 92 quadrillion is refused, since neither can be counted exactly.
+- `f` lists every sale and total that gives the figure. If there are fewer than five, the nearest gains make up the list.
 - On the screen, long names wrap. A note or a row of the history list is cut after two rows, and the file's name is cut to fit the title line. The entry that's selected is given in full below the list, and the paper cuts nothing.
 - On the screen, a share count that doesn't fit is cut to two places and marked with ~. The paper always has it in full.
 - The paper describes the history as it was last loaded, and gives that file's SHA-256. It replaces an existing file only after asking.

@@ -84,13 +84,14 @@ fn find_figure(edit state: App) {
 
 // The figures get all the room that they need, and the words wrap in what's left.
 fn findings_table(rows: [List<Text>]) {
+  widest =
+    List.filled_by(rows[0].size, column => rows.map(row => row[column].size).max() else never)
   for row in rows {
     ui.row(height: :fit, gap: 2, () => {
       ui.text(row[0], width: :fill)
       ui.text(row[1], width: :fixed(method_width))
       for column in 2..row.size {
-        widest = rows.map(other => other[column].size).max() else 0
-        ui.label(row[column], align: :right, width: :fixed(widest))
+        ui.label(row[column], align: :right, width: :fixed(widest[column]))
       }
     })
   }

@@ -7,7 +7,8 @@ import ./holding { ByMethod }
 import ./matching { Method }
 import ./wording
 
-const max_shown = 5
+// Near misses make the list up to this size.
+const usual_size = 5
 
 // A loss is written as -12.50 or (12.50).
 pub fn read(typed: Str) -> Money? {
@@ -34,7 +35,7 @@ fn candidates_for(source: Source, gains: ByMethod<Money>) -> List<Candidate> {
 
 fn Candidate.excess(self, figure: Money) -> i128 { i128(@gain.units) - figure.units }
 
-// Of two that are equally near, a total comes before a single sale.
+// No exact match is left out. Of two that are equally near, a total comes before a single sale.
 fn nearest(case: CaseFile, figure: Money) -> List<Candidate> {
   var all = List<Candidate>()
   for at, total in case.totals { all.append(candidates_for(:total(at), total.gains)) }
@@ -45,7 +46,7 @@ fn nearest(case: CaseFile, figure: Money) -> List<Candidate> {
   }
 
   all.sort_by(candidate => max(candidate.excess(figure), -candidate.excess(figure)))
-  all.truncate(max_shown)
+  all.truncate(max(usual_size, all.count(candidate => candidate.gain == figure)))
   all
 }
 

@@ -219,6 +219,12 @@ test "f gives a long name in full, with its gain and how far off that is" {
     """)
 }
 
+test "Page Down reaches the last of many matches" {
+  sales = List.filled_by(12, at => "{2011 + at}-03-01,sell,A,10,600,,,\n").join("")
+  seen = dialog_after("2010-01-01,buy,A,200,2000,,,\n{sales}", "f500" + "\x1b[6~".repeat(3))
+  expect seen.contains("2022-03-01 Sell 10 A Any 500.00 exact")
+}
+
 test "no name of up to 100 columns hides a figure" {
   name = each("W".repeat(100), "Fund ".repeat(20), "株".repeat(50), "W".repeat(18))
   rows = """
