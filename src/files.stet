@@ -25,9 +25,10 @@ fn name_of(path: Path) -> Text { printf.replace_control_chars(path.display()) }
 pub type PaperOutcome = written | would_replace | is_the_history
 
 pub fn write_paper(paths: Paths, state: App, chosen: Method?, may_replace: Bool) -> PaperOutcome {
-  // The paper is never written over the history, or over another file without the user's consent.
+  // The paper is never written over the history. The one call that can replace a file isn't made
+  // without the user's consent, whatever was or wasn't there a moment earlier.
   claim before io.save_with(target, _, _) { io.is_same_file(target, paths.history) returned false }
-  claim before io.save_with(target, _, _) { may_replace or io.exists(target) returned false }
+  claim before io.save_with(_, _, _) { may_replace }
   claim never uses files except [io.is_same_file, io.exists, io.save_with]
 
   if io.is_same_file(paths.paper, paths.history) { return :is_the_history }
