@@ -29,12 +29,20 @@ pub fn write_paper(paths: Paths, state: App, chosen: Method?, may_replace: Bool)
   // without the user's consent, whatever was or wasn't there a moment earlier.
   claim before io.save_with(target, _, _) { io.is_same_file(target, paths.history) returned false }
   claim before io.save_with(_, _, _) { may_replace }
-  claim never uses files except [io.is_same_file, io.exists, io.save_with]
+  claim never uses files except [io.is_same_file, io.exists, io.save_with, io.save_new]
 
   if io.is_same_file(paths.paper, paths.history) { return :is_the_history }
-  if not may_replace and io.exists(paths.paper) { return :would_replace }
   figure = reported.read(state.typed_figure)
-  io.save_with(paths.paper, add => paper.write(state.case, chosen, figure, piece => add(piece)))
+  if may_replace {
+    io.save_with(paths.paper, add => paper.write(state.case, chosen, figure, piece => add(piece)))
+    return :written
+  }
+
+  // Looking first only saves working out a long paper before the question is asked.
+  if io.exists(paths.paper) { return :would_replace }
+  var text = ""
+  paper.write(state.case, chosen, figure, piece => text.add(piece))
+  io.save_new(paths.paper, text) catch io.Error { reason: :exists, .. } { return :would_replace }
   :written
 }
 

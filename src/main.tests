@@ -126,6 +126,12 @@ test "a full disk is reported, and leaves the earlier paper" {
   expect Fs.files["working-paper.txt"] == "earlier" and last_screen().contains("Not written")
 }
 
+test "a full disk leaves no part of a new paper" {
+  Fs.free_bytes = 100
+  run_with_keys("wa")
+  expect Fs.files.keys() == ["client.csv"] and last_screen().contains("Not written")
+}
+
 // Changes the history once it has been opened, and then types the keys.
 fn run_after_edit(text: Str, keys: Str) {
   _ = tasks.all(
