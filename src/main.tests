@@ -1,4 +1,5 @@
 // These tests run the real main on a fake terminal. Time is simulated, so waiting takes no time.
+import sim { Sim }
 import sockets { FakeSignals }
 import system { FakeDisk, FakeEnv, FakeLog, FakeStdin, FakeStdout }
 import tasks
@@ -92,6 +93,27 @@ test "w writes the paper for the method that's chosen" {
     each(("1", "Oldest-first"), ("2", "Named-lot"), ("3", "Average-cost"), ("a", "not chosen"))
   run_with_keys("w{key}")
   expect Fs.files["working-paper.txt"].contains("Method:    {title}")
+  expect last_screen().contains("Wrote working-paper.txt")
+}
+
+// Types "wa", holds the program up for that long once the save has begun, and stops it a second
+// after that.
+fn write_slowly(seconds: Int) {
+  run_as_written()
+  Stdin.after(1s, "wa")
+  Stdin.after(2s + 1s * seconds, "\x03")
+  (exit_code, _) = tasks.all(
+    () => main(),
+    () => {
+      while Fs.changes_tried == 0 { _ = tasks.sleep(1ms) }
+      Sim.delay(seconds * 1000)
+    },
+  )
+  expect exit_code == 130 and Fs.files.has("working-paper.txt")
+}
+
+test "a paper that took ten seconds to save is reported" {
+  write_slowly(each(1, 10))
   expect last_screen().contains("Wrote working-paper.txt")
 }
 
