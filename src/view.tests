@@ -109,6 +109,18 @@ test "? lists the keys, and Escape closes the list" {
   expect not screen_after(acme, "?\x1b").contains("r reload the history")
 }
 
+test "a notice stays until the next key, which still does its job" (seconds: u16) {
+  var state = App.new(case_of(acme)), session = ui.Session.new((80, 24))
+  state.notice = "Done"
+  _ = render(edit session, edit state)
+  session.advance(1s * seconds)
+  expect render(edit session, edit state).text().trim().ends_with("\nDone")
+
+  session.send_keys(each(right, down, " "))
+  screen = render(edit session, edit state).text()
+  expect screen.contains("entry 2 of 7") and screen.trim().ends_with("q quit")
+}
+
 test "the screen says if the file wasn't in date order" {
   expect screen_after(acme + "2001-01-01,buy,A,1,1,,,", "").contains("sorted by date")
 }
