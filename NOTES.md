@@ -28,4 +28,5 @@
 - `f` lists every sale and total that gives the figure. If there are fewer than five, the nearest gains make up the list.
 - On the screen, long names wrap. A note or a row of the history list is cut after two rows, and the file's name is cut to fit the title line. The entry that's selected is given in full below the list, and the paper cuts nothing.
 - On the screen, a share count that doesn't fit is cut to two places and marked with ~. The paper always has it in full.
+- The notice that a paper was written, or the history reloaded, stays until the next key.
 - The paper describes the history as it was last loaded, and gives that file's SHA-256. It replaces an existing file only after asking.

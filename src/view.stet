@@ -11,7 +11,6 @@ import ./replay { Replay }
 import ./styles
 import ./wording
 
-const notice_time = 4s
 const min_gain_width = 12
 const max_short_rows = 2
 
@@ -37,8 +36,11 @@ fn status_line(edit state: App) {
   if state.notice.is_empty() { return ui.key_help() }
   ui.label(state.notice, style: styles.strong)
 
-  // The timer is named after the notice, so that a new notice gets its full time.
-  if ui.after(state.notice, notice_time) { state.notice.clear() }
+  // It waits for a key, since a timer would count the time that a slow save took.
+  ui.intercept_keys(_ => {
+    state.notice.clear()
+    false
+  })
 }
 
 fn replay_screen(edit state: App) {
