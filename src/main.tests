@@ -83,6 +83,7 @@ test "--year-starts moves a sale to another tax year" {
 // Types the keys, and then Ctrl-C, which leaves any dialog on the screen.
 fn run_with_keys(keys: Str) {
   run_as_written()
+  Stdout.out.clear()
   Stdin.after(1s, keys)
   Stdin.after(2s, "\x03")
   expect main() == 130
@@ -127,12 +128,21 @@ test "nothing is written until a choice is made" {
   expect Fs.files.keys() == ["client.csv"]
 }
 
-test "an earlier paper is replaced only after y" {
-  Fs.files["working-paper.txt"] = copy "earlier".bytes
-  run_with_keys("w2")
+test "an earlier paper is replaced only after y, by the paper that was asked for" {
+  keys = "f1746.67\rw{each("1", "2", "3", "a")}"
+  run_with_keys(keys)
+  wanted = replace(edit Fs.files["working-paper.txt"], copy "earlier".bytes)
+  run_with_keys(keys)
   expect Fs.files["working-paper.txt"] == "earlier" and last_screen().contains("is already there")
-  run_with_keys("w2y")
-  expect Fs.files["working-paper.txt"].contains("Named-lot, chosen")
+  run_with_keys("{keys}y")
+  expect Fs.files["working-paper.txt"] == wanted
+}
+
+test "the paper has the tax year that was asked for, even after a reload" {
+  Env.arguments = ["client.csv", "--year-starts", "04-06", "--paper", "other.txt"]
+  run_with_keys(each("wa", "rwa"))
+  paper = Fs.files["other.txt"]
+  expect paper.contains("Tax year:  starts on 04-06") and paper.contains("2021/22")
 }
 
 test "the paper is never written over the history" {
