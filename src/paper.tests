@@ -1,5 +1,7 @@
+import ./amounts { Shares, read_money, read_shares }
 import ./model { Plan, model_of, sums_text }
 import ./samples { acme, case_of, oversale }
+import ./years { YearStart }
 
 // Returns the paper with each run of spaces as one.
 fn paper_for(rows: Str, chosen: Method? = none) -> Text {
@@ -50,6 +52,23 @@ test "a paper for a replay that stopped says so first, and has the figures from 
   expect figures_after == paper_for(acme).cut_text("Gains by tax year").1
 }
 
+test "a paper for a replay that stopped says why" {
+  (sale, reason) = each(
+    ("101,1,,,", "It sells 101 and the holding is 100."),
+    ("1,1,,,second", `It names lot "second", which named-lot doesn't hold.`),
+    ("1,1,,,first=101", `It takes more from lot "first" than the 100 that named-lot holds.`),
+    ("7,1,,,first=5", "It sells 7, but the lots that it names come to 5."),
+  )
+  expect paper_for("{acme}2024-01-10,sell,ACME,{sale}").contains("(line 9).\n{reason}")
+}
+
+test "an entry's note is printed under it" {
+  history = "date,action,security,shares,amount,note\n2020-01-01,buy,A,1,7,A gift"
+  var text = ""
+  write(CaseFile.read("client.csv", history, YearStart {}), none, none, piece => text.add(piece))
+  expect text.contains("(line 2)\n    Note: A gift\n")
+}
+
 test "the paper says if the file wasn't in date order" {
   expect paper_for(acme + "2001-01-01,buy,A,1,1,,,").contains("isn't in date order")
   expect not paper_for(acme).contains("isn't in date order")
@@ -87,6 +106,39 @@ test "every table of a sale or a purchase adds up as printed" (plan: Plan) {
   }
 
   expect gain.units == expected.outcomes.sum(outcome => outcome.gains[Int(method)])
+}
+
+fn printed_shares(word: Str) -> Shares { read_shares(word) else panic("no count") }
+
+fn printed_cost(word: Str) -> Money { read_money(word) else panic("no cost") }
+
+// This follows each lot down the page, by its name, its date and its line.
+test "each lot's printed shares and cost carry on from one table to the next" (plan: Plan) {
+  method = each(Method.all)
+  text = paper_for(model_of(plan.first(20)).rows)
+  (_, some(traces)) = text.cut_text("Trace of ") else panic("no trace")
+  var held = Map<Text, (Shares, Money)>(), purchase = List<Str>(), table_heading = ""
+  for line in traces.cut_text("Conventions").0.lines() {
+    words = line.words().list()
+    if line.starts_with("Method ") { table_heading = line }
+    if words.get(1) == some("Buy") { purchase = words }
+    if words is ["Opens", "lot", name] {
+      number = purchase[purchase.size - 1].trim_suffix(")")
+      held["{name} {purchase[0]} {number}"] =
+        (printed_shares(purchase[2]), printed_cost(purchase[5]))
+    }
+
+    if not line.starts_with(method.title) or words[1] == "Total" { continue }
+    edit lot = held.get(words[1..4].join(" ")) else panic("no purchase for {line}")
+    shares = printed_shares(words[4])
+    if table_heading.ends_with("Gain") {
+      lot = (lot.0 - shares, lot.1 - printed_cost(words[6]))
+    } else {
+      // A split starts from what's held, and the last table ends with it.
+      expect lot == (shares, printed_cost(words[6]))
+      if table_heading.ends_with("unchanged") { lot.0 = printed_shares(words[5]) }
+    }
+  }
 }
 
 test "the gains and the reconciliation are printed as the model has them" (plan: Plan) {

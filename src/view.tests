@@ -69,6 +69,10 @@ test "the bar hatches the shares that were sold" {
 
 test "a split shows each lot's shares before and after" {
   expect screen_after(acme, "   ").contains("first 100→200 1,000.00 100→200 1,000.00")
+  expect screen_after("{acme}2024-01-01,split,ACME,,,,3 for 1,", end).contains("""
+    first - 100→300 500.00 50→150 250.00
+    second 100→300 1,500.00 - 50→150 750.00
+    """)
 }
 
 test "it says when named-lot has no names to go by" {
