@@ -29,6 +29,10 @@ pub fn write_paper(paths: Paths, state: App, chosen: Method?, may_replace: Bool)
   // without the user's consent, whatever was or wasn't there a moment earlier.
   claim before io.save_with(target, _, _) { io.is_same_file(target, paths.history) returned false }
   claim before io.save_with(_, _, _) { may_replace }
+
+  // Nothing is saved anywhere else.
+  claim before io.save_with(target, _, _) { identical(target, paths.paper) }
+  claim before io.save_new(target, _, _) { identical(target, paths.paper) }
   claim never uses files except [io.is_same_file, io.exists, io.save_with, io.save_new]
 
   if io.is_same_file(paths.paper, paths.history) { return :is_the_history }

@@ -85,6 +85,9 @@ spec fn is_listed(line: Int, problems: [Problem]) -> Bool {
 }
 
 pub fn read(text: Str) -> History {
+  // Only the heading isn't an entry.
+  claim if succeeds { result.entries.size == records.split(text).size - 1 }
+
   all = records.split(text)
   heading = all.first() else Record { line: 1, cells: [] }
   names = read_heading(heading) catch bad { fail unreadable(heading.line, bad.message) }
