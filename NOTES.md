@@ -3,8 +3,11 @@
 ## Open questions about the spec
 - **Which average?** Countries differ. Here it's one moving pool for each security: a sale takes the same fraction of every lot's shares and cost, so that its cost can still be traced to purchases. No wash-sale, same-day or 30-day rule is applied, and gains aren't classed as short or long term.
 - **What does named-lot do with a sale that names no lots?** It takes the oldest first, and says so on the screen and in the paper.
-- **What if a sale names a lot that can't supply it?** That counts as selling shares that aren't held, so the replay stops there for all three methods.
-- **What becomes of a fraction of a share after a split?** It's kept, to six places. Cash paid for it has to be entered as a sale.
+- **What if a sale names a lot that can't supply it?** That counts as selling shares that aren't held, so the replay stops there for all three methods. That can happen when the shares are there, as when an earlier sale that named no lots took some from that one. The alternative is to stop named-lot alone.
+- **What becomes of a fraction of a share after a split?** It's kept, to six places. Cash paid for it has to be entered as a sale. The rounding carries on to later splits, so 100 shares that split 4 for 3 and then 3 for 1 are 399.999999, and a sale of 400 stops the replay. The alternative is to keep exact fractions, and round only what's shown.
+- **Should a split of a security that isn't held stop the replay?** Here it changes nothing, and there's no warning. So if its name is mistyped, the real holding isn't split and its later gains are wrong. A purchase under a mistyped name opens a holding of its own in the same way. The alternative is to stop at such a split, or to warn of it on the screen and the paper's front page.
+- **In what order are one day's entries?** In the file's, even if it lists the newest first. Then a split and a sale of the same day are replayed backwards, which changes the gain, and the only sign is the notice that the file was sorted. The alternative is to turn such a file around, or to refuse it where a day's order matters.
+- **How long a history must step at once?** Each step replays its security from the start, which is too slow for a key that's held down once there are a few thousand entries in one security. The alternative is to keep some of the steps in memory.
 
 ## Rules that must always hold
 1. Cost assigned to sales plus cost still held equals cost paid, to the cent, under every method.
@@ -16,17 +19,16 @@
 
 ## Other rules
 - A stop ends the replay for every security. The earlier entries can still be stepped through, and a paper can be written, which is marked as incomplete.
-- Entries are sorted by date, and those of one day keep the file's order. So a file that lists the newest first has to be turned around if a day's order matters. The screen and the paper say when a file was sorted.
+- Entries are sorted by date. The screen and the paper say when a file was sorted.
 - A history with any bad line isn't opened: the bad lines are listed, and the exit code is 1. They're in the file's order, each with the first thing that's wrong with it. A bad heading is listed alone, and a lot name isn't counted as taken by a line that's bad. An unknown or repeated column, a row with more or fewer cells than the heading, a cell that doesn't belong to its action, and a file with no entries are all refused. Blank rows and empty columns are ignored.
 - A quoted cell may have several lines, unless they look like rows: four commas or more, with a date or an action alone between two of them. Such a cell is refused, since two stray quotes can hide a row that way.
 - A number may have commas between its thousands, but no sign or currency symbol. One with too many decimal places is refused, and never rounded. A fee may be more than a sale's price.
 - Names of securities and lots are compared without regard to case, and invisible characters such as a zero-width space are left out of them. Two lots of one security can't share a name. The second unnamed purchase of a day is called 2024-03-31#2, and so on.
-- A split of a security that isn't held changes nothing.
 - A sale's proceeds are shared among its lots by their shares.
 - If rounding leaves a lot with cost but no shares, it keeps that cost. Oldest-first and named-lot assign it to the security's next sale, and average-cost leaves it in the pool.
 - A holding of more than about nine trillion shares stops the replay, and a file whose amounts add up to more than about 92 quadrillion is refused, since neither can be counted exactly.
 - `f` lists every sale and total that gives the figure. If there are fewer than five, the nearest gains make up the list.
-- On the screen, long names wrap. A note or a row of the history list is cut after two rows, and the file's name is cut to fit the title line. The entry that's selected is given in full below the list, and the paper cuts nothing.
+- On the screen, long names wrap. A note or a row of the history list is cut after two rows, and the title line is cut to fit, starting with the file's name. A figure in the billions may wrap, and one in the trillions may be cut, which is marked with an ellipsis. The entry that's selected is given in full below the list, and the paper cuts nothing.
 - On the screen, a share count that doesn't fit is cut to two places and marked with ~. The paper always has it in full.
 - The notice that a paper was written, or the history reloaded, stays until the next key.
-- The paper describes the history as it was last loaded, and gives that file's SHA-256. It replaces an existing file only after asking.
+- The paper describes the history as it was last loaded, and gives that file's SHA-256. It replaces an existing file only after asking, even one that appeared while it was being written.

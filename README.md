@@ -80,16 +80,16 @@ These hold for any list of entries, in every call that returns.
 **The files**
 - If a history is opened, it has as many entries as rows, and each row has an entry with all that was read from its cells. Rows that name the same security share one holding. They're in date order, and those of one day are in the order of their lines. A lot that a sale names is an earlier purchase of that security with that name, if there is one.
 - If a row can't be read, the history is refused and that row's line is listed, whatever is wrong with the other rows.
-- These proofs start from the rows under the heading. Splitting the file into rows and reading each cell are only tested.
-- The program writes no file but the paper, and saves that only after a check has found that its file isn't the history.
+- These proofs start from the rows under the heading. Splitting the file into rows, noticing a row that stray quotes have hidden, and reading each cell, including which spellings are the same name, are only tested.
+- The program saves nothing but the paper, and only under the paper's name. It replaces a file only when it's told that it may, and after a check has found that the file isn't the history. That only your `y` tells it so is tested.
 
 ## What's only tested
-- Reading a file: that a good one is accepted, the figures in its cells, the heading, the names of unnamed lots, and listing the names that are repeated. Generated files have their columns in any order, and bad rows of seven kinds.
-- What's printed. The screen's gains and costs, the totals by year, the paper's gains and reconciliation, and whether `f` finds a match are compared with a plain model. Its generated histories have three securities, fees, unnamed lots, names with and without counts, and days out of order. One test adds up the paper's printed figures, and checks that way where each purchase's cost went.
-- On examples: the keys, the lots on the screen, the nearest gains that `f` lists, names of up to 100 columns on an 80-column screen, asking before a file is replaced, and the paper's SHA-256, against sha256sum's.
-- Size. With 20,000 entries in 100 securities, loading took 0.2 s and the paper 0.6 s. With 5,000 in one security, a step took 0.2 s. Average-cost has a row for every lot at every sale, so those papers were 50 MB and 240 MB.
+- Reading a file: that a good one is accepted, the figures in its cells, the heading, the names of unnamed lots, and listing the names that are repeated. Generated files have their columns in any order, bad rows of seven kinds, stray quotes that pair up, and invisible characters in their names.
+- What's printed. The screen's gains and costs, the totals by year, the paper's gains and reconciliation, and whether `f` finds a match are compared with a plain model. Its generated histories have three securities, fees, unnamed lots, names with and without counts, and days out of order. Two tests work from the paper's printed figures: one adds up its tables, and one follows each lot's shares and cost from its purchase to the last table. Another checks that `f` lists every match.
+- On examples: the keys, the lots on the screen, the nearest gains that `f` lists, names of up to 100 columns on an 80-column screen, asking before a file is replaced, two runs that write the same paper at once, and the paper's SHA-256, against sha256sum's.
+- Size. With 20,000 entries in 100 securities, loading took 0.2 s and the paper 0.6 s. With 5,000 in one security, a step took 0.2 s, and with 10,000 it took 0.9 s. Average-cost has a row for every lot at every sale, so the papers for the first two were 50 MB and 240 MB. A paper that doesn't replace a file is held in memory until it's saved.
 
 ## What's checked as it runs
-Arithmetic is checked for overflow, and each purchase is checked to come after the lots that are held. Nothing proves that those checks never fail.
+Arithmetic is checked for overflow, and each purchase is checked to come after the lots that are held. Nothing proves that those checks never fail. A test replays histories of the largest figures that can be read, and writes their papers.
 
 NOTES.md has the open questions and the smaller rules.
