@@ -1,13 +1,8 @@
 # Notes
 
 ## Open questions about the spec
-- **Which average?** Countries differ. Here it's one moving pool for each security: a sale takes the same fraction of every lot's shares and cost, so that its cost can still be traced to purchases. No wash-sale, same-day or 30-day rule is applied, and gains aren't classed as short or long term.
-- **What does named-lot do with a sale that names no lots?** It takes the oldest first, and says so on the screen and in the paper.
-- **What if a sale names a lot that can't supply it?** That counts as selling shares that aren't held, so the replay stops there for all three methods. That can happen when the shares are there, as when an earlier sale that named no lots took some from that one. The alternative is to stop named-lot alone.
-- **What becomes of a fraction of a share after a split?** It's kept, to six places. Cash paid for it has to be entered as a sale. The rounding carries on to later splits, so 100 shares that split 4 for 3 and then 3 for 1 are 399.999999, and a sale of 400 stops the replay. The alternative is to keep exact fractions, and round only what's shown.
-- **Should a split of a security that isn't held stop the replay?** Here it changes nothing, and there's no warning. So if its name is mistyped, the real holding isn't split and its later gains are wrong. A purchase under a mistyped name opens a holding of its own in the same way. The alternative is to stop at such a split, or to warn of it on the screen and the paper's front page.
+- **Should a split of a security that isn't held stop the replay?** Here it changes nothing, and there's no warning. So if its name is mistyped, the real holding isn't split and its later gains are wrong. The alternative is to stop at such a split, or to warn of it on the screen and the paper's front page.
 - **In what order are one day's entries?** In the file's, even if it lists the newest first. Then a split and a sale of the same day are replayed backwards, which changes the gain, and the only sign is the notice that the file was sorted. The alternative is to turn such a file around, or to refuse it where a day's order matters.
-- **How long a history must step at once?** Each step replays its security from the start, which is too slow for a key that's held down once there are a few thousand entries in one security. The alternative is to keep some of the steps in memory.
 
 ## Rules that must always hold
 1. Cost assigned to sales plus cost still held equals cost paid, to the cent, under every method.
@@ -18,6 +13,12 @@
 6. My history is never changed, and a line of it that can't be understood is never skipped or guessed at.
 
 ## Other rules
+- Average-cost is one moving pool for each security: a sale takes the same fraction of every lot's shares and cost, so that its cost can still be traced to purchases. No wash-sale, same-day or 30-day rule is applied, and gains aren't classed as short or long term.
+- Under named-lot, a sale that names no lots takes the oldest, and the screen and the paper say so.
+- A named lot that can't supply a sale stops all three methods, even if the shares are held in other lots. The history contradicts itself there, and I want to resolve that before I trust any column.
+- Shares are kept to six places, and a split's rounding carries on. So 100 shares that split 4 for 3 and then 3 for 1 are 399.999999, and a sale of 400 stops the replay. Cash paid for a fraction has to be entered as a sale.
+- A purchase under a mistyped name opens a holding of its own, since nothing can tell it from a real one.
+- Each step replays its security from the start. That's fast enough, though it can be felt with thousands of entries in one security.
 - A stop ends the replay for every security. The earlier entries can still be stepped through, and a paper can be written, which is marked as incomplete.
 - Entries are sorted by date. The screen and the paper say when a file was sorted.
 - A history with any bad line isn't opened: the bad lines are listed, and the exit code is 1. They're in the file's order, each with the first thing that's wrong with it. A bad heading is listed alone, and a lot name isn't counted as taken by a line that's bad. An unknown or repeated column, a row with more or fewer cells than the heading, a cell that doesn't belong to its action, and a file with no entries are all refused. Blank rows and empty columns are ignored.
