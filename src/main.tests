@@ -5,7 +5,7 @@ import system { FakeDisk, FakeEnv, FakeLog, FakeStdin, FakeStdout }
 import tasks
 import unix { FakeTerminal }
 import extra/tui
-import ./samples { acme, heading, oversale }
+import ./samples { acme, heading, oversale, the_purchase, the_sale }
 
 fn disk_with_history() -> FakeDisk {
   var disk = FakeDisk.new()
@@ -64,6 +64,14 @@ test "a history with bad lines isn't opened, and each one is listed" {
     `which-shares: line 2: date is "soon", but should be a date such as 2024-03-31`,
     `which-shares: line 10: action is "lend", but should be buy, sell or split`,
   ]
+}
+
+test "a split under a mistyped name is refused, and the name is given" {
+  Fs.files["client.csv"] =
+    concat([heading, the_purchase, "2021-06-01,split,ACNE,,,,2 for 1,\n", the_sale])
+  Stdin.after(1s, "q")
+  expect main() == 1 and Stdout.out.is_empty()
+  expect Log.lines == [`which-shares: line 3: this splits "ACNE", which no line buys`]
 }
 
 test "a missing history is reported" {

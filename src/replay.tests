@@ -1,5 +1,5 @@
 import ./model { ModelLot, Plan, model_of }
-import ./samples { acme, oversale, replay_of }
+import ./samples { acme, oversale, replay_of, the_purchase, the_sale }
 
 fn gains_at(run: Replay, position: Size) -> List<Money> {
   Method.all.map(method => run.gains[position].under(method))
@@ -16,6 +16,11 @@ test "a history is replayed under the three methods" {
 test "a step shows its security before and after the entry" {
   step = replay_of(acme).step(3)
   expect step.before.shares() == 200 and step.after.shares() == 400
+}
+
+test "a split finds its security in either case" {
+  run = replay_of("{the_purchase}2021-06-01,split,acme,,,,2 for 1,\n{the_sale}")
+  expect gains_at(run, 2) == [2500, 2500, 2500]
 }
 
 test "an oversale stops the replay, and nothing after it is counted" {

@@ -25,6 +25,10 @@ pub const oversale = """
 
   """
 
+// With a split of 2 for 1 between them the gain is 2,500.00, and without one it's 2,000.00.
+pub const the_purchase = "2020-01-10,buy,ACME,100,1000.00,,,\n"
+pub const the_sale = "2022-03-01,sell,ACME,100,3000.00,,,\n"
+
 pub fn case_of(rows: Str) -> CaseFile {
   CaseFile.read("client.csv", heading + rows, YearStart {}) catch e {
     panic("a bad sample: {e.problems}")
