@@ -126,6 +126,7 @@ fn read_body(names: [Text], body: [Record]) -> History {
   }
 
   claim if succeeds and are_in_file_order(body) { are_days_in_file_order(result.entries) }
+  claim if succeeds { are_splits_bought(result.entries) }
 
   var problems = List<Problem>()
   var history = read_rows(names, body, edit problems)
@@ -156,6 +157,14 @@ spec fn are_days_in_file_order(entries: [Entry]) -> Bool {
     every earlier in 0..later {
       entries[earlier].date != entries[later].date or entries[earlier].line < entries[later].line
     }
+  }
+}
+
+// No split is lost on a security that has never had a share.
+spec fn are_splits_bought(entries: [Entry]) -> Bool {
+  every entry in entries {
+    entry.action is not :split(_)
+      or any other in entries { other.action is :buy(_) and other.security == entry.security }
   }
 }
 

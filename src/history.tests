@@ -296,6 +296,26 @@ test "the lines that are listed are just the bad ones" (rows: [(Written, Flaw?)]
   expect problems_in(text).lines().map(line => Text(line.cut(':').0)) == bad_lines
 }
 
+fn is_stray(row: Written, rows: [Written]) -> Bool {
+  row.kind == :split and not rows.any(other => other.kind == :buy and other.company == row.company)
+}
+
+test "a split is listed just when no line buys its security" (drawn: [Written], seed: u32) {
+  // In a long file, every company is bought.
+  rows = drawn.first_items(8)
+  if rows.is_empty() { return }
+  (text, lines) = file_of(rows.map(row => (row, none)), seed)
+  var expected = List<Text>()
+  for number, row in rows {
+    name = ["ACME", "BOLT, INC.", "ÜNÏ"][row.company]
+    if is_stray(row, rows) {
+      expected.push("{lines[number]}: this splits \"{name}\", which no line buys")
+    }
+  }
+
+  expect unicode.upper(problems_in(text)) == unicode.upper(expected.join("\n"))
+}
+
 // These are typed by hand, so their quotes aren't escaped. Two may pair up and make valid CSV.
 const typed_notes: [Str; 5] = ["", "a note", `"`, `"as above`, `of 9 May"`]
 
