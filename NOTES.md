@@ -1,7 +1,7 @@
 # Notes
 
 ## Open questions about the spec
-- **Should a split of a security that isn't held stop the replay?** Here it changes nothing, and there's no warning. So if its name is mistyped, the real holding isn't split and its later gains are wrong. The alternative is to stop at such a split, or to warn of it on the screen and the paper's front page.
+- **Should a split of a security that isn't held stop the replay?** If it's bought at another time, the split changes nothing, and there's no warning. So if its year is mistyped, the real holding isn't split and its later gains are wrong. The alternative is to stop at such a split, or to warn of it on the screen and the paper's front page.
 - **In what order are one day's entries?** In the file's, even if it lists the newest first. Then a split and a sale of the same day are replayed backwards, which changes the gain, and the only sign is the notice that the file was sorted. The alternative is to turn such a file around, or to refuse it where a day's order matters.
 
 ## Rules that must always hold
@@ -22,6 +22,7 @@
 - A stop ends the replay for every security. The earlier entries can still be stepped through, and a paper can be written, which is marked as incomplete.
 - Entries are sorted by date. The screen and the paper say when a file was sorted.
 - A history with any bad line isn't opened: the bad lines are listed, and the exit code is 1. They're in the file's order, each with the first thing that's wrong with it. A bad heading is listed alone, and a lot name isn't counted as taken by a line that's bad. An unknown or repeated column, a row with more or fewer cells than the heading, a cell that doesn't belong to its action, and a file with no entries are all refused. Blank rows and empty columns are ignored.
+- A split of a security that no line buys is a bad line, and the message names the security. It isn't listed while another bad line may be the purchase: one that has "buy" and that name among its cells, or one whose cells are hidden by stray quotes.
 - A quoted cell may have several lines, unless they look like rows: four commas or more, with a date or an action alone between two of them. Such a cell is refused, since two stray quotes can hide a row that way.
 - A number may have commas between its thousands, but no sign or currency symbol. One with too many decimal places is refused, and never rounded. A fee may be more than a sale's price.
 - Names of securities and lots are compared without regard to case, and invisible characters such as a zero-width space are left out of them. Two lots of one security can't share a name. The second unnamed purchase of a day is called 2024-03-31#2, and so on.

@@ -134,6 +134,7 @@ fn read_body(names: [Text], body: [Record]) -> History {
   history.was_reordered = not history.entries.map(entry => entry.date).is_sorted()
   history.entries.sort_by(entry => entry.date)
   link_lots(edit history.entries, edit problems)
+  check_splits(history, body, edit problems)
 
   problems.sort_by(problem => problem.line)
   if not problems.is_empty() { fail Unreadable { problems } }
@@ -276,13 +277,11 @@ fn visible_part(text: Str) -> Text {
   visible
 }
 
+fn name_in(text: Str) -> Text { one_line(visible_part(text)) }
+
 fn cell(row: Row, column: Column) -> Text {
   at = row.names.find_where(name => name == column.name) else return ""
-  if column is :security | :lot {
-    one_line(visible_part(row.cells[at]))
-  } else {
-    one_line(row.cells[at])
-  }
+  if column is :security | :lot { name_in(row.cells[at]) } else { one_line(row.cells[at]) }
 }
 
 fn bad_cell(row: Row, column: Column, expected: Str) -> BadRow {
@@ -399,6 +398,56 @@ fn check_total(entries: [Entry], edit problems: List<Problem>) {
     total = total.checked_add(amount)
       else return problems.push(Problem { line: entry.line, message: too_much_money })
   }
+}
+
+// A split under a mistyped name would leave the real holding as it was.
+fn check_splits(history: History, body: [Record], edit problems: List<Problem>) {
+  claim (old problems).is_prefix_of(problems)
+  claim if problems.is_empty() { are_splits_bought(history.entries) }
+
+  bought = securities_bought(history.entries)
+  doubtful = maybe_bought(history.securities, body, problems)
+  for entry in history.entries {
+    if entry.action is not :split(_) { continue }
+    if not bought.has(entry.security) and not doubtful.has(entry.security) {
+      message = "this splits \"{history.securities[entry.security]}\", which no line buys"
+      problems.push(Problem { line: entry.line, message })
+    }
+  }
+}
+
+fn securities_bought(entries: [Entry]) -> Set<Size> {
+  claim every security in result {
+    any entry in entries { entry.action is :buy(_) and entry.security == security }
+  }
+
+  var bought = Set<Size>()
+  for entry in entries {
+    if entry.action is :buy(_) { bought.add(entry.security) }
+  }
+
+  bought
+}
+
+// The securities that a bad line may be buying. Their splits aren't blamed, since someone might
+// then delete a good one. A bad row's cells can be in any columns, and stray quotes can hide them.
+fn maybe_bought(securities: [Text], body: [Record], problems: [Problem]) -> Set<Size> {
+  if problems.is_empty() { return Set() }
+  bad_lines = Set.of(problems.map(problem => problem.line))
+  var keys = Set<Text>(), are_cells_hidden = false
+  for record in body {
+    if not bad_lines.has(record.line) { continue }
+    if record.damage is not none or record.cells.any(holds_a_row) { are_cells_hidden = true }
+    cells = record.cells.map(text => unicode.name_key(name_in(text)))
+    if cells.has("buy") { keys.extend(cells) }
+  }
+
+  var found = Set<Size>()
+  for security, name in securities {
+    if are_cells_hidden or keys.has(unicode.name_key(name)) { found.add(security) }
+  }
+
+  found
 }
 
 // Only a missing lot name, the lot's number and what a sale's names mean have been filled in.

@@ -37,7 +37,7 @@ test "a column with no heading is allowed only if it's empty" {
 
 test "a ratio is new shares for old" {
   ratio = each("3:2", "3 for 2", "3-For-2")
-  expect read("{heading}2020-01-02,split,A,,,,{ratio},").entries[0].action
+  expect read("{heading}2020-01-01,buy,A,1,1,,,\n2020-01-02,split,A,,,,{ratio},").entries[1].action
     == :split(Ratio { new: 3, former: 2 })
 }
 
@@ -144,6 +144,23 @@ test "no kind of bad line hides another, and they're listed in the file's order"
     10: {too_much_money}
     11: this row has 1 cell, but the heading has 8
     """
+}
+
+test "a split isn't blamed for a mistake in its purchase" {
+  purchase = each(
+    "soon,Buy,acme,1,1,,,",
+    "2020-01-01,buy,ACME\u{200b},1,1,000.00,,,",
+    `2020-01-01,buy,ACME,1,1,,,"x`,
+    "2020-01-01,sell,B,1,1,,,\"\n2020-01-01,buy,ACME,1,1,,,\"",
+  )
+  problems = problems_in("{heading}{purchase}\n2020-01-02,split,ACME,,,,2:1,")
+  expect problems.starts_with("2: ") and problems.lines().size == 1
+}
+
+test "a bad line that isn't its purchase doesn't hide a stray split" {
+  other = each("soon,buy,ACME,1,1,,,", "2020-01-01,buy,ACME,1,1,000.00,,,", "soon,sell,ACNE,1,1,,,")
+  expect problems_in("{heading}{other}\n2020-01-02,split,ACNE,,,,2:1,").lines()[1..]
+    == [`3: this splits "ACNE", which no line buys`]
 }
 
 test "two ditto marks don't hide the row between them" {
@@ -261,7 +278,22 @@ fn file_of(rows: [(Written, Flaw?)], seed: u32) -> (Text, List<Size>) {
   (text, lines)
 }
 
-test "every row becomes one entry, with its own figures" (rows: [Written], seed: u32) {
+fn is_stray(row: Written, rows: [Written]) -> Bool {
+  row.kind == :split and not rows.any(other => other.kind == :buy and other.company == row.company)
+}
+
+// Follows the rows with a purchase of each company that's split but not bought.
+fn with_good_splits(drawn: [Written]) -> List<Written> {
+  var rows = copy drawn
+  for row in drawn {
+    if is_stray(row, rows) { rows.push(Written { ..row, kind: :buy }) }
+  }
+
+  rows
+}
+
+test "every row becomes one entry, with its own figures" (drawn: [Written], seed: u32) {
+  rows = with_good_splits(drawn)
   if rows.is_empty() { return }
   (text, lines) = file_of(rows.map(row => (row, none)), seed)
   history = read(text)
@@ -285,8 +317,15 @@ test "every row becomes one entry, with its own figures" (rows: [Written], seed:
   }
 }
 
-test "the lines that are listed are just the bad ones" (rows: [(Written, Flaw?)], seed: u32) {
-  if rows.is_empty() { return }
+test "the lines that are listed are just the bad ones" (drawn: [(Written, Flaw?)], seed: u32) {
+  if drawn.is_empty() { return }
+  var rows = copy drawn
+  for (row, _) in drawn {
+    if is_stray(row, rows.filter(other => other.1 is none).map(other => other.0)) {
+      rows.push((Written { ..row, kind: :buy }, none))
+    }
+  }
+
   (text, lines) = file_of(rows, seed)
   var bad_lines = List<Text>()
   for number, (_, flaw) in rows {
@@ -294,10 +333,6 @@ test "the lines that are listed are just the bad ones" (rows: [(Written, Flaw?)]
   }
 
   expect problems_in(text).lines().map(line => Text(line.cut(':').0)) == bad_lines
-}
-
-fn is_stray(row: Written, rows: [Written]) -> Bool {
-  row.kind == :split and not rows.any(other => other.kind == :buy and other.company == row.company)
 }
 
 test "a split is listed just when no line buys its security" (drawn: [Written], seed: u32) {
@@ -319,12 +354,13 @@ test "a split is listed just when no line buys its security" (drawn: [Written], 
 // These are typed by hand, so their quotes aren't escaped. Two may pair up and make valid CSV.
 const typed_notes: [Str; 5] = ["", "a note", `"`, `"as above`, `of 9 May"`]
 
-test "a typed history is opened with all of its rows, or not at all" (rows: [Written], seed: u32) {
+test "a typed history is opened with all of its rows, or not at all" (drawn: [Written], seed: u32) {
+  rows = with_good_splits(drawn.first_items(4))
   if rows.is_empty() { return }
   var rng = random.new(seed), columns = copy Column.all[..]
   rng.shuffle(edit columns)
   var text = columns.map(column => column.name).join(",")
-  for number, row in rows.first_items(4) {
+  for number, row in rows {
     note = typed_notes[rng.below(typed_notes.size)]
     cells = columns.map(column => {
       if column == :note { Text(note) } else { row.cell(column, number).replace(",", "") }
