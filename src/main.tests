@@ -74,6 +74,15 @@ test "a split under a mistyped name is refused, and the name is given" {
   expect Log.lines == [`which-shares: line 3: this splits "ACNE", which no line buys`]
 }
 
+test "a split that's listed twice is refused, and the earlier line is given" {
+  splits =
+    ["2 for 1", each("2 for 1", "4 for 2")].map(ratio => "2021-06-01,split,ACME,,,,{ratio},\n")
+  Fs.files["client.csv"] = concat([heading, the_purchase, splits.join(""), the_sale])
+  Stdin.after(1s, "q")
+  expect main() == 1 and Stdout.out.is_empty()
+  expect Log.lines == ["which-shares: line 4: this repeats the split on line 3"]
+}
+
 test "a missing history is reported" {
   Fs.files.clear()
   Stdin.after(1s, "q")

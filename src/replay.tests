@@ -23,6 +23,11 @@ test "a split finds its security in either case" {
   expect gains_at(run, 2) == [2500, 2500, 2500]
 }
 
+test "one day's splits are all replayed if their ratios differ" {
+  splits = "2021-06-01,split,ACME,,,,2 for 1,\n2021-06-01,split,ACME,,,,3 for 1,\n"
+  expect gains_at(replay_of("{the_purchase}{splits}{the_sale}"), 3) == [2833.33, 2833.33, 2833.33]
+}
+
 test "an oversale stops the replay, and nothing after it is counted" {
   run = replay_of(acme + oversale)
   expect run.stop == some(:oversold(100)) and run.last_position() == 7
