@@ -127,6 +127,7 @@ fn read_body(names: [Text], body: [Record]) -> History {
 
   claim if succeeds and are_in_file_order(body) { are_days_in_file_order(result.entries) }
   claim if succeeds { are_splits_bought(result.entries) }
+  claim if succeeds { are_splits_distinct(result.entries) }
 
   var problems = List<Problem>()
   var history = read_rows(names, body, edit problems)
@@ -167,6 +168,21 @@ spec fn are_splits_bought(entries: [Entry]) -> Bool {
     entry.action is not :split(_)
       or any other in entries { other.action is :buy(_) and other.security == entry.security }
   }
+}
+
+// No two lines split one security by the same fraction on one day.
+spec fn are_splits_distinct(entries: [Entry]) -> Bool {
+  every entry in entries {
+    every other in entries { entry.line == other.line or not is_same_split(entry, other) }
+  }
+}
+
+spec fn is_same_split(entry: Entry, other: Entry) -> Bool {
+  entry.security == other.security
+    and entry.date == other.date
+    and entry.action is :split(first)
+    and other.action is :split(second)
+    and first.new * second.former == second.new * first.former
 }
 
 fn read_rows(names: [Text], body: [Record], edit problems: List<Problem>) -> History {

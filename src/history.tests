@@ -282,6 +282,12 @@ fn is_stray(row: Written, rows: [Written]) -> Bool {
   row.kind == :split and not rows.any(other => other.kind == :buy and other.company == row.company)
 }
 
+fn is_repeat(row: Written, other: Written) -> Bool {
+  row.kind == :split
+    and (other.kind, other.company, other.day) == (row.kind, row.company, row.day)
+    and i128(row.count) * other.cents == i128(other.count) * row.cents
+}
+
 // Follows the rows with a purchase of each company that's split but not bought.
 fn with_good_splits(drawn: [Written]) -> List<Written> {
   var rows = copy drawn
@@ -349,6 +355,29 @@ test "a split is listed just when no line buys its security" (drawn: [Written], 
   }
 
   expect unicode.upper(problems_in(text)) == unicode.upper(expected.join("\n"))
+}
+
+type Small = Int where 1 <= it <= 4
+
+// The figures are small, so that ratios are often equal.
+test "a split is listed just when an earlier line has it too" (
+  splits: [(Day, Company, Small, Small)],
+  seed: u32,
+) {
+  rows = with_good_splits(splits.map(((day, company, count, cents)) => {
+    Written { kind: :split, day, company, count, cents, fee: 1 }
+  }))
+
+  if rows.is_empty() { return }
+  (text, lines) = file_of(rows.map(row => (row, none)), seed)
+  var expected = List<Text>()
+  for number, row in rows {
+    if rows[..number].find_where(other => is_repeat(row, other)) is some(first) {
+      expected.push("{lines[number]}: this repeats the split on line {lines[first]}")
+    }
+  }
+
+  expect problems_in(text) == expected.join("\n")
 }
 
 // These are typed by hand, so their quotes aren't escaped. Two may pair up and make valid CSV.
