@@ -23,6 +23,7 @@
 - Entries are sorted by date. The screen and the paper say when a file was sorted.
 - A history with any bad line isn't opened: the bad lines are listed, and the exit code is 1. They're in the file's order, each with the first thing that's wrong with it. A bad heading is listed alone, and a lot name isn't counted as taken by a line that's bad. An unknown or repeated column, a row with more or fewer cells than the heading, a cell that doesn't belong to its action, and a file with no entries are all refused. Blank rows and empty columns are ignored.
 - A split of a security that no line buys is a bad line, and the message names the security. It isn't listed while another bad line may be the purchase: one that has "buy" and that name among its cells, or one whose cells are hidden by stray quotes.
+- A split with the same security, day and ratio as one on an earlier line is a bad line, and the message gives the first line that has it. Equal ratios are the same, however they're written. Splits of one day with different ratios are all replayed.
 - A quoted cell may have several lines, unless they look like rows: four commas or more, with a date or an action alone between two of them. Such a cell is refused, since two stray quotes can hide a row that way.
 - A number may have commas between its thousands, but no sign or currency symbol. One with too many decimal places is refused, and never rounded. A fee may be more than a sale's price.
 - Names of securities and lots are compared without regard to case, and invisible characters such as a zero-width space are left out of them. Two lots of one security can't share a name. The second unnamed purchase of a day is called 2024-03-31#2, and so on.

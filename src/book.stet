@@ -37,6 +37,11 @@ pub spec fn are_in_order(lots: [Lot]) -> Bool {
 // A split gives `new` shares for every `former` shares.
 pub data Ratio { new: Int, former: Int } where new > 0 and former > 0
 
+// 4 for 2 is equal to 2 for 1.
+pub fn Ratio.is_equal_to(self, other: Ratio) -> Bool {
+  i128(@new) * other.former == i128(other.new) * @former
+}
+
 pub type Book {
   pub readonly lots: List<Lot> = [],
   pub readonly shares: Shares = 0,

@@ -26,7 +26,7 @@ fn extreme_row(edit rng: random.Rng) -> Text {
 test "the largest figures are refused or worked out, and never overflow" (seed: u32) {
   var rng = random.new(u64(seed) * 10 + u64(each(0..10)))
   var text = "{heading}2020-01-01,buy,A,1000,1,,,\n2020-01-01,buy,B,1000,1,,,\n"
-  for _ in 0..=rng.below(6) { text.add("2020-01-02,{extreme_row(edit rng)}\n") }
+  for day in 2..=2 + rng.below(6) { text.add("2020-01-0{day},{extreme_row(edit rng)}\n") }
   case = CaseFile.read("client.csv", text, YearStart {}) catch e {
     expect e.problems.all(problem => problem.message.contains("more than can be counted"))
     return

@@ -416,20 +416,53 @@ fn check_total(entries: [Entry], edit problems: List<Problem>) {
   }
 }
 
-// A split under a mistyped name would leave the real holding as it was.
+// A split under a mistyped name would leave the real holding as it was, and one that's listed twice
+// would resize it twice.
 fn check_splits(history: History, body: [Record], edit problems: List<Problem>) {
   claim (old problems).is_prefix_of(problems)
   claim if problems.is_empty() { are_splits_bought(history.entries) }
+  claim if problems.is_empty() { are_splits_distinct(history.entries) }
 
   bought = securities_bought(history.entries)
   doubtful = maybe_bought(history.securities, body, problems)
-  for entry in history.entries {
-    if entry.action is not :split(_) { continue }
+  days = splits_by_day(history.entries)
+  for done, entry in history.entries {
+    invariant if problems.is_empty() {
+      every checked in history.entries[..done] {
+        every other in history.entries {
+          other.line >= checked.line or not is_same_split(checked, other)
+        }
+      }
+    }
+
+    :split(ratio) = entry.action else continue
     if not bought.has(entry.security) and not doubtful.has(entry.security) {
       message = "this splits \"{history.securities[entry.security]}\", which no line buys"
       problems.push(Problem { line: entry.line, message })
+    } else if line_with(days[(entry.security, entry.date)], ratio, entry.line) is some(first) {
+      problems.push(Problem { line: entry.line, message: "this repeats the split on line {first}" })
     }
   }
+}
+
+// Each security's splits of each day, in the order of their lines.
+fn splits_by_day(entries: [Entry]) -> Map<(Size, Date), List<Entry>> {
+  claim every entry in entries {
+    entry.action is not :split(_)
+      or (result.get((entry.security, entry.date)) is some(splits) and splits.has(entry))
+  }
+
+  entries
+    .filter(entry => entry.action is :split(_))
+    .sorted_by(entry => entry.line)
+    .group_by(entry => (entry.security, entry.date))
+}
+
+// The first of these splits that has an equal ratio and is above that line.
+fn line_with(splits: [Entry], ratio: Ratio, above: Size) -> Size? {
+  splits.first_where(split => {
+    split.line < above and split.action is :split(other) and other.is_equal_to(ratio)
+  })?.line
 }
 
 fn securities_bought(entries: [Entry]) -> Set<Size> {

@@ -163,6 +163,16 @@ test "a bad line that isn't its purchase doesn't hide a stray split" {
     == [`3: this splits "ACNE", which no line buys`]
 }
 
+test "the largest ratios are compared exactly" {
+  most = Int.max_value()
+  splits = [(most, most - 1), (most - 1, most - 2), (most, most), (1, 1)].map(((new, former)) => {
+    "2020-01-02,split,A,,,,{new} for {former},\n"
+  })
+
+  expect problems_in("{heading}2020-01-01,buy,A,1,1,,,\n{splits.join("")}")
+    == "6: this repeats the split on line 5"
+}
+
 test "two ditto marks don't hide the row between them" {
   expect problems_in("""
     date,action,security,shares,amount,note
@@ -289,7 +299,7 @@ fn is_repeat(row: Written, other: Written) -> Bool {
 }
 
 // Follows the rows with a purchase of each company that's split but not bought.
-fn with_good_splits(drawn: [Written]) -> List<Written> {
+fn with_purchases(drawn: [Written]) -> List<Written> {
   var rows = copy drawn
   for row in drawn {
     if is_stray(row, rows) { rows.push(Written { ..row, kind: :buy }) }
@@ -298,8 +308,17 @@ fn with_good_splits(drawn: [Written]) -> List<Written> {
   rows
 }
 
+fn without_repeats(drawn: [Written]) -> List<Written> {
+  var rows = List<Written>()
+  for row in drawn {
+    if not rows.any(other => is_repeat(row, other)) { rows.push(row) }
+  }
+
+  rows
+}
+
 test "every row becomes one entry, with its own figures" (drawn: [Written], seed: u32) {
-  rows = with_good_splits(drawn)
+  rows = with_purchases(without_repeats(drawn))
   if rows.is_empty() { return }
   (text, lines) = file_of(rows.map(row => (row, none)), seed)
   history = read(text)
@@ -334,8 +353,9 @@ test "the lines that are listed are just the bad ones" (drawn: [(Written, Flaw?)
 
   (text, lines) = file_of(rows, seed)
   var bad_lines = List<Text>()
-  for number, (_, flaw) in rows {
-    if flaw is not none { bad_lines.push("{lines[number]}") }
+  for number, (row, flaw) in rows {
+    is_repeated = rows[..number].any(other => other.1 is none and is_repeat(row, other.0))
+    if flaw is not none or is_repeated { bad_lines.push("{lines[number]}") }
   }
 
   expect problems_in(text).lines().map(line => Text(line.cut(':').0)) == bad_lines
@@ -351,6 +371,8 @@ test "a split is listed just when no line buys its security" (drawn: [Written], 
     name = ["ACME", "BOLT, INC.", "ÜNÏ"][row.company]
     if is_stray(row, rows) {
       expected.push("{lines[number]}: this splits \"{name}\", which no line buys")
+    } else if rows[..number].find_where(other => is_repeat(row, other)) is some(first) {
+      expected.push("{lines[number]}: this repeats the split on line {lines[first]}")
     }
   }
 
@@ -364,7 +386,7 @@ test "a split is listed just when an earlier line has it too" (
   splits: [(Day, Company, Small, Small)],
   seed: u32,
 ) {
-  rows = with_good_splits(splits.map(((day, company, count, cents)) => {
+  rows = with_purchases(splits.map(((day, company, count, cents)) => {
     Written { kind: :split, day, company, count, cents, fee: 1 }
   }))
 
@@ -384,7 +406,7 @@ test "a split is listed just when an earlier line has it too" (
 const typed_notes: [Str; 5] = ["", "a note", `"`, `"as above`, `of 9 May"`]
 
 test "a typed history is opened with all of its rows, or not at all" (drawn: [Written], seed: u32) {
-  rows = with_good_splits(drawn.first_items(4))
+  rows = with_purchases(without_repeats(drawn.first_items(4)))
   if rows.is_empty() { return }
   var rng = random.new(seed), columns = copy Column.all[..]
   rng.shuffle(edit columns)

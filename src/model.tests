@@ -54,6 +54,7 @@ data Account {
   pool_cost: Int = 0,
   paid: Int = 0,
   lot_names: List<Text> = [],
+  splits: List<(Date, Int, Int)> = [],
 }
 
 pub data Model { rows: Text, outcomes: List<Outcome>, has_stopped: Bool }
@@ -137,11 +138,16 @@ fn Account.buy(edit self, shares: Int, is_named: Bool, dealing: Dealing, date: D
   "{dealing.figures(shares)},,{if is_named { name } else { "" }}"
 }
 
-fn Account.split(edit self, new: Int, former: Int) -> Text {
+fn Account.split(edit self, new: Int, former: Int, date: Date) -> Text {
+  @splits.push((date, new, former))
   resize(edit @oldest, new, former)
   resize(edit @named, new, former)
   @pool_shares = nearest(@pool_shares, new, former)
   ",,,{new} for {former},"
+}
+
+fn Account.has_split(self, new: Int, former: Int, date: Date) -> Bool {
+  @splits.any(split => split.0 == date and split.1 * former == split.2 * new)
 }
 
 // `outcome.is_sale` stays false if the sale is refused.
@@ -238,7 +244,9 @@ pub fn model_of(plan: Plan) -> Model {
       :buy_millionths(count, is_named) => ("buy", account.buy(count, is_named, dealing, date))
       // A long run of splits would overflow the model. The holding's own tests cover that limit.
       :split(_, _) if account.pool_shares >= 1 << 50 => continue
-      :split(new, former) => ("split", account.split(new, former))
+      // A file that repeats a split isn't opened.
+      :split(new, former) if account.has_split(new, former, date) => continue
+      :split(new, former) => ("split", account.split(new, former, date))
       else => ("sell", account.sell(dealing, edit outcome))
     }
 
