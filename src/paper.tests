@@ -1,6 +1,6 @@
 import ./amounts { Shares, read_money, read_shares }
 import ./model { Plan, model_of, sums_text }
-import ./samples { acme, case_of, oversale }
+import ./samples { acme, case_of, oversale, the_purchase, the_sale }
 import ./years { YearStart }
 
 // Returns the paper with each run of spaces as one.
@@ -72,6 +72,13 @@ test "an entry's note is printed under it" {
 test "the paper says if the file wasn't in date order" {
   expect paper_for(acme + "2001-01-01,buy,A,1,1,,,").contains("isn't in date order")
   expect not paper_for(acme).contains("isn't in date order")
+}
+
+test "a split of no shares is listed above the gains, and the paper is complete" {
+  text = paper_for("{the_purchase}2012-06-01,split,ACME,,,,2 for 1,\n{the_sale}")
+  front = text.cut_text("Gains by tax year").0
+  expect front.contains("2012-06-01 Split ACME 2 for 1 (line 3)\nNo shares were held")
+  expect text.contains("2022 ACME 2,000.00 2,000.00 2,000.00") and not text.contains("INCOMPLETE")
 }
 
 fn printed_sums(line: Str) -> List<Money> {

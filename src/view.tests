@@ -1,7 +1,7 @@
 // A Session runs the view with no terminal.
 import ./case_file { CaseFile }
 import ./model { Plan, model_of, sums_text }
-import ./samples { acme, case_of, oversale }
+import ./samples { acme, case_of, oversale, the_purchase, the_sale }
 import ./years { YearStart }
 
 const right = "\x1b[C"
@@ -73,6 +73,12 @@ test "a split shows each lot's shares before and after" {
     first - 100→300 500.00 50→150 250.00
     second 100→300 1,500.00 - 50→150 750.00
     """)
+}
+
+test "it says at a split if no shares were held" {
+  rows = "{the_purchase}2012-06-01,split,ACME,,,,2 for 1,\n{the_sale}"
+  expect screen_after(rows, "").contains("No shares were held")
+  expect not screen_after(rows, right).contains("No shares were held")
 }
 
 test "it says when named-lot has no names to go by" {
