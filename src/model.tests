@@ -38,6 +38,8 @@ pub data Outcome {
   date: Date,
   security: Text,
   is_sale: Bool = false,
+  // For a split that leaves every lot as it was, the shares that are held.
+  idle_with: Int? = none,
   gains: [Int; 3] = [0; 3],
   // What a sale takes from each lot. The model's average-cost has only a pool.
   oldest_sold: List<ModelLot> = [],
@@ -138,11 +140,13 @@ fn Account.buy(edit self, shares: Int, is_named: Bool, dealing: Dealing, date: D
   "{dealing.figures(shares)},,{if is_named { name } else { "" }}"
 }
 
-fn Account.split(edit self, new: Int, former: Int, date: Date) -> Text {
-  @splits.push((date, new, former))
+fn Account.split(edit self, new: Int, former: Int, edit outcome: Outcome) -> Text {
+  @splits.push((outcome.date, new, former))
+  before = (copy @oldest, copy @named)
   resize(edit @oldest, new, former)
   resize(edit @named, new, former)
   @pool_shares = nearest(@pool_shares, new, former)
+  if (@oldest, @named) == before { outcome.idle_with = @pool_shares }
   ",,,{new} for {former},"
 }
 
@@ -246,7 +250,7 @@ pub fn model_of(plan: Plan) -> Model {
       :split(_, _) if account.pool_shares >= 1 << 50 => continue
       // A file that repeats a split isn't opened.
       :split(new, former) if account.has_split(new, former, date) => continue
-      :split(new, former) => ("split", account.split(new, former, date))
+      :split(new, former) => ("split", account.split(new, former, edit outcome))
       else => ("sell", account.sell(dealing, edit outcome))
     }
 
@@ -298,6 +302,13 @@ pub fn Model.gains_by_year(self, first_day: Str) -> List<Text> {
 
 fn gains_of(outcomes: [Outcome]) -> List<Int> {
   List.filled_by(3, method => outcomes.sum(outcome => outcome.gains[method]))
+}
+
+// How the warning about a split that resized nothing begins.
+pub fn Outcome.warning(self) -> Text? {
+  shares = try @idle_with
+  if shares == 0 { return "No shares were held" }
+  "The holding stayed at {decimal.text(shares, 6).without_trailing_zeros().with_commas()}"
 }
 
 // The rows at the foot of the screen, once that entry has been replayed.

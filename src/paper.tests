@@ -171,3 +171,15 @@ test "every sale is printed once, with the model's gain under each method" (plan
       == sales.map(sale => sums_text([sale.gains[Int(method)]]))
   }
 }
+
+test "the front page lists just the replayed splits that resized nothing" (plan: Plan) {
+  expected = model_of(plan.first(30))
+  entries = case_of(expected.rows).run.history.entries
+  front = paper_for(expected.rows).cut_text("Gains by tax year").0
+  for position, outcome in expected.outcomes {
+    warning = outcome.warning() else continue
+    expect front.contains("(line {entries[position].line})\n{warning}, so")
+  }
+
+  expect front.count(" Split ") == expected.outcomes.count(outcome => outcome.idle_with is not none)
+}

@@ -175,6 +175,21 @@ test "any entry shows the model's gains and costs, each in its own column" (plan
   expect not outcome.is_sale or screen.contains("{outcome.security} {sums_text(outcome.gains)}")
 }
 
+test "the screen warns at just the splits that resized nothing" (plan: Plan) {
+  expected = model_of(plan.first(12))
+  var state = App.new(case_of(expected.rows)), session = ui.Session.new((80, 24))
+  for outcome in expected.outcomes {
+    screen = render(edit session, edit state).text()
+    if outcome.warning() is some(warning) {
+      expect screen.contains("{warning}, so this split changed nothing")
+    } else {
+      expect not screen.contains("changed nothing")
+    }
+
+    session.send_keys(right)
+  }
+}
+
 test "g shows the model's totals" (plan: Plan) {
   expected = model_of(plan.first(20))
   screen = screen_after(expected.rows, "g", height: 80)
