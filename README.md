@@ -48,7 +48,7 @@ It's a CSV file in UTF-8, in one currency, whose first row names the columns. Th
 | lot | For a purchase, a name for its lot, which is otherwise its date. For a sale, the lots sold, as in `peak; bonus=150`. Counts are met first, and lots without one make up the rest in the order written |
 | note | Anything, for the screen and the paper |
 
-A split is a bad line if no line buys its security, or if an earlier line has the same security, day and ratio. The history is refused until it's mended.
+A split is a bad line if no line buys its security, or if an earlier line has the same security, day and ratio. The history is refused until it's mended. A split that resizes nothing, as when no shares are held, may be harmless or may have the wrong year. It's replayed, the screen says so at that entry, and the paper lists it above the gains.
 
 Check how each security is spelled. A purchase under a mistyped name opens a holding of its own, since nothing can tell it from a real one.
 

@@ -81,6 +81,32 @@ test "a split of no shares is listed above the gains, and the paper is complete"
   expect text.contains("2022 ACME 2,000.00 2,000.00 2,000.00") and not text.contains("INCOMPLETE")
 }
 
+test "a split is listed if its shares were sold, or its ratio is too near 1 to show" {
+  text = paper_for("""
+    {the_purchase}{the_sale}2020-02-01,split,ACME,,,,2 for 2,
+    2020-03-01,split,ACME,,,,1000000001 for 1000000000,
+    2023-01-01,split,ACME,,,,2 for 1,
+    2024-01-01,sell,ACME,1,1,,,
+    2025-01-01,split,ACME,,,,2 for 1,
+    """)
+
+  // The last split comes after the stop, so it isn't replayed.
+  expect text.contains("""
+    2020-02-01 Split ACME 2 for 2 (line 4)
+    The holding stayed at 100, so this split changed nothing. Check its ratio.
+
+    2020-03-01 Split ACME 1000000001 for 1000000000 (line 5)
+    The holding stayed at 100, so this split changed nothing. Check its ratio.
+
+    2023-01-01 Split ACME 2 for 1 (line 6)
+    No shares were held, so this split changed nothing. Check its date.
+
+
+    Gains by tax year
+    """)
+  expect not paper_for(acme).contains("changed nothing")
+}
+
 fn printed_sums(line: Str) -> List<Money> {
   line.words()
     .list()

@@ -1,5 +1,5 @@
 // Runs a whole history, as far as the first entry that can't have happened.
-import ./amounts { Money, rounded }
+import ./amounts { Money, Shares, rounded }
 import ./book { total_cost }
 import ./history { Entry, History }
 import ./holding {
@@ -15,6 +15,8 @@ pub type Replay {
   pub readonly holdings: List<Holding>,
   // Why the entry after that one was refused.
   pub readonly stop: Refusal?,
+  // The position of each split that was replayed and resized nothing, with the shares then held.
+  pub readonly idle_splits: Map<Size, Shares>,
 }
   claim @gains.size <= @history.entries.size
 
@@ -107,6 +109,25 @@ pub spec fn is_oversale(entries: [Entry], position: Int) -> Bool {
     and sale.shares.units > shares_after(entries[..position], entries[position].security)
 }
 
+spec fn is_idle_split(entries: [Entry], position: Int) -> Bool {
+  entry = entries.get(position) else return false
+  entry.action is :split(_)
+    and shares_after(entries[..position + 1], entry.security)
+      == shares_after(entries[..position], entry.security)
+}
+
+// They're all of the idle splits among the first `count` entries, and each has the shares held.
+spec fn are_idle_splits(found: Map<Size, Shares>, entries: [Entry], count: Int) -> Bool {
+  every position: Size {
+    if position < count and is_idle_split(entries, position) {
+      found.get(position) is some(held)
+        and held.units == shares_after(entries[..position], entries[position].security)
+    } else {
+      not found.has(position)
+    }
+  }
+}
+
 pub fn Replay.new(history: History) -> Replay {
   claim result.history == history and result.gains.size <= history.entries.size
   claim (result.stop is none) == (result.gains.size == history.entries.size)
@@ -119,6 +140,9 @@ pub fn Replay.new(history: History) -> Replay {
   claim if history.entries.get(result.gains.size) is some(refused) {
     not held_before(history.entries, result.gains.size, refused.security).can_take(refused.action)
   }
+
+  // A split that leaves the holding as it was never goes unnoticed.
+  claim are_idle_splits(result.idle_splits, history.entries, result.gains.size)
 
   // The holdings count the entries before the stop, and no others.
   claim result.holdings.size == history.securities.size
@@ -139,9 +163,10 @@ pub fn Replay.new(history: History) -> Replay {
   }
 
   var holdings = List.filled(history.securities.size, Holding.new())
-  var gains = List<ByMethod<Money>>()
+  var gains = List<ByMethod<Money>>(), idle_splits = Map<Size, Shares>()
   for position, entry in history.entries {
     invariant gains.size == position and holdings.size == history.securities.size
+    invariant are_idle_splits(idle_splits, history.entries, position)
     invariant every security, held in holdings {
       held.shares().units == shares_after(history.entries[..position], security)
         and held.paid().units == paid_in(history.entries[..position], security)
@@ -163,8 +188,13 @@ pub fn Replay.new(history: History) -> Replay {
       }
     }
 
+    shares = holdings[entry.security].shares()
     draws = holdings[entry.security].apply(position, entry.action) catch refusal {
-      return Replay { history, gains, holdings, stop: refusal }
+      return Replay { history, gains, holdings, stop: refusal, idle_splits }
+    }
+
+    if entry.action is :split(_) and holdings[entry.security].shares() == shares {
+      idle_splits[position] = shares
     }
 
     gain = gains_of(draws)
@@ -174,7 +204,7 @@ pub fn Replay.new(history: History) -> Replay {
     gains.push(gain)
   }
 
-  Replay { history, gains, holdings, stop: none }
+  Replay { history, gains, holdings, stop: none, idle_splits }
 }
 
 fn gains_of(draws: Draws) -> ByMethod<Money> {

@@ -130,6 +130,10 @@ fn entry_heading(state: App) {
     ui.column(padding: (2, 0), () => short_text(entry.note, styles.muted))
   }
 
+  if state.case.run.idle_splits.get(state.step.position) is some(held) {
+    ui.text(wording.idle_split(held), style: styles.alarm)
+  }
+
   if state.case.run.refusal_at(state.step.position) is some(refusal) {
     ui.text("The replay stops here. {wording.reason(entry, refusal)}", style: styles.alarm)
   }

@@ -1,5 +1,5 @@
 // The sentences that the screen and the working paper share.
-import ./amounts { money_text, shares_text }
+import ./amounts { Shares, money_text, shares_text }
 import ./history { Entry, History }
 import ./holding { Refusal }
 import ./matching { Pick }
@@ -32,6 +32,14 @@ pub fn naming(picks: [Pick]) -> Text {
   })
 
   "Lots named: {names.join("; ")}"
+}
+
+pub fn idle_split(held: Shares) -> Text {
+  if held == 0 {
+    return "No shares were held, so this split changed nothing. Check its date."
+  }
+
+  "The holding stayed at {shares_text(held)}, so this split changed nothing. Check its ratio."
 }
 
 pub fn reason(entry: Entry, refusal: Refusal) -> Text {
