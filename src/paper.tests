@@ -1,6 +1,6 @@
 import ./amounts { Shares, read_money, read_shares }
 import ./model { Plan, model_of, sums_text }
-import ./samples { acme, case_of, oversale, the_purchase, the_sale }
+import ./samples { acme, case_of, newest_first, oversale, the_purchase, the_sale }
 import ./years { YearStart }
 
 // Returns the paper with each run of spaces as one.
@@ -72,6 +72,12 @@ test "an entry's note is printed under it" {
 test "the paper says if the file wasn't in date order" {
   expect paper_for(acme + "2001-01-01,buy,A,1,1,,,").contains("isn't in date order")
   expect not paper_for(acme).contains("isn't in date order")
+}
+
+test "the paper says if the file was taken as newest first" {
+  front = paper_for(newest_first).cut_text("Gains by tax year").0
+  expect front.contains("taken as newest first") and not front.contains("kept in the file's order")
+  expect not paper_for(acme + each("", "2001-01-01,buy,A,1,1,,,")).contains("newest first")
 }
 
 test "a split of no shares is listed above the gains, and the paper is complete" {

@@ -1,5 +1,5 @@
 import ./model { ModelLot, Plan, model_of }
-import ./samples { acme, oversale, replay_of, the_purchase, the_sale }
+import ./samples { acme, newest_first, oversale, replay_of, the_purchase, the_sale }
 
 fn gains_at(run: Replay, position: Size) -> List<Money> {
   Method.all.map(method => run.gains[position].under(method))
@@ -26,6 +26,43 @@ test "a split finds its security in either case" {
 test "one day's splits are all replayed if their ratios differ" {
   splits = "2021-06-01,split,ACME,,,,2 for 1,\n2021-06-01,split,ACME,,,,3 for 1,\n"
   expect gains_at(replay_of("{the_purchase}{splits}{the_sale}"), 3) == [2833.33, 2833.33, 2833.33]
+}
+
+test "a newest-first file has each day replayed from the bottom up" {
+  run = replay_of(newest_first)
+  expect run.history.entries.map(entry => entry.line) == [4, 3, 2]
+  expect gains_at(run, 2) == [2500, 2500, 2500]
+  expect Method.all.all(method => run.holdings[0].books.under(method).cost_held() == 500)
+  expect run.holdings[0].shares() == 100
+}
+
+test "a day's unnamed purchases are numbered in the order of the replay" {
+  run = replay_of("""
+    2022-03-01,sell,ACME,10,500.00,,,2021-05-05#2
+    2021-05-05,buy,ACME,10,300.00,,,
+    2021-05-05,buy,ACME,10,100.00,,,
+    """)
+  expect run.history.entries[..2].map(entry => "{entry.line} {entry.lot_name}")
+    == ["4 2021-05-05", "3 2021-05-05#2"]
+  expect gains_at(run, 2) == [400, 200, 300]
+}
+
+test "a file is newest first if its date falls more often than it rises" {
+  run = replay_of(
+    "2022-03-01,sell,ACME,50,2000.00,,,\n{newest_first}2023-02-01,sell,ACME,50,2500.00,,,"
+  )
+  expect run.stop is none
+  expect [2, 3, 4].map(position => gains_at(run, position))
+    == [[2500, 2500, 2500], [1750, 1750, 1750], [2250, 2250, 2250]]
+}
+
+test "a file whose date rises as often as it falls is replayed from the top down" {
+  run = replay_of("""
+    {the_purchase}2021-06-01,sell,ACME,50,1500.00,,,
+    2021-06-01,split,ACME,,,,2 for 1,
+    2019-01-10,buy,ACME,100,600.00,,,
+    """)
+  expect gains_at(run, 2) == [1200, 1200, 1100]
 }
 
 test "an oversale stops the replay, and nothing after it is counted" {

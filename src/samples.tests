@@ -29,6 +29,14 @@ pub const oversale = """
 pub const the_purchase = "2020-01-10,buy,ACME,100,1000.00,,,\n"
 pub const the_sale = "2022-03-01,sell,ACME,100,3000.00,,,\n"
 
+// The day's split comes before its sale.
+pub const newest_first = """
+  2021-06-01,sell,ACME,100,3000.00,,,
+  2021-06-01,split,ACME,,,,2 for 1,
+  2020-01-10,buy,ACME,100,1000.00,,,
+
+  """
+
 pub fn case_of(rows: Str) -> CaseFile {
   CaseFile.read("client.csv", heading + rows, YearStart {}) catch e {
     panic("a bad sample: {e.problems}")

@@ -1,7 +1,7 @@
 // A Session runs the view with no terminal.
 import ./case_file { CaseFile }
 import ./model { Plan, model_of, sums_text }
-import ./samples { acme, case_of, oversale, the_purchase, the_sale }
+import ./samples { acme, case_of, newest_first, oversale, the_purchase, the_sale }
 import ./years { YearStart }
 
 const right = "\x1b[C"
@@ -133,6 +133,12 @@ test "a notice stays until the next key, which still does its job" (seconds: u16
 
 test "the screen says if the file wasn't in date order" {
   expect screen_after(acme + "2001-01-01,buy,A,1,1,,,", "").contains("sorted by date")
+}
+
+test "the screen says if the file was taken as newest first" {
+  rows = each("", "2024-01-10,sell,ACME,101,1,,,\n") + newest_first
+  expect screen_after(rows, each("", end, "g")).contains("taken as newest first")
+  expect not screen_after(acme + each("", "2001-01-01,buy,A,1,1,,,"), "").contains("newest first")
 }
 
 test "the refused entry stays in sight, however many follow it" {
