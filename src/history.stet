@@ -125,7 +125,10 @@ fn read_body(names: [Text], body: [Record]) -> History {
     are_in_date_order(result.entries) and are_picks_found(result.entries)
   }
 
-  claim if succeeds and are_in_file_order(body) { are_days_in_file_order(result.entries) }
+  claim if succeeds and are_in_file_order(body) {
+    are_days_in_order(result.entries, is_bottom_up: mostly_falls(names, body))
+  }
+
   claim if succeeds { are_splits_bought(result.entries) }
   claim if succeeds { are_splits_distinct(result.entries) }
 
@@ -154,10 +157,26 @@ spec fn are_in_file_order(body: [Record]) -> Bool {
   }
 }
 
-spec fn are_days_in_file_order(entries: [Entry]) -> Bool {
+spec fn is_dated_before(names: [Text], body: [Record], first: Int, second: Int) -> Bool {
+  body.get(first) is some(one)
+    and body.get(second) is some(other)
+    and read_dealing(names, one) returns earlier
+    and read_dealing(names, other) returns later
+    and earlier.date < later.date
+}
+
+// From one row to the next, the date falls more often than it rises.
+spec fn mostly_falls(names: [Text], body: [Record]) -> Bool {
+  range_list(1, body.size).count(at => is_dated_before(names, body, at, at - 1))
+    > range_list(1, body.size).count(at => is_dated_before(names, body, at - 1, at))
+}
+
+spec fn are_days_in_order(entries: [Entry], is_bottom_up: Bool) -> Bool {
   every later in 0..entries.size {
     every earlier in 0..later {
-      entries[earlier].date != entries[later].date or entries[earlier].line < entries[later].line
+      (first, second) = (entries[earlier], entries[later])
+      first.date != second.date
+        or if is_bottom_up { first.line > second.line } else { first.line < second.line }
     }
   }
 }

@@ -23,9 +23,12 @@ pub type Deal =
 
 pub data Dealing { deal: Deal, company: Company, days_later: Days?, amount: Cents, fee: Cents? }
 
+// The order of the days in the file.
+pub type Layout = by_date | backwards | shuffled(seed: u32)
+
 // Unless it `may_stop`, the sales that can't be made are left out, so that long replays are tried
-// too. A `shuffle` is the seed for a file that isn't in date order.
-pub data Plan { dealings: List<Dealing>, may_stop: Bool, shuffle: u32? }
+// too.
+pub data Plan { dealings: List<Dealing>, may_stop: Bool, layout: Layout }
 
 pub fn Plan.first(self, count: Size) -> Plan {
   Plan { ..self, dealings: copy @dealings.first_items(count) }
@@ -224,10 +227,26 @@ fn Dealing.figures(self, shares: Int) -> Text {
   "{decimal.text(shares, 6)},{decimal.text(@amount, 2)},{fee}"
 }
 
-// Mixes the days up, but leaves the rows of each day in their order.
-fn shuffled(rows: [Text], seed: u32) -> List<Text> {
-  var days = rows.map(row => Text(row[..10])), waiting = copy rows, rng = random.new(seed)
-  rng.shuffle(edit days)
+// Moves the days about. The rows of each day run down the file, or up it if the date falls more
+// often than it rises.
+fn laid_out(rows: [Text], layout: Layout) -> List<Text> {
+  var days = rows.map(row => Text(row[..10]))
+  match layout {
+    :by_date => {}
+    :backwards => days.reverse()
+    :shuffled(seed) => {
+      var rng = random.new(seed)
+      rng.shuffle(edit days)
+    }
+  }
+
+  var falls = 0, rises = 0
+  for at in 1..days.size {
+    if days[at] < days[at - 1] { falls += 1 }
+    if days[at] > days[at - 1] { rises += 1 }
+  }
+
+  var waiting = if falls > rises { rows.reversed() } else { copy rows }
   days.map(day => waiting.remove(waiting.find_where(row => row.starts_with(day)) else never))
 }
 
@@ -265,8 +284,7 @@ pub fn model_of(plan: Plan) -> Model {
     if not has_stopped { outcomes.push(outcome) }
   }
 
-  if plan.shuffle is some(seed) { rows = shuffled(rows, seed) }
-  Model { rows: rows.join(""), outcomes, has_stopped }
+  Model { rows: laid_out(rows, plan.layout).join(""), outcomes, has_stopped }
 }
 
 // The latest year whose first day, such as 04-06, isn't after the date.

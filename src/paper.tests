@@ -1,3 +1,4 @@
+import time
 import ./amounts { Shares, read_money, read_shares }
 import ./model { Plan, model_of, sums_text }
 import ./samples { acme, case_of, newest_first, oversale, the_purchase, the_sale }
@@ -214,4 +215,35 @@ test "the front page lists just the replayed splits that resized nothing" (plan:
   }
 
   expect front.count(" Split ") == expected.outcomes.count(outcome => outcome.idle_with is not none)
+}
+
+// The paper without its line numbers, which are in brackets or in a lot's fourth column.
+fn unnumbered_paper(rows: [Text]) -> Text {
+  var lines = List<Text>()
+  for line in paper_for(rows.join("\n")).lines() {
+    var words = line.cut_text(" (line ").0.words().list()
+    is_lot_row = words.size == 8 and time.Date.read(words[2]) is not none
+    if is_lot_row { _ = words.remove(3) }
+    lines.push(words.join(" "))
+  }
+
+  // These say which file it was, and which way it ran.
+  lines
+    .filter(line => {
+      not line.is_empty()
+        and not ["SHA-256", "The file", "Entries"].any(start => line.starts_with(start))
+    })
+    .join("\n")
+}
+
+test "reversing a history changes only the line numbers in its paper" (plan: Plan) {
+  in_order = model_of(Plan { ..plan.first(20), layout: :by_date }).rows.lines()
+  if in_order[0][..10] == in_order[in_order.size - 1][..10] { return }
+
+  // A security goes by its first spelling, so the rows don't all have the same one.
+  rows = List.filled_by(in_order.size, at => {
+    if at % 2 == 0 { Text(in_order[at]) } else { in_order[at].upper_ascii() }
+  })
+
+  expect unnumbered_paper(rows.reversed()) == unnumbered_paper(rows)
 }
