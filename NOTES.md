@@ -1,7 +1,6 @@
 # Notes
 
 ## Open questions about the spec
-- **In what order are one day's entries?** In the file's, even if it lists the newest first. Then a split and a sale of the same day are replayed backwards, which changes the gain, and the only sign is the notice that the file was sorted. The alternative is to turn such a file around, or to refuse it where a day's order matters.
 
 ## Rules that must always hold
 1. Cost assigned to sales plus cost still held equals cost paid, to the cent, under every method.
@@ -11,6 +10,7 @@
 5. The methods differ only in which cost goes to which sale. They always agree on the shares held and the cost paid, and the program never picks one for me.
 6. My history is never changed, and a line of it that can't be understood is never skipped or guessed at.
 7. A split that resizes none of my shares, or repeats another, never passes without my being told.
+8. A history in date order that covers more than one day gives the same lots, gains and stop when its rows are exactly reversed. Only the line numbers differ.
 
 ## Other rules
 - Average-cost is one moving pool for each security: a sale takes the same fraction of every lot's shares and cost, so that its cost can still be traced to purchases. No wash-sale, same-day or 30-day rule is applied, and gains aren't classed as short or long term.
@@ -20,14 +20,14 @@
 - A purchase under a mistyped name opens a holding of its own, since nothing can tell it from a real one.
 - Each step replays its security from the start. That's fast enough, though it can be felt with thousands of entries in one security.
 - A stop ends the replay for every security. The earlier entries can still be stepped through, and a paper can be written, which is marked as incomplete.
-- Entries are sorted by date. The screen and the paper say when a file was sorted.
+- Entries are sorted by date. The screen and the paper say when a file was sorted, and when it was taken as newest first.
 - A history with any bad line isn't opened: the bad lines are listed, and the exit code is 1. They're in the file's order, each with the first thing that's wrong with it. A bad heading is listed alone, and a lot name isn't counted as taken by a line that's bad. An unknown or repeated column, a row with more or fewer cells than the heading, a cell that doesn't belong to its action, and a file with no entries are all refused. Blank rows and empty columns are ignored.
 - A split of a security that no line buys is a bad line, and the message names the security. It isn't listed while another bad line may be the purchase: one that has "buy" and that name among its cells, or one whose cells are hidden by stray quotes.
 - A split with the same security, day and ratio as one on an earlier line is a bad line, and the message gives the first line that has it. Equal ratios are the same, however they're written. Splits of one day with different ratios are all replayed.
 - A split that resizes nothing is replayed, and doesn't make the paper incomplete. Either no share is held at that moment, or its ratio is 1 for 1 or is lost in the rounding. The screen says which at that entry, and the paper lists each one that was replayed, with its line, above the gains.
 - A quoted cell may have several lines, unless they look like rows: four commas or more, with a date or an action alone between two of them. Such a cell is refused, since two stray quotes can hide a row that way.
 - A number may have commas between its thousands, but no sign or currency symbol. One with too many decimal places is refused, and never rounded. A fee may be more than a sale's price.
-- Names of securities and lots are compared without regard to case, and invisible characters such as a zero-width space are left out of them. Two lots of one security can't share a name. The second unnamed purchase of a day is called 2024-03-31#2, and so on.
+- Names of securities and lots are compared without regard to case, and invisible characters such as a zero-width space are left out of them. Two lots of one security can't share a name. A security is shown as it's spelled in its top row, or in its bottom row if the file is newest first. A day's unnamed purchases are numbered in the order of the replay: the second is called 2024-03-31#2, and so on.
 - A sale's proceeds are shared among its lots by their shares.
 - If rounding leaves a lot with cost but no shares, it keeps that cost. Oldest-first and named-lot assign it to the security's next sale, and average-cost leaves it in the pool.
 - A holding of more than about nine trillion shares stops the replay, and a file whose amounts add up to more than about 92 quadrillion is refused, since neither can be counted exactly.

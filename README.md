@@ -52,6 +52,10 @@ A split is a bad line if no line buys its security, or if an earlier line has th
 
 Check how each security is spelled. A purchase under a mistyped name opens a holding of its own, since nothing can tell it from a real one.
 
+Entries are replayed in date order, and the order within a day follows the file's direction. Each entry's date is compared with that of the entry above it, across all securities. If the date falls more often than it rises, the file is taken as newest first: each day is replayed from the bottom up, and the screen and the paper say so. Otherwise each day is replayed from the top down. Line numbers are always the file's own.
+
+One direction serves for the whole file, so don't paste together statements that run opposite ways. A file of a single day is read from the top.
+
 ## The methods
 - **Oldest-first** sells the earliest shares that are still held.
 - **Named-lot** sells the lots that the sale names, or the oldest if it names none.

@@ -19,7 +19,12 @@ pub data Entry {
   note: Text = "",
 }
 
-pub data History { securities: List<Text>, entries: List<Entry>, was_reordered: Bool = false }
+pub data History {
+  securities: List<Text>,
+  entries: List<Entry>,
+  was_reordered: Bool = false,
+  is_newest_first: Bool = false,  // Each day's entries were taken from the bottom of the file up.
+}
 
 pub data Problem { line: Size, message: Text }
 
@@ -44,7 +49,15 @@ table Column | is_required: Bool {
 data Row { names: [Text], cells: [Text] } where cells.size == names.size
 
 // What one row says, before its security and its lots are looked up.
-data Dealing { date: Date, security: Text, action: Action, lot_name: Text, fee: Money, note: Text }
+data Dealing {
+  line: Size,
+  date: Date,
+  security: Text,
+  action: Action,
+  lot_name: Text,
+  fee: Money,
+  note: Text,
+}
 
 // The two are the same, apart from which purchases a sale's names have been found to mean.
 spec fn has_same_figures(linked: Action, written: Action) -> Bool {
@@ -62,6 +75,11 @@ spec fn has_same_figures(linked: Action, written: Action) -> Bool {
 spec fn is_read_from(entry: Entry, securities: [Text], names: [Text], record: Record) -> Bool {
   entry.line == record.line
     and read_dealing(names, record) returns dealing
+    and is_entry_for(entry, securities, dealing)
+}
+
+spec fn is_entry_for(entry: Entry, securities: [Text], dealing: Dealing) -> Bool {
+  entry.line == dealing.line
     and entry.date == dealing.date
     and entry.fee == dealing.fee
     and entry.note == dealing.note
@@ -125,6 +143,7 @@ fn read_body(names: [Text], body: [Record]) -> History {
     are_in_date_order(result.entries) and are_picks_found(result.entries)
   }
 
+  claim if succeeds { result.is_newest_first == mostly_falls(names, body) }
   claim if succeeds and are_in_file_order(body) {
     are_days_in_order(result.entries, is_bottom_up: mostly_falls(names, body))
   }
@@ -133,10 +152,15 @@ fn read_body(names: [Text], body: [Record]) -> History {
   claim if succeeds { are_splits_distinct(result.entries) }
 
   var problems = List<Problem>()
-  var history = read_rows(names, body, edit problems)
+  var history = read_in_direction(names, body, edit problems)
   check_total(history.entries, edit problems)
-  history.was_reordered = not history.entries.map(entry => entry.date).is_sorted()
   history.entries.sort_by(entry => entry.date)
+  prove if problems.is_empty() {
+    every record in body {
+      any entry in history.entries { is_read_from(entry, history.securities, names, record) }
+    }
+  }
+
   link_lots(edit history.entries, edit problems)
   check_splits(history, body, edit problems)
 
@@ -204,40 +228,105 @@ spec fn is_same_split(entry: Entry, other: Entry) -> Bool {
     and first.new * second.former == second.new * first.former
 }
 
-fn read_rows(names: [Text], body: [Record], edit problems: List<Problem>) -> History {
+// Takes the rows from the top down, or from the bottom up if the file is newest first.
+fn read_in_direction(names: [Text], body: [Record], edit problems: List<Problem>) -> History {
   claim are_distinct(result.securities)
   claim every record in body {
     if read_dealing(names, record) fails _ { is_listed(record.line, problems) }
   }
 
+  claim if problems.is_empty() { result.is_newest_first == mostly_falls(names, body) }
   claim if problems.is_empty() {
-    result.entries.size == body.size and every i, record in body {
-      is_read_from(result.entries[i], result.securities, names, record)
+    result.entries.size == body.size and every record in body {
+      any entry in result.entries { is_read_from(entry, result.securities, names, record) }
+    }
+  } by {
+    prove if problems.is_empty() {
+      every i, record in body {
+        at = if result.is_newest_first { body.size - 1 - i } else { i }
+        is_read_from(result.entries[at], result.securities, names, record)
+      }
     }
   }
 
+  claim if problems.is_empty() and are_in_file_order(body) {
+    are_days_in_order(result.entries, is_bottom_up: result.is_newest_first)
+  }
+
+  var dealings = read_rows(names, body, edit problems)
+  dates = dealings.map(dealing => dealing.date)
+  is_newest_first = runs_newest_first(dates)
+
+  // This comes before the securities are looked up, so that each one goes by the same spelling
+  // whichever way its file runs.
+  if is_newest_first { dealings.reverse() }
+  var history = history_of(dealings)
+  history.is_newest_first = is_newest_first
+  history.was_reordered = not dates.is_sorted()
+  history
+}
+
+fn read_rows(names: [Text], body: [Record], edit problems: List<Problem>) -> List<Dealing> {
+  claim every record in body {
+    if read_dealing(names, record) fails _ { is_listed(record.line, problems) }
+  }
+
+  claim if problems.is_empty() {
+    result.size == body.size and every i, record in body {
+      read_dealing(names, record) returns dealing
+        and result[i] == dealing
+        and dealing.line == record.line
+    }
+  }
+
+  var dealings = List<Dealing>()
+  for record in body {
+    dealing = read_dealing(names, record) catch bad {
+      problems.push(Problem { line: record.line, message: bad.message })
+      continue
+    }
+
+    dealings.push(dealing)
+  }
+
+  dealings
+}
+
+// A file can't prove its order, so this goes by which way its date moves more often.
+fn runs_newest_first(dates: [Date]) -> Bool {
+  claim result
+    == (range_list(1, dates.size).count(at => dates[at] < dates[at - 1])
+      > range_list(1, dates.size).count(at => dates[at - 1] < dates[at]))
+
+  var falls = 0, rises = 0
+  for at in 1..dates.size {
+    if dates[at] < dates[at - 1] { falls += 1 }
+    if dates[at] > dates[at - 1] { rises += 1 }
+  }
+
+  falls > rises
+}
+
+// Makes an entry of each dealing. A security goes by the spelling in its first one.
+fn history_of(dealings: [Dealing]) -> History {
+  claim are_distinct(result.securities)
+  claim result.entries.size == dealings.size
+    and every i, dealing in dealings { is_entry_for(result.entries[i], result.securities, dealing) }
+
   var securities = List<Text>(), places = Map<Text, Size>(), entries = List<Entry>()
-  for done, record in body {
+  for done, dealing in dealings {
     invariant every place, name in securities { places.get(unicode.name_key(name)) == some(place) }
     invariant every key, place in places {
       securities.get(place) is some(name) and unicode.name_key(name) == key
     }
 
-    invariant if problems.is_empty() {
-      entries.size == done
-        and every i in 0..done { is_read_from(entries[i], securities, names, body[i]) }
-    }
+    invariant entries.size == done
+      and every i in 0..done { is_entry_for(entries[i], securities, dealings[i]) }
 
-    Dealing { date, security: name, action, lot_name, fee, note } = read_dealing(
-      names, record,
-    ) catch bad {
-      problems.push(Problem { line: record.line, message: bad.message })
-      continue
-    }
-
+    Dealing { line, date, security: name, action, lot_name, fee, note } = dealing
     security = places.get_or_insert(unicode.name_key(name), securities.size)
     if security == securities.size { securities.push(name) }
-    entries.push(Entry { line: record.line, date, security, action, lot_name, fee, note })
+    entries.push(Entry { line, date, security, action, lot_name, fee, note })
   }
 
   History { securities, entries }
@@ -353,7 +442,7 @@ fn read_dealing(names: [Text], record: Record) -> Dealing {
   }
 
   lot_name = if action is :buy(_) { cell(row, :lot) } else { "" }
-  Dealing { date, security, action, lot_name, fee, note: cell(row, :note) }
+  Dealing { line: record.line, date, security, action, lot_name, fee, note: cell(row, :note) }
 }
 
 fn money_cell(row: Row, column: Column) -> Money {

@@ -46,10 +46,31 @@ test "a ratio's numbers follow the rules for any other number" {
   expect read_ratio(each("+2 for 1", "2 for +1", "1,5 for 1", "1.5 for 1", "2", "2:1:1")) is none
 }
 
+// A purchase on each of those days, and each of another security.
+fn rows_dated(days: [Int]) -> Text {
+  List.filled_by(days.size, at => "2020-01-0{days[at]},buy,S{at},1,1,,,\n").join("")
+}
+
 test "entries go in date order, and those of one day stay as they were" {
-  history =
-    read("{heading}2021-01-01,sell,A,1,1,,,\n2021-01-01,buy,A,1,1,,,\n2020-01-01,buy,A,1,1,,,\n")
-  expect history.entries.map(entry => entry.line) == [4, 2, 3] and history.was_reordered
+  history = read(heading + rows_dated([3, 3, 1, 2]))
+  expect history.entries.map(entry => entry.line) == [4, 5, 2, 3] and history.was_reordered
+}
+
+test "it's how often the date falls that counts, and not how far, or in which security" {
+  expect read(heading + rows_dated([3, 3, 1])).entries.map(entry => entry.line) == [4, 3, 2]
+  expect read(heading + rows_dated([3, 2, 1, 9])).is_newest_first
+  expect not read(heading + rows_dated([7, 8, 9, 1])).is_newest_first
+}
+
+test "a file of a single day is read from the top" {
+  history = read(heading + rows_dated([1, 1, 1]))
+  expect history.entries.map(entry => entry.line) == [2, 3, 4] and not history.is_newest_first
+}
+
+test "in a newest-first file, it's still the lower of two equal splits that's listed" {
+  splits = "2020-01-02,split,A,,,,2:1,\n".repeat(3)
+  expect problems_in("{heading}{splits}2020-01-01,buy,A,1,1,,,")
+    == "3: this repeats the split on line 2\n4: this repeats the split on line 2"
 }
 
 test "a sale names earlier lots of its own security, by name or by date" {
@@ -326,9 +347,15 @@ test "every row becomes one entry, with its own figures" (drawn: [Written], seed
   expect history.securities.size == Set.of(rows.map(row => row.company)).size
   expect history.was_reordered == not rows.map(row => row.day).is_sorted()
 
+  var trend = 0
+  for at in 1..rows.size { trend += (rows[at].day - rows[at - 1].day).sign() }
+  expect history.is_newest_first == (trend < 0)
+
   var position = 0
   for day in 1..=4 {
-    for number, row in rows {
+    for turn in 0..rows.size {
+      number = if trend < 0 { rows.size - 1 - turn } else { turn }
+      row = rows[number]
       if row.day != day { continue }
       entry = history.entries[position]
       position += 1

@@ -82,7 +82,14 @@ fn front_page(case: CaseFile, chosen: Method?) -> Text {
 
     """
 
-  if run.history.was_reordered {
+  if run.history.is_newest_first {
+    page.add(
+      "\nThe file was taken as newest first, since its date falls more often than it rises.\n"
+    )
+    page.add(
+      "Entries were sorted by date, and those of one day were replayed from the bottom up.\n"
+    )
+  } else if run.history.was_reordered {
     page.add(
       "\nThe file isn't in date order. Entries of the same day were kept in the file's order.\n"
     )

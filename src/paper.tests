@@ -222,7 +222,8 @@ fn unnumbered_paper(rows: [Text]) -> Text {
   var lines = List<Text>()
   for line in paper_for(rows.join("\n")).lines() {
     var words = line.cut_text(" (line ").0.words().list()
-    is_lot_row = words.size == 8 and time.Date.read(words[2]) is not none
+    is_lot_row = Method.all.any(method => line.starts_with(method.title))
+      and time.Date.read(words[2]) is not none
     if is_lot_row { _ = words.remove(3) }
     lines.push(words.join(" "))
   }

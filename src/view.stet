@@ -17,6 +17,12 @@ const max_short_rows = 2
 // This runs again after every key, so it changes the state only inside a handler.
 pub fn show(edit state: App) {
   title_line(state)
+
+  // This has a row of its own, since the title line is cut to fit.
+  if state.case.run.history.is_newest_first {
+    ui.text("The file was taken as newest first, so each day is replayed from the bottom up.")
+  }
+
   match state.screen {
     :replay => replay_screen(edit state)
     :gains => gains_screen(edit state)
