@@ -1,5 +1,5 @@
 // Types into the built program, PROGRAM, on a terminal of its own, and checks what it draws and
-// writes, for the example and for a very long history.
+// writes, for the example and for a very long history, which is run both ways up.
 import exec
 import io
 import net
@@ -55,12 +55,12 @@ fn require_row(paper: Str, row: Str) {
 
 // 20,000 entries in 100 securities. Each has 150 purchases for 100.01 and a split, and then 49
 // sales for 400.00 that leave nothing. So every method has to end with the same gain.
-fn long_history() -> Text {
-  var rows = "date,action,security,shares,amount,ratio\n"
+fn long_history(is_newest_first: Bool) -> Text {
+  var rows = List<Text>()
   for round in 0..200 {
     date = time.Date.from_day_number(7000 + round * 60)
     for security in 0..100 {
-      rows.add(match round {
+      rows.push(match round {
         0..=149 => "{date},buy,S{security},{if round % 2 == 0 { 4 } else { 10 }},100.01,\n"
         150 => "{date},split,S{security},,,7 for 3\n"
         else => "{date},sell,S{security},50,400.00,\n"
@@ -68,7 +68,8 @@ fn long_history() -> Text {
     }
   }
 
-  rows
+  if is_newest_first { rows.reverse() }
+  "date,action,security,shares,amount,ratio\n{rows.join("")}"
 }
 
 fn main() {
@@ -79,11 +80,16 @@ fn main() {
   ])
   require_row(short, "2022, All securities Named-lot 2,360.70 exact")
 
-  long = paper_after(long_history(), [
-    ("\x1b[F", "entry 20000 of 20000"),
-    ("w3", "is already there"),
-    ("y", "Wrote working-paper.txt"),
-  ])
-  require_row(long, "All years All securities 459,850.00 459,850.00 459,850.00")
-  require_row(long, "Average-cost All securities 1,500,150.00 0.00 1,500,150.00")
+  for is_newest_first in [false, true] {
+    long = paper_after(long_history(is_newest_first), [
+      ("\x1b[F", "entry 20000 of 20000"),
+      ("w3", "is already there"),
+      ("y", "Wrote working-paper.txt"),
+    ])
+    require_row(long, "All years All securities 459,850.00 459,850.00 459,850.00")
+    require_row(long, "Average-cost All securities 1,500,150.00 0.00 1,500,150.00")
+    if long.contains("taken as newest first") != is_newest_first {
+      panic("the paper has the wrong direction")
+    }
+  }
 }
