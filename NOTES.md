@@ -1,6 +1,8 @@
 # Notes
 
 ## Open questions about the spec
+- **What should a split of 1 for 1 do?** It resizes none of the shares that are held, so by rule 7 it gets a warning, as a split of no shares does. So does a ratio that's lost in the rounding. The alternative is to refuse 1 for 1 as a bad line.
+- **Is the same split on two nearby days a repeat?** Two statements may date one split differently, such as by its record day and its first day of trading. Only a repeat on the same day is refused, so both are applied with no warning, and later gains are wrong. The alternative is to warn of equal ratios within some number of days.
 
 ## Rules that must always hold
 1. Cost assigned to sales plus cost still held equals cost paid, to the cent, under every method.

@@ -69,6 +69,7 @@ These hold for any list of entries, in every call that returns.
 **Cost and shares**
 - Cost assigned to sales plus cost still held equals cost paid, to the cent, for each security under each method. Cost paid is the sum of the purchases that were replayed, and a sale moves no cost or share from one purchase to another.
 - A split leaves every lot's cost as it was, and resizes each to within a millionth of a share.
+- The replay notes each split that it replays which leaves the number of shares held as it was, with that number, and notes no other entry. Showing those on the screen and the paper is only tested.
 - The replay never gets past a sale of more shares than are held, and what's held afterwards counts nothing from that entry on. It stops for nothing else but names that can't supply a sale, or more shares than can be counted.
 - The methods agree on the shares held and the cost paid.
 
@@ -86,14 +87,17 @@ These hold for any list of entries, in every call that returns.
 - These proofs end at the figures. Putting each in its place on the screen or the page is only tested.
 
 **The files**
-- If a history is opened, it has as many entries as rows, and each row has an entry with all that was read from its cells. Rows that name the same security share one holding. They're in date order, and those of one day are in the order of their lines. A lot that a sale names is an earlier purchase of that security with that name, if there is one.
+- If a history is opened, it has as many entries as rows, and each row has an entry with all that was read from its cells. Rows that name the same security share one holding. A lot that a sale names is an earlier purchase of that security with that name, if there is one.
+- The entries are in date order. The file is taken as newest first just when its date falls more often than it rises. A day's entries are then in the reverse order of their lines, and otherwise in that order.
+- In a history that's opened, every split is of a security that some line buys, and no two lines split one security by equal ratios on one day. Which lines are listed for that, and their messages, are only tested.
 - If a row can't be read, the history is refused and that row's line is listed, whatever is wrong with the other rows.
 - These proofs start from the rows under the heading. Splitting the file into rows, noticing a row that stray quotes have hidden, and reading each cell, including which spellings are the same name, are only tested.
 - The program saves nothing but the paper, and only under the paper's name. It replaces a file only when it's told that it may, and after a check has found that the file isn't the history. That only your `y` tells it so is tested.
 
 ## What's only tested
 - Reading a file: that a good one is accepted, the figures in its cells, the heading, the names of unnamed lots, and listing the names that are repeated. Generated files have their columns in any order, bad rows of seven kinds, stray quotes that pair up, and invisible characters in their names.
-- What's printed. The screen's gains and costs, the totals by year, the paper's gains and reconciliation, and whether `f` finds a match are compared with a plain model. Its generated histories have three securities, fees, unnamed lots, names with and without counts, and days out of order. Two tests work from the paper's printed figures: one adds up its tables, and one follows each lot's shares and cost from its purchase to the last table. Another checks that `f` lists every match.
+- That reversing a history's rows changes only the line numbers. Generated histories are written both ways up, and their papers are compared.
+- What's printed. The screen's gains and costs, the totals by year, the paper's gains and reconciliation, the warnings about splits, and whether `f` finds a match are compared with a plain model. Its generated histories have three securities, fees, unnamed lots, names with and without counts, and days that run backwards or are out of order. Two tests work from the paper's printed figures: one adds up its tables, and one follows each lot's shares and cost from its purchase to the last table. Another checks that `f` lists every match.
 - On examples: the keys, the lots on the screen, the nearest gains that `f` lists, names of up to 100 columns on an 80-column screen, asking before a file is replaced, two runs that write the same paper at once, and the paper's SHA-256, against sha256sum's.
 - Size. With 20,000 entries in 100 securities, loading took 0.2 s and the paper 0.6 s. With 5,000 in one security, a step took 0.2 s, and with 10,000 it took 0.9 s. Average-cost has a row for every lot at every sale, so the papers for the first two were 50 MB and 240 MB. A paper that doesn't replace a file is held in memory until it's saved.
 
