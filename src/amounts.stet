@@ -6,14 +6,12 @@ pub type Shares = Decimal(6)
 
 // Reads a number such as 1234.5 or 1,234.50, which has no sign, as a count of its last place.
 // Anything that could mean something else, such as 12,5 or 1e3, is refused, and nothing is rounded.
-fn read_units(text: Str, places: Int) -> Int? {
+pub fn read_units(text: Str, places: Int) -> Int? {
   plain = text.replace(",", "")
   if not plain.bytes.all(byte => byte.is_digit() or byte == '.') { return none }
   if text != plain and (text != plain.with_commas() or text.starts_with("0")) { return none }
   decimal.read_entered(plain, places)
 }
-
-pub fn read_count(text: Str) -> Int? { read_units(text, 0) }
 
 pub fn read_money(text: Str) -> Money? { Money.units(try read_units(text, 2)) }
 

@@ -1,4 +1,5 @@
 // One security's lots under one matching method. This is the only code that can move cost.
+import decimal
 import ./amounts { Money, Shares, is_fraction, prorate, rounded }
 
 // Some shares from one purchase, and what they cost. It's either what is left of that purchase, or
@@ -34,8 +35,15 @@ pub spec fn are_in_order(lots: [Lot]) -> Bool {
   }
 }
 
-// A split gives `new` shares for every `former` shares.
-pub data Ratio { new: Int, former: Int } where new > 0 and former > 0
+// There are `new` shares for every `former` shares. Both count their last decimal place, so 1.5 for
+// 1 is 15 for 10, with one place.
+pub data Ratio { new: Int, former: Int, places: decimal.Places = 0 } where new > 0 and former > 0
+
+pub Ratio is Shown {
+  fn text(self) -> Text {
+    [@new, @former].map(side => decimal.text(side, @places).without_trailing_zeros()).join(" for ")
+  }
+}
 
 // 4 for 2 is equal to 2 for 1.
 pub fn Ratio.is_equal_to(self, other: Ratio) -> Bool {

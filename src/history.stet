@@ -500,9 +500,15 @@ fn read_split(row: Row) -> Ratio {
 fn read_ratio(text: Str) -> Ratio? {
   plain = text.lower_ascii().replace("-for-", ":").replace("for", ":")
   (before, after) = plain.cut(':')
-  new = try amounts.read_count(before.trim())
-  former = try amounts.read_count((try after).trim())
-  if new > 0 and former > 0 { Ratio { new, former } } else { none }
+
+  // The fewest places that will do leave the most room for a large number.
+  for places in 0..=6 {
+    new = amounts.read_units(before.trim(), places) else continue
+    former = amounts.read_units((try after).trim(), places) else continue
+    if new > 0 and former > 0 { return Ratio { new, former, places } }
+  }
+
+  none
 }
 
 const too_much_money = "the amounts add up to more than can be counted"

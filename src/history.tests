@@ -43,7 +43,22 @@ test "a ratio is new shares for old" {
 
 test "a ratio's numbers follow the rules for any other number" {
   expect read_ratio("1 for 1,000") == Ratio { new: 1, former: 1000 }
-  expect read_ratio(each("+2 for 1", "2 for +1", "1,5 for 1", "1.5 for 1", "2", "2:1:1")) is none
+  expect read_ratio(each("+2 for 1", "2 for +1", "1,5 for 1", "2", "2:1:1")) is none
+}
+
+test "either side of a ratio may have six decimal places, and it's shown as it was written" {
+  expect read_ratio("1.5 for 1") == Ratio { new: 15, former: 10, places: 1 }
+  expect read_ratio("2:0.000001") == Ratio { new: 2_000_000, former: 1, places: 6 }
+  expect read_ratio(each("1.0000001 for 1", "1 for 0.0000001", "0.0 for 1", "1 for 0.0")) is none
+
+  text = each("0.241917 for 1", "100 for 2.5", "10 for 200", "{Int.max_value()} for 1")
+  expect read_ratio(text) is some(ratio) and "{ratio}" == text
+}
+
+test "a split is repeated by an equal ratio with other decimal places" {
+  splits = "2020-01-02,split,A,,,,3 for 2,\n2020-01-02,split,A,,,,1.50 for 1,"
+  expect problems_in("{heading}2020-01-01,buy,A,1,1,,,\n{splits}")
+    == "4: this repeats the split on line 3"
 }
 
 // A purchase on each of those days, and each of another security.

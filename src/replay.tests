@@ -28,6 +28,11 @@ test "one day's splits are all replayed if their ratios differ" {
   expect gains_at(replay_of("{the_purchase}{splits}{the_sale}"), 3) == [2833.33, 2833.33, 2833.33]
 }
 
+test "a split's ratio may have decimal places" {
+  run = replay_of("{the_purchase}2021-06-01,split,ACME,,,,1.25 for 0.5,\n{the_sale}")
+  expect gains_at(run, 2) == [2600, 2600, 2600]
+}
+
 test "a newest-first file has each day replayed from the bottom up" {
   run = replay_of(newest_first)
   expect run.history.entries.map(entry => entry.line) == [4, 3, 2]

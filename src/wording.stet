@@ -9,7 +9,7 @@ pub fn summary(dealings: History, entry: Entry) -> Text {
   security = dealings.securities[entry.security]
   match entry.action {
     :buy(purchase) => "Buy {shares_text(purchase.shares)} {security}"
-    :split(ratio) => "Split {security} {ratio.new} for {ratio.former}"
+    :split(ratio) => "Split {security} {ratio}"
     :sell(sale) => "Sell {shares_text(sale.shares)} {security}"
   }
 }
