@@ -12,7 +12,7 @@ pub type Kind = merge | spinoff(Percent)
 pub data Carry { into: Size, ratio: Ratio, kind: Kind }
 
 // 100 percent, in millionths.
-const whole_cost = 100_000_000
+pub const whole_cost = 100_000_000
 
 // A spin-off's cost is rounded lot by lot, or once for the average-cost pool.
 spec fn has_carried_cost(method: Method, kind: Kind, carried: [Lot], lots: [Lot]) -> Bool {

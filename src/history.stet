@@ -4,6 +4,7 @@ import time { Date }
 import unicode
 import ./amounts { Money, Shares }
 import ./book { Ratio }
+import ./carrying { Carry, Percent }
 import ./holding { Action, Purchase, Sale }
 import ./matching { Pick }
 import ./records { Record }
@@ -17,6 +18,14 @@ pub data Entry {
   lot_number: Size = 0,  // How many purchases of this security came before this one.
   fee: Money = 0,        // This is already counted in the action's cost or proceeds.
   note: Text = "",
+}
+
+pub fn Entry.carries_into(self, security: Int) -> Bool {
+  @action is :carry(carry) and carry.into == security
+}
+
+pub fn Entry.involves(self, security: Int) -> Bool {
+  @security == security or @carries_into(security)
 }
 
 pub data History {
@@ -41,6 +50,8 @@ table Column | is_required: Bool {
   amount     | true
   fee        | false
   ratio      | false
+  into       | false
+  percent    | false
   lot        | false
   note       | false
 }
@@ -48,11 +59,12 @@ table Column | is_required: Bool {
 // A record's cells, with the names of their columns.
 data Row { names: [Text], cells: [Text] } where cells.size == names.size
 
-// What one row says, before its security and its lots are looked up.
+// What one row says, before its securities and its lots are looked up.
 data Dealing {
   line: Size,
   date: Date,
   security: Text,
+  into: Text,
   action: Action,
   lot_name: Text,
   fee: Money,
@@ -83,10 +95,20 @@ spec fn is_entry_for(entry: Entry, securities: [Text], dealing: Dealing) -> Bool
     and entry.date == dealing.date
     and entry.fee == dealing.fee
     and entry.note == dealing.note
-    and has_same_figures(entry.action, dealing.action)
     and (dealing.lot_name.is_empty() or entry.lot_name == dealing.lot_name)
-    and securities.get(entry.security) is some(name)
-    and unicode.name_key(name) == unicode.name_key(dealing.security)
+    and is_called(securities, entry.security, dealing.security)
+    and if dealing.action is :carry(written) {
+      entry.action is :carry(carry)
+        and carry.ratio == written.ratio
+        and carry.kind == written.kind
+        and is_called(securities, carry.into, dealing.into)
+    } else {
+      has_same_figures(entry.action, dealing.action)
+    }
+}
+
+spec fn is_called(securities: [Text], security: Size, written: Str) -> Bool {
+  securities.get(security) is some(name) and unicode.name_key(name) == unicode.name_key(written)
 }
 
 // No security is split in two by how its name was typed.
@@ -162,7 +184,7 @@ fn read_body(names: [Text], body: [Record]) -> History {
   }
 
   link_lots(edit history.entries, edit problems)
-  check_splits(history, body, edit problems)
+  check_splits(history, names, body, edit problems)
 
   problems.sort_by(problem => problem.line)
   if not problems.is_empty() { fail Unreadable { problems } }
@@ -315,21 +337,41 @@ fn history_of(dealings: [Dealing]) -> History {
 
   var securities = List<Text>(), places = Map<Text, Size>(), entries = List<Entry>()
   for done, dealing in dealings {
-    invariant every place, name in securities { places.get(unicode.name_key(name)) == some(place) }
-    invariant every key, place in places {
-      securities.get(place) is some(name) and unicode.name_key(name) == key
-    }
-
+    invariant are_places_of(places, securities)
     invariant entries.size == done
       and every i in 0..done { is_entry_for(entries[i], securities, dealings[i]) }
 
-    Dealing { line, date, security: name, action, lot_name, fee, note } = dealing
-    security = places.get_or_insert(unicode.name_key(name), securities.size)
-    if security == securities.size { securities.push(name) }
+    Dealing { line, date, security: name, into, action: written, lot_name, fee, note } = dealing
+    security = look_up(name, edit securities, edit places)
+    action: Action = if written is :carry(carry) {
+      :carry(Carry { ..carry, into: look_up(into, edit securities, edit places) })
+    } else {
+      written
+    }
+
     entries.push(Entry { line, date, security, action, lot_name, fee, note })
   }
 
   History { securities, entries }
+}
+
+spec fn are_places_of(places: Map<Text, Size>, securities: [Text]) -> Bool {
+  (every place, name in securities { places.get(unicode.name_key(name)) == some(place) })
+    and every key, place in places {
+      securities.get(place) is some(name) and unicode.name_key(name) == key
+    }
+}
+
+// Returns the security's position, and adds it if it's new.
+fn look_up(name: Str, edit securities: List<Text>, edit places: Map<Text, Size>) -> Size {
+  proved require are_places_of(places, securities)
+
+  claim are_places_of(places, securities) and (old securities).is_prefix_of(securities)
+  claim is_called(securities, result, name)
+
+  security = places.get_or_insert(unicode.name_key(name), securities.size)
+  if security == securities.size { securities.push(name) }
+  security
 }
 
 fn require_undamaged(record: Record) {
@@ -364,7 +406,7 @@ fn read_heading(heading: Record) -> List<Text> {
 // With a cell too few or too many, there's no telling which column each one belongs to.
 fn row_of(names: [Text], record: Record) -> Row {
   require_undamaged(record)
-  if record.cells.any(holds_a_row) {
+  if hides_a_row(names, record) {
     fail BadRow { message: "a quote in this row isn't closed until a later row" }
   }
 
@@ -376,15 +418,21 @@ fn row_of(names: [Text], record: Record) -> Row {
   Row { names, cells: record.cells }
 }
 
+fn hides_a_row(names: [Text], record: Record) -> Bool {
+  record.cells.any(text => holds_a_row(names, text))
+}
+
 // Two stray quotes, such as ditto marks, make valid CSV in which one cell has all that's between
 // them. A note may have several lines too, but it doesn't have a row's commas around a date or an
-// action.
-fn holds_a_row(text: Str) -> Bool {
+// action. In a file that can't have a merge or a spin-off, those are only words.
+fn holds_a_row(names: [Text], text: Str) -> Bool {
   text.has('\n')
     and text.count(",") >= Column.all.count(column => column.is_required) - 1
     and text.replace("\n", ",").split(',').any(piece => {
       word = one_line(piece).lower_ascii()
-      word is "buy" | "sell" | "split" or Date.read(word) is not none
+      word is "buy" | "sell" | "split"
+        or (word is "merge" | "spinoff" and names.has("into"))
+        or Date.read(word) is not none
     })
 }
 
@@ -405,7 +453,7 @@ fn name_in(text: Str) -> Text { one_line(visible_part(text)) }
 
 fn cell(row: Row, column: Column) -> Text {
   at = row.names.find_where(name => name == column.name) else return ""
-  if column is :security | :lot { name_in(row.cells[at]) } else { one_line(row.cells[at]) }
+  if column is :security | :into | :lot { name_in(row.cells[at]) } else { one_line(row.cells[at]) }
 }
 
 fn bad_cell(row: Row, column: Column, expected: Str) -> BadRow {
@@ -438,11 +486,14 @@ fn read_dealing(names: [Text], record: Record) -> Dealing {
     "buy" => :buy(read_purchase(row, fee))
     "sell" => :sell(read_sale(row, fee))
     "split" => :split(read_split(row))
-    else => fail bad_cell(row, :action, "buy, sell or split")
+    "merge" => :carry(read_merge(row))
+    "spinoff" => :carry(read_spinoff(row))
+    else => fail bad_cell(row, :action, "buy, sell, split, merge or spinoff")
   }
 
   lot_name = if action is :buy(_) { cell(row, :lot) } else { "" }
-  Dealing { line: record.line, date, security, action, lot_name, fee, note: cell(row, :note) }
+  (into, note) = (cell(row, :into), cell(row, :note))
+  Dealing { line: record.line, date, security, into, action, lot_name, fee, note }
 }
 
 fn money_cell(row: Row, column: Column) -> Money {
@@ -461,7 +512,7 @@ fn shares_cell(row: Row) -> Shares {
 }
 
 fn read_purchase(row: Row, fee: Money) -> Purchase {
-  require_blank(row, [:ratio], "purchase")
+  require_blank(row, [:ratio, :into, :percent], "purchase")
   if cell(row, :lot).has(';') or cell(row, :lot).has('=') {
     fail bad_cell(row, :lot, "a name without ; or =")
   }
@@ -472,7 +523,7 @@ fn read_purchase(row: Row, fee: Money) -> Purchase {
 }
 
 fn read_sale(row: Row, fee: Money) -> Sale {
-  require_blank(row, [:ratio], "sale")
+  require_blank(row, [:ratio, :into, :percent], "sale")
   picks = read_picks(cell(row, :lot))
     else fail bad_cell(row, :lot, "the lots that were sold, such as \"first=10; second\"")
   Sale { shares: shares_cell(row), proceeds: money_cell(row, :amount) - fee, picks }
@@ -492,7 +543,39 @@ fn read_picks(text: Str) -> List<Pick>? {
 }
 
 fn read_split(row: Row) -> Ratio {
-  require_blank(row, [:shares, :amount, :fee, :lot], "split")
+  require_blank(row, [:shares, :amount, :fee, :lot, :into, :percent], "split")
+  ratio_cell(row)
+}
+
+// A carry's `into` is 0 until history_of has looked it up.
+fn read_merge(row: Row) -> Carry {
+  require_blank(row, [:shares, :amount, :fee, :lot, :percent], "merge")
+  require_another_security(row)
+  Carry { into: 0, ratio: ratio_cell(row), kind: :merge }
+}
+
+fn read_spinoff(row: Row) -> Carry {
+  require_blank(row, [:shares, :amount, :fee, :lot], "spin-off")
+  require_another_security(row)
+  ratio = ratio_cell(row)
+  percent = read_percent(cell(row, :percent))
+    else fail bad_cell(row, :percent, "a number from 0 to 100, with at most six decimal places")
+  Carry { into: 0, ratio, kind: :spinoff(percent) }
+}
+
+fn require_another_security(row: Row) {
+  into = cell(row, :into)
+  if into.is_empty() or unicode.name_key(into) == unicode.name_key(cell(row, :security)) {
+    fail bad_cell(row, :into, "the name or ticker of another security")
+  }
+}
+
+fn read_percent(text: Str) -> Percent? {
+  units = try amounts.read_units(text, 6)
+  if units <= carrying.whole_cost { Percent.units(units) } else { none }
+}
+
+fn ratio_cell(row: Row) -> Ratio {
   read_ratio(cell(row, :ratio))
     else fail bad_cell(row, :ratio, "new shares for old, such as \"2 for 1\"")
 }
@@ -522,7 +605,7 @@ fn check_total(entries: [Entry], edit problems: List<Problem>) {
     amount: Money = match entry.action {
       :buy(purchase) => purchase.cost
       :sell(sale) => sale.proceeds.abs()
-      :split(_) => 0
+      :split(_) | :carry(_) => 0
     }
 
     total = total.checked_add(amount)
@@ -532,13 +615,13 @@ fn check_total(entries: [Entry], edit problems: List<Problem>) {
 
 // A split under a mistyped name would leave the real holding as it was, and one that's listed twice
 // would resize it twice.
-fn check_splits(history: History, body: [Record], edit problems: List<Problem>) {
+fn check_splits(history: History, names: [Text], body: [Record], edit problems: List<Problem>) {
   claim (old problems).is_prefix_of(problems)
   claim if problems.is_empty() { are_splits_bought(history.entries) }
   claim if problems.is_empty() { are_splits_distinct(history.entries) }
 
   bought = securities_bought(history.entries)
-  doubtful = maybe_bought(history.securities, body, problems)
+  doubtful = maybe_bought(history.securities, names, body, problems)
   days = splits_by_day(history.entries)
   for done, entry in history.entries {
     invariant if problems.is_empty() {
@@ -594,13 +677,18 @@ fn securities_bought(entries: [Entry]) -> Set<Size> {
 
 // The securities that a bad line may be buying. Their splits aren't blamed, since someone might
 // then delete a good one. A bad row's cells can be in any columns, and stray quotes can hide them.
-fn maybe_bought(securities: [Text], body: [Record], problems: [Problem]) -> Set<Size> {
+fn maybe_bought(
+  securities: [Text],
+  names: [Text],
+  body: [Record],
+  problems: [Problem],
+) -> Set<Size> {
   if problems.is_empty() { return Set() }
   bad_lines = Set.of(problems.map(problem => problem.line))
   var keys = Set<Text>(), are_cells_hidden = false
   for record in body {
     if not bad_lines.has(record.line) { continue }
-    if record.damage is not none or record.cells.any(holds_a_row) { are_cells_hidden = true }
+    if record.damage is not none or hides_a_row(names, record) { are_cells_hidden = true }
     cells = record.cells.map(text => unicode.name_key(name_in(text)))
     if cells.has("buy") { keys.extend(cells) }
   }
@@ -685,7 +773,7 @@ fn link_lots(edit entries: [Entry], edit problems: List<Problem>) {
         lot_count += 1
       }
       :sell(sale) => find_picks(edit sale.picks, entry.security, purchases)
-      :split(_) => {}
+      :split(_) | :carry(_) => {}
     }
   }
 }

@@ -1,6 +1,7 @@
 import csv
 import decimal
 import random
+import ./samples { full_heading, the_purchases }
 
 const heading = "date,action,security,shares,amount,fee,ratio,lot\n"
 
@@ -143,7 +144,7 @@ test "every bad line is reported, with what it should be" {
       """
   ) == """
     2: date is "2021-02-30", but should be a date such as 2024-03-31
-    3: action is "gift", but should be buy, sell or split
+    3: action is "gift", but should be buy, sell, split, merge or spinoff
     4: security is blank, but should be a name or a ticker
     5: shares is "0", but should be a number above 0, with at most six decimal places
     6: amount is blank, but should be a sum such as 1250.00, with no sign
@@ -154,6 +155,64 @@ test "every bad line is reported, with what it should be" {
     11: amount is "5", but should be blank for a split
     12: ratio is "1:0", but should be new shares for old, such as "2 for 1"
     """
+}
+
+test "a merge and a spin-off are read, and `into` is a name like any other" {
+  history = read("""
+    {full_heading}{the_purchases}2021-06-01,SpinOff,ACME,,,,0.5 for 1,,Bolt\u{200b},12.345678
+    2021-06-02,Merge,BOLT,,,,1 for 4,,acme,
+    """)
+  half = Ratio { new: 5, former: 10, places: 1 }
+  expect history.securities == ["ACME", "Bolt"]
+  expect history.entries[2..].map(entry => (entry.security, entry.action)) == [
+    (0, :carry(Carry { into: 1, ratio: half, kind: :spinoff(12.345678) })),
+    (1, :carry(Carry { into: 0, ratio: Ratio { new: 1, former: 4 }, kind: :merge })),
+  ]
+}
+
+test "into and percent are needed by their own actions, and refused in any other" {
+  other = "should be the name or ticker of another security"
+  number = "should be a number from 0 to 100, with at most six decimal places"
+  (row, column, found, expected) = each(
+    ("merge,ACME,,,,1:1,,acme,", "into", `"acme"`, other),
+    ("merge,ACME,,,,1:1,,,", "into", "blank", other),
+    ("spinoff,ACME,,,,1:1,,ACME,5", "into", `"ACME"`, other),
+    ("merge,ACME,,,,1:1,,NOVA,20", "percent", `"20"`, "should be blank for a merge"),
+    ("spinoff,ACME,,,,1:1,,BOLT,", "percent", "blank", number),
+    ("spinoff,ACME,,,,1:1,,BOLT,100.5", "percent", `"100.5"`, number),
+    ("spinoff,ACME,,,,1:1,,BOLT,0.0000001", "percent", `"0.0000001"`, number),
+    ("spinoff,ACME,,,,1:1,,BOLT,-1", "percent", `"-1"`, number),
+    ("buy,ACME,1,1,,,,NOVA,", "into", `"NOVA"`, "should be blank for a purchase"),
+    ("buy,ACME,1,1,,,,,5", "percent", `"5"`, "should be blank for a purchase"),
+    ("sell,ACME,1,1,,,,NOVA,", "into", `"NOVA"`, "should be blank for a sale"),
+    ("sell,ACME,1,1,,,,,5", "percent", `"5"`, "should be blank for a sale"),
+    ("split,ACME,,,,2:1,,NOVA,", "into", `"NOVA"`, "should be blank for a split"),
+    ("split,ACME,,,,2:1,,,5", "percent", `"5"`, "should be blank for a split"),
+  )
+  expect problems_in("{full_heading}{the_purchases}2021-06-01,{row}")
+    == "4: {column} is {found}, but {expected}"
+}
+
+test "a merge or a spin-off needs a ratio, and has no shares, amount, fee or lot" {
+  (action, percent) = each(("merge", ""), ("spinoff", "0"), ("spinoff", "100"))
+  (cells, column) = each(
+    (",,,1:1,", ""),
+    (",,,,", "ratio"),
+    ("1,,,1:1,", "shares"),
+    (",1,,1:1,", "amount"),
+    (",,1,1:1,", "fee"),
+    (",,,1:1,a", "lot"),
+  )
+  row = "2021-06-01,{action},ACME,{cells},NOVA,{percent}"
+  expect problems_in("{full_heading}{the_purchases}{row}").cut_text(" is ").0
+    == if column.is_empty() { "" } else { "4: {column}" }
+}
+
+test "a merge between stray quotes is a hidden row only in a file that can have one" {
+  row = "2020-01-02,buy,A,1,1,\"told to\nwait,{each("merge", "spinoff")},hold,think,call\""
+  expect problems_in("date,action,security,shares,amount,note\n{row}") == ""
+  expect problems_in("date,action,security,shares,amount,note,into\n{row},")
+    == "2: a quote in this row isn't closed until a later row"
 }
 
 test "no kind of bad line hides another, and they're listed in the file's order" {
@@ -265,6 +324,7 @@ fn Written.cell(self, column: Column, number: Size) -> Text {
     :date => "2020-02-0{@day}"
     :action => @kind.name
     :security => spellings[@company][number % 2]
+    :into | :percent => ""
     :note => if number % 3 == 0 { "row\n{number}" } else { "row {number}" }
     :ratio if @kind == :split => "{@count} for {@cents}"
     _ if @kind == :split => ""

@@ -1,6 +1,9 @@
 // One security, followed under all three methods at once.
 import ./amounts { Money, Shares, is_fraction, prorate, rounded }
-import ./book { Book, Lot, Ratio, is_left_after, is_resized, total_cost, total_shares }
+import ./book {
+  Book, Lot, Ratio, is_joined, is_left_after, is_left_behind, is_resized, total_cost, total_shares,
+}
+import ./carrying { Carry, are_carried_by, carried_lots }
 import ./matching { Method, NamingError, Pick, can_supply, follows }
 
 pub data ByMethod<T> { oldest_first: T, named_lot: T, average_cost: T }
@@ -19,7 +22,7 @@ pub data Purchase { shares: Shares, cost: Money } where shares > 0 and cost >= 0
 // `proceeds` is what's left after any fee, so it may be negative.
 pub data Sale { shares: Shares, proceeds: Money, picks: List<Pick> = [] } where shares > 0
 
-pub type Action = buy(Purchase) | split(Ratio) | sell(Sale)
+pub type Action = buy(Purchase) | split(Ratio) | sell(Sale) | carry(Carry)
 
 pub spec fn proceeds_of(action: Action) -> Int {
   if action is :sell(sale) { sale.proceeds.units } else { 0 }
@@ -66,6 +69,10 @@ spec fn is_sold_by(method: Method, sale: Sale, before: Book, after: Book, draws:
   }
 }
 
+// The lots that a merger or a spin-off gives of the other security, and their shares.
+pub type Carried { pub readonly lots: ByMethod<List<Lot>>, pub readonly shares: Shares }
+  claim every method: Method { total_shares(@lots.under(method)) == @shares.units }
+
 pub type Holding { pub readonly books: ByMethod<Book> }
   // The methods agree on the shares held and on the cost paid.
   claim @books.oldest_first.shares == @books.named_lot.shares == @books.average_cost.shares
@@ -97,6 +104,39 @@ pub spec fn Holding.can_take(self, action: Action) -> Bool {
     :sell(sale) => sale.shares.units <= held
       and (sale.picks.is_empty()
         or can_supply(@books.named_lot.lots, sale.shares.units, sale.picks))
+    :carry(carry) => rounded(held, carry.ratio.new, carry.ratio.former) <= Int.max_value()
+  }
+}
+
+// Each method carries its own lots by its own rule. With no shares held, nothing is carried.
+pub spec fn Holding.gives(self, carry: Carry, carried: Carried) -> Bool {
+  every method: Method {
+    if @shares() == 0 {
+      carried.lots.under(method).is_empty()
+    } else {
+      are_carried_by(method, carry, carried.lots.under(method), @books.under(method))
+    }
+  }
+}
+
+// Just the cost that's carried has left the book, and none of it went to a sale.
+spec fn is_carried_out(carry: Carry, carried: [Lot], before: Book, after: Book) -> Bool {
+  if before.shares == 0 { return after == before }
+  after.assigned == before.assigned
+    and after.carried_out == before.carried_out + total_cost(carried)
+    and is_left_behind(after.lots, carried, before.lots, keeps_shares: carry.kind is not :merge)
+}
+
+// Each method's lots have joined its own book, and their cost counts as carried in and not as paid.
+pub spec fn is_arrival(carried: Carried, before: Holding, after: Holding) -> Bool {
+  opaque
+  every method: Method {
+    (earlier, later) = (before.books.under(method), after.books.under(method))
+    is_joined(later.lots, carried.lots.under(method), earlier.lots)
+      and later.carried_in == earlier.carried_in + total_cost(carried.lots.under(method))
+      and later.carried_out == earlier.carried_out
+      and later.assigned == earlier.assigned
+      and later.paid == earlier.paid
   }
 }
 
@@ -121,11 +161,16 @@ pub spec fn is_outcome(
         and later.assigned == earlier.assigned
         and is_resized(later.lots, earlier.lots, ratio)
       :sell(sale) => is_sold_by(method, sale, earlier, later, draws.under(method))
+      :carry(carry) => draws.under(method).is_empty()
+        and before.carried_by(carry) is some(carried)
+        and before.gives(carry, carried)
+        and is_carried_out(carry, carried.lots.under(method), earlier, later)
     }
   }
 }
 
-// Replays the entry at that position in the history. Only a sale has draws.
+// Replays the entry at that position in the history. Only a sale has draws. A merger or a spin-off
+// has another half, in which the other security receives the lots.
 pub fn Holding.apply(edit self, position: Size, action: Action) -> Draws {
   claim succeeds == (old self).can_take(action)
   claim if fails { identical(self, old self) }
@@ -141,6 +186,7 @@ pub fn Holding.apply(edit self, position: Size, action: Action) -> Draws {
     :buy(purchase) => @buy(position, purchase)
     :split(ratio) => @split(ratio)
     :sell(sale) => return @sell(sale)
+    :carry(carry) => @carry_out(carry)
   }
 
   no_draws()
@@ -184,6 +230,57 @@ fn Holding.split(edit self, ratio: Ratio) {
   @books.oldest_first.split(ratio)
   @books.named_lot.split(ratio)
   @books.average_cost.split(ratio)
+}
+
+// This is none if there would be more new shares than can be counted.
+pub fn Holding.carried_by(self, carry: Carry) -> Carried? {
+  claim (result is not none) == @can_take(:carry(carry))
+  claim if result is some(carried) {
+    @gives(carry, carried)
+      and carried.shares.units == rounded(@shares().units, carry.ratio.new, carry.ratio.former)
+  }
+
+  shares = try @shares().mul_div(carry.ratio.new, carry.ratio.former, :half_up)
+  if @shares() == 0 {
+    return Carried { lots: ByMethod { oldest_first: [], named_lot: [], average_cost: [] }, shares }
+  }
+
+  lots = ByMethod {
+    oldest_first: carried_lots(:oldest_first, @books.oldest_first, carry),
+    named_lot: carried_lots(:named_lot, @books.named_lot, carry),
+    average_cost: carried_lots(:average_cost, @books.average_cost, carry),
+  }
+
+  Carried { lots, shares }
+}
+
+fn Holding.carry_out(edit self, carry: Carry) {
+  carried = @carried_by(carry) else fail Refusal.too_many_shares
+  if @shares() == 0 { return }
+  keeps_shares = carry.kind is not :merge
+  @books.oldest_first.carry_out(carried.lots.oldest_first, keeps_shares)
+  @books.named_lot.carry_out(carried.lots.named_lot, keeps_shares)
+  @books.average_cost.carry_out(carried.lots.average_cost, keeps_shares)
+}
+
+pub fn Holding.receive(edit self, carried: Carried) {
+  claim succeeds == ((old self).shares().units + carried.shares.units <= Int.max_value())
+  claim if fails { identical(self, old self) }
+  claim if succeeds {
+    is_arrival(carried, old self, self) and @shares() == (old self).shares() + carried.shares
+  }
+
+  if @shares().checked_add(carried.shares) is none { fail Refusal.too_many_shares }
+  @books.oldest_first.carry_in(carried.lots.oldest_first)
+  @books.named_lot.carry_in(carried.lots.named_lot)
+  @books.average_cost.carry_in(carried.lots.average_cost)
+}
+
+// This is `receive` for claims.
+pub fn Holding.received(self, carried: Carried) -> Holding? {
+  var after = copy self
+  after.receive(carried) catch _ { return none }
+  after
 }
 
 fn Holding.sell(edit self, sale: Sale) -> Draws {

@@ -62,7 +62,7 @@ test "a history with bad lines isn't opened, and each one is listed" {
   expect main() == 1 and Stdout.out.is_empty()
   expect Log.lines == [
     `which-shares: line 2: date is "soon", but should be a date such as 2024-03-31`,
-    `which-shares: line 10: action is "lend", but should be buy, sell or split`,
+    `which-shares: line 10: action is "lend", but should be buy, sell, split, merge or spinoff`,
   ]
 }
 

@@ -166,6 +166,9 @@ fn write_trace<E>(run: Replay, security: Size, methods: [Method], add: fn(Str) f
       :buy(purchase) => outlays[step.position] = Outlay { paid: purchase.cost }
       :split(_) => add(split_table(run, step, methods).text())
       :sell(_) => add(sale_table(run, step, methods).text())
+      :carry(_) => for purchase in step.after.purchases_held() {
+        _ = outlays.get_or_insert(purchase, Outlay { paid: 0 })
+      }
     }
 
     for method in methods {
@@ -185,7 +188,7 @@ fn entry_lines(run: Replay, entry: Entry) -> Text {
   if not entry.note.is_empty() { lines.add("    Note: {entry.note}\n") }
   match entry.action {
     :buy(_) => lines.add("    Opens lot {entry.lot_name}\n")
-    :split(_) => {}
+    :split(_) | :carry(_) => {}
     :sell(sale) => lines.add("    {wording.naming(sale.picks)}\n")
   }
 

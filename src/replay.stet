@@ -3,7 +3,8 @@ import ./amounts { Money, Shares, rounded }
 import ./book { total_cost }
 import ./history { Entry, History }
 import ./holding {
-  Applied, ByMethod, Draw, Draws, Holding, Refusal, is_outcome, proceeds_of, total_gain,
+  Applied, ByMethod, Carried, Draw, Draws, Holding, Refusal, is_arrival, is_outcome, proceeds_of,
+  total_gain,
 }
 import ./matching { Method }
 
@@ -17,6 +18,9 @@ pub type Replay {
   pub readonly stop: Refusal?,
   // The position of each split that was replayed and resized nothing, with the shares then held.
   pub readonly idle_splits: Map<Size, Shares>,
+  // What each merger or spin-off that was replayed carried, by its position. With these, a security
+  // can be replayed again without the others.
+  pub readonly carried: Map<Size, Carried>,
 }
   claim @gains.size <= @history.entries.size
 
@@ -29,15 +33,31 @@ pub type Replay {
     held == held_before(@history.entries, @gains.size, security)
   }
 
+  claim are_carried_in(@carried, @history.entries, @gains.size)
+
 // What the entries before that position leave of a security.
 pub spec fn held_before(entries: [Entry], position: Int, security: Int) -> Holding {
   if not 0 < position <= min(entries.size, 1 << 56) { return Holding.new() }
   last = entries[position - 1]
   held = held_before(entries, position - 1, security)
-  if last.security == security and held.applied(position - 1, last.action) is some(applied) {
-    applied.after
+  if last.security == security {
+    if held.applied(position - 1, last.action) is some(applied) { applied.after } else { held }
+  } else if last.action is :carry(carry)
+      and carry.into == security
+      and held_before(entries, position - 1, last.security).carried_by(carry) is some(carried) {
+    held.received(carried) else held
   } else {
     held
+  }
+}
+
+// Each merger or spin-off among the first `count` entries carried what its security then gave.
+spec fn are_carried_in(found: Map<Size, Carried>, entries: [Entry], count: Int) -> Bool {
+  every position, entry in entries {
+    if position < count and entry.action is :carry(carry) {
+      found.get(position) is some(carried)
+        and held_before(entries, position, entry.security).carried_by(carry) == some(carried)
+    }
   }
 }
 
@@ -54,11 +74,18 @@ pub spec fn are_gains_of(gains: ByMethod<Money>, draws: Draws) -> Bool {
 pub spec fn shares_after(entries: [Entry], security: Int) -> Int {
   last = entries.last() else return 0
   before = shares_after(entries[..entries.size - 1], security)
-  if last.security != security { return before }
+  if last.security != security {
+    :carry(carry) = last.action else return before
+    if carry.into != security { return before }
+    held = shares_after(entries[..entries.size - 1], last.security)
+    return before + rounded(held, carry.ratio.new, carry.ratio.former)
+  }
+
   match last.action {
     :buy(purchase) => before + purchase.shares.units
     :split(ratio) => rounded(before, ratio.new, ratio.former)
     :sell(sale) => before - sale.shares.units
+    :carry(carry) => if carry.kind is :merge { 0 } else { before }
   }
 }
 
@@ -139,6 +166,8 @@ pub fn Replay.new(history: History) -> Replay {
   // It stops only at an entry that can't be replayed.
   claim if history.entries.get(result.gains.size) is some(refused) {
     not held_before(history.entries, result.gains.size, refused.security).can_take(refused.action)
+      or (refused.action is :carry(carry)
+        and shares_after(history.entries[..result.gains.size + 1], carry.into) > Int.max_value())
   }
 
   // A split that leaves the holding as it was never goes unnoticed.
@@ -152,21 +181,25 @@ pub fn Replay.new(history: History) -> Replay {
   }
 
   // No gain is lost or counted twice. Together they're what the sales brought in, less what was
-  // paid for the shares that are gone. So once nothing is held, the methods agree.
+  // paid or carried in for the shares that were sold.
   claim every security, held in result.holdings {
     every method: Method {
       gain_in(history.entries, result.gains, result.gains.size, security, method)
         == proceeds_in(history.entries[..result.gains.size], security)
           - paid_in(history.entries[..result.gains.size], security)
+          - held.books.under(method).carried_in
+          + held.books.under(method).carried_out
           + total_cost(held.books.under(method).lots)
     }
   }
 
   var holdings = List.filled(history.securities.size, Holding.new())
   var gains = List<ByMethod<Money>>(), idle_splits = Map<Size, Shares>()
+  var carried = Map<Size, Carried>()
   for position, entry in history.entries {
     invariant gains.size == position and holdings.size == history.securities.size
     invariant are_idle_splits(idle_splits, history.entries, position)
+    invariant are_carried_in(carried, history.entries, position)
     invariant every security, held in holdings {
       held.shares().units == shares_after(history.entries[..position], security)
         and held.paid().units == paid_in(history.entries[..position], security)
@@ -189,8 +222,8 @@ pub fn Replay.new(history: History) -> Replay {
     }
 
     shares = holdings[entry.security].shares()
-    draws = holdings[entry.security].apply(position, entry.action) catch refusal {
-      return Replay { history, gains, holdings, stop: refusal, idle_splits }
+    draws = apply_entry(edit holdings, edit carried, position, entry) catch refusal {
+      return Replay { history, gains, holdings, stop: refusal, idle_splits, carried }
     }
 
     if entry.action is :split(_) and holdings[entry.security].shares() == shares {
@@ -204,7 +237,25 @@ pub fn Replay.new(history: History) -> Replay {
     gains.push(gain)
   }
 
-  Replay { history, gains, holdings, stop: none, idle_splits }
+  Replay { history, gains, holdings, stop: none, idle_splits, carried }
+}
+
+// Carried lots arrive before they leave, so that a refusal changes neither security.
+fn apply_entry(
+  edit holdings: [Holding],
+  edit carried: Map<Size, Carried>,
+  position: Size,
+  entry: Entry,
+) -> Draws {
+  require not entry.carries_into(entry.security)
+
+  if entry.action is :carry(carry) {
+    lots = holdings[entry.security].carried_by(carry) else fail Refusal.too_many_shares
+    holdings[carry.into].receive(lots)
+    carried[position] = lots
+  }
+
+  holdings[entry.security].apply(position, entry.action)
 }
 
 fn gains_of(draws: Draws) -> ByMethod<Money> {
@@ -244,19 +295,27 @@ pub fn Replay.gain_through(self, last: Size, security: Size, method: Method) -> 
   total
 }
 
-// What one entry did to its security. A refused entry did nothing.
-pub data Step { position: Size, before: Holding, after: Holding, draws: Draws }
+// What one entry did to its security, or to the one that it carried lots into. A refused entry did
+// nothing.
+pub data Step { position: Size, security: Size, before: Holding, after: Holding, draws: Draws }
 
 // The step starts from what the earlier entries left, each method does its own part, and the gains
 // that the replay has for it are those of its draws.
 pub spec fn Replay.has_step(self, step: Step) -> Bool {
   opaque
   entry = @history.entries.get(step.position) else return false
-  step.before == held_before(@history.entries, step.position, entry.security)
+  step.before == held_before(@history.entries, step.position, step.security)
     and if @gains.get(step.position) is some(gains) {
-      is_outcome(step.position, entry.action, step.before, step.after, step.draws)
-        and step.after == held_before(@history.entries, step.position + 1, entry.security)
-        and are_gains_of(gains, step.draws)
+      step.after == held_before(@history.entries, step.position + 1, step.security)
+        and if step.security == entry.security {
+          is_outcome(step.position, entry.action, step.before, step.after, step.draws)
+            and are_gains_of(gains, step.draws)
+        } else {
+          entry.carries_into(step.security)
+            and @carried.get(step.position) is some(carried)
+            and is_arrival(carried, step.before, step.after)
+            and step.draws == holding.no_draws()
+        }
     } else {
       step.position == @gains.size
         and step.after == step.before
@@ -281,16 +340,17 @@ pub fn Step.purchases_sold(self) -> List<Size> {
 pub fn Replay.step(self, position: Size) -> Step {
   require position <= @last_position()
   claim result.position == position and @has_step(result)
+  claim result.security == @history.entries[position].security
 
   security = @history.entries[position].security
   var held = Holding.new()
   for earlier, entry in @history.entries[..position] {
     invariant held == held_before(@history.entries, earlier, security)
 
-    if entry.security == security { _ = @apply_again(edit held, earlier) }
+    if entry.involves(security) { _ = @apply_again(edit held, security, earlier) }
   }
 
-  @step_from(held, position)
+  @step_from(held, security, position)
 }
 
 // Visits the steps of one security in order, without the refused one.
@@ -299,31 +359,37 @@ pub fn Replay.each_step<E>(self, security: Size, visit: fn(Step) fails E) {
   for position, entry in @replayed() {
     invariant held == held_before(@history.entries, position, security)
 
-    if entry.security != security { continue }
-    step = @step_from(held, position)
+    if not entry.involves(security) { continue }
+    step = @step_from(held, security, position)
     visit(step)
     held = step.after
   }
 }
 
-fn Replay.step_from(self, take before: Holding, position: Size) -> Step {
+fn Replay.step_from(self, take before: Holding, security: Size, position: Size) -> Step {
   proved require position <= @gains.size and position < @history.entries.size
-  proved require before
-    == held_before(@history.entries, position, @history.entries[position].security)
-  claim result.position == position and @has_step(result)
+  proved require @history.entries[position].involves(security)
+  proved require before == held_before(@history.entries, position, security)
+  claim result.position == position and result.security == security and @has_step(result)
 
   var after = copy before
   draws = if position < @gains.size {
-    @apply_again(edit after, position)
+    @apply_again(edit after, security, position)
   } else {
     holding.no_draws()
   }
 
-  Step { position, before, after, draws }
+  Step { position, security, before, after, draws }
 }
 
-fn Replay.apply_again(self, edit held: Holding, position: Size) -> Draws {
-  held.apply(position, @history.entries[position].action) catch _ {
-    panic("an entry that was replayed once can be replayed again")
+const replayed_once = "an entry that was replayed once can be replayed again"
+
+fn Replay.apply_again(self, edit held: Holding, security: Size, position: Size) -> Draws {
+  entry = @history.entries[position]
+  if entry.security == security {
+    return held.apply(position, entry.action) catch _ { panic(replayed_once) }
   }
+
+  held.receive(@carried[position]) catch _ { panic(replayed_once) }
+  holding.no_draws()
 }

@@ -1,5 +1,7 @@
 import ./model { ModelLot, Plan, model_of }
-import ./samples { acme, newest_first, oversale, replay_of, the_purchase, the_sale }
+import ./samples {
+  acme, newest_first, oversale, replay_of, spun_off, the_purchase, the_purchases, the_sale,
+}
 
 fn gains_at(run: Replay, position: Size) -> List<Money> {
   Method.all.map(method => run.gains[position].under(method))
@@ -85,6 +87,56 @@ test "a history that starts with a sale stops at once" {
 test "naming a lot that's already sold stops the replay" {
   run = replay_of(acme + "2024-01-01,sell,ACME,1,1,,,second")
   expect run.refusal_at(7) == some(:badly_named(:not_held("second")))
+}
+
+// The shares of a security that are left at the end, and their cost under each method.
+fn left_of(run: Replay, name: Str) -> (Shares, List<Money>) {
+  held = run.holdings[run.history.securities.find(name) else panic("no {name}")]
+  (held.shares(), Method.all.map(method => held.books.under(method).cost_held()))
+}
+
+test "a merge leaves none of the old security to sell" {
+  run = replay_of("""
+    {the_purchases}2021-06-01,merge,ACME,,,,1 for 1,,NOVA,
+    2022-03-01,sell,ACME,50,2500.00,,,,,
+    """)
+  expect run.stop == some(:oversold(0)) and run.history.entries[run.last_position()].line == 5
+  expect gains_at(run, 2) == [0, 0, 0] and left_of(run, "NOVA") == (200, [4000, 4000, 4000])
+}
+
+test "each method carries its own lots into a spin-off" {
+  run = replay_of(spun_off)
+  expect Method.all.map(method => run.carried[3].lots.under(method).sum(lot => lot.cost))
+    == [600, 200, 400]
+  expect gains_at(run, 4) == [300, 700, 500]
+  expect left_of(run, "ACME") == (100, [2400, 800, 1600])
+  expect run.holdings.map(held => held.paid()) == [4000, 0]
+}
+
+test "a day's second spin-off takes its percent of what the first left" {
+  run = replay_of("""
+    {the_purchases}2021-06-01,spinoff,ACME,,,,1 for 1,,BOLT,20
+    2021-06-01,spinoff,ACME,,,,1 for 2,,NOVA,25
+    """)
+  expect left_of(run, "ACME") == (200, [2400, 2400, 2400])
+  expect left_of(run, "BOLT") == (200, [800, 800, 800])
+  expect left_of(run, "NOVA") == (100, [800, 800, 800])
+}
+
+test "with no shares held, even the cost that rounding left stays where it is" {
+  run = replay_of("""
+    2019-01-10,buy,ACME,0.000001,5.00,,,,,
+    2020-01-10,split,ACME,,,,1 for 10,,,
+    2021-06-01,{each("merge,ACME,,,,1:1,,NOVA,", "spinoff,ACME,,,,1:1,,NOVA,50")}
+    """)
+  expect left_of(run, "ACME") == (0, [5, 5, 5]) and left_of(run, "NOVA") == (0, [0, 0, 0])
+}
+
+test "a merge that leaves too many shares to count changes neither security" {
+  before = "{the_purchases}2020-02-01,buy,NOVA,9000000000000,1,,,,,\n"
+  run = replay_of("{before}2021-06-01,merge,ACME,,,,{each("2000000000", "9000000000000")}:1,,NOVA,")
+  expect run.stop == some(:too_many_shares) and run.holdings == replay_of(before).holdings
+  expect run.carried.is_empty() and run.step(3).after == run.step(3).before
 }
 
 test "the gains and the stop match a plain model's" (plan: Plan) {

@@ -37,10 +37,26 @@ pub const newest_first = """
 
   """
 
+// Merges and spin-offs need two more columns.
+pub const full_heading = "date,action,security,shares,amount,fee,ratio,lot,into,percent\n"
+
+pub const lot_a = "2019-01-10,buy,ACME,100,1000.00,,,a,,\n"
+pub const lot_b = "2020-01-10,buy,ACME,100,3000.00,,,b,,\n"
+pub const the_purchases = "{lot_a}{lot_b}"
+
+// The methods hold different lots at the spin-off.
+pub const spun_off = """
+  {the_purchases}2020-09-01,sell,ACME,100,4000.00,,,b,,
+  2021-06-01,spinoff,ACME,,,,0.5 for 1,,BOLT,20
+  2022-03-01,sell,BOLT,50,900.00,,,,,
+
+  """
+
+// The rows have the full heading if the first has that many cells.
 pub fn case_of(rows: Str) -> CaseFile {
-  CaseFile.read("client.csv", heading + rows, YearStart {}) catch e {
-    panic("a bad sample: {e.problems}")
-  }
+  is_full = rows.cut('\n').0.count(",") == full_heading.count(",")
+  text = "{if is_full { full_heading } else { heading }}{rows}"
+  CaseFile.read("client.csv", text, YearStart {}) catch e { panic("a bad sample: {e.problems}") }
 }
 
 pub fn replay_of(rows: Str) -> Replay { case_of(rows).run }

@@ -11,6 +11,13 @@ pub fn summary(dealings: History, entry: Entry) -> Text {
     :buy(purchase) => "Buy {shares_text(purchase.shares)} {security}"
     :split(ratio) => "Split {security} {ratio}"
     :sell(sale) => "Sell {shares_text(sale.shares)} {security}"
+    :carry(carry) => {
+      into = dealings.securities[carry.into]
+      match carry.kind {
+        :merge => "Merge {security} into {into} {carry.ratio}"
+        :spinoff(_) => "Spin off {into} from {security} {carry.ratio}"
+      }
+    }
   }
 }
 
@@ -18,7 +25,9 @@ pub fn description(dealings: History, entry: Entry) -> Text {
   fee = if entry.fee == 0 { "" } else { " after a fee of {money_text(entry.fee)}" }
   terms = match entry.action {
     :buy(purchase) => " for {money_text(purchase.cost)}{fee}"
-    :split(_) => ""
+    :carry(carry) if carry.kind is :spinoff(percent) =>
+      " with {percent.text().without_trailing_zeros()}% of the cost"
+    :split(_) | :carry(_) => ""
     :sell(sale) => " for {money_text(sale.proceeds)}{fee}"
   }
 
