@@ -170,8 +170,8 @@ fn read_body(names: [Text], body: [Record]) -> History {
     are_days_in_order(result.entries, is_bottom_up: mostly_falls(names, body))
   }
 
-  claim if succeeds { are_splits_bought(result.entries) }
-  claim if succeeds { are_splits_distinct(result.entries) }
+  claim if succeeds { are_changes_bought(result.entries) }
+  claim if succeeds { are_changes_distinct(result.entries) }
 
   var problems = List<Problem>()
   var history = read_in_direction(names, body, edit problems)
@@ -184,7 +184,7 @@ fn read_body(names: [Text], body: [Record]) -> History {
   }
 
   link_lots(edit history.entries, edit problems)
-  check_splits(history, names, body, edit problems)
+  check_changes(history, names, body, edit problems)
 
   problems.sort_by(problem => problem.line)
   if not problems.is_empty() { fail Unreadable { problems } }
@@ -227,27 +227,37 @@ spec fn are_days_in_order(entries: [Entry], is_bottom_up: Bool) -> Bool {
   }
 }
 
-// No split is lost on a security that has never had a share.
-spec fn are_splits_bought(entries: [Entry]) -> Bool {
+// A change is a split, a merge or a spin-off. None is lost on a security that no line gives shares.
+spec fn are_changes_bought(entries: [Entry]) -> Bool {
   every entry in entries {
-    entry.action is not :split(_)
-      or any other in entries { other.action is :buy(_) and other.security == entry.security }
+    entry.action is :buy(_) | :sell(_) or is_bought(entry.security, entries)
   }
 }
 
-// No two lines split one security by the same fraction on one day.
-spec fn are_splits_distinct(entries: [Entry]) -> Bool {
-  every entry in entries {
-    every other in entries { entry.line == other.line or not is_same_split(entry, other) }
+spec fn is_bought(security: Size, entries: [Entry]) -> Bool {
+  any entry in entries {
+    (entry.action is :buy(_) and entry.security == security)
+      or (entry.action is :carry(carry) and carry.into == security)
   }
 }
 
-spec fn is_same_split(entry: Entry, other: Entry) -> Bool {
-  entry.security == other.security
-    and entry.date == other.date
-    and entry.action is :split(first)
-    and other.action is :split(second)
-    and first.new * second.former == second.new * first.former
+// On one day, no two lines split a security by the same fraction, or merge it into the same
+// security, or spin the same one off from it.
+spec fn are_changes_distinct(entries: [Entry]) -> Bool {
+  every entry in entries {
+    every other in entries { entry.line == other.line or not is_same_change(entry, other) }
+  }
+}
+
+spec fn is_same_change(entry: Entry, other: Entry) -> Bool {
+  entry.security == other.security and entry.date == other.date and match entry.action {
+    :split(first) =>
+      other.action is :split(second) and first.new * second.former == second.new * first.former
+    :carry(first) => other.action is :carry(second)
+      and first.into == second.into
+      and (first.kind is :merge) == (second.kind is :merge)
+    :buy(_) | :sell(_) => false
+  }
 }
 
 // Takes the rows from the top down, or from the bottom up if the file is newest first.
@@ -613,70 +623,89 @@ fn check_total(entries: [Entry], edit problems: List<Problem>) {
   }
 }
 
-// A split under a mistyped name would leave the real holding as it was, and one that's listed twice
-// would resize it twice.
-fn check_splits(history: History, names: [Text], body: [Record], edit problems: List<Problem>) {
+// A split, a merge or a spin-off under a mistyped name would leave the real holding as it was, and
+// one that's listed twice would change it twice.
+fn check_changes(history: History, names: [Text], body: [Record], edit problems: List<Problem>) {
   claim (old problems).is_prefix_of(problems)
-  claim if problems.is_empty() { are_splits_bought(history.entries) }
-  claim if problems.is_empty() { are_splits_distinct(history.entries) }
+  claim if problems.is_empty() { are_changes_bought(history.entries) }
+  claim if problems.is_empty() { are_changes_distinct(history.entries) }
 
   bought = securities_bought(history.entries)
   doubtful = maybe_bought(history.securities, names, body, problems)
-  days = splits_by_day(history.entries)
+  days = changes_by_day(history.entries)
   for done, entry in history.entries {
     invariant if problems.is_empty() {
       every checked in history.entries[..done] {
         every other in history.entries {
-          other.line >= checked.line or not is_same_split(checked, other)
+          other.line >= checked.line or not is_same_change(checked, other)
         }
       }
     }
 
-    :split(ratio) = entry.action else continue
+    (verb, noun) = words_for(entry.action) else continue
     if not bought.has(entry.security) and not doubtful.has(entry.security) {
-      message = "this splits \"{history.securities[entry.security]}\", which no line buys"
+      message = "this {verb} \"{history.securities[entry.security]}\", which no line buys"
       problems.push(Problem { line: entry.line, message })
-    } else if line_with(days[(entry.security, entry.date)], ratio, entry.line) is some(first) {
-      problems.push(Problem { line: entry.line, message: "this repeats the split on line {first}" })
+    } else if line_with(days[(entry.security, entry.date)], entry) is some(first) {
+      message = "this repeats the {noun} on line {first}"
+      problems.push(Problem { line: entry.line, message })
     }
   }
 }
 
-// Each security's splits of each day, in the order of their lines.
-fn splits_by_day(entries: [Entry]) -> Map<(Size, Date), List<Entry>> {
+// This is none for a purchase or a sale.
+fn words_for(action: Action) -> (Str, Str)? {
+  match action {
+    :buy(_) | :sell(_) => none
+    :split(_) => ("splits", "split")
+    :carry(carry) if carry.kind is :merge => ("merges", "merge")
+    :carry(_) => ("spins off from", "spin-off")
+  }
+}
+
+// Each security's changes of each day, in the order of their lines.
+fn changes_by_day(entries: [Entry]) -> Map<(Size, Date), List<Entry>> {
   claim every entry in entries {
-    entry.action is not :split(_)
-      or (result.get((entry.security, entry.date)) is some(splits) and splits.has(entry))
+    entry.action is :buy(_) | :sell(_)
+      or (result.get((entry.security, entry.date)) is some(changes) and changes.has(entry))
   }
 
   entries
-    .filter(entry => entry.action is :split(_))
+    .filter(entry => entry.action is :split(_) | :carry(_))
     .sorted_by(entry => entry.line)
     .group_by(entry => (entry.security, entry.date))
 }
 
-// The first of these splits that has an equal ratio and is above that line.
-fn line_with(splits: [Entry], ratio: Ratio, above: Size) -> Size? {
-  splits.first_where(split => {
-    split.line < above and split.action is :split(other) and other.is_equal_to(ratio)
-  })?.line
+// The first of these changes that's above the entry, and that it repeats.
+fn line_with(changes: [Entry], entry: Entry) -> Size? {
+  changes.first_where(
+    other => other.line < entry.line and repeats(entry.action, other.action)
+  )?.line
+}
+
+fn repeats(action: Action, earlier: Action) -> Bool {
+  if action is :split(ratio) { return earlier is :split(other) and other.is_equal_to(ratio) }
+  action is :carry(carry)
+    and earlier is :carry(other)
+    and carry.into == other.into
+    and (carry.kind is :merge) == (other.kind is :merge)
 }
 
 fn securities_bought(entries: [Entry]) -> Set<Size> {
-  claim every security in result {
-    any entry in entries { entry.action is :buy(_) and entry.security == security }
-  }
+  claim every security in result { is_bought(security, entries) }
 
   var bought = Set<Size>()
   for entry in entries {
     if entry.action is :buy(_) { bought.add(entry.security) }
+    if entry.action is :carry(carry) { bought.add(carry.into) }
   }
 
   bought
 }
 
-// The securities that a bad line may be buying. Their splits aren't blamed, since someone might
-// then delete a good one. A bad row's cells can be in any columns, and stray quotes can hide them.
+// The securities that a bad line may be buying, or carrying lots into. Their changes aren't blamed,
+// since someone might then delete a good one. A bad row's cells can be in any columns, and stray
+// quotes can hide them.
 fn maybe_bought(
   securities: [Text],
   names: [Text],
@@ -690,7 +719,7 @@ fn maybe_bought(
     if not bad_lines.has(record.line) { continue }
     if record.damage is not none or hides_a_row(names, record) { are_cells_hidden = true }
     cells = record.cells.map(text => unicode.name_key(name_in(text)))
-    if cells.has("buy") { keys.extend(cells) }
+    if cells.any(word => word is "buy" | "merge" | "spinoff") { keys.extend(cells) }
   }
 
   var found = Set<Size>()

@@ -258,6 +258,51 @@ test "a bad line that isn't its purchase doesn't hide a stray split" {
     == [`3: this splits "ACNE", which no line buys`]
 }
 
+test "a merge or a spin-off of a security that's never bought is refused" {
+  start = "{full_heading}{the_purchases}2021-06-01"
+  expect problems_in("{start},merge,ACNE,,,,1:1,,NOVA,")
+    == `4: this merges "ACNE", which no line buys`
+  expect problems_in("{start},spinoff,ACNE,,,,1:1,,BOLT,20")
+    == `4: this spins off from "ACNE", which no line buys`
+}
+
+const changes_of_nova = """
+  2021-07-01,split,nova,,,,2:1,,,
+  2021-08-01,spinoff,nova,,,,1:1,,BOLT,5
+  2021-09-01,merge,nova,,,,1:1,,BOLT,
+  """
+
+test "a security under `into` counts as bought" {
+  row = each("2021-06-01,merge,ACME,,,,1:1,,NOVA,", "2030-06-01,spinoff,ACME,,,,1:1,,NOVA,5")
+  expect problems_in("{full_heading}{the_purchases}{row}\n{changes_of_nova}") == ""
+}
+
+test "a security's changes aren't blamed for a mistake in the line that has it under `into`" {
+  row = each("2021-06-01,Merge,ACME,,,,1:1,,NOVA,5", "soon,spinoff,ACME,,,,1:1,,NOVA,5")
+  problems = problems_in("{full_heading}{the_purchases}{row}\n{changes_of_nova}")
+  expect problems.starts_with("4: ") and problems.lines().size == 1
+}
+
+type Few = Int where 1 <= it <= 2
+
+test "a merge or a spin-off is listed just when an earlier line has it, whatever its figures" (
+  drawn: [(Bool, Few, Few, Few, u8)],
+) {
+  var text = "{full_heading}2020-01-01,buy,S1,1,1,,,,,\n2020-01-01,buy,S2,1,1,,,,,\n"
+  var first_lines = Map<Text, Int>(), expected = List<Text>()
+  for at, (is_merge, day, from, into, figure) in drawn {
+    (action, percent) = if is_merge { ("merge", "") } else { ("spinoff", "{figure % 100}") }
+    text.add("2021-06-0{day},{action},S{from},,,,1:{Int(figure) + 1},,T{into},{percent}\n")
+    first = first_lines.get_or_insert("{action} {day} {from} {into}", at + 4)
+    noun = if is_merge { "merge" } else { "spin-off" }
+    if first < at + 4 {
+      expected.push("{at + 4}: this repeats the {noun} on line {first}")
+    }
+  }
+
+  expect problems_in(text) == expected.join("\n")
+}
+
 test "the largest ratios are compared exactly" {
   most = Int.max_value()
   splits = [(most, most - 1), (most - 1, most - 2), (most, most), (1, 1)].map(((new, former)) => {

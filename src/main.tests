@@ -5,7 +5,7 @@ import system { FakeDisk, FakeEnv, FakeLog, FakeStdin, FakeStdout }
 import tasks
 import unix { FakeTerminal }
 import extra/tui
-import ./samples { acme, heading, oversale, the_purchase, the_sale }
+import ./samples { acme, full_heading, heading, oversale, the_purchase, the_purchases, the_sale }
 
 fn disk_with_history() -> FakeDisk {
   var disk = FakeDisk.new()
@@ -81,6 +81,14 @@ test "a split that's listed twice is refused, and the earlier line is given" {
   Stdin.after(1s, "q")
   expect main() == 1 and Stdout.out.is_empty()
   expect Log.lines == ["which-shares: line 4: this repeats the split on line 3"]
+}
+
+test "a spin-off that's listed twice is refused, and the earlier line is given" {
+  rows = "2021-06-01,spinoff,ACME,,,,1 for 1,,BOLT,20\n2021-06-01,spinoff,ACME,,,,1 for 2,,BOLT,25"
+  Fs.files["client.csv"] = concat([full_heading, the_purchases, rows])
+  Stdin.after(1s, "q")
+  expect main() == 1 and Stdout.out.is_empty()
+  expect Log.lines == ["which-shares: line 5: this repeats the spin-off on line 4"]
 }
 
 test "a missing history is reported" {

@@ -113,6 +113,20 @@ test "each method carries its own lots into a spin-off" {
   expect run.holdings.map(held => held.paid()) == [4000, 0]
 }
 
+test "a spun-off security can split, and be sold to the last millionth" {
+  run = replay_of("""
+    2019-01-10,buy,ACME,100,1000.02,,,,,
+    2020-01-10,buy,ACME,100,3000.02,,,,,
+    2021-06-01,spinoff,ACME,,,,0.241917 for 1,,BOLT,25
+    2021-09-01,split,BOLT,,,,1.5 for 1,,,
+    2022-03-01,sell,BOLT,72.5751,2000.00,,,,,
+    """)
+  expect run.carried[2].shares == 48.3834
+  expect Method.all.map(method => run.carried[2].lots.under(method).sum(lot => lot.cost))
+    == [1000.02, 1000.02, 1000.01]
+  expect gains_at(run, 4) == [999.98, 999.98, 999.99] and left_of(run, "BOLT") == (0, [0, 0, 0])
+}
+
 test "a day's second spin-off takes its percent of what the first left" {
   run = replay_of("""
     {the_purchases}2021-06-01,spinoff,ACME,,,,1 for 1,,BOLT,20
