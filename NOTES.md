@@ -1,7 +1,7 @@
 # Notes
 
 ## Open questions about the spec
-- **Does a lot that's been sold still take its name into another security?** Names are checked before the replay, and the methods hold different lots. So if NOVA has a lot of its own called `ACME/a`, a merge of ACME into NOVA is refused even when ACME's `a` was sold long before. Renaming either lot mends it. The alternative is to stop the replay only when some method really carries the lot.
+- **Does a lot that's been sold still take its name into another security?** Names are checked before the replay, and the methods hold different lots. So if NOVA has a lot of its own called `ACME/a`, a merge of ACME into NOVA is refused even when ACME's `a` was sold or merged away long before. Renaming either lot mends it. The alternative is to stop the replay only when some method really carries the lot.
 
 ## Rules that must always hold
 1. Cost assigned to sales plus cost still held equals cost paid, to the cent, under every method. For one security, that counts what was carried in and out. Carried cost is never counted as paid a second time.

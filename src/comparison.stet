@@ -68,7 +68,7 @@ fn draw_strip(edit frame: Frame, run: Replay, step: Step, method: Method) {
 
   var column = 0
   for at, width in prorate(pieces, frame.columns, whole.shares.units) {
-    style = styles.of_lot(run.history.entries[whole.lots[at / 2].purchase].lot_number)
+    style = lot_style(run, step, whole.lots[at / 2].purchase)
     frame.put(column, 0, (if at % 2 == 0 { "░" } else { "█" }).repeat(width), style)
     column += width
   }
@@ -109,11 +109,11 @@ fn lot_list(run: Replay, step: Step, widths: Widths) {
         :heading(title) => across(widths, title, styles.muted, _ => {
           ui.label(side_by_side(widths, "shares", "cost"), style: styles.muted, align: :right)
         })
-        :sold(purchase) => lot_row(run, purchase, widths, method => {
+        :sold(purchase) => lot_row(run, step, purchase, widths, method => {
           draw = step.draw(method, purchase) else return no_lot()
           lot_cell(widths, draw.lot, none, styles.strong)
         })
-        :held(purchase) => lot_row(run, purchase, widths, method => {
+        :held(purchase) => lot_row(run, step, purchase, widths, method => {
           held_cell(entry, step, method, purchase, widths)
         })
       }
@@ -124,9 +124,17 @@ fn lot_list(run: Replay, step: Step, widths: Widths) {
   if ui.is_pressed(:char('u')) { ui.scroll_by("lots", -3) }
 }
 
-fn lot_row(run: Replay, purchase: Size, widths: Widths, cell: fn(Method)) {
-  entry = run.history.entries[purchase]
-  across(widths, entry.lot_name, styles.of_lot(entry.lot_number), cell)
+fn lot_row(run: Replay, step: Step, purchase: Size, widths: Widths, cell: fn(Method)) {
+  across(
+    widths,
+    run.history.lot_name(step.security, purchase),
+    lot_style(run, step, purchase),
+    cell,
+  )
+}
+
+fn lot_style(run: Replay, step: Step, purchase: Size) -> Style {
+  styles.of_lot(run.history.lot_numbers[step.security][purchase])
 }
 
 fn no_lot() { ui.label("-", style: styles.muted, align: :right) }

@@ -14,9 +14,8 @@ pub data Entry {
   date: Date,
   security: Size,  // A position in the history's `securities`.
   action: Action,
-  lot_name: Text = "",   // Only a purchase has one.
-  lot_number: Size = 0,  // How many purchases of this security came before this one.
-  fee: Money = 0,        // This is already counted in the action's cost or proceeds.
+  lot_name: Text = "",  // Only a purchase has one.
+  fee: Money = 0,       // This is already counted in the action's cost or proceeds.
   note: Text = "",
 }
 
@@ -28,11 +27,25 @@ pub fn Entry.involves(self, security: Int) -> Bool {
   @security == security or @carries_into(security)
 }
 
+// For each purchase whose lot may have been in a security, how many others were there before it.
+pub type LotNumbers = Map<Size, Size>
+
 pub data History {
   securities: List<Text>,
   entries: List<Entry>,
+  lot_numbers: List<LotNumbers> = [],  // There's one for each security.
   was_reordered: Bool = false,
   is_newest_first: Bool = false,  // Each day's entries were taken from the bottom of the file up.
+}
+
+// What a purchase's lot is called in that security.
+pub fn History.lot_name(self, security: Size, purchase: Size) -> Text {
+  entry = @entries[purchase]
+  if entry.security == security { entry.lot_name } else { carried_name(@securities, entry) }
+}
+
+fn carried_name(securities: [Text], purchase: Entry) -> Text {
+  "{securities[purchase.security]}/{purchase.lot_name}"
 }
 
 pub data Problem { line: Size, message: Text }
@@ -162,7 +175,7 @@ fn read_body(names: [Text], body: [Record]) -> History {
   }
 
   claim if succeeds {
-    are_in_date_order(result.entries) and are_picks_found(result.entries)
+    are_in_date_order(result.entries) and are_picks_found(result.securities, result.entries)
   }
 
   claim if succeeds { result.is_newest_first == mostly_falls(names, body) }
@@ -183,10 +196,11 @@ fn read_body(names: [Text], body: [Record]) -> History {
     }
   }
 
-  link_lots(edit history.entries, edit problems)
+  history.lot_numbers = link_lots(history.securities, edit history.entries, edit problems)
   check_changes(history, names, body, edit problems)
 
   problems.sort_by(problem => problem.line)
+  problems.dedup_by(problem => problem.line)
   if not problems.is_empty() { fail Unreadable { problems } }
   history
 }
@@ -730,58 +744,70 @@ fn maybe_bought(
   found
 }
 
-// Only a missing lot name, the lot's number and what a sale's names mean have been filled in.
+// Only a missing lot name and what a sale's names mean have been filled in.
 spec fn is_linked_from(linked: Entry, entry: Entry) -> Bool {
-  linked == Entry {
-    ..entry,
-    action: linked.action,
-    lot_name: linked.lot_name,
-    lot_number: linked.lot_number,
-  }
+  linked == Entry { ..entry, action: linked.action, lot_name: linked.lot_name }
     and has_same_figures(linked.action, entry.action)
     and (entry.lot_name.is_empty() or linked.lot_name == entry.lot_name)
 }
 
-spec fn opens_lot(entry: Entry, security: Size, key: Str) -> Bool {
-  entry.action is :buy(_) and entry.security == security and unicode.name_key(entry.lot_name) == key
+// The entry is a purchase, and its lot goes by that name in that security.
+spec fn opens_lot(securities: [Text], entry: Entry, security: Size, key: Str) -> Bool {
+  entry.action is :buy(_)
+    and if entry.security == security {
+      unicode.name_key(entry.lot_name) == key
+    } else {
+      unicode.name_key(carried_name(securities, entry)) == key
+    }
 }
 
-// Each of a sale's names means an earlier purchase of its security that has that name, if there is
-// one.
-spec fn are_found_in(earlier: [Entry], entry: Entry) -> Bool {
+// Each of a sale's names means an earlier purchase whose lot goes by that name in its security. A
+// name means nothing only if no earlier purchase of that security has it.
+spec fn are_found_in(securities: [Text], earlier: [Entry], entry: Entry) -> Bool {
   :sell(sale) = entry.action else return true
   every pick in sale.picks {
     key = unicode.name_key(pick.name)
     if pick.purchase is some(at) {
-      at < earlier.size and opens_lot(earlier[at], entry.security, key)
+      at < earlier.size and opens_lot(securities, earlier[at], entry.security, key)
     } else {
-      every other in earlier { not opens_lot(other, entry.security, key) }
+      every other in earlier {
+        other.security != entry.security or not opens_lot(securities, other, entry.security, key)
+      }
     }
   }
 }
 
-spec fn are_picks_found(entries: [Entry]) -> Bool {
-  every position, entry in entries { are_found_in(entries[..position], entry) }
+spec fn are_picks_found(securities: [Text], entries: [Entry]) -> Bool {
+  every position, entry in entries { are_found_in(securities, entries[..position], entry) }
 }
 
-// Names each unnamed lot after its date, and finds the purchase that each pick means.
-fn link_lots(edit entries: [Entry], edit problems: List<Problem>) {
+// The purchase that each security knows by each name.
+type LotNames = Map<(Size, Text), Size>
+
+// Names each unnamed lot after its date, finds the purchase that each pick means, and returns the
+// lots' numbers.
+fn link_lots(
+  securities: [Text],
+  edit entries: [Entry],
+  edit problems: List<Problem>,
+) -> List<LotNumbers> {
   claim (old problems).is_prefix_of(problems)
   claim every i in 0..entries.size { is_linked_from(entries[i], (old entries)[i]) }
-  claim are_picks_found(entries)
+  claim are_picks_found(securities, entries)
 
-  var purchases = Map<(Size, Text), Size>(), unnamed = Map<(Size, Date), Int>()
-  var lot_counts = Map<Size, Size>()
-  for position, edit entry in entries {
-    invariant every key, at in purchases { at < position and opens_lot(entries[at], key.0, key.1) }
+  var purchases = LotNames(), unnamed = Map<(Size, Date), Int>()
+  var numbers = List.filled(securities.size, LotNumbers())
+  for position in 0..entries.size {
+    invariant are_names_in(purchases, securities, entries[..position])
     invariant every other in entries[..position] {
       other.action is not :buy(_)
         or purchases.has((other.security, unicode.name_key(other.lot_name)))
     }
 
-    invariant every done in 0..position { are_found_in(entries[..done], entries[done]) }
+    invariant every done in 0..position { are_found_in(securities, entries[..done], entries[done]) }
     invariant every i in 0..entries.size { is_linked_from(entries[i], (old entries)[i]) }
 
+    edit entry = entries[position]
     match edit entry.action {
       :buy(_) => {
         if entry.lot_name.is_empty() {
@@ -797,17 +823,72 @@ fn link_lots(edit entries: [Entry], edit problems: List<Problem>) {
         }
 
         purchases[key] = position
-        edit lot_count = lot_counts.get_or_insert(entry.security, 0)
-        entry.lot_number = lot_count
-        lot_count += 1
+        number_lot(edit numbers[entry.security], position)
       }
       :sell(sale) => find_picks(edit sale.picks, entry.security, purchases)
       :split(_) | :carry(_) => {}
     }
+
+    Entry { line, security, action, .. } = entries[position]
+    :carry(carry) = action else continue
+    arrivals = numbers[security].keys().filter(lot => not numbers[carry.into].has(lot)).sorted()
+    for purchase in arrivals { number_lot(edit numbers[carry.into], purchase) }
+    clash = name_arrivals(securities, entries[..position], arrivals, carry.into, edit purchases)
+    if clash is some(name) {
+      message = "this would give \"{securities[carry.into]}\" a second lot \"{name}\""
+      problems.push(Problem { line, message })
+    }
+  }
+
+  numbers
+}
+
+fn number_lot(edit numbers: LotNumbers, purchase: Size) { numbers[purchase] = numbers.size }
+
+spec fn are_names_in(purchases: LotNames, securities: [Text], entries: [Entry]) -> Bool {
+  every key, at in purchases {
+    at < entries.size and opens_lot(securities, entries[at], key.0, key.1)
   }
 }
 
-fn find_picks(edit picks: [Pick], security: Size, purchases: Map<(Size, Text), Size>) {
+// Names the lots that are new to a security, and returns the first name that it already had.
+fn name_arrivals(
+  securities: [Text],
+  entries: [Entry],
+  arrivals: [Size],
+  into: Size,
+  edit purchases: LotNames,
+) -> Text? {
+  require every purchase in arrivals {
+    entries.get(purchase) is some(entry) and entry.action is :buy(_) and entry.security != into
+  }
+
+  claim if are_names_in(old purchases, securities, entries) {
+    are_names_in(purchases, securities, entries)
+  }
+
+  claim every key, _ in old purchases { purchases.has(key) }
+
+  var clash: Text? = none
+  for purchase in arrivals {
+    entry = entries[purchase]
+    name = carried_name(securities, entry)
+    key = (into, unicode.name_key(name))
+
+    // Two purchases of one security that share a name have been listed already.
+    if clash is none
+        and purchases.get(key) is some(other)
+        and (entries[other].security != entry.security) {
+      clash = name
+    }
+
+    purchases[key] = purchase
+  }
+
+  clash
+}
+
+fn find_picks(edit picks: [Pick], security: Size, purchases: LotNames) {
   claim every i, pick in picks {
     pick.name == (old picks)[i].name
       and pick.shares == (old picks)[i].shares

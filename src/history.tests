@@ -283,6 +283,37 @@ test "a security's changes aren't blamed for a mistake in the line that has it u
   expect problems.starts_with("4: ") and problems.lines().size == 1
 }
 
+test "a carried lot can't share a name with another, whichever comes first" {
+  start = "{full_heading}{the_purchases}2021-06-01,merge,ACME,,,,1:1,,NOVA,\n"
+  expect problems_in("{start}2021-01-01,buy,NOVA,1,1,,,acme/B,,")
+    == `4: this would give "NOVA" a second lot "ACME/b"`
+  expect problems_in("{start}2022-01-01,buy,NOVA,1,1,,,acme/B,,")
+    == `5: this security already has a lot "acme/B"`
+  expect problems_in("{start}2021-01-01,buy,{each("NOVA,1,1,,,b", "BOLT,1,1,,,ACME/b")},,") == ""
+}
+
+test "two carried lots whose names have slashes can't be mistaken for each other" {
+  expect problems_in("""
+    {full_heading}2020-01-01,buy,BRK/B,1,1,,,x,,
+    2020-01-01,buy,BRK,1,1,,,B/x,,
+    2021-01-01,merge,BRK/B,,,,1:1,,NOVA,
+    2021-01-01,merge,BRK,,,,1:1,,NOVA,
+    """)
+    == `5: this would give "NOVA" a second lot "BRK/B/x"`
+}
+
+test "a merge isn't blamed for two purchases that share a name" {
+  rows = "2021-01-01,buy,ACME,1,1,,,a,,\n2021-06-01,merge,ACME,,,,1:1,,NOVA,"
+  expect problems_in("{full_heading}{the_purchases}{rows}")
+    == `4: this security already has a lot "a"`
+}
+
+test "a merge with two things wrong is listed once" {
+  rows = "2021-06-01,merge,ACME,,,,1:1,,NOVA,\n".repeat(2) + "2021-01-01,buy,NOVA,1,1,,,ACME/a,,\n"
+  expect problems_in("{full_heading}{rows}2019-01-10,buy,ACME,1,1,,,a,,")
+    == `3: this would give "NOVA" a second lot "ACME/a"`
+}
+
 type Few = Int where 1 <= it <= 2
 
 test "a merge or a spin-off is listed just when an earlier line has it, whatever its figures" (

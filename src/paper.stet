@@ -148,9 +148,9 @@ fn figures(sums: [Money]) -> List<Text> { sums.map(money_text) }
 
 const lot_columns: List<Text> = ["Method", "Lot", "Bought", "Line"]
 
-fn lot_cells(run: Replay, method: Method, purchase: Size) -> List<Text> {
+fn lot_cells(run: Replay, method: Method, security: Size, purchase: Size) -> List<Text> {
   entry = run.history.entries[purchase]
-  [method.title, entry.lot_name, "{entry.date}", "{entry.line}"]
+  [method.title, run.history.lot_name(security, purchase), "{entry.date}", "{entry.line}"]
 }
 
 // What one purchase cost, and how much of that the trace has shown going to sales.
@@ -203,7 +203,7 @@ fn split_table(run: Replay, step: Step, methods: [Method]) -> Table {
     before = step.before.books.under(method).lots
     for at, lot in step.after.books.under(method).lots {
       counts = [shares_text(before[at].shares), shares_text(lot.shares), money_text(lot.cost)]
-      sheet.rows.push(lot_cells(run, method, lot.purchase) + counts)
+      sheet.rows.push(lot_cells(run, method, step.security, lot.purchase) + counts)
     }
   }
 
@@ -221,7 +221,9 @@ fn sale_table(run: Replay, step: Step, methods: [Method]) -> Table {
     for draw in draws {
       sums = figures([draw.proceeds, draw.lot.cost, draw.gain()])
       sheet.rows.push(
-        lot_cells(run, method, draw.lot.purchase) + [shares_text(draw.lot.shares)] + sums
+        lot_cells(run, method, step.security, draw.lot.purchase)
+          + [shares_text(draw.lot.shares)]
+          + sums
       )
     }
 
@@ -250,7 +252,9 @@ fn outlay_table(
       left = run.holdings[security].books.under(method).lot(purchase)
         else Lot { purchase, shares: 0, cost: 0 }
       sums = figures([outlay.assigned[Int(method)], left.cost, outlay.paid])
-      sheet.rows.push(lot_cells(run, method, purchase) + [shares_text(left.shares)] + sums)
+      sheet.rows.push(
+        lot_cells(run, method, security, purchase) + [shares_text(left.shares)] + sums
+      )
     }
   }
 

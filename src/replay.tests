@@ -1,6 +1,7 @@
 import ./model { ModelLot, Plan, model_of }
 import ./samples {
-  acme, newest_first, oversale, replay_of, spun_off, the_purchase, the_purchases, the_sale,
+  acme, merged, newest_first, oversale, renamed, replay_of, spun_off, the_purchase, the_purchases,
+  the_sale,
 }
 
 fn gains_at(run: Replay, position: Size) -> List<Money> {
@@ -93,6 +94,54 @@ test "naming a lot that's already sold stops the replay" {
 fn left_of(run: Replay, name: Str) -> (Shares, List<Money>) {
   held = run.holdings[run.history.securities.find(name) else panic("no {name}")]
   (held.shares(), Method.all.map(method => held.books.under(method).cost_held()))
+}
+
+// The lots, which have to be the same under each method.
+fn lots_in(run: Replay, held: Holding, name: Str) -> List<Text> {
+  security = run.history.securities.find(name) else panic("no {name}")
+  held.books.under(each(Method.all)).lots.map(lot => {
+    "{run.history.lot_name(security, lot.purchase)} {amounts.shares_text(lot.shares)} {lot.cost}"
+  })
+}
+
+test "a change of name is no sale, and a later sale names a lot by where it was bought" {
+  run = replay_of(renamed)
+  expect gains_at(run, 2) == [0, 0, 0] and gains_at(run, 3) == [2000, 1000, 1500]
+  expect run.idle_splits.is_empty()
+}
+
+test "in a newest-first file, a day's merge comes before the sale above it" {
+  run = replay_of(renamed.replace("2022-03-01", "2021-06-01").lines().reversed().join("\n"))
+  expect run.history.is_newest_first and gains_at(run, 3) == [2000, 1000, 1500]
+}
+
+test "carried lots take their places among those that are held" {
+  run = replay_of(merged)
+  expect lots_in(run, run.step(4).before, "BOLT")
+    == ["ACME/a 50 1000.00", "2019-07-01 100 5000.00", "ACME/b 50 3000.00"]
+  expect gains_at(run, 4) == [4500, 3000, 3500]
+}
+
+test "a lot keeps its first security's name wherever it goes, and becomes one again at home" {
+  rows = "{the_purchases}2021-06-01,spinoff,ACME,,,,1 for 1,,BOLT,10\n2021-09-01,merge,BOLT,,,,1:4,"
+  home = replay_of("{rows},ACME,")
+  expect lots_in(home, home.holdings[0], "ACME") == ["a 125 1000.00", "b 125 3000.00"]
+  away = replay_of("{rows},NOVA,")
+  expect lots_in(away, away.holdings[2], "NOVA") == ["ACME/a 25 100.00", "ACME/b 25 300.00"]
+}
+
+test "a lot has only one name in each security" {
+  (security, name, is_known) = each(
+    ("BOLT", "acme/A", true),
+    ("BOLT", "a", false),
+    ("ACME", "a", true),
+    ("ACME", "ACME/a", false),
+  )
+  run = replay_of("""
+    {the_purchases}2021-06-01,spinoff,ACME,,,,1 for 1,,BOLT,10
+    2022-03-01,sell,{security},1,1,,,{name},,
+    """)
+  expect run.stop == if is_known { none } else { some(:badly_named(:not_held(name))) }
 }
 
 test "a merge leaves none of the old security to sell" {

@@ -44,6 +44,20 @@ pub const lot_a = "2019-01-10,buy,ACME,100,1000.00,,,a,,\n"
 pub const lot_b = "2020-01-10,buy,ACME,100,3000.00,,,b,,\n"
 pub const the_purchases = "{lot_a}{lot_b}"
 
+pub const renamed = """
+  {the_purchases}2021-06-01,merge,ACME,,,,1 for 1,,NOVA,
+  2022-03-01,sell,NOVA,50,2500.00,,,ACME/b,,
+
+  """
+
+// BOLT's own lot was bought between ACME's two.
+pub const merged = """
+  {lot_a}2019-07-01,buy,BOLT,100,5000.00,,,,,
+  {lot_b}2021-06-01,merge,ACME,,,,1 for 2,,BOLT,
+  2022-03-01,sell,BOLT,100,8000.00,,,2019-07-01,,
+
+  """
+
 // The methods hold different lots at the spin-off.
 pub const spun_off = """
   {the_purchases}2020-09-01,sell,ACME,100,4000.00,,,b,,
