@@ -667,8 +667,8 @@ fn check_changes(history: History, names: [Text], body: [Record], edit problems:
   }
 }
 
-// This is none for a purchase or a sale.
-fn words_for(action: Action) -> (Str, Str)? {
+// What a split, a merge or a spin-off does, and what it's called.
+pub fn words_for(action: Action) -> (Str, Str)? {
   match action {
     :buy(_) | :sell(_) => none
     :split(_) => ("splits", "split")

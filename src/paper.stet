@@ -47,10 +47,7 @@ pub fn write<E>(case: CaseFile, chosen: Method?, figure: Money?, add: fn(Str) fa
     .sorted_by(at => case.run.history.securities[at][..])
 
   add(front_page(case, chosen))
-  if not case.run.idle_splits.is_empty() {
-    add(heading("Splits that changed nothing") + idle_split_list(case.run))
-  }
-
+  if not case.run.idle_entries.is_empty() { add(idle_list(case.run)) }
   add(heading("Gains by tax year") + gains_table(case).text())
   if figure is some(gain) {
     add(heading("The reported figure") + reported.findings(case, gain).text() + "\n")
@@ -105,11 +102,13 @@ fn front_page(case: CaseFile, chosen: Method?) -> Text {
   page
 }
 
-fn idle_split_list(run: Replay) -> Text {
-  var lines = ""
-  for position, held in run.idle_splits {
-    lines.add("{wording.description(run.history, run.history.entries[position])}\n")
-    lines.add("    {wording.idle_split(held)}\n\n")
+fn idle_list(run: Replay) -> Text {
+  are_splits = run.idle_entries.all((position, _) => not run.carried.has(position))
+  var lines = heading("{if are_splits { "Splits" } else { "Entries" }} that changed nothing")
+  for position, held in run.idle_entries {
+    entry = run.history.entries[position]
+    lines.add("{wording.description(run.history, entry)}\n")
+    lines.add("    {wording.idle(entry, held)}\n\n")
   }
 
   lines

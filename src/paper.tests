@@ -1,7 +1,9 @@
 import time
 import ./amounts { Shares, read_money, read_shares }
 import ./model { Plan, model_of, sums_text }
-import ./samples { acme, case_of, newest_first, oversale, the_purchase, the_sale }
+import ./samples {
+  acme, case_of, early_spinoff, newest_first, oversale, renamed, the_purchase, the_sale,
+}
 import ./years { YearStart }
 
 // Returns the paper with each run of spaces as one.
@@ -112,6 +114,18 @@ test "a split is listed if its shares were sold, or its ratio is too near 1 to s
     Gains by tax year
     """)
   expect not paper_for(acme).contains("changed nothing")
+}
+
+test "a spin-off of no shares is listed above the gains, and a change of name isn't" {
+  text = paper_for(early_spinoff)
+  expect text.cut_text("Gains by tax year").0.contains("""
+    Entries that changed nothing
+    ============================
+
+    2012-06-01 Spin off BOLT from ACME 1 for 1 with 20% of the cost (line 4)
+    No shares were held, so this spin-off changed nothing. Check its date.
+    """)
+  expect not text.contains("INCOMPLETE") and not paper_for(renamed).contains("changed nothing")
 }
 
 fn printed_sums(line: Str) -> List<Money> {

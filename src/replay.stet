@@ -16,8 +16,9 @@ pub type Replay {
   pub readonly holdings: List<Holding>,
   // Why the entry after that one was refused.
   pub readonly stop: Refusal?,
-  // The position of each split that was replayed and resized nothing, with the shares then held.
-  pub readonly idle_splits: Map<Size, Shares>,
+  // The position of each split that was replayed and resized nothing, and of each merger or
+  // spin-off of no shares, with the shares then held.
+  pub readonly idle_entries: Map<Size, Shares>,
   // What each merger or spin-off that was replayed carried, by its position. With these, a security
   // can be replayed again without the others.
   pub readonly carried: Map<Size, Carried>,
@@ -136,17 +137,20 @@ pub spec fn is_oversale(entries: [Entry], position: Int) -> Bool {
     and sale.shares.units > shares_after(entries[..position], entries[position].security)
 }
 
-spec fn is_idle_split(entries: [Entry], position: Int) -> Bool {
+spec fn is_idle(entries: [Entry], position: Int) -> Bool {
   entry = entries.get(position) else return false
-  entry.action is :split(_)
-    and shares_after(entries[..position + 1], entry.security)
-      == shares_after(entries[..position], entry.security)
+  held = shares_after(entries[..position], entry.security)
+  match entry.action {
+    :split(_) => shares_after(entries[..position + 1], entry.security) == held
+    :carry(_) => held == 0
+    :buy(_) | :sell(_) => false
+  }
 }
 
-// They're all of the idle splits among the first `count` entries, and each has the shares held.
-spec fn are_idle_splits(found: Map<Size, Shares>, entries: [Entry], count: Int) -> Bool {
+// They're all of the idle entries among the first `count` entries, and each has the shares held.
+spec fn are_idle_entries(found: Map<Size, Shares>, entries: [Entry], count: Int) -> Bool {
   every position: Size {
-    if position < count and is_idle_split(entries, position) {
+    if position < count and is_idle(entries, position) {
       found.get(position) is some(held)
         and held.units == shares_after(entries[..position], entries[position].security)
     } else {
@@ -170,8 +174,9 @@ pub fn Replay.new(history: History) -> Replay {
         and shares_after(history.entries[..result.gains.size + 1], carry.into) > Int.max_value())
   }
 
-  // A split that leaves the holding as it was never goes unnoticed.
-  claim are_idle_splits(result.idle_splits, history.entries, result.gains.size)
+  // A split that leaves the holding as it was never goes unnoticed, nor a merger or spin-off of
+  // none.
+  claim are_idle_entries(result.idle_entries, history.entries, result.gains.size)
 
   // The holdings count the entries before the stop, and no others.
   claim result.holdings.size == history.securities.size
@@ -194,11 +199,11 @@ pub fn Replay.new(history: History) -> Replay {
   }
 
   var holdings = List.filled(history.securities.size, Holding.new())
-  var gains = List<ByMethod<Money>>(), idle_splits = Map<Size, Shares>()
+  var gains = List<ByMethod<Money>>(), idle_entries = Map<Size, Shares>()
   var carried = Map<Size, Carried>()
   for position, entry in history.entries {
     invariant gains.size == position and holdings.size == history.securities.size
-    invariant are_idle_splits(idle_splits, history.entries, position)
+    invariant are_idle_entries(idle_entries, history.entries, position)
     invariant are_carried_in(carried, history.entries, position)
     invariant every security, held in holdings {
       held.shares().units == shares_after(history.entries[..position], security)
@@ -223,11 +228,12 @@ pub fn Replay.new(history: History) -> Replay {
 
     shares = holdings[entry.security].shares()
     draws = apply_entry(edit holdings, edit carried, position, entry) catch refusal {
-      return Replay { history, gains, holdings, stop: refusal, idle_splits, carried }
+      return Replay { history, gains, holdings, stop: refusal, idle_entries, carried }
     }
 
-    if entry.action is :split(_) and holdings[entry.security].shares() == shares {
-      idle_splits[position] = shares
+    if (entry.action is :split(_) and holdings[entry.security].shares() == shares)
+        or (entry.action is :carry(_) and shares == 0) {
+      idle_entries[position] = shares
     }
 
     gain = gains_of(draws)
@@ -237,7 +243,7 @@ pub fn Replay.new(history: History) -> Replay {
     gains.push(gain)
   }
 
-  Replay { history, gains, holdings, stop: none, idle_splits, carried }
+  Replay { history, gains, holdings, stop: none, idle_entries, carried }
 }
 
 // Carried lots arrive before they leave, so that a refusal changes neither security.

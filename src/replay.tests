@@ -1,7 +1,7 @@
 import ./model { ModelLot, Plan, model_of }
 import ./samples {
-  acme, merged, newest_first, oversale, renamed, replay_of, spun_off, the_purchase, the_purchases,
-  the_sale,
+  acme, early_spinoff, merged, newest_first, oversale, renamed, replay_of, spun_off, the_purchase,
+  the_purchases, the_sale,
 }
 
 fn gains_at(run: Replay, position: Size) -> List<Money> {
@@ -107,7 +107,7 @@ fn lots_in(run: Replay, held: Holding, name: Str) -> List<Text> {
 test "a change of name is no sale, and a later sale names a lot by where it was bought" {
   run = replay_of(renamed)
   expect gains_at(run, 2) == [0, 0, 0] and gains_at(run, 3) == [2000, 1000, 1500]
-  expect run.idle_splits.is_empty()
+  expect run.idle_entries.is_empty()
 }
 
 test "in a newest-first file, a day's merge comes before the sale above it" {
@@ -184,6 +184,13 @@ test "a day's second spin-off takes its percent of what the first left" {
   expect left_of(run, "ACME") == (200, [2400, 2400, 2400])
   expect left_of(run, "BOLT") == (200, [800, 800, 800])
   expect left_of(run, "NOVA") == (100, [800, 800, 800])
+}
+
+test "a spin-off of no shares gives none, and is noted" {
+  run = replay_of(early_spinoff)
+  expect run.stop is none and run.idle_entries.keys() == [0]
+  expect left_of(run, "BOLT") == (0, [0, 0, 0])
+    and left_of(run, "ACME") == (200, [4000, 4000, 4000])
 }
 
 test "with no shares held, even the cost that rounding left stays where it is" {

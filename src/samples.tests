@@ -58,6 +58,9 @@ pub const merged = """
 
   """
 
+// The year is mistyped, so nothing is held yet.
+pub const early_spinoff = "{the_purchases}2012-06-01,spinoff,ACME,,,,1 for 1,,BOLT,20\n"
+
 // The methods hold different lots at the spin-off.
 pub const spun_off = """
   {the_purchases}2020-09-01,sell,ACME,100,4000.00,,,b,,

@@ -136,8 +136,8 @@ fn entry_heading(state: App) {
     ui.column(padding: (2, 0), () => short_text(entry.note, styles.muted))
   }
 
-  if state.case.run.idle_splits.get(state.step.position) is some(held) {
-    ui.text(wording.idle_split(held), style: styles.alarm)
+  if state.case.run.idle_entries.get(state.step.position) is some(held) {
+    ui.text(wording.idle(entry, held), style: styles.alarm)
   }
 
   if state.case.run.refusal_at(state.step.position) is some(refusal) {

@@ -1,7 +1,9 @@
 // A Session runs the view with no terminal.
 import ./case_file { CaseFile }
 import ./model { Plan, model_of, sums_text }
-import ./samples { acme, case_of, newest_first, oversale, the_purchase, the_sale }
+import ./samples {
+  acme, case_of, early_spinoff, newest_first, oversale, renamed, the_purchase, the_sale,
+}
 import ./years { YearStart }
 
 const right = "\x1b[C"
@@ -79,6 +81,13 @@ test "it says at a split if no shares were held" {
   rows = "{the_purchase}2012-06-01,split,ACME,,,,2 for 1,\n{the_sale}"
   expect screen_after(rows, "").contains("No shares were held")
   expect not screen_after(rows, right).contains("No shares were held")
+}
+
+test "it says at a merge or a spin-off if no shares were held" {
+  expect screen_after(early_spinoff, "").contains("No shares were held, so this spin-off changed")
+  expect screen_after("{renamed}2023-01-01,merge,ACME,,,,1:1,,NOVA,", end)
+    .contains("No shares were held, so this merge changed nothing")
+  expect not screen_after(renamed, "  ").contains("changed nothing")
 }
 
 test "it says when named-lot has no names to go by" {

@@ -43,9 +43,10 @@ pub fn naming(picks: [Pick]) -> Text {
   "Lots named: {names.join("; ")}"
 }
 
-pub fn idle_split(held: Shares) -> Text {
+pub fn idle(entry: Entry, held: Shares) -> Text {
   if held == 0 {
-    return "No shares were held, so this split changed nothing. Check its date."
+    (_, noun) = history.words_for(entry.action) else panic("a purchase or a sale isn't idle")
+    return "No shares were held, so this {noun} changed nothing. Check its date."
   }
 
   "The holding stayed at {shares_text(held)}, so this split changed nothing. Check its ratio."
