@@ -19,6 +19,9 @@ pub fn read_shares(text: Str) -> Shares? { Shares.units(try read_units(text, 6))
 
 pub fn money_text(amount: Money) -> Text { amount.text().with_commas() }
 
+// This is for a sum that may be more than Money holds.
+pub fn cents_text(cents: i128) -> Text { decimal.text(cents, 2).with_commas() }
+
 pub fn shares_text(shares: Shares) -> Text { shares.text().without_trailing_zeros().with_commas() }
 
 // `amount * numerator / denominator` to the nearest whole number, with a half rounded up.

@@ -1,9 +1,11 @@
 // The working paper: plain text that traces every gain to its purchases.
 import unicode { Align }
-import ./amounts { Money, money_text, shares_text }
-import ./book { Lot }
+import ./amounts { Money, cents_text, money_text, shares_text }
+import ./book { Book, Lot, lot_from }
+import ./carrying { Carry }
 import ./case_file { CaseFile }
 import ./history { Entry }
+import ./holding { Carried }
 import ./matching { Method }
 import ./replay { Replay, Step }
 import ./reported
@@ -18,6 +20,14 @@ const conventions = """
   Shares are counted to six places, as they stood on the day of each entry.
   No wash-sale, same-day or holding-period rule is applied.
   This paper doesn't say which method is lawful. That's for its preparer to decide.
+
+  """
+
+const carry_conventions = """
+  A merger or a spin-off isn't a sale. Each method carries its own lots into the other security.
+  A carried lot keeps its purchase's date and line, and is called after the security that was bought.
+  A spin-off's cost is rounded to the nearest cent for each lot, or once for average-cost.
+  Carried cost counts as paid only in the security that was bought.
 
   """
 
@@ -56,6 +66,7 @@ pub fn write<E>(case: CaseFile, chosen: Method?, figure: Money?, add: fn(Str) fa
   add(heading("Cost reconciliation") + reconciliation(case.run, securities, methods).text())
   for security in securities { write_trace(case.run, security, methods, add) }
   add(heading("Conventions") + conventions)
+  if not case.run.carried.is_empty() { add(carry_conventions) }
 }
 
 fn heading(title: Str) -> Text { "\n{title}\n{"=".repeat(unicode.display_width(title))}\n\n" }
@@ -124,20 +135,52 @@ fn gains_table(case: CaseFile) -> Table {
   sheet
 }
 
+// Where the cost of a purchase or a security came from, and where it went.
+type Outlay {
+  assigned: Money = 0,
+  held: Money = 0,
+  carried_out: i128 = 0,
+  carried_in: i128 = 0,
+  paid: Money = 0,
+}
+
+fn outlay_columns(has_carries: Bool) -> List<Text> {
+  carried: List<Text> = if has_carries { ["+ Carried out", "- Carried in"] } else { [] }
+  ["Cost of sales", "+ Cost held"] + carried + ["= Cost paid"]
+}
+
+fn Outlay.cells(self, has_carries: Bool) -> List<Text> {
+  carried: List<Text> = if has_carries {
+    [cents_text(@carried_out), cents_text(@carried_in)]
+  } else {
+    []
+  }
+
+  figures([@assigned, @held]) + carried + figures([@paid])
+}
+
+fn Outlay.add(edit self, book: Book) {
+  @assigned += book.assigned
+  @held += book.cost_held()
+  @carried_out += book.carried_out
+  @carried_in += book.carried_in
+  @paid += book.paid
+}
+
 fn reconciliation(run: Replay, securities: [Size], methods: [Method]) -> Table {
-  var sheet = Table(["Method", "Security"], ["Cost of sales", "+ Cost held", "= Cost paid"])
+  has_carries = not run.carried.is_empty()
+  var sheet = Table(["Method", "Security"], outlay_columns(has_carries))
   for method in methods {
-    var assigned: Money = 0, held: Money = 0, paid: Money = 0
+    var all = Outlay {}
     for security in securities {
       book = run.holdings[security].books.under(method)
-      name = run.history.securities[security]
-      sheet.rows.push([method.title, name] + figures([book.assigned, book.cost_held(), book.paid]))
-      assigned += book.assigned
-      held += book.cost_held()
-      paid += book.paid
+      var outlay = Outlay {}
+      outlay.add(book)
+      all.add(book)
+      sheet.rows.push([method.title, run.history.securities[security]] + outlay.cells(has_carries))
     }
 
-    sheet.rows.push([method.title, "All securities"] + figures([assigned, held, paid]))
+    sheet.rows.push([method.title, "All securities"] + all.cells(has_carries))
   }
 
   sheet
@@ -152,34 +195,56 @@ fn lot_cells(run: Replay, method: Method, security: Size, purchase: Size) -> Lis
   [method.title, run.history.lot_name(security, purchase), "{entry.date}", "{entry.line}"]
 }
 
-// What one purchase cost, and how much of that the trace has shown going to sales.
-type Outlay { paid: Money, assigned: [Money; 3] = [0; 3] }
+// For each purchase, what the trace has shown of its cost under each method.
+type Outlays = Map<Size, [Outlay; 3]>
 
 fn write_trace<E>(run: Replay, security: Size, methods: [Method], add: fn(Str) fails E) {
   add(heading("Trace of {run.history.securities[security]}"))
-  var outlays = Map<Size, Outlay>()
+  var outlays = Outlays(), has_carries = false
   run.each_step(security, step => {
     entry = run.history.entries[step.position]
     add(entry_lines(run, entry))
     match entry.action {
-      :buy(purchase) => outlays[step.position] = Outlay { paid: purchase.cost }
+      :buy(purchase) => outlays[step.position] = [Outlay { paid: purchase.cost }; 3]
       :split(_) => add(split_table(run, step, methods).text())
       :sell(_) => add(sale_table(run, step, methods).text())
-      :carry(_) => for purchase in step.after.purchases_held() {
-        _ = outlays.get_or_insert(purchase, Outlay { paid: 0 })
+      :carry(carry) => {
+        has_carries = true
+        is_arrival = carry.into == security
+        count_carried(edit outlays, run.carried[step.position], is_arrival)
+        if run.idle_entries.get(step.position) is some(held) {
+          add("    {wording.idle(entry, held)}\n\n")
+        } else if is_arrival {
+          add(arrival_table(run, step, methods).text())
+        } else {
+          add(departure_table(run, step, carry, methods).text())
+        }
       }
     }
 
     for method in methods {
       for draw in step.draws.under(method) {
-        outlays[draw.lot.purchase].assigned[Int(method)] += draw.lot.cost
+        outlays[draw.lot.purchase][Int(method)].assigned += draw.lot.cost
       }
     }
   })
 
   if outlays.is_empty() { return add("No purchase was replayed.\n") }
   add("Where the cost of each purchase went\n\n")
-  add(outlay_table(run, security, outlays, methods).text())
+  add(outlay_table(run, security, outlays, methods, has_carries).text())
+}
+
+fn count_carried(edit outlays: Outlays, carried: Carried, is_arrival: Bool) {
+  for method in Method.all {
+    for lot in carried.lots.under(method) {
+      edit outlay = outlays.get_or_insert(lot.purchase, [Outlay {}; 3])[Int(method)]
+      if is_arrival {
+        outlay.carried_in += lot.cost.units
+      } else {
+        outlay.carried_out += lot.cost.units
+      }
+    }
+  }
 }
 
 fn entry_lines(run: Replay, entry: Entry) -> Text {
@@ -238,19 +303,84 @@ fn sale_table(run: Replay, step: Step, methods: [Method]) -> Table {
   sheet
 }
 
+// What each lot had, and what it gave to the other security.
+fn departure_table(run: Replay, step: Step, carry: Carry, methods: [Method]) -> Table {
+  proved require run.has_step(step)
+
+  new_shares = "Shares of {run.history.securities[carry.into]}"
+  var sheet = Table(lot_columns, [
+    "Shares before",
+    "Cost before",
+    new_shares,
+    "Cost carried out",
+    "Shares left",
+    "Cost left",
+  ])
+  for at, method in methods {
+    if at > 0 { sheet.rows.push([]) }
+    (before, after) = (step.before.books.under(method), step.after.books.under(method))
+    carried = run.carried[step.position].lots.under(method)
+    sheet.add_lots(run, method, step.security, before.lots, [before.lots, carried, after.lots])
+  }
+
+  sheet
+}
+
+// What each lot brought, and all the lots that are then held.
+fn arrival_table(run: Replay, step: Step, methods: [Method]) -> Table {
+  proved require run.has_step(step)
+
+  var sheet =
+    Table(lot_columns, ["Shares carried in", "Cost carried in", "Shares held", "Cost held"])
+  for at, method in methods {
+    if at > 0 { sheet.rows.push([]) }
+    held = step.after.books.under(method).lots
+    carried = run.carried[step.position].lots.under(method)
+    sheet.add_lots(run, method, step.security, held, [carried, held])
+  }
+
+  sheet
+}
+
+// Adds a row for each lot, with its purchase's shares and cost in each list, and one for them all.
+fn Table.add_lots(
+  edit self,
+  run: Replay,
+  method: Method,
+  security: Size,
+  lots: [Lot],
+  lists: [List<Lot>],
+) {
+  for lot in lots {
+    counts = lists.flat_map(list => {
+      found = lot_from(lot.purchase, list) else Lot { ..lot, shares: 0, cost: 0 }
+      shares_and_cost([found])
+    })
+
+    @rows.push(lot_cells(run, method, security, lot.purchase) + counts)
+  }
+
+  @rows.push([method.title, "All lots", "", ""] + lists.flat_map(list => shares_and_cost(list)))
+}
+
+fn shares_and_cost(lots: [Lot]) -> List<Text> {
+  [shares_text(lots.sum(lot => lot.shares)), money_text(lots.sum(lot => lot.cost))]
+}
+
 fn outlay_table(
   run: Replay,
   security: Size,
-  outlays: Map<Size, Outlay>,
+  outlays: Outlays,
   methods: [Method],
+  has_carries: Bool,
 ) -> Table {
-  var sheet = Table(lot_columns, ["Shares held", "Cost of sales", "+ Cost held", "= Cost paid"])
+  var sheet = Table(lot_columns, ["Shares held"] + outlay_columns(has_carries))
   for at, method in methods {
     if at > 0 { sheet.rows.push([]) }
-    for purchase, outlay in outlays {
+    for purchase in outlays.keys().sorted() {
       left = run.holdings[security].books.under(method).lot(purchase)
         else Lot { purchase, shares: 0, cost: 0 }
-      sums = figures([outlay.assigned[Int(method)], left.cost, outlay.paid])
+      sums = Outlay { ..outlays[purchase][Int(method)], held: left.cost }.cells(has_carries)
       sheet.rows.push(
         lot_cells(run, method, security, purchase) + [shares_text(left.shares)] + sums
       )

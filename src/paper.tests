@@ -2,7 +2,8 @@ import time
 import ./amounts { Shares, read_money, read_shares }
 import ./model { Plan, model_of, sums_text }
 import ./samples {
-  acme, case_of, early_spinoff, newest_first, oversale, renamed, the_purchase, the_sale,
+  acme, case_of, early_spinoff, merged, newest_first, oversale, renamed, spun_off, the_purchase,
+  the_sale,
 }
 import ./years { YearStart }
 
@@ -126,6 +127,70 @@ test "a spin-off of no shares is listed above the gains, and a change of name is
     No shares were held, so this spin-off changed nothing. Check its date.
     """)
   expect not text.contains("INCOMPLETE") and not paper_for(renamed).contains("changed nothing")
+}
+
+test "a gain after a change of name is traced to the first purchase, and belongs to the new name" {
+  text = paper_for(renamed)
+  expect text.contains("Average-cost\n2022 NOVA 2,000.00 1,000.00 1,500.00\n2022 All securities")
+  expect text.contains("Oldest-first ACME/a 2019-01-10 2 50 2,500.00 500.00 2,000.00")
+  expect text.contains("Named-lot ACME/b 2020-01-10 3 50 2,500.00 1,500.00 1,000.00")
+}
+
+test "a spin-off is in the traces of both securities" {
+  (parent, some(child)) = paper_for(spun_off).cut_text("Trace of BOLT") else panic("no trace")
+  entry = "2021-06-01 Spin off BOLT from ACME 0.5 for 1 with 20% of the cost (line 5)"
+  expect parent.contains("""
+    {entry}
+
+    Method Lot Bought Line Shares before Cost before Shares of BOLT Cost carried out Shares left Cost left
+    Oldest-first b 2020-01-10 3 100 3,000.00 50 600.00 100 2,400.00
+    Oldest-first All lots 100 3,000.00 50 600.00 100 2,400.00
+
+    Named-lot a 2019-01-10 2 100 1,000.00 50 200.00 100 800.00
+    Named-lot All lots 100 1,000.00 50 200.00 100 800.00
+
+    Average-cost a 2019-01-10 2 50 500.00 25 100.00 50 400.00
+    Average-cost b 2020-01-10 3 50 1,500.00 25 300.00 50 1,200.00
+    Average-cost All lots 100 2,000.00 50 400.00 100 1,600.00
+    """)
+  expect child.contains(entry)
+    and child.contains("Oldest-first ACME/b 2020-01-10 3 50 600.00 50 600.00")
+}
+
+test "a merge shows the lots that arrive among those that are held" {
+  expect paper_for(merged, :named_lot).contains("""
+    2021-06-01 Merge ACME into BOLT 1 for 2 (line 5)
+
+    Method Lot Bought Line Shares carried in Cost carried in Shares held Cost held
+    Named-lot ACME/a 2019-01-10 2 50 1,000.00 50 1,000.00
+    Named-lot 2019-07-01 2019-07-01 3 0 0.00 100 5,000.00
+    Named-lot ACME/b 2020-01-10 4 50 3,000.00 50 3,000.00
+    Named-lot All lots 100 4,000.00 200 9,000.00
+    """)
+}
+
+test "carried cost is reconciled, and isn't counted as paid again" {
+  text = paper_for(spun_off, :oldest_first)
+  expect text.contains("""
+    Method Security Cost of sales + Cost held + Carried out - Carried in = Cost paid
+    Oldest-first ACME 1,000.00 2,400.00 600.00 0.00 4,000.00
+    Oldest-first BOLT 600.00 0.00 0.00 600.00 0.00
+    Oldest-first All securities 1,600.00 2,400.00 600.00 600.00 4,000.00
+    """)
+  expect text.contains("Oldest-first b 2020-01-10 3 100 0.00 2,400.00 600.00 0.00 3,000.00")
+  expect text.contains("Oldest-first ACME/b 2020-01-10 3 0 600.00 0.00 0.00 600.00 0.00")
+  expect text.contains("isn't a sale") and not paper_for(acme).lower_ascii().contains("carried")
+}
+
+test "the largest cost can be carried back and forth" {
+  there_and_back = [2, 3].map(day => {
+    "2020-01-0{day},merge,A,,,,1:1,,B,\n2020-01-0{day},merge,B,,,,1:1,,A,\n"
+  })
+
+  most = "90,000,000,000,000,000.00"
+  carried = "360,000,000,000,000,000.00"
+  expect paper_for("2020-01-01,buy,A,1,90000000000000000,,,,,\n{there_and_back.join("")}")
+    .contains("All securities 0.00 {most} {carried} {carried} {most}")
 }
 
 fn printed_sums(line: Str) -> List<Money> {

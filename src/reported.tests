@@ -1,5 +1,5 @@
 import ./model { Plan, model_of }
-import ./samples { acme, case_of, oversale }
+import ./samples { acme, case_of, oversale, renamed }
 
 fn found_for(figure: Money) -> List<Text> {
   findings(case_of(acme), figure).text().lines().map(line => line.words().list().join(" "))
@@ -33,6 +33,11 @@ test "a gain that was made in several years is traced to each of them" {
   sales = List.filled_by(4, at => "{2018 + at}-03-01,sell,A,10,600,,,\n").join("")
   text = findings(case_of("2010-01-01,buy,A,100,1000,,,\n{sales}"), 500).text()
   expect text.contains("{each(2018..2022)}, All securities")
+}
+
+test "a gain on carried lots is found under the security that was sold" {
+  exact = findings(case_of(renamed), 1000).rows.filter(row => row[3] == "exact").map(row => row[0])
+  expect exact.has("2022, NOVA") and not exact.any(source => source.contains("ACME"))
 }
 
 test "a search of a replay that stopped says so" {
