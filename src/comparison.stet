@@ -2,17 +2,18 @@
 import unicode
 import extra/term_ui as ui
 import extra/tui { Frame, Style }
-import ./amounts { Money, Shares, money_text, prorate, shares_text }
-import ./book { Lot }
+import ./amounts { Money, Shares, cents_text, money_text, prorate, shares_text }
+import ./book { Lot, lot_from }
 import ./history { Entry }
 import ./matching { Method }
 import ./replay { Replay, Step }
 import ./styles
 
 // A lot's row holds the position of its purchase.
-type Row = heading(Text) | sold(Size) | held(Size)
+type Row = heading(Text) | sold(Size) | carried(Size) | held(Size)
 
 const min_label_width = 13
+const carried_label_width = 16  // This has room for a name such as ABCDE/2024-03-31.
 const roomy_height = 20
 const column_gap = 2
 
@@ -21,7 +22,7 @@ type Widths { label: Size, cell: Size, cost: Size }
 pub fn show(run: Replay, step: Step) {
   entry = run.history.entries[step.position]
   ui.with_size((columns, rows) => {
-    widths = widths_for(columns, step.after.paid())
+    widths = widths_for(columns, run, step)
     across(widths, "", styles.plain, method => method_title(entry, method))
     across(widths, "Shares", styles.muted, method => {
       ui.canvas(height: :fixed(1), (edit frame) => draw_strip(edit frame, run, step, method))
@@ -35,10 +36,19 @@ pub fn show(run: Replay, step: Step) {
 }
 
 // One column is left for the list's scrollbar.
-fn widths_for(columns: Size, paid: Money) -> Widths {
-  label = max(min_label_width, columns / 6)
+fn widths_for(columns: Size, run: Replay, step: Step) -> Widths {
+  // No lot costs more than was paid, unless it was carried in.
+  var most = step.after.paid(), has_carried = run.carried.has(step.position)
+  for method in Method.all {
+    book = step.before.books.under(method)
+    most = max(most, book.cost_held())
+    has_carried = has_carried
+      or book.lots.any(lot => run.history.entries[lot.purchase].security != step.security)
+  }
+
+  label = max(if has_carried { carried_label_width } else { min_label_width }, columns / 6)
   cell = max((columns - 1 - label) / Method.all.size - column_gap, 0)
-  Widths { label, cell, cost: money_text(paid).size }
+  Widths { label, cell, cost: money_text(most).size }
 }
 
 fn across(widths: Widths, label: Str, style: Style, cell: fn(Method)) {
@@ -68,24 +78,29 @@ fn draw_strip(edit frame: Frame, run: Replay, step: Step, method: Method) {
 
   var column = 0
   for at, width in prorate(pieces, frame.columns, whole.shares.units) {
-    style = lot_style(run, step, whole.lots[at / 2].purchase)
+    style = lot_style(run, step.security, whole.lots[at / 2].purchase)
     frame.put(column, 0, (if at % 2 == 0 { "░" } else { "█" }).repeat(width), style)
     column += width
   }
 }
 
-fn rows_of(entry: Entry, step: Step) -> List<Row> {
+fn rows_of(run: Replay, entry: Entry, step: Step) -> List<Row> {
   var rows = List<Row>()
   sold = step.purchases_sold()
   if not sold.is_empty() { rows.push(:heading("░ Sold")) }
   for purchase in sold { rows.push(:sold(purchase)) }
+
+  if run.carried.has(step.position) and not run.idle_entries.has(step.position) {
+    rows.push(:heading("→ Carried"))
+    for purchase in step.before.purchases_held() { rows.push(:carried(purchase)) }
+  }
 
   held = step.after.purchases_held()
   rows.push(
     :heading(
       if held.is_empty() {
         "Nothing held"
-      } else if entry.action is :sell(_) {
+      } else if entry.action is :sell(_) | :carry(_) {
         "█ Still held"
       } else {
         "█ Held"
@@ -98,7 +113,7 @@ fn rows_of(entry: Entry, step: Step) -> List<Row> {
 
 fn lot_list(run: Replay, step: Step, widths: Widths) {
   entry = run.history.entries[step.position]
-  rows = rows_of(entry, step)
+  rows = rows_of(run, entry, step)
   ui.scroll_list(
     "lots",
     rows.size,
@@ -109,11 +124,12 @@ fn lot_list(run: Replay, step: Step, widths: Widths) {
         :heading(title) => across(widths, title, styles.muted, _ => {
           ui.label(side_by_side(widths, "shares", "cost"), style: styles.muted, align: :right)
         })
-        :sold(purchase) => lot_row(run, step, purchase, widths, method => {
+        :sold(purchase) => lot_row(run, step.security, purchase, widths, method => {
           draw = step.draw(method, purchase) else return no_lot()
           lot_cell(widths, draw.lot, none, styles.strong)
         })
-        :held(purchase) => lot_row(run, step, purchase, widths, method => {
+        :carried(purchase) => carried_row(run, step.position, purchase, widths)
+        :held(purchase) => lot_row(run, step.security, purchase, widths, method => {
           held_cell(entry, step, method, purchase, widths)
         })
       }
@@ -124,17 +140,21 @@ fn lot_list(run: Replay, step: Step, widths: Widths) {
   if ui.is_pressed(:char('u')) { ui.scroll_by("lots", -3) }
 }
 
-fn lot_row(run: Replay, step: Step, purchase: Size, widths: Widths, cell: fn(Method)) {
-  across(
-    widths,
-    run.history.lot_name(step.security, purchase),
-    lot_style(run, step, purchase),
-    cell,
-  )
+fn lot_row(run: Replay, security: Size, purchase: Size, widths: Widths, cell: fn(Method)) {
+  across(widths, run.history.lot_name(security, purchase), lot_style(run, security, purchase), cell)
 }
 
-fn lot_style(run: Replay, step: Step, purchase: Size) -> Style {
-  styles.of_lot(run.history.lot_numbers[step.security][purchase])
+fn lot_style(run: Replay, security: Size, purchase: Size) -> Style {
+  styles.of_lot(run.history.lot_numbers[security][purchase])
+}
+
+// The lot has the name and the shares that it gets in the other security.
+fn carried_row(run: Replay, position: Size, purchase: Size, widths: Widths) {
+  :carry(carry) = run.history.entries[position].action else panic("only a carry has these rows")
+  lot_row(run, carry.into, purchase, widths, method => {
+    lot = lot_from(purchase, run.carried[position].lots.under(method)) else return no_lot()
+    lot_cell(widths, lot, none, styles.strong)
+  })
 }
 
 fn no_lot() { ui.label("-", style: styles.muted, align: :right) }
@@ -183,14 +203,21 @@ fn side_by_side(widths: Widths, shares: Str, cost: Str) -> Text {
 
 fn totals(run: Replay, step: Step, widths: Widths) {
   books = step.after.books
-  security = run.history.entries[step.position].security
   across(widths, "Cost of sales", styles.plain, method => figure(books.under(method).assigned))
   across(widths, "+ Cost held", styles.plain, method => figure(books.under(method).cost_held()))
+  carried_total(widths, "+ Carried out", method => books.under(method).carried_out)
+  carried_total(widths, "- Carried in", method => books.under(method).carried_in)
   across(widths, "= Cost paid", styles.plain, method => figure(books.under(method).paid))
   across(widths, "Gain so far", styles.strong, method => {
-    gain = run.gain_through(step.position, security, method)
+    gain = run.gain_through(step.position, step.security, method)
     figure(gain, Style { ..styles.of_gain(gain), bold: true })
   })
+}
+
+// A row of zeros is left out, to keep room for the lots.
+fn carried_total(widths: Widths, label: Str, cents: fn(Method) -> i128) {
+  if Method.all.all(method => cents(method) == 0) { return }
+  across(widths, label, styles.plain, method => ui.text(cents_text(cents(method)), align: :right))
 }
 
 fn figure(amount: Money, style: Style = styles.plain) {

@@ -2,7 +2,8 @@
 import ./case_file { CaseFile }
 import ./model { Plan, model_of, sums_text }
 import ./samples {
-  acme, case_of, early_spinoff, newest_first, oversale, renamed, the_purchase, the_sale,
+  acme, case_of, early_spinoff, merged, newest_first, oversale, renamed, spun_off, the_purchase,
+  the_sale,
 }
 import ./years { YearStart }
 
@@ -81,6 +82,45 @@ test "it says at a split if no shares were held" {
   rows = "{the_purchase}2012-06-01,split,ACME,,,,2 for 1,\n{the_sale}"
   expect screen_after(rows, "").contains("No shares were held")
   expect not screen_after(rows, right).contains("No shares were held")
+}
+
+test "a spin-off shows what each lot carried under each method, and what's left" {
+  screen = screen_after(spun_off, "   ")
+  expect screen.contains("""
+    → Carried shares cost shares cost shares cost
+    ACME/a - 50 200.00 25 100.00
+    ACME/b 50 600.00 - 25 300.00
+    █ Still held shares cost shares cost shares cost
+    a - 100 800.00 50 400.00
+    b 100 2,400.00 - 50 1,200.00
+    """)
+  expect screen.contains("""
+    Cost of sales 1,000.00 3,000.00 2,000.00
+    + Cost held 2,400.00 800.00 1,600.00
+    + Carried out 600.00 200.00 400.00
+    = Cost paid 4,000.00 4,000.00 4,000.00
+    """)
+}
+
+test "a sale after a merge shows the carried lots in their places, and what was carried in" {
+  screen = screen_after(merged, "n", height: 30)
+  expect screen.contains("""
+    ░ Sold shares cost shares cost shares cost
+    ACME/a 50 1,000.00 - 25 500.00
+    2019-07-01 50 2,500.00 100 5,000.00 50 2,500.00
+    ACME/b - - 25 1,500.00
+    """)
+  expect screen.contains("""
+    + Cost held 5,500.00 4,000.00 4,500.00
+    - Carried in 4,000.00 4,000.00 4,000.00
+    = Cost paid 5,000.00 5,000.00 5,000.00
+    """)
+}
+
+test "a carried lot that's named after its date fits on one row" {
+  rows =
+    "2019-01-10,buy,GOOGL,1,5,,,,,\n2020-01-10,merge,GOOGL,,,,2:1,,B,\n2021-01-10,sell,B,2,9,,,,,"
+  expect screen_after(rows, each(" ", "n")).contains("\nGOOGL/2019-01-10 2 5.00 2 5.00 2 5.00\n")
 }
 
 test "it says at a merge or a spin-off if no shares were held" {
