@@ -9,6 +9,7 @@ pub type Cents = Int where 0 <= it <= 1_000_000
 pub type Factor = Int where 1 <= it <= 7
 pub type Percent = Int where 1 <= it <= 105
 pub type Days = Int where 0 <= it <= 400
+pub type Millionths = Int where 0 <= it <= 100_000_000
 pub type Company = alpha | bolt | cog
 
 // A sale is a percentage of what could be sold, so that most sales are possible. For one that has
@@ -20,6 +21,7 @@ pub type Deal =
   | sell(Percent)
   | sell_newest(Percent)
   | sell_named(Percent, seed: u32)
+  | carry(into: Company, Factor, Factor, spun_off: Millionths?)
 
 pub data Dealing { deal: Deal, company: Company, days_later: Days?, amount: Cents, fee: Cents? }
 
@@ -27,29 +29,42 @@ pub data Dealing { deal: Deal, company: Company, days_later: Days?, amount: Cent
 pub type Layout = by_date | backwards | shuffled(seed: u32)
 
 // Unless it `may_stop`, the sales that can't be made are left out, so that long replays are tried
-// too.
-pub data Plan { dealings: List<Dealing>, may_stop: Bool, layout: Layout }
+// too. Unless it `may_carry`, so are merges and spin-offs.
+pub data Plan { dealings: List<Dealing>, may_stop: Bool, may_carry: Bool, layout: Layout }
 
 pub fn Plan.first(self, count: Size) -> Plan {
   Plan { ..self, dealings: copy @dealings.first_items(count) }
 }
 
-pub data ModelLot { name: Text, shares: Int, cost: Int }
+// `purchase` counts the rows, in the order of the replay.
+pub data ModelLot { name: Text, purchase: Int, shares: Int, cost: Int }
 
-// One entry that's replayed. Each array is for oldest-first, named-lot and average-cost.
+// A security's cost. Each array is for oldest-first, named-lot and average-cost.
+pub data Balance {
+  held: [Int; 3] = [0; 3],
+  carried_out: [Int; 3] = [0; 3],
+  carried_in: [Int; 3] = [0; 3],
+  paid: Int = 0,
+}
+
+fn Balance.sold(self, method: Size) -> Int {
+  @paid + @carried_in[method] - @carried_out[method] - @held[method]
+}
+
+// One entry that's replayed.
 pub data Outcome {
   date: Date,
   security: Text,
   is_sale: Bool = false,
-  // For a split that leaves every lot as it was, the shares that are held.
+  noun: Text = "split",
+  // For a split that leaves every lot as it was, or a carry of no shares, the shares that are held.
   idle_with: Int? = none,
   gains: [Int; 3] = [0; 3],
   // What a sale takes from each lot. The model's average-cost has only a pool.
   oldest_sold: List<ModelLot> = [],
   named_sold: List<ModelLot> = [],
-  // The security's figures after the entry.
-  cost_held: [Int; 3] = [0; 3],
-  paid: Int = 0,
+  // Each company's figures after the entry.
+  balances: List<Balance> = [],
 }
 
 data Account {
@@ -57,7 +72,7 @@ data Account {
   named: List<ModelLot> = [],
   pool_shares: Int = 0,
   pool_cost: Int = 0,
-  paid: Int = 0,
+  balance: Balance = Balance {},
   lot_names: List<Text> = [],
   splits: List<(Date, Int, Int)> = [],
 }
@@ -83,7 +98,7 @@ fn consume(edit lots: List<ModelLot>, counts: [Int]) -> List<ModelLot> {
   for at, edit lot in lots {
     shares = counts[at]
     cost = if shares == lot.shares { lot.cost } else { nearest(lot.cost, shares, lot.shares) }
-    if shares > 0 or cost > 0 { sold.push(ModelLot { name: lot.name, shares, cost }) }
+    if shares > 0 or cost > 0 { sold.push(ModelLot { ..lot, shares, cost }) }
     lot.shares -= shares
     lot.cost -= cost
   }
@@ -123,7 +138,14 @@ fn named_counts(lots: [ModelLot], shares: Int, names: [(Text, Int?)]) -> List<In
 }
 
 // Returns the cells from shares to lot, as the next two do.
-fn Account.buy(edit self, shares: Int, is_named: Bool, dealing: Dealing, date: Date) -> Text {
+fn Account.buy(
+  edit self,
+  shares: Int,
+  is_named: Bool,
+  dealing: Dealing,
+  date: Date,
+  purchase: Int,
+) -> Text {
   earlier = @lot_names.count(name => name.starts_with("{date}"))
   name = if is_named {
     "lot{@lot_names.size}"
@@ -133,13 +155,13 @@ fn Account.buy(edit self, shares: Int, is_named: Bool, dealing: Dealing, date: D
     "{date}#{earlier + 1}"
   }
 
-  lot = ModelLot { name, shares, cost: dealing.amount + (dealing.fee else 0) }
+  lot = ModelLot { name, purchase, shares, cost: dealing.amount + (dealing.fee else 0) }
   @lot_names.push(name)
   @oldest.push(lot)
   @named.push(lot)
   @pool_shares += shares
   @pool_cost += lot.cost
-  @paid += lot.cost
+  @balance.paid += lot.cost
   "{dealing.figures(shares)},,{if is_named { name } else { "" }}"
 }
 
@@ -177,6 +199,62 @@ fn Account.sell(edit self, dealing: Dealing, edit outcome: Outcome) -> Text {
   proceeds = dealing.amount - (dealing.fee else 0)
   costs = [cost_of(outcome.oldest_sold), cost_of(outcome.named_sold), average_cost]
   for at, cost in costs { outcome.gains[at] = proceeds - cost }
+  cells
+}
+
+// A merge is a spin-off of all the cost, after which no share is left.
+data Change { from: Company, into: Company, new: Int, former: Int, spun_off: Int? }
+
+fn Change.cost_of(self, cost: Int) -> Int { nearest(cost, @spun_off else 100_000_000, 100_000_000) }
+
+// Carries one method's lots, and returns their cost.
+fn Change.move(self, edit from: List<ModelLot>, edit into: List<ModelLot>) -> Int {
+  var moved = copy from
+  resize(edit moved, @new, @former)
+  for at, edit lot in moved {
+    lot.cost = @cost_of(lot.cost)
+    from[at].cost -= lot.cost
+    if @spun_off is none { from[at].shares = 0 }
+    full_name = if lot.name.has('/') { lot.name } else { "{@from.name}/{lot.name}" }
+    lot.name = full_name.trim_prefix("{@into.name}/")
+    if into.find_where(held => held.purchase == lot.purchase) is some(same) {
+      into[same].shares += lot.shares
+      into[same].cost += lot.cost
+    } else if lot.shares > 0 or lot.cost > 0 {
+      into.push(lot)
+    }
+  }
+
+  from.retain(lot => lot.shares > 0 or lot.cost > 0)
+  into.sort_by(lot => lot.purchase)
+  cost_of(moved)
+}
+
+// Returns the cells from shares to percent.
+fn Change.apply(self, edit from: Account, edit into: Account, edit outcome: Outcome) -> Text {
+  outcome.noun = if @spun_off is none { "merge" } else { "spin-off" }
+  percent = if @spun_off is some(millionths) { decimal.text(millionths, 6) } else { "" }
+  cells = ",,,{decimal.text(@new, 3)} for 0.00{@former}0,,{@into.name},{percent}"
+  if from.pool_shares == 0 {
+    outcome.idle_with = 0
+    return cells
+  }
+
+  costs = [
+    @move(edit from.oldest, edit into.oldest),
+    @move(edit from.named, edit into.named),
+    @cost_of(from.pool_cost),
+  ]
+  into.pool_shares += nearest(from.pool_shares, @new, @former)
+  if @spun_off is none { from.pool_shares = 0 }
+  from.pool_cost -= costs[2]
+  into.pool_cost += costs[2]
+  for method, cost in costs {
+    from.balance.carried_out[method] += cost
+    into.balance.carried_in[method] += cost
+  }
+
+  for lot in into.named { into.lot_names.push_unique(lot.name) }
   cells
 }
 
@@ -257,19 +335,33 @@ pub fn model_of(plan: Plan) -> Model {
 
   var accounts = List.filled(Company.all.size, Account {}), day = 10_900
   var rows = List<Text>(), outcomes = List<Outcome>(), has_stopped = false
+  var carries = Set<Text>()
   for dealing in openings + plan.dealings {
     day += dealing.days_later else 0
     date = Date.from_day_number(day)
-    edit account = accounts[Int(dealing.company)]
+    var account = copy accounts[Int(dealing.company)]
     var outcome = Outcome { date, security: dealing.company.name }
     (action, cells) = match dealing.deal {
-      :buy(count, is_named) => ("buy", account.buy(count * 1_000_000, is_named, dealing, date))
-      :buy_millionths(count, is_named) => ("buy", account.buy(count, is_named, dealing, date))
+      :buy(count, is_named) =>
+        ("buy", account.buy(count * 1_000_000, is_named, dealing, date, rows.size))
+      :buy_millionths(count, is_named) =>
+        ("buy", account.buy(count, is_named, dealing, date, rows.size))
       // A long run of splits would overflow the model. The holding's own tests cover that limit.
-      :split(_, _) if account.pool_shares >= 1 << 50 => continue
+      :split(_, _) | :carry(_, _, _, _) if account.pool_shares >= 1 << 50 => continue
       // A file that repeats a split isn't opened.
       :split(new, former) if account.has_split(new, former, date) => continue
       :split(new, former) => ("split", account.split(new, former, edit outcome))
+      :carry(into, new, former, spun_off) => {
+        verb = if spun_off is none { "merge" } else { "spinoff" }
+        if not plan.may_carry or into == dealing.company { continue }
+
+        // Nor is one that repeats a merge or a spin-off.
+        key = "{date} {verb} {dealing.company} {into}"
+        if carries.has(key) { continue }
+        carries.add(key)
+        change = Change { from: dealing.company, into, new, former, spun_off }
+        (verb, change.apply(edit account, edit accounts[Int(into)], edit outcome))
+      }
       else => ("sell", account.sell(dealing, edit outcome))
     }
 
@@ -278,9 +370,14 @@ pub fn model_of(plan: Plan) -> Model {
       has_stopped = true
     }
 
-    outcome.cost_held = [cost_of(account.oldest), cost_of(account.named), account.pool_cost]
-    outcome.paid = account.paid
-    rows.push("{date},{action},{outcome.security},{cells}\n")
+    accounts[Int(dealing.company)] = account
+    outcome.balances = accounts.map(each_one => Balance {
+      ..each_one.balance,
+      held: [cost_of(each_one.oldest), cost_of(each_one.named), each_one.pool_cost],
+    })
+
+    blanks = if dealing.deal is :carry(_, _, _, _) { "" } else { ",," }
+    rows.push("{date},{action},{outcome.security},{cells}{blanks}\n")
     if not has_stopped { outcomes.push(outcome) }
   }
 
@@ -322,35 +419,45 @@ fn gains_of(outcomes: [Outcome]) -> List<Int> {
   List.filled_by(3, method => outcomes.sum(outcome => outcome.gains[method]))
 }
 
-// How the warning about a split that resized nothing begins.
+// The warning about an entry that changed nothing, without its advice.
 pub fn Outcome.warning(self) -> Text? {
   shares = try @idle_with
-  if shares == 0 { return "No shares were held" }
-  "The holding stayed at {decimal.text(shares, 6).without_trailing_zeros().with_commas()}"
+  held = decimal.text(shares, 6).without_trailing_zeros().with_commas()
+  reason = if shares == 0 { "No shares were held" } else { "The holding stayed at {held}" }
+  "{reason}, so this {@noun} changed nothing"
 }
 
 // The rows at the foot of the screen, once that entry has been replayed.
 pub fn Model.footer_at(self, position: Size) -> Text {
   outcome = @outcomes[position]
   so_far = @outcomes[..=position].filter(earlier => earlier.security == outcome.security)
-  """
-    Cost of sales {sums_text(outcome.cost_held.map(held => outcome.paid - held))}
-    + Cost held {sums_text(outcome.cost_held)}
-    = Cost paid {sums_text([outcome.paid; 3])}
-    Gain so far {sums_text(gains_of(so_far))}
-    """
+  balance = outcome.balances[Int(Company.from_name(outcome.security) else never)]
+  var rows: List<Text> = [
+    "Cost of sales {sums_text(List.filled_by(3, method => balance.sold(method)))}",
+    "+ Cost held {sums_text(balance.held)}",
+    "+ Carried out {sums_text(balance.carried_out)}",
+    "- Carried in {sums_text(balance.carried_in)}",
+    "= Cost paid {sums_text([balance.paid; 3])}",
+    "Gain so far {sums_text(gains_of(so_far))}",
+  ]
+  rows.retain(row => not (row.contains("Carried") and row.ends_with(" 0.00 0.00 0.00")))
+  rows.join("\n")
 }
+
+pub fn Model.has_carries(self) -> Bool { @outcomes.any(outcome => outcome.noun != "split") }
 
 // The rows of the paper's reconciliation for one method, without the method's name.
 pub fn Model.reconciliation(self, method: Size) -> List<Text> {
-  var rows = List<Text>(), all_held = 0, all_paid = 0
-  for company in Company.all {
-    last = @outcomes.last_where(outcome => outcome.security == company.name) else never
-    held = last.cost_held[method]
-    rows.push("{company.name} {sums_text([last.paid - held, held, last.paid])}")
-    all_held += held
-    all_paid += last.paid
-  }
+  figures = @outcomes[@outcomes.size - 1].balances.map(balance => {
+    var sums: List<Int> = [balance.sold(method), balance.held[method]]
+    if @has_carries() {
+      sums.extend([balance.carried_out[method], balance.carried_in[method]])
+    }
 
-  rows + ["All securities {sums_text([all_paid - all_held, all_held, all_paid])}"]
+    sums + [balance.paid]
+  })
+
+  all = List.filled_by(figures[0].size, column => figures.sum(sums => sums[column]))
+  Company.all.map(company => "{company.name} {sums_text(figures[Int(company)])}")
+    + ["All securities {sums_text(all)}"]
 }

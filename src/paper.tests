@@ -193,10 +193,10 @@ test "the largest cost can be carried back and forth" {
     .contains("All securities 0.00 {most} {carried} {carried} {most}")
 }
 
-fn printed_sums(line: Str) -> List<Money> {
+fn printed_sums(line: Str, count: Size = 3) -> List<Money> {
   line.words()
     .list()
-    .last_items(3)
+    .last_items(count)
     .map(word => Money.read(word.replace(",", "")) else panic("no sum"))
 }
 
@@ -210,7 +210,10 @@ test "every table of a sale or a purchase adds up as printed" (plan: Plan) {
     if line.starts_with("Method ") { table_heading = line }
     if line == "Conventions" { break }
     if not line.starts_with(method.title) { continue }
-    if table_heading.ends_with("Cost paid") {
+    if table_heading.ends_with("Carried in = Cost paid") {
+      sums = printed_sums(line, 5)
+      expect sums[0] + sums[1] + sums[2] - sums[3] == sums[4]
+    } else if table_heading.ends_with("Cost paid") {
       sums = printed_sums(line)
       expect sums[0] + sums[1] == sums[2]
     } else if line.contains("Total") {
@@ -231,33 +234,75 @@ fn printed_shares(word: Str) -> Shares { read_shares(word) else panic("no count"
 
 fn printed_cost(word: Str) -> Money { read_money(word) else panic("no cost") }
 
-// This follows each lot down the page, by its name, its date and its line.
+// The pairs of shares and cost in a row of a merge's or a spin-off's table.
+fn printed_pairs(words: [Str]) -> List<(Shares, Money)> {
+  List.filled_by(
+    words.size / 2,
+    at => (printed_shares(words[2 * at]), printed_cost(words[2 * at + 1])),
+  )
+}
+
+// This follows each lot down the page, by its security, its name, its date and its line.
 test "each lot's printed shares and cost carry on from one table to the next" (plan: Plan) {
   method = each(Method.all)
   text = paper_for(model_of(plan.first(20)).rows)
-  (_, some(traces)) = text.cut_text("Trace of ") else panic("no trace")
-  var held = Map<Text, (Shares, Money)>(), purchase = List<Str>(), table_heading = ""
-  for line in traces.cut_text("Conventions").0.lines() {
+  var held = Map<Text, (Shares, Money)>(), entry = List<Str>(), table_heading = "", security = ""
+  for line in text.cut_text("Conventions").0.lines() {
     words = line.words().list()
+    if words is ["Trace", "of", name] { security = name }
     if line.starts_with("Method ") { table_heading = line }
-    if words.get(1) == some("Buy") { purchase = words }
+    if words.get(1) == some("Buy") { entry = words }
     if words is ["Opens", "lot", name] {
-      number = purchase[purchase.size - 1].trim_suffix(")")
-      held["{name} {purchase[0]} {number}"] =
-        (printed_shares(purchase[2]), printed_cost(purchase[5]))
+      number = entry[entry.size - 1].trim_suffix(")")
+      held["{security} {name} {entry[0]} {number}"] =
+        (printed_shares(entry[2]), printed_cost(entry[5]))
     }
 
-    if not line.starts_with(method.title) or words[1] == "Total" { continue }
-    edit lot = held.get(words[1..4].join(" ")) else panic("no purchase for {line}")
+    if security.is_empty() or not line.starts_with(method.title) { continue }
+    if words[1] is "Total" | "All" { continue }
+    key = "{security} {words[1..4].join(" ")}"
+
+    // A lot from elsewhere starts with nothing.
+    if words[1].has('/') { _ = held.get_or_insert(key, (0, 0)) }
+    edit lot = held.get(key) else panic("no purchase for {line}")
     shares = printed_shares(words[4])
     if table_heading.ends_with("Gain") {
       lot = (lot.0 - shares, lot.1 - printed_cost(words[6]))
+    } else if table_heading.ends_with("Cost left") {
+      [before, carried, left] = printed_pairs(words[4..]) else panic("not three pairs")
+      expect lot == before and before.1 - carried.1 == left.1
+      lot = left
+    } else if table_heading.ends_with("Cost held") {
+      [carried, after] = printed_pairs(words[4..]) else panic("not two pairs")
+      expect (lot.0 + carried.0, lot.1 + carried.1) == after
+      lot = after
     } else {
       // A split starts from what's held, and the last table ends with it.
       expect lot == (shares, printed_cost(words[6]))
       if table_heading.ends_with("unchanged") { lot.0 = printed_shares(words[5]) }
     }
   }
+}
+
+test "what one trace carries out of a purchase, another carries in" (plan: Plan) {
+  method = each(Method.all)
+  var in_transit = Map<Text, (Shares, Money)>(), entry = "", table_heading = ""
+  for line in paper_for(model_of(plan.first(20)).rows).cut_text("Conventions").0.lines() {
+    words = line.words().list()
+    if line.contains(" (line ") { entry = line }
+    if line.starts_with("Method ") { table_heading = line }
+    if not line.starts_with(method.title) or not table_heading.contains("Cost carried") { continue }
+    (purchase, cells) = if words[1] == "All" { ("all", words[3..]) } else { (words[3], words[4..]) }
+    pairs = printed_pairs(cells)
+    edit sums = in_transit.get_or_insert("{entry} {purchase}", (0, 0))
+    sums = if table_heading.contains("carried out") {
+      (sums.0 + pairs[1].0, sums.1 + pairs[1].1)
+    } else {
+      (sums.0 - pairs[0].0, sums.1 - pairs[0].1)
+    }
+  }
+
+  expect in_transit.all((_, sums) => sums == (0, 0))
 }
 
 test "the gains and the reconciliation are printed as the model has them" (plan: Plan) {
@@ -270,7 +315,8 @@ test "the gains and the reconciliation are printed as the model has them" (plan:
     expected.reconciliation(Int(method)).map(row => "{method.title} {row}")
   })
 
-  expect text.contains("Cost of sales + Cost held = Cost paid\n{costs.join("\n")}\n\n")
+  carried = if expected.has_carries() { " + Carried out - Carried in" } else { "" }
+  expect text.contains("Cost of sales + Cost held{carried} = Cost paid\n{costs.join("\n")}\n\n")
 }
 
 test "every sale is printed once, with the model's gain under each method" (plan: Plan) {
@@ -284,16 +330,17 @@ test "every sale is printed once, with the model's gain under each method" (plan
   }
 }
 
-test "the front page lists just the replayed splits that resized nothing" (plan: Plan) {
+test "the front page lists just the replayed entries that changed nothing" (plan: Plan) {
   expected = model_of(plan.first(30))
   entries = case_of(expected.rows).run.history.entries
   front = paper_for(expected.rows).cut_text("Gains by tax year").0
   for position, outcome in expected.outcomes {
     warning = outcome.warning() else continue
-    expect front.contains("(line {entries[position].line})\n{warning}, so")
+    expect front.contains("(line {entries[position].line})\n{warning}.")
   }
 
-  expect front.count(" Split ") == expected.outcomes.count(outcome => outcome.idle_with is not none)
+  expect front.count("changed nothing.")
+    == expected.outcomes.count(outcome => outcome.idle_with is not none)
 }
 
 // The paper without its line numbers, which are in brackets or in a lot's fourth column.

@@ -218,9 +218,10 @@ test "the gains and the stop match a plain model's" (plan: Plan) {
   }) == expected.outcomes.map(outcome => outcome.gains)
 }
 
-fn lots_sold(run: Replay, draws: [Draw]) -> List<ModelLot> {
+fn lots_sold(run: Replay, security: Size, draws: [Draw]) -> List<ModelLot> {
   draws.map(draw => ModelLot {
-    name: run.history.entries[draw.lot.purchase].lot_name,
+    name: run.history.lot_name(security, draw.lot.purchase),
+    purchase: draw.lot.purchase,
     shares: draw.lot.shares.units,
     cost: draw.lot.cost.units,
   })
@@ -232,9 +233,9 @@ test "each sale uses up the lots that the model's does" (plan: Plan) {
   for security, name in run.history.securities {
     run.each_step(security, step => {
       outcome = expected.outcomes[step.position]
-      expect name == outcome.security
-      expect lots_sold(run, step.draws.oldest_first) == outcome.oldest_sold
-      expect lots_sold(run, step.draws.named_lot) == outcome.named_sold
+      expect name == outcome.security or run.history.entries[step.position].carries_into(security)
+      expect lots_sold(run, security, step.draws.oldest_first) == outcome.oldest_sold
+      expect lots_sold(run, security, step.draws.named_lot) == outcome.named_sold
     })
   }
 }
@@ -274,8 +275,15 @@ test "a step finds each purchase's draw, and lists just those that were sold" (p
 }
 
 test "stepping straight to an entry gives what walking to it does" (plan: Plan) {
-  run = replay_of(acme + model_of(plan.first(12)).rows)
+  run = replay_of(acme.replace("\n", ",,\n") + model_of(plan.first(12)).rows)
   for security in 0..run.holdings.size {
-    run.each_step(security, step => { expect run.step(step.position) == step })
+    var last = Holding.new()
+    run.each_step(security, step => {
+      is_arrival = run.history.entries[step.position].carries_into(security)
+      expect is_arrival or run.step(step.position) == step
+      last = step.after
+    })
+
+    expect last == run.holdings[security]
   }
 }

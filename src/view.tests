@@ -230,13 +230,13 @@ test "any entry shows the model's gains and costs, each in its own column" (plan
   expect not outcome.is_sale or screen.contains("{outcome.security} {sums_text(outcome.gains)}")
 }
 
-test "the screen warns at just the splits that resized nothing" (plan: Plan) {
+test "the screen warns at just the entries that changed nothing" (plan: Plan) {
   expected = model_of(plan.first(12))
   var state = App.new(case_of(expected.rows)), session = ui.Session.new((80, 24))
   for outcome in expected.outcomes {
     screen = render(edit session, edit state).text()
     if outcome.warning() is some(warning) {
-      expect screen.contains("{warning}, so this split changed nothing")
+      expect screen.contains(warning)
     } else {
       expect not screen.contains("changed nothing")
     }
