@@ -58,6 +58,16 @@ pub fn Ratio.is_equal_to(self, other: Ratio) -> Bool {
   i128(@new) * other.former == i128(other.new) * @former
 }
 
+// This is none if there would be more shares than can be counted.
+pub fn Ratio.of(self, shares: Shares) -> Shares? {
+  require shares >= 0
+  claim (result is none) == (rounded(shares.units, @new, @former) > Int.max_value())
+  claim if result is some(resized) { resized.units == rounded(shares.units, @new, @former) }
+
+  units = (i128(shares.units) * @new + @former / 2) / @former
+  Shares.units(try Int.of(units))
+}
+
 pub type Book {
   pub readonly lots: List<Lot> = [],
   pub readonly shares: Shares = 0,

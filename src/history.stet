@@ -297,11 +297,29 @@ fn read_in_direction(names: [Text], body: [Record], edit problems: List<Problem>
 
   claim if problems.is_empty() and are_in_file_order(body) {
     are_days_in_order(result.entries, is_bottom_up: result.is_newest_first)
+  } by {
+    prove if problems.is_empty() {
+      every at, entry in result.entries {
+        entry.line == body[if result.is_newest_first { body.size - 1 - at } else { at }].line
+      }
+    }
   }
 
   var dealings = read_rows(names, body, edit problems)
   dates = dealings.map(dealing => dealing.date)
   is_newest_first = runs_newest_first(dates)
+  prove if problems.is_empty() { is_newest_first == mostly_falls(names, body) } by {
+    count_same(
+      range_list(1, body.size),
+      at => is_dated_before(names, body, at, at - 1),
+      at => dates[at] < dates[at - 1],
+    )
+    count_same(
+      range_list(1, body.size),
+      at => is_dated_before(names, body, at - 1, at),
+      at => dates[at - 1] < dates[at],
+    )
+  }
 
   // This comes before the securities are looked up, so that each one goes by the same spelling
   // whichever way its file runs.
@@ -863,10 +881,9 @@ fn name_arrivals(
     entries.get(purchase) is some(entry) and entry.action is :buy(_) and entry.security != into
   }
 
-  claim if are_names_in(old purchases, securities, entries) {
-    are_names_in(purchases, securities, entries)
-  }
+  proved require are_names_in(purchases, securities, entries)
 
+  claim are_names_in(purchases, securities, entries)
   claim every key, _ in old purchases { purchases.has(key) }
 
   var clash: Text? = none

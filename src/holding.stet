@@ -1,7 +1,8 @@
 // One security, followed under all three methods at once.
 import ./amounts { Money, Shares, is_fraction, prorate, rounded }
 import ./book {
-  Book, Lot, Ratio, is_joined, is_left_after, is_left_behind, is_resized, total_cost, total_shares,
+  Book, Lot, Ratio, cost_from, is_joined, is_left_after, is_left_behind, is_resized, total_cost,
+  total_shares,
 }
 import ./carrying { Carry, are_carried_by, carried_lots }
 import ./matching { Method, NamingError, Pick, can_supply, follows }
@@ -38,6 +39,10 @@ pub fn Draw.gain(self) -> Money { @proceeds - @lot.cost }
 
 pub spec fn total_gain(draws: [Draw]) -> Int {
   draws.sum(draw => draw.proceeds.units) - draws.sum(draw => draw.lot.cost.units)
+}
+
+pub spec fn cost_drawn_from(purchase: Int, draws: [Draw]) -> Int {
+  cost_from(purchase, draws.map(draw => draw.lot))
 }
 
 pub type Draws = ByMethod<List<Draw>>
@@ -169,6 +174,24 @@ pub spec fn is_outcome(
   }
 }
 
+pub spec fn Holding.cost_from(self, purchase: Int, method: Method) -> Int {
+  cost_from(purchase, @books.under(method).lots)
+}
+
+// What the entry at that position pays for a purchase, which is nothing unless it is that purchase.
+pub spec fn paid_for(purchase: Int, position: Int, action: Action) -> Int {
+  if purchase == position and action is :buy(bought) { bought.cost.units } else { 0 }
+}
+
+// The lots that the action carries out of the holding.
+pub spec fn Holding.lots_leaving(self, action: Action, method: Method) -> [Lot] {
+  if action is :carry(carry) and @carried_by(carry) is some(carried) {
+    carried.lots.under(method)
+  } else {
+    []
+  }
+}
+
 // Replays the entry at that position in the history. Only a sale has draws. A merger or a spin-off
 // has another half, in which the other security receives the lots.
 pub fn Holding.apply(edit self, position: Size, action: Action) -> Draws {
@@ -179,6 +202,27 @@ pub fn Holding.apply(edit self, position: Size, action: Action) -> Draws {
     every method: Method {
       assigned = @books.under(method).assigned.units - (old @books).under(method).assigned.units
       total_gain(result.under(method)) == proceeds_of(action) - assigned
+    }
+  }
+
+  // A purchase's cost leaves only for a sale or another security.
+  claim if succeeds {
+    every method: Method {
+      every purchase: Int {
+        @cost_from(purchase, method)
+            + cost_drawn_from(purchase, result.under(method))
+            + cost_from(purchase, (old self).lots_leaving(action, method))
+          == (old self).cost_from(purchase, method) + paid_for(purchase, position, action)
+      }
+    }
+  }
+
+  claim if succeeds {
+    every method: Method {
+      (earlier, later) = ((old @books).under(method), @books.under(method))
+      later.carried_in == earlier.carried_in
+        and later.carried_out
+          == earlier.carried_out + total_cost((old self).lots_leaving(action, method))
     }
   }
 
@@ -226,7 +270,7 @@ fn Holding.split(edit self, ratio: Ratio) {
     total_cost(@books.under(method).lots) == total_cost((old @books).under(method).lots)
   }
 
-  if @shares().mul_div(ratio.new, ratio.former, :half_up) is none { fail Refusal.too_many_shares }
+  if ratio.of(@shares()) is none { fail Refusal.too_many_shares }
   @books.oldest_first.split(ratio)
   @books.named_lot.split(ratio)
   @books.average_cost.split(ratio)
@@ -240,7 +284,7 @@ pub fn Holding.carried_by(self, carry: Carry) -> Carried? {
       and carried.shares.units == rounded(@shares().units, carry.ratio.new, carry.ratio.former)
   }
 
-  shares = try @shares().mul_div(carry.ratio.new, carry.ratio.former, :half_up)
+  shares = try carry.ratio.of(@shares())
   if @shares() == 0 {
     return Carried { lots: ByMethod { oldest_first: [], named_lot: [], average_cost: [] }, shares }
   }

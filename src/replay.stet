@@ -3,8 +3,8 @@ import ./amounts { Money, Shares, rounded }
 import ./book { total_cost }
 import ./history { Entry, History }
 import ./holding {
-  Applied, ByMethod, Carried, Draw, Draws, Holding, Refusal, is_arrival, is_outcome, proceeds_of,
-  total_gain,
+  Applied, ByMethod, Carried, Draw, Draws, Holding, Refusal, cost_drawn_from, is_arrival,
+  is_outcome, paid_for, proceeds_of, total_gain,
 }
 import ./matching { Method }
 
@@ -131,6 +131,26 @@ proof fn one_more_gain(entries: [Entry], gains: [ByMethod<Money>], gain: ByMetho
   }
 }
 
+// What the first `count` entries paid for a purchase, less what their sales drew from it.
+spec fn cost_unsold(entries: [Entry], count: Int, purchase: Int, method: Method) -> Int {
+  if not 0 < count <= min(entries.size, 1 << 56) { return 0 }
+  before = cost_unsold(entries, count - 1, purchase, method)
+  applied = applied_at(entries, count - 1) else return before
+  before
+    + paid_for(purchase, count - 1, entries[count - 1].action)
+    - cost_drawn_from(purchase, applied.draws.under(method))
+}
+
+// What's held of a purchase's cost, across all securities.
+spec fn cost_held(holdings: [Holding], purchase: Int, method: Method) -> Int {
+  holdings.sum(held => held.cost_from(purchase, method))
+}
+
+// What was carried out of all securities, less what was carried into them.
+spec fn cost_in_transit(holdings: [Holding], method: Method) -> Int {
+  holdings.sum(held => held.books.under(method).carried_out - held.books.under(method).carried_in)
+}
+
 pub spec fn is_oversale(entries: [Entry], position: Int) -> Bool {
   0 <= position < entries.size
     and entries[position].action is :sell(sale)
@@ -196,7 +216,23 @@ pub fn Replay.new(history: History) -> Replay {
           + held.books.under(method).carried_out
           + total_cost(held.books.under(method).lots)
     }
+  } by {
+    // Without this step, the search is long and may fail.
+    spec book = held.books.under(method)
+    prove book.assigned.units
+      == held.paid().units + book.carried_in - book.carried_out - total_cost(book.lots)
   }
+
+  // No cent is made or lost. A purchase's cost is what it gave to sales plus what it still holds.
+  claim every method: Method {
+    every purchase: Int {
+      cost_held(result.holdings, purchase, method)
+        == cost_unsold(history.entries, result.gains.size, purchase, method)
+    }
+  }
+
+  // So over all securities, cost assigned to sales plus cost still held equals cost paid.
+  claim every method: Method { cost_in_transit(result.holdings, method) == 0 }
 
   var holdings = List.filled(history.securities.size, Holding.new())
   var gains = List<ByMethod<Money>>(), idle_entries = Map<Size, Shares>()
@@ -223,6 +259,14 @@ pub fn Replay.new(history: History) -> Replay {
         gain_in(history.entries, gains, position, security, method)
           == proceeds_in(history.entries[..position], security)
             - held.books.under(method).assigned.units
+      }
+    }
+
+    invariant every method: Method { cost_in_transit(holdings, method) == 0 }
+    invariant every method: Method {
+      every purchase: Int {
+        cost_held(holdings, purchase, method)
+          == cost_unsold(history.entries, position, purchase, method)
       }
     }
 
@@ -254,6 +298,20 @@ fn apply_entry(
   entry: Entry,
 ) -> Draws {
   require not entry.carries_into(entry.security)
+
+  claim every method: Method {
+    cost_in_transit(holdings, method) == cost_in_transit(old holdings, method)
+  }
+
+  claim if fails { identical(holdings, old holdings) }
+  claim if succeeds {
+    every method: Method {
+      every purchase: Int {
+        cost_held(holdings, purchase, method) + cost_drawn_from(purchase, result.under(method))
+          == cost_held(old holdings, purchase, method) + paid_for(purchase, position, entry.action)
+      }
+    }
+  }
 
   if entry.action is :carry(carry) {
     lots = holdings[entry.security].carried_by(carry) else fail Refusal.too_many_shares
