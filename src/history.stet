@@ -196,7 +196,18 @@ fn read_body(names: [Text], body: [Record]) -> History {
     }
   }
 
+  spec unlinked = history.entries
   history.lot_numbers = link_lots(history.securities, edit history.entries, edit problems)
+
+  // Without this step, the search for the claim that no row is skipped is long and may fail.
+  prove every record in body {
+    every at, entry in unlinked {
+      if is_read_from(entry, history.securities, names, record) {
+        is_read_from(history.entries[at], history.securities, names, record)
+      }
+    }
+  }
+
   check_changes(history, names, body, edit problems)
 
   problems.sort_by(problem => problem.line)
@@ -379,7 +390,6 @@ fn history_of(dealings: [Dealing]) -> History {
 
   var securities = List<Text>(), places = Map<Text, Size>(), entries = List<Entry>()
   for done, dealing in dealings {
-    invariant are_places_of(places, securities)
     invariant entries.size == done
       and every i in 0..done { is_entry_for(entries[i], securities, dealings[i]) }
 
