@@ -292,6 +292,11 @@ test "a carried lot can't share a name with another, whichever comes first" {
   expect problems_in("{start}2021-01-01,buy,{each("NOVA,1,1,,,b", "BOLT,1,1,,,ACME/b")},,") == ""
 }
 
+test "carried lots are numbered after a security's own, so that their colors differ" {
+  history = read("{full_heading}{samples.merged}")
+  expect [0, 1, 2].map(purchase => history.lot_numbers[1][purchase]) == [1, 0, 2]
+}
+
 test "two carried lots whose names have slashes can't be mistaken for each other" {
   expect problems_in("""
     {full_heading}2020-01-01,buy,BRK/B,1,1,,,x,,

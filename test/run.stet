@@ -1,5 +1,5 @@
 // Types into the built program, PROGRAM, on a terminal of its own, and checks what it draws and
-// writes, for the example and for a very long history, which is run both ways up.
+// writes, for the examples and for two very long histories, one of which is run both ways up.
 import exec
 import io
 import net
@@ -9,6 +9,7 @@ import time
 import extra/tui
 
 const example: [u8] = embed "../examples/client.csv"
+const merger_example: [u8] = embed "../examples/merger.csv"
 
 // Plays the program's output on `screen`, which is a terminal emulator, until that shows `text`.
 fn wait_for(terminal: net.Conn, edit screen: tui.Pane, text: Str) {
@@ -72,6 +73,44 @@ fn long_history(is_newest_first: Bool) -> Text {
   "date,action,security,shares,amount,ratio\n{rows.join("")}"
 }
 
+// 20,000 entries again. Each of 100 securities has the same 150 purchases, spins off another and
+// then merges into it. That one has 48 sales for 400.00 that leave nothing.
+fn long_merged_history() -> Text {
+  var text = "date,action,security,shares,amount,ratio,into,percent\n"
+  for round in 0..200 {
+    date = time.Date.from_day_number(7000 + round * 60)
+    for number in 0..100 {
+      text.add(match round {
+        0..=149 => "{date},buy,S{number},{if round % 2 == 0 { 4 } else { 10 }},100.01,,,\n"
+        150 => "{date},spinoff,S{number},,,0.5 for 1,T{number},33.333333\n"
+        151 => "{date},merge,S{number},,,1.5 for 1,T{number},\n"
+        else => "{date},sell,T{number},43.75,400.00,,,\n"
+      })
+    }
+  }
+
+  text
+}
+
+fn check_mergers() {
+  short = paper_after(merger_example, [
+    ("  ", "→ Carried"),
+    ("w2", "is already there"),
+    ("y", "Wrote working-paper.txt"),
+  ])
+  require_row(short, "2022 NOVA 2,100.00 1,300.00 1,700.00")
+  require_row(short, "Named-lot ACME/bonus 2020-01-10 3 50 2,500.00 1,200.00 1,300.00")
+
+  long = paper_after(long_merged_history(), [
+    ("\x1b[F", "entry 20000 of 20000"),
+    ("w3", "is already there"),
+    ("y", "Wrote working-paper.txt"),
+  ])
+  paid = "1,500,150.00"
+  require_row(long, "All years All securities 419,850.00 419,850.00 419,850.00")
+  require_row(long, "Average-cost All securities {paid} 0.00 {paid} {paid} {paid}")
+}
+
 fn main() {
   short = paper_after(example, [
     ("nn", "Sell 450 ACME for 12,595.05"),
@@ -92,4 +131,6 @@ fn main() {
       panic("the paper has the wrong direction")
     }
   }
+
+  check_mergers()
 }
