@@ -1,6 +1,6 @@
 # Which Shares Were Sold
 
-Replays a client's purchases, splits and sales on a full terminal screen. It shows which lots each sale uses up under oldest-first, named-lot and average-cost, side by side, and writes a working paper that traces every gain to its purchases. Which method is lawful is left to you.
+Replays a client's purchases, splits, mergers, spin-offs and sales on a full terminal screen. It shows which lots each sale uses up under oldest-first, named-lot and average-cost, side by side, and writes a working paper that traces every gain to its purchases. Which method is lawful is left to you.
 
     stet build
     tmp/main examples/client.csv
@@ -39,16 +39,18 @@ It's a CSV file in UTF-8, in one currency, whose first row names the columns. Th
 | Column | What it holds |
 |-|-|
 | date | A day, such as 2024-03-31 |
-| action | buy, sell or split |
+| action | buy, sell, split, merge or spinoff |
 | security | A name or a ticker |
-| shares | How many were bought or sold, to at most six places. Blank for a split |
-| amount | The price of them all, before any fee. Blank for a split |
+| shares | How many were bought or sold, to at most six places. Blank for any other action |
+| amount | The price of them all, before any fee. Blank for any other action |
 | fee | Added to a purchase's cost, or taken off a sale's proceeds |
-| ratio | For a split, new shares for old: `2 for 1`, or `1 for 4` for a reverse split |
+| ratio | For a split, new shares for old: `2 for 1`, or `1 for 4` for a reverse split. For a merge or a spin-off, shares of `into` for those held. Either side may have six decimal places |
+| into | For a merge or a spin-off, the other security |
+| percent | For a spin-off, how much of the cost goes with it: from 0 to 100, to at most six places |
 | lot | For a purchase, a name for its lot, which is otherwise its date. For a sale, the lots sold, as in `peak; bonus=150`. Counts are met first, and lots without one make up the rest in the order written |
 | note | Anything, for the screen and the paper |
 
-A split is a bad line if no line buys its security, or if an earlier line has the same security, day and ratio. The history is refused until it's mended. A split that resizes nothing, as when no shares are held, may be harmless or may have the wrong year. It's replayed, the screen says so at that entry, and the paper lists it above the gains.
+A split is a bad line if no line buys its security, or if an earlier line has the same security, day and ratio. The history is refused until it's mended. Equal splits on different days are two splits, so check that two statements haven't dated one split differently. A split that resizes nothing, as when no shares are held, may be harmless or may have the wrong year. It's replayed, the screen says so at that entry, and the paper lists it above the gains.
 
 Check how each security is spelled. A purchase under a mistyped name opens a holding of its own, since nothing can tell it from a real one.
 
@@ -56,22 +58,50 @@ Entries are replayed in date order, and the order within a day follows the file'
 
 One direction serves for the whole file, so don't paste together statements that run opposite ways. A file of a single day is read from the top.
 
+## Mergers, spin-offs and changes of name
+This is examples/merger.csv:
+
+```
+date,action,security,shares,amount,ratio,into,percent,lot,note
+2019-01-10,buy,ACME,100,1000.00,,,,first,
+2020-01-10,buy,ACME,100,3000.00,,,,bonus,
+2021-06-01,spinoff,ACME,,,0.5 for 1,BOLT,20,,
+2021-09-01,merge,ACME,,,1 for 1,NOVA,,,Change of name
+2022-03-01,sell,NOVA,50,2500.00,,,,ACME/bonus,
+```
+
+- A `merge` turns every share held into shares of `into`, with all their cost. A change of name is a merge at 1 for 1.
+- A `spinoff` leaves the shares as they are, and gives shares of `into` as well, with `percent` of the cost held at that moment. Here that's 100 BOLT, which cost 800.00.
+
+Neither is a sale. Each method carries its own lots, which keep their purchases' dates and lines, and go among any lots of `into` in the order of their purchases. Away from the security that it was bought in, a lot has a name such as `ACME/bonus`. Two lots of one purchase that meet become one. The sale here is a gain on NOVA of 2,100.00, 1,300.00 or 1,700.00, which the paper traces to the purchases of ACME.
+
+The screen shows what each lot carried, and the paper has that in the traces of both securities. Each security's figures add up as cost of sales + cost held + carried out - carried in = cost paid.
+
+A security that some line has under `into` counts as bought. A merge or a spin-off is a bad line if its security is never bought, if an earlier line has the same action, security, `into` and day, or if it would give a security two lots of one name. If no shares are held it changes nothing, and you're told as you are for a split.
+
+There are three limits:
+- Cash for a fraction of a share is entered as a sale.
+- A merger that pays cash as well as shares isn't covered.
+- A day's second spin-off takes its percent of what the first left. So for 20% and then 20% of the original cost, enter 20 and 25.
+
 ## The methods
 - **Oldest-first** sells the earliest shares that are still held.
 - **Named-lot** sells the lots that the sale names, or the oldest if it names none.
 - **Average-cost** sells the same fraction of every lot, which prices the sale at the holding's average.
 
-Part of a lot, or of the average-cost pool, costs its fraction to the nearest cent, with half a cent rounded up. The rest stays with what's held. A split rounds the holding to a millionth of a share.
+Part of a lot, or of the average-cost pool, costs its fraction to the nearest cent, with half a cent rounded up. The rest stays with what's held. A spin-off's cost is rounded the same way, lot by lot or once for the pool. A split rounds the holding to a millionth of a share, and a merge or a spin-off rounds its new shares as a split does.
 
 ## What's proved
 These hold for any list of entries, in every call that returns.
 
 **Cost and shares**
-- Cost assigned to sales plus cost still held equals cost paid, to the cent, for each security under each method. Cost paid is the sum of the purchases that were replayed, and a sale moves no cost or share from one purchase to another.
+- Cost assigned to sales plus cost still held equals cost paid, to the cent, under each method. That holds over all securities, and for each one once what was carried in and out is counted. Cost paid is the sum of the purchases that were replayed, and a sale moves no cost or share from one purchase to another.
 - A split leaves every lot's cost as it was, and resizes each to within a millionth of a share.
-- The replay notes each split that it replays which leaves the number of shares held as it was, with that number, and notes no other entry. Showing those on the screen and the paper is only tested.
+- A merge or a spin-off never makes or loses a cent. Under each method, a purchase's cost equals what it gave to sales plus what it still holds, across all securities.
+- If shares are held, a merge or a spin-off carries each method's own lots. Each gives its new shares to within a millionth, and all of its cost or the spin-off's percent, rounded as above. A merge leaves no shares, and a spin-off leaves them as they were. The other security then has one lot at most for each purchase, in their order. If no shares are held, no cost or share moves.
+- The replay notes each split that it replays which leaves the number of shares held as it was, and each merge or spin-off of no shares, with the number held. It notes no other entry. Showing those on the screen and the paper is only tested.
 - The replay never gets past a sale of more shares than are held, and what's held afterwards counts nothing from that entry on. It stops for nothing else but names that can't supply a sale, or more shares than can be counted.
-- The methods agree on the shares held and the cost paid.
+- For every security, the methods agree on the shares held and the cost paid.
 
 **The methods.** Each one's figures come from its own rule, applied to its own lots.
 - Under each, the parts of a sale add up to its shares, its proceeds and the cost assigned to it, and no lot gives more than it has. Each part gets its share of the proceeds, to within a cent.
@@ -82,26 +112,26 @@ These hold for any list of entries, in every call that returns.
 
 **The gains**
 - A sale's gain under each method is the proceeds less the cost of that method's parts. The screen and the paper work the parts out again, and get ones that add up to that gain. The screen is never given an entry past a stop, or lots from before a reload.
-- A security's gains add up to its proceeds, less the cost paid, plus the cost still held. "Gain so far" is their sum up to that entry.
+- A security's gains add up to its proceeds, less the cost paid or carried in, plus the cost still held or carried out. "Gain so far" is their sum up to that entry.
 - Each total is the sum of the gains on the sales of its tax year and its security. No total is there twice, and none is missing for a year or a security that has a sale.
 - These proofs end at the figures. Putting each in its place on the screen or the page is only tested.
 
 **The files**
-- If a history is opened, it has as many entries as rows, and each row has an entry with all that was read from its cells. Rows that name the same security share one holding. A lot that a sale names is an earlier purchase of that security with that name, if there is one.
+- If a history is opened, it has as many entries as rows, and each row has an entry with all that was read from its cells. Rows that name the same security, under `security` or `into`, share one holding. A lot that a sale names is an earlier purchase that goes by that name in that security, and one is found if it was bought there. That a carried lot is found, and how its name is spelled, are only tested.
 - The entries are in date order. The file is taken as newest first just when its date falls more often than it rises. A day's entries are then in the reverse order of their lines, and otherwise in that order.
-- In a history that's opened, every split is of a security that some line buys, and no two lines split one security by equal ratios on one day. Which lines are listed for that, and their messages, are only tested.
+- In a history that's opened, every split, merge and spin-off is of a security that some line buys or has under `into`. No two lines split one security by equal ratios on one day, and no two merges or two spin-offs have the same security, `into` and day. Which lines are listed for that, and their messages, are only tested.
 - If a row can't be read, the history is refused and that row's line is listed, whatever is wrong with the other rows.
 - These proofs start from the rows under the heading. Splitting the file into rows, noticing a row that stray quotes have hidden, and reading each cell, including which spellings are the same name, are only tested.
 - The program saves nothing but the paper, and only under the paper's name. It replaces a file only when it's told that it may, and after a check has found that the file isn't the history. That only your `y` tells it so is tested.
 
 ## What's only tested
-- Reading a file: that a good one is accepted, the figures in its cells, the heading, the names of unnamed lots, and listing the names that are repeated. Generated files have their columns in any order, bad rows of seven kinds, stray quotes that pair up, and invisible characters in their names.
+- Reading a file: that a good one is accepted, the figures in its cells, the heading, the names of unnamed and carried lots, and listing the names that are repeated. Generated files have their columns in any order, bad rows of seven kinds, stray quotes that pair up, and invisible characters in their names.
 - That reversing a history's rows changes only the line numbers. Generated histories are written both ways up, and their papers are compared.
-- What's printed. The screen's gains and costs, the totals by year, the paper's gains and reconciliation, the warnings about splits, and whether `f` finds a match are compared with a plain model. Its generated histories have three securities, fees, unnamed lots, names with and without counts, and days that run backwards or are out of order. Two tests work from the paper's printed figures: one adds up its tables, and one follows each lot's shares and cost from its purchase to the last table. Another checks that `f` lists every match.
+- What's printed. The screen's gains and costs, the totals by year, the paper's gains and reconciliation, the warnings about entries that changed nothing, and whether `f` finds a match are compared with a plain model. Its generated histories have three securities, merges and spin-offs among them, fees, unnamed lots, names with and without counts, and days that run backwards or are out of order. Three tests work from the paper's printed figures: one adds up its tables, one follows each lot's shares and cost from its purchase to the last table, and one checks that what one trace carries out, another carries in. Another checks that `f` lists every match.
 - On examples: the keys, the lots on the screen, the nearest gains that `f` lists, names of up to 100 columns on an 80-column screen, asking before a file is replaced, two runs that write the same paper at once, and the paper's SHA-256, against sha256sum's.
-- Size. With 20,000 entries in 100 securities, loading took 0.2 s and the paper 0.6 s. With 5,000 in one security, a step took 0.2 s, and with 10,000 it took 0.9 s. Average-cost has a row for every lot at every sale, so the papers for the first two were 50 MB and 240 MB. A paper that doesn't replace a file is held in memory until it's saved.
+- Size. With 20,000 entries in 100 securities, loading took 0.2 s and the paper 0.6 s. With 5,000 in one security, a step took 0.2 s, and with 10,000 it took 0.9 s. Average-cost has a row for every lot at every sale, so the papers for the first two were 50 MB and 240 MB. What each merge or spin-off carried is kept in memory, and has a row for every lot in two traces. With 19,900 purchases in 100 securities that merge one into the next, loading took 0.9 s, and one method's paper took 5 s and was 370 MB. A paper that doesn't replace a file is held in memory until it's saved.
 
 ## What's checked as it runs
-Arithmetic is checked for overflow, and each purchase is checked to come after the lots that are held. Nothing proves that those checks never fail. A test replays histories of the largest figures that can be read, and writes their papers.
+Arithmetic is checked for overflow, each purchase is checked to come after the lots that are held, and each merge or spin-off to be into another security. Nothing proves that those checks never fail. A test replays histories of the largest figures that can be read, and writes their papers.
 
 NOTES.md has the open questions and the smaller rules.

@@ -15,8 +15,8 @@ import ./years { YearStart }
 // The paper is all that's ever written, and write_paper checks first that it isn't the history.
 claim never uses files except [io.read_text, files.write_paper]
 
-// Replays the purchases, splits and sales in HISTORY, a CSV file, and shows which lots each sale
-// uses up under oldest-first, named-lot and average-cost.
+// Replays the purchases, splits, mergers, spin-offs and sales in HISTORY, a CSV file, and shows
+// which lots each sale uses up under oldest-first, named-lot and average-cost.
 data Options {
   history: cli.File,
   paper: cli.File?,         // where w writes the working paper, if not to working-paper.txt
