@@ -1,7 +1,7 @@
 # Notes
 
 ## Open questions about the spec
-- **Does a lot that's been sold still take its name into another security?** Names are checked before the replay, and the methods hold different lots. So if NOVA has a lot of its own called `ACME/a`, a merge of ACME into NOVA is refused even when ACME's `a` was sold or merged away long before. Renaming either lot mends it. The alternative is to stop the replay only when some method really carries the lot.
+- **Should the sales file guard a name against the spreadsheet?** Names are written as the paper has them, with no byte-order mark before the heading. So a spreadsheet may run a security or a lot whose name starts with =, +, - or @ as a formula, or take a lot called 007 as a number, and Excel garbles accents unless the file is imported as UTF-8. The alternative is a ' before such names and a mark at the start, which other programs would then see.
 
 ## Rules that must always hold
 1. Cost assigned to sales plus cost still held equals cost paid, to the cent, under every method. For one security, that counts what was carried in and out. Carried cost is never counted as paid a second time.
@@ -14,6 +14,8 @@
 8. A history in date order that covers more than one day gives the same lots, gains and stop when its rows are exactly reversed. Only the line numbers differ.
 9. A merger or spin-off never makes or loses a cent. Under each method, a purchase's cost equals what it gave to sales plus what it still holds, across all securities.
 10. A history that opened before there were mergers and spin-offs gives the same figures as it did.
+11. Under each method, the gains in the sales file add up to the program's own totals for each tax year and security, to the cent.
+12. If the replay has a stop, no sales are saved, and an earlier sales file is left as it was.
 
 ## Other rules
 - Average-cost is one moving pool for each security: a sale takes the same fraction of every lot's shares and cost, so that its cost can still be traced to purchases. No wash-sale, same-day or 30-day rule is applied, and gains aren't classed as short or long term.
@@ -31,7 +33,7 @@
 - A split that resizes nothing is replayed, and doesn't make the paper incomplete. Either no share is held at that moment, or its ratio is 1 for 1 or is lost in the rounding. The screen says which at that entry, and the paper lists each one that was replayed, with its line, above the gains.
 - A merge or spin-off when no shares are held changes nothing, and is told as such a split is. Even cost that rounding has left without shares stays where it is. A merge at 1 for 1 gets no warning.
 - Neither a merge nor a spin-off is a sale. Under each method, every lot that's held gives a lot of `into`, with its purchase's date and line. It takes its place in the order of the purchases, and two lots of one purchase become one. The new shares are rounded as a split's are. A spin-off's cost is rounded lot by lot, or once for the average-cost pool.
-- Away from the security that it was bought in, a lot is called as in `ACME/bonus`, however many securities it has passed through. Back in that one, it's `bonus` again. If that would give a security two lots of one name, the entry that brings the second is a bad line. A sale can't name a carried lot if the security that it was bought in has ; or = in its name.
+- Away from the security that it was bought in, a lot is called as in `ACME/bonus`, however many securities it has passed through. Back in that one, it's `bonus` again. If that would give a security two lots of one name, the entry that brings the second is a bad line. Names are checked before the replay, so that holds even for a lot that has been sold. A sale can't name a carried lot if the security that it was bought in has ; or = in its name.
 - A gain belongs to the security that was sold, wherever its lots were bought.
 - At a merge or spin-off, the screen shows the security that the lots leave. Its foot has a row for cost carried in or out once there is some. The paper has those columns only where a merge or spin-off was replayed.
 - A quoted cell may have several lines, unless they look like rows: four commas or more, with a date or an action alone between two of them. Such a cell is refused, since two stray quotes can hide a row that way. "merge" and "spinoff" count as actions there only in a file that has an `into` column.
@@ -43,5 +45,8 @@
 - `f` lists every sale and total that gives the figure. If there are fewer than five, the nearest gains make up the list.
 - On the screen, long names wrap. A note or a row of the history list is cut after two rows, and the title line is cut to fit, starting with the file's name. A figure in the billions may wrap, and one in the trillions may be cut, which is marked with an ellipsis. The entry that's selected is given in full below the list, and the paper cuts nothing.
 - On the screen, a share count that doesn't fit is cut to two places and marked with ~. The paper always has it in full.
-- The notice that a paper was written, or the history reloaded, stays until the next key.
+- The notice that the paper or the sales file was written, or the history reloaded, stays until the next key.
 - The paper describes the history as it was last loaded, and gives that file's SHA-256. It replaces an existing file only after asking, even one that appeared while it was being written.
+- The sales file describes the history as it was last loaded, too. It replaces any file without asking, except the history itself, which is refused under any name. A save that fails leaves the earlier file.
+- `s` asks for the method even if the replay has a stop, and then says why nothing was saved.
+- The sales file's lines end in LF. A lot that gives a sale cost but no shares has a row, as it does in the paper.
