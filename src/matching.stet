@@ -9,6 +9,11 @@ pub table Method | title: Str {
   average_cost   | "Average-cost"
 }
 
+// The method that was chosen, or all three if none was.
+pub fn methods_for(chosen: Method?) -> List<Method> {
+  if chosen is some(method) { [method] } else { copy Method.all[..] }
+}
+
 // A lot that a sale names. `purchase` is none if no earlier purchase has that name, and `shares` is
 // none if the lot is to give as many as are needed.
 pub data Pick { name: Text, purchase: Size?, shares: Shares? }

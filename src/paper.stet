@@ -51,7 +51,7 @@ fn Table.text(self) -> Text {
 // The gains always compare all three methods. If one is chosen, only that one is traced. The paper
 // is passed to `add` in pieces, since average-cost has a row for every lot at every sale.
 pub fn write<E>(case: CaseFile, chosen: Method?, figure: Money?, add: fn(Str) fails E) {
-  methods: List<Method> = if chosen is some(method) { [method] } else { copy Method.all[..] }
+  methods = matching.methods_for(chosen)
   securities: List<Size> = List
     .filled_by(case.run.holdings.size, at => Size(at))
     .sorted_by(at => case.run.history.securities[at][..])

@@ -430,6 +430,19 @@ pub fn Replay.each_step<E>(self, security: Size, visit: fn(Step) fails E) {
   }
 }
 
+// Visits the position and the draws of each replayed sale, in order, across all securities.
+pub fn Replay.each_sale<E>(self, visit: fn(Size, Draws) fails E) {
+  var holdings = List.filled(@holdings.size, Holding.new())
+  for position, entry in @replayed() {
+    if entry.action is :carry(carry) {
+      _ = @apply_again(edit holdings[carry.into], carry.into, position)
+    }
+
+    draws = @apply_again(edit holdings[entry.security], entry.security, position)
+    if entry.action is :sell(_) { visit(position, draws) }
+  }
+}
+
 fn Replay.step_from(self, take before: Holding, security: Size, position: Size) -> Step {
   proved require position <= @gains.size and position < @history.entries.size
   proved require @history.entries[position].involves(security)

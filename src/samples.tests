@@ -44,6 +44,9 @@ pub const lot_a = "2019-01-10,buy,ACME,100,1000.00,,,a,,\n"
 pub const lot_b = "2020-01-10,buy,ACME,100,3000.00,,,b,,\n"
 pub const the_purchases = "{lot_a}{lot_b}"
 
+// To follow the purchases. It names them in the other order.
+pub const sale_of_both = "2022-03-01,sell,ACME,150,6000.00,,,b; a,,\n"
+
 pub const renamed = """
   {the_purchases}2021-06-01,merge,ACME,,,,1 for 1,,NOVA,
   2022-03-01,sell,NOVA,50,2500.00,,,ACME/b,,

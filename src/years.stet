@@ -29,18 +29,22 @@ spec fn YearStart.has_in(self, year: Int, date: Date) -> Bool {
 }
 
 // The calendar year in which the date's tax year starts.
-fn YearStart.year_of(self, date: Date) -> Int {
+pub fn YearStart.year_of(self, date: Date) -> Int {
   claim every year: Int { @has_in(year, date) == (year == result) }
 
   if (Int(date.month), Int(date.day)) < (@month, @day) { date.year - 1 } else { Int(date.year) }
+}
+
+// What the tax year that starts in that calendar year is called, such as 2021 or 2021/22.
+pub fn YearStart.year_name(self, first: Int) -> Text {
+  if self == YearStart {} { "{first}" } else { "{first}/{((first + 1) % 100).zero_pad(2)}" }
 }
 
 // `year` and `security` are none for the total of them all.
 pub data Total { year: Int?, security: Size?, gains: ByMethod<Money> }
 
 pub fn Total.period(self, start: YearStart) -> Text {
-  first = @year else return "All years"
-  if start == YearStart {} { "{first}" } else { "{first}/{((first + 1) % 100).zero_pad(2)}" }
+  if @year is some(first) { start.year_name(first) } else { "All years" }
 }
 
 pub fn Total.subject(self, run: Replay) -> Text {
