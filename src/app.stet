@@ -6,15 +6,18 @@ import ./replay { Step }
 
 pub type Screen = replay | gains
 
+// The files that are made for one method or all three.
+pub type Output = paper | sales
+
 pub type Dialog =
   | keys
-  | choose_method
+  | choose_method(Output)
   | find_figure
   | confirm_replace(file_name: Text, chosen: Method?)
   | failed(title: Text, messages: List<Text>)
 
 // Work on the disk, which the view leaves for its caller.
-pub type Request = reload | write(chosen: Method?, may_replace: Bool)
+pub type Request = reload | write(chosen: Method?, may_replace: Bool) | save_sales(chosen: Method?)
 
 // The screen copies its state at every key, so the large parts are shared.
 pub type App {

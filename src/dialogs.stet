@@ -1,6 +1,6 @@
 // The questions and messages that appear over the screen.
 import extra/term_ui as ui
-import ./app { App, Dialog }
+import ./app { App, Dialog, Request }
 import ./matching { Method }
 import ./reported
 import ./styles
@@ -19,6 +19,7 @@ const key_list = """
   g            the gains by tax year, and back
   f            find where a reported gain came from
   w            write the working paper
+  s            save the sales for a spreadsheet
   r            reload the history after editing it
   q            quit
   """
@@ -26,8 +27,13 @@ const key_list = """
 pub fn show(edit state: App, dialog: Dialog) {
   match dialog {
     :keys => framed(edit state, "Keys", (edit _) => for line in key_list.lines() { ui.label(line) })
-    :choose_method => framed(edit state, "Write the working paper", (edit current) => {
-      choose_method(edit current)
+    :choose_method(:paper) => framed(edit state, "Write the working paper", (edit current) => {
+      ui.text("Which method should it trace? It compares the gains of all three either way.")
+      choose_method(edit current, chosen => :write(chosen, false))
+    })
+    :choose_method(:sales) => framed(edit state, "Save the sales", (edit current) => {
+      ui.text("Which method's lots should it list? Any earlier file is replaced.")
+      choose_method(edit current, chosen => :save_sales(chosen))
     })
     :find_figure => framed(edit state, "Where did a reported gain come from?", (edit current) => {
       find_figure(edit current)
@@ -52,16 +58,15 @@ fn framed(edit state: App, title: Str, content: fn(edit App)) {
 }
 
 // No answer is the default, since the choice of a method is the accountant's.
-fn choose_method(edit state: App) {
-  ui.text("Which method should it trace? It compares the gains of all three either way.")
+fn choose_method(edit state: App, request_for: fn(Method?) -> Request) {
   ui.label("")
   for at, key in "123".char_list() {
     ui.label("  {key}  {Method.all[at].title}")
-    if ui.is_pressed(:char(key)) { state.ask(:write(Method.all[at], false)) }
+    if ui.is_pressed(:char(key)) { state.ask(request_for(Method.all[at])) }
   }
 
   ui.label("  a  All three, with none chosen")
-  if ui.is_pressed(:char('a')) { state.ask(:write(none, false)) }
+  if ui.is_pressed(:char('a')) { state.ask(request_for(none)) }
 }
 
 fn find_figure(edit state: App) {

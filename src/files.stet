@@ -1,14 +1,15 @@
 // The only module that touches the disk.
 import io
 import printf
-import ./app { App, Request }
+import ./app { App, Dialog, Request }
 import ./case_file { CaseFile }
 import ./matching { Method }
 import ./paper
 import ./reported
+import ./sales
 import ./years { YearStart }
 
-pub data Paths { history: Path, paper: Path }
+pub data Paths { history: Path, paper: Path, sales: Path }
 
 // Each message is one line, in the user's terms.
 pub data NotLoaded { messages: List<Text> } where messages.size > 0
@@ -50,6 +51,28 @@ pub fn write_paper(paths: Paths, state: App, chosen: Method?, may_replace: Bool)
   :written
 }
 
+pub type SalesOutcome = saved | stopped(line: Size) | is_the_history
+
+pub fn save_sales(paths: Paths, case: CaseFile, chosen: Method?) -> SalesOutcome {
+  // Some of the sales never pass for all of them, and they're never saved over the history.
+  claim before io.save_with(_, _, _) { case.run.stop is none }
+  claim before io.save_with(target, _, _) { io.is_same_file(target, paths.history) returned false }
+
+  // Nothing is saved anywhere else.
+  claim before io.save_with(target, _, _) { identical(target, paths.sales) }
+  claim never uses files except [io.is_same_file, io.save_with]
+
+  if case.run.stop is not none {
+    return :stopped(case.run.history.entries[case.run.last_position()].line)
+  }
+
+  if io.is_same_file(paths.sales, paths.history) { return :is_the_history }
+  io.save_with(paths.sales, add => sales.write(case, chosen, piece => add(piece)))
+  :saved
+}
+
+fn not_written(reason: Str) -> Dialog { :failed("Not written", [reason]) }
+
 // Does what the user asked for, and leaves the outcome on the screen.
 pub fn serve(edit state: App, request: Request, paths: Paths) {
   match request {
@@ -63,7 +86,7 @@ pub fn serve(edit state: App, request: Request, paths: Paths) {
     }
     :write(chosen, may_replace) => {
       outcome = write_paper(paths, state, chosen, may_replace) catch e {
-        state.dialog = :failed("Not written", ["{e.unquoted()}"])
+        state.dialog = not_written("{e.unquoted()}")
         return
       }
 
@@ -71,7 +94,21 @@ pub fn serve(edit state: App, request: Request, paths: Paths) {
       match outcome {
         :written => state.notice = "Wrote {name}"
         :would_replace => state.dialog = :confirm_replace(name, chosen)
-        :is_the_history => state.dialog = :failed("Not written", ["{name} is the history itself."])
+        :is_the_history => state.dialog = not_written("{name} is the history itself.")
+      }
+    }
+    :save_sales(chosen) => {
+      outcome = save_sales(paths, state.case, chosen) catch e {
+        state.dialog = not_written("{e.unquoted()}")
+        return
+      }
+
+      name = name_of(paths.sales)
+      match outcome {
+        :saved => state.notice = "Wrote {name}"
+        :stopped(line) =>
+          state.dialog = not_written("The replay stops at line {line}, so nothing was saved.")
+        :is_the_history => state.dialog = not_written("{name} is the history itself.")
       }
     }
   }

@@ -12,19 +12,23 @@ import ./files { Paths }
 import ./view
 import ./years { YearStart }
 
-// The paper is all that's ever written, and write_paper checks first that it isn't the history.
-claim never uses files except [io.read_text, files.write_paper]
+// Only the paper and the sales are ever written, each after a check that it isn't the history.
+claim never uses files except [io.read_text, files.write_paper, files.save_sales]
 
 // Replays the purchases, splits, mergers, spin-offs and sales in HISTORY, a CSV file, and shows
 // which lots each sale uses up under oldest-first, named-lot and average-cost.
 data Options {
   history: cli.File,
   paper: cli.File?,         // where w writes the working paper, if not to working-paper.txt
+  sales: cli.File?,         // where s saves the sales, if not to sales.csv
   year_starts: YearStart?,  // the tax year's first day, if it isn't 01-01
 }
 
 Options is cli.Cli {
-  history as "HISTORY", paper as "--paper FILE", year_starts as "--year-starts MM-DD"
+  history as "HISTORY",
+  paper as "--paper FILE",
+  sales as "--sales FILE",
+  year_starts as "--year-starts MM-DD"
 }
 
 // How long the program has to finish after a signal such as SIGTERM.
@@ -49,6 +53,7 @@ fn main() -> u8 {
   paths = Paths {
     history: options.history.path(),
     paper: if options.paper is some(file) { file.path() } else { "working-paper.txt" },
+    sales: if options.sales is some(file) { file.path() } else { "sales.csv" },
   }
 
   case = files.load(paths.history, options.year_starts else YearStart {}) catch e {

@@ -5,7 +5,9 @@ import system { FakeDisk, FakeEnv, FakeLog, FakeStdin, FakeStdout }
 import tasks
 import unix { FakeTerminal }
 import extra/tui
-import ./samples { acme, full_heading, heading, oversale, the_purchase, the_purchases, the_sale }
+import ./samples {
+  acme, full_heading, heading, oversale, sale_of_both, the_purchase, the_purchases, the_sale,
+}
 
 fn disk_with_history() -> FakeDisk {
   var disk = FakeDisk.new()
@@ -189,6 +191,100 @@ test "a full disk leaves no part of a new paper" {
   expect Fs.files.keys() == ["client.csv"] and last_screen().contains("Not written")
 }
 
+const sales_heading =
+  "method,tax_year,security,sold,sale_line,lot,bought,purchase_line,shares,proceeds,cost,gain\n"
+
+// The rows for `sale_of_both` under each method.
+const sales_rows: List<Text> = [
+  """
+    Oldest-first,2022,ACME,2022-03-01,4,a,2019-01-10,2,100,4000.00,1000.00,3000.00
+    Oldest-first,2022,ACME,2022-03-01,4,b,2020-01-10,3,50,2000.00,1500.00,500.00
+
+    """,
+  """
+    Named-lot,2022,ACME,2022-03-01,4,a,2019-01-10,2,50,2000.00,500.00,1500.00
+    Named-lot,2022,ACME,2022-03-01,4,b,2020-01-10,3,100,4000.00,3000.00,1000.00
+
+    """,
+  """
+    Average-cost,2022,ACME,2022-03-01,4,a,2019-01-10,2,75,3000.00,750.00,2250.00
+    Average-cost,2022,ACME,2022-03-01,4,b,2020-01-10,3,75,3000.00,2250.00,750.00
+
+    """,
+]
+
+fn put_after_purchases(rows: Str) {
+  Fs.files["client.csv"] = concat([full_heading, the_purchases, rows])
+}
+
+test "s saves the sales for the method that's chosen, from either screen, and no paper" {
+  put_after_purchases(sale_of_both)
+  method = each(0..3)
+  run_with_keys("{each("", "g")}s{method + 1}")
+  expect Fs.files["sales.csv"] == sales_heading + sales_rows[method]
+  expect Fs.files.size == 2 and last_screen().contains("Wrote sales.csv")
+}
+
+test "s replaces the file with no question" {
+  put_after_purchases(sale_of_both)
+  run_with_keys("s1sa")
+  expect Fs.files["sales.csv"] == sales_heading + sales_rows.join("")
+  expect last_screen().contains("Wrote sales.csv")
+}
+
+test "the sales go to the file after --sales, with the tax year that was asked for" {
+  Env.arguments = ["client.csv", "--year-starts", "04-06", "--sales", "out.csv"]
+  put_after_purchases("""
+    2021-06-01,merge,ACME,,,,1 for 2,,"Nova, Inc.",
+    2022-03-01,sell,"Nova, Inc.",12.5,500.00,5.00,,ACME/b,,
+    """)
+  run_with_keys("s2")
+  row = `Named-lot,2021/22,"Nova, Inc.",2022-03-01,5,ACME/b,2020-01-10,3,12.5,495.00,750.00,-255.00`
+  expect Fs.files["out.csv"] == "{sales_heading}{row}\n"
+  expect not Fs.files.has("sales.csv") and last_screen().contains("Wrote out.csv")
+}
+
+test "with no sales, nothing is saved after Escape, and only the heading after a choice" {
+  put_after_purchases("")
+  run_with_keys("s\x1b[27ua")
+  expect Fs.files.keys() == ["client.csv"]
+  run_with_keys("sa")
+  expect Fs.files["sales.csv"] == sales_heading
+}
+
+test "no sales are saved if the replay stops, and the screen gives the line" {
+  put_after_purchases("{sale_of_both}2022-04-01,sell,ACME,{each("51,2000.00,,,", "1,9,,,b")},,")
+  Fs.files["sales.csv"] = copy "earlier".bytes
+  run_with_keys("s{each("1", "a")}")
+  expect Fs.files["sales.csv"] == "earlier"
+  expect last_screen().contains("The replay stops at line 5, so nothing was saved.")
+}
+
+test "the screen says why the sales weren't written, and the program goes on" {
+  Env.arguments = ["client.csv", "--sales", "no/such.csv"]
+  put_after_purchases(sale_of_both)
+  run_with_keys("s1")
+  expect last_screen().contains("no/such.csv: no such file or folder")
+  run_with_keys("s1\x1b[27un")
+  expect last_screen().contains("entry 3 of 3") and Fs.files.keys() == ["client.csv"]
+}
+
+test "a full disk leaves the earlier sales" {
+  Fs.files["sales.csv"] = copy "earlier".bytes
+  Fs.free_bytes = 100
+  run_with_keys("sa")
+  expect Fs.files["sales.csv"] == "earlier" and last_screen().contains("Not written")
+}
+
+test "the sales are never saved over the history" {
+  Fs.files["sales.csv"] = concat([heading, acme])
+  Env.arguments = ["client.csv", "--sales", each("client.csv", "./client.csv")]
+  if each(false, true) { Env.arguments = ["sales.csv"] }
+  run_with_keys("sa")
+  expect Fs.files.values().all(file => file == heading + acme)
+  expect last_screen().contains("the history itself")
+}
+
 // Changes the history once it has been opened, and then types the keys.
 fn run_after_edit(text: Str, keys: Str) {
   _ = tasks.all(
@@ -221,6 +317,12 @@ test "a reload that fails keeps what was on the screen" {
   reload_after_edit("soon,buy,A,1,1,,,")
   expect last_screen().contains(`line 2: date is "soon"`)
     and last_screen().contains("entry 8 of 10")
+}
+
+test "the sales are saved once a reload has mended the stop" {
+  put_after_purchases("{sale_of_both}2022-04-01,sell,ACME,51,2000.00,,,,,")
+  run_after_edit("{full_heading}{the_purchases}{sale_of_both}", "rs1")
+  expect Fs.files["sales.csv"] == sales_heading + sales_rows[0]
 }
 
 // The checksums are from sha256sum. The first file has all that the reader tidies away.

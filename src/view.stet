@@ -29,7 +29,8 @@ pub fn show(edit state: App) {
   }
 
   if ui.is_pressed(:char('f'), help: "find figure") { state.dialog = :find_figure }
-  if ui.is_pressed(:char('w'), help: "paper") { state.dialog = :choose_method }
+  if ui.is_pressed(:char('w'), help: "paper") { state.dialog = :choose_method(:paper) }
+  if ui.is_pressed(:char('s'), help: "CSV") { state.dialog = :choose_method(:sales) }
   if ui.is_pressed(:char('r')) { state.ask(:reload) }
   if ui.is_pressed(:char('?'), help: "keys") { state.dialog = :keys }
   if ui.is_pressed(:char('q'), help: "quit") { ui.quit() }

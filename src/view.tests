@@ -168,6 +168,13 @@ test "? lists the keys, and Escape closes the list" {
   expect not screen_after(acme, "?\x1b").contains("r reload the history")
 }
 
+test "s is among the keys, and asks for a method on either screen" {
+  start = each("", "g")
+  expect screen_after(acme, start).contains("w paper s CSV ? keys q quit")
+  expect screen_after(acme, "{start}?").contains("s save the sales for a spreadsheet")
+  expect screen_after(acme, "{start}s").contains("a All three")
+}
+
 test "a notice stays until the next key, which still does its job" (seconds: u16) {
   var state = App.new(case_of(acme)), session = ui.Session.new((80, 24))
   state.notice = "Done"
@@ -217,7 +224,7 @@ test "a screen of any size can be drawn" (columns: u8, rows: u8, position: u8) {
   var state = App.new(case_of(acme + oversale))
   var session = ui.Session.new((Int(columns), Int(rows)))
   state.move_to(position % 8)
-  session.send_keys(each("", "g", "w", "f12", "?"))
+  session.send_keys(each("", "g", "w", "s", "f12", "?"))
   _ = render(edit session, edit state)
 }
 
