@@ -2,6 +2,7 @@ import decimal
 import random
 import ./paper
 import ./reported
+import ./sales
 import ./samples { full_heading }
 
 // A number from 1 to the largest that can be read, and often close to one end or the other.
@@ -45,4 +46,5 @@ test "the largest figures are refused or worked out, and never overflow" (seed: 
   var written = ""
   paper.write(case, none, reported.read("-92233720368547758.07"), piece => written.add(piece))
   expect written.contains("INCOMPLETE") == (case.run.stop is not none)
+  sales.write(case, none, _ => {})
 }

@@ -1,4 +1,7 @@
-import ./samples { case_of, sale_of_both, spun_off, the_purchases }
+import ./amounts { Money }
+import ./model { Plan, model_of, sums_text }
+import ./paper
+import ./samples { case_of, full_heading, sale_of_both, spun_off, the_purchases }
 import ./years { YearStart }
 
 fn file_for(case: CaseFile, chosen: Method?) -> Text {
@@ -70,4 +73,55 @@ test "a name is saved as it is, and is quoted only if it has a comma or a quote"
     """
   expect file_for(CaseFile.read("client.csv", history, YearStart {}), :named_lot)
     == "{heading}Named-lot,2020,{name},2020-01-02,3,{name},2020-01-01,2,1,3.00,1.00,2.00\n"
+}
+
+// The file's rows under its heading, as a spreadsheet would read them.
+fn cells_for(case: CaseFile, chosen: Method?) -> List<List<Text>> {
+  var rows = csv.rows(file_for(case, chosen), ',') catch e { panic("it isn't CSV: {e}") }
+  rows.split_off(1)
+}
+
+fn cents_in(cell: Str) -> Int { (Money.read(cell) else panic("no sum")).units }
+
+// The year starts on the day of an entry, where a sale could fall on the wrong side.
+test "the rows' gains add up to the model's totals by year and security" (plan: Plan, entry: u8) {
+  expected = model_of(Plan { ..plan.first(30), may_stop: false })
+  day = "{expected.outcomes[entry % expected.outcomes.size].date}".last_bytes(5)
+  start = YearStart.read(each(day, "01-01")) else YearStart {}
+  var sums = Map<Text, [Int; 3]>()
+  for row in cells_for(CaseFile.read("client.csv", full_heading + expected.rows, start), none) {
+    method = Method.all.find_where(method => method.title == row[0]) else panic("no method")
+    sums.get_or_insert("{row[1]} {row[2]}", [0; 3])[method] += cents_in(row[11])
+  }
+
+  expect sums.map((subject, gains) => "{subject} {sums_text(gains)}").sorted()
+    == expected.gains_by_year("{start}").filter(total => not total.contains("All "))
+}
+
+// Retypes the sales from the paper's traces, as its reader used to, and leaves out the tax year.
+fn retyped(text: Str) -> List<List<Text>> {
+  var rows = List<List<Text>>(), sale = List<Text>(), is_sale = false
+  for line in text.cut_text("Conventions").0.lines() {
+    words = line.words().map(word => word.replace(",", ""))
+    if line.contains(" (line ") { is_sale = words[1] == "Sell" }
+    if line.starts_with("Where the cost") { is_sale = false }
+    if not is_sale or words.size < 2 { continue }
+    if words[1] == "Sell" {
+      sale = [words[3], words[0], words[words.size - 1].trim_suffix(")")]
+    } else if Method.all.any(method => method.title == words[0]) and words[1] != "Total" {
+      rows.push(words[..1] + sale + words[1..])
+    }
+  }
+
+  rows
+}
+
+test "the rows are those of the paper's traces, in the order of the replay" (plan: Plan) {
+  case = case_of(model_of(Plan { ..plan.first(20), may_stop: false }).rows)
+  chosen: Method? = each(none, :oldest_first, :named_lot, :average_cost)
+  var text = ""
+  paper.write(case, chosen, none, piece => text.add(piece))
+  traced = retyped(text)
+  expect cells_for(case, chosen).map(row => row[..1] + row[2..])
+    == case.run.history.entries.flat_map(entry => traced.filter(row => row[3] == "{entry.line}"))
 }
