@@ -48,6 +48,18 @@ fn paper_after(history: [u8], steps: [(Str, Str)]) -> Text {
   io.read_text("working-paper.txt")
 }
 
+// Checks how many rows the sales that were last saved have, and what their gains add up to.
+fn require_sales(row_count: Int, cents: Int) {
+  text = io.read_text("sales.csv")
+  gains = text.lines()[1..].map(row => {
+    (row.cut_last(',').1 else "").replace(".", "").to_int() else panic("{row} has no gain")
+  })
+
+  if (gains.size, gains.sum()) != (row_count, cents) {
+    panic("the sales have {gains.size} rows, and their gains are {gains.sum()} cents")
+  }
+}
+
 fn require_row(paper: Str, row: Str) {
   if not paper.lines().any(line => line.words().list().join(" ") == row) {
     panic("the paper has no row {row}")
@@ -95,20 +107,24 @@ fn long_merged_history() -> Text {
 fn check_mergers() {
   short = paper_after(merger_example, [
     ("  ", "→ Carried"),
+    ("s2", "Wrote sales.csv"),
     ("w2", "is already there"),
     ("y", "Wrote working-paper.txt"),
   ])
   require_row(short, "2022 NOVA 2,100.00 1,300.00 1,700.00")
   require_row(short, "Named-lot ACME/bonus 2020-01-10 3 50 2,500.00 1,200.00 1,300.00")
+  require_sales(1, 130_000)
 
   long = paper_after(long_merged_history(), [
     ("\x1b[F", "entry 20000 of 20000"),
+    ("s3", "Wrote sales.csv"),
     ("w3", "is already there"),
     ("y", "Wrote working-paper.txt"),
   ])
   paid = "1,500,150.00"
   require_row(long, "All years All securities 419,850.00 419,850.00 419,850.00")
   require_row(long, "Average-cost All securities {paid} 0.00 {paid} {paid} {paid}")
+  require_sales(100 * 48 * 150, 41_985_000)
 }
 
 fn main() {
@@ -122,11 +138,13 @@ fn main() {
   for is_newest_first in [false, true] {
     long = paper_after(long_history(is_newest_first), [
       ("\x1b[F", "entry 20000 of 20000"),
+      ("s3", "Wrote sales.csv"),
       ("w3", "is already there"),
       ("y", "Wrote working-paper.txt"),
     ])
     require_row(long, "All years All securities 459,850.00 459,850.00 459,850.00")
     require_row(long, "Average-cost All securities 1,500,150.00 0.00 1,500,150.00")
+    require_sales(100 * 49 * 150, 45_985_000)
     if long.contains("taken as newest first") != is_newest_first {
       panic("the paper has the wrong direction")
     }
