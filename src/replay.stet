@@ -430,17 +430,22 @@ pub fn Replay.each_step<E>(self, security: Size, visit: fn(Step) fails E) {
   }
 }
 
-// Visits the position and the draws of each replayed sale, in order, across all securities.
-pub fn Replay.each_sale<E>(self, visit: fn(Size, Draws) fails E) {
-  var holdings = List.filled(@holdings.size, Holding.new())
-  for position, entry in @replayed() {
-    if entry.action is :carry(carry) {
-      _ = @apply_again(edit holdings[carry.into], carry.into, position)
-    }
+pub spec fn are_held_before(holdings: [Holding], entries: [Entry], position: Int) -> Bool {
+  every security, held in holdings { held == held_before(entries, position, security) }
+}
 
-    draws = @apply_again(edit holdings[entry.security], entry.security, position)
-    if entry.action is :sell(_) { visit(position, draws) }
+// Replays the entry at that position again, on every security's holding, and returns its draws.
+pub fn Replay.advance(self, edit holdings: [Holding], position: Size) -> Draws {
+  proved require position < @gains.size and are_held_before(holdings, @history.entries, position)
+  claim are_held_before(holdings, @history.entries, position + 1)
+  claim are_gains_of(@gains[position], result)
+
+  entry = @history.entries[position]
+  if entry.action is :carry(carry) and carry.into != entry.security {
+    _ = @apply_again(edit holdings[carry.into], carry.into, position)
   }
+
+  @apply_again(edit holdings[entry.security], entry.security, position)
 }
 
 fn Replay.step_from(self, take before: Holding, security: Size, position: Size) -> Step {

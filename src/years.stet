@@ -51,14 +51,14 @@ pub fn Total.subject(self, run: Replay) -> Text {
   if @security is some(at) { run.history.securities[at] } else { "All securities" }
 }
 
-spec fn is_sale_in(run: Replay, position: Int, start: YearStart, year: Int?) -> Bool {
+pub spec fn is_sale_in(run: Replay, position: Int, start: YearStart, year: Int?) -> Bool {
   run.history.entries.get(position) is some(entry)
     and entry.action is :sell(_)
     and if year is some(first) { start.has_in(first, entry.date) } else { true }
 }
 
 // The entry's gain, or nothing if it's of another security.
-spec fn gain_at(run: Replay, position: Int, security: Size?, method: Method) -> Int {
+pub spec fn gain_at(run: Replay, position: Int, security: Size?, method: Method) -> Int {
   gains = run.gains.get(position) else return 0
   if security is none or security == some(run.history.entries[position].security) {
     gains.under(method).units
