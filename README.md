@@ -28,6 +28,7 @@ peak                              -         120  4,920.00          45  1,845.00
 | `g` | Show the gains by tax year |
 | `f` | Find which year and method give a reported gain. Try 2360.70 |
 | `w` | Write the working paper, tracing one method or all three |
+| `s` | Save the sales for a spreadsheet, under one method or all three |
 | `r` | Reload the history after you've edited it |
 | `?`, `q` | List the keys, and quit |
 
@@ -84,6 +85,23 @@ There are three limits:
 - A merger that pays cash as well as shares isn't covered.
 - A day's second spin-off takes its percent of what the first left. So for 20% and then 20% of the original cost, enter 20 and 25.
 
+## The sales file
+`s` saves the sales, lot by lot, as CSV in UTF-8. They go to sales.csv in the current folder, or to the file after `--sales`. It replaces whatever is there without asking, unless that's the history itself. After a correction, press `r` first. This is examples/merger.csv under all three methods:
+
+```
+method,tax_year,security,sold,sale_line,lot,bought,purchase_line,shares,proceeds,cost,gain
+Oldest-first,2022,NOVA,2022-03-01,6,ACME/first,2019-01-10,2,50,2500.00,400.00,2100.00
+Named-lot,2022,NOVA,2022-03-01,6,ACME/bonus,2020-01-10,3,50,2500.00,1200.00,1300.00
+Average-cost,2022,NOVA,2022-03-01,6,ACME/first,2019-01-10,2,25,1250.00,200.00,1050.00
+Average-cost,2022,NOVA,2022-03-01,6,ACME/bonus,2020-01-10,3,25,1250.00,600.00,650.00
+```
+
+There's a row for each lot of each sale that the paper traces, and there are no totals. Sales are in the order of the replay, across all securities, and within a sale the methods and lots are in the paper's order. Each method accounts for the whole sale, so pick out one before you add up a column. `sale_line` and `purchase_line` are lines of the history.
+
+Names, tax years and figures are as the paper has them, with no commas between thousands. A cell is quoted only if it has a comma, a quote or a line break. Import the file as UTF-8, with `security` and `lot` as text, since a spreadsheet may take a name such as `007` or `=A1` for a number or a formula.
+
+If the replay has a stop, nothing is saved, and the screen gives the stop's line. An earlier file is then left as it was, as it is if the save fails.
+
 ## The methods
 - **Oldest-first** sells the earliest shares that are still held.
 - **Named-lot** sells the lots that the sale names, or the oldest if it names none.
@@ -114,7 +132,8 @@ These hold for any list of entries, in every call that returns.
 - A sale's gain under each method is the proceeds less the cost of that method's parts. The screen and the paper work the parts out again, and get ones that add up to that gain. The screen is never given an entry past a stop, or lots from before a reload.
 - A security's gains add up to its proceeds, less the cost paid or carried in, plus the cost still held or carried out. "Gain so far" is their sum up to that entry.
 - Each total is the sum of the gains on the sales of its tax year and its security. No total is there twice, and none is missing for a year or a security that has a sale.
-- These proofs end at the figures. Putting each in its place on the screen or the page is only tested.
+- Under each method that's saved, the gains of the sales file's rows add up to the totals for each tax year and security, to the cent.
+- These proofs end at the figures. Putting each in its place on the screen, the page or the sales file is only tested.
 
 **The files**
 - If a history is opened, it has as many entries as rows, and each row has an entry with all that was read from its cells. Rows that name the same security, under `security` or `into`, share one holding. A lot that a sale names is an earlier purchase that goes by that name in that security, and one is found if it was bought there. That a carried lot is found, and how its name is spelled, are only tested.
@@ -122,16 +141,18 @@ These hold for any list of entries, in every call that returns.
 - In a history that's opened, every split, merge and spin-off is of a security that some line buys or has under `into`. No two lines split one security by equal ratios on one day, and no two merges or two spin-offs have the same security, `into` and day. Which lines are listed for that, and their messages, are only tested.
 - If a row can't be read, the history is refused and that row's line is listed, whatever is wrong with the other rows.
 - These proofs start from the rows under the heading. Splitting the file into rows, noticing a row that stray quotes have hidden, and reading each cell, including which spellings are the same name, are only tested.
-- The program saves nothing but the paper, and only under the paper's name. It replaces a file only when it's told that it may, and after a check has found that the file isn't the history. That only your `y` tells it so is tested.
+- The program saves nothing but the paper and the sales file, each only under its own name. It replaces a file only after a check has found that the file isn't the history. The paper replaces one only when it's told that it may, and that only your `y` tells it so is tested.
+- The sales file is never saved if the replay has a stop. What the screen then says is only tested.
 
 ## What's only tested
 - Reading a file: that a good one is accepted, the figures in its cells, the heading, the names of unnamed and carried lots, and listing the names that are repeated. Generated files have their columns in any order, bad rows of seven kinds, stray quotes that pair up, and invisible characters in their names.
 - That reversing a history's rows changes only the line numbers. Generated histories are written both ways up, and their papers are compared.
 - What's printed. The screen's gains and costs, the totals by year, the paper's gains and reconciliation, the warnings about entries that changed nothing, and whether `f` finds a match are compared with a plain model. Its generated histories have three securities, merges and spin-offs among them, fees, unnamed lots, names with and without counts, and days that run backwards or are out of order. Three tests work from the paper's printed figures: one adds up its tables, one follows each lot's shares and cost from its purchase to the last table, and one checks that what one trace carries out, another carries in. Another checks that `f` lists every match.
+- The sales file's text. For generated histories it's read back as CSV. Its gains are added up and compared with the model's totals, and its rows and their order are compared with the paper's traces. Quoting, a save that fails and two runs that save at once are tested on examples.
 - On examples: the keys, the lots on the screen, the nearest gains that `f` lists, names of up to 100 columns on an 80-column screen, asking before a file is replaced, two runs that write the same paper at once, and the paper's SHA-256, against sha256sum's.
-- Size. With 20,000 entries in 100 securities, loading took 0.2 s and the paper 0.6 s. With 5,000 in one security, a step took 0.2 s, and with 10,000 it took 0.9 s. Average-cost has a row for every lot at every sale, so the papers for the first two were 50 MB and 240 MB. What each merge or spin-off carried is kept in memory, and has a row for every lot in two traces. With 19,900 purchases in 100 securities that merge one into the next, loading took 0.9 s, and one method's paper took 5 s and was 370 MB. A paper that doesn't replace a file is held in memory until it's saved.
+- Size. With 20,000 entries in 100 securities, loading took 0.2 s and the paper 0.6 s. With 5,000 in one security, a step took 0.2 s, and with 10,000 it took 0.9 s. Average-cost has a row for every lot at every sale, so the papers for the first two were 50 MB and 240 MB. What each merge or spin-off carried is kept in memory, and has a row for every lot in two traces. With 19,900 purchases in 100 securities that merge one into the next, loading took 0.9 s, and one method's paper took 5 s and was 370 MB. A paper that doesn't replace a file is held in memory until it's saved. The sales file never is. For all three methods, it took 0.6 s and was 71 MB with 20,000 entries in 100 securities, and took 9 s and was 1.1 GB with 10,000 in one.
 
 ## What's checked as it runs
-Arithmetic is checked for overflow, each purchase is checked to come after the lots that are held, and each merge or spin-off to be into another security. Nothing proves that those checks never fail. A test replays histories of the largest figures that can be read, and writes their papers.
+Arithmetic is checked for overflow, each purchase is checked to come after the lots that are held, and each merge or spin-off to be into another security. Nothing proves that those checks never fail. A test replays histories of the largest figures that can be read, and writes their papers and their sales.
 
 NOTES.md has the open questions and the smaller rules.
