@@ -117,7 +117,7 @@ These hold for any list of entries, in every call that returns.
 - A split leaves every lot's cost as it was, and resizes each to within a millionth of a share.
 - A merge or a spin-off never makes or loses a cent. Under each method, a purchase's cost equals what it gave to sales plus what it still holds, across all securities.
 - If shares are held, a merge or a spin-off carries each method's own lots. Each gives its new shares to within a millionth, and all of its cost or the spin-off's percent, rounded as above. A merge leaves no shares, and a spin-off leaves them as they were. The other security then has one lot at most for each purchase, in their order. If no shares are held, no cost or share moves.
-- The replay notes each split that it replays which leaves the number of shares held as it was, and each merge or spin-off of no shares, with the number held. It notes no other entry. Showing those on the screen and the paper is only tested.
+- The replay notes each replayed entry that changed nothing, with the number of shares held: a split that leaves that number as it was, or a merge or a spin-off of no shares. It notes no other entry. Showing those on the screen and the paper is only tested, and saving the sales doesn't mention them.
 - The replay never gets past a sale of more shares than are held, and what's held afterwards counts nothing from that entry on. It stops for nothing else but names that can't supply a sale, or more shares than can be counted.
 - For every security, the methods agree on the shares held and the cost paid.
 
@@ -132,16 +132,19 @@ These hold for any list of entries, in every call that returns.
 - A sale's gain under each method is the proceeds less the cost of that method's parts. The screen and the paper work the parts out again, and get ones that add up to that gain. The screen is never given an entry past a stop, or lots from before a reload.
 - A security's gains add up to its proceeds, less the cost paid or carried in, plus the cost still held or carried out. "Gain so far" is their sum up to that entry.
 - Each total is the sum of the gains on the sales of its tax year and its security. No total is there twice, and none is missing for a year or a security that has a sale.
-- Under each method that's saved, the gains of the sales file's rows add up to the totals for each tax year and security, to the cent.
-- These proofs end at the figures. Putting each in its place on the screen, the page or the sales file is only tested.
+- Under each method that's saved, the gains of the rows worked out for the sales file add up to the totals for each tax year and security, to the cent. Only those sums are proved. That each row has the right lot, dates, shares, proceeds and cost is only tested.
+- These proofs end at the figures. Showing or writing every one, in its place on the screen, the paper or the sales file, is only tested. So is reading the day after `--year-starts`.
 
 **The files**
-- If a history is opened, it has as many entries as rows, and each row has an entry with all that was read from its cells. Rows that name the same security, under `security` or `into`, share one holding. A lot that a sale names is an earlier purchase that goes by that name in that security, and one is found if it was bought there. That a carried lot is found, and how its name is spelled, are only tested.
+- If a history is opened, it has as many entries as rows, and each row has an entry with all that was read from its cells. Rows that name the same security, under `security` or `into`, share one holding.
+- A name in a sale is matched only to an earlier purchase whose lot has that name in that security. If the lot was bought there, it's always found. Finding a carried lot, and spelling its name, are only tested.
 - The entries are in date order. The file is taken as newest first just when its date falls more often than it rises. A day's entries are then in the reverse order of their lines, and otherwise in that order.
 - In a history that's opened, every split, merge and spin-off is of a security that some line buys or has under `into`. No two lines split one security by equal ratios on one day, and no two merges or two spin-offs have the same security, `into` and day. Which lines are listed for that, and their messages, are only tested.
 - If a row can't be read, the history is refused and that row's line is listed, whatever is wrong with the other rows.
-- These proofs start from the rows under the heading. Splitting the file into rows, noticing a row that stray quotes have hidden, and reading each cell, including which spellings are the same name, are only tested.
-- The program saves nothing but the paper and the sales file, each only under its own name. It replaces a file only after a check has found that the file isn't the history. The paper replaces one only when it's told that it may, and that only your `y` tells it so is tested.
+- These proofs start from the rows under the heading. What comes before is only tested: splitting the file into numbered rows, noticing a row that stray quotes have hidden, reading each cell, counting a fee in the cost or the proceeds, and telling which spellings are the same name.
+- The program saves nothing but the paper and the sales file, each only under the name that's set for it. Nothing keeps those two names apart, so if you give both the same one, `s` replaces the paper.
+- It replaces a file only after checking that it isn't the history. That check goes by the name that you opened, so it doesn't protect a history that has since been renamed.
+- The paper replaces a file only with permission. That the permission comes from your `y` alone is only tested.
 - The sales file is never saved if the replay has a stop. What the screen then says is only tested.
 
 ## What's only tested
