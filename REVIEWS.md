@@ -45,3 +45,58 @@ Each of these follows the ticket, README.md or NOTES.md, but could hurt a user.
 - **Files.** Saving to a symbolic or hard link to the history, a dangling link, a folder, a pipe and a missing folder. Replacing, shortening, spoiling and moving the history while it's open.
 - **Keys.** Typing ahead, saving twice, long dialogs, and random keys while the terminal is resized from 1 by 1 to 200 by 60. Nothing panicked.
 - **Size.** With 20,000 entries in one security, loading, a step, and oldest-first's sales or paper each took under 2 s. With 100,000 entries in 50,000 securities, the paper took 34 s and the rest under a second.
+
+## 2027-01-07, a second look, at dd426c4
+The code is the same as above, so that bug and those ten points still stand. I found two more bugs: a wrong gain that few clients would meet, and a misleading figure on the screen. All of this was tried on the built program, at 80 by 24.
+
+### Bug: a Turkish name in capitals becomes a second security, and the gain is wrong
+Open this, and press `s` and `1`, or `w` and `1`:
+
+```
+date,action,security,shares,amount
+2019-01-10,buy,Şişe,100,1000
+2020-01-10,buy,ŞİŞE,100,2500
+2022-03-01,sell,ŞİŞE,100,2600
+```
+
+- **The right answer:** one holding, with a gain of 1,600.00 under oldest-first and named-lot, and 850.00 under average-cost. NOTES.md says that names "are compared without regard to case", and ŞİŞE is how Şişe is written in capitals, so nothing is mistyped.
+- **What it did:** it kept two holdings, and gave 100.00 under all three methods, with no warning. The misspelling ŞIŞE is taken as the same security as Şişe.
+
+### Bug: at a split, an ordinary share count is broken across two rows
+Open this, and press End:
+
+```
+date,action,security,shares,amount,ratio
+2019-01-10,buy,ACME,1234.5678,12000,
+2020-06-01,split,ACME,,,10 for 1
+```
+
+- **The right answer:** the new count is 12,345.678. NOTES.md says that a count that doesn't fit "is cut to two places and marked with ~", and allows wrapping only for a figure in the billions. A fund with reinvested dividends has counts like this one.
+- **What it did:** the last digit is alone on the next row, under the old count, and nothing marks the break. It reads as 12,345.67 shares and then another 8:
+
+```
+█ Held             shares      cost      shares      cost      shares      cost
+2019-01-10     1,234.5678→12,345.67  1,234.5678→12,345.67  1,234.5678→12,345.67
+               8                     8                     8
+                          12,000.00             12,000.00             12,000.00
+```
+
+A lot of 123.456789 shares that splits 2 for 1 is broken in the same way. The example is whole at 100 columns.
+
+### For the owner to decide
+None of these is ruled out by the tickets, README.md or NOTES.md, but each could hurt a user. The first five change a gain or a holding, with no warning.
+
+11. **One split, written two ways on one day, is applied twice.** Buy 300 for 3,000.00, list a split as both `4 for 3` and `1.333333 for 1`, and sell 400 for 6,000.00. The gain is 3,750.00, and not 3,000.00. The ratios aren't exactly equal, so the check for a repeat passes them. Should any second split of one security on one day be pointed out?
+12. **A split that's added at the foot of the file resizes that day's purchases.** Buy 100 for 1,000.00 on the day of a 2 for 1 split, at the new price, and later sell 100 for 1,500.00. With the split on the last line, the gain is 1,000.00, and not 500.00. The paper says only that a day's entries were kept in the file's order. Should a trade on the day of a split be pointed out?
+13. **Two tickers that differ only in case are pooled.** Some quote services write a preferred share with a small p. Buy 100 `BCPC` for 10,000.00 and then 100 `BCpC` for 2,500.00, and sell the `BCpC` for 2,600.00. Oldest-first gives a loss of 7,400.00 on BCPC, and not a gain of 100.00. Only NOTES.md says that case is ignored.
+14. **A slip in a year or a count can pass.** A purchase dated `0020-01-10` becomes the oldest lot, and a sale dated 2202 goes in a tax year of its own. A count of `1.000`, as much of Europe writes a thousand, is one share.
+15. **Two ditto marks can still hide a row, if the line between them ends in CR alone.** With `"` as the note of two purchases in a row, CR after the first and LF everywhere else, the second purchase is dropped and the history opens. It takes a file with mixed line endings, since CR alone is refused outside quotes.
+16. **A long save shows nothing, and Ctrl-C doesn't stop it.** With 7,000 entries in one security, the screen went on asking "Replace the file?" for six seconds after `y`. After Ctrl-C the old paper was still replaced, and the program then ended with code 130, as if it had been stopped.
+17. **Closing the terminal during a long save leaves a hidden copy of the client's figures.** The old paper was safe, but beside it was `.working-paper.txt.….saving~`, of 470 MB. It stayed until the paper was next saved there.
+
+### What else I tried, and found right
+- **Named lots,** which the first review tried only on examples. 120 random histories had 610 sales that name lots, 208 of them naming a carried one. They had counts, mixed case, slashes in names, decimal ratios and merges back into the first security, and half were newest first. Under oldest-first and named-lot, all 3,220 rows of sales agreed exactly with a model of my own in lot, lines, shares and cost. So did the shares and cost held in each trace's last table, and the screen's cost held at 750 steps.
+- **The other screens.** Scrolling fifteen years of gains, and a search with 50 matches. Clicks, pasting, Ctrl-Z and `fg`, paging past a stop, Korean names, and sums in the hundreds of billions.
+- **Long dialogs.** A search with 20,000 matches, and a reload with 20,000 bad lines, each took under a second.
+- **Options and files.** Options before the history, with `=`, twice, empty and as `-`. A history in another folder or from a pipe. Saving through a link to another file, and a save that runs out of room or is killed, which left the earlier file.
+- **Text.** A byte-order mark before a quoted heading or in the middle, CR CR LF, UTF-16, a trailing Ctrl-Z or NULs, a space before a quote, inch marks, and line numbers after blank lines and unusual line breaks in a note. Each was read rightly or refused.
