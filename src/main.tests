@@ -351,3 +351,87 @@ test "a reload gives the paper the new file's SHA-256" {
   paper = paper_after_edit(edited, "rwa")
   expect paper.contains("SHA-256:   {edited_sum}\n") and paper.contains("Trace of Tea")
 }
+
+// Runs the program while `user` works at the keyboard and on the disk.
+fn run_while(user: fn()) {
+  run_as_written()
+  await_keys(2s)
+  (exit_code, _) = tasks.all(
+    () => main(),
+    () => {
+      _ = tasks.sleep(1s)
+      user()
+      press("\x03")
+    },
+  )
+  expect exit_code == 130
+}
+
+fn press(keys: Str) {
+  Stdin.after(1s, keys)
+  await_keys(11s)
+  _ = tasks.sleep(10s)
+}
+
+// The fake keyboard sleeps until the input that it knows of, so this gives it a time to look again.
+fn await_keys(time: Duration) { Stdin.after(time, "") }
+
+const escape = "\x1b[27u"
+
+fn sold_for(amount: Str) -> List<u8> {
+  concat([heading, "2019-01-10,buy,ACME,100,1000.00,,,\n2022-03-01,sell,ACME,50,{amount},,,\n"])
+}
+
+fn sales_with(figures: Str) -> Text {
+  "{sales_heading}Oldest-first,2022,ACME,2022-03-01,3,2019-01-10,2019-01-10,2,50,{figures}\n"
+}
+
+fn says_to_reload() -> Bool {
+  last_screen().contains("The history has changed") and last_screen().contains("Press r")
+}
+
+test "after a correction, nothing is saved until the history is reloaded" {
+  Fs.files["client.csv"] = sold_for("2000.00")
+  close = each("", escape)
+  run_while(() => {
+    press("s1")
+    Fs.files["client.csv"] = sold_for("2500.00")
+    for keys in ["s1", "w1"] {
+      press(keys)
+      expect Fs.files["sales.csv"] == sales_with("2000.00,500.00,1500.00")
+      expect Fs.files.size == 2 and says_to_reload()
+      press(close)
+    }
+
+    press("rs1")
+    expect Fs.files["sales.csv"] == sales_with("2500.00,500.00,2000.00")
+    expect last_screen().contains("Wrote sales.csv") and not says_to_reload()
+  })
+}
+
+test "after a reload that failed, nothing is saved until the first bytes are back" {
+  Fs.files["client.csv"] = sold_for("2000.00")
+  run_while(() => {
+    Fs.files["client.csv"] = sold_for("25x0.00")
+    press("r{escape}s1")
+    expect Fs.files.size == 1 and says_to_reload()
+    Fs.files["client.csv"] = sold_for("2000.00")
+    press("{each("", escape)}s1")
+    expect Fs.files["sales.csv"] == sales_with("2000.00,500.00,1500.00")
+  })
+}
+
+test "a history that was moved to where a save goes isn't lost" {
+  (name, keys) = each(("sales.csv", "s1"), ("working-paper.txt", "w1y"))
+  run_while(() => {
+    io.rename("client.csv", "./{name}")
+    press(keys)
+    expect Fs.files[name] == heading + acme and last_screen().contains("client.csv can't be read")
+  })
+}
+
+test "a change to the history is told in place of a stop" {
+  Fs.files["client.csv"] = concat([heading, acme, oversale])
+  run_after_edit(heading + acme, each("s1", "w1"))
+  expect Fs.files.size == 1 and says_to_reload() and not last_screen().contains("replay stops at")
+}
