@@ -15,10 +15,21 @@ pub data Paths { history: Path, paper: Path, sales: Path }
 pub data NotLoaded { messages: List<Text> } where messages.size > 0
 
 pub fn load(path: Path, year_start: YearStart) -> CaseFile {
-  text = io.read_text(path) catch e { fail NotLoaded { messages: ["{e.unquoted()}"] } }
-  CaseFile.read(name_of(path), text, year_start) catch e {
+  (is_from_pipe, text) = (is_pipe(path), io.read_text(path)) catch e {
+    fail NotLoaded { messages: ["{e.unquoted()}"] }
+  }
+
+  CaseFile.read(name_of(path), text, year_start, is_from_pipe) catch e {
     fail NotLoaded { messages: e.problems.map(problem => "line {problem.line}: {problem.message}") }
   }
+}
+
+// A socket or a terminal counts too, since what it gave can't be read twice either.
+fn is_pipe(path: Path) -> Bool { io.stat(path)?.kind is some(:pipe | :socket | :char_device) }
+
+// When the history's file was last read, it had the bytes that the case came from.
+spec fn is_up_to_date(case: CaseFile, history: Path) -> Bool {
+  case.is_from_pipe or (last io.read(history) returned bytes and case.is_read_from(bytes))
 }
 
 fn name_of(path: Path) -> Text { printf.replace_control_chars(path.display()) }
@@ -30,6 +41,10 @@ pub fn write_paper(paths: Paths, state: App, chosen: Method?, may_replace: Bool)
   // without the user's consent, whatever was or wasn't there a moment earlier.
   claim before io.save_with(target, _, _) { io.is_same_file(target, paths.history) returned false }
   claim before io.save_with(_, _, _) { may_replace }
+
+  // It's never saved from figures that the history no longer gives.
+  claim before io.save_with(_, _, _) { is_up_to_date(state.case, paths.history) }
+  claim before io.save_new(_, _, _) { is_up_to_date(state.case, paths.history) }
 
   // Nothing is saved anywhere else.
   claim before io.save_with(target, _, _) { identical(target, paths.paper) }
@@ -57,6 +72,9 @@ pub fn save_sales(paths: Paths, case: CaseFile, chosen: Method?) -> SalesOutcome
   // Some of the sales never pass for all of them, and they're never saved over the history.
   claim before io.save_with(_, _, _) { case.run.stop is none }
   claim before io.save_with(target, _, _) { io.is_same_file(target, paths.history) returned false }
+
+  // They're never saved from figures that the history no longer gives.
+  claim before io.save_with(_, _, _) { is_up_to_date(case, paths.history) }
 
   // Nothing is saved anywhere else.
   claim before io.save_with(target, _, _) { identical(target, paths.sales) }

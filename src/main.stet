@@ -13,7 +13,7 @@ import ./view
 import ./years { YearStart }
 
 // Only the paper and the sales are ever written, each after a check that it isn't the history.
-claim never uses files except [io.read_text, files.write_paper, files.save_sales]
+claim never uses files except [io.stat, io.read_text, files.write_paper, files.save_sales]
 
 // Replays the purchases, splits, mergers, spin-offs and sales in HISTORY, a CSV file, and shows
 // which lots each sale uses up under oldest-first, named-lot and average-cost.

@@ -435,3 +435,72 @@ test "a change to the history is told in place of a stop" {
   run_after_edit(heading + acme, each("s1", "w1"))
   expect Fs.files.size == 1 and says_to_reload() and not last_screen().contains("replay stops at")
 }
+
+// The first two are histories of one size, and the third has the first's entries.
+type Version = first | corrected | padded | mistyped | not_text | empty | missing
+
+fn Version.bytes(self) -> List<u8>? {
+  match self {
+    :first => sold_for("2000.00")
+    :corrected => sold_for("2500.00")
+    :padded => concat([sold_for("2000.00"), "\n"])
+    :mistyped => sold_for("25x0.00")
+    :not_text => concat([sold_for("2000.00"), [0xff]])
+    :empty => List<u8>()
+    :missing => none
+  }
+}
+
+fn Version.put(self) {
+  if @bytes() is some(bytes) { Fs.files["client.csv"] = bytes } else { io.remove("client.csv") }
+}
+
+// A save's last key may come after another edit, while its question is on the screen.
+type Move = put(Version) | reload | save(Saved, meanwhile: Version?)
+
+table Saved | file: Str           | keys: Str | last_key: Str | earlier: Str? {
+  sales     | "sales.csv"         | "s"       | "1"           | "earlier"
+  new_sales | "sales.csv"         | "s"       | "a"           | none
+  paper     | "working-paper.txt" | "w1"      | "y"           | "earlier"
+  new_paper | "working-paper.txt" | "w"       | "a"           | none
+}
+
+test "a file is saved just when the history's file has what was loaded" (moves: List<Move>) {
+  Version.first.put()
+  run_while(() => check_moves(moves.first_items(8)))
+}
+
+fn check_moves(moves: [Move]) {
+  var loaded = Version.first, current = Version.first
+  for move in moves {
+    match move {
+      :put(version) => {
+        current = version
+        current.put()
+      }
+      :reload => {
+        press("r{escape}")
+        if current is :first | :corrected | :padded { loaded = current }
+      }
+      :save(saved, meanwhile) => {
+        io.remove("./{saved.file}")
+        if saved.earlier is some(text) { Fs.files[saved.file] = copy text.bytes }
+        press(saved.keys)
+        is_refused_early = saved == :paper and current != loaded
+        current = meanwhile else current
+        current.put()
+        press(saved.last_key)
+        text = Fs.files.get(saved.file)?.utf8()
+        if current == loaded and not is_refused_early {
+          gain = if current == :corrected { "2000.00" } else { "1500.00" }
+          expect text is some(written) and written.replace(",", "").contains("{gain}\n")
+        } else {
+          expect text == saved.earlier
+          expect last_screen().contains("client.csv can't be read") or says_to_reload()
+        }
+
+        press(escape)
+      }
+    }
+  }
+}
