@@ -16,6 +16,7 @@
 10. A history that opened before there were mergers and spin-offs gives the same figures as it did.
 11. Under each method, the gains in the sales file add up to the program's own totals for each tax year and security, to the cent.
 12. If the replay has a stop, no sales are saved, and an earlier sales file is left as it was.
+13. A paper or a sales file is saved only from what the history's file holds at that moment, unless it's a pipe.
 
 ## Other rules
 - Average-cost is one moving pool for each security: a sale takes the same fraction of every lot's shares and cost, so that its cost can still be traced to purchases. No wash-sale, same-day or 30-day rule is applied, and gains aren't classed as short or long term.
@@ -46,7 +47,8 @@
 - On the screen, long names wrap. A note or a row of the history list is cut after two rows, and the title line is cut to fit, starting with the file's name. A figure in the billions may wrap, and one in the trillions may be cut, which is marked with an ellipsis. The entry that's selected is given in full below the list, and the paper cuts nothing.
 - On the screen, a share count that doesn't fit is cut to two places and marked with ~. The paper always has it in full.
 - The notice that the paper or the sales file was written, or the history reloaded, stays until the next key.
-- The paper describes the history as it was last loaded, and gives that file's SHA-256. It replaces an existing file only after asking, even one that appeared while it was being written.
-- The sales file describes the history as it was last loaded, too. It replaces any file without asking, except the history itself, which is refused under any name. A save that fails leaves the earlier file.
+- A change to the history is told in place of a stop, and before the question about replacing a paper. One that comes while a long file is being worked out stops that save too. `r`, `s` and `w` work while the message is up. A history from a socket or a terminal counts as a pipe, and a pipe that has taken a file's place as a file that can't be read.
+- The paper gives the SHA-256 of the history's file. It replaces an existing file only after asking, even one that appeared while it was being written.
+- The sales file replaces any file without asking, except the history itself, which is refused under any name. A save that fails leaves the earlier file.
 - `s` asks for the method even if the replay has a stop, and then says why nothing was saved.
 - The sales file's lines end in LF. A lot that gives a sale cost but no shares has a row, as it does in the paper.

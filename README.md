@@ -34,6 +34,8 @@ peak                              -         120  4,920.00          45  1,845.00
 
 The paper goes to working-paper.txt, or to the file after `--paper`. The tax year is the calendar year, unless you give its first day, as in `--year-starts 04-06`. The screen needs 80 columns and 24 rows. Long names wrap, and Page Down scrolls a dialog that's too tall.
 
+`w` and `s` save only if the history's file still has the bytes that were loaded. If it has changed, the screen says to press `r`, and if it can't be read under its name, the screen says that. Either way, earlier files are left as they were. A history from a pipe can't be read twice, so it's saved as it was loaded.
+
 ## The history
 It's a CSV file in UTF-8, in one currency, whose first row names the columns. The first five are required.
 
@@ -86,7 +88,7 @@ There are three limits:
 - A day's second spin-off takes its percent of what the first left. So for 20% and then 20% of the original cost, enter 20 and 25.
 
 ## The sales file
-`s` saves the sales, lot by lot, as CSV in UTF-8. They go to sales.csv in the current folder, or to the file after `--sales`. It replaces whatever is there without asking, unless that's the history itself. After a correction, press `r` first. This is examples/merger.csv under all three methods:
+`s` saves the sales, lot by lot, as CSV in UTF-8. They go to sales.csv in the current folder, or to the file after `--sales`. It replaces whatever is there without asking, unless that's the history itself. This is examples/merger.csv under all three methods:
 
 ```
 method,tax_year,security,sold,sale_line,lot,bought,purchase_line,shares,proceeds,cost,gain
@@ -143,7 +145,8 @@ These hold for any list of entries, in every call that returns.
 - If a row can't be read, the history is refused and that row's line is listed, whatever is wrong with the other rows.
 - These proofs start from the rows under the heading. What comes before is only tested: splitting the file into numbered rows, noticing a row that stray quotes have hidden, reading each cell, counting a fee in the cost or the proceeds, and telling which spellings are the same name.
 - The program saves nothing but the paper and the sales file, each only under the name that's set for it. Nothing keeps those two names apart, so if you give both the same one, `s` replaces the paper.
-- It replaces a file only after checking that it isn't the history. That check goes by the name that you opened, so it doesn't protect a history that has since been renamed.
+- It replaces a file only after checking that it isn't the history. That check goes by the name that you opened.
+- Unless the history came from a pipe, a save begins only after its file was read again and had the SHA-256 that was loaded. It succeeds only if that's still so once the figures are worked out. That a save which is stopped then leaves the earlier file is only tested. So are telling a pipe from a file, and what the screen says. A change in the instant between that last reading and the save's end isn't seen.
 - The paper replaces a file only with permission. That the permission comes from your `y` alone is only tested.
 - The sales file is never saved if the replay has a stop. What the screen then says is only tested.
 
@@ -152,6 +155,7 @@ These hold for any list of entries, in every call that returns.
 - That reversing a history's rows changes only the line numbers. Generated histories are written both ways up, and their papers are compared.
 - What's printed. The screen's gains and costs, the totals by year, the paper's gains and reconciliation, the warnings about entries that changed nothing, and whether `f` finds a match are compared with a plain model. Its generated histories have three securities, merges and spin-offs among them, fees, unnamed lots, names with and without counts, and days that run backwards or are out of order. Three tests work from the paper's printed figures: one adds up its tables, one follows each lot's shares and cost from its purchase to the last table, and one checks that what one trace carries out, another carries in. Another checks that `f` lists every match.
 - The sales file's text. For generated histories it's read back as CSV. Its gains are added up and compared with the model's totals, and its rows and their order are compared with the paper's traces. Quoting, a save that fails and two runs that save at once are tested on examples.
+- That a save goes ahead whenever the history's file has what was loaded. Edits, reloads and saves are generated in any order.
 - On examples: the keys, the lots on the screen, the nearest gains that `f` lists, names of up to 100 columns on an 80-column screen, asking before a file is replaced, two runs that write the same paper at once, and the paper's SHA-256, against sha256sum's.
 - Size. With 20,000 entries in 100 securities, loading took 0.2 s and the paper 0.6 s. With 5,000 in one security, a step took 0.2 s, and with 10,000 it took 0.9 s. Average-cost has a row for every lot at every sale, so the papers for the first two were 50 MB and 240 MB. What each merge or spin-off carried is kept in memory, and has a row for every lot in two traces. With 19,900 purchases in 100 securities that merge one into the next, loading took 0.9 s, and one method's paper took 5 s and was 370 MB. A paper that doesn't replace a file is held in memory until it's saved. The sales file never is. For all three methods, it took 0.6 s and was 71 MB with 20,000 entries in 100 securities, and took 9 s and was 1.1 GB with 10,000 in one.
 

@@ -14,6 +14,7 @@ pub type Dialog =
   | choose_method(Output)
   | find_figure
   | confirm_replace(file_name: Text, chosen: Method?)
+  | out_of_date(messages: List<Text>)
   | failed(title: Text, messages: List<Text>)
 
 // Work on the disk, which the view leaves for its caller.

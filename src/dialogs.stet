@@ -42,6 +42,12 @@ pub fn show(edit state: App, dialog: Dialog) {
       ui.text("{name} is already there.")
       if ui.is_pressed(:char('y'), help: "replace it") { current.ask(:write(chosen, true)) }
     })
+    :out_of_date(messages) => framed(edit state, "Not written", (edit current) => {
+      for message in messages { ui.text(message, style: styles.alarm) }
+      if ui.is_pressed(:char('r'), help: "reload") { current.ask(:reload) }
+      if ui.is_pressed(:char('w')) { current.dialog = :choose_method(:paper) }
+      if ui.is_pressed(:char('s')) { current.dialog = :choose_method(:sales) }
+    })
     :failed(title, messages) => framed(edit state, title, (edit _) => {
       for message in messages { ui.text(message, style: styles.alarm) }
     })

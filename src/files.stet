@@ -32,6 +32,24 @@ spec fn is_up_to_date(case: CaseFile, history: Path) -> Bool {
   case.is_from_pipe or (last io.read(history) returned bytes and case.is_read_from(bytes))
 }
 
+type OutOfDate = changed | unreadable(io.Error)
+
+// A save calls this before it starts, and again once its figures are worked out, which can be slow.
+fn require_up_to_date(case: CaseFile, history: Path) {
+  claim if succeeds { is_up_to_date(case, history) }
+
+  if case.is_from_pipe { return }
+  bytes = {
+    // Reading a pipe that has taken the file's place could wait for ever.
+    if is_pipe(history) { fail io.error(history, :not_file) }
+    io.read(history)
+  } catch e {
+    fail OutOfDate.unreadable(e)
+  }
+
+  if not case.is_read_from(bytes) { fail OutOfDate.changed }
+}
+
 fn name_of(path: Path) -> Text { printf.replace_control_chars(path.display()) }
 
 pub type PaperOutcome = written | would_replace | is_the_history
@@ -42,19 +60,27 @@ pub fn write_paper(paths: Paths, state: App, chosen: Method?, may_replace: Bool)
   claim before io.save_with(target, _, _) { io.is_same_file(target, paths.history) returned false }
   claim before io.save_with(_, _, _) { may_replace }
 
-  // It's never saved from figures that the history no longer gives.
+  // It's saved only from what the history's file holds, both before and after it's worked out.
   claim before io.save_with(_, _, _) { is_up_to_date(state.case, paths.history) }
   claim before io.save_new(_, _, _) { is_up_to_date(state.case, paths.history) }
+  claim if succeeds {
+    after paper.write returned _ { is_up_to_date(state.case, paths.history) }
+  }
 
   // Nothing is saved anywhere else.
   claim before io.save_with(target, _, _) { identical(target, paths.paper) }
   claim before io.save_new(target, _, _) { identical(target, paths.paper) }
-  claim never uses files except [io.is_same_file, io.exists, io.save_with, io.save_new]
+  claim never uses files except [files.read, io.save_with, io.save_new]
 
+  require_up_to_date(state.case, paths.history)
   if io.is_same_file(paths.paper, paths.history) { return :is_the_history }
   figure = reported.read(state.typed_figure)
   if may_replace {
-    io.save_with(paths.paper, add => paper.write(state.case, chosen, figure, piece => add(piece)))
+    io.save_with(paths.paper, add => {
+      paper.write(state.case, chosen, figure, piece => add(piece))
+      require_up_to_date(state.case, paths.history)
+    })
+
     return :written
   }
 
@@ -62,6 +88,7 @@ pub fn write_paper(paths: Paths, state: App, chosen: Method?, may_replace: Bool)
   if io.exists(paths.paper) { return :would_replace }
   var text = ""
   paper.write(state.case, chosen, figure, piece => text.add(piece))
+  require_up_to_date(state.case, paths.history)
   io.save_new(paths.paper, text) catch io.Error { reason: :exists, .. } { return :would_replace }
   :written
 }
@@ -73,19 +100,27 @@ pub fn save_sales(paths: Paths, case: CaseFile, chosen: Method?) -> SalesOutcome
   claim before io.save_with(_, _, _) { case.run.stop is none }
   claim before io.save_with(target, _, _) { io.is_same_file(target, paths.history) returned false }
 
-  // They're never saved from figures that the history no longer gives.
+  // They're saved only from what the history's file holds, both before and after they're written.
   claim before io.save_with(_, _, _) { is_up_to_date(case, paths.history) }
+  claim if succeeds {
+    after sales.write returned _ { is_up_to_date(case, paths.history) }
+  }
 
   // Nothing is saved anywhere else.
   claim before io.save_with(target, _, _) { identical(target, paths.sales) }
-  claim never uses files except [io.is_same_file, io.save_with]
+  claim never uses files except [files.read, io.save_with]
 
+  require_up_to_date(case, paths.history)
   if case.run.stop is not none {
     return :stopped(case.run.history.entries[case.run.last_position()].line)
   }
 
   if io.is_same_file(paths.sales, paths.history) { return :is_the_history }
-  io.save_with(paths.sales, add => sales.write(case, chosen, piece => add(piece)))
+  io.save_with(paths.sales, add => {
+    sales.write(case, chosen, piece => add(piece))
+    require_up_to_date(case, paths.history)
+  })
+
   :saved
 }
 
@@ -93,36 +128,34 @@ fn not_written(reason: Str) -> Dialog { :failed("Not written", [reason]) }
 
 // Does what the user asked for, and leaves the outcome on the screen.
 pub fn serve(edit state: App, request: Request, paths: Paths) {
-  match request {
-    :reload => {
-      case = load(paths.history, state.case.year_start) catch e {
-        state.dialog = :failed("Not reloaded, so the screen is as it was", e.messages)
-        return
-      }
-
-      state.reopen(case)
+  carry_out(edit state, request, paths) catch e {
+    state.dialog = match e {
+      NotLoaded(bad) => :failed("Not reloaded, so the screen is as it was", bad.messages)
+      io.Error(cause) => not_written("{cause.unquoted()}")
+      OutOfDate(:changed) => :out_of_date([
+        "The history has changed since it was loaded, so nothing was saved.",
+        "Press r to reload it, and then save again.",
+      ])
+      OutOfDate(:unreadable(cause)) =>
+        :out_of_date(["{state.case.name} can't be read, so nothing was saved.", cause.unquoted()])
     }
-    :write(chosen, may_replace) => {
-      outcome = write_paper(paths, state, chosen, may_replace) catch e {
-        state.dialog = not_written("{e.unquoted()}")
-        return
-      }
+  }
+}
 
+fn carry_out(edit state: App, request: Request, paths: Paths) {
+  match request {
+    :reload => state.reopen(load(paths.history, state.case.year_start))
+    :write(chosen, may_replace) => {
       name = name_of(paths.paper)
-      match outcome {
+      match write_paper(paths, state, chosen, may_replace) {
         :written => state.notice = "Wrote {name}"
         :would_replace => state.dialog = :confirm_replace(name, chosen)
         :is_the_history => state.dialog = not_written("{name} is the history itself.")
       }
     }
     :save_sales(chosen) => {
-      outcome = save_sales(paths, state.case, chosen) catch e {
-        state.dialog = not_written("{e.unquoted()}")
-        return
-      }
-
       name = name_of(paths.sales)
-      match outcome {
+      match save_sales(paths, state.case, chosen) {
         :saved => state.notice = "Wrote {name}"
         :stopped(line) =>
           state.dialog = not_written("The replay stops at line {line}, so nothing was saved.")

@@ -2,7 +2,13 @@ import system { FakeDisk }
 import tasks
 import ./samples { acme, case_of, heading }
 
-with Fs, Disk, FileInfo, FileControl = FakeDisk.new()
+fn disk_with_history() -> FakeDisk {
+  var disk = FakeDisk.new()
+  disk.files["client.csv"] = concat([heading, acme])
+  disk
+}
+
+with Fs, Disk, FileInfo, FileControl = disk_with_history()
 
 fn client_paths() -> Paths {
   Paths { history: "client.csv", paper: "paper.txt", sales: "sales.csv" }

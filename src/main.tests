@@ -1,4 +1,5 @@
 // These tests run the real main on a fake terminal. Time is simulated, so waiting takes no time.
+import file_details
 import sim { Sim }
 import sockets { FakeSignals }
 import system { FakeDisk, FakeEnv, FakeLog, FakeStdin, FakeStdout }
@@ -340,9 +341,8 @@ fn paper_after_edit(text: Str, keys: Str) -> List<u8> {
   Fs.files["working-paper.txt"]
 }
 
-test "the paper has the SHA-256 and the entries of the file as it was last loaded" {
-  (text, keys) = each((exported, "wa"), (edited, "wa"), ("not a history", "r\x1b[27uwa"))
-  paper = paper_after_edit(text, keys)
+test "the paper has the SHA-256 and the entries of the file" {
+  paper = paper_after_edit(exported, "wa")
   expect paper.contains("History:   client.csv\nSHA-256:   {exported_sum}\n")
   expect paper.contains("Trace of Café")
 }
@@ -434,6 +434,28 @@ test "a change to the history is told in place of a stop" {
   Fs.files["client.csv"] = concat([heading, acme, oversale])
   run_after_edit(heading + acme, each("s1", "w1"))
   expect Fs.files.size == 1 and says_to_reload() and not last_screen().contains("replay stops at")
+}
+
+test "a history that changes during a save leaves the earlier file" {
+  (name, keys) = each(("sales.csv", "s1"), ("working-paper.txt", "w1y"))
+  Fs.files[name] = copy "earlier".bytes
+  _ = tasks.all(
+    () => run_with_keys(keys),
+    () => {
+      while Fs.changes_tried == 0 { _ = tasks.sleep(1ms) }
+      Fs.files["client.csv"] = sold_for("2500.00")
+    },
+  )
+  expect Fs.files[name] == "earlier" and Fs.files.size == 2 and says_to_reload()
+}
+
+test "a pipe in the history's place isn't waited for" {
+  run_while(() => {
+    io.remove("client.csv")
+    file_details.make_pipe("client.csv", 0x180)
+    press(each("s1", "w1"))
+    expect last_screen().contains("client.csv can't be read")
+  })
 }
 
 // The first two are histories of one size, and the third has the first's entries.

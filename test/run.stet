@@ -1,6 +1,7 @@
 // Types into the built program, PROGRAM, on a terminal of its own, and checks what it draws and
 // writes, for the examples and for two very long histories, one of which is run both ways up.
 import exec
+import file_details
 import io
 import net
 import settings
@@ -19,8 +20,16 @@ fn wait_for(terminal: net.Conn, edit screen: tui.Pane, text: Str) {
   }
 }
 
+// Turns client.csv into a named pipe, and starts a program that writes the history to it once.
+fn pipe_in_place() -> exec.Child {
+  io.rename("client.csv", "source.csv")
+  file_details.make_pipe("client.csv", 0x180)
+  :started(writer) = exec.start("cp source.csv client.csv") else panic("cp didn't start")
+  writer
+}
+
 // Opens the history, types each group of keys and waits for its text, and returns the paper.
-fn paper_after(history: [u8], steps: [(Str, Str)]) -> Text {
+fn paper_after(history: [u8], steps: [(Str, Str)], is_piped: Bool = false) -> Text {
   program = settings.program("PROGRAM") else panic("PROGRAM isn't set")
   options = exec.Start {
     input: :terminal,
@@ -31,6 +40,7 @@ fn paper_after(history: [u8], steps: [(Str, Str)]) -> Text {
   }
 
   io.save("client.csv", history)
+  _writer: exec.Child? = if is_piped { pipe_in_place() } else { none }
   :started(child) = exec.start("{program} client.csv", options) else panic("it didn't start")
   terminal = Exec.stream(child, :input) else panic("it has no terminal")
   var screen = tui.Pane.new(80, 24, 0)
@@ -127,6 +137,14 @@ fn check_mergers() {
   require_sales(100 * 48 * 150, 41_985_000)
 }
 
+// A second read of the pipe would wait for ever.
+fn check_pipe() {
+  steps = [("s1", "Wrote sales.csv"), ("w1", "is already there"), ("y", "Wrote working-paper.txt")]
+  short = paper_after(merger_example, steps, is_piped: true)
+  require_row(short, "Oldest-first ACME/first 2019-01-10 2 50 2,500.00 400.00 2,100.00")
+  require_sales(1, 210_000)
+}
+
 fn main() {
   short = paper_after(example, [
     ("nn", "Sell 450 ACME for 12,595.05"),
@@ -151,4 +169,5 @@ fn main() {
   }
 
   check_mergers()
+  check_pipe()
 }
