@@ -1,7 +1,7 @@
 # Notes
 
 ## Open questions about the spec
-- **Should the sales file guard a name against the spreadsheet?** Names are written as the paper has them, with no byte-order mark before the heading. So a spreadsheet may run a security or a lot whose name starts with =, +, - or @ as a formula, or take a lot called 007 as a number, and Excel garbles accents unless the file is imported as UTF-8. The alternative is a ' before such names and a mark at the start, which other programs would then see.
+None.
 
 ## Rules that must always hold
 1. Cost assigned to sales plus cost still held equals cost paid, to the cent, under every method. For one security, that counts what was carried in and out. Carried cost is never counted as paid a second time.
@@ -51,4 +51,5 @@
 - The paper gives the SHA-256 of the history's file. It replaces an existing file only after asking, even one that appeared while it was being written.
 - The sales file replaces any file without asking, except the history itself, which is refused under any name. A save that fails leaves the earlier file.
 - `s` asks for the method even if the replay has a stop, and then says why nothing was saved.
+- Names go into the sales file as the paper has them, with no guard against a spreadsheet, and it has no byte-order mark.
 - The sales file's lines end in LF. A lot that gives a sale cost but no shares has a row, as it does in the paper.
