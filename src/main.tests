@@ -261,6 +261,24 @@ test "no sales are saved if the replay stops, and the screen gives the line" {
   expect last_screen().contains("The replay stops at line 5, so nothing was saved.")
 }
 
+test "s says how many entries changed nothing, and the line of the first that was replayed" {
+  Fs.files["client.csv"] = concat([
+    full_heading,
+    """
+      2019-01-10,buy,ACME,100,1000.00,,,,,
+      2018-09-01,spinoff,ACME,,,,1 for 2,,BOLT,20
+      2018-06-01,split,ACME,,,,2 for 1,,,
+      2021-03-01,sell,ACME,100,2000.00,,,,,
+      """,
+  ])
+  run_with_keys("s1")
+  row = "Oldest-first,2021,ACME,2021-03-01,5,2019-01-10,2019-01-10,2,100,2000.00,1000.00,1000.00"
+  expect Fs.files["sales.csv"] == "{sales_heading}{row}\n"
+  expect last_screen()
+    .trim()
+    .ends_with("\nWrote sales.csv\n2 entries changed nothing. The first is at line 4.")
+}
+
 test "the screen says why the sales weren't written, and the program goes on" {
   Env.arguments = ["client.csv", "--sales", "no/such.csv"]
   put_after_purchases(sale_of_both)
