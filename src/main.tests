@@ -6,6 +6,7 @@ import system { FakeDisk, FakeEnv, FakeLog, FakeStdin, FakeStdout }
 import tasks
 import unix { FakeTerminal }
 import extra/tui
+import ./model { Plan, model_of }
 import ./samples {
   acme, full_heading, heading, oversale, sale_of_both, the_purchase, the_purchases, the_sale,
 }
@@ -277,6 +278,28 @@ test "s says how many entries changed nothing, and the line of the first that wa
   expect last_screen()
     .trim()
     .ends_with("\nWrote sales.csv\n2 entries changed nothing. The first is at line 4.")
+}
+
+// The line of each entry that the paper lists as having changed nothing.
+fn idle_lines_in(paper: [u8]) -> List<Text> {
+  list = paper.utf8_lossy().cut_text("Gains by tax year").0
+  list.lines().filter_map(line => Text(try (try line.cut_text("(line ").1).strip_suffix(")")))
+}
+
+test "s and w both tell of the entries that changed nothing" (plan: Plan, name_size: u8) {
+  expected = model_of(Plan { ..plan.first(20), may_stop: false })
+  Fs.files["client.csv"] = concat([full_heading, expected.rows])
+  Env.arguments = ["client.csv", "--sales", "{"s".repeat(name_size % 200)}.csv"]
+  run_with_keys("w1{each("", "g", "\x1b[F")}sa")
+
+  lines = idle_lines_in(Fs.files["working-paper.txt"])
+  expect lines.size == expected.outcomes.count(outcome => outcome.warning() is not none)
+  notice = last_screen().cut_text("\nWrote ").1 else panic("there's no notice")
+  expect notice.trim().lines()[1..].join("\n") == match lines.size {
+    0 => ""
+    1 => "1 entry changed nothing. It's at line {lines[0]}."
+    else => "{lines.size} entries changed nothing. The first is at line {lines[0]}."
+  }
 }
 
 test "the screen says why the sales weren't written, and the program goes on" {
