@@ -10,7 +10,7 @@ None.
 4. Every gain is traced to purchases: the parts of a sale add up to its shares, its proceeds and its cost, and no lot gives more than it has.
 5. The methods differ only in which cost goes to which sale. They always agree on the shares held of every security and on the cost paid, and the program never picks one for me.
 6. My history is never changed, and a line of it that can't be understood is never skipped or guessed at.
-7. A split that resizes none of my shares, or repeats another, never passes without my being told.
+7. A split that resizes none of my shares, or repeats another, never passes without my being told. Whichever I save, I'm told of a split, merge or spin-off that changed nothing.
 8. A history in date order that covers more than one day gives the same lots, gains and stop when its rows are exactly reversed. Only the line numbers differ.
 9. A merger or spin-off never makes or loses a cent. Under each method, a purchase's cost equals what it gave to sales plus what it still holds, across all securities.
 10. A history that opened before there were mergers and spin-offs gives the same figures as it did.

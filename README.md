@@ -102,6 +102,8 @@ There's a row for each lot of each sale that the paper traces, and there are no 
 
 Names, tax years and figures are as the paper has them, with no commas between thousands. A cell is quoted only if it has a comma, a quote or a line break. Import the file as UTF-8, with `security` and `lot` as text, since a spreadsheet may take a name such as `007` or `=A1` for a number or a formula.
 
+If any splits, merges or spin-offs changed nothing, the screen says under its notice how many, and gives the line of the first that was replayed. They're the ones that the paper lists.
+
 If the replay has a stop, nothing is saved, and the screen gives the stop's line. An earlier file is then left as it was, as it is if the save fails.
 
 ## The methods
@@ -119,7 +121,7 @@ These hold for any list of entries, in every call that returns.
 - A split leaves every lot's cost as it was, and resizes each to within a millionth of a share.
 - A merge or a spin-off never makes or loses a cent. Under each method, a purchase's cost equals what it gave to sales plus what it still holds, across all securities.
 - If shares are held, a merge or a spin-off carries each method's own lots. Each gives its new shares to within a millionth, and all of its cost or the spin-off's percent, rounded as above. A merge leaves no shares, and a spin-off leaves them as they were. The other security then has one lot at most for each purchase, in their order. If no shares are held, no cost or share moves.
-- The replay notes each replayed entry that changed nothing, with the number of shares held: a split that leaves that number as it was, or a merge or a spin-off of no shares. It notes no other entry. Showing those on the screen and the paper is only tested, and saving the sales doesn't mention them.
+- The replay notes each replayed entry that changed nothing, with the number of shares held: a split that leaves that number as it was, or a merge or a spin-off of no shares. It notes no other entry. Showing those on the screen and the paper, and counting them when the sales are saved, is only tested.
 - The replay never gets past a sale of more shares than are held, and what's held afterwards counts nothing from that entry on. It stops for nothing else but names that can't supply a sale, or more shares than can be counted.
 - For every security, the methods agree on the shares held and the cost paid.
 

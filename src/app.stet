@@ -28,6 +28,7 @@ pub type App {
   pub dialog: Dialog? = none,
   pub request: Request? = none,
   pub notice: Text = "",
+  pub warning: Text? = none,  // This goes with the notice.
   pub typed_figure: Text = "",
 }
   // The step on the screen is one of this replay's, so it's never stale and never past a stop.

@@ -7,6 +7,7 @@ import ./matching { Method }
 import ./paper
 import ./reported
 import ./sales
+import ./wording
 import ./years { YearStart }
 
 pub data Paths { history: Path, paper: Path, sales: Path }
@@ -156,7 +157,10 @@ fn carry_out(edit state: App, request: Request, paths: Paths) {
     :save_sales(chosen) => {
       name = name_of(paths.sales)
       match save_sales(paths, state.case, chosen) {
-        :saved => state.notice = "Wrote {name}"
+        :saved => {
+          state.notice = "Wrote {name}"
+          state.warning = wording.idle_summary(state.case.run)
+        }
         :stopped(line) =>
           state.dialog = not_written("The replay stops at line {line}, so nothing was saved.")
         :is_the_history => state.dialog = not_written("{name} is the history itself.")

@@ -278,6 +278,10 @@ test "s says how many entries changed nothing, and the line of the first that wa
   expect last_screen()
     .trim()
     .ends_with("\nWrote sales.csv\n2 entries changed nothing. The first is at line 4.")
+
+  // The warning doesn't come back with the next notice.
+  run_with_keys("s1r")
+  expect last_screen().trim().ends_with("\nReloaded client.csv")
 }
 
 // The line of each entry that the paper lists as having changed nothing.

@@ -43,9 +43,13 @@ fn status_line(edit state: App) {
   if state.notice.is_empty() { return ui.key_help() }
   ui.label(state.notice, style: styles.strong)
 
+  // This has a row of its own, since the notice is cut to fit.
+  if state.warning is some(warning) { ui.label(warning, style: styles.alarm) }
+
   // It waits for a key, since a timer would count the time that a slow save took.
   ui.intercept_keys(_ => {
     state.notice.clear()
+    state.warning = none
     false
   })
 }

@@ -3,6 +3,7 @@ import ./amounts { Shares, money_text, shares_text }
 import ./history { Entry, History }
 import ./holding { Refusal }
 import ./matching { Pick }
+import ./replay { Replay }
 
 // A few words, for a row of a list.
 pub fn summary(dealings: History, entry: Entry) -> Text {
@@ -50,6 +51,14 @@ pub fn idle(entry: Entry, held: Shares) -> Text {
   }
 
   "The holding stayed at {shares_text(held)}, so this split changed nothing. Check its ratio."
+}
+
+// This is none if every entry changed something.
+pub fn idle_summary(run: Replay) -> Text? {
+  first = run.history.entries[try run.idle_entries.keys().min()]
+  count = run.idle_entries.size
+  subject = if count == 1 { "It's" } else { "The first is" }
+  "{count.with_noun("entry", "entries")} changed nothing. {subject} at line {first.line}."
 }
 
 pub fn reason(entry: Entry, refusal: Refusal) -> Text {
