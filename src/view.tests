@@ -31,6 +31,29 @@ test "the history shows each sale's gain under the three methods" {
   expect screen_after(acme, "n").contains("2022-02-01 Sell 250 ACME 3,250.00 1,750.00 2,500.00")
 }
 
+test "a Turkish name in capitals is the same security, but a name without its accent isn't" {
+  (name, capitals, expected) = each(
+    ("Şişe", "ŞİŞE", "Sell 100 Şişe 1,600.00 1,600.00 850.00"),
+    ("Yapı", "YAPI", "Sell 100 Yapı 1,600.00 1,600.00 850.00"),
+    ("Nestlé", "NESTLE", "Sell 100 NESTLE 100.00 100.00 100.00"),
+  )
+  rows = """
+    2019-01-10,buy,{name},100,1000.00,,,
+    2020-01-10,buy,{capitals},100,2500.00,,,
+    2022-03-01,sell,{capitals},100,2600.00,,,
+    """
+  expect screen_after(rows, "").contains(expected)
+}
+
+test "a sale can name a Turkish lot in capitals" {
+  rows = """
+    2019-01-10,buy,ACME,100,1000.00,,,ilk
+    2020-01-10,buy,ACME,100,2500.00,,,ikinci
+    2022-03-01,sell,ACME,100,2600.00,,,İKİNCİ
+    """
+  expect screen_after(rows, "").contains("Sell 100 ACME 1,600.00 100.00 850.00")
+}
+
 test "a large loss isn't cut short" {
   screen = screen_after("2020-01-01,buy,A,1,123456789,,,\n2020-01-02,sell,A,1,0,,,", "")
   expect screen.contains("Sell 1 A -123,456,789.00 -123,456,789.00 -123,456,789.00")
