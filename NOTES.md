@@ -1,7 +1,7 @@
 # Notes
 
 ## Open questions about the spec
-None.
+- **Does rule 10 give way to the rule that i, I, ı and İ are one letter?** I've taken it that it does, since it was the old gain on Şişe and ŞİŞE that was wrong. So a history whose names differ only in those letters can give new figures. It's now refused if it has two such lots in one security, or merges Yapı into YAPI.
 
 ## Rules that must always hold
 1. Cost assigned to sales plus cost still held equals cost paid, to the cent, under every method. For one security, that counts what was carried in and out. Carried cost is never counted as paid a second time.
@@ -13,7 +13,7 @@ None.
 7. A split that resizes none of my shares, or repeats another, never passes without my being told. Whichever I save, I'm told of a split, merge or spin-off that changed nothing.
 8. A history in date order that covers more than one day gives the same lots, gains and stop when its rows are exactly reversed. Only the line numbers differ.
 9. A merger or spin-off never makes or loses a cent. Under each method, a purchase's cost equals what it gave to sales plus what it still holds, across all securities.
-10. A history that opened before there were mergers and spin-offs gives the same figures as it did.
+10. A history that opened before there were mergers and spin-offs gives the same figures as it did, unless two of its names differ only in i, I, ı and İ.
 11. Under each method, the gains in the sales file add up to the program's own totals for each tax year and security, to the cent.
 12. If the replay has a stop, no sales are saved, and an earlier sales file is left as it was.
 13. A paper or a sales file is saved only from what the history's file holds at that moment, unless it's a pipe.
@@ -39,7 +39,7 @@ None.
 - At a merge or spin-off, the screen shows the security that the lots leave. Its foot has a row for cost carried in or out once there is some. The paper has those columns only where a merge or spin-off was replayed.
 - A quoted cell may have several lines, unless they look like rows: four commas or more, with a date or an action alone between two of them. Such a cell is refused, since two stray quotes can hide a row that way. "merge" and "spinoff" count as actions there only in a file that has an `into` column.
 - A number may have commas between its thousands, but no sign or currency symbol. One with too many decimal places is refused, and never rounded. A percent has no % after it. A fee may be more than a sale's price.
-- Names of securities and lots are compared without regard to case, and invisible characters such as a zero-width space are left out of them. Two lots of one security can't share a name. A security is shown as it's spelled in its top row, or in its bottom row if the file is newest first, whether under `security` or `into`. A day's unnamed purchases are numbered in the order of the replay: the second is called 2024-03-31#2, and so on.
+- Invisible characters such as a zero-width space are left out of the names of securities and lots. Two lots of one security can't share a name. A security is shown as it's spelled in its top row, or in its bottom row if the file is newest first, whether under `security` or `into`. A day's unnamed purchases are numbered in the order of the replay: the second is called 2024-03-31#2, and so on.
 - A sale's proceeds are shared among its lots by their shares.
 - If rounding leaves a lot with cost but no shares, it keeps that cost. Oldest-first and named-lot assign it to the security's next sale, and average-cost leaves it in the pool.
 - A holding of more than about nine trillion shares stops the replay, and a file whose amounts add up to more than about 92 quadrillion is refused, since neither can be counted exactly. Nor can a ratio with six decimal places on one side and more than nine trillion on the other, or the like, so that's a bad line.

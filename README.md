@@ -57,6 +57,8 @@ A split is a bad line if no line buys its security, or if an earlier line has th
 
 Check how each security is spelled. A purchase under a mistyped name opens a holding of its own, since nothing can tell it from a real one.
 
+Case is ignored in the names of securities and lots. A file can't say what language it's in, so i, I, ı and İ are all one letter: Şişe and ŞİŞE are one security, and so are Yapı and YAPI. The limit is that two names which differ only in those letters, or only in case, can't be kept apart. Other accents do tell names apart, so Nestlé and NESTLE are two securities. Names are shown as they're spelled.
+
 Entries are replayed in date order, and the order within a day follows the file's direction. Each entry's date is compared with that of the entry above it, across all securities. If the date falls more often than it rises, the file is taken as newest first: each day is replayed from the bottom up, and the screen and the paper say so. Otherwise each day is replayed from the top down. Line numbers are always the file's own.
 
 One direction serves for the whole file, so don't paste together statements that run opposite ways. A file of a single day is read from the top.
@@ -153,7 +155,7 @@ These hold for any list of entries, in every call that returns.
 - The sales file is never saved if the replay has a stop. What the screen then says is only tested.
 
 ## What's only tested
-- Reading a file: that a good one is accepted, the figures in its cells, the heading, the names of unnamed and carried lots, and listing the names that are repeated. Generated files have their columns in any order, bad rows of seven kinds, stray quotes that pair up, and invisible characters in their names.
+- Reading a file: that a good one is accepted, the figures in its cells, the heading, the names of unnamed and carried lots, and listing the names that are repeated. Generated files have their columns in any order, bad rows of seven kinds, stray quotes that pair up, and invisible characters in their names. Generated names are written in any case, with every form of i and with accents.
 - That reversing a history's rows changes only the line numbers. Generated histories are written both ways up, and their papers are compared.
 - What's printed. The screen's gains and costs, the totals by year, the paper's gains and reconciliation, the warnings about entries that changed nothing, and whether `f` finds a match are compared with a plain model. Its generated histories have three securities, merges and spin-offs among them, fees, unnamed lots, names with and without counts, and days that run backwards or are out of order. Three tests work from the paper's printed figures: one adds up its tables, one follows each lot's shares and cost from its purchase to the last table, and one checks that what one trace carries out, another carries in. Another checks that `f` lists every match.
 - The sales file's text. For generated histories it's read back as CSV. Its gains are added up and compared with the model's totals, and its rows and their order are compared with the paper's traces. Quoting, a save that fails and two runs that save at once are tested on examples.

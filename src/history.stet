@@ -121,15 +121,13 @@ spec fn is_entry_for(entry: Entry, securities: [Text], dealing: Dealing) -> Bool
 }
 
 spec fn is_called(securities: [Text], security: Size, written: Str) -> Bool {
-  securities.get(security) is some(name) and unicode.name_key(name) == unicode.name_key(written)
+  securities.get(security) is some(name) and name_key(name) == name_key(written)
 }
 
 // No security is split in two by how its name was typed.
 spec fn are_distinct(securities: [Text]) -> Bool {
   every later in 0..securities.size {
-    every earlier in 0..later {
-      unicode.name_key(securities[earlier]) != unicode.name_key(securities[later])
-    }
+    every earlier in 0..later { name_key(securities[earlier]) != name_key(securities[later]) }
   }
 }
 
@@ -408,9 +406,9 @@ fn history_of(dealings: [Dealing]) -> History {
 }
 
 spec fn are_places_of(places: Map<Text, Size>, securities: [Text]) -> Bool {
-  (every place, name in securities { places.get(unicode.name_key(name)) == some(place) })
+  (every place, name in securities { places.get(name_key(name)) == some(place) })
     and every key, place in places {
-      securities.get(place) is some(name) and unicode.name_key(name) == key
+      securities.get(place) is some(name) and name_key(name) == key
     }
 }
 
@@ -421,7 +419,7 @@ fn look_up(name: Str, edit securities: List<Text>, edit places: Map<Text, Size>)
   claim are_places_of(places, securities) and (old securities).is_prefix_of(securities)
   claim is_called(securities, result, name)
 
-  security = places.get_or_insert(unicode.name_key(name), securities.size)
+  security = places.get_or_insert(name_key(name), securities.size)
   if security == securities.size { securities.push(name) }
   security
 }
@@ -502,6 +500,23 @@ fn visible_part(text: Str) -> Text {
 }
 
 fn name_in(text: Str) -> Text { one_line(visible_part(text)) }
+
+const dot_above = '\u{307}'
+
+// Two names are the same if their keys are. Case is ignored, and i, I, ı and İ are one letter,
+// since Turkish pairs them differently and a file can't say what language it's in.
+fn name_key(name: Str) -> Text {
+  var key = "", is_on_i = false
+
+  // In this form, İ is an i that has a dot among the accents after it.
+  for char in unicode.nfd(unicode.name_key(name)).chars {
+    if unicode.category(char) != :nonspacing_mark { is_on_i = char is 'i' | 'ı' }
+    if is_on_i and char == dot_above { continue }
+    key.push_char(if char == 'ı' { 'i' } else { char })
+  }
+
+  key
+}
 
 fn cell(row: Row, column: Column) -> Text {
   at = row.names.find_where(name => name == column.name) else return ""
@@ -617,7 +632,7 @@ fn read_spinoff(row: Row) -> Carry {
 
 fn require_another_security(row: Row) {
   into = cell(row, :into)
-  if into.is_empty() or unicode.name_key(into) == unicode.name_key(cell(row, :security)) {
+  if into.is_empty() or name_key(into) == name_key(cell(row, :security)) {
     fail bad_cell(row, :into, "the name or ticker of another security")
   }
 }
@@ -760,13 +775,13 @@ fn maybe_bought(
   for record in body {
     if not bad_lines.has(record.line) { continue }
     if record.damage is not none or hides_a_row(names, record) { are_cells_hidden = true }
-    cells = record.cells.map(text => unicode.name_key(name_in(text)))
+    cells = record.cells.map(text => name_key(name_in(text)))
     if cells.any(word => word is "buy" | "merge" | "spinoff") { keys.extend(cells) }
   }
 
   var found = Set<Size>()
   for security, name in securities {
-    if are_cells_hidden or keys.has(unicode.name_key(name)) { found.add(security) }
+    if are_cells_hidden or keys.has(name_key(name)) { found.add(security) }
   }
 
   found
@@ -783,9 +798,9 @@ spec fn is_linked_from(linked: Entry, entry: Entry) -> Bool {
 spec fn opens_lot(securities: [Text], entry: Entry, security: Size, key: Str) -> Bool {
   entry.action is :buy(_)
     and if entry.security == security {
-      unicode.name_key(entry.lot_name) == key
+      name_key(entry.lot_name) == key
     } else {
-      unicode.name_key(carried_name(securities, entry)) == key
+      name_key(carried_name(securities, entry)) == key
     }
 }
 
@@ -794,7 +809,7 @@ spec fn opens_lot(securities: [Text], entry: Entry, security: Size, key: Str) ->
 spec fn are_found_in(securities: [Text], earlier: [Entry], entry: Entry) -> Bool {
   :sell(sale) = entry.action else return true
   every pick in sale.picks {
-    key = unicode.name_key(pick.name)
+    key = name_key(pick.name)
     if pick.purchase is some(at) {
       at < earlier.size and opens_lot(securities, earlier[at], entry.security, key)
     } else {
@@ -828,8 +843,7 @@ fn link_lots(
   for position in 0..entries.size {
     invariant are_names_in(purchases, securities, entries[..position])
     invariant every other in entries[..position] {
-      other.action is not :buy(_)
-        or purchases.has((other.security, unicode.name_key(other.lot_name)))
+      other.action is not :buy(_) or purchases.has((other.security, name_key(other.lot_name)))
     }
 
     invariant every done in 0..position { are_found_in(securities, entries[..done], entries[done]) }
@@ -844,7 +858,7 @@ fn link_lots(
           entry.lot_name = if count == 1 { "{entry.date}" } else { "{entry.date}#{count}" }
         }
 
-        key = (entry.security, unicode.name_key(entry.lot_name))
+        key = (entry.security, name_key(entry.lot_name))
         if purchases.has(key) {
           message = "this security already has a lot \"{entry.lot_name}\""
           problems.push(Problem { line: entry.line, message })
@@ -900,7 +914,7 @@ fn name_arrivals(
   for purchase in arrivals {
     entry = entries[purchase]
     name = carried_name(securities, entry)
-    key = (into, unicode.name_key(name))
+    key = (into, name_key(name))
 
     // Two purchases of one security that share a name have been listed already.
     if clash is none
@@ -919,10 +933,10 @@ fn find_picks(edit picks: [Pick], security: Size, purchases: LotNames) {
   claim every i, pick in picks {
     pick.name == (old picks)[i].name
       and pick.shares == (old picks)[i].shares
-      and pick.purchase == purchases.get((security, unicode.name_key(pick.name)))
+      and pick.purchase == purchases.get((security, name_key(pick.name)))
   }
 
   for edit pick in picks {
-    pick.purchase = purchases.get((security, unicode.name_key(pick.name)))
+    pick.purchase = purchases.get((security, name_key(pick.name)))
   }
 }
