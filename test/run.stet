@@ -40,7 +40,7 @@ fn paper_after(history: [u8], steps: [(Str, Str)], is_piped: Bool = false) -> Te
   }
 
   io.save("client.csv", history)
-  _writer: exec.Child? = if is_piped { pipe_in_place() } else { none }
+  writer: exec.Child? = if is_piped { pipe_in_place() } else { none }
   :started(child) = exec.start("{program} client.csv", options) else panic("it didn't start")
   terminal = Exec.stream(child, :input) else panic("it has no terminal")
   var screen = tui.Pane.new(80, 24, 0)
@@ -55,6 +55,7 @@ fn paper_after(history: [u8], steps: [(Str, Str)], is_piped: Bool = false) -> Te
   // Read to the end, since it can't end while the terminal's buffer is full.
   while tasks.limit_waits(10s, () => terminal.next()) is not none {}
   if not exec.wait_for_end(child) is :exited(0) { panic("it didn't end cleanly") }
+  if writer is some(cp) { _ = exec.wait_for_end(cp) }
   io.read_text("working-paper.txt")
 }
 
