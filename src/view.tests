@@ -165,6 +165,19 @@ test "a count that doesn't fit beside its cost is shortened, or gets its own row
   expect screen.count("1,234,567.123456") == 5 and screen.count("98,765,432.10") == 10
 }
 
+test "at a split, neither count is broken across rows" {
+  (before, ratio, after) =
+    each(("1,234.5678", "10 for 1", "12,345.678"), ("123.456789", "2 for 1", "246.913578"))
+  rows = "2019-01-10,buy,ACME,\"{before}\",12000.00,,,\n2020-06-01,split,ACME,,,,{ratio},"
+  lots = screen_after(rows, end).cut_text("█ Held").1 else panic("no lots")
+  expect lots.count(before) == 3 and lots.count(after) == 3
+}
+
+test "a large gain doesn't break a count in the list" {
+  rows = "2019-01-10,buy,ACME,1234567.123456,1,,,\n2020-06-01,sell,ACME,1,2000000001,,,"
+  expect screen_after(rows, end).contains("~1,234,567.12")
+}
+
 test "a purchase scrolls to its new lot, and u and d scroll the rest" {
   rows = List.filled_by(30, at => "2020-01-01,buy,A,1,1,,,lot{at + 1}").join("\n")
   expect screen_after(rows, end).contains("lot30 1")
