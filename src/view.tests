@@ -1,4 +1,6 @@
 // A Session runs the view with no terminal.
+import random
+import unicode
 import ./case_file { CaseFile }
 import ./model { Plan, model_of, sums_text }
 import ./samples {
@@ -178,6 +180,54 @@ test "a large gain doesn't break a count in the list" {
   expect screen_after(rows, end).contains("~1,234,567.12")
 }
 
+// The count in full, and cut to two places if it has more.
+fn forms_of(whole: Str, fraction: Str) -> List<Text> {
+  if fraction.is_empty() { return [whole.with_commas()] }
+  var forms: List<Text> = ["{whole.with_commas()}.{fraction}"]
+  if fraction.size > 2 { forms.push("~{whole.with_commas()}.{fraction[..2]}") }
+  forms
+}
+
+// The numbers that have a 7, an 8 or a 9, without any punctuation after them.
+fn counts_in(screen: Str) -> List<Text> {
+  unicode
+    .split_where(screen, char => char is not '0'..='9' | ',' | '.' | '~')
+    .filter(word => word.bytes.any(byte => byte is '7'..='9'))
+    .map(word => Text(word.trim_suffix(".").trim_suffix(",")))
+}
+
+// Only the counts have the digits 7 to 9, so any piece of one can be told from the other figures.
+test "a count under a billion is whole on one row, or is cut to two places and marked" (seed: u32) {
+  var rng = random.new(seed)
+  (tens, places) = (rng.below(3), [0, 3, 5, 6, 6][rng.below(5)])
+  point = 1 + rng.below(9 - tens)
+  digits = List.filled_by(point + max(places, tens), _ => "{7 + rng.below(3)}").join("")
+  before = forms_of(digits[..point], digits[point..])
+  after = forms_of(digits[..point + tens], digits[point + tens..])
+  (name, zeros) = ("W".repeat(1 + rng.below(70)), "0".repeat(rng.below(17)))
+  rows = """
+    2020-01-01,buy,A,{before[0].replace(",", "")},1{zeros},,,,,
+    2020-01-02,merge,A,,,,1 for 1,,{name},
+    2020-01-03,split,{name},,,,1{"0".repeat(tens)} for 1,,,
+    2020-01-04,sell,{name},{after[0].replace(",", "")},2{zeros},,,,,
+    2020-01-05,sell,{name},{after[0].replace(",", "")},1,,,,,
+    """
+
+  var state = App.new(case_of(rows)), session = ui.Session.new((each(80, 81 + rng.below(60)), 30))
+  var seen = Set<Text>()
+  for keys in ["", " ", " ", " ", " ", "f-1{"0".repeat(rng.below(17))}"] {
+    session.send_keys(keys)
+    screen = render(edit session, edit state).text()
+    in_front = if state.dialog is none { screen } else { inside_dialog(screen) }
+    for count in counts_in(in_front) {
+      expect (before + after).has(count)
+      seen.add(count)
+    }
+  }
+
+  expect seen.has(before[0]) and seen.has(after[0])
+}
+
 test "a purchase scrolls to its new lot, and u and d scroll the rest" {
   rows = List.filled_by(30, at => "2020-01-01,buy,A,1,1,,,lot{at + 1}").join("\n")
   expect screen_after(rows, end).contains("lot30 1")
@@ -331,12 +381,11 @@ test "g gives a long name in full" {
 }
 
 // The lines between the sides of the dialog.
-fn dialog_after(rows: Str, keys: Str) -> Text {
-  screen_after(rows, keys)
-    .lines()
-    .filter_map(line => line.split_text("│").get(1)?.trim())
-    .join("\n")
+fn inside_dialog(screen: Str) -> Text {
+  screen.lines().filter_map(line => line.split_text("│").get(1)?.trim()).join("\n")
 }
+
+fn dialog_after(rows: Str, keys: Str) -> Text { inside_dialog(screen_after(rows, keys)) }
 
 test "f gives a long name in full, with its gain and how far off that is" {
   expect dialog_after(funds, "f200000").contains("""
