@@ -44,8 +44,8 @@
 - If rounding leaves a lot with cost but no shares, it keeps that cost. Oldest-first and named-lot assign it to the security's next sale, and average-cost leaves it in the pool.
 - A holding of more than about nine trillion shares stops the replay, and a file whose amounts add up to more than about 92 quadrillion is refused, since neither can be counted exactly. Nor can a ratio with six decimal places on one side and more than nine trillion on the other, or the like, so that's a bad line.
 - `f` lists every sale and total that gives the figure. If there are fewer than five, the nearest gains make up the list.
-- On the screen, long names wrap. A note or a row of the history list is cut after two rows, and the title line is cut to fit, starting with the file's name. A figure in the billions may wrap, and one in the trillions may be cut, which is marked with an ellipsis. The entry that's selected is given in full below the list, and the paper cuts nothing.
-- On the screen, a share count that doesn't fit is cut to two places and marked with ~. The paper always has it in full.
+- On the screen, long names wrap. A note or a row of the history list is cut after two rows, and the title line is cut to fit, starting with the file's name. A sum or a share count in the billions may wrap, and one in the trillions may be cut, which is marked with an ellipsis. The entry that's selected is given in full below the list, and the paper cuts nothing.
+- On a screen of 80 columns or more, a share count under a billion is whole on one row, or is cut to two places and marked with ~. At a split, the old count and the new may get a row each. If gains in the billions leave the list of entries no room even for the short form, the count there is only an ellipsis. The paper always has it in full.
 - The notice that the paper or the sales file was written, or the history reloaded, stays until the next key.
 - A change to the history is told in place of a stop, and before the question about replacing a paper. One that comes while a long file is being worked out stops that save too. `r`, `s` and `w` work while the message is up. A history from a socket or a terminal counts as a pipe, and a pipe that has taken a file's place as a file that can't be read.
 - The paper gives the SHA-256 of the history's file. It replaces an existing file only after asking, even one that appeared while it was being written.

@@ -24,6 +24,21 @@ pub fn cents_text(cents: i128) -> Text { decimal.text(cents, 2).with_commas() }
 
 pub fn shares_text(shares: Shares) -> Text { shares.text().without_trailing_zeros().with_commas() }
 
+// Leaves off what's past two places, and marks that with a ~.
+pub fn short_shares_text(shares: Shares) -> Text {
+  short = Shares.units(shares.units - shares.units % 10_000)
+  if short == shares { shares_text(shares) } else { "~{shares_text(short)}" }
+}
+
+// If even the short form is too wide, the count is left out, since a piece would read as another.
+pub fn shares_text_within(shares: Shares, columns: Int) -> Text {
+  for text in [shares_text(shares), short_shares_text(shares)] {
+    if text.size <= columns { return text }
+  }
+
+  "…"
+}
+
 // `amount * numerator / denominator` to the nearest whole number, with a half rounded up.
 pub spec fn rounded(amount: Int, numerator: Int, denominator: Int) -> Int {
   if denominator > 0 { (amount * numerator + denominator / 2) / denominator } else { 0 }

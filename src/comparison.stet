@@ -2,7 +2,7 @@
 import unicode
 import extra/term_ui as ui
 import extra/tui { Frame, Style }
-import ./amounts { Money, Shares, cents_text, money_text, prorate, shares_text }
+import ./amounts { Money, Shares, cents_text, money_text, prorate, shares_text, short_shares_text }
 import ./book { Lot, lot_from }
 import ./history { Entry }
 import ./matching { Method }
@@ -172,7 +172,7 @@ fn held_cell(entry: Entry, step: Step, method: Method, purchase: Size, widths: W
 }
 
 // If the exact counts don't fit beside the cost, they're shortened. If that isn't enough, they get
-// a row of their own. A cost is always shown in full.
+// a row of their own, or a row each. A cost is always shown in full.
 fn lot_cell(widths: Widths, lot: Lot, before: Shares?, style: Style) {
   cost = money_text(lot.cost)
   exact = counts(before, lot.shares, shares_text)
@@ -183,18 +183,17 @@ fn lot_cell(widths: Widths, lot: Lot, before: Shares?, style: Style) {
     }
   }
 
+  if before is some(earlier) and unicode.display_width(exact) > widths.cell {
+    ui.text("{shares_text(earlier)}→", style: style)
+    return lot_cell(widths, lot, none, style)
+  }
+
   ui.text(exact, style: style)
   ui.text(cost, style: style, align: :right)
 }
 
 fn counts(before: Shares?, after: Shares, text: fn(Shares) -> Text) -> Text {
   if before is some(earlier) { "{text(earlier)}→{text(after)}" } else { text(after) }
-}
-
-// Leaves off what's past two places, and marks that with a ~.
-fn short_shares_text(shares: Shares) -> Text {
-  short = Shares.units(shares.units - shares.units % 10_000)
-  if short == shares { shares_text(shares) } else { "~{shares_text(short)}" }
 }
 
 fn side_by_side(widths: Widths, shares: Str, cost: Str) -> Text {

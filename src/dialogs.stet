@@ -8,6 +8,8 @@ import ./styles
 const width: ui.Length = :percent(96)
 
 const method_width = 13
+const count_width = "999,999,999.999999".size
+const column_gap = 2
 
 const key_list = """
   → ↓ Space    the next entry
@@ -93,13 +95,21 @@ fn find_figure(edit state: App) {
   ui.text("A figure that's left here goes in the working paper.", style: styles.muted)
 }
 
-// The figures get all the room that they need, and the words wrap in what's left.
+// The figures get all the room that they need, and the words wrap in what's left. If that could
+// break a share count, the words go above the figures.
 fn findings_table(rows: [List<Text>]) {
   widest =
     List.filled_by(rows[0].size, column => rows.map(row => row[column].size).max() else never)
+  taken = column_gap + method_width + widest[2..].sum(size => column_gap + size)
+
+  // This only measures, since a table inside it would be cut off and not scroll.
+  var is_narrow = false
+  ui.with_size(height: :fixed(0), (columns, _) => is_narrow = columns - taken < count_width)
+
   for row in rows {
-    ui.row(height: :fit, gap: 2, () => {
-      ui.text(row[0], width: :fill)
+    if is_narrow { ui.text(row[0]) }
+    ui.row(height: :fit, gap: column_gap, () => {
+      ui.text(if is_narrow { "" } else { row[0] }, width: :fill)
       ui.text(row[1], width: :fixed(method_width))
       for column in 2..row.size {
         ui.label(row[column], align: :right, width: :fixed(widest[column]))

@@ -123,7 +123,10 @@ fn history_cell(run: Replay, position: Size, column: Size) {
 
   match column {
     0 => ui.label("{entry.date}", style: style)
-    1 => short_text(wording.summary(run.history, entry), style)
+    // One column is left for an ellipsis, which would otherwise cover a count's last digit.
+    1 => ui.with_size(height: :fit, (columns, _) => {
+      short_text(wording.summary(run.history, entry, room: columns - 1), style)
+    })
     _ if position >= run.gains.size =>
       ui.label(if is_refused { "stopped" } else { "not replayed" }, style: style, align: :right)
     _ if entry.action is :sell(_) => {

@@ -1,17 +1,17 @@
 // The sentences that the screen and the working paper share.
-import ./amounts { Shares, money_text, shares_text }
+import ./amounts { Shares, money_text, shares_text, shares_text_within }
 import ./history { Entry, History }
 import ./holding { Refusal }
 import ./matching { Pick }
 import ./replay { Replay }
 
-// A few words, for a row of a list.
-pub fn summary(dealings: History, entry: Entry) -> Text {
+// A few words, for a row of a list. `room` is the most columns that a share count may take.
+pub fn summary(dealings: History, entry: Entry, room: Int = Int.max_value()) -> Text {
   security = dealings.securities[entry.security]
   match entry.action {
-    :buy(purchase) => "Buy {shares_text(purchase.shares)} {security}"
+    :buy(purchase) => "Buy {shares_text_within(purchase.shares, room)} {security}"
     :split(ratio) => "Split {security} {ratio}"
-    :sell(sale) => "Sell {shares_text(sale.shares)} {security}"
+    :sell(sale) => "Sell {shares_text_within(sale.shares, room)} {security}"
     :carry(carry) => {
       into = dealings.securities[carry.into]
       match carry.kind {
