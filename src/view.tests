@@ -236,6 +236,48 @@ test "a purchase scrolls to its new lot, and u and d scroll the rest" {
   expect screen_after(rows, "{end}uudd").contains("lot30 1")
 }
 
+type Scrolling = keys | wheel
+
+// Scrolls the lots until nothing moves, and returns what's under the bars of shares at each step.
+fn scroll_through(
+  edit session: ui.Session,
+  edit state: App,
+  how: Scrolling,
+  is_down: Bool,
+) -> List<Text> {
+  var seen = List<Text>()
+  loop {
+    screen = render(edit session, edit state).text()
+    (above, some(below)) = screen.cut_text("\nShares ") else panic("there are no lots in {screen}")
+    if seen.last() == some(below) { return seen }
+    seen.push(below)
+    act: tui.MouseAction = if is_down { :scroll_down } else { :scroll_up }
+    session.send_event(match how {
+      :keys => :key(:char(if is_down { 'd' } else { 'u' }), :plain)
+      :wheel => :mouse(tui.MouseEvent { act, column: 5, row: above.count("\n") + 2, mods: :plain })
+    })
+  }
+}
+
+test "on a crowded screen, scrolling either way shows every lot" {
+  name = each("NOVA", "Vanguard Total Stock Market Index Fund", "Fund ".repeat(40))
+  var text = """
+    date,action,security,shares,amount,ratio,into,percent,note
+    2021-04-10,sell,{name},800,6000,,,,"Per the broker's statement of March, confirmed by the client by telephone on 4 April"
+    2020-03-10,spinoff,{name},,,1 for 2,BOLT,20,
+    2020-02-10,merge,ACME,,,1 for 1,{name},,
+    """
+  for month in reverse 1..=7 { text.add("\n2019-0{month}-10,buy,ACME,100,1000,,,,") }
+  var state = App.new(CaseFile.read("client.csv", text, YearStart {}))
+  var session = ui.Session.new((80, 24))
+  session.send_keys(end)
+  how = each(Scrolling.all)
+  for is_down in [true, false] {
+    seen = scroll_through(edit session, edit state, how, is_down).join("\n")
+    for month in 1..=7 { expect seen.contains("ACME/2019-0{month}-10") }
+  }
+}
+
 test "g shows the gains by year, and goes back to the same entry" {
   expect screen_after(acme, "g").contains("2022 All securities 3,246.67 1,746.67 2,496.67")
   expect screen_after(acme, "ngg").contains("Sell 250 ACME for 5,000.00")
