@@ -278,6 +278,77 @@ test "on a crowded screen, scrolling either way shows every lot" {
   }
 }
 
+// All that can take rows from the lots, or give a lot more of them.
+data Crowd {
+  name_size: u8,
+  lot_name_size: u8,
+  last_entry: u8,
+  has_huge_sums: Bool,
+  has_long_counts: Bool,
+  has_notes: Bool,
+  is_newest_first: Bool,
+}
+
+fn Crowd.case(self) -> CaseFile {
+  (name, lot) = ("N{"ame ".repeat(@name_size)}", "x".repeat(@lot_name_size % 60))
+  shares = if @has_long_counts { "1234567.123456" } else { "100" }
+  amount = if @has_huge_sums { "9000000000000000" } else { "1000" }
+  var rows = List.filled_by(7, at => "2019-0{at + 1}-10,buy,ACME,{shares},{amount},,,L{at}{lot},,")
+  rows.extend([
+    "2020-02-10,merge,ACME,,,,1 for 1,,{name},",
+    "2020-03-10,spinoff,{name},,,,1 for 2,,BOLT,20",
+    [
+      "2021-04-10,buy,{name},1,1,,,,,",
+      "2021-04-10,split,{name},,,,{1 + @last_entry % 2} for 1,,,",
+      "2021-04-10,sell,{name},150,1,,,,,",
+      "2021-04-10,sell,{name},150,1,,,{name},,",
+      "2021-04-10,spinoff,{name},,,,1 for 2,,Other {name},20",
+    ][@last_entry % 5],
+  ])
+  if @is_newest_first { rows.reverse() }
+  note = if @has_notes { "word ".repeat(40) } else { "" }
+  text = "{samples.full_heading.trim()},note\n{rows.map(row => "{row},{note}\n").join("")}"
+  CaseFile.read("client.csv", text, YearStart {}) catch e { panic("a bad sample: {e.problems}") }
+}
+
+// The rows under the bars of shares, without the scrollbar, the rule or blank ones.
+fn rows_under_bars(below: Str) -> List<Text> {
+  below.lines()[1..]
+    .map(line => line.replace("┃", "").replace("─", "").words().list().join(" "))
+    .filter(line => not line.is_empty())
+}
+
+// A lot's figures can take three rows, so any three have to be seen together.
+test "scrolling either way shows all that a tall screen does of the lots" (
+  crowd: Crowd,
+  more_columns: u8,
+  more_rows: u8,
+  how: Scrolling,
+  has_saved: Bool,
+) {
+  var state = App.new(crowd.case())
+  state.move_to(9)
+  (columns, rows) = each((80, 24), (80 + more_columns % 40, 24 + more_rows % 12))
+  var tall = ui.Session.new((columns, 300))
+  whole = rows_under_bars(scroll_through(edit tall, edit state, :keys, is_down: true)[0])
+  foot_at = whole.find_where(row => row.starts_with("Cost of sales")) else panic("no foot")
+  (lots, foot) = (whole[..foot_at], whole[foot_at..whole.size - 1].join("\n"))
+  expect lots.any(row => row.starts_with("ACME/L6"))
+
+  if has_saved { (state.notice, state.warning) = ("Wrote it", "Check it") }
+  var session = ui.Session.new((columns, rows))
+  expect render(edit session, edit state).text().contains("Wrote it\nCheck it") == has_saved
+  _ = scroll_through(edit session, edit state, how, is_down: false)
+  for is_down in [true, false] {
+    seen = scroll_through(edit session, edit state, how, is_down)
+      .map(below => rows_under_bars(below).join("\n"))
+    expect seen.all(screen => screen.contains(foot))
+    for at in 3..=lots.size {
+      expect seen.any(screen => screen.contains(lots[at - 3..at].join("\n")))
+    }
+  }
+}
+
 test "g shows the gains by year, and goes back to the same entry" {
   expect screen_after(acme, "g").contains("2022 All securities 3,246.67 1,746.67 2,496.67")
   expect screen_after(acme, "ngg").contains("Sell 250 ACME for 5,000.00")
