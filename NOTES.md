@@ -17,6 +17,7 @@
 11. Under each method, the gains in the sales file add up to the program's own totals for each tax year and security, to the cent.
 12. If the replay has a stop, no sales are saved, and an earlier sales file is left as it was.
 13. A paper or a sales file is saved only from what the history's file holds at that moment, unless it's a pipe.
+14. At 80 by 24 or larger, scrolling either way brings every lot into view, and no share count reads as another number.
 
 ## Other rules
 - Average-cost is one moving pool for each security: a sale takes the same fraction of every lot's shares and cost, so that its cost can still be traced to purchases. No wash-sale, same-day or 30-day rule is applied, and gains aren't classed as short or long term.
@@ -44,7 +45,8 @@
 - If rounding leaves a lot with cost but no shares, it keeps that cost. Oldest-first and named-lot assign it to the security's next sale, and average-cost leaves it in the pool.
 - A holding of more than about nine trillion shares stops the replay, and a file whose amounts add up to more than about 92 quadrillion is refused, since neither can be counted exactly. Nor can a ratio with six decimal places on one side and more than nine trillion on the other, or the like, so that's a bad line.
 - `f` lists every sale and total that gives the figure. If there are fewer than five, the nearest gains make up the list.
-- On the screen, long names wrap. A note or a row of the history list is cut after two rows, and the title line is cut to fit, starting with the file's name. A sum or a share count in the billions may wrap, and one in the trillions may be cut, which is marked with an ellipsis. The entry that's selected is given in full below the list, and the paper cuts nothing.
+- On the screen, long names wrap. A note or a row of the history list is cut after two rows, and the title line is cut to fit, starting with the file's name. A sum or a share count in the billions may wrap, and one in the trillions may be cut, which is marked with an ellipsis. The entry that's selected is given in full below the list, if the screen has room, and the paper cuts nothing.
+- The lots always have three rows or more. On a crowded screen the list of entries gives up rows for them, and then the selected entry's description is cut. `d`, `u` and the wheel move the lots by three rows, or by less if fewer than five are showing.
 - On a screen of 80 columns or more, a share count under a billion is whole on one row, or is cut to two places and marked with ~. At a split, the old count and the new may get a row each. If gains in the billions leave the list of entries no room even for the short form, the count there is only an ellipsis. The paper always has it in full.
 - The notice that the paper or the sales file was written, or the history reloaded, stays until the next key.
 - A change to the history is told in place of a stop, and before the question about replacing a paper. One that comes while a long file is being worked out stops that save too. `r`, `s` and `w` work while the message is up. A history from a socket or a terminal counts as a pipe, and a pipe that has taken a file's place as a file that can't be read.

@@ -1,7 +1,7 @@
 // The lower half of the screen: one security's lots at one entry, with a column for each method.
 import unicode
 import extra/term_ui as ui
-import extra/tui { Frame, Style }
+import extra/tui { Frame, Run, Style }
 import ./amounts { Money, Shares, cents_text, money_text, prorate, shares_text, short_shares_text }
 import ./book { Lot, lot_from }
 import ./history { Entry }
@@ -16,6 +16,9 @@ const min_label_width = 13
 const carried_label_width = 16  // This has room for a name such as ABCDE/2024-03-31.
 const roomy_height = 20
 const column_gap = 2
+const top_height = 2   // The methods' titles, and the bars of shares.
+const tallest_lot = 3  // The old count, the new count and the cost may take a row each.
+const longest_stride = 3
 
 type Widths { label: Size, cell: Size, cost: Size }
 
@@ -29,10 +32,28 @@ pub fn show(run: Replay, step: Step) {
     })
 
     // The list starts from the top again at each entry.
-    ui.component("{step.position}", () => lot_list(run, step, widths))
+    ui.component("{step.position}", () => {
+      ui.with_size((_, height) => lot_list(run, step, widths, height))
+    })
+
     if rows >= roomy_height { ui.separator() }
-    totals(run, step, widths)
+    for row in totals(run, step) {
+      across(widths, row.label, row.style, method => {
+        shown = row.figures[Int(method)]
+        ui.text(shown.text, style: shown.style, align: :right)
+      })
+    }
   })
+}
+
+// The rows that `show` needs, to have room for a whole lot above the foot.
+pub fn min_height(run: Replay, step: Step, columns: Size) -> Int {
+  cell = max(widths_for(columns, run, step).cell, 1)
+  foot_height = totals(run, step).sum(row => {
+    row.figures.map(each_one => each_one.text.size.ceil_div(cell)).max() else never
+  })
+
+  top_height + tallest_lot + foot_height
 }
 
 // One column is left for the list's scrollbar.
@@ -111,15 +132,20 @@ fn rows_of(run: Replay, entry: Entry, step: Step) -> List<Row> {
   rows
 }
 
-fn lot_list(run: Replay, step: Step, widths: Widths) {
+fn lot_list(run: Replay, step: Step, widths: Widths, height: Size) {
   entry = run.history.entries[step.position]
   rows = rows_of(run, entry, step)
+
+  // A short list moves in small steps, so that each lot is whole at one of them.
+  stride = (height - tallest_lot + 1).clamp(1, longest_stride)
   ui.scroll_list(
     "lots",
     rows.size,
     follows_end: entry.action is :buy(_),
     takes_focus: false,
     at => {
+      // Only an item gets the wheel ahead of the list, which has a stride of its own.
+      scroll_by_wheel(stride)
       match rows[at] {
         :heading(title) => across(widths, title, styles.muted, _ => {
           ui.label(side_by_side(widths, "shares", "cost"), style: styles.muted, align: :right)
@@ -136,8 +162,20 @@ fn lot_list(run: Replay, step: Step, widths: Widths) {
     },
   )
 
-  if ui.is_pressed(:char('d')) { ui.scroll_by("lots", 3) }
-  if ui.is_pressed(:char('u')) { ui.scroll_by("lots", -3) }
+  if ui.is_pressed(:char('d')) { ui.scroll_by("lots", stride) }
+  if ui.is_pressed(:char('u')) { ui.scroll_by("lots", -stride) }
+}
+
+fn scroll_by_wheel(stride: Int) {
+  ui.on_event(event => {
+    match event {
+      :mouse(mouse) if mouse.act == :scroll_down => ui.scroll_by("lots", stride)
+      :mouse(mouse) if mouse.act == :scroll_up => ui.scroll_by("lots", -stride)
+      else => return false
+    }
+
+    true
+  })
 }
 
 fn lot_row(run: Replay, security: Size, purchase: Size, widths: Widths, cell: fn(Method)) {
@@ -200,25 +238,41 @@ fn side_by_side(widths: Widths, shares: Str, cost: Str) -> Text {
   "{shares} {cost.pad_start(widths.cost)}"
 }
 
-fn totals(run: Replay, step: Step, widths: Widths) {
+// A row of the foot, with a figure for each method.
+data Total { label: Text, style: Style, figures: List<Run> }
+
+fn total(label: Str, style: Style, figure_for: fn(Method) -> Run) -> Total {
+  Total { label, style, figures: Method.all.map(figure_for) }
+}
+
+fn totals(run: Replay, step: Step) -> List<Total> {
   books = step.after.books
-  across(widths, "Cost of sales", styles.plain, method => figure(books.under(method).assigned))
-  across(widths, "+ Cost held", styles.plain, method => figure(books.under(method).cost_held()))
-  carried_total(widths, "+ Carried out", method => books.under(method).carried_out)
-  carried_total(widths, "- Carried in", method => books.under(method).carried_in)
-  across(widths, "= Cost paid", styles.plain, method => figure(books.under(method).paid))
-  across(widths, "Gain so far", styles.strong, method => {
-    gain = run.gain_through(step.position, step.security, method)
-    figure(gain, Style { ..styles.of_gain(gain), bold: true })
-  })
+  [
+    total("Cost of sales", styles.plain, method => figure(books.under(method).assigned)),
+    total("+ Cost held", styles.plain, method => figure(books.under(method).cost_held())),
+  ]
+    + carried_total("+ Carried out", method => books.under(method).carried_out)
+    + carried_total("- Carried in", method => books.under(method).carried_in)
+    + [
+      total("= Cost paid", styles.plain, method => figure(books.under(method).paid)),
+      total("Gain so far", styles.strong, method => {
+        gain = run.gain_through(step.position, step.security, method)
+        figure(gain, Style { ..styles.of_gain(gain), bold: true })
+      }),
+    ]
 }
 
 // A row of zeros is left out, to keep room for the lots.
-fn carried_total(widths: Widths, label: Str, cents: fn(Method) -> i128) {
-  if Method.all.all(method => cents(method) == 0) { return }
-  across(widths, label, styles.plain, method => ui.text(cents_text(cents(method)), align: :right))
+fn carried_total(label: Str, cents: fn(Method) -> i128) -> List<Total> {
+  if Method.all.all(method => cents(method) == 0) { return [] }
+  [
+    total(label, styles.plain, method => Run {
+      text: cents_text(cents(method)),
+      style: styles.plain,
+    }),
+  ]
 }
 
-fn figure(amount: Money, style: Style = styles.plain) {
-  ui.text(money_text(amount), style: style, align: :right)
+fn figure(amount: Money, style: Style = styles.plain) -> Run {
+  Run { text: money_text(amount), style }
 }

@@ -13,9 +13,15 @@ import ./wording
 
 const min_gain_width = 12
 const max_short_rows = 2
+const note_indent = 2
 
 // This runs again after every key, so it changes the state only inside a handler.
 pub fn show(edit state: App) {
+  ui.with_size((_, rows) => page(edit state, rows))
+  if state.dialog is some(dialog) { dialogs.show(edit state, dialog) }
+}
+
+fn page(edit state: App, screen_rows: Size) {
   title_line(state)
 
   // This has a row of its own, since the title line is cut to fit.
@@ -24,7 +30,7 @@ pub fn show(edit state: App) {
   }
 
   match state.screen {
-    :replay => replay_screen(edit state)
+    :replay => replay_screen(edit state, screen_rows)
     :gains => gains_screen(edit state)
   }
 
@@ -35,7 +41,6 @@ pub fn show(edit state: App) {
   if ui.is_pressed(:char('?'), help: "keys") { state.dialog = :keys }
   if ui.is_pressed(:char('q'), help: "quit") { ui.quit() }
   status_line(edit state)
-  if state.dialog is some(dialog) { dialogs.show(edit state, dialog) }
 }
 
 fn status_line(edit state: App) {
@@ -54,10 +59,17 @@ fn status_line(edit state: App) {
   })
 }
 
-fn replay_screen(edit state: App) {
-  history_list(edit state)
-  entry_heading(state)
-  comparison.show(state.case.run, state.step)
+// The list has a quarter of the screen. If that would crowd out the lots, it gives up rows, and
+// then so does the heading.
+fn replay_screen(edit state: App, screen_rows: Size) {
+  ui.with_size((columns, rows) => {
+    room = max(rows - comparison.min_height(state.case.run, state.step, columns), 0)
+    heading = Heading.new(state, columns)
+    history_list(edit state, (room - heading.height()).clamp(0, screen_rows / 4))
+    heading.show(room)
+    comparison.show(state.case.run, state.step)
+  })
+
   stepping_keys(edit state)
   if ui.is_pressed(:char('g'), help: "gains") { state.screen = :gains }
 }
@@ -81,7 +93,7 @@ fn title_line(state: App) {
   })
 }
 
-fn history_list(edit state: App) {
+fn history_list(edit state: App, rows: Size) {
   run = state.case.run
   var columns: List<ui.TableColumn> = [
     ui.TableColumn { title: "Date", width: :fixed(10) },
@@ -97,7 +109,7 @@ fn history_list(edit state: App) {
     columns,
     run.history.entries.size,
     state.step.position,
-    height: :percent(25),
+    height: :fixed(rows),
     (position, column) => history_cell(run, position, column),
   )
   state.move_to(selected)
@@ -137,31 +149,55 @@ fn history_cell(run: Replay, position: Size, column: Size) {
   }
 }
 
-fn entry_heading(state: App) {
-  entry = state.entry()
-  ruled_text(wording.description(state.case.run.history, entry))
-  if not entry.note.is_empty() {
-    ui.column(padding: (2, 0), () => short_text(entry.note, styles.muted))
+// The words under the list. `lines` describe the entry.
+data Heading { lines: List<Text>, note: Text, alarm: Text, columns: Size }
+
+fn Heading.new(state: App, columns: Size) -> Heading {
+  (run, entry) = (state.case.run, state.entry())
+  alarm = if run.idle_entries.get(state.step.position) is some(held) {
+    wording.idle(entry, held)
+  } else if run.refusal_at(state.step.position) is some(refusal) {
+    "The replay stops here. {wording.reason(entry, refusal)}"
+  } else {
+    ""
   }
 
-  if state.case.run.idle_entries.get(state.step.position) is some(held) {
-    ui.text(wording.idle(entry, held), style: styles.alarm)
-  }
-
-  if state.case.run.refusal_at(state.step.position) is some(refusal) {
-    ui.text("The replay stops here. {wording.reason(entry, refusal)}", style: styles.alarm)
-  }
+  lines = wrapped(wording.description(run.history, entry), columns - 3)
+  Heading { lines, note: entry.note, alarm, columns }
 }
 
-// Sets the text into a line across the screen, and carries what doesn't fit on to the next.
-fn ruled_text(text: Str) {
-  ui.with_size(height: :fit, (columns, _) => {
-    for line in tui.wrap([tui.Run { text, style: styles.strong }], max(columns - 3, 1)) {
-      ui.canvas(height: :fixed(1), (edit frame) => {
-        frame.put(0, 0, "─".repeat(frame.columns), styles.muted)
-        frame.put(1, 0, " {line.map(run => copy run.text).join("").trim()} ", styles.strong)
-      })
+fn Heading.height(self) -> Int {
+  @lines.size
+    + min(wrapped(@note, @columns - 2 * note_indent).size, max_short_rows)
+    + wrapped(@alarm, @columns).size
+}
+
+// If it needs more rows than that, the description is cut before the alarm is.
+fn Heading.show(self, rows: Size) {
+  ui.column(height: :at_most(rows), () => {
+    ui.column(height: :at_most(max(@lines.size + rows - @height(), 1)), () => {
+      for line in @lines { ruled_line(line) }
+    })
+
+    if not @note.is_empty() {
+      ui.column(padding: (note_indent, 0), () => short_text(@note, styles.muted))
     }
+
+    if not @alarm.is_empty() { ui.text(@alarm, style: styles.alarm) }
+  })
+}
+
+fn wrapped(text: Str, columns: Int) -> List<Text> {
+  if text.is_empty() { return [] }
+  tui.wrap([tui.Run { text, style: styles.plain }], max(columns, 1))
+    .map(line => Text(line.map(run => copy run.text).join("").trim()))
+}
+
+// Sets the text into a line across the screen.
+fn ruled_line(text: Str) {
+  ui.canvas(height: :fixed(1), (edit frame) => {
+    frame.put(0, 0, "─".repeat(frame.columns), styles.muted)
+    frame.put(1, 0, " {text} ", styles.strong)
   })
 }
 

@@ -213,7 +213,8 @@ test "a count under a billion is whole on one row, or is cut to two places and m
     2020-01-05,sell,{name},{after[0].replace(",", "")},1,,,,,
     """
 
-  var state = App.new(case_of(rows)), session = ui.Session.new((each(80, 81 + rng.below(60)), 30))
+  var state = App.new(case_of(rows))
+  var session = ui.Session.new(each((80, 24), (80 + rng.below(61), 30)))
   var seen = Set<Text>()
   for keys in ["", " ", " ", " ", " ", "f-1{"0".repeat(rng.below(17))}"] {
     session.send_keys(keys)
@@ -278,6 +279,14 @@ test "on a crowded screen, scrolling either way shows every lot" {
   }
 }
 
+test "a name that crowds out the list leaves the stop in sight, and the keys still step" {
+  name = "Fund ".repeat(300)
+  rows = "2020-01-01,buy,{name},1,1,,,\n2020-01-02,sell,{name},2,1,,,"
+  screen = screen_after(rows, down)
+  expect screen.contains("The replay stops here.") and not screen.contains("Date Entry")
+  expect screen_after(rows, "{end}\x1b[A").contains("entry 1 of 2")
+}
+
 // All that can take rows from the lots, or give a lot more of them.
 data Crowd {
   name_size: u8,
@@ -333,7 +342,7 @@ test "scrolling either way shows all that a tall screen does of the lots" (
   whole = rows_under_bars(scroll_through(edit tall, edit state, :keys, is_down: true)[0])
   foot_at = whole.find_where(row => row.starts_with("Cost of sales")) else panic("no foot")
   (lots, foot) = (whole[..foot_at], whole[foot_at..whole.size - 1].join("\n"))
-  expect lots.any(row => row.starts_with("ACME/L6"))
+  expect lots.any(row => row.contains("L6"))
 
   if has_saved { (state.notice, state.warning) = ("Wrote it", "Check it") }
   var session = ui.Session.new((columns, rows))
