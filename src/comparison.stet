@@ -144,8 +144,9 @@ fn lot_list(run: Replay, step: Step, widths: Widths, height: Size) {
     follows_end: entry.action is :buy(_),
     takes_focus: false,
     at => {
-      // Only an item gets the wheel ahead of the list, which has a stride of its own.
-      scroll_by_wheel(stride)
+      // Only an item gets the wheel ahead of the list, which always takes the longest stride. A
+      // handler slows every key, so there's none unless it's needed.
+      if stride < longest_stride { scroll_by_wheel(stride) }
       match rows[at] {
         :heading(title) => across(widths, title, styles.muted, _ => {
           ui.label(side_by_side(widths, "shares", "cost"), style: styles.muted, align: :right)
