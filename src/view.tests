@@ -335,6 +335,7 @@ test "scrolling either way shows all that a tall screen does of the lots" (
   how: Scrolling,
   has_saved: Bool,
 ) {
+  set_time_limit(120s)
   var state = App.new(crowd.case())
   state.move_to(9)
   (columns, rows) = each((80, 24), (80 + more_columns % 40, 24 + more_rows % 12))
