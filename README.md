@@ -150,7 +150,7 @@ These hold for any list of entries, in every call that returns.
 - These proofs start from the rows under the heading. What comes before is only tested: splitting the file into numbered rows, noticing a row that stray quotes have hidden, reading each cell, counting a fee in the cost or the proceeds, and telling which spellings are the same name.
 - The program saves nothing but the paper and the sales file, each only under the name that's set for it. Nothing keeps those two names apart, so if you give both the same one, `s` replaces the paper.
 - It replaces a file only after checking that it isn't the history. That check goes by the name that you opened.
-- Unless the history came from a pipe, a save begins only after its file was read again and had the SHA-256 that was loaded. It succeeds only if that's still so once the figures are worked out. That a save which is stopped then leaves the earlier file is only tested. So are telling a pipe from a file, and what the screen says. A change in the instant between that last reading and the save's end isn't seen.
+- Unless the history came from a pipe, a save begins only after its file was read again and had the SHA-256 that was loaded. It succeeds only if that's still so once the figures are worked out. That a save which is stopped then leaves the earlier file is only tested. So are telling a pipe from a file, and what the screen says. A change that comes after that last reading, while the finished file is being put in place, isn't seen.
 - The paper replaces a file only with permission. That the permission comes from your `y` alone is only tested.
 - The sales file is never saved if the replay has a stop. What the screen then says is only tested.
 
@@ -162,7 +162,7 @@ These hold for any list of entries, in every call that returns.
 - That a save goes ahead whenever the history's file has what was loaded. Edits, reloads and saves are generated in any order.
 - That no share count under a billion is broken on the screen. Counts, sums and names of any length are generated, on screens of 80 to 140 columns.
 - That scrolling shows every lot, at 80 by 24 and larger. Crowded screens are generated, scrolled both ways by the keys and the wheel, and compared with a very tall one.
-- On examples: the keys, the lots on the screen, the nearest gains that `f` lists, names of up to 100 columns on an 80-column screen, asking before a file is replaced, two runs that write the same paper at once, and the paper's SHA-256, against sha256sum's.
+- On examples: the keys, a history from a pipe, the lots on the screen, the nearest gains that `f` lists, names of up to 100 columns on an 80-column screen, asking before a file is replaced, two runs that write the same paper at once, and the paper's SHA-256, against sha256sum's.
 - Size. With 20,000 entries in 100 securities, loading took 0.2 s and the paper 0.6 s. With 5,000 in one security, a step took 0.2 s, and with 10,000 it took 0.9 s. Average-cost has a row for every lot at every sale, so the papers for the first two were 50 MB and 240 MB. What each merge or spin-off carried is kept in memory, and has a row for every lot in two traces. With 19,900 purchases in 100 securities that merge one into the next, loading took 0.9 s, and one method's paper took 5 s and was 370 MB. A paper that doesn't replace a file is held in memory until it's saved. The sales file never is. For all three methods, it took 0.6 s and was 71 MB with 20,000 entries in 100 securities, and took 9 s and was 1.1 GB with 10,000 in one.
 
 ## What's checked as it runs
