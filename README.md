@@ -160,7 +160,7 @@ These hold for any list of entries, in every call that returns.
 - What's printed. The screen's gains and costs, the totals by year, the paper's gains and reconciliation, the warnings about entries that changed nothing, and whether `f` finds a match are compared with a plain model. Its generated histories have three securities, merges and spin-offs among them, fees, unnamed lots, names with and without counts, and days that run backwards or are out of order. Three tests work from the paper's printed figures: one adds up its tables, one follows each lot's shares and cost from its purchase to the last table, and one checks that what one trace carries out, another carries in. Another checks that `f` lists every match.
 - The sales file's text. For generated histories it's read back as CSV. Its gains are added up and compared with the model's totals, and its rows and their order are compared with the paper's traces. Quoting, a save that fails and two runs that save at once are tested on examples.
 - That a save goes ahead whenever the history's file has what was loaded. Edits, reloads and saves are generated in any order.
-- That no share count under a billion is broken on the screen. Counts, sums and names of any length are generated, on screens of 80 to 140 columns.
+- That no share count under a billion is broken on the screen. Counts, sums and names of many lengths are generated, on screens of 80 to 140 columns.
 - That scrolling shows every lot, at 80 by 24 and larger. Crowded screens are generated, scrolled both ways by the keys and the wheel, and compared with a very tall one.
 - On examples: the keys, a history from a pipe, the lots on the screen, the nearest gains that `f` lists, names of up to 100 columns on an 80-column screen, asking before a file is replaced, two runs that write the same paper at once, and the paper's SHA-256, against sha256sum's.
 - Size. With 20,000 entries in 100 securities, loading took 0.2 s and the paper 0.6 s. With 5,000 in one security, a step took 0.2 s, and with 10,000 it took 0.9 s. Average-cost has a row for every lot at every sale, so the papers for the first two were 50 MB and 240 MB. What each merge or spin-off carried is kept in memory, and has a row for every lot in two traces. With 19,900 purchases in 100 securities that merge one into the next, loading took 0.9 s, and one method's paper took 5 s and was 370 MB. A paper that doesn't replace a file is held in memory until it's saved. The sales file never is. For all three methods, it took 0.6 s and was 71 MB with 20,000 entries in 100 securities, and took 9 s and was 1.1 GB with 10,000 in one.
