@@ -168,4 +168,4 @@ These hold for any list of entries, in every call that returns.
 ## What's checked as it runs
 Arithmetic is checked for overflow, each purchase is checked to come after the lots that are held, and each merge or spin-off to be into another security. Nothing proves that those checks never fail. A test replays histories of the largest figures that can be read, and writes their papers and their sales.
 
-NOTES.md has the open questions and the smaller rules.
+NOTES.md has the rules that must always hold, and the smaller ones.
