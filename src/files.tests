@@ -1,10 +1,10 @@
 import system { FakeDisk }
 import tasks
-import ./samples { acme, case_of, heading }
+import ./samples { acme, case_of }
 
 fn disk_with_history() -> FakeDisk {
   var disk = FakeDisk.new()
-  disk.files["client.csv"] = concat([heading, acme])
+  disk.files["client.csv"] = copy acme.bytes
   disk
 }
 
@@ -15,7 +15,7 @@ fn client_paths() -> Paths {
 }
 
 fn write_for(client: Str) -> PaperOutcome {
-  state = App.new(CaseFile.read(client, heading + acme, YearStart {}))
+  state = App.new(CaseFile.read(client, acme, YearStart {}))
   write_paper(client_paths(), state, none, may_replace: false)
 }
 

@@ -1,9 +1,7 @@
 import csv
 import decimal
 import random
-import ./samples { full_heading, the_purchases }
-
-const heading = "date,action,security,shares,amount,fee,ratio,lot\n"
+import ./samples { full_heading, heading, the_purchases }
 
 fn problems_in(text: Str) -> Text {
   _ = read(text) catch e {
@@ -198,7 +196,7 @@ test "every bad line is reported, with what it should be" {
 
 test "a merge and a spin-off are read, and `into` is a name like any other" {
   history = read("""
-    {full_heading}{the_purchases}2021-06-01,SpinOff,ACME,,,,0.5 for 1,,Bolt\u{200b},12.345678
+    {the_purchases}2021-06-01,SpinOff,ACME,,,,0.5 for 1,,Bolt\u{200b},12.345678
     2021-06-02,Merge,BOLT,,,,1 for 4,,acme,
     """)
   half = Ratio { new: 5, former: 10, places: 1 }
@@ -228,8 +226,7 @@ test "into and percent are needed by their own actions, and refused in any other
     ("split,ACME,,,,2:1,,NOVA,", "into", `"NOVA"`, "should be blank for a split"),
     ("split,ACME,,,,2:1,,,5", "percent", `"5"`, "should be blank for a split"),
   )
-  expect problems_in("{full_heading}{the_purchases}2021-06-01,{row}")
-    == "4: {column} is {found}, but {expected}"
+  expect problems_in("{the_purchases}2021-06-01,{row}") == "4: {column} is {found}, but {expected}"
 }
 
 test "a merge or a spin-off needs a ratio, and has no shares, amount, fee or lot" {
@@ -243,7 +240,7 @@ test "a merge or a spin-off needs a ratio, and has no shares, amount, fee or lot
     (",,,1:1,a", "lot"),
   )
   row = "2021-06-01,{action},ACME,{cells},NOVA,{percent}"
-  expect problems_in("{full_heading}{the_purchases}{row}").cut_text(" is ").0
+  expect problems_in("{the_purchases}{row}").cut_text(" is ").0
     == if column.is_empty() { "" } else { "4: {column}" }
 }
 
@@ -298,7 +295,7 @@ test "a bad line that isn't its purchase doesn't hide a stray split" {
 }
 
 test "a merge or a spin-off of a security that's never bought is refused" {
-  start = "{full_heading}{the_purchases}2021-06-01"
+  start = "{the_purchases}2021-06-01"
   expect problems_in("{start},merge,ACNE,,,,1:1,,NOVA,")
     == `4: this merges "ACNE", which no line buys`
   expect problems_in("{start},spinoff,ACNE,,,,1:1,,BOLT,20")
@@ -313,17 +310,17 @@ const changes_of_nova = """
 
 test "a security under `into` counts as bought" {
   row = each("2021-06-01,merge,ACME,,,,1:1,,NOVA,", "2030-06-01,spinoff,ACME,,,,1:1,,NOVA,5")
-  expect problems_in("{full_heading}{the_purchases}{row}\n{changes_of_nova}") == ""
+  expect problems_in("{the_purchases}{row}\n{changes_of_nova}") == ""
 }
 
 test "a security's changes aren't blamed for a mistake in the line that has it under `into`" {
   row = each("2021-06-01,Merge,ACME,,,,1:1,,NOVA,5", "soon,spinoff,ACME,,,,1:1,,NOVA,5")
-  problems = problems_in("{full_heading}{the_purchases}{row}\n{changes_of_nova}")
+  problems = problems_in("{the_purchases}{row}\n{changes_of_nova}")
   expect problems.starts_with("4: ") and problems.lines().size == 1
 }
 
 test "a carried lot can't share a name with another, whichever comes first" {
-  start = "{full_heading}{the_purchases}2021-06-01,merge,ACME,,,,1:1,,NOVA,\n"
+  start = "{the_purchases}2021-06-01,merge,ACME,,,,1:1,,NOVA,\n"
   expect problems_in("{start}2021-01-01,buy,NOVA,1,1,,,acme/B,,")
     == `4: this would give "NOVA" a second lot "ACME/b"`
   expect problems_in("{start}2022-01-01,buy,NOVA,1,1,,,acme/B,,")
@@ -332,7 +329,7 @@ test "a carried lot can't share a name with another, whichever comes first" {
 }
 
 test "carried lots are numbered after a security's own, so that their colors differ" {
-  history = read("{full_heading}{samples.merged}")
+  history = read(samples.merged)
   expect [0, 1, 2].map(purchase => history.lot_numbers[1][purchase]) == [1, 0, 2]
 }
 
@@ -348,8 +345,7 @@ test "two carried lots whose names have slashes can't be mistaken for each other
 
 test "a merge isn't blamed for two purchases that share a name" {
   rows = "2021-01-01,buy,ACME,1,1,,,a,,\n2021-06-01,merge,ACME,,,,1:1,,NOVA,"
-  expect problems_in("{full_heading}{the_purchases}{rows}")
-    == `4: this security already has a lot "a"`
+  expect problems_in("{the_purchases}{rows}") == `4: this security already has a lot "a"`
 }
 
 test "a merge with two things wrong is listed once" {

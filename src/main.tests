@@ -13,7 +13,7 @@ import ./samples {
 
 fn disk_with_history() -> FakeDisk {
   var disk = FakeDisk.new()
-  disk.files["client.csv"] = concat([heading, acme])
+  disk.files["client.csv"] = copy acme.bytes
   disk
 }
 
@@ -61,7 +61,7 @@ test "it says so if there's no terminal" {
 
 test "a history with bad lines isn't opened, and each one is listed" {
   Fs.files["client.csv"] =
-    concat([heading, "soon,buy,A,1,1,,,\n", acme, "2024-01-01,lend,A,1,1,,,"])
+    concat([heading, "soon,buy,A,1,1,,,\n", acme.trim_prefix(heading), "2024-01-01,lend,A,1,1,,,"])
   Stdin.after(1s, "q")
   expect main() == 1 and Stdout.out.is_empty()
   expect Log.lines == [
@@ -71,8 +71,7 @@ test "a history with bad lines isn't opened, and each one is listed" {
 }
 
 test "a split under a mistyped name is refused, and the name is given" {
-  Fs.files["client.csv"] =
-    concat([heading, the_purchase, "2021-06-01,split,ACNE,,,,2 for 1,\n", the_sale])
+  Fs.files["client.csv"] = concat([the_purchase, "2021-06-01,split,ACNE,,,,2 for 1,\n", the_sale])
   Stdin.after(1s, "q")
   expect main() == 1 and Stdout.out.is_empty()
   expect Log.lines == [`which-shares: line 3: this splits "ACNE", which no line buys`]
@@ -81,7 +80,7 @@ test "a split under a mistyped name is refused, and the name is given" {
 test "a split that's listed twice is refused, and the earlier line is given" {
   splits =
     ["2 for 1", each("2 for 1", "4 for 2")].map(ratio => "2021-06-01,split,ACME,,,,{ratio},\n")
-  Fs.files["client.csv"] = concat([heading, the_purchase, splits.join(""), the_sale])
+  Fs.files["client.csv"] = concat([the_purchase, splits.join(""), the_sale])
   Stdin.after(1s, "q")
   expect main() == 1 and Stdout.out.is_empty()
   expect Log.lines == ["which-shares: line 4: this repeats the split on line 3"]
@@ -89,7 +88,7 @@ test "a split that's listed twice is refused, and the earlier line is given" {
 
 test "a spin-off that's listed twice is refused, and the earlier line is given" {
   rows = "2021-06-01,spinoff,ACME,,,,1 for 1,,BOLT,20\n2021-06-01,spinoff,ACME,,,,1 for 2,,BOLT,25"
-  Fs.files["client.csv"] = concat([full_heading, the_purchases, rows])
+  Fs.files["client.csv"] = concat([the_purchases, rows])
   Stdin.after(1s, "q")
   expect main() == 1 and Stdout.out.is_empty()
   expect Log.lines == ["which-shares: line 5: this repeats the spin-off on line 4"]
@@ -177,7 +176,7 @@ test "the paper has the tax year that was asked for, even after a reload" {
 test "the paper is never written over the history" {
   Env.arguments = ["client.csv", "--paper", each("client.csv", "./client.csv")]
   run_with_keys("way")
-  expect Fs.files["client.csv"] == heading + acme and last_screen().contains("the history itself")
+  expect Fs.files["client.csv"] == acme and last_screen().contains("the history itself")
 }
 
 test "a full disk is reported, and leaves the earlier paper" {
@@ -215,9 +214,7 @@ const sales_rows: List<Text> = [
     """,
 ]
 
-fn put_after_purchases(rows: Str) {
-  Fs.files["client.csv"] = concat([full_heading, the_purchases, rows])
-}
+fn put_after_purchases(rows: Str) { Fs.files["client.csv"] = concat([the_purchases, rows]) }
 
 test "s saves the sales for the method that's chosen, from either screen, and no paper" {
   put_after_purchases(sale_of_both)
@@ -292,7 +289,7 @@ fn idle_lines_in(paper: [u8]) -> List<Text> {
 
 test "s and w both tell of the entries that changed nothing" (plan: Plan, name_size: u8) {
   expected = model_of(Plan { ..plan.first(20), may_stop: false })
-  Fs.files["client.csv"] = concat([full_heading, expected.rows])
+  Fs.files["client.csv"] = copy expected.history.bytes
   Env.arguments = ["client.csv", "--sales", "{"s".repeat(name_size % 200)}.csv"]
   run_with_keys("w1{each("", "g", "\x1b[F")}sa")
 
@@ -323,11 +320,11 @@ test "a full disk leaves the earlier sales" {
 }
 
 test "the sales are never saved over the history" {
-  Fs.files["sales.csv"] = concat([heading, acme])
+  Fs.files["sales.csv"] = copy acme.bytes
   Env.arguments = ["client.csv", "--sales", each("client.csv", "./client.csv")]
   if each(false, true) { Env.arguments = ["sales.csv"] }
   run_with_keys("sa")
-  expect Fs.files.values().all(file => file == heading + acme)
+  expect Fs.files.values().all(file => file == acme)
   expect last_screen().contains("the history itself")
 }
 
@@ -343,10 +340,10 @@ fn run_after_edit(text: Str, keys: Str) {
 }
 
 // Opens a history that stops, goes to the stop, and reloads once the file has been changed.
-fn reload_after_edit(rows: Str) {
-  Fs.files["client.csv"] = concat([heading, acme, oversale])
+fn reload_after_edit(history: Str) {
+  Fs.files["client.csv"] = concat([acme, oversale])
   Stdin.after(500ms, "nnnn")
-  run_after_edit(heading + rows, "r")
+  run_after_edit(history, "r")
 }
 
 test "r reloads a history that has been mended" {
@@ -355,19 +352,19 @@ test "r reloads a history that has been mended" {
 }
 
 test "r reloads a history that has become shorter" {
-  reload_after_edit("2023-12-01,buy,ACME,1,10,,,")
+  reload_after_edit("{heading}2023-12-01,buy,ACME,1,10,,,")
   expect last_screen().contains("entry 1 of 1")
 }
 
 test "a reload that fails keeps what was on the screen" {
-  reload_after_edit("soon,buy,A,1,1,,,")
+  reload_after_edit("{heading}soon,buy,A,1,1,,,")
   expect last_screen().contains(`line 2: date is "soon"`)
     and last_screen().contains("entry 8 of 10")
 }
 
 test "the sales are saved once a reload has mended the stop" {
   put_after_purchases("{sale_of_both}2022-04-01,sell,ACME,51,2000.00,,,,,")
-  run_after_edit("{full_heading}{the_purchases}{sale_of_both}", "rs1")
+  run_after_edit("{the_purchases}{sale_of_both}", "rs1")
   expect Fs.files["sales.csv"] == sales_heading + sales_rows[0]
 }
 
@@ -471,13 +468,13 @@ test "a history that was moved to where a save goes isn't lost" {
   run_while(() => {
     io.rename("client.csv", "./{name}")
     press(keys)
-    expect Fs.files[name] == heading + acme and last_screen().contains("client.csv can't be read")
+    expect Fs.files[name] == acme and last_screen().contains("client.csv can't be read")
   })
 }
 
 test "a change to the history is told in place of a stop" {
-  Fs.files["client.csv"] = concat([heading, acme, oversale])
-  run_after_edit(heading + acme, each("s1", "w1"))
+  Fs.files["client.csv"] = concat([acme, oversale])
+  run_after_edit(acme, each("s1", "w1"))
   expect Fs.files.size == 1 and says_to_reload() and not last_screen().contains("replay stops at")
 }
 

@@ -3,6 +3,7 @@
 import decimal
 import random
 import time { Date }
+import ./samples { full_heading }
 
 pub type Count = Int where 1 <= it <= 900
 pub type Cents = Int where 0 <= it <= 1_000_000
@@ -77,7 +78,8 @@ data Account {
   splits: List<(Date, Int, Int)> = [],
 }
 
-pub data Model { rows: Text, outcomes: List<Outcome>, has_stopped: Bool }
+// `history` is the text of the file.
+pub data Model { history: Text, outcomes: List<Outcome>, has_stopped: Bool }
 
 fn nearest(amount: Int, numerator: Int, denominator: Int) -> Int {
   Int((i128(amount) * numerator * 2 + denominator) / (i128(denominator) * 2))
@@ -381,7 +383,7 @@ pub fn model_of(plan: Plan) -> Model {
     if not has_stopped { outcomes.push(outcome) }
   }
 
-  Model { rows: laid_out(rows, plan.layout).join(""), outcomes, has_stopped }
+  Model { history: full_heading + laid_out(rows, plan.layout).join(""), outcomes, has_stopped }
 }
 
 // The latest year whose first day, such as 04-06, isn't after the date.

@@ -2,15 +2,14 @@ import time
 import ./amounts { Shares, read_money, read_shares }
 import ./model { Plan, model_of, sums_text }
 import ./samples {
-  acme, case_of, early_spinoff, merged, newest_first, oversale, renamed, spun_off, the_purchase,
-  the_sale,
+  acme, case_of, early_spinoff, full_heading, merged, newest_first, oversale, renamed, spun_off,
+  the_purchase, the_sale,
 }
-import ./years { YearStart }
 
 // Returns the paper with each run of spaces as one.
-fn paper_for(rows: Str, chosen: Method? = none) -> Text {
+fn paper_for(history: Str, chosen: Method? = none) -> Text {
   var text = ""
-  write(case_of(rows), chosen, none, piece => text.add(piece))
+  write(case_of(history), chosen, none, piece => text.add(piece))
   text.lines().map(line => line.words().list().join(" ")).join("\n")
 }
 
@@ -69,7 +68,7 @@ test "a paper for a replay that stopped says why" {
 test "an entry's note is printed under it" {
   history = "date,action,security,shares,amount,note\n2020-01-01,buy,A,1,7,A gift"
   var text = ""
-  write(CaseFile.read("client.csv", history, YearStart {}), none, none, piece => text.add(piece))
+  write(case_of(history), none, none, piece => text.add(piece))
   expect text.contains("(line 2)\n    Note: A gift\n")
 }
 
@@ -189,8 +188,9 @@ test "the largest cost can be carried back and forth" {
 
   most = "90,000,000,000,000,000.00"
   carried = "360,000,000,000,000,000.00"
-  expect paper_for("2020-01-01,buy,A,1,90000000000000000,,,,,\n{there_and_back.join("")}")
-    .contains("All securities 0.00 {most} {carried} {carried} {most}")
+  expect paper_for(
+    "{full_heading}2020-01-01,buy,A,1,90000000000000000,,,,,\n{there_and_back.join("")}"
+  ).contains("All securities 0.00 {most} {carried} {carried} {most}")
 }
 
 fn printed_sums(line: Str, count: Size = 3) -> List<Money> {
@@ -204,7 +204,8 @@ fn printed_sums(line: Str, count: Size = 3) -> List<Money> {
 test "every table of a sale or a purchase adds up as printed" (plan: Plan) {
   expected = model_of(plan.first(20))
   method = each(Method.all)
-  (_, some(traces)) = paper_for(expected.rows, method).cut_text("Trace of ") else panic("no trace")
+  (_, some(traces)) =
+    paper_for(expected.history, method).cut_text("Trace of ") else panic("no trace")
   var table_heading = "", running: List<Money> = [0, 0, 0], gain: Money = 0
   for line in traces.lines() {
     if line.starts_with("Method ") { table_heading = line }
@@ -245,7 +246,7 @@ fn printed_pairs(words: [Str]) -> List<(Shares, Money)> {
 // This follows each lot down the page, by its security, its name, its date and its line.
 test "each lot's printed shares and cost carry on from one table to the next" (plan: Plan) {
   method = each(Method.all)
-  text = paper_for(model_of(plan.first(20)).rows)
+  text = paper_for(model_of(plan.first(20)).history)
   var held = Map<Text, (Shares, Money)>(), entry = List<Str>(), table_heading = "", security = ""
   for line in text.cut_text("Conventions").0.lines() {
     words = line.words().list()
@@ -287,7 +288,7 @@ test "each lot's printed shares and cost carry on from one table to the next" (p
 test "what one trace carries out of a purchase, another carries in" (plan: Plan) {
   method = each(Method.all)
   var in_transit = Map<Text, (Shares, Money)>(), entry = "", table_heading = ""
-  for line in paper_for(model_of(plan.first(20)).rows).cut_text("Conventions").0.lines() {
+  for line in paper_for(model_of(plan.first(20)).history).cut_text("Conventions").0.lines() {
     words = line.words().list()
     if line.contains(" (line ") { entry = line }
     if line.starts_with("Method ") { table_heading = line }
@@ -307,7 +308,7 @@ test "what one trace carries out of a purchase, another carries in" (plan: Plan)
 
 test "the gains and the reconciliation are printed as the model has them" (plan: Plan) {
   expected = model_of(plan.first(30))
-  text = paper_for(expected.rows)
+  text = paper_for(expected.history)
   gains = expected.gains_by_year("01-01").join("\n")
   expect text.contains("Tax year Security Oldest-first Named-lot Average-cost\n{gains}\n\n")
 
@@ -321,7 +322,7 @@ test "the gains and the reconciliation are printed as the model has them" (plan:
 
 test "every sale is printed once, with the model's gain under each method" (plan: Plan) {
   expected = model_of(plan.first(30))
-  lines = paper_for(expected.rows).lines().map(line => Text(line))
+  lines = paper_for(expected.history).lines().map(line => Text(line))
   sales = expected.outcomes.filter(outcome => outcome.is_sale).sorted_by(sale => sale.security[..])
   for method in Method.all {
     totals = lines.filter(line => line.starts_with("{method.title} Total "))
@@ -332,8 +333,8 @@ test "every sale is printed once, with the model's gain under each method" (plan
 
 test "the front page lists just the replayed entries that changed nothing" (plan: Plan) {
   expected = model_of(plan.first(30))
-  entries = case_of(expected.rows).run.history.entries
-  front = paper_for(expected.rows).cut_text("Gains by tax year").0
+  entries = case_of(expected.history).run.history.entries
+  front = paper_for(expected.history).cut_text("Gains by tax year").0
   for position, outcome in expected.outcomes {
     warning = outcome.warning() else continue
     expect front.contains("(line {entries[position].line})\n{warning}.")
@@ -346,7 +347,7 @@ test "the front page lists just the replayed entries that changed nothing" (plan
 // The paper without its line numbers, which are in brackets or in a lot's fourth column.
 fn unnumbered_paper(rows: [Text]) -> Text {
   var lines = List<Text>()
-  for line in paper_for(rows.join("\n")).lines() {
+  for line in paper_for(full_heading + rows.join("\n")).lines() {
     var words = line.cut_text(" (line ").0.words().list()
     is_lot_row = Method.all.any(method => line.starts_with(method.title))
       and time.Date.read(words[2]) is not none
@@ -364,7 +365,7 @@ fn unnumbered_paper(rows: [Text]) -> Text {
 }
 
 test "reversing a history changes only the line numbers in its paper" (plan: Plan) {
-  in_order = model_of(Plan { ..plan.first(20), layout: :by_date }).rows.lines()
+  in_order = model_of(Plan { ..plan.first(20), layout: :by_date }).history.lines()[1..]
   if in_order[0][..10] == in_order[in_order.size - 1][..10] { return }
 
   // A security goes by its first spelling, so the rows don't all have the same one.

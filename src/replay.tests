@@ -1,7 +1,7 @@
 import ./model { ModelLot, Plan, model_of }
 import ./samples {
-  acme, early_spinoff, merged, newest_first, oversale, renamed, replay_of, spun_off, the_purchase,
-  the_purchases, the_sale,
+  acme, early_spinoff, full_heading, heading, merged, newest_first, oversale, renamed, replay_of,
+  spun_off, the_purchase, the_purchases, the_sale,
 }
 
 fn gains_at(run: Replay, position: Size) -> List<Money> {
@@ -45,20 +45,23 @@ test "a newest-first file has each day replayed from the bottom up" {
 }
 
 test "a day's unnamed purchases are numbered in the order of the replay" {
-  run = replay_of("""
-    2022-03-01,sell,ACME,10,500.00,,,2021-05-05#2
-    2021-05-05,buy,ACME,10,300.00,,,
-    2021-05-05,buy,ACME,10,100.00,,,
-    """)
+  run = replay_of(
+    heading + """
+      2022-03-01,sell,ACME,10,500.00,,,2021-05-05#2
+      2021-05-05,buy,ACME,10,300.00,,,
+      2021-05-05,buy,ACME,10,100.00,,,
+      """
+  )
   expect run.history.entries[..2].map(entry => "{entry.line} {entry.lot_name}")
     == ["4 2021-05-05", "3 2021-05-05#2"]
   expect gains_at(run, 2) == [400, 200, 300]
 }
 
 test "a file is newest first if its date falls more often than it rises" {
-  run = replay_of(
-    "2022-03-01,sell,ACME,50,2000.00,,,\n{newest_first}2023-02-01,sell,ACME,50,2500.00,,,"
-  )
+  run = replay_of("""
+    {heading}2022-03-01,sell,ACME,50,2000.00,,,
+    {newest_first.trim_prefix(heading)}2023-02-01,sell,ACME,50,2500.00,,,
+    """)
   expect run.stop is none
   expect [2, 3, 4].map(position => gains_at(run, position))
     == [[2500, 2500, 2500], [1750, 1750, 1750], [2250, 2250, 2250]]
@@ -81,7 +84,7 @@ test "an oversale stops the replay, and nothing after it is counted" {
 }
 
 test "a history that starts with a sale stops at once" {
-  run = replay_of("2020-01-01,sell,A,1,1,,,missing\n2020-01-01,buy,A,1,1,,,missing")
+  run = replay_of("{heading}2020-01-01,sell,A,1,1,,,missing\n2020-01-01,buy,A,1,1,,,missing")
   expect run.refusal_at(0) == some(:oversold(0)) and run.step(0).after.shares() == 0
 }
 
@@ -111,7 +114,8 @@ test "a change of name is no sale, and a later sale names a lot by where it was 
 }
 
 test "in a newest-first file, a day's merge comes before the sale above it" {
-  run = replay_of(renamed.replace("2022-03-01", "2021-06-01").lines().reversed().join("\n"))
+  same_day = renamed.replace("2022-03-01", "2021-06-01")
+  run = replay_of(full_heading + same_day.lines()[1..].reversed().join("\n"))
   expect run.history.is_newest_first and gains_at(run, 3) == [2000, 1000, 1500]
 }
 
@@ -163,13 +167,15 @@ test "each method carries its own lots into a spin-off" {
 }
 
 test "a spun-off security can split, and be sold to the last millionth" {
-  run = replay_of("""
-    2019-01-10,buy,ACME,100,1000.02,,,,,
-    2020-01-10,buy,ACME,100,3000.02,,,,,
-    2021-06-01,spinoff,ACME,,,,0.241917 for 1,,BOLT,25
-    2021-09-01,split,BOLT,,,,1.5 for 1,,,
-    2022-03-01,sell,BOLT,72.5751,2000.00,,,,,
-    """)
+  run = replay_of(
+    full_heading + """
+      2019-01-10,buy,ACME,100,1000.02,,,,,
+      2020-01-10,buy,ACME,100,3000.02,,,,,
+      2021-06-01,spinoff,ACME,,,,0.241917 for 1,,BOLT,25
+      2021-09-01,split,BOLT,,,,1.5 for 1,,,
+      2022-03-01,sell,BOLT,72.5751,2000.00,,,,,
+      """
+  )
   expect run.carried[2].shares == 48.3834
   expect Method.all.map(method => run.carried[2].lots.under(method).sum(lot => lot.cost))
     == [1000.02, 1000.02, 1000.01]
@@ -194,11 +200,13 @@ test "a spin-off of no shares gives none, and is noted" {
 }
 
 test "with no shares held, even the cost that rounding left stays where it is" {
-  run = replay_of("""
-    2019-01-10,buy,ACME,0.000001,5.00,,,,,
-    2020-01-10,split,ACME,,,,1 for 10,,,
-    2021-06-01,{each("merge,ACME,,,,1:1,,NOVA,", "spinoff,ACME,,,,1:1,,NOVA,50")}
-    """)
+  run = replay_of(
+    full_heading + """
+      2019-01-10,buy,ACME,0.000001,5.00,,,,,
+      2020-01-10,split,ACME,,,,1 for 10,,,
+      2021-06-01,{each("merge,ACME,,,,1:1,,NOVA,", "spinoff,ACME,,,,1:1,,NOVA,50")}
+      """
+  )
   expect left_of(run, "ACME") == (0, [5, 5, 5]) and left_of(run, "NOVA") == (0, [0, 0, 0])
 }
 
@@ -211,7 +219,7 @@ test "a merge that leaves too many shares to count changes neither security" {
 
 test "the gains and the stop match a plain model's" (plan: Plan) {
   expected = model_of(plan)
-  run = replay_of(expected.rows)
+  run = replay_of(expected.history)
   expect (run.stop is not none) == expected.has_stopped
   expect run.gains.map(gain => {
     [gain.oldest_first.units, gain.named_lot.units, gain.average_cost.units]
@@ -229,7 +237,7 @@ fn lots_sold(run: Replay, security: Size, draws: [Draw]) -> List<ModelLot> {
 
 test "each sale uses up the lots that the model's does" (plan: Plan) {
   expected = model_of(plan)
-  run = replay_of(expected.rows)
+  run = replay_of(expected.history)
   for security, name in run.history.securities {
     run.each_step(security, step => {
       outcome = expected.outcomes[step.position]
@@ -241,7 +249,7 @@ test "each sale uses up the lots that the model's does" (plan: Plan) {
 }
 
 test "each purchase's cost is either traced to a sale or still held" (plan: Plan) {
-  run = replay_of(model_of(plan).rows)
+  run = replay_of(model_of(plan).history)
   for method in Method.all {
     var found = List.filled(run.gains.size, Money.units(0))
     for security, held in run.holdings {
@@ -258,7 +266,7 @@ test "each purchase's cost is either traced to a sale or still held" (plan: Plan
 }
 
 test "a step finds each purchase's draw, and lists just those that were sold" (plan: Plan) {
-  run = replay_of(model_of(plan.first(30)).rows)
+  run = replay_of(model_of(plan.first(30)).history)
   for position in 0..=run.last_position() {
     step = run.step(position)
     var sold = List<Size>()
@@ -275,7 +283,8 @@ test "a step finds each purchase's draw, and lists just those that were sold" (p
 }
 
 test "stepping straight to an entry gives what walking to it does" (plan: Plan) {
-  run = replay_of(acme.replace("\n", ",,\n") + model_of(plan.first(12)).rows)
+  acme_rows = acme.trim_prefix(heading).replace("\n", ",,\n")
+  run = replay_of(model_of(plan.first(12)).history.replace(full_heading, full_heading + acme_rows))
   for security in 0..run.holdings.size {
     var last = Holding.new()
     run.each_step(security, step => {

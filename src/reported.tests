@@ -1,5 +1,5 @@
 import ./model { Plan, model_of }
-import ./samples { acme, case_of, oversale, renamed }
+import ./samples { acme, case_of, heading, oversale, renamed }
 
 fn found_for(figure: Money) -> List<Text> {
   findings(case_of(acme), figure).text().lines().map(line => line.words().list().join(" "))
@@ -31,7 +31,7 @@ test "a figure that's a cent off isn't called a match" {
 
 test "a gain that was made in several years is traced to each of them" {
   sales = List.filled_by(4, at => "{2018 + at}-03-01,sell,A,10,600,,,\n").join("")
-  text = findings(case_of("2010-01-01,buy,A,100,1000,,,\n{sales}"), 500).text()
+  text = findings(case_of("{heading}2010-01-01,buy,A,100,1000,,,\n{sales}"), 500).text()
   expect text.contains("{each(2018..2022)}, All securities")
 }
 
@@ -55,7 +55,8 @@ test "a figure is a match just when the model has it for a sale or a total" (pla
   sales = expected.outcomes.filter(outcome => outcome.is_sale)
   known = totals + sales.flat_map(sale => sale.gains.map(cents => Money.units(cents)))
   figure = known[at % known.size] + Money.units(each(0, 1))
-  expect findings(case_of(expected.rows), figure).verdict.contains("matches") == known.has(figure)
+  expect findings(case_of(expected.history), figure).verdict.contains("matches")
+    == known.has(figure)
 }
 
 // With so few prices, many gains are equal. A's lots cost 1 and 3 a share, and B's costs 1.
@@ -67,7 +68,7 @@ test "every sale and total that gives a figure is listed, with its methods" (sal
     )
   }
 
-  case = case_of(rows)
+  case = case_of(heading + rows)
   figure = Money.units(each(0, 100, 200))
   var sources = case.totals.map(total => {
     ("{total.period(case.year_start)}, {total.subject(case.run)}", total.gains)

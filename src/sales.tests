@@ -1,7 +1,7 @@
 import ./amounts { Money }
 import ./model { Plan, model_of, sums_text }
 import ./paper
-import ./samples { case_of, full_heading, sale_of_both, spun_off, the_purchases }
+import ./samples { case_of, sale_of_both, spun_off, the_purchases }
 import ./years { YearStart }
 
 fn file_for(case: CaseFile, chosen: Method?) -> Text {
@@ -51,7 +51,7 @@ test "a lot that was spun off has its carried name and its purchase's date" {
 }
 
 test "figures have no commas, and a lot with cost but no shares has a row" {
-  history = """
+  history = samples.heading + """
     2020-01-01,buy,A,0.000001,5.00,,,dust
     2020-01-02,buy,A,"10,000,000","2,000,000.00",,,rest
     2020-01-03,split,A,,,,1 for 10,
@@ -71,7 +71,7 @@ test "a name is saved as it is, and is quoted only if it has a comma or a quote"
     2020-01-01,buy,{name},1,1,{name}
     2020-01-02,sell,{name},1,3,{name}
     """
-  expect file_for(CaseFile.read("client.csv", history, YearStart {}), :named_lot)
+  expect file_for(case_of(history), :named_lot)
     == "{heading}Named-lot,2020,{name},2020-01-02,3,{name},2020-01-01,2,1,3.00,1.00,2.00\n"
 }
 
@@ -89,7 +89,7 @@ test "the rows' gains add up to the model's totals by year and security" (plan: 
   day = "{expected.outcomes[entry % expected.outcomes.size].date}".last_bytes(5)
   start = YearStart.read(each(day, "01-01")) else YearStart {}
   var sums = Map<Text, [Int; 3]>()
-  for row in cells_for(CaseFile.read("client.csv", full_heading + expected.rows, start), none) {
+  for row in cells_for(case_of(expected.history, start), none) {
     method = Method.all.find_where(method => method.title == row[0]) else panic("no method")
     sums.get_or_insert("{row[1]} {row[2]}", [0; 3])[method] += cents_in(row[11])
   }
@@ -117,7 +117,7 @@ fn retyped(text: Str) -> List<List<Text>> {
 }
 
 test "the rows are those of the paper's traces, in the order of the replay" (plan: Plan) {
-  case = case_of(model_of(Plan { ..plan.first(20), may_stop: false }).rows)
+  case = case_of(model_of(Plan { ..plan.first(20), may_stop: false }).history)
   chosen: Method? = each(none, :oldest_first, :named_lot, :average_cost)
   var text = ""
   paper.write(case, chosen, none, piece => text.add(piece))

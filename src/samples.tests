@@ -1,4 +1,5 @@
-// Histories that several modules' tests use.
+// Histories that several modules' tests use. Each begins with its heading, unless it's to follow
+// another.
 import ./case_file { CaseFile }
 import ./replay { Replay }
 import ./years { YearStart }
@@ -6,7 +7,7 @@ import ./years { YearStart }
 pub const heading = "date,action,security,shares,amount,fee,ratio,lot\n"
 
 // Two lots of ACME, a split and two sales, with another security in between.
-pub const acme = """
+pub const acme = heading + """
   2019-03-04,buy,ACME,100,990.00,10.00,,first
   2020-06-01,buy,ACME,100,3000.00,,,second
   2020-07-01,buy,BOLT,3,100.00,,,
@@ -26,11 +27,11 @@ pub const oversale = """
   """
 
 // With a split of 2 for 1 between them the gain is 2,500.00, and without one it's 2,000.00.
-pub const the_purchase = "2020-01-10,buy,ACME,100,1000.00,,,\n"
+pub const the_purchase = "{heading}2020-01-10,buy,ACME,100,1000.00,,,\n"
 pub const the_sale = "2022-03-01,sell,ACME,100,3000.00,,,\n"
 
 // The day's split comes before its sale.
-pub const newest_first = """
+pub const newest_first = heading + """
   2021-06-01,sell,ACME,100,3000.00,,,
   2021-06-01,split,ACME,,,,2 for 1,
   2020-01-10,buy,ACME,100,1000.00,,,
@@ -40,9 +41,9 @@ pub const newest_first = """
 // Merges and spin-offs need two more columns.
 pub const full_heading = "date,action,security,shares,amount,fee,ratio,lot,into,percent\n"
 
-pub const lot_a = "2019-01-10,buy,ACME,100,1000.00,,,a,,\n"
-pub const lot_b = "2020-01-10,buy,ACME,100,3000.00,,,b,,\n"
-pub const the_purchases = "{lot_a}{lot_b}"
+const lot_a = "2019-01-10,buy,ACME,100,1000.00,,,a,,\n"
+const lot_b = "2020-01-10,buy,ACME,100,3000.00,,,b,,\n"
+pub const the_purchases = "{full_heading}{lot_a}{lot_b}"
 
 // To follow the purchases. It names them in the other order.
 pub const sale_of_both = "2022-03-01,sell,ACME,150,6000.00,,,b; a,,\n"
@@ -54,7 +55,7 @@ pub const renamed = """
   """
 
 // BOLT's own lot was bought between ACME's two.
-pub const merged = """
+pub const merged = full_heading + """
   {lot_a}2019-07-01,buy,BOLT,100,5000.00,,,,,
   {lot_b}2021-06-01,merge,ACME,,,,1 for 2,,BOLT,
   2022-03-01,sell,BOLT,100,8000.00,,,2019-07-01,,
@@ -72,11 +73,8 @@ pub const spun_off = """
 
   """
 
-// The rows have the full heading if the first has that many cells.
-pub fn case_of(rows: Str) -> CaseFile {
-  is_full = rows.cut('\n').0.count(",") == full_heading.count(",")
-  text = "{if is_full { full_heading } else { heading }}{rows}"
-  CaseFile.read("client.csv", text, YearStart {}) catch e { panic("a bad sample: {e.problems}") }
+pub fn case_of(history: Str, year_start: YearStart = YearStart {}) -> CaseFile {
+  CaseFile.read("client.csv", history, year_start) catch e { panic("a bad sample: {e.problems}") }
 }
 
-pub fn replay_of(rows: Str) -> Replay { case_of(rows).run }
+pub fn replay_of(history: Str) -> Replay { case_of(history).run }

@@ -4,10 +4,9 @@ import unicode
 import ./case_file { CaseFile }
 import ./model { Plan, model_of, sums_text }
 import ./samples {
-  acme, case_of, early_spinoff, merged, newest_first, oversale, renamed, spun_off, the_purchase,
-  the_sale,
+  acme, case_of, early_spinoff, full_heading, heading, merged, newest_first, oversale, renamed,
+  spun_off, the_purchase, the_sale,
 }
-import ./years { YearStart }
 
 const right = "\x1b[C"
 const left = "\x1b[D"
@@ -19,8 +18,8 @@ fn render(edit session: ui.Session, edit state: App) -> tui.Frame {
 }
 
 // Returns the screen after these keys are typed, with each run of spaces as one.
-fn screen_after(rows: Str, keys: Str, height: Size = 24) -> Text {
-  var state = App.new(case_of(rows)), session = ui.Session.new((80, height))
+fn screen_after(history: Str, keys: Str, height: Size = 24) -> Text {
+  var state = App.new(case_of(history)), session = ui.Session.new((80, height))
   session.send_keys(keys)
   render(edit session, edit state)
     .text()
@@ -39,25 +38,25 @@ test "a Turkish name in capitals is the same security, but a name without its ac
     ("Yapı", "YAPI", "Sell 100 Yapı 1,600.00 1,600.00 850.00"),
     ("Nestlé", "NESTLE", "Sell 100 NESTLE 100.00 100.00 100.00"),
   )
-  rows = """
+  history = heading + """
     2019-01-10,buy,{name},100,1000.00,,,
     2020-01-10,buy,{capitals},100,2500.00,,,
     2022-03-01,sell,{capitals},100,2600.00,,,
     """
-  expect screen_after(rows, "").contains(expected)
+  expect screen_after(history, "").contains(expected)
 }
 
 test "a sale can name a Turkish lot in capitals" {
-  rows = """
+  history = heading + """
     2019-01-10,buy,ACME,100,1000.00,,,ilk
     2020-01-10,buy,ACME,100,2500.00,,,ikinci
     2022-03-01,sell,ACME,100,2600.00,,,İKİNCİ
     """
-  expect screen_after(rows, "").contains("Sell 100 ACME 1,600.00 100.00 850.00")
+  expect screen_after(history, "").contains("Sell 100 ACME 1,600.00 100.00 850.00")
 }
 
 test "a large loss isn't cut short" {
-  screen = screen_after("2020-01-01,buy,A,1,123456789,,,\n2020-01-02,sell,A,1,0,,,", "")
+  screen = screen_after("{heading}2020-01-01,buy,A,1,123456789,,,\n2020-01-02,sell,A,1,0,,,", "")
   expect screen.contains("Sell 1 A -123,456,789.00 -123,456,789.00 -123,456,789.00")
 }
 
@@ -104,9 +103,9 @@ test "a split shows each lot's shares before and after" {
 }
 
 test "it says at a split if no shares were held" {
-  rows = "{the_purchase}2012-06-01,split,ACME,,,,2 for 1,\n{the_sale}"
-  expect screen_after(rows, "").contains("No shares were held")
-  expect not screen_after(rows, right).contains("No shares were held")
+  history = "{the_purchase}2012-06-01,split,ACME,,,,2 for 1,\n{the_sale}"
+  expect screen_after(history, "").contains("No shares were held")
+  expect not screen_after(history, right).contains("No shares were held")
 }
 
 test "a spin-off shows what each lot carried under each method, and what's left" {
@@ -143,9 +142,12 @@ test "a sale after a merge shows the carried lots in their places, and what was 
 }
 
 test "a carried lot that's named after its date fits on one row" {
-  rows =
-    "2019-01-10,buy,GOOGL,1,5,,,,,\n2020-01-10,merge,GOOGL,,,,2:1,,B,\n2021-01-10,sell,B,2,9,,,,,"
-  expect screen_after(rows, each(" ", "n")).contains("\nGOOGL/2019-01-10 2 5.00 2 5.00 2 5.00\n")
+  history = full_heading + """
+    2019-01-10,buy,GOOGL,1,5,,,,,
+    2020-01-10,merge,GOOGL,,,,2:1,,B,
+    2021-01-10,sell,B,2,9,,,,,
+    """
+  expect screen_after(history, each(" ", "n")).contains("\nGOOGL/2019-01-10 2 5.00 2 5.00 2 5.00\n")
 }
 
 test "it says at a merge or a spin-off if no shares were held" {
@@ -161,23 +163,24 @@ test "it says when named-lot has no names to go by" {
 }
 
 test "a count that doesn't fit beside its cost is shortened, or gets its own row" {
-  expect screen_after("2020-01-01,buy,A,1234.567891,98765.43,,,", "")
+  expect screen_after("{heading}2020-01-01,buy,A,1234.567891,98765.43,,,", "")
     .contains("~1,234.56 98,765.43")
-  screen = screen_after("2020-01-01,buy,A,1234567.123456,98765432.10,,,", "")
+  screen = screen_after("{heading}2020-01-01,buy,A,1234567.123456,98765432.10,,,", "")
   expect screen.count("1,234,567.123456") == 5 and screen.count("98,765,432.10") == 10
 }
 
 test "at a split, neither count is broken across rows" {
   (before, ratio, after) =
     each(("1,234.5678", "10 for 1", "12,345.678"), ("123.456789", "2 for 1", "246.913578"))
-  rows = "2019-01-10,buy,ACME,\"{before}\",12000.00,,,\n2020-06-01,split,ACME,,,,{ratio},"
-  lots = screen_after(rows, end).cut_text("█ Held").1 else panic("no lots")
+  history =
+    "{heading}2019-01-10,buy,ACME,\"{before}\",12000.00,,,\n2020-06-01,split,ACME,,,,{ratio},"
+  lots = screen_after(history, end).cut_text("█ Held").1 else panic("no lots")
   expect lots.count(before) == 3 and lots.count(after) == 3
 }
 
 test "a large gain doesn't break a count in the list" {
-  rows = "2019-01-10,buy,ACME,1234567.123456,1,,,\n2020-06-01,sell,ACME,1,2000000001,,,"
-  expect screen_after(rows, end).contains("~1,234,567.12")
+  history = "{heading}2019-01-10,buy,ACME,1234567.123456,1,,,\n2020-06-01,sell,ACME,1,2000000001,,,"
+  expect screen_after(history, end).contains("~1,234,567.12")
 }
 
 // The count in full, and cut to two places if it has more.
@@ -205,7 +208,7 @@ test "a count under a billion is whole on one row, or is cut to two places and m
   before = forms_of(digits[..point], digits[point..])
   after = forms_of(digits[..point + tens], digits[point + tens..])
   (name, zeros) = ("W".repeat(1 + rng.below(70)), "0".repeat(rng.below(17)))
-  rows = """
+  history = full_heading + """
     2020-01-01,buy,A,{before[0].replace(",", "")},1{zeros},,,,,
     2020-01-02,merge,A,,,,1 for 1,,{name},
     2020-01-03,split,{name},,,,1{"0".repeat(tens)} for 1,,,
@@ -213,7 +216,7 @@ test "a count under a billion is whole on one row, or is cut to two places and m
     2020-01-05,sell,{name},{after[0].replace(",", "")},1,,,,,
     """
 
-  var state = App.new(case_of(rows))
+  var state = App.new(case_of(history))
   var session = ui.Session.new(each((80, 24), (80 + rng.below(61), 30)))
   var seen = Set<Text>()
   for keys in ["", " ", " ", " ", " ", "f-1{"0".repeat(rng.below(17))}"] {
@@ -230,11 +233,11 @@ test "a count under a billion is whole on one row, or is cut to two places and m
 }
 
 test "a purchase scrolls to its new lot, and u and d scroll the rest" {
-  rows = List.filled_by(30, at => "2020-01-01,buy,A,1,1,,,lot{at + 1}").join("\n")
-  expect screen_after(rows, end).contains("lot30 1")
-    and not screen_after(rows, end).contains("lot20 1")
-  expect screen_after(rows, "{end}uu").contains("lot20 1")
-  expect screen_after(rows, "{end}uudd").contains("lot30 1")
+  history = heading + List.filled_by(30, at => "2020-01-01,buy,A,1,1,,,lot{at + 1}").join("\n")
+  expect screen_after(history, end).contains("lot30 1")
+    and not screen_after(history, end).contains("lot20 1")
+  expect screen_after(history, "{end}uu").contains("lot20 1")
+  expect screen_after(history, "{end}uudd").contains("lot30 1")
 }
 
 type Scrolling = keys | wheel
@@ -269,7 +272,7 @@ test "on a crowded screen, scrolling either way shows every lot" {
     2020-02-10,merge,ACME,,,1 for 1,{name},,
     """
   for month in reverse 1..=7 { text.add("\n2019-0{month}-10,buy,ACME,100,1000,,,,") }
-  var state = App.new(CaseFile.read("client.csv", text, YearStart {}))
+  var state = App.new(case_of(text))
   var session = ui.Session.new((80, 24))
   session.send_keys(end)
   how = each(Scrolling.all)
@@ -281,10 +284,10 @@ test "on a crowded screen, scrolling either way shows every lot" {
 
 test "a name that crowds out the list leaves the stop in sight, and the keys still step" {
   name = "Fund ".repeat(300)
-  rows = "2020-01-01,buy,{name},1,1,,,\n2020-01-02,sell,{name},2,1,,,"
-  screen = screen_after(rows, down)
+  history = "{heading}2020-01-01,buy,{name},1,1,,,\n2020-01-02,sell,{name},2,1,,,"
+  screen = screen_after(history, down)
   expect screen.contains("The replay stops here.") and not screen.contains("Date Entry")
-  expect screen_after(rows, "{end}\x1b[A").contains("entry 1 of 2")
+  expect screen_after(history, "{end}\x1b[A").contains("entry 1 of 2")
 }
 
 // All that can take rows from the lots, or give a lot more of them.
@@ -316,8 +319,8 @@ fn Crowd.case(self) -> CaseFile {
   ])
   if @is_newest_first { rows.reverse() }
   note = if @has_notes { "word ".repeat(40) } else { "" }
-  text = "{samples.full_heading.trim()},note\n{rows.map(row => "{row},{note}\n").join("")}"
-  CaseFile.read("client.csv", text, YearStart {}) catch e { panic("a bad sample: {e.problems}") }
+  text = "{full_heading.trim()},note\n{rows.map(row => "{row},{note}\n").join("")}"
+  case_of(text)
 }
 
 // The rows under the bars of shares, without the scrollbar, the rule or blank ones.
@@ -401,8 +404,9 @@ test "the screen says if the file wasn't in date order" {
 }
 
 test "the screen says if the file was taken as newest first" {
-  rows = each("", "2024-01-10,sell,ACME,101,1,,,\n") + newest_first
-  expect screen_after(rows, each("", end, "g")).contains("taken as newest first")
+  history =
+    heading + each("", "2024-01-10,sell,ACME,101,1,,,\n") + newest_first.trim_prefix(heading)
+  expect screen_after(history, each("", end, "g")).contains("taken as newest first")
   expect not screen_after(acme + each("", "2001-01-01,buy,A,1,1,,,"), "").contains("newest first")
 }
 
@@ -441,14 +445,14 @@ test "any entry shows the model's gains and costs, each in its own column" (plan
   expected = model_of(plan.first(20))
   position = expected.outcomes.size - 1 - at % expected.outcomes.size
   outcome = expected.outcomes[position]
-  screen = screen_after(expected.rows, right.repeat(position))
+  screen = screen_after(expected.history, right.repeat(position))
   expect screen.contains("\n{expected.footer_at(position)}\n")
   expect not outcome.is_sale or screen.contains("{outcome.security} {sums_text(outcome.gains)}")
 }
 
 test "the screen warns at just the entries that changed nothing" (plan: Plan) {
   expected = model_of(plan.first(12))
-  var state = App.new(case_of(expected.rows)), session = ui.Session.new((80, 24))
+  var state = App.new(case_of(expected.history)), session = ui.Session.new((80, 24))
   for outcome in expected.outcomes {
     screen = render(edit session, edit state).text()
     if outcome.warning() is some(warning) {
@@ -463,13 +467,13 @@ test "the screen warns at just the entries that changed nothing" (plan: Plan) {
 
 test "g shows the model's totals" (plan: Plan) {
   expected = model_of(plan.first(20))
-  screen = screen_after(expected.rows, "g", height: 80)
+  screen = screen_after(expected.history, "g", height: 80)
   below_rule = screen.cut_text("─\n").1 else panic("no rule")
   rows = below_rule.cut_text("g replay").0.lines().filter(line => not line.is_empty())
   expect rows.join("\n") == expected.gains_by_year("01-01").join("\n")
 }
 
-const funds = """
+const funds = heading + """
   2019-03-04,buy,Vanguard Total Stock Market Index Admiral,1000,100000.00,10.00,,Inherited from Aunt Mary
   2019-03-04,buy,Vanguard Total Stock Market Index Investor,1000,30000.00,,,
   2020-06-01,buy,Vanguard Total Stock Market Index Admiral,1000,150000.00,,,
@@ -508,7 +512,7 @@ fn inside_dialog(screen: Str) -> Text {
   screen.lines().filter_map(line => line.split_text("│").get(1)?.trim()).join("\n")
 }
 
-fn dialog_after(rows: Str, keys: Str) -> Text { inside_dialog(screen_after(rows, keys)) }
+fn dialog_after(history: Str, keys: Str) -> Text { inside_dialog(screen_after(history, keys)) }
 
 test "f gives a long name in full, with its gain and how far off that is" {
   expect dialog_after(funds, "f200000").contains("""
@@ -528,28 +532,29 @@ test "f gives a long name in full, with its gain and how far off that is" {
 
 test "Page Down reaches the last of many matches" {
   sales = List.filled_by(12, at => "{2011 + at}-03-01,sell,A,10,600,,,\n").join("")
-  seen = dialog_after("2010-01-01,buy,A,200,2000,,,\n{sales}", "f500" + "\x1b[6~".repeat(3))
+  seen =
+    dialog_after("{heading}2010-01-01,buy,A,200,2000,,,\n{sales}", "f500" + "\x1b[6~".repeat(3))
   expect seen.contains("2022-03-01 Sell 10 A Any 500.00 exact")
 }
 
 test "no name of up to 100 columns hides a figure" {
   name = each("W".repeat(100), "Fund ".repeat(20), "株".repeat(50), "W".repeat(18))
-  rows = """
+  history = heading + """
     2020-01-01,buy,{name},1,1000000,,,{name}
     2020-01-02,sell,{name},1,3345678.91,1,,
     """
   gains = "2,345,677.91 2,345,677.91 2,345,677.91"
-  expect screen_after(rows, "n").count(gains) == 2
-  expect screen_after(rows, "g").count(gains) == 4
+  expect screen_after(history, "n").count(gains) == 2
+  expect screen_after(history, "g").count(gains) == 4
 
   // A dialog that's taller than the screen scrolls.
-  seen = dialog_after(rows, "f1") + dialog_after(rows, "f1\x1b[6~")
+  seen = dialog_after(history, "f1") + dialog_after(history, "f1\x1b[6~")
   expect seen.count("Any 2,345,677.91 2,345,676.91") >= 5 and seen.contains("2020-01-02 Sell 1")
 }
 
 test "a long note gets two rows, and leaves room for the lots" {
   text = "date,action,security,shares,amount,note\n2020-01-01,buy,A,1,7,{"word ".repeat(500)}"
-  var state = App.new(CaseFile.read("client.csv", text, YearStart {}))
+  var state = App.new(case_of(text))
   var session = ui.Session.new((80, 24))
   screen = render(edit session, edit state).text()
   expect screen.lines().count(line => line.starts_with("  word word")) == 2

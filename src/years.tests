@@ -1,9 +1,9 @@
 import ./amounts { money_text }
 import ./model { Plan, model_of }
-import ./samples { acme, oversale, replay_of }
+import ./samples { acme, heading, oversale, replay_of }
 
-fn oldest_first_totals(rows: Str, start: YearStart) -> List<Text> {
-  run = replay_of(rows)
+fn oldest_first_totals(history: Str, start: YearStart) -> List<Text> {
+  run = replay_of(history)
   totals(run, start).map(row => "{row.period(start)} {row.subject(run)} {row.gains.oldest_first}")
 }
 
@@ -21,12 +21,12 @@ test "gains are added up by year and by security, as far as the replay got" {
 }
 
 test "a history with no sales has a total of nothing" {
-  expect oldest_first_totals("2020-01-01,buy,A,1,1,,,", YearStart {})
+  expect oldest_first_totals("{heading}2020-01-01,buy,A,1,1,,,", YearStart {})
     == ["All years All securities 0.00"]
 }
 
 fn year_of(date: Str, start: Str) -> Text? {
-  run = replay_of("{date},buy,A,1,1,,,\n{date},sell,A,1,1,,,")
+  run = replay_of("{heading}{date},buy,A,1,1,,,\n{date},sell,A,1,1,,,")
   first_day = try YearStart.read(start)
   totals(run, first_day)[0].period(first_day)
 }
@@ -44,7 +44,7 @@ test "the totals match a plain model's, whenever the year starts" (plan: Plan, e
   near = expected.outcomes[entry % expected.outcomes.size].date
   day = "{Date.from_day_number(near.day_number() + each(-1, 0, 1))}".last_bytes(5)
   start = YearStart.read(day) else YearStart {}
-  run = replay_of(expected.rows)
+  run = replay_of(expected.history)
   expect totals(run, start).map(total => {
     gains = Method.all.map(method => money_text(total.gains.under(method)))
     "{total.period(start)} {total.subject(run)} {gains.join(" ")}"
