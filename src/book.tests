@@ -1,8 +1,4 @@
-fn book_of(lots: [(Shares, Money)]) -> Book {
-  var book = Book.new()
-  for purchase, (shares, cost) in lots { book.buy(Lot { purchase, shares, cost }) }
-  book
-}
+import ./samples { book_of }
 
 test "a split resizes every lot and leaves its cost" {
   var book = book_of([(100, 1000), (15, 200)])

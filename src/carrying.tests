@@ -1,7 +1,7 @@
+import ./samples { book_of }
+
 fn carried(method: Method, lots: [(Shares, Money)], ratio: Ratio, kind: Kind) -> Text {
-  var held = Book.new()
-  for purchase, (shares, cost) in lots { held.buy(Lot { purchase, shares, cost }) }
-  carried_lots(method, held, Carry { into: 1, ratio, kind })
+  carried_lots(method, book_of(lots), Carry { into: 1, ratio, kind })
     .map(lot => "{amounts.shares_text(lot.shares)} for {lot.cost}")
     .join(", ")
 }

@@ -1,12 +1,5 @@
-import system { FakeDisk }
 import tasks
-import ./samples { acme, case_of }
-
-fn disk_with_history() -> FakeDisk {
-  var disk = FakeDisk.new()
-  disk.files["client.csv"] = copy acme.bytes
-  disk
-}
+import ./samples { acme, case_of, disk_with_history }
 
 with Fs, Disk, FileInfo, FileControl = disk_with_history()
 

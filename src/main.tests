@@ -2,19 +2,14 @@
 import file_details
 import sim { Sim }
 import sockets { FakeSignals }
-import system { FakeDisk, FakeEnv, FakeLog, FakeStdin, FakeStdout }
+import system { FakeEnv, FakeLog, FakeStdin, FakeStdout }
 import tasks
 import unix { FakeTerminal }
 import extra/tui
 import ./model { Plan, model_of }
 import ./samples {
-  acme, full_heading, heading, oversale, sale_of_both, the_purchase, the_purchases, the_sale,
-}
-
-fn disk_with_history() -> FakeDisk {
-  var disk = FakeDisk.new()
-  disk.files["client.csv"] = copy acme.bytes
-  disk
+  acme, disk_with_history, full_heading, heading, oversale, sale_of_both, the_purchase,
+  the_purchases, the_sale,
 }
 
 with Env = FakeEnv { vars: Map(), arguments: ["client.csv"] },

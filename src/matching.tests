@@ -1,8 +1,4 @@
-fn book_of(lots: [(Shares, Money)]) -> Book {
-  var held = Book.new()
-  for purchase, (shares, cost) in lots { held.buy(Lot { purchase, shares, cost }) }
-  held
-}
+import ./samples { book_of }
 
 fn three_lots() -> Book { book_of([(100, 1000), (50, 1000), (50, 2000)]) }
 

@@ -1,6 +1,7 @@
 import time
 import ./amounts { Shares, read_money, read_shares }
 import ./model { Plan, model_of, sums_text }
+import ./printed { squeezed }
 import ./samples {
   acme, case_of, early_spinoff, full_heading, merged, newest_first, oversale, renamed, spun_off,
   the_purchase, the_sale,
@@ -10,7 +11,7 @@ import ./samples {
 fn paper_for(history: Str, chosen: Method? = none) -> Text {
   var text = ""
   write(case_of(history), chosen, none, piece => text.add(piece))
-  text.lines().map(line => line.words().list().join(" ")).join("\n")
+  squeezed(text)
 }
 
 test "a sale's gain is traced to its purchases under each method" {

@@ -1,8 +1,9 @@
 import ./model { Plan, model_of }
+import ./printed { squeezed }
 import ./samples { acme, case_of, heading, oversale, renamed }
 
 fn found_for(figure: Money) -> List<Text> {
-  findings(case_of(acme), figure).text().lines().map(line => line.words().list().join(" "))
+  findings(case_of(acme), figure).text().lines().map(squeezed)
 }
 
 test "a figure is read as a gain or a loss" {

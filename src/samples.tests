@@ -1,5 +1,8 @@
-// Histories that several modules' tests use. Each begins with its heading, unless it's to follow
-// another.
+// The samples that several modules' tests use. A history begins with its heading, unless it's to
+// follow another.
+import system { FakeDisk }
+import ./amounts { Money, Shares }
+import ./book { Book, Lot }
 import ./case_file { CaseFile }
 import ./replay { Replay }
 import ./years { YearStart }
@@ -78,3 +81,15 @@ pub fn case_of(history: Str, year_start: YearStart = YearStart {}) -> CaseFile {
 }
 
 pub fn replay_of(history: Str) -> Replay { case_of(history).run }
+
+pub fn disk_with_history() -> FakeDisk {
+  var disk = FakeDisk.new()
+  disk.files["client.csv"] = copy acme.bytes
+  disk
+}
+
+pub fn book_of(lots: [(Shares, Money)]) -> Book {
+  var held = Book.new()
+  for purchase, (shares, cost) in lots { held.buy(Lot { purchase, shares, cost }) }
+  held
+}

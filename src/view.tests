@@ -3,6 +3,7 @@ import random
 import unicode
 import ./case_file { CaseFile }
 import ./model { Plan, model_of, sums_text }
+import ./printed { squeezed }
 import ./samples {
   acme, case_of, early_spinoff, full_heading, heading, merged, newest_first, oversale, renamed,
   spun_off, the_purchase, the_sale,
@@ -21,11 +22,7 @@ fn render(edit session: ui.Session, edit state: App) -> tui.Frame {
 fn screen_after(history: Str, keys: Str, height: Size = 24) -> Text {
   var state = App.new(case_of(history)), session = ui.Session.new((80, height))
   session.send_keys(keys)
-  render(edit session, edit state)
-    .text()
-    .lines()
-    .map(line => line.words().list().join(" "))
-    .join("\n")
+  squeezed(render(edit session, edit state).text())
 }
 
 test "the history shows each sale's gain under the three methods" {
@@ -326,7 +323,7 @@ fn Crowd.case(self) -> CaseFile {
 // The rows under the bars of shares, without the scrollbar, the rule or blank ones.
 fn rows_under_bars(below: Str) -> List<Text> {
   below.lines()[1..]
-    .map(line => line.replace("┃", "").replace("─", "").words().list().join(" "))
+    .map(line => squeezed(line.replace("┃", "").replace("─", "")))
     .filter(line => not line.is_empty())
 }
 
@@ -486,14 +483,9 @@ const funds = heading + """
 test "the list and the heading tell two long names apart, and keep the figures after them" {
   expect screen_after(funds, "").contains("Buy 1,000 Vanguard Total\nStock Market Index Investor")
   expect screen_after(funds, "   ").contains("Market Index Admiral 2 for 1")
-  expect screen_after(funds, "n")
-    .replace("─", "")
-    .words()
-    .list()
-    .join(" ")
-    .contains(
-      "Sell 2,500 Vanguard Total Stock Market Index Admiral for 299,995.05 after a fee of 4.95 (line 6)"
-    )
+  expect squeezed(screen_after(funds, "n").replace("─", "").replace("\n", " ")).contains(
+    "Sell 2,500 Vanguard Total Stock Market Index Admiral for 299,995.05 after a fee of 4.95 (line 6)"
+  )
 }
 
 test "g gives a long name in full" {
