@@ -27,38 +27,86 @@ fn last_screen() -> Text {
   screen.frame(0).text()
 }
 
-test "q quits, and the terminal is put back" {
-  // If the q were lost, the program would rightly keep running.
+// Runs the program while `user` works at the keyboard and on the disk. If it's still running after
+// that, Ctrl-C ends it, which leaves any dialog on the screen.
+fn run_while(exit_code: u8 = 130, user: fn()) {
+  // If a key or a signal were lost, the program would rightly keep running.
   run_as_written()
-  Stdin.after(1s, "n")
-  Stdin.after(2s, "q")
-  expect main() == 0 and Terminal.mode is :normal
-  expect last_screen().contains("Sell 250 ACME for 5,000.00")
+  Stdout.out.clear()
+  await_keys(2s)
+  (ended_with, _) = tasks.all(
+    () => main(),
+    () => {
+      _ = tasks.sleep(1s)
+      user()
+      press("\x03")
+    },
+  )
+  expect ended_with == exit_code
+}
+
+// Types the keys, and waits for the program to deal with them.
+fn press(keys: Str) {
+  send(keys)
+  settle()
+}
+
+fn send(keys: Str) {
+  Stdin.after(1s, keys)
+  await_keys(1s + time_to_settle)
+}
+
+const time_to_settle = 20s
+
+fn settle() { _ = tasks.sleep(time_to_settle) }
+
+fn await_start_of_save() {
+  while Fs.changes_tried == 0 { _ = tasks.sleep(1ms) }
+}
+
+// The fake keyboard sleeps until the input that it knows of, so this gives it a time to look again.
+fn await_keys(time: Duration) { Stdin.after(time, "") }
+
+const escape = "\x1b[27u"
+
+fn put_history(history: [u8]) { Fs.files["client.csv"] = history }
+
+test "q quits, and the terminal is put back" {
+  run_while(exit_code: 0, () => {
+    press("n")
+    press("q")
+  })
+
+  expect Terminal.mode is :normal and last_screen().contains("Sell 250 ACME for 5,000.00")
 }
 
 test "Ctrl-C isn't a success" {
-  run_as_written()
-  Stdin.after(1s, "\x03")
-  expect main() == 130
+  run_while(exit_code: 130, () => {
+    press("\x03")
+    expect Terminal.mode is :normal
+  })
 }
 
 test "the terminal is put back after SIGTERM" {
-  run_as_written()  // If the signal were lost, the program would rightly keep running.
-  Signals.after(1s, :term)
-  _ = main()
-  expect Terminal.mode is :normal and Signals.exit_signal == :term
+  Signals.after(2s, :term)
+  run_while(() => {
+    settle()
+    expect Terminal.mode is :normal and Signals.exit_signal == :term
+  })
 }
 
 test "it says so if there's no terminal" {
   Terminal.attached = false
-  expect main() == 1 and Log.lines.any(line => line.contains("can't use the terminal"))
+  run_while(exit_code: 1, () => {})
+  expect Log.lines.any(line => line.contains("can't use the terminal"))
 }
 
 test "a history with bad lines isn't opened, and each one is listed" {
-  Fs.files["client.csv"] =
-    concat([heading, "soon,buy,A,1,1,,,\n", acme.trim_prefix(heading), "2024-01-01,lend,A,1,1,,,"])
-  Stdin.after(1s, "q")
-  expect main() == 1 and Stdout.out.is_empty()
+  put_history(
+    heading + "soon,buy,A,1,1,,,\n" + acme.trim_prefix(heading) + "2024-01-01,lend,A,1,1,,,"
+  )
+  run_while(exit_code: 1, () => {})
+  expect Stdout.out.is_empty()
   expect Log.lines == [
     `which-shares: line 2: date is "soon", but should be a date such as 2024-03-31`,
     `which-shares: line 10: action is "lend", but should be buy, sell, split, merge or spinoff`,
@@ -66,124 +114,108 @@ test "a history with bad lines isn't opened, and each one is listed" {
 }
 
 test "a split under a mistyped name is refused, and the name is given" {
-  Fs.files["client.csv"] = concat([the_purchase, "2021-06-01,split,ACNE,,,,2 for 1,\n", the_sale])
-  Stdin.after(1s, "q")
-  expect main() == 1 and Stdout.out.is_empty()
+  put_history(the_purchase + "2021-06-01,split,ACNE,,,,2 for 1,\n" + the_sale)
+  run_while(exit_code: 1, () => {})
+  expect Stdout.out.is_empty()
   expect Log.lines == [`which-shares: line 3: this splits "ACNE", which no line buys`]
 }
 
 test "a split that's listed twice is refused, and the earlier line is given" {
   splits =
     ["2 for 1", each("2 for 1", "4 for 2")].map(ratio => "2021-06-01,split,ACME,,,,{ratio},\n")
-  Fs.files["client.csv"] = concat([the_purchase, splits.join(""), the_sale])
-  Stdin.after(1s, "q")
-  expect main() == 1 and Stdout.out.is_empty()
+  put_history(the_purchase + splits.join("") + the_sale)
+  run_while(exit_code: 1, () => {})
+  expect Stdout.out.is_empty()
   expect Log.lines == ["which-shares: line 4: this repeats the split on line 3"]
 }
 
 test "a spin-off that's listed twice is refused, and the earlier line is given" {
   rows = "2021-06-01,spinoff,ACME,,,,1 for 1,,BOLT,20\n2021-06-01,spinoff,ACME,,,,1 for 2,,BOLT,25"
-  Fs.files["client.csv"] = concat([the_purchases, rows])
-  Stdin.after(1s, "q")
-  expect main() == 1 and Stdout.out.is_empty()
+  put_history(the_purchases + rows)
+  run_while(exit_code: 1, () => {})
+  expect Stdout.out.is_empty()
   expect Log.lines == ["which-shares: line 5: this repeats the spin-off on line 4"]
 }
 
 test "a missing history is reported" {
   Fs.files.clear()
-  Stdin.after(1s, "q")
-  expect main() == 1 and Log.lines == ["which-shares: client.csv: no such file or folder"]
+  run_while(exit_code: 1, () => {})
+  expect Log.lines == ["which-shares: client.csv: no such file or folder"]
 }
 
 test "--year-starts moves a sale to another tax year" {
-  run_as_written()
   Env.arguments = ["client.csv", "--year-starts", "04-06"]
-  Stdin.after(1s, "g")
-  Stdin.after(2s, "q")
-  expect main() == 0 and last_screen().contains("2021/22   ACME")
-}
+  run_while(exit_code: 0, () => {
+    press("g")
+    press("q")
+  })
 
-// Types the keys, and then Ctrl-C, which leaves any dialog on the screen.
-fn run_with_keys(keys: Str) {
-  run_as_written()
-  Stdout.out.clear()
-  Stdin.after(1s, keys)
-  Stdin.after(2s, "\x03")
-  expect main() == 130
+  expect last_screen().contains("2021/22   ACME")
 }
 
 test "w writes the paper for the method that's chosen" {
   (key, title) =
     each(("1", "Oldest-first"), ("2", "Named-lot"), ("3", "Average-cost"), ("a", "not chosen"))
-  run_with_keys("w{key}")
+  run_while(() => press("w{key}"))
   expect Fs.files["working-paper.txt"].contains("Method:    {title}")
   expect last_screen().contains("Wrote working-paper.txt")
 }
 
-// Types "wa", holds the program up for that long once the save has begun, and stops it a second
-// after that.
-fn write_slowly(seconds: Int) {
-  run_as_written()
-  Stdin.after(1s, "wa")
-  Stdin.after(2s + 1s * seconds, "\x03")
-  (exit_code, _) = tasks.all(
-    () => main(),
-    () => {
-      while Fs.changes_tried == 0 { _ = tasks.sleep(1ms) }
-      Sim.delay(seconds * 1000)
-    },
-  )
-  expect exit_code == 130 and Fs.files.has("working-paper.txt")
-}
-
 test "a paper that took ten seconds to save is reported" {
-  write_slowly(each(1, 10))
-  expect last_screen().contains("Wrote working-paper.txt")
+  seconds = each(1, 10)
+  run_while(() => {
+    send("wa")
+    await_start_of_save()
+    Sim.delay(seconds * 1000)
+    settle()
+  })
+
+  expect Fs.files.has("working-paper.txt") and last_screen().contains("Wrote working-paper.txt")
 }
 
 test "a figure that was looked for goes in the paper" {
-  run_with_keys("f1746.67\rwa")
+  run_while(() => press("f1746.67\rwa"))
   expect Fs.files["working-paper.txt"].contains("1,746.67 matches to the cent.")
 }
 
 test "nothing is written until a choice is made" {
-  run_with_keys("w\r ")
+  run_while(() => press("w\r "))
   expect Fs.files.keys() == ["client.csv"]
 }
 
 test "an earlier paper is replaced only after y, by the paper that was asked for" {
   keys = "f1746.67\rw{each("1", "2", "3", "a")}"
-  run_with_keys(keys)
+  run_while(() => press(keys))
   wanted = replace(edit Fs.files["working-paper.txt"], copy "earlier".bytes)
-  run_with_keys(keys)
+  run_while(() => press(keys))
   expect Fs.files["working-paper.txt"] == "earlier" and last_screen().contains("is already there")
-  run_with_keys("{keys}y")
+  run_while(() => press("{keys}y"))
   expect Fs.files["working-paper.txt"] == wanted
 }
 
 test "the paper has the tax year that was asked for, even after a reload" {
   Env.arguments = ["client.csv", "--year-starts", "04-06", "--paper", "other.txt"]
-  run_with_keys(each("wa", "rwa"))
+  run_while(() => press(each("wa", "rwa")))
   paper = Fs.files["other.txt"]
   expect paper.contains("Tax year:  starts on 04-06") and paper.contains("2021/22")
 }
 
 test "the paper is never written over the history" {
   Env.arguments = ["client.csv", "--paper", each("client.csv", "./client.csv")]
-  run_with_keys("way")
+  run_while(() => press("way"))
   expect Fs.files["client.csv"] == acme and last_screen().contains("the history itself")
 }
 
 test "a full disk is reported, and leaves the earlier paper" {
   Fs.files["working-paper.txt"] = copy "earlier".bytes
   Fs.free_bytes = 0
-  run_with_keys("way")
+  run_while(() => press("way"))
   expect Fs.files["working-paper.txt"] == "earlier" and last_screen().contains("Not written")
 }
 
 test "a full disk leaves no part of a new paper" {
   Fs.free_bytes = 100
-  run_with_keys("wa")
+  run_while(() => press("wa"))
   expect Fs.files.keys() == ["client.csv"] and last_screen().contains("Not written")
 }
 
@@ -209,62 +241,63 @@ const sales_rows: List<Text> = [
     """,
 ]
 
-fn put_after_purchases(rows: Str) { Fs.files["client.csv"] = concat([the_purchases, rows]) }
-
 test "s saves the sales for the method that's chosen, from either screen, and no paper" {
-  put_after_purchases(sale_of_both)
+  put_history(the_purchases + sale_of_both)
   method = each(0..3)
-  run_with_keys("{each("", "g")}s{method + 1}")
+  run_while(() => press("{each("", "g")}s{method + 1}"))
   expect Fs.files["sales.csv"] == sales_heading + sales_rows[method]
   expect Fs.files.size == 2 and last_screen().contains("Wrote sales.csv")
 }
 
 test "s replaces the file with no question" {
-  put_after_purchases(sale_of_both)
-  run_with_keys("s1sa")
+  put_history(the_purchases + sale_of_both)
+  run_while(() => press("s1sa"))
   expect Fs.files["sales.csv"] == sales_heading + sales_rows.join("")
   expect last_screen().contains("Wrote sales.csv")
 }
 
 test "the sales go to the file after --sales, with the tax year that was asked for" {
   Env.arguments = ["client.csv", "--year-starts", "04-06", "--sales", "out.csv"]
-  put_after_purchases("""
-    2021-06-01,merge,ACME,,,,1 for 2,,"Nova, Inc.",
-    2022-03-01,sell,"Nova, Inc.",12.5,500.00,5.00,,ACME/b,,
-    """)
-  run_with_keys("s2")
+  put_history(
+    the_purchases + """
+      2021-06-01,merge,ACME,,,,1 for 2,,"Nova, Inc.",
+      2022-03-01,sell,"Nova, Inc.",12.5,500.00,5.00,,ACME/b,,
+      """
+  )
+  run_while(() => press("s2"))
   row = `Named-lot,2021/22,"Nova, Inc.",2022-03-01,5,ACME/b,2020-01-10,3,12.5,495.00,750.00,-255.00`
   expect Fs.files["out.csv"] == "{sales_heading}{row}\n"
   expect not Fs.files.has("sales.csv") and last_screen().contains("Wrote out.csv")
 }
 
 test "with no sales, nothing is saved after Escape, and only the heading after a choice" {
-  put_after_purchases("")
-  run_with_keys("s\x1b[27ua")
+  put_history(the_purchases)
+  run_while(() => press("s\x1b[27ua"))
   expect Fs.files.keys() == ["client.csv"]
-  run_with_keys("sa")
+  run_while(() => press("sa"))
   expect Fs.files["sales.csv"] == sales_heading
 }
 
 test "no sales are saved if the replay stops, and the screen gives the line" {
-  put_after_purchases("{sale_of_both}2022-04-01,sell,ACME,{each("51,2000.00,,,", "1,9,,,b")},,")
+  put_history(
+    "{the_purchases}{sale_of_both}2022-04-01,sell,ACME,{each("51,2000.00,,,", "1,9,,,b")},,"
+  )
   Fs.files["sales.csv"] = copy "earlier".bytes
-  run_with_keys("s{each("1", "a")}")
+  run_while(() => press("s{each("1", "a")}"))
   expect Fs.files["sales.csv"] == "earlier"
   expect last_screen().contains("The replay stops at line 5, so nothing was saved.")
 }
 
 test "s says how many entries changed nothing, and the line of the first that was replayed" {
-  Fs.files["client.csv"] = concat([
-    full_heading,
-    """
+  put_history(
+    full_heading + """
       2019-01-10,buy,ACME,100,1000.00,,,,,
       2018-09-01,spinoff,ACME,,,,1 for 2,,BOLT,20
       2018-06-01,split,ACME,,,,2 for 1,,,
       2021-03-01,sell,ACME,100,2000.00,,,,,
-      """,
-  ])
-  run_with_keys("s1")
+      """
+  )
+  run_while(() => press("s1"))
   row = "Oldest-first,2021,ACME,2021-03-01,5,2019-01-10,2019-01-10,2,100,2000.00,1000.00,1000.00"
   expect Fs.files["sales.csv"] == "{sales_heading}{row}\n"
   expect last_screen()
@@ -272,7 +305,7 @@ test "s says how many entries changed nothing, and the line of the first that wa
     .ends_with("\nWrote sales.csv\n2 entries changed nothing. The first is at line 4.")
 
   // The warning doesn't come back with the next notice.
-  run_with_keys("s1r")
+  run_while(() => press("s1r"))
   expect last_screen().trim().ends_with("\nReloaded client.csv")
 }
 
@@ -284,9 +317,9 @@ fn idle_lines_in(paper: [u8]) -> List<Text> {
 
 test "s and w both tell of the entries that changed nothing" (plan: Plan, name_size: u8) {
   expected = model_of(Plan { ..plan.first(20), may_stop: false })
-  Fs.files["client.csv"] = copy expected.history.bytes
+  put_history(expected.history)
   Env.arguments = ["client.csv", "--sales", "{"s".repeat(name_size % 200)}.csv"]
-  run_with_keys("w1{each("", "g", "\x1b[F")}sa")
+  run_while(() => press("w1{each("", "g", "\x1b[F")}sa"))
 
   lines = idle_lines_in(Fs.files["working-paper.txt"])
   expect lines.size == expected.outcomes.count(outcome => outcome.warning() is not none)
@@ -300,17 +333,17 @@ test "s and w both tell of the entries that changed nothing" (plan: Plan, name_s
 
 test "the screen says why the sales weren't written, and the program goes on" {
   Env.arguments = ["client.csv", "--sales", "no/such.csv"]
-  put_after_purchases(sale_of_both)
-  run_with_keys("s1")
+  put_history(the_purchases + sale_of_both)
+  run_while(() => press("s1"))
   expect last_screen().contains("no/such.csv: no such file or folder")
-  run_with_keys("s1\x1b[27un")
+  run_while(() => press("s1\x1b[27un"))
   expect last_screen().contains("entry 3 of 3") and Fs.files.keys() == ["client.csv"]
 }
 
 test "a full disk leaves the earlier sales" {
   Fs.files["sales.csv"] = copy "earlier".bytes
   Fs.free_bytes = 100
-  run_with_keys("sa")
+  run_while(() => press("sa"))
   expect Fs.files["sales.csv"] == "earlier" and last_screen().contains("Not written")
 }
 
@@ -318,27 +351,19 @@ test "the sales are never saved over the history" {
   Fs.files["sales.csv"] = copy acme.bytes
   Env.arguments = ["client.csv", "--sales", each("client.csv", "./client.csv")]
   if each(false, true) { Env.arguments = ["sales.csv"] }
-  run_with_keys("sa")
+  run_while(() => press("sa"))
   expect Fs.files.values().all(file => file == acme)
   expect last_screen().contains("the history itself")
 }
 
-// Changes the history once it has been opened, and then types the keys.
-fn run_after_edit(text: Str, keys: Str) {
-  _ = tasks.all(
-    () => run_with_keys(keys),
-    () => {
-      _ = tasks.sleep(750ms)
-      Fs.files["client.csv"] = copy text.bytes
-    },
-  )
-}
-
 // Opens a history that stops, goes to the stop, and reloads once the file has been changed.
 fn reload_after_edit(history: Str) {
-  Fs.files["client.csv"] = concat([acme, oversale])
-  Stdin.after(500ms, "nnnn")
-  run_after_edit(history, "r")
+  put_history(acme + oversale)
+  run_while(() => {
+    press("nnnn")
+    put_history(history)
+    press("r")
+  })
 }
 
 test "r reloads a history that has been mended" {
@@ -358,8 +383,12 @@ test "a reload that fails keeps what was on the screen" {
 }
 
 test "the sales are saved once a reload has mended the stop" {
-  put_after_purchases("{sale_of_both}2022-04-01,sell,ACME,51,2000.00,,,,,")
-  run_after_edit("{the_purchases}{sale_of_both}", "rs1")
+  put_history("{the_purchases}{sale_of_both}2022-04-01,sell,ACME,51,2000.00,,,,,")
+  run_while(() => {
+    put_history("{the_purchases}{sale_of_both}")
+    press("rs1")
+  })
+
   expect Fs.files["sales.csv"] == sales_heading + sales_rows[0]
 }
 
@@ -373,8 +402,12 @@ const edited_sum = "38dfcef3d727bb44db5d5d4436be30d232de1d086882eddbf3529dd930d7
 
 // Opens `exported`, changes the file to `text`, and then types the keys.
 fn paper_after_edit(text: Str, keys: Str) -> List<u8> {
-  Fs.files["client.csv"] = copy exported.bytes
-  run_after_edit(text, keys)
+  put_history(exported)
+  run_while(() => {
+    put_history(text)
+    press(keys)
+  })
+
   Fs.files["working-paper.txt"]
 }
 
@@ -389,32 +422,6 @@ test "a reload gives the paper the new file's SHA-256" {
   expect paper.contains("SHA-256:   {edited_sum}\n") and paper.contains("Trace of Tea")
 }
 
-// Runs the program while `user` works at the keyboard and on the disk.
-fn run_while(user: fn()) {
-  run_as_written()
-  await_keys(2s)
-  (exit_code, _) = tasks.all(
-    () => main(),
-    () => {
-      _ = tasks.sleep(1s)
-      user()
-      press("\x03")
-    },
-  )
-  expect exit_code == 130
-}
-
-fn press(keys: Str) {
-  Stdin.after(1s, keys)
-  await_keys(11s)
-  _ = tasks.sleep(10s)
-}
-
-// The fake keyboard sleeps until the input that it knows of, so this gives it a time to look again.
-fn await_keys(time: Duration) { Stdin.after(time, "") }
-
-const escape = "\x1b[27u"
-
 fn sold_for(amount: Str) -> List<u8> {
   concat([heading, "2019-01-10,buy,ACME,100,1000.00,,,\n2022-03-01,sell,ACME,50,{amount},,,\n"])
 }
@@ -428,11 +435,11 @@ fn says_to_reload() -> Bool {
 }
 
 test "after a correction, nothing is saved until the history is reloaded" {
-  Fs.files["client.csv"] = sold_for("2000.00")
+  put_history(sold_for("2000.00"))
   close = each("", escape)
   run_while(() => {
     press("s1")
-    Fs.files["client.csv"] = sold_for("2500.00")
+    put_history(sold_for("2500.00"))
     for keys in ["s1", "w1"] {
       press(keys)
       expect Fs.files["sales.csv"] == sales_with("2000.00,500.00,1500.00")
@@ -447,12 +454,12 @@ test "after a correction, nothing is saved until the history is reloaded" {
 }
 
 test "after a reload that failed, nothing is saved until the first bytes are back" {
-  Fs.files["client.csv"] = sold_for("2000.00")
+  put_history(sold_for("2000.00"))
   run_while(() => {
-    Fs.files["client.csv"] = sold_for("25x0.00")
+    put_history(sold_for("25x0.00"))
     press("r{escape}s1")
     expect Fs.files.size == 1 and says_to_reload()
-    Fs.files["client.csv"] = sold_for("2000.00")
+    put_history(sold_for("2000.00"))
     press("{each("", escape)}s1")
     expect Fs.files["sales.csv"] == sales_with("2000.00,500.00,1500.00")
   })
@@ -468,21 +475,25 @@ test "a history that was moved to where a save goes isn't lost" {
 }
 
 test "a change to the history is told in place of a stop" {
-  Fs.files["client.csv"] = concat([acme, oversale])
-  run_after_edit(acme, each("s1", "w1"))
+  put_history(acme + oversale)
+  run_while(() => {
+    put_history(acme)
+    press(each("s1", "w1"))
+  })
+
   expect Fs.files.size == 1 and says_to_reload() and not last_screen().contains("replay stops at")
 }
 
 test "a history that changes during a save leaves the earlier file" {
   (name, keys) = each(("sales.csv", "s1"), ("working-paper.txt", "w1y"))
   Fs.files[name] = copy "earlier".bytes
-  _ = tasks.all(
-    () => run_with_keys(keys),
-    () => {
-      while Fs.changes_tried == 0 { _ = tasks.sleep(1ms) }
-      Fs.files["client.csv"] = sold_for("2500.00")
-    },
-  )
+  run_while(() => {
+    send(keys)
+    await_start_of_save()
+    put_history(sold_for("2500.00"))
+    settle()
+  })
+
   expect Fs.files[name] == "earlier" and Fs.files.size == 2 and says_to_reload()
 }
 
@@ -511,7 +522,7 @@ fn Version.bytes(self) -> List<u8>? {
 }
 
 fn Version.put(self) {
-  if @bytes() is some(bytes) { Fs.files["client.csv"] = bytes } else { io.remove("client.csv") }
+  if @bytes() is some(bytes) { put_history(bytes) } else { io.remove("client.csv") }
 }
 
 // A save's last key may come after another edit, while its question is on the screen.
