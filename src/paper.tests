@@ -1,18 +1,12 @@
-import time
-import ./amounts { Shares, read_money, read_shares }
+import ./amounts { Shares }
 import ./model { Plan, model_of, sums_text }
-import ./printed { squeezed }
+import ./printed { Passage, PrintedRow, passages_in, squeezed }
 import ./samples {
-  acme, case_of, early_spinoff, full_heading, merged, newest_first, oversale, renamed, spun_off,
-  the_purchase, the_sale,
+  acme, case_of, early_spinoff, full_heading, merged, newest_first, oversale, paper_of, renamed,
+  spun_off, the_purchase, the_sale,
 }
 
-// Returns the paper with each run of spaces as one.
-fn paper_for(history: Str, chosen: Method? = none) -> Text {
-  var text = ""
-  write(case_of(history), chosen, none, piece => text.add(piece))
-  squeezed(text)
-}
+fn paper_for(history: Str, chosen: Method? = none) -> Text { squeezed(paper_of(history, chosen)) }
 
 test "a sale's gain is traced to its purchases under each method" {
   expect paper_for(acme).contains("""
@@ -68,9 +62,7 @@ test "a paper for a replay that stopped says why" {
 
 test "an entry's note is printed under it" {
   history = "date,action,security,shares,amount,note\n2020-01-01,buy,A,1,7,A gift"
-  var text = ""
-  write(case_of(history), none, none, piece => text.add(piece))
-  expect text.contains("(line 2)\n    Note: A gift\n")
+  expect paper_of(history).contains("(line 2)\n    Note: A gift\n")
 }
 
 test "the paper says if the file wasn't in date order" {
@@ -194,117 +186,101 @@ test "the largest cost can be carried back and forth" {
   ).contains("All securities 0.00 {most} {carried} {carried} {most}")
 }
 
-fn printed_sums(line: Str, count: Size = 3) -> List<Money> {
-  line.words()
-    .list()
-    .last_items(count)
-    .map(word => Money.read(word.replace(",", "")) else panic("no sum"))
-}
-
 // This reads the printed figures, as someone checking the paper with a calculator would.
 test "every table of a sale or a purchase adds up as printed" (plan: Plan) {
   expected = model_of(plan.first(20))
   method = each(Method.all)
-  (_, some(traces)) =
-    paper_for(expected.history, method).cut_text("Trace of ") else panic("no trace")
-  var table_heading = "", running: List<Money> = [0, 0, 0], gain: Money = 0
-  for line in traces.lines() {
-    if line.starts_with("Method ") { table_heading = line }
-    if line == "Conventions" { break }
-    if not line.starts_with(method.title) { continue }
-    if table_heading.ends_with("Carried in = Cost paid") {
-      sums = printed_sums(line, 5)
-      expect sums[0] + sums[1] + sums[2] - sums[3] == sums[4]
-    } else if table_heading.ends_with("Cost paid") {
-      sums = printed_sums(line)
-      expect sums[0] + sums[1] == sums[2]
-    } else if line.contains("Total") {
-      expect printed_sums(line) == running
-      gain += running[2]
-      running = [0, 0, 0]
-    } else if table_heading.ends_with("Gain") {
-      sums = printed_sums(line)
-      expect sums[0] - sums[1] == sums[2]
-      for at, sum in sums { running[at] += sum }
+  var gain: Money = 0
+  for passage in passages_in(paper_of(expected.history, method)) {
+    for row in passage.rows {
+      if row.has("= Cost paid") {
+        var spent = row.sum("Cost of sales") + row.sum("+ Cost held")
+        if row.has("- Carried in") { spent += row.sum("+ Carried out") - row.sum("- Carried in") }
+        expect spent == row.sum("= Cost paid")
+      } else if row.has("Gain") and row.is_total() {
+        parts = passage.rows.filter(part => not part.is_total())
+        for column in ["Proceeds", "Cost", "Gain"] {
+          expect row.sum(column) == parts.sum(part => part.sum(column))
+        }
+
+        gain += row.sum("Gain")
+      } else if row.has("Gain") {
+        expect row.sum("Proceeds") - row.sum("Cost") == row.sum("Gain")
+      }
     }
   }
 
   expect gain.units == expected.outcomes.sum(outcome => outcome.gains[Int(method)])
 }
 
-fn printed_shares(word: Str) -> Shares { read_shares(word) else panic("no count") }
+data Parcel { shares: Shares = 0, cost: Money = 0 }
 
-fn printed_cost(word: Str) -> Money { read_money(word) else panic("no cost") }
+fn Parcel.plus(self, other: Parcel) -> Parcel {
+  Parcel { shares: @shares + other.shares, cost: @cost + other.cost }
+}
 
-// The pairs of shares and cost in a row of a merge's or a spin-off's table.
-fn printed_pairs(words: [Str]) -> List<(Shares, Money)> {
-  List.filled_by(
-    words.size / 2,
-    at => (printed_shares(words[2 * at]), printed_cost(words[2 * at + 1])),
-  )
+fn Parcel.minus(self, other: Parcel) -> Parcel {
+  Parcel { shares: @shares - other.shares, cost: @cost - other.cost }
+}
+
+fn parcel_in(row: PrintedRow, shares_column: Str, cost_column: Str) -> Parcel {
+  Parcel { shares: row.shares(shares_column), cost: row.cost(cost_column) }
 }
 
 // This follows each lot down the page, by its security, its name, its date and its line.
 test "each lot's printed shares and cost carry on from one table to the next" (plan: Plan) {
   method = each(Method.all)
-  text = paper_for(model_of(plan.first(20)).history)
-  var held = Map<Text, (Shares, Money)>(), entry = List<Str>(), table_heading = "", security = ""
-  for line in text.cut_text("Conventions").0.lines() {
-    words = line.words().list()
-    if words is ["Trace", "of", name] { security = name }
-    if line.starts_with("Method ") { table_heading = line }
-    if words.get(1) == some("Buy") { entry = words }
-    if words is ["Opens", "lot", name] {
-      number = entry[entry.size - 1].trim_suffix(")")
-      held["{security} {name} {entry[0]} {number}"] =
-        (printed_shares(entry[2]), printed_cost(entry[5]))
+  var held = Map<Text, Parcel>()
+  for passage in passages_in(paper_of(model_of(plan.first(20)).history)) {
+    security = passage.security else continue
+    if passage.purchase() is some((name, shares, cost)) and passage.line is some(line) {
+      held["{security} {name} {passage.date()} {line}"] = Parcel { shares, cost }
     }
 
-    if security.is_empty() or not line.starts_with(method.title) { continue }
-    if words[1] is "Total" | "All" { continue }
-    key = "{security} {words[1..4].join(" ")}"
+    for row in passage.rows_under(method) {
+      if row.is_total() { continue }
+      key = "{security} {row.cells["Lot"]} {row.cells["Bought"]} {row.cells["Line"]}"
 
-    // A lot from elsewhere starts with nothing.
-    if words[1].has('/') { _ = held.get_or_insert(key, (0, 0)) }
-    edit lot = held.get(key) else panic("no purchase for {line}")
-    shares = printed_shares(words[4])
-    if table_heading.ends_with("Gain") {
-      lot = (lot.0 - shares, lot.1 - printed_cost(words[6]))
-    } else if table_heading.ends_with("Cost left") {
-      [before, carried, left] = printed_pairs(words[4..]) else panic("not three pairs")
-      expect lot == before and before.1 - carried.1 == left.1
-      lot = left
-    } else if table_heading.ends_with("Cost held") {
-      [carried, after] = printed_pairs(words[4..]) else panic("not two pairs")
-      expect (lot.0 + carried.0, lot.1 + carried.1) == after
-      lot = after
-    } else {
-      // A split starts from what's held, and the last table ends with it.
-      expect lot == (shares, printed_cost(words[6]))
-      if table_heading.ends_with("unchanged") { lot.0 = printed_shares(words[5]) }
+      // A lot from elsewhere starts with nothing.
+      if row.cells["Lot"].has('/') { _ = held.get_or_insert(key, Parcel {}) }
+      edit lot = held.get(key) else panic("no purchase for {key}")
+      if row.has("Gain") {
+        lot = lot.minus(parcel_in(row, "Shares", "Cost"))
+      } else if row.has("Cost left") {
+        expect lot == parcel_in(row, "Shares before", "Cost before")
+        expect lot.cost - row.cost("Cost carried out") == row.cost("Cost left")
+        lot = parcel_in(row, "Shares left", "Cost left")
+      } else if row.has("Cost carried in") {
+        lot = lot.plus(parcel_in(row, "Shares carried in", "Cost carried in"))
+        expect lot == parcel_in(row, "Shares held", "Cost held")
+      } else if row.has("Shares after") {
+        expect lot == parcel_in(row, "Shares before", "Cost, unchanged")
+        lot.shares = row.shares("Shares after")
+      } else {
+        expect lot == parcel_in(row, "Shares held", "+ Cost held")
+      }
     }
   }
 }
 
 test "what one trace carries out of a purchase, another carries in" (plan: Plan) {
   method = each(Method.all)
-  var in_transit = Map<Text, (Shares, Money)>(), entry = "", table_heading = ""
-  for line in paper_for(model_of(plan.first(20)).history).cut_text("Conventions").0.lines() {
-    words = line.words().list()
-    if line.contains(" (line ") { entry = line }
-    if line.starts_with("Method ") { table_heading = line }
-    if not line.starts_with(method.title) or not table_heading.contains("Cost carried") { continue }
-    (purchase, cells) = if words[1] == "All" { ("all", words[3..]) } else { (words[3], words[4..]) }
-    pairs = printed_pairs(cells)
-    edit sums = in_transit.get_or_insert("{entry} {purchase}", (0, 0))
-    sums = if table_heading.contains("carried out") {
-      (sums.0 + pairs[1].0, sums.1 + pairs[1].1)
-    } else {
-      (sums.0 - pairs[0].0, sums.1 - pairs[0].1)
+  var in_transit = Map<Text, Parcel>()
+  for passage in passages_in(paper_of(model_of(plan.first(20)).history)) {
+    entry = "{passage.title} {passage.line else continue}"
+    new_shares = passage.columns.first_where(title => title.starts_with("Shares of "))
+    for row in passage.rows_under(method) {
+      purchase = if row.is_total() { "all" } else { row.cells["Line"] }
+      edit carried = in_transit.get_or_insert("{entry} {purchase}", Parcel {})
+      if new_shares is some(column) {
+        carried = carried.plus(parcel_in(row, column, "Cost carried out"))
+      } else if row.has("Cost carried in") {
+        carried = carried.minus(parcel_in(row, "Shares carried in", "Cost carried in"))
+      }
     }
   }
 
-  expect in_transit.all((_, sums) => sums == (0, 0))
+  expect in_transit.all((_, carried) => carried == Parcel {})
 }
 
 test "the gains and the reconciliation are printed as the model has them" (plan: Plan) {
@@ -323,11 +299,11 @@ test "the gains and the reconciliation are printed as the model has them" (plan:
 
 test "every sale is printed once, with the model's gain under each method" (plan: Plan) {
   expected = model_of(plan.first(30))
-  lines = paper_for(expected.history).lines().map(line => Text(line))
+  passages = passages_in(paper_of(expected.history))
   sales = expected.outcomes.filter(outcome => outcome.is_sale).sorted_by(sale => sale.security[..])
   for method in Method.all {
-    totals = lines.filter(line => line.starts_with("{method.title} Total "))
-    expect totals.map(line => Text(line.cut_last(' ').1 else ""))
+    rows = passages.flat_map(passage => passage.rows_under(method))
+    expect rows.filter(row => row.cells["Lot"] == "Total").map(row => copy row.cells["Gain"])
       == sales.map(sale => sums_text([sale.gains[Int(method)]]))
   }
 }
@@ -345,24 +321,17 @@ test "the front page lists just the replayed entries that changed nothing" (plan
     == expected.outcomes.count(outcome => outcome.idle_with is not none)
 }
 
-// The paper without its line numbers, which are in brackets or in a lot's fourth column.
-fn unnumbered_paper(rows: [Text]) -> Text {
-  var lines = List<Text>()
-  for line in paper_for(full_heading + rows.join("\n")).lines() {
-    var words = line.cut_text(" (line ").0.words().list()
-    is_lot_row = Method.all.any(method => line.starts_with(method.title))
-      and time.Date.read(words[2]) is not none
-    if is_lot_row { _ = words.remove(3) }
-    lines.push(words.join(" "))
+fn unnumbered_paper(rows: [Text]) -> List<Passage> {
+  var passages = passages_in(paper_of(full_heading + rows.join("\n")))
+  for edit passage in passages {
+    passage.line = none
+    for edit row in passage.rows { _ = row.cells.swap_remove("Line") }
   }
 
   // These say which file it was, and which way it ran.
-  lines
-    .filter(line => {
-      not line.is_empty()
-        and not ["SHA-256", "The file", "Entries"].any(start => line.starts_with(start))
-    })
-    .join("\n")
+  passages.filter(passage => {
+    not ["SHA-256", "The file", "Entries"].any(start => passage.title.starts_with(start))
+  })
 }
 
 test "reversing a history changes only the line numbers in its paper" (plan: Plan) {

@@ -1,7 +1,7 @@
 import ./amounts { Money }
 import ./model { Plan, model_of, sums_text }
-import ./paper
-import ./samples { case_of, sale_of_both, spun_off, the_purchases }
+import ./printed { passages_in }
+import ./samples { case_of, paper_of, sale_of_both, spun_off, the_purchases }
 import ./years { YearStart }
 
 fn file_for(case: CaseFile, chosen: Method?) -> Text {
@@ -99,17 +99,16 @@ test "the rows' gains add up to the model's totals by year and security" (plan: 
 }
 
 // Retypes the sales from the paper's traces, as its reader used to, and leaves out the tax year.
-fn retyped(text: Str) -> List<List<Text>> {
-  var rows = List<List<Text>>(), sale = List<Text>(), is_sale = false
-  for line in text.cut_text("Conventions").0.lines() {
-    words = line.words().map(word => word.replace(",", ""))
-    if line.contains(" (line ") { is_sale = words[1] == "Sell" }
-    if line.starts_with("Where the cost") { is_sale = false }
-    if not is_sale or words.size < 2 { continue }
-    if words[1] == "Sell" {
-      sale = [words[3], words[0], words[words.size - 1].trim_suffix(")")]
-    } else if Method.all.any(method => method.title == words[0]) and words[1] != "Total" {
-      rows.push(words[..1] + sale + words[1..])
+fn retyped(paper: Str) -> List<List<Text>> {
+  var rows = List<List<Text>>()
+  for passage in passages_in(paper) {
+    security = passage.security_sold() else continue
+    line = passage.line else panic("a sale has no line")
+    for row in passage.rows {
+      if row.is_total() { continue }
+      sale: List<Text> = [row.cells["Method"], security, passage.date(), line]
+      columns = ["Lot", "Bought", "Line", "Shares", "Proceeds", "Cost", "Gain"]
+      rows.push(sale + columns.map(column => row.cells[column].replace(",", "")))
     }
   }
 
@@ -117,11 +116,10 @@ fn retyped(text: Str) -> List<List<Text>> {
 }
 
 test "the rows are those of the paper's traces, in the order of the replay" (plan: Plan) {
-  case = case_of(model_of(Plan { ..plan.first(20), may_stop: false }).history)
+  history = model_of(Plan { ..plan.first(20), may_stop: false }).history
+  case = case_of(history)
   chosen: Method? = each(none, :oldest_first, :named_lot, :average_cost)
-  var text = ""
-  paper.write(case, chosen, none, piece => text.add(piece))
-  traced = retyped(text)
+  traced = retyped(paper_of(history, chosen))
   expect cells_for(case, chosen).map(row => row[..1] + row[2..])
     == case.run.history.entries.flat_map(entry => traced.filter(row => row[3] == "{entry.line}"))
 }

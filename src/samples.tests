@@ -4,6 +4,8 @@ import system { FakeDisk }
 import ./amounts { Money, Shares }
 import ./book { Book, Lot }
 import ./case_file { CaseFile }
+import ./matching { Method }
+import ./paper
 import ./replay { Replay }
 import ./years { YearStart }
 
@@ -81,6 +83,12 @@ pub fn case_of(history: Str, year_start: YearStart = YearStart {}) -> CaseFile {
 }
 
 pub fn replay_of(history: Str) -> Replay { case_of(history).run }
+
+pub fn paper_of(history: Str, chosen: Method? = none) -> Text {
+  var text = ""
+  paper.write(case_of(history), chosen, none, piece => text.add(piece))
+  text
+}
 
 pub fn disk_with_history() -> FakeDisk {
   var disk = FakeDisk.new()
