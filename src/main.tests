@@ -7,6 +7,7 @@ import tasks
 import unix { FakeTerminal }
 import extra/tui
 import ./model { Plan, model_of }
+import ./printed { passages_in, squeezed }
 import ./samples {
   acme, disk_with_history, full_heading, heading, oversale, sale_of_both, the_purchase,
   the_purchases, the_sale,
@@ -153,6 +154,13 @@ test "--year-starts moves a sale to another tax year" {
   expect last_screen().contains("2021/22   ACME")
 }
 
+test "a tax year can't start on a day that some years lack" {
+  Env.arguments = ["client.csv", "--year-starts", "02-29"]
+  run_while(exit_code: 2, () => {})
+  expect Stdout.out.is_empty()
+  expect Log.lines.any(line => line.contains("must be a month and a day, such as 04-06"))
+}
+
 test "w writes the paper for the method that's chosen" {
   (key, title) =
     each(("1", "Oldest-first"), ("2", "Named-lot"), ("3", "Average-cost"), ("a", "not chosen"))
@@ -176,6 +184,66 @@ test "a paper that took ten seconds to save is reported" {
 test "a figure that was looked for goes in the paper" {
   run_while(() => press("f1746.67\rwa"))
   expect Fs.files["working-paper.txt"].contains("1,746.67 matches to the cent.")
+}
+
+fn saved_paper() -> Text { Fs.files["working-paper.txt"].utf8_lossy() }
+
+test "a security that no merge touched has carried cost in the reconciliation, but not its trace" {
+  put_history(
+    full_heading + """
+      2019-01-10,buy,ACME,100,1000.00,,,,,
+      2019-02-10,buy,ZED,10,500.00,,,,,
+      2020-06-01,merge,ACME,,,,1 for 1,,NOVA,
+      """
+  )
+  run_while(() => press("w1"))
+  paper = squeezed(saved_paper())
+  expect paper.contains("Security Cost of sales + Cost held + Carried out - Carried in = Cost paid")
+  expect paper.contains("\nOldest-first ZED 0.00 500.00 0.00 0.00 500.00\n")
+  expect paper.contains("\nOldest-first 2019-02-10 2019-02-10 3 10 0.00 500.00 500.00\n")
+
+  column = each("+ Carried out", "- Carried in")
+  tables = passages_in(saved_paper()).filter(passage => passage.columns.has(column))
+  expect tables.filter_map(passage => copy passage.security) == ["ACME", "NOVA"]
+}
+
+test "a split that changed nothing is listed as a split, even in a history that has a merge" {
+  put_history(
+    full_heading + """
+      2019-01-10,buy,ACME,100,1000.00,,,,,
+      2018-06-01,split,ACME,,,,2 for 1,,,
+      2020-06-01,merge,ACME,,,,1 for 1,,NOVA,
+      """
+  )
+  run_while(() => press("w1"))
+  expect saved_paper().contains("""
+    Splits that changed nothing
+    ===========================
+
+    2018-06-01 Split ACME 2 for 1 (line 3)
+        No shares were held, so this split changed nothing. Check its date.
+
+
+    Gains by tax year
+    """)
+
+  // The paper has the warning, so the notice doesn't.
+  expect last_screen().trim().ends_with("\nWrote working-paper.txt")
+}
+
+test "a security that's first bought after a stop has no figures" {
+  put_history(
+    heading + """
+      2019-01-10,buy,ACME,100,1000.00,,,
+      2020-01-10,sell,ACME,101,2000.00,,,
+      2021-01-10,buy,BOLT,10,500.00,,,
+      """
+  )
+  run_while(() => press("w1"))
+  expect squeezed(last_screen()).contains("Buy 10 BOLT not replayed not replayed not replayed")
+  paper = squeezed(saved_paper())
+  expect paper.contains("\nOldest-first BOLT 0.00 0.00 0.00\n")
+  expect paper.contains("Trace of BOLT\n=============\n\nNo purchase was replayed.\n\nConventions")
 }
 
 test "nothing is written until a choice is made" {
@@ -463,6 +531,48 @@ test "after a reload that failed, nothing is saved until the first bytes are bac
     press("{each("", escape)}s1")
     expect Fs.files["sales.csv"] == sales_with("2000.00,500.00,1500.00")
   })
+}
+
+test "after a reload that failed, s and w ask nothing until its message is closed" {
+  put_history(sold_for("2000.00"))
+  key = each("s", "w")
+  run_while(() => {
+    put_history(sold_for("25x0.00"))
+    press("r")
+    message = last_screen()
+    expect message.contains("Not reloaded, so the screen is as it was")
+    expect message.contains(`line 3: amount is "25x0.00"`)
+    press(key)
+    expect last_screen() == message
+    press("{escape}{key}")
+    expect last_screen().contains("Which method")
+  })
+}
+
+test "a figure that was looked for is kept through a reload, and looked for again" {
+  put_history(sold_for("2000.00"))
+  run_while(() => {
+    press("f1500\r")
+    put_history(sold_for("2500.00"))
+    press("rw1")
+  })
+
+  expect squeezed(saved_paper()).contains("""
+    The reported figure
+    ===================
+
+    No total or sale comes to 1,500.00. These are the nearest.
+
+    Sales Method Gain Off by
+    2022, ACME Any 2,000.00 500.00
+    2022, All securities Any 2,000.00 500.00
+    All years, ACME Any 2,000.00 500.00
+    All years, All securities Any 2,000.00 500.00
+    2022-03-01 Sell 50 ACME Any 2,000.00 500.00
+
+
+    Cost reconciliation
+    """)
 }
 
 test "a history that was moved to where a save goes isn't lost" {

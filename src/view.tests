@@ -366,6 +366,17 @@ test "g shows the gains by year, and goes back to the same entry" {
   expect not screen_after(acme, "g").contains("Incomplete")
 }
 
+test "a sale of every share leaves nothing held, and Escape comes back to it from the gains" {
+  history = "{heading}2019-01-10,buy,ACME,100,1000.00,,,\n2022-03-01,sell,ACME,100,2000.00,,,"
+  screen = screen_after(history, "n")
+  expect screen.contains("""
+    ░ Sold shares cost shares cost shares cost
+    2019-01-10 100 1,000.00 100 1,000.00 100 1,000.00
+    Nothing held
+    """)
+  expect screen.contains("entry 2 of 2") and screen_after(history, "ng\x1b") == screen
+}
+
 test "f looks for a figure as it's typed" {
   expect screen_after(acme, "f").contains("Type a figure")
   expect screen_after(acme, "f1746.67").contains("2022, All securities Named-lot 1,746.67 exact")
@@ -417,6 +428,16 @@ test "no key steps past an oversale" {
   expect screen.contains("stops at line 9 entry 8 of 10")
   expect screen.contains("Sell 101 ACME stopped stopped stopped")
   expect screen.contains("The replay stops here. It sells 101 and the holding is 100.")
+}
+
+test "a split that leaves too many shares to count stops the replay" {
+  history = heading + """
+    2019-01-10,buy,ACME,"5,000,000,000,000",1000.00,,,
+    2020-06-01,split,ACME,,,,2 for 1,
+    """
+  screen = screen_after(history, end)
+  expect screen.contains("stops at line 3")
+  expect screen.contains("The replay stops here. It would leave more shares than can be counted.")
 }
 
 test "no keys or clicks show an entry that wasn't reached" (choices: List<u8>) {
