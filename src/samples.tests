@@ -4,6 +4,7 @@ import system { FakeDisk }
 import ./amounts { Money, Shares }
 import ./book { Book, Lot }
 import ./case_file { CaseFile }
+import ./history { read }
 import ./matching { Method }
 import ./paper
 import ./replay { Replay }
@@ -83,6 +84,14 @@ pub fn case_of(history: Str, year_start: YearStart = YearStart {}) -> CaseFile {
 }
 
 pub fn replay_of(history: Str) -> Replay { case_of(history).run }
+
+pub fn problems_in(text: Str) -> Text {
+  _ = read(text) catch e {
+    return e.problems.map(problem => "{problem.line}: {problem.message}").join("\n")
+  }
+
+  ""
+}
 
 pub fn paper_of(history: Str, chosen: Method? = none) -> Text {
   var text = ""
