@@ -1,11 +1,11 @@
 import csv
-import decimal
 import random
 import unicode
-import ./amounts { Shares }
 import ./book { Ratio }
-import ./holding { Purchase, Sale }
 import ./rows { Column }
+import ./sample_files {
+  Flaw, Written, file_of, is_repeat, is_stray, with_purchases, without_repeats,
+}
 import ./samples { full_heading, heading, problems_in, the_purchases }
 
 test "a file from a spreadsheet is read, whatever its case, spaces and order of columns" {
@@ -17,12 +17,6 @@ test "a file from a spreadsheet is read, whatever its case, spaces and order of 
   expect history.securities == ["Acme"]
   expect history.entries.map(entry => (entry.line, entry.security)) == [(2, 0), (5, 0)]
   expect history.entries[0].note == "two lines\u{fffd}"
-}
-
-test "a split is repeated by an equal ratio with other decimal places" {
-  splits = "2020-01-02,split,A,,,,3 for 2,\n2020-01-02,split,A,,,,1.50 for 1,"
-  expect problems_in("{heading}2020-01-01,buy,A,1,1,,,\n{splits}")
-    == "4: this repeats the split on line 3"
 }
 
 // A purchase on each of those days, and each of another security.
@@ -44,12 +38,6 @@ test "it's how often the date falls that counts, and not how far, or in which se
 test "a file of a single day is read from the top" {
   history = read(heading + rows_dated([1, 1, 1]))
   expect history.entries.map(entry => entry.line) == [2, 3, 4] and not history.is_newest_first
-}
-
-test "in a newest-first file, it's still the lower of two equal splits that's listed" {
-  splits = "2020-01-02,split,A,,,,2:1,\n".repeat(3)
-  expect problems_in("{heading}{splits}2020-01-01,buy,A,1,1,,,")
-    == "3: this repeats the split on line 2\n4: this repeats the split on line 2"
 }
 
 test "a sale names earlier lots of its own security, by name or by date" {
@@ -107,48 +95,6 @@ test "no kind of bad line hides another, and they're listed in the file's order"
     """
 }
 
-test "a split isn't blamed for a mistake in its purchase" {
-  purchase = each(
-    "soon,Buy,acme,1,1,,,",
-    "2020-01-01,buy,ACME\u{200b},1,1,000.00,,,",
-    `2020-01-01,buy,ACME,1,1,,,"x`,
-    "2020-01-01,sell,B,1,1,,,\"\n2020-01-01,buy,ACME,1,1,,,\"",
-  )
-  problems = problems_in("{heading}{purchase}\n2020-01-02,split,ACME,,,,2:1,")
-  expect problems.starts_with("2: ") and problems.lines().size == 1
-}
-
-test "a bad line that isn't its purchase doesn't hide a stray split" {
-  other = each("soon,buy,ACME,1,1,,,", "2020-01-01,buy,ACME,1,1,000.00,,,", "soon,sell,ACNE,1,1,,,")
-  expect problems_in("{heading}{other}\n2020-01-02,split,ACNE,,,,2:1,").lines()[1..]
-    == [`3: this splits "ACNE", which no line buys`]
-}
-
-test "a merge or a spin-off of a security that's never bought is refused" {
-  start = "{the_purchases}2021-06-01"
-  expect problems_in("{start},merge,ACNE,,,,1:1,,NOVA,")
-    == `4: this merges "ACNE", which no line buys`
-  expect problems_in("{start},spinoff,ACNE,,,,1:1,,BOLT,20")
-    == `4: this spins off from "ACNE", which no line buys`
-}
-
-const changes_of_nova = """
-  2021-07-01,split,nova,,,,2:1,,,
-  2021-08-01,spinoff,nova,,,,1:1,,BOLT,5
-  2021-09-01,merge,nova,,,,1:1,,BOLT,
-  """
-
-test "a security under `into` counts as bought" {
-  row = each("2021-06-01,merge,ACME,,,,1:1,,NOVA,", "2030-06-01,spinoff,ACME,,,,1:1,,NOVA,5")
-  expect problems_in("{the_purchases}{row}\n{changes_of_nova}") == ""
-}
-
-test "a security's changes aren't blamed for a mistake in the line that has it under `into`" {
-  row = each("2021-06-01,Merge,ACME,,,,1:1,,NOVA,5", "soon,spinoff,ACME,,,,1:1,,NOVA,5")
-  problems = problems_in("{the_purchases}{row}\n{changes_of_nova}")
-  expect problems.starts_with("4: ") and problems.lines().size == 1
-}
-
 test "a carried lot can't share a name with another, whichever comes first" {
   start = "{the_purchases}2021-06-01,merge,ACME,,,,1:1,,NOVA,\n"
   expect problems_in("{start}2021-01-01,buy,NOVA,1,1,,,acme/B,,")
@@ -184,36 +130,6 @@ test "a merge with two things wrong is listed once" {
     == `3: this would give "NOVA" a second lot "ACME/a"`
 }
 
-type Few = Int where 1 <= it <= 2
-
-test "a merge or a spin-off is listed just when an earlier line has it, whatever its figures" (
-  drawn: [(Bool, Few, Few, Few, u8)],
-) {
-  var text = "{full_heading}2020-01-01,buy,S1,1,1,,,,,\n2020-01-01,buy,S2,1,1,,,,,\n"
-  var first_lines = Map<Text, Int>(), expected = List<Text>()
-  for at, (is_merge, day, from, into, figure) in drawn {
-    (action, percent) = if is_merge { ("merge", "") } else { ("spinoff", "{figure % 100}") }
-    text.add("2021-06-0{day},{action},S{from},,,,1:{Int(figure) + 1},,T{into},{percent}\n")
-    first = first_lines.get_or_insert("{action} {day} {from} {into}", at + 4)
-    noun = if is_merge { "merge" } else { "spin-off" }
-    if first < at + 4 {
-      expected.push("{at + 4}: this repeats the {noun} on line {first}")
-    }
-  }
-
-  expect problems_in(text) == expected.join("\n")
-}
-
-test "the largest ratios are compared exactly" {
-  most = Int.max_value()
-  splits = [(most, most - 1), (most - 1, most - 2), (most, most), (1, 1)].map(((new, former)) => {
-    "2020-01-02,split,A,,,,{new} for {former},\n"
-  })
-
-  expect problems_in("{heading}2020-01-01,buy,A,1,1,,,\n{splits.join("")}")
-    == "6: this repeats the split on line 5"
-}
-
 test "a blank row is ignored, wherever it is and however many cells it has" {
   expect problems_in(",,\n{heading} \n,\n2021-02-03,buy,A,1,1,,,") == ""
   expect problems_in("\n,,\ndate") == `3: there's no column "action"`
@@ -229,111 +145,6 @@ test "a file that's wrong as a whole is refused" {
     == `3: this security already has a lot "X"`
   expect problems_in(heading + "2021-02-03,buy,A,1,90000000000000000,,,\n".repeat(2))
     == "3: {too_much_money}"
-}
-
-type Kind = buy | sell | split
-type Flaw = cell_lost | cell_added | stray_quote | bad_date | bad_number | wrong_cell | no_security
-type Day = Int where 1 <= it <= 4
-type Company = Int where 0 <= it <= 2
-type Figure = Int where 1 <= it <= 999_999_999_999
-
-// What one row of a file is meant to say. A split's ratio is `count` for `cents`.
-data Written { kind: Kind, day: Day, company: Company, count: Figure, cents: Figure, fee: Figure }
-
-const spellings: [[Str; 2]; 3] = [["ACME", " acme"], ["Bolt, Inc.", "BOLT,  INC."], ["Ünï", "üNÏ"]]
-
-fn Written.cell(self, column: Column, number: Size) -> Text {
-  match column {
-    :date => "2020-02-0{@day}"
-    :action => @kind.name
-    :security => spellings[@company][number % 2]
-    :into | :percent => ""
-    :note => if number % 3 == 0 { "row\n{number}" } else { "row {number}" }
-    :ratio if @kind == :split => "{@count} for {@cents}"
-    _ if @kind == :split => ""
-    :ratio => ""
-    :shares => decimal.text(@count, 6)
-    :amount => decimal.text(@cents, 2).with_commas()
-    :fee => decimal.text(@fee, 2)
-    :lot => if @kind == :buy { "lot {number}" } else { "other={decimal.text(@fee, 6)}" }
-  }
-}
-
-fn Written.action(self) -> Action {
-  shares = Shares.units(@count)
-  pick = Pick { name: "other", purchase: none, shares: Shares.units(@fee) }
-  match @kind {
-    :buy => :buy(Purchase { shares, cost: Money.units(@cents + @fee) })
-    :sell => :sell(Sale { shares, proceeds: Money.units(@cents - @fee), picks: [pick] })
-    :split => :split(Ratio { new: @count, former: @cents })
-  }
-}
-
-fn Written.text(self, columns: [Column], number: Size, flaw: Flaw?) -> Text {
-  var cells = columns.map(column => {
-    text = match (flaw, column) {
-      (some(:bad_date), :date) => "2020-02-30"
-      (some(:no_security), :security) => ""
-      (some(:bad_number), :amount | :ratio) => "1,5"
-      (some(:wrong_cell), :ratio) => "2 for 1"
-      (some(:wrong_cell), :fee) => "1"
-      else => @cell(column, number)
-    }
-
-    if flaw is some(:stray_quote) and column == :action { "{text}\"" } else { "\"{text}\"" }
-  })
-
-  if flaw is some(:cell_lost) { _ = cells.pop() }
-  if flaw is some(:cell_added) { cells.push("") }
-  cells.join(",")
-}
-
-// Returns a file with its columns in any order and some blank rows, and the line of each row.
-fn file_of(rows: [(Written, Flaw?)], seed: u32) -> (Text, List<Size>) {
-  var rng = random.new(seed), columns = copy Column.all[..], lines = List<Size>()
-  rng.shuffle(edit columns)
-  var text = columns.map(column => column.name).join(",") + "\n"
-  for number, (row, flaw) in rows {
-    text.add(["", "", "\n", ",,\r\n"][rng.below(4)])
-    lines.push(text.count("\n") + 1)
-
-    // A stray quote leaves no way to tell where a row of several lines ends, so that one has one.
-    text.add(
-      row.text(columns, if flaw is some(:stray_quote) { number * 3 + 1 } else { number }, flaw)
-    )
-    text.add(["\n", "\r\n"][rng.below(2)])
-  }
-
-  (text, lines)
-}
-
-fn is_stray(row: Written, rows: [Written]) -> Bool {
-  row.kind == :split and not rows.any(other => other.kind == :buy and other.company == row.company)
-}
-
-fn is_repeat(row: Written, other: Written) -> Bool {
-  row.kind == :split
-    and (other.kind, other.company, other.day) == (row.kind, row.company, row.day)
-    and i128(row.count) * other.cents == i128(other.count) * row.cents
-}
-
-// Follows the rows with a purchase of each company that's split but not bought.
-fn with_purchases(drawn: [Written]) -> List<Written> {
-  var rows = copy drawn
-  for row in drawn {
-    if is_stray(row, rows) { rows.push(Written { ..row, kind: :buy }) }
-  }
-
-  rows
-}
-
-fn without_repeats(drawn: [Written]) -> List<Written> {
-  var rows = List<Written>()
-  for row in drawn {
-    if not rows.any(other => is_repeat(row, other)) { rows.push(row) }
-  }
-
-  rows
 }
 
 test "every row becomes one entry, with its own figures" (drawn: [Written], seed: u32) {
@@ -384,47 +195,6 @@ test "the lines that are listed are just the bad ones" (drawn: [(Written, Flaw?)
   }
 
   expect problems_in(text).lines().map(line => Text(line.cut(':').0)) == bad_lines
-}
-
-test "a split is listed just when no line buys its security" (drawn: [Written], seed: u32) {
-  // In a long file, every company is bought.
-  rows = drawn.first_items(8)
-  if rows.is_empty() { return }
-  (text, lines) = file_of(rows.map(row => (row, none)), seed)
-  var expected = List<Text>()
-  for number, row in rows {
-    name = ["ACME", "BOLT, INC.", "ÜNÏ"][row.company]
-    if is_stray(row, rows) {
-      expected.push("{lines[number]}: this splits \"{name}\", which no line buys")
-    } else if rows[..number].find_where(other => is_repeat(row, other)) is some(first) {
-      expected.push("{lines[number]}: this repeats the split on line {lines[first]}")
-    }
-  }
-
-  expect unicode.upper(problems_in(text)) == unicode.upper(expected.join("\n"))
-}
-
-type Small = Int where 1 <= it <= 4
-
-// The figures are small, so that ratios are often equal.
-test "a split is listed just when an earlier line has it too" (
-  splits: [(Day, Company, Small, Small)],
-  seed: u32,
-) {
-  rows = with_purchases(splits.map(((day, company, count, cents)) => {
-    Written { kind: :split, day, company, count, cents, fee: 1 }
-  }))
-
-  if rows.is_empty() { return }
-  (text, lines) = file_of(rows.map(row => (row, none)), seed)
-  var expected = List<Text>()
-  for number, row in rows {
-    if rows[..number].find_where(other => is_repeat(row, other)) is some(first) {
-      expected.push("{lines[number]}: this repeats the split on line {lines[first]}")
-    }
-  }
-
-  expect problems_in(text) == expected.join("\n")
 }
 
 // These are typed by hand, so their quotes aren't escaped. Two may pair up and make valid CSV.
