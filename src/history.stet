@@ -4,7 +4,7 @@ import ./amounts { Money }
 import ./carrying { Carry }
 import ./changes { are_changes_bought, are_changes_distinct, check_changes }
 import ./holding { Action }
-import ./matching { Pick }
+import ./linking { are_picks_found, has_same_figures, link_lots }
 import ./records { Record }
 import ./rows { Dealing, read_dealing, read_heading, too_much_money }
 import ./spelling { name_key }
@@ -44,7 +44,7 @@ pub fn History.lot_name(self, security: Size, purchase: Size) -> Text {
   if entry.security == security { entry.lot_name } else { carried_name(@securities, entry) }
 }
 
-fn carried_name(securities: [Text], purchase: Entry) -> Text {
+pub fn carried_name(securities: [Text], purchase: Entry) -> Text {
   "{securities[purchase.security]}/{purchase.lot_name}"
 }
 
@@ -52,18 +52,6 @@ pub data Problem { line: Size, message: Text }
 
 // Every line that's wrong is reported, so that they can all be mended at once.
 pub data Unreadable { problems: List<Problem> } where problems.size > 0
-
-// The two are the same, apart from which purchases a sale's names have been found to mean.
-spec fn has_same_figures(linked: Action, written: Action) -> Bool {
-  :sell(sale) = written else return linked == written
-  linked is :sell(other)
-    and other.shares == sale.shares
-    and other.proceeds == sale.proceeds
-    and other.picks.size == sale.picks.size
-    and every i, pick in sale.picks {
-      other.picks[i].name == pick.name and other.picks[i].shares == pick.shares
-    }
-}
 
 // The entry has that record's line, and all that its cells say.
 spec fn is_read_from(entry: Entry, securities: [Text], names: [Text], record: Record) -> Bool {
@@ -384,159 +372,5 @@ pub fn words_for(action: Action) -> (Str, Str)? {
     :split(_) => ("splits", "split")
     :carry(carry) if carry.kind is :merge => ("merges", "merge")
     :carry(_) => ("spins off from", "spin-off")
-  }
-}
-
-// Only a missing lot name and what a sale's names mean have been filled in.
-spec fn is_linked_from(linked: Entry, entry: Entry) -> Bool {
-  linked == Entry { ..entry, action: linked.action, lot_name: linked.lot_name }
-    and has_same_figures(linked.action, entry.action)
-    and (entry.lot_name.is_empty() or linked.lot_name == entry.lot_name)
-}
-
-// The entry is a purchase, and its lot goes by that name in that security.
-spec fn opens_lot(securities: [Text], entry: Entry, security: Size, key: Str) -> Bool {
-  entry.action is :buy(_)
-    and if entry.security == security {
-      name_key(entry.lot_name) == key
-    } else {
-      name_key(carried_name(securities, entry)) == key
-    }
-}
-
-// Each of a sale's names means an earlier purchase whose lot goes by that name in its security. A
-// name means nothing only if no earlier purchase of that security has it.
-spec fn are_found_in(securities: [Text], earlier: [Entry], entry: Entry) -> Bool {
-  :sell(sale) = entry.action else return true
-  every pick in sale.picks {
-    key = name_key(pick.name)
-    if pick.purchase is some(at) {
-      at < earlier.size and opens_lot(securities, earlier[at], entry.security, key)
-    } else {
-      every other in earlier {
-        other.security != entry.security or not opens_lot(securities, other, entry.security, key)
-      }
-    }
-  }
-}
-
-spec fn are_picks_found(securities: [Text], entries: [Entry]) -> Bool {
-  every position, entry in entries { are_found_in(securities, entries[..position], entry) }
-}
-
-// The purchase that each security knows by each name.
-type LotNames = Map<(Size, Text), Size>
-
-// Names each unnamed lot after its date, finds the purchase that each pick means, and returns the
-// lots' numbers.
-fn link_lots(
-  securities: [Text],
-  edit entries: [Entry],
-  edit problems: List<Problem>,
-) -> List<LotNumbers> {
-  claim (old problems).is_prefix_of(problems)
-  claim every i in 0..entries.size { is_linked_from(entries[i], (old entries)[i]) }
-  claim are_picks_found(securities, entries)
-
-  var purchases = LotNames(), unnamed = Map<(Size, Date), Int>()
-  var numbers = List.filled(securities.size, LotNumbers())
-  for position in 0..entries.size {
-    invariant are_names_in(purchases, securities, entries[..position])
-    invariant every other in entries[..position] {
-      other.action is not :buy(_) or purchases.has((other.security, name_key(other.lot_name)))
-    }
-
-    invariant every done in 0..position { are_found_in(securities, entries[..done], entries[done]) }
-    invariant every i in 0..entries.size { is_linked_from(entries[i], (old entries)[i]) }
-
-    edit entry = entries[position]
-    match edit entry.action {
-      :buy(_) => {
-        if entry.lot_name.is_empty() {
-          edit count = unnamed.get_or_insert((entry.security, entry.date), 0)
-          count += 1
-          entry.lot_name = if count == 1 { "{entry.date}" } else { "{entry.date}#{count}" }
-        }
-
-        key = (entry.security, name_key(entry.lot_name))
-        if purchases.has(key) {
-          message = "this security already has a lot \"{entry.lot_name}\""
-          problems.push(Problem { line: entry.line, message })
-        }
-
-        purchases[key] = position
-        number_lot(edit numbers[entry.security], position)
-      }
-      :sell(sale) => find_picks(edit sale.picks, entry.security, purchases)
-      :split(_) | :carry(_) => {}
-    }
-
-    Entry { line, security, action, .. } = entries[position]
-    :carry(carry) = action else continue
-    arrivals = numbers[security].keys().filter(lot => not numbers[carry.into].has(lot)).sorted()
-    for purchase in arrivals { number_lot(edit numbers[carry.into], purchase) }
-    clash = name_arrivals(securities, entries[..position], arrivals, carry.into, edit purchases)
-    if clash is some(name) {
-      message = "this would give \"{securities[carry.into]}\" a second lot \"{name}\""
-      problems.push(Problem { line, message })
-    }
-  }
-
-  numbers
-}
-
-fn number_lot(edit numbers: LotNumbers, purchase: Size) { numbers[purchase] = numbers.size }
-
-spec fn are_names_in(purchases: LotNames, securities: [Text], entries: [Entry]) -> Bool {
-  every key, at in purchases {
-    at < entries.size and opens_lot(securities, entries[at], key.0, key.1)
-  }
-}
-
-// Names the lots that are new to a security, and returns the first name that it already had.
-fn name_arrivals(
-  securities: [Text],
-  entries: [Entry],
-  arrivals: [Size],
-  into: Size,
-  edit purchases: LotNames,
-) -> Text? {
-  require every purchase in arrivals {
-    entries.get(purchase) is some(entry) and entry.action is :buy(_) and entry.security != into
-  }
-
-  proved require are_names_in(purchases, securities, entries)
-
-  claim are_names_in(purchases, securities, entries)
-  claim every key, _ in old purchases { purchases.has(key) }
-
-  var clash: Text? = none
-  for purchase in arrivals {
-    entry = entries[purchase]
-    name = carried_name(securities, entry)
-    key = (into, name_key(name))
-
-    // Two purchases of one security that share a name have been listed already.
-    if clash is none
-        and purchases.get(key) is some(other)
-        and (entries[other].security != entry.security) {
-      clash = name
-    }
-
-    purchases[key] = purchase
-  }
-
-  clash
-}
-
-fn find_picks(edit picks: [Pick], security: Size, purchases: LotNames) {
-  claim every i, pick in picks {
-    pick.name == (old picks)[i].name
-      and pick.shares == (old picks)[i].shares
-      and pick.purchase == purchases.get((security, name_key(pick.name)))
-  }
-
-  for edit pick in picks {
-    pick.purchase = purchases.get((security, name_key(pick.name)))
   }
 }

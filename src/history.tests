@@ -40,22 +40,6 @@ test "a file of a single day is read from the top" {
   expect history.entries.map(entry => entry.line) == [2, 3, 4] and not history.is_newest_first
 }
 
-test "a sale names earlier lots of its own security, by name or by date" {
-  entries = read(
-    heading + """
-      2020-01-01,buy,B,1,1,,,gift
-      2020-01-01,buy,A,1,1,,,Gift
-      2020-01-02,buy,A,1,1,,,
-      2020-01-02,buy,A,1,1,,,
-      2020-01-03,sell,A,1,1,,,gift = 0.5; 2020-01-02#2;2020-01-02; later
-      2020-01-04,buy,A,1,1,,,later
-      """
-  ).entries
-  expect entries[4].action is :sell(sale)
-    and sale.picks.map(pick => (pick.purchase, pick.shares))
-      == [(1, 0.5), (3, none), (2, none), (none, none)]
-}
-
 test "a merge and a spin-off are read, and `into` is a name like any other" {
   history = read("""
     {the_purchases}2021-06-01,SpinOff,ACME,,,,0.5 for 1,,Bolt\u{200b},12.345678
@@ -93,35 +77,6 @@ test "no kind of bad line hides another, and they're listed in the file's order"
     10: {too_much_money}
     11: this row has 1 cell, but the heading has 8
     """
-}
-
-test "a carried lot can't share a name with another, whichever comes first" {
-  start = "{the_purchases}2021-06-01,merge,ACME,,,,1:1,,NOVA,\n"
-  expect problems_in("{start}2021-01-01,buy,NOVA,1,1,,,acme/B,,")
-    == `4: this would give "NOVA" a second lot "ACME/b"`
-  expect problems_in("{start}2022-01-01,buy,NOVA,1,1,,,acme/B,,")
-    == `5: this security already has a lot "acme/B"`
-  expect problems_in("{start}2021-01-01,buy,{each("NOVA,1,1,,,b", "BOLT,1,1,,,ACME/b")},,") == ""
-}
-
-test "carried lots are numbered after a security's own, so that their colors differ" {
-  history = read(samples.merged)
-  expect [0, 1, 2].map(purchase => history.lot_numbers[1][purchase]) == [1, 0, 2]
-}
-
-test "two carried lots whose names have slashes can't be mistaken for each other" {
-  expect problems_in("""
-    {full_heading}2020-01-01,buy,BRK/B,1,1,,,x,,
-    2020-01-01,buy,BRK,1,1,,,B/x,,
-    2021-01-01,merge,BRK/B,,,,1:1,,NOVA,
-    2021-01-01,merge,BRK,,,,1:1,,NOVA,
-    """)
-    == `5: this would give "NOVA" a second lot "BRK/B/x"`
-}
-
-test "a merge isn't blamed for two purchases that share a name" {
-  rows = "2021-01-01,buy,ACME,1,1,,,a,,\n2021-06-01,merge,ACME,,,,1:1,,NOVA,"
-  expect problems_in("{the_purchases}{rows}") == `4: this security already has a lot "a"`
 }
 
 test "a merge with two things wrong is listed once" {
