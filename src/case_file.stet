@@ -1,7 +1,7 @@
 // Everything that's worked out from one history file.
 import codec
 import sha256
-import ./history
+import ./reading
 import ./replay { Replay }
 import ./years { Total, YearStart }
 
@@ -21,7 +21,7 @@ pub fn CaseFile.read(
   year_start: YearStart,
   is_from_pipe: Bool = false,
 ) -> CaseFile {
-  run = Replay.new(history.read(text))
+  run = Replay.new(reading.read(text))
   checksum = checksum_of(text)
   CaseFile { name, checksum, year_start, totals: years.totals(run, year_start), run, is_from_pipe }
 }

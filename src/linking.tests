@@ -1,4 +1,4 @@
-import ./history { read }
+import ./reading { read }
 import ./samples { full_heading, heading, problems_in, the_purchases }
 
 test "a sale names earlier lots of its own security, by name or by date" {

@@ -1,4 +1,4 @@
-import ./history { read }
+import ./reading { read }
 import ./samples { heading, problems_in, the_purchases }
 
 test "a fee adds to a purchase's cost, and comes off a sale's proceeds" {

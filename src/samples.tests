@@ -4,9 +4,9 @@ import system { FakeDisk }
 import ./amounts { Money, Shares }
 import ./book { Book, Lot }
 import ./case_file { CaseFile }
-import ./history { read }
 import ./matching { Method }
 import ./paper
+import ./reading { read }
 import ./replay { Replay }
 import ./years { YearStart }
 

@@ -1,5 +1,5 @@
 import random
-import ./history { read }
+import ./reading { read }
 import ./samples { full_heading, heading, problems_in }
 
 test "a zero-width space after a ticker doesn't make it another security" {
