@@ -200,12 +200,14 @@ fn history_of(dealings: [Dealing]) -> History {
     invariant entries.size == done
       and every i in 0..done { is_entry_for(entries[i], securities, dealings[i]) }
 
-    Dealing { line, date, security: name, into, action: written, lot_name, fee, note } = dealing
+    Dealing { line, date, security: name, terms, lot_name, fee, note } = dealing
     security = look_up(name, edit securities, edit places)
-    action: Action = if written is :carry(carry) {
-      :carry(Carry { ..carry, into: look_up(into, edit securities, edit places) })
-    } else {
-      written
+    action: Action = match terms {
+      :buy(purchase) => :buy(purchase)
+      :sell(sale) => :sell(sale)
+      :split(ratio) => :split(ratio)
+      :carry(into, ratio, kind) =>
+        :carry(Carry { into: look_up(into, edit securities, edit places), ratio, kind })
     }
 
     entries.push(Entry { line, date, security, action, lot_name, fee, note })
@@ -259,13 +261,14 @@ spec fn is_entry_for(entry: Entry, securities: [Text], dealing: Dealing) -> Bool
     and entry.note == dealing.note
     and (dealing.lot_name.is_empty() or entry.lot_name == dealing.lot_name)
     and is_called(securities, entry.security, dealing.security)
-    and if dealing.action is :carry(written) {
-      entry.action is :carry(carry)
-        and carry.ratio == written.ratio
-        and carry.kind == written.kind
-        and is_called(securities, carry.into, dealing.into)
-    } else {
-      has_same_figures(entry.action, dealing.action)
+    and match dealing.terms {
+      :buy(purchase) => entry.action == :buy(purchase)
+      :sell(sale) => has_same_figures(entry.action, :sell(sale))
+      :split(ratio) => entry.action == :split(ratio)
+      :carry(into, ratio, kind) => entry.action is :carry(carry)
+        and carry.ratio == ratio
+        and carry.kind == kind
+        and is_called(securities, carry.into, into)
     }
 }
 

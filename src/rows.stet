@@ -2,19 +2,21 @@
 import time { Date }
 import ./amounts { Money, Shares }
 import ./book { Ratio }
-import ./carrying { Carry, Percent }
-import ./holding { Action, Purchase, Sale }
+import ./carrying { Kind, Percent }
+import ./holding { Purchase, Sale }
 import ./matching { Pick }
 import ./records { Record }
 import ./spelling { name_in, name_key, one_line }
+
+// An action as its row has it, in which the other security of a merge or a spin-off is only a name.
+pub type Terms = buy(Purchase) | sell(Sale) | split(Ratio) | carry(into: Text, Ratio, Kind)
 
 // What one row says, before its securities and its lots are looked up.
 pub data Dealing {
   line: Size,
   date: Date,
   security: Text,
-  into: Text,
-  action: Action,
+  terms: Terms,
   lot_name: Text,
   fee: Money,
   note: Text,
@@ -134,18 +136,17 @@ pub fn read_dealing(names: [Text], record: Record) -> Dealing {
   security = cell(row, :security)
   if security.is_empty() { fail bad_cell(row, :security, "a name or a ticker") }
   fee: Money = if cell(row, :fee).is_empty() { 0 } else { money_cell(row, :fee) }
-  action: Action = match cell(row, :action).lower_ascii() {
+  terms: Terms = match cell(row, :action).lower_ascii() {
     "buy" => :buy(read_purchase(row, fee))
     "sell" => :sell(read_sale(row, fee))
     "split" => :split(read_split(row))
-    "merge" => :carry(read_merge(row))
-    "spinoff" => :carry(read_spinoff(row))
+    "merge" => read_merge(row)
+    "spinoff" => read_spinoff(row)
     else => fail bad_cell(row, :action, "buy, sell, split, merge or spinoff")
   }
 
-  lot_name = if action is :buy(_) { cell(row, :lot) } else { "" }
-  (into, note) = (cell(row, :into), cell(row, :note))
-  Dealing { line: record.line, date, security, into, action, lot_name, fee, note }
+  lot_name = if terms is :buy(_) { cell(row, :lot) } else { "" }
+  Dealing { line: record.line, date, security, terms, lot_name, fee, note: cell(row, :note) }
 }
 
 fn money_cell(row: Row, column: Column) -> Money {
@@ -199,27 +200,27 @@ fn read_split(row: Row) -> Ratio {
   ratio_cell(row)
 }
 
-// A carry's `into` is 0 until history_of has looked it up.
-fn read_merge(row: Row) -> Carry {
+fn read_merge(row: Row) -> Terms {
   require_blank(row, [:shares, :amount, :fee, :lot, :percent], "merge")
-  require_another_security(row)
-  Carry { into: 0, ratio: ratio_cell(row), kind: :merge }
+  :carry(into_cell(row), ratio_cell(row), :merge)
 }
 
-fn read_spinoff(row: Row) -> Carry {
+fn read_spinoff(row: Row) -> Terms {
   require_blank(row, [:shares, :amount, :fee, :lot], "spin-off")
-  require_another_security(row)
+  into = into_cell(row)
   ratio = ratio_cell(row)
   percent = read_percent(cell(row, :percent))
     else fail bad_cell(row, :percent, "a number from 0 to 100, with at most six decimal places")
-  Carry { into: 0, ratio, kind: :spinoff(percent) }
+  :carry(into, ratio, :spinoff(percent))
 }
 
-fn require_another_security(row: Row) {
+fn into_cell(row: Row) -> Text {
   into = cell(row, :into)
   if into.is_empty() or name_key(into) == name_key(cell(row, :security)) {
     fail bad_cell(row, :into, "the name or ticker of another security")
   }
+
+  into
 }
 
 fn read_percent(text: Str) -> Percent? {
