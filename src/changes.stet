@@ -1,6 +1,6 @@
 // Checks a history's splits, merges and spin-offs against its other lines.
 import time { Date }
-import ./history { Entry, History, Problem, words_for }
+import ./history { Entry, History, Problem }
 import ./holding { Action }
 import ./records { Record }
 import ./rows { hides_a_row }
@@ -30,12 +30,12 @@ pub fn check_changes(
       }
     }
 
-    (verb, noun) = words_for(entry.action) else continue
+    change = entry.change() else continue
     if not bought.has(entry.security) and not doubtful.has(entry.security) {
-      message = "this {verb} \"{history.securities[entry.security]}\", which no line buys"
+      message = "this {change.verb} \"{history.securities[entry.security]}\", which no line buys"
       problems.push(Problem { line: entry.line, message })
-    } else if line_with(days[(entry.security, entry.date)], entry) is some(first) {
-      message = "this repeats the {noun} on line {first}"
+    } else if first_line_repeated_by(entry, days[(entry.security, entry.date)]) is some(first) {
+      message = "this repeats the {change.noun} on line {first}"
       problems.push(Problem { line: entry.line, message })
     }
   }
@@ -49,13 +49,13 @@ fn changes_by_day(entries: [Entry]) -> Map<(Size, Date), List<Entry>> {
   }
 
   entries
-    .filter(entry => entry.action is :split(_) | :carry(_))
+    .filter(entry => entry.change() is not none)
     .sorted_by(entry => entry.line)
     .group_by(entry => (entry.security, entry.date))
 }
 
-// The first of these changes that's above the entry, and that it repeats.
-fn line_with(changes: [Entry], entry: Entry) -> Size? {
+// An entry can only repeat a change that's above it in the file.
+fn first_line_repeated_by(entry: Entry, changes: [Entry]) -> Size? {
   changes.first_where(
     other => other.line < entry.line and repeats(entry.action, other.action)
   )?.line
@@ -110,7 +110,7 @@ fn maybe_bought(
 
 // The rest of this file defines the terms of the claims. It's kept apart from the code on purpose.
 
-// A change is a split, a merge or a spin-off. None is lost on a security that no line gives shares.
+// No change is lost on a security that no line gives shares.
 pub spec fn are_changes_bought(entries: [Entry]) -> Bool {
   every entry in entries {
     entry.action is :buy(_) | :sell(_) or is_bought(entry.security, entries)

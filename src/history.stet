@@ -21,13 +21,19 @@ pub fn Entry.involves(self, security: Int) -> Bool {
   @security == security or @carries_into(security)
 }
 
-// What a split, a merge or a spin-off does, and what it's called.
-pub fn words_for(action: Action) -> (Str, Str)? {
-  match action {
+// The entries that change a holding without a purchase or a sale.
+pub table Change | noun: Str  | verb: Str {
+  split          | "split"    | "splits"
+  merge          | "merge"    | "merges"
+  spinoff        | "spin-off" | "spins off from"
+}
+
+pub fn Entry.change(self) -> Change? {
+  match @action {
     :buy(_) | :sell(_) => none
-    :split(_) => ("splits", "split")
-    :carry(carry) if carry.kind is :merge => ("merges", "merge")
-    :carry(_) => ("spins off from", "spin-off")
+    :split(_) => :split
+    :carry(carry) if carry.kind is :merge => :merge
+    :carry(_) => :spinoff
   }
 }
 

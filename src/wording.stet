@@ -46,8 +46,8 @@ pub fn naming(picks: [Pick]) -> Text {
 
 pub fn idle(entry: Entry, held: Shares) -> Text {
   if held == 0 {
-    (_, noun) = history.words_for(entry.action) else panic("a purchase or a sale isn't idle")
-    return "No shares were held, so this {noun} changed nothing. Check its date."
+    change = entry.change() else panic("a purchase or a sale isn't idle")
+    return "No shares were held, so this {change.noun} changed nothing. Check its date."
   }
 
   "The holding stayed at {shares_text(held)}, so this split changed nothing. Check its ratio."
