@@ -50,8 +50,11 @@ pub data History {
 
 // What a purchase's lot is called in that security.
 pub fn History.lot_name(self, security: Size, purchase: Size) -> Text {
-  entry = @entries[purchase]
-  if entry.security == security { entry.lot_name } else { carried_name(@securities, entry) }
+  @entries[purchase].lot_name_in(security, @securities)
+}
+
+pub fn Entry.lot_name_in(self, security: Size, securities: [Text]) -> Text {
+  if @security == security { @lot_name } else { carried_name(securities, self) }
 }
 
 pub fn carried_name(securities: [Text], purchase: Entry) -> Text {
