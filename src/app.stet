@@ -9,16 +9,21 @@ pub type Screen = replay | gains
 // The files that are made for one method or all three.
 pub type Output = paper | sales
 
+// If the history is out of date, it can be reloaded or saved without closing the message.
+pub data Failure { title: Text, messages: List<Text>, is_out_of_date: Bool = false }
+
 pub type Dialog =
   | keys
   | choose_method(Output)
   | find_figure
   | confirm_replace(file_name: Text, chosen: Method?)
-  | out_of_date(messages: List<Text>)
-  | failed(title: Text, messages: List<Text>)
+  | failed(Failure)
 
 // Work on the disk, which the view leaves for its caller.
 pub type Request = reload | write(chosen: Method?, may_replace: Bool) | save_sales(chosen: Method?)
+
+// What was just done, and anything about it that needs checking.
+pub data Notice { text: Text, warning: Text? = none }
 
 // The screen copies its state at every key, so the large parts are shared.
 pub type App {
@@ -27,8 +32,7 @@ pub type App {
   pub screen: Screen = :replay,
   pub dialog: Dialog? = none,
   pub request: Request? = none,
-  pub notice: Text = "",
-  pub warning: Text? = none,  // This goes with the notice.
+  pub notice: Notice? = none,
   pub typed_figure: Text = "",
 }
   // The step on the screen is one of this replay's, so it's never stale and never past a stop.
@@ -41,7 +45,7 @@ pub fn App.new(take case: CaseFile) -> App {
 // Takes a newer reading of the history, and stays as near the same place as it can.
 pub fn App.reopen(edit self, take case: CaseFile) {
   @step = Frozen.of(case.run.step(min(@step.position, case.run.last_position())))
-  @notice = "Reloaded {case.name}"
+  @notice = Notice { text: "Reloaded {case.name}" }
   @case = Frozen.of(case)
 }
 

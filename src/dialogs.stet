@@ -44,16 +44,23 @@ pub fn show(edit state: App, dialog: Dialog) {
       ui.text("{name} is already there.")
       if ui.is_pressed(:char('y'), help: "replace it") { current.ask(:write(chosen, true)) }
     })
-    :out_of_date(messages) => framed(edit state, "Not written", (edit current) => {
-      for message in messages { ui.text(message, style: styles.alarm) }
-      if ui.is_pressed(:char('r'), help: "reload") { current.ask(:reload) }
-      if ui.is_pressed(:char('w')) { current.dialog = :choose_method(:paper) }
-      if ui.is_pressed(:char('s')) { current.dialog = :choose_method(:sales) }
-    })
-    :failed(title, messages) => framed(edit state, title, (edit _) => {
-      for message in messages { ui.text(message, style: styles.alarm) }
+    :failed(failure) => framed(edit state, failure.title, (edit current) => {
+      for message in failure.messages { ui.text(message, style: styles.alarm) }
+      if failure.is_out_of_date { file_keys(edit current, reload_help: "reload") }
     })
   }
+}
+
+// The keys that save and reload. A key is listed only if it's given some help.
+pub fn file_keys(
+  edit state: App,
+  paper_help: Str = "",
+  sales_help: Str = "",
+  reload_help: Str = "",
+) {
+  if ui.is_pressed(:char('w'), help: paper_help) { state.dialog = :choose_method(:paper) }
+  if ui.is_pressed(:char('s'), help: sales_help) { state.dialog = :choose_method(:sales) }
+  if ui.is_pressed(:char('r'), help: reload_help) { state.ask(:reload) }
 }
 
 fn framed(edit state: App, title: Str, content: fn(edit App)) {

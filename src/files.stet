@@ -1,7 +1,7 @@
 // The only module that touches the disk.
 import io
 import printf
-import ./app { App, Dialog, Request }
+import ./app { App, Dialog, Failure, Notice, Request }
 import ./case_file { CaseFile }
 import ./matching { Method }
 import ./paper
@@ -125,20 +125,29 @@ pub fn save_sales(paths: Paths, case: CaseFile, chosen: Method?) -> SalesOutcome
   :saved
 }
 
-fn not_written(reason: Str) -> Dialog { :failed("Not written", [reason]) }
+fn not_written(reason: Str) -> Dialog {
+  :failed(Failure { title: "Not written", messages: [reason] })
+}
+
+fn out_of_date(messages: [Text]) -> Dialog {
+  :failed(Failure { title: "Not written", messages, is_out_of_date: true })
+}
 
 // Does what the user asked for, and leaves the outcome on the screen.
 pub fn serve(edit state: App, request: Request, paths: Paths) {
   carry_out(edit state, request, paths) catch e {
     state.dialog = match e {
-      NotLoaded(bad) => :failed("Not reloaded, so the screen is as it was", bad.messages)
+      NotLoaded(bad) => :failed(Failure {
+        title: "Not reloaded, so the screen is as it was",
+        messages: bad.messages,
+      })
       io.Error(cause) => not_written("{cause.unquoted()}")
-      OutOfDate(:changed) => :out_of_date([
+      OutOfDate(:changed) => out_of_date([
         "The history has changed since it was loaded, so nothing was saved.",
         "Press r to reload it, and then save again.",
       ])
       OutOfDate(:unreadable(cause)) =>
-        :out_of_date(["{state.case.name} can't be read, so nothing was saved.", cause.unquoted()])
+        out_of_date(["{state.case.name} can't be read, so nothing was saved.", cause.unquoted()])
     }
   }
 }
@@ -149,7 +158,7 @@ fn carry_out(edit state: App, request: Request, paths: Paths) {
     :write(chosen, may_replace) => {
       name = name_of(paths.paper)
       match write_paper(paths, state, chosen, may_replace) {
-        :written => state.notice = "Wrote {name}"
+        :written => state.notice = Notice { text: "Wrote {name}" }
         :would_replace => state.dialog = :confirm_replace(name, chosen)
         :is_the_history => state.dialog = not_written("{name} is the history itself.")
       }
@@ -158,8 +167,10 @@ fn carry_out(edit state: App, request: Request, paths: Paths) {
       name = name_of(paths.sales)
       match save_sales(paths, state.case, chosen) {
         :saved => {
-          state.notice = "Wrote {name}"
-          state.warning = wording.idle_summary(state.case.run)
+          state.notice = Notice {
+            text: "Wrote {name}",
+            warning: wording.idle_summary(state.case.run),
+          }
         }
         :stopped(line) =>
           state.dialog = not_written("The replay stops at line {line}, so nothing was saved.")

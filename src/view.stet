@@ -35,9 +35,7 @@ fn page(edit state: App, screen_rows: Size) {
   }
 
   if ui.is_pressed(:char('f'), help: "find figure") { state.dialog = :find_figure }
-  if ui.is_pressed(:char('w'), help: "paper") { state.dialog = :choose_method(:paper) }
-  if ui.is_pressed(:char('s'), help: "CSV") { state.dialog = :choose_method(:sales) }
-  if ui.is_pressed(:char('r')) { state.ask(:reload) }
+  dialogs.file_keys(edit state, paper_help: "paper", sales_help: "CSV")
   if ui.is_pressed(:char('?'), help: "keys") { state.dialog = :keys }
   if ui.is_pressed(:char('q'), help: "quit") { ui.quit() }
   status_line(edit state)
@@ -45,16 +43,15 @@ fn page(edit state: App, screen_rows: Size) {
 
 fn status_line(edit state: App) {
   if state.dialog is not none { return ui.label("") }
-  if state.notice.is_empty() { return ui.key_help() }
-  ui.label(state.notice, style: styles.strong)
+  notice = state.notice else return ui.key_help()
+  ui.label(notice.text, style: styles.strong)
 
   // This has a row of its own, since the notice is cut to fit.
-  if state.warning is some(warning) { ui.label(warning, style: styles.alarm) }
+  if notice.warning is some(warning) { ui.label(warning, style: styles.alarm) }
 
   // It waits for a key, since a timer would count the time that a slow save took.
   ui.intercept_keys(_ => {
-    state.notice.clear()
-    state.warning = none
+    state.notice = none
     false
   })
 }

@@ -1,6 +1,7 @@
 // A Session runs the view with no terminal.
 import random
 import unicode
+import ./app { Notice }
 import ./case_file { CaseFile }
 import ./model { Plan, model_of, sums_text }
 import ./printed { squeezed }
@@ -345,7 +346,10 @@ test "scrolling either way shows all that a tall screen does of the lots" (
   (lots, foot) = (whole[..foot_at], whole[foot_at..whole.size - 1].join("\n"))
   expect lots.any(row => row.contains("L6"))
 
-  if has_saved { (state.notice, state.warning) = ("Wrote it", "Check it") }
+  if has_saved {
+    state.notice = Notice { text: "Wrote it", warning: "Check it" }
+  }
+
   var session = ui.Session.new((columns, rows))
   expect render(edit session, edit state).text().contains("Wrote it\nCheck it") == has_saved
   _ = scroll_through(edit session, edit state, how, is_down: false)
@@ -397,7 +401,7 @@ test "s is among the keys, and asks for a method on either screen" {
 
 test "a notice stays until the next key, which still does its job" (seconds: u16) {
   var state = App.new(case_of(acme)), session = ui.Session.new((80, 24))
-  state.notice = "Done"
+  state.notice = Notice { text: "Done" }
   _ = render(edit session, edit state)
   session.advance(1s * seconds)
   expect render(edit session, edit state).text().trim().ends_with("\nDone")
