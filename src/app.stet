@@ -20,7 +20,10 @@ pub type Dialog =
   | failed(Failure)
 
 // Work on the disk, which the view leaves for its caller.
-pub type Request = reload | write(chosen: Method?, may_replace: Bool) | save_sales(chosen: Method?)
+pub type Request =
+  | reload
+  | save_paper(chosen: Method?, may_replace: Bool)
+  | save_sales(chosen: Method?)
 
 // What was just done, and anything about it that needs checking.
 pub data Notice { text: Text, warning: Text? = none }
@@ -45,7 +48,6 @@ pub fn App.new(take case: CaseFile) -> App {
 // Takes a newer reading of the history, and stays as near the same place as it can.
 pub fn App.reopen(edit self, take case: CaseFile) {
   @step = Frozen.of(case.run.step(min(@step.position, case.run.last_position())))
-  @notice = Notice { text: "Reloaded {case.name}" }
   @case = Frozen.of(case)
 }
 

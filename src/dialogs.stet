@@ -31,7 +31,7 @@ pub fn show(edit state: App, dialog: Dialog) {
     :keys => framed(edit state, "Keys", (edit _) => for line in key_list.lines() { ui.label(line) })
     :choose_method(:paper) => framed(edit state, "Write the working paper", (edit current) => {
       ui.text("Which method should it trace? It compares the gains of all three either way.")
-      choose_method(edit current, chosen => :write(chosen, false))
+      choose_method(edit current, chosen => :save_paper(chosen, false))
     })
     :choose_method(:sales) => framed(edit state, "Save the sales", (edit current) => {
       ui.text("Which method's lots should it list? Any earlier file is replaced.")
@@ -42,7 +42,7 @@ pub fn show(edit state: App, dialog: Dialog) {
     })
     :confirm_replace(name, chosen) => framed(edit state, "Replace the file?", (edit current) => {
       ui.text("{name} is already there.")
-      if ui.is_pressed(:char('y'), help: "replace it") { current.ask(:write(chosen, true)) }
+      if ui.is_pressed(:char('y'), help: "replace it") { current.ask(:save_paper(chosen, true)) }
     })
     :failed(failure) => framed(edit state, failure.title, (edit current) => {
       for message in failure.messages { ui.text(message, style: styles.alarm) }

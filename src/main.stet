@@ -9,11 +9,12 @@ import terminal
 import extra/term_ui as ui
 import ./app { App }
 import ./files { Paths }
+import ./requests
 import ./view
 import ./years { YearStart }
 
 // Only the paper and the sales are ever written, each after a check that it isn't the history.
-claim never uses files except [io.stat, io.read_text, files.write_paper, files.save_sales]
+claim never uses files except [io.stat, io.read_text, files.save_paper, files.save_sales]
 
 // Replays the purchases, splits, mergers, spin-offs and sales in HISTORY, a CSV file, and shows
 // which lots each sale uses up under oldest-first, named-lot and average-cost.
@@ -39,7 +40,7 @@ fn run_on_screen(edit app: App, paths: Paths) -> ui.Ending {
   (ending, received) = terminal.full_screen(time_to_stop, screen => with ScreenIo = screen.io() {
     ui.run(edit app, (edit draft, edit provider) => with ui.View = edit provider {
       view.show(edit draft)
-      if draft.request.take() is some(request) { files.serve(edit draft, request, paths) }
+      if draft.request.take() is some(request) { requests.serve(edit draft, request, paths) }
     })
   })
 
@@ -57,7 +58,10 @@ fn main() -> u8 {
   }
 
   case = files.load(paths.history, options.year_starts else YearStart {}) catch e {
-    for message in e.messages { Log.line("which-shares: {system.unquoted_line(message)}") }
+    for message in requests.why_not_loaded(e) {
+      Log.line("which-shares: {system.unquoted_line(message)}")
+    }
+
     return 1
   }
 
