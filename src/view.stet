@@ -6,6 +6,7 @@ import ./app { App }
 import ./comparison
 import ./dialogs
 import ./gains_view
+import ./entry_heading { Heading }
 import ./matching { Method }
 import ./replay { Replay }
 import ./styles
@@ -13,7 +14,6 @@ import ./wording
 
 const min_gain_width = 12
 const max_short_rows = 2
-const note_indent = 2
 
 // This runs again after every key, so it changes the state only inside a handler.
 pub fn show(edit state: App) {
@@ -61,7 +61,7 @@ fn status_line(edit state: App) {
 fn replay_screen(edit state: App, screen_rows: Size) {
   ui.with_size((columns, rows) => {
     room = max(rows - comparison.min_height(state.case.run, state.step, columns), 0)
-    heading = Heading.new(state, columns)
+    heading = Heading.new(state.case.run, state.step.position, columns)
     history_list(edit state, (room - heading.height()).clamp(0, screen_rows / 4))
     heading.show(room)
     comparison.show(state.case.run, state.step)
@@ -144,58 +144,6 @@ fn history_cell(run: Replay, position: Size, column: Size) {
     }
     else => ui.label("")
   }
-}
-
-// The words under the list. `lines` describe the entry.
-data Heading { lines: List<Text>, note: Text, alarm: Text, columns: Size }
-
-fn Heading.new(state: App, columns: Size) -> Heading {
-  (run, entry) = (state.case.run, state.entry())
-  alarm = if run.idle_entries.get(state.step.position) is some(held) {
-    wording.idle(entry, held)
-  } else if run.refusal_at(state.step.position) is some(refusal) {
-    "The replay stops here. {wording.reason(entry, refusal)}"
-  } else {
-    ""
-  }
-
-  lines = wrapped(wording.description(run.history, entry), columns - 3)
-  Heading { lines, note: entry.note, alarm, columns }
-}
-
-fn Heading.height(self) -> Int {
-  @lines.size
-    + min(wrapped(@note, @columns - 2 * note_indent).size, max_short_rows)
-    + wrapped(@alarm, @columns).size
-}
-
-// If it needs more rows than that, the description is cut before the alarm is.
-fn Heading.show(self, rows: Size) {
-  ui.column(height: :at_most(rows), () => {
-    ui.column(height: :at_most(max(@lines.size + rows - @height(), 1)), () => {
-      for line in @lines { ruled_line(line) }
-    })
-
-    if not @note.is_empty() {
-      ui.column(padding: (note_indent, 0), () => short_text(@note, styles.muted))
-    }
-
-    if not @alarm.is_empty() { ui.text(@alarm, style: styles.alarm) }
-  })
-}
-
-fn wrapped(text: Str, columns: Int) -> List<Text> {
-  if text.is_empty() { return [] }
-  tui.wrap([tui.Run { text, style: styles.plain }], max(columns, 1))
-    .map(line => Text(line.map(run => copy run.text).join("").trim()))
-}
-
-// Sets the text into a line across the screen.
-fn ruled_line(text: Str) {
-  ui.canvas(height: :fixed(1), (edit frame) => {
-    frame.put(0, 0, "─".repeat(frame.columns), styles.muted)
-    frame.put(1, 0, " {text} ", styles.strong)
-  })
 }
 
 // Text that's too long ends in an ellipsis, so that it can't crowd out the figures.
