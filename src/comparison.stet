@@ -1,11 +1,13 @@
 // The lower half of the screen: one security's lots at one entry, with a column for each method.
 import unicode
 import extra/term_ui as ui
-import extra/tui { Frame, Run, Style }
+import extra/tui { Frame, Style }
 import ./amounts { Money, Shares, cents_text, money_text, prorate, shares_text, short_shares_text }
 import ./book { Lot, lot_from }
 import ./history { Entry }
+import ./holding { ByMethod, by_method }
 import ./matching { Method }
+import ./outlay { Item, Outlay }
 import ./replay { Replay, Step }
 import ./styles
 
@@ -16,44 +18,65 @@ const min_label_width = 13
 const carried_label_width = 16  // This has room for a name such as ABCDE/2024-03-31.
 const roomy_height = 20
 const column_gap = 2
-const top_height = 2   // The methods' titles, and the bars of shares.
 const tallest_lot = 3  // The old count, the new count and the cost may take a row each.
 const longest_stride = 3
 
 type Widths { label: Size, cell: Size, cost: Size }
 
-pub fn show(run: Replay, step: Step) {
-  entry = run.history.entries[step.position]
-  ui.with_size((columns, rows) => {
-    widths = widths_for(columns, run, step)
-    across(widths, "", styles.plain, method => method_title(entry, method))
-    across(widths, "Shares", styles.muted, method => {
-      ui.canvas(height: :fixed(1), (edit frame) => draw_strip(edit frame, run, step, method))
-    })
+// A row that stays in place above or below the lots. Its cells get no more rows than `height`.
+data Band { label: Text, style: Style, cells: Cells, height: Size = 1 }
+
+// What a band has under each method.
+type Cells = titles | strips | figures(ByMethod<Figure>)
+
+data Figure { text: Text, style: Style }
+
+pub type Layout { widths: Widths, top: List<Band>, foot: List<Band> }
+
+pub fn Layout.new(run: Replay, step: Step, columns: Size) -> Layout {
+  widths = widths_for(columns, run, step)
+  top: List<Band> = [
+    Band { label: "", style: styles.plain, cells: :titles },
+    Band { label: "Shares", style: styles.muted, cells: :strips },
+  ]
+  Layout { widths, top, foot: foot_bands(run, step, widths) }
+}
+
+// With this many rows, there's room for a whole lot between the bands.
+pub fn Layout.min_height(self) -> Int {
+  @top.sum(band => band.height) + tallest_lot + @foot.sum(band => band.height)
+}
+
+pub fn Layout.show(self, run: Replay, step: Step) {
+  ui.with_size((_, rows) => {
+    for band in @top { band.show(run, step, @widths) }
 
     // The list starts from the top again at each entry.
     ui.component("{step.position}", () => {
-      ui.with_size((_, height) => lot_list(run, step, widths, height))
+      ui.with_size((_, height) => lot_list(run, step, @widths, height))
     })
 
     if rows >= roomy_height { ui.separator() }
-    for row in totals(run, step) {
-      across(widths, row.label, row.style, method => {
-        shown = row.figures[Int(method)]
-        ui.text(shown.text, style: shown.style, align: :right)
-      })
-    }
+    for band in @foot { band.show(run, step, @widths) }
   })
 }
 
-// The rows that `show` needs, to have room for a whole lot above the foot.
-pub fn min_height(run: Replay, step: Step, columns: Size) -> Int {
-  cell = max(widths_for(columns, run, step).cell, 1)
-  foot_height = totals(run, step).sum(row => {
-    row.figures.map(each_one => each_one.text.size.ceil_div(cell)).max() else never
+fn Band.show(self, run: Replay, step: Step, widths: Widths) {
+  across(widths, @label, @style, method => {
+    ui.column(height: :at_most(@height), () => @cells.show(run, step, method))
   })
+}
 
-  top_height + tallest_lot + foot_height
+fn Cells.show(self, run: Replay, step: Step, method: Method) {
+  match self {
+    :titles => method_title(run.history.entries[step.position], method)
+    :strips =>
+      ui.canvas(height: :fixed(1), (edit frame) => draw_strip(edit frame, run, step, method))
+    :figures(figures) => {
+      figure = figures.under(method)
+      ui.text(figure.text, style: figure.style, align: :right)
+    }
+  }
 }
 
 // One column is left for the list's scrollbar.
@@ -239,41 +262,29 @@ fn side_by_side(widths: Widths, shares: Str, cost: Str) -> Text {
   "{shares} {cost.pad_start(widths.cost)}"
 }
 
-// A row of the foot, with a figure for each method.
-data Total { label: Text, style: Style, figures: List<Run> }
+fn foot_bands(run: Replay, step: Step, widths: Widths) -> List<Band> {
+  outlays = by_method(method => Outlay.of(step.after.books.under(method)))
+  var bands = List<Band>()
+  for item in Item.all {
+    // Carried cost is left out while there's none, to keep room for the lots.
+    is_zero = Method.all.all(method => outlays.under(method).cents(item) == 0)
+    if item.is_carried and is_zero { continue }
+    bands.push(figure_band(item.title, styles.plain, widths, method => {
+      Figure { text: cents_text(outlays.under(method).cents(item)), style: styles.plain }
+    }))
+  }
 
-fn total(label: Str, style: Style, figure_for: fn(Method) -> Run) -> Total {
-  Total { label, style, figures: Method.all.map(figure_for) }
+  bands.push(figure_band("Gain so far", styles.strong, widths, method => {
+    gain = run.gain_through(step.position, step.security, method)
+    Figure { text: money_text(gain), style: Style { ..styles.of_gain(gain), bold: true } }
+  }))
+
+  bands
 }
 
-fn totals(run: Replay, step: Step) -> List<Total> {
-  books = step.after.books
-  [
-    total("Cost of sales", styles.plain, method => figure(books.under(method).assigned)),
-    total("+ Cost held", styles.plain, method => figure(books.under(method).cost_held())),
-  ]
-    + carried_total("+ Carried out", method => books.under(method).carried_out)
-    + carried_total("- Carried in", method => books.under(method).carried_in)
-    + [
-      total("= Cost paid", styles.plain, method => figure(books.under(method).paid)),
-      total("Gain so far", styles.strong, method => {
-        gain = run.gain_through(step.position, step.security, method)
-        figure(gain, Style { ..styles.of_gain(gain), bold: true })
-      }),
-    ]
-}
-
-// A row of zeros is left out, to keep room for the lots.
-fn carried_total(label: Str, cents: fn(Method) -> i128) -> List<Total> {
-  if Method.all.all(method => cents(method) == 0) { return [] }
-  [
-    total(label, styles.plain, method => Run {
-      text: cents_text(cents(method)),
-      style: styles.plain,
-    }),
-  ]
-}
-
-fn figure(amount: Money, style: Style = styles.plain) -> Run {
-  Run { text: money_text(amount), style }
+// A figure that's wider than its cell wraps.
+fn figure_band(label: Str, style: Style, widths: Widths, figure_for: fn(Method) -> Figure) -> Band {
+  figures = by_method(figure_for)
+  widest = Method.all.map(method => figures.under(method).text.size).max() else never
+  Band { label, style, cells: :figures(figures), height: widest.ceil_div(max(widths.cell, 1)) }
 }

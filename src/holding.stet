@@ -9,6 +9,14 @@ import ./matching { Method, NamingError, Pick, can_supply, follows }
 
 pub data ByMethod<T> { oldest_first: T, named_lot: T, average_cost: T }
 
+pub fn by_method<T>(value_for: fn(Method) -> T) -> ByMethod<T> {
+  ByMethod {
+    oldest_first: value_for(:oldest_first),
+    named_lot: value_for(:named_lot),
+    average_cost: value_for(:average_cost),
+  }
+}
+
 pub fn ByMethod.under<T>(self, method: Method) -> read T {
   match method {
     :oldest_first => @oldest_first

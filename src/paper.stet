@@ -7,6 +7,7 @@ import ./case_file { CaseFile }
 import ./history { Entry }
 import ./holding { Carried }
 import ./matching { Method }
+import ./outlay { Item, Outlay }
 import ./replay { Replay, Step }
 import ./reported
 import ./wording
@@ -135,52 +136,30 @@ fn gains_table(case: CaseFile) -> Table {
   sheet
 }
 
-// Where the cost of a purchase or a security came from, and where it went.
-type Outlay {
-  assigned: Money = 0,
-  held: Money = 0,
-  carried_out: i128 = 0,
-  carried_in: i128 = 0,
-  paid: Money = 0,
+// A table has the columns of carried cost only if it covers a merge or a spin-off.
+fn items_for(carry_count: Int) -> List<Item> {
+  Item.all.filter(item => carry_count > 0 or not item.is_carried)
 }
 
-fn outlay_columns(has_carries: Bool) -> List<Text> {
-  carried: List<Text> = if has_carries { ["+ Carried out", "- Carried in"] } else { [] }
-  ["Cost of sales", "+ Cost held"] + carried + ["= Cost paid"]
-}
+fn titles(items: [Item]) -> List<Text> { items.map(item => Text(item.title)) }
 
-fn Outlay.cells(self, has_carries: Bool) -> List<Text> {
-  carried: List<Text> = if has_carries {
-    [cents_text(@carried_out), cents_text(@carried_in)]
-  } else {
-    []
-  }
-
-  figures([@assigned, @held]) + carried + figures([@paid])
-}
-
-fn Outlay.add(edit self, book: Book) {
-  @assigned += book.assigned
-  @held += book.cost_held()
-  @carried_out += book.carried_out
-  @carried_in += book.carried_in
-  @paid += book.paid
+fn outlay_cells(outlay: Outlay, items: [Item]) -> List<Text> {
+  items.map(item => cents_text(outlay.cents(item)))
 }
 
 fn reconciliation(run: Replay, securities: [Size], methods: [Method]) -> Table {
-  has_carries = not run.carried.is_empty()
-  var sheet = Table(["Method", "Security"], outlay_columns(has_carries))
+  items = items_for(run.carried.size)
+  var sheet = Table(["Method", "Security"], titles(items))
   for method in methods {
     var all = Outlay {}
     for security in securities {
       book = run.holdings[security].books.under(method)
-      var outlay = Outlay {}
-      outlay.add(book)
       all.add(book)
-      sheet.rows.push([method.title, run.history.securities[security]] + outlay.cells(has_carries))
+      name = run.history.securities[security]
+      sheet.rows.push([method.title, name] + outlay_cells(Outlay.of(book), items))
     }
 
-    sheet.rows.push([method.title, "All securities"] + all.cells(has_carries))
+    sheet.rows.push([method.title, "All securities"] + outlay_cells(all, items))
   }
 
   sheet
@@ -200,7 +179,7 @@ type Outlays = Map<Size, [Outlay; 3]>
 
 fn write_trace<E>(run: Replay, security: Size, methods: [Method], add: fn(Str) fails E) {
   add(heading("Trace of {run.history.securities[security]}"))
-  var outlays = Outlays(), has_carries = false
+  var outlays = Outlays(), carry_count = 0
   run.each_step(security, step => {
     entry = run.history.entries[step.position]
     add(entry_lines(run, entry))
@@ -209,7 +188,7 @@ fn write_trace<E>(run: Replay, security: Size, methods: [Method], add: fn(Str) f
       :split(_) => add(split_table(run, step, methods).text())
       :sell(_) => add(sale_table(run, step, methods).text())
       :carry(carry) => {
-        has_carries = true
+        carry_count += 1
         is_arrival = carry.into == security
         count_carried(edit outlays, run.carried[step.position], is_arrival)
         if run.idle_entries.get(step.position) is some(held) {
@@ -231,7 +210,7 @@ fn write_trace<E>(run: Replay, security: Size, methods: [Method], add: fn(Str) f
 
   if outlays.is_empty() { return add("No purchase was replayed.\n") }
   add("Where the cost of each purchase went\n\n")
-  add(outlay_table(run, security, outlays, methods, has_carries).text())
+  add(outlay_table(run, security, outlays, methods, items_for(carry_count)).text())
 }
 
 fn count_carried(edit outlays: Outlays, carried: Carried, is_arrival: Bool) {
@@ -372,15 +351,15 @@ fn outlay_table(
   security: Size,
   outlays: Outlays,
   methods: [Method],
-  has_carries: Bool,
+  items: [Item],
 ) -> Table {
-  var sheet = Table(lot_columns, ["Shares held"] + outlay_columns(has_carries))
+  var sheet = Table(lot_columns, ["Shares held"] + titles(items))
   for at, method in methods {
     if at > 0 { sheet.rows.push([]) }
     for purchase in outlays.keys().sorted() {
       left = run.holdings[security].books.under(method).lot(purchase)
         else Lot { purchase, shares: 0, cost: 0 }
-      sums = Outlay { ..outlays[purchase][Int(method)], held: left.cost }.cells(has_carries)
+      sums = outlay_cells(Outlay { ..outlays[purchase][Int(method)], held: left.cost }, items)
       sheet.rows.push(
         lot_cells(run, method, security, purchase) + [shares_text(left.shares)] + sums
       )

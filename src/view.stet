@@ -60,11 +60,12 @@ fn status_line(edit state: App) {
 // then so does the heading.
 fn replay_screen(edit state: App, screen_rows: Size) {
   ui.with_size((columns, rows) => {
-    room = max(rows - comparison.min_height(state.case.run, state.step, columns), 0)
+    lower_half = comparison.Layout.new(state.case.run, state.step, columns)
+    room = max(rows - lower_half.min_height(), 0)
     heading = Heading.new(state.case.run, state.step.position, columns)
     history_list(edit state, (room - heading.height()).clamp(0, screen_rows / 4))
     heading.show(room)
-    comparison.show(state.case.run, state.step)
+    lower_half.show(state.case.run, state.step)
   })
 
   stepping_keys(edit state)
