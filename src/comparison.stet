@@ -114,17 +114,21 @@ fn draw_strip(edit frame: Frame, run: Replay, step: Step, method: Method) {
   whole = (if is_sale { step.before } else { step.after }).books.under(method)
   if whole.shares == 0 { return }
 
+  // Each lot has a piece that was sold and a piece that was kept. They're all scaled together, so
+  // that rounding can't make the bar longer or shorter than its cell.
   var pieces = List<Int>()
   for lot in whole.lots {
     sold = if step.draw(method, lot.purchase) is some(draw) { draw.lot.shares.units } else { 0 }
     pieces.extend([sold, lot.shares.units - sold])
   }
 
+  widths = prorate(pieces, frame.columns, whole.shares.units)
   var column = 0
-  for at, width in prorate(pieces, frame.columns, whole.shares.units) {
-    style = lot_style(run, step.security, whole.lots[at / 2].purchase)
-    frame.put(column, 0, (if at % 2 == 0 { "░" } else { "█" }).repeat(width), style)
-    column += width
+  for at, lot in whole.lots {
+    (sold, kept) = (widths[2 * at], widths[2 * at + 1])
+    style = lot_style(run, step.security, lot.purchase)
+    frame.put(column, 0, "░".repeat(sold) + "█".repeat(kept), style)
+    column += sold + kept
   }
 }
 

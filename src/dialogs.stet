@@ -2,7 +2,7 @@
 import extra/term_ui as ui
 import ./app { App, Dialog, Request }
 import ./matching { Method }
-import ./reported
+import ./reported { Finding }
 import ./styles
 
 const width: ui.Length = :percent(96)
@@ -104,23 +104,22 @@ fn find_figure(edit state: App) {
 
 // The figures get all the room that they need, and the words wrap in what's left. If that could
 // break a share count, the words go above the figures.
-fn findings_table(rows: [List<Text>]) {
-  widest =
-    List.filled_by(rows[0].size, column => rows.map(row => row[column].size).max() else never)
-  taken = column_gap + method_width + widest[2..].sum(size => column_gap + size)
+fn findings_table(rows: [Finding]) {
+  gain_width = rows.map(row => row.gain.size).max() else never
+  off_by_width = rows.map(row => row.off_by.size).max() else never
+  taken = [method_width, gain_width, off_by_width].sum(size => column_gap + size)
 
   // This only measures, since a table inside it would be cut off and not scroll.
   var is_narrow = false
   ui.with_size(height: :fixed(0), (columns, _) => is_narrow = columns - taken < count_width)
 
   for row in rows {
-    if is_narrow { ui.text(row[0]) }
+    if is_narrow { ui.text(row.sales) }
     ui.row(height: :fit, gap: column_gap, () => {
-      ui.text(if is_narrow { "" } else { row[0] }, width: :fill)
-      ui.text(row[1], width: :fixed(method_width))
-      for column in 2..row.size {
-        ui.label(row[column], align: :right, width: :fixed(widest[column]))
-      }
+      ui.text(if is_narrow { "" } else { row.sales }, width: :fill)
+      ui.text(row.methods, width: :fixed(method_width))
+      ui.label(row.gain, align: :right, width: :fixed(gain_width))
+      ui.label(row.off_by, align: :right, width: :fixed(off_by_width))
     })
   }
 }

@@ -50,12 +50,15 @@ fn nearest(case: CaseFile, figure: Money) -> List<Candidate> {
   all
 }
 
-// A sentence, and a table of the nearest gains. Its rows have the sales, the method, the gain and
-// how far off that is, and the first has those headings.
-pub data Findings { verdict: Text, rows: List<List<Text>> }
+// A row of the table of the nearest gains.
+pub data Finding { sales: Text, methods: Text, gain: Text, off_by: Text }
+
+// A sentence, and a table whose first row has its headings.
+pub data Findings { verdict: Text, rows: List<Finding> }
 
 pub fn Findings.text(self) -> Text {
-  "{@verdict}\n\n{unicode.format_table(@rows, [Align.left, :left, :right, :right])}"
+  cells: List<List<Text>> = @rows.map(row => [row.sales, row.methods, row.gain, row.off_by])
+  "{@verdict}\n\n{unicode.format_table(cells, [Align.left, :left, :right, :right])}"
 }
 
 pub fn findings(case: CaseFile, figure: Money) -> Findings {
@@ -66,16 +69,18 @@ pub fn findings(case: CaseFile, figure: Money) -> Findings {
     "No total or sale comes to {money_text(figure)}. These are the nearest."
   }
 
-  var rows: List<List<Text>> = [["Sales", "Method", "Gain", "Off by"]]
+  var rows: List<Finding> = [
+    Finding { sales: "Sales", methods: "Method", gain: "Gain", off_by: "Off by" },
+  ]
   for candidate in found {
     excess = candidate.excess(figure)
     off_by = if excess == 0 { "exact" } else { decimal.text(excess, 2).with_commas() }
-    rows.push([
-      source_text(case, candidate.source),
-      methods_text(candidate.methods),
-      money_text(candidate.gain),
+    rows.push(Finding {
+      sales: source_text(case, candidate.source),
+      methods: methods_text(candidate.methods),
+      gain: money_text(candidate.gain),
       off_by,
-    ])
+    })
   }
 
   caveat = if case.run.stop is none {

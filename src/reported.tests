@@ -37,7 +37,8 @@ test "a gain that was made in several years is traced to each of them" {
 }
 
 test "a gain on carried lots is found under the security that was sold" {
-  exact = findings(case_of(renamed), 1000).rows.filter(row => row[3] == "exact").map(row => row[0])
+  exact =
+    findings(case_of(renamed), 1000).rows.filter(row => row.off_by == "exact").map(row => row.sales)
   expect exact.has("2022, NOVA") and not exact.any(source => source.contains("ACME"))
 }
 
@@ -88,6 +89,6 @@ test "every sale and total that gives a figure is listed, with its methods" (sal
     if methods.is_empty() { none } else { "{source} {methods_text(methods)}" }
   })
 
-  exact = findings(case, figure).rows.filter(row => row[3] == "exact")
-  expect exact.map(row => "{row[0]} {row[1]}") == expected
+  exact = findings(case, figure).rows.filter(row => row.off_by == "exact")
+  expect exact.map(row => "{row.sales} {row.methods}") == expected
 }
