@@ -17,7 +17,7 @@ pub fn by_method<T>(value_for: fn(Method) -> T) -> ByMethod<T> {
   }
 }
 
-pub fn ByMethod.under<T>(self, method: Method) -> read T {
+pub fn ByMethod.under<T>(self, method: Method) -> edit T {
   match method {
     :oldest_first => @oldest_first
     :named_lot => @named_lot

@@ -5,11 +5,11 @@ import ./book { Book, Lot, lot_from }
 import ./carrying { Carry }
 import ./case_file { CaseFile }
 import ./history { Entry }
-import ./holding { Carried }
 import ./matching { Method }
 import ./outlay { Item, Outlay }
 import ./replay { Replay, Step }
 import ./reported
+import ./tally { Tally }
 import ./wording
 
 const conventions = """
@@ -174,55 +174,34 @@ fn lot_cells(run: Replay, method: Method, security: Size, purchase: Size) -> Lis
   [method.title, run.history.lot_name(security, purchase), "{entry.date}", "{entry.line}"]
 }
 
-// For each purchase, what the trace has shown of its cost under each method.
-type Outlays = Map<Size, [Outlay; 3]>
-
 fn write_trace<E>(run: Replay, security: Size, methods: [Method], add: fn(Str) fails E) {
   add(heading("Trace of {run.history.securities[security]}"))
-  var outlays = Outlays(), carry_count = 0
-  run.each_step(security, step => {
-    entry = run.history.entries[step.position]
-    add(entry_lines(run, entry))
-    match entry.action {
-      :buy(purchase) => outlays[step.position] = [Outlay { paid: purchase.cost }; 3]
-      :split(_) => add(split_table(run, step, methods).text())
-      :sell(_) => add(sale_table(run, step, methods).text())
-      :carry(carry) => {
-        carry_count += 1
-        is_arrival = carry.into == security
-        count_carried(edit outlays, run.carried[step.position], is_arrival)
-        if run.idle_entries.get(step.position) is some(held) {
-          add("    {wording.idle(entry, held)}\n\n")
-        } else if is_arrival {
-          add(arrival_table(run, step, methods).text())
-        } else {
-          add(departure_table(run, step, carry, methods).text())
-        }
-      }
-    }
 
-    for method in methods {
-      for draw in step.draws.under(method) {
-        outlays[draw.lot.purchase][Int(method)].assigned += draw.lot.cost
-      }
-    }
+  // Steps are slow to work out and too large to keep, so the tally sees them on the same walk.
+  var tally = Tally.new(methods)
+  run.each_step(security, step => {
+    write_step(run, step, methods, add)
+    tally.count(run, step)
   })
 
-  if outlays.is_empty() { return add("No purchase was replayed.\n") }
+  if tally.is_empty() { return add("No purchase was replayed.\n") }
   add("Where the cost of each purchase went\n\n")
-  add(outlay_table(run, security, outlays, methods, items_for(carry_count)).text())
+  add(outlay_table(run, security, tally, methods).text())
 }
 
-fn count_carried(edit outlays: Outlays, carried: Carried, is_arrival: Bool) {
-  for method in Method.all {
-    for lot in carried.lots.under(method) {
-      edit outlay = outlays.get_or_insert(lot.purchase, [Outlay {}; 3])[Int(method)]
-      if is_arrival {
-        outlay.carried_in += lot.cost.units
-      } else {
-        outlay.carried_out += lot.cost.units
-      }
-    }
+fn write_step<E>(run: Replay, step: Step, methods: [Method], add: fn(Str) fails E) {
+  proved require run.has_step(step)
+
+  entry = run.history.entries[step.position]
+  add(entry_lines(run, entry))
+  match entry.action {
+    :buy(_) => {}
+    :split(_) => add(split_table(run, step, methods).text())
+    :sell(_) => add(sale_table(run, step, methods).text())
+    :carry(_) if run.idle_entries.get(step.position) is some(held) =>
+      add("    {wording.idle(entry, held)}\n\n")
+    :carry(carry) if carry.into == step.security => add(arrival_table(run, step, methods).text())
+    :carry(carry) => add(departure_table(run, step, carry, methods).text())
   }
 }
 
@@ -346,20 +325,15 @@ fn shares_and_cost(lots: [Lot]) -> List<Text> {
   [shares_text(lots.sum(lot => lot.shares)), money_text(lots.sum(lot => lot.cost))]
 }
 
-fn outlay_table(
-  run: Replay,
-  security: Size,
-  outlays: Outlays,
-  methods: [Method],
-  items: [Item],
-) -> Table {
+fn outlay_table(run: Replay, security: Size, tally: Tally, methods: [Method]) -> Table {
+  items = items_for(tally.carry_count)
   var sheet = Table(lot_columns, ["Shares held"] + titles(items))
   for at, method in methods {
     if at > 0 { sheet.rows.push([]) }
-    for purchase in outlays.keys().sorted() {
+    for purchase in tally.purchases() {
       left = run.holdings[security].books.under(method).lot(purchase)
         else Lot { purchase, shares: 0, cost: 0 }
-      sums = outlay_cells(Outlay { ..outlays[purchase][Int(method)], held: left.cost }, items)
+      sums = outlay_cells(tally.outlay_of(left, method), items)
       sheet.rows.push(
         lot_cells(run, method, security, purchase) + [shares_text(left.shares)] + sums
       )
