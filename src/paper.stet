@@ -1,6 +1,6 @@
 // The working paper: plain text that traces every gain to its purchases.
 import unicode { Align }
-import ./amounts { Money, cents_text, money_text, shares_text }
+import ./amounts { Money, Shares, cents_text, money_text, shares_text }
 import ./book { Book, Lot, lot_from }
 import ./carrying { Carry }
 import ./case_file { CaseFile }
@@ -32,7 +32,8 @@ const carry_conventions = """
 
   """
 
-type Table { rows: List<List<Text>>, text_columns: Size }
+type Row = List<Text>
+type Table { rows: List<Row>, text_columns: Size }
 
 // The first few columns hold words, and the rest hold figures.
 fn Table.new(words: [Text], figures: [Text]) -> Table {
@@ -165,9 +166,18 @@ fn reconciliation(run: Replay, securities: [Size], methods: [Method]) -> Table {
   sheet
 }
 
-fn figures(sums: [Money]) -> List<Text> { sums.map(money_text) }
-
 const lot_columns: List<Text> = ["Method", "Lot", "Bought", "Line"]
+
+// A table of lots, with a blank row between one method's rows and the next's.
+fn table_by_method(columns: [Text], methods: [Method], rows_for: fn(Method) -> List<Row>) -> Table {
+  var sheet = Table(lot_columns, columns)
+  for at, method in methods {
+    if at > 0 { sheet.rows.push([]) }
+    sheet.rows.append(rows_for(method))
+  }
+
+  sheet
+}
 
 fn lot_cells(run: Replay, method: Method, security: Size, purchase: Size) -> List<Text> {
   entry = run.history.entries[purchase]
@@ -236,29 +246,26 @@ fn sale_table(run: Replay, step: Step, methods: [Method]) -> Table {
   // So each total, which is the gain that the screen shows, is the sum of the rows above it.
   proved require run.has_step(step)
 
-  var sheet = Table(lot_columns, ["Shares", "Proceeds", "Cost", "Gain"])
-  for at, method in methods {
-    if at > 0 { sheet.rows.push([]) }
+  table_by_method(["Shares", "Proceeds", "Cost", "Gain"], methods, method => {
     draws = step.draws.under(method)
-    for draw in draws {
-      sums = figures([draw.proceeds, draw.lot.cost, draw.gain()])
-      sheet.rows.push(
-        lot_cells(run, method, step.security, draw.lot.purchase)
-          + [shares_text(draw.lot.shares)]
-          + sums
-      )
-    }
+    var rows = draws.map(draw => {
+      lot_cells(run, method, step.security, draw.lot.purchase)
+        + sale_cells(draw.lot.shares, draw.proceeds, draw.lot.cost, draw.gain())
+    })
 
-    shares = shares_text(draws.sum(draw => draw.lot.shares))
-    sums = figures([
+    total = sale_cells(
+      draws.sum(draw => draw.lot.shares),
       draws.sum(draw => draw.proceeds),
       draws.sum(draw => draw.lot.cost),
       run.gains[step.position].under(method),
-    ])
-    sheet.rows.push([method.title, "Total", "", "", shares] + sums)
-  }
+    )
+    rows.push([method.title, "Total", "", ""] + total)
+    rows
+  })
+}
 
-  sheet
+fn sale_cells(shares: Shares, proceeds: Money, cost: Money, gain: Money) -> List<Text> {
+  [shares_text(shares), money_text(proceeds), money_text(cost), money_text(gain)]
 }
 
 // What each lot had, and what it gave to the other security.
@@ -266,79 +273,72 @@ fn departure_table(run: Replay, step: Step, carry: Carry, methods: [Method]) -> 
   proved require run.has_step(step)
 
   new_shares = "Shares of {run.history.securities[carry.into]}"
-  var sheet = Table(lot_columns, [
+  columns: List<Text> = [
     "Shares before",
     "Cost before",
     new_shares,
     "Cost carried out",
     "Shares left",
     "Cost left",
-  ])
-  for at, method in methods {
-    if at > 0 { sheet.rows.push([]) }
-    (before, after) = (step.before.books.under(method), step.after.books.under(method))
+  ]
+  table_by_method(columns, methods, method => {
     carried = run.carried[step.position].lots.under(method)
-    sheet.add_lots(run, method, step.security, before.lots, [before.lots, carried, after.lots])
-  }
+    left = step.after.books.under(method).lots
+    stages = step.before.books.under(method).lots.map(before => {
+      [before, part_from(before.purchase, carried), part_from(before.purchase, left)]
+    })
 
-  sheet
+    carry_rows(run, method, step.security, stages)
+  })
 }
 
 // What each lot brought, and all the lots that are then held.
 fn arrival_table(run: Replay, step: Step, methods: [Method]) -> Table {
   proved require run.has_step(step)
 
-  var sheet =
-    Table(lot_columns, ["Shares carried in", "Cost carried in", "Shares held", "Cost held"])
-  for at, method in methods {
-    if at > 0 { sheet.rows.push([]) }
-    held = step.after.books.under(method).lots
+  columns: List<Text> = ["Shares carried in", "Cost carried in", "Shares held", "Cost held"]
+  table_by_method(columns, methods, method => {
     carried = run.carried[step.position].lots.under(method)
-    sheet.add_lots(run, method, step.security, held, [carried, held])
-  }
-
-  sheet
+    held = step.after.books.under(method).lots
+    stages = held.map(lot => [part_from(lot.purchase, carried), lot])
+    carry_rows(run, method, step.security, stages)
+  })
 }
 
-// Adds a row for each lot, with its purchase's shares and cost in each list, and one for them all.
-fn Table.add_lots(
-  edit self,
-  run: Replay,
-  method: Method,
-  security: Size,
-  lots: [Lot],
-  lists: [List<Lot>],
-) {
-  for lot in lots {
-    counts = lists.flat_map(list => {
-      found = lot_from(lot.purchase, list) else Lot { ..lot, shares: 0, cost: 0 }
-      shares_and_cost([found])
-    })
+// A row for each purchase, with its shares and cost at each of `n` stages, and one for them all.
+fn carry_rows<n>(run: Replay, method: Method, security: Size, purchases: [[Lot; n]]) -> List<Row> {
+  var rows = purchases.map(stages => {
+    lot_cells(run, method, security, stages[0].purchase)
+      + stages.flat_map(lot => shares_and_cost([lot]))
+  })
 
-    @rows.push(lot_cells(run, method, security, lot.purchase) + counts)
+  var total: Row = [method.title, "All lots", "", ""]
+  for stage in 0..n {
+    total += shares_and_cost(purchases.map(stages => stages[stage]))
   }
 
-  @rows.push([method.title, "All lots", "", ""] + lists.flat_map(list => shares_and_cost(list)))
+  rows.push(total)
+  rows
 }
 
 fn shares_and_cost(lots: [Lot]) -> List<Text> {
   [shares_text(lots.sum(lot => lot.shares)), money_text(lots.sum(lot => lot.cost))]
 }
 
+// What these lots have of a purchase, which may be nothing.
+fn part_from(purchase: Size, lots: [Lot]) -> Lot {
+  lot_from(purchase, lots) else Lot { purchase, shares: 0, cost: 0 }
+}
+
 fn outlay_table(run: Replay, security: Size, tally: Tally, methods: [Method]) -> Table {
   items = items_for(tally.carry_count)
-  var sheet = Table(lot_columns, ["Shares held"] + titles(items))
-  for at, method in methods {
-    if at > 0 { sheet.rows.push([]) }
-    for purchase in tally.purchases() {
-      left = run.holdings[security].books.under(method).lot(purchase)
-        else Lot { purchase, shares: 0, cost: 0 }
-      sums = outlay_cells(tally.outlay_of(left, method), items)
-      sheet.rows.push(
-        lot_cells(run, method, security, purchase) + [shares_text(left.shares)] + sums
-      )
-    }
-  }
-
-  sheet
+  table_by_method(["Shares held"] + titles(items), methods, method => {
+    held = run.holdings[security].books.under(method).lots
+    tally.purchases().map(purchase => {
+      left = part_from(purchase, held)
+      lot_cells(run, method, security, purchase)
+        + [shares_text(left.shares)]
+        + outlay_cells(tally.outlay_of(left, method), items)
+    })
+  })
 }
