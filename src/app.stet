@@ -56,8 +56,6 @@ pub fn App.ask(edit self, request: Request) {
   @request = request
 }
 
-pub fn App.entry(self) -> read Entry { @case.run.history.entries[@step.position] }
-
 // Moving past either end, or past a stop, goes as far as it can.
 pub fn App.move_to(edit self, wanted: Int) {
   position = wanted.clamp(0, @case.run.last_position())
