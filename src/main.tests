@@ -46,6 +46,13 @@ fn run_while(exit_code: u8 = 130, user: fn()) {
   expect ended_with == exit_code
 }
 
+// This is for a run that should end by itself. Unlike `run_while`, it lets a thorough test damage
+// the input, and the q is in case that makes a history which opens.
+fn exit_code_unattended() -> u8 {
+  send("q")
+  main()
+}
+
 // Types the keys, and waits for the program to deal with them.
 fn press(keys: Str) {
   send(keys)
@@ -98,7 +105,7 @@ test "the terminal is put back after SIGTERM" {
 
 test "it says so if there's no terminal" {
   Terminal.attached = false
-  run_while(exit_code: 1, () => {})
+  expect exit_code_unattended() == 1
   expect Log.lines.any(line => line.contains("can't use the terminal"))
 }
 
@@ -106,7 +113,7 @@ test "a history with bad lines isn't opened, and each one is listed" {
   put_history(
     heading + "soon,buy,A,1,1,,,\n" + acme.trim_prefix(heading) + "2024-01-01,lend,A,1,1,,,"
   )
-  run_while(exit_code: 1, () => {})
+  expect exit_code_unattended() == 1
   expect Stdout.out.is_empty()
   expect Log.lines == [
     `which-shares: line 2: date is "soon", but should be a date such as 2024-03-31`,
@@ -116,7 +123,7 @@ test "a history with bad lines isn't opened, and each one is listed" {
 
 test "a split under a mistyped name is refused, and the name is given" {
   put_history(the_purchase + "2021-06-01,split,ACNE,,,,2 for 1,\n" + the_sale)
-  run_while(exit_code: 1, () => {})
+  expect exit_code_unattended() == 1
   expect Stdout.out.is_empty()
   expect Log.lines == [`which-shares: line 3: this splits "ACNE", which no line buys`]
 }
@@ -125,7 +132,7 @@ test "a split that's listed twice is refused, and the earlier line is given" {
   splits =
     ["2 for 1", each("2 for 1", "4 for 2")].map(ratio => "2021-06-01,split,ACME,,,,{ratio},\n")
   put_history(the_purchase + splits.join("") + the_sale)
-  run_while(exit_code: 1, () => {})
+  expect exit_code_unattended() == 1
   expect Stdout.out.is_empty()
   expect Log.lines == ["which-shares: line 4: this repeats the split on line 3"]
 }
@@ -133,14 +140,14 @@ test "a split that's listed twice is refused, and the earlier line is given" {
 test "a spin-off that's listed twice is refused, and the earlier line is given" {
   rows = "2021-06-01,spinoff,ACME,,,,1 for 1,,BOLT,20\n2021-06-01,spinoff,ACME,,,,1 for 2,,BOLT,25"
   put_history(the_purchases + rows)
-  run_while(exit_code: 1, () => {})
+  expect exit_code_unattended() == 1
   expect Stdout.out.is_empty()
   expect Log.lines == ["which-shares: line 5: this repeats the spin-off on line 4"]
 }
 
 test "a missing history is reported" {
   Fs.files.clear()
-  run_while(exit_code: 1, () => {})
+  expect exit_code_unattended() == 1
   expect Log.lines == ["which-shares: client.csv: no such file or folder"]
 }
 
@@ -156,7 +163,7 @@ test "--year-starts moves a sale to another tax year" {
 
 test "a tax year can't start on a day that some years lack" {
   Env.arguments = ["client.csv", "--year-starts", "02-29"]
-  run_while(exit_code: 2, () => {})
+  expect exit_code_unattended() == 2
   expect Stdout.out.is_empty()
   expect Log.lines.any(line => line.contains("must be a month and a day, such as 04-06"))
 }
