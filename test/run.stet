@@ -153,6 +153,7 @@ fn main() {
     ("\rwa", "Wrote working-paper.txt"),
   ])
   require_row(short, "2022, All securities Named-lot 2,360.70 exact")
+  require_row(short, "Named-lot Total 450 12,595.05 10,239.93 2,355.12")
 
   for is_newest_first in [false, true] {
     long = paper_after(long_history(is_newest_first), [
