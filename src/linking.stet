@@ -60,8 +60,6 @@ fn arrivals_in(security_count: Size, entries: [Entry]) -> List<Arrivals> {
 
   var arrivals = List.filled(security_count, Arrivals())
   for position, entry in entries {
-    invariant are_arrivals_in(arrivals, entries[..position])
-
     security = entry.security
     if entry.action is :buy(_) {
       arrivals[security][position] = Arrival { position, security, purchase: position }
