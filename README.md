@@ -165,7 +165,7 @@ If the replay has a stop, nothing is saved, and the screen gives the stop's line
 - With 19,900 purchases in 100 securities that merge one into the next, loading took 0.9 s, and one method's paper took 5 s and was 370 MB.
 
 ## What's proved
-These hold for any history, whenever the program gives an answer. The proofs start from the rows under the heading, once their cells have been read. They end at the figures, before those are shown or written.
+These hold for any history, whenever the program gives an answer. The proofs start from the rows under the heading, and take the reading of each cell as given. They cover the figures and when a file is saved, but not how the figures are shown or written.
 
 **Cost and shares**
 - Cost assigned to sales plus cost still held equals cost paid, to the cent, under each method. That holds over all securities, and for each one once what was carried in and out is counted. Cost paid is the sum of the purchases that were replayed, and a sale moves no cost or share from one purchase to another.
