@@ -17,7 +17,17 @@ pub fn by_method<T>(value_for: fn(Method) -> T) -> ByMethod<T> {
   }
 }
 
-pub fn ByMethod.under<T>(self, method: Method) -> edit T {
+pub fn ByMethod.under<T>(self, method: Method) -> read T {
+  match method {
+    :oldest_first => @oldest_first
+    :named_lot => @named_lot
+    :average_cost => @average_cost
+  }
+}
+
+// This is `under` for a caller that edits. If that could edit too, the replay's proofs would be
+// slow.
+pub fn ByMethod.place_for<T>(self, method: Method) -> edit T {
   match method {
     :oldest_first => @oldest_first
     :named_lot => @named_lot

@@ -28,7 +28,7 @@ pub fn Tally.count(edit self, run: Replay, step: Step) {
 fn Tally.count_sale(edit self, step: Step) {
   for method in @methods {
     for draw in step.draws.under(method) {
-      @outlays[draw.lot.purchase].under(method).assigned += draw.lot.cost
+      @outlays[draw.lot.purchase].place_for(method).assigned += draw.lot.cost
     }
   }
 }
@@ -37,7 +37,8 @@ fn Tally.count_carry(edit self, carried: Carried, is_arrival: Bool) {
   @carry_count += 1
   for method in Method.all {
     for lot in carried.lots.under(method) {
-      edit outlay = @outlays.get_or_insert(lot.purchase, by_method(_ => Outlay {})).under(method)
+      edit outlay =
+        @outlays.get_or_insert(lot.purchase, by_method(_ => Outlay {})).place_for(method)
       if is_arrival {
         outlay.carried_in += lot.cost.units
       } else {
